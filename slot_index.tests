@@ -1,0 +1,30 @@
+type Slot = Int where 0 <= it < 6
+
+test "it finds what a search of the slots finds" (steps: List<(Slot, i8)>) {
+  var index = SlotIndex.new(6), newest_last = List<(Int, Int)>()
+  for (slot, key) in steps {
+    if newest_last.find_where(entry => entry.0 == slot) is some(at) {
+      index.remove(slot)
+      _ = newest_last.remove(at)
+    } else {
+      index.add(slot, key)
+      newest_last.push((slot, key))
+    }
+
+    for (_, sought) in steps {
+      expected = newest_last.last_where(entry => entry.1 == sought).map(entry => entry.0)
+      expect index.find(sought).map(found => Int(found)) == expected
+    }
+  }
+}
+
+test "a slot can be removed from anywhere in a chain" {
+  var index = SlotIndex.new(3)
+  keys = List.filled_by(500, key => key).filter(key => index.chain_of(key) == 0)
+  for slot in 0..3 { index.add(slot, keys[slot]) }
+  removed = each(0..3)
+  index.remove(removed)
+  for slot in 0..3 {
+    expect index.find(keys[slot]) == if slot == removed { none } else { slot }
+  }
+}
