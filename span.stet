@@ -1,0 +1,15 @@
+// Where a read falls in the file, both in bytes and in blocks.
+
+// The end is just past the last byte.
+internal data Span { start: Size, end: Size, first_block: Size, last_block: Size }
+
+// A block has 2^shift bytes.
+internal type Shift = Int where 0 <= it <= 56
+
+internal fn Span.new(start: Size, end: Size, shift: Shift) -> Span {
+  require start < end
+
+  Span { start, end, first_block: start >> shift, last_block: (end - 1) >> shift }
+}
+
+internal fn Span.touches(self, block: Int) -> Bool { @first_block <= block <= @last_block }

@@ -1,0 +1,26 @@
+import random
+import readahead { DiskSettings, Reader, Settings, SimulatedDisk }
+
+// Small blocks keep the files small.
+pub const block = 16
+
+// Every request takes exactly 1 ms.
+pub const steady = DiskSettings { latency: 999us, keeps_log: true }
+
+// The bytes have no pattern, so those from a wrong place don't pass for the right ones.
+pub fn file_of(size: Size) -> List<u8> { random.new(1).bytes(size) }
+
+pub fn reader_of(
+  blocks: Size,
+  settings: Settings = Settings { block_size: block },
+  disk: DiskSettings = steady,
+) -> Reader {
+  Reader.new(SimulatedDisk.new(file_of(blocks * block), disk), settings)
+}
+
+// Reads from inside the file, and checks the bytes.
+pub fn read(edit reader: Reader, at: Size, size: Size = block) {
+  var into = List.filled(size, u8(0))
+  expect reader.read(at, edit into) == size
+  expect into == reader.disk.contents[at..at + size]
+}

@@ -1,0 +1,52 @@
+import readahead { DiskSettings, Reader, Settings, SimulatedDisk }
+import ./helpers { block, file_of, read, reader_of, steady }
+
+test "every read of a small file gives its bytes, and leaves the rest of the caller's alone" {
+  file = file_of(each(0, 1, 8, 11))
+  settings = Settings { block_size: each(1, 4, 16), buffers: each(1, 2, 20) }
+  var reader = Reader.new(SimulatedDisk.new(file), settings)
+  for at in 0..14 {
+    for size in 0..14 {
+      var into = List.filled(size, u8(0xee))
+      expected = file[min(at, file.size)..min(at + size, file.size)]
+      expect reader.read(at, edit into) == expected.size
+      expect into[..expected.size] == expected and into[expected.size..].all(byte => byte == 0xee)
+    }
+  }
+}
+
+test "a read far past the end gives nothing, and costs nothing" {
+  var reader = reader_of(4), into = [u8(0); 8]
+  expect reader.read(1 << 56, edit into) == 0
+  expect reader.counts.reads == 0 and reader.disk.log.is_empty()
+}
+
+test "a block is waited for once" {
+  var reader = reader_of(4)
+  read(edit reader, 0, 4)
+  read(edit reader, 4, 4)
+  counts = reader.counts
+  expect counts.reads == 2 and counts.bytes_read == 8 and counts.bytes_fetched == block
+  expect counts.waits == 1 and counts.time_waited == 1ms
+}
+
+test "a read's blocks are fetched side by side" {
+  var reader = reader_of(16)
+  read(edit reader, 0, 16 * block)
+  expect reader.counts.waits == 1 and reader.counts.time_waited == 2ms
+}
+
+test "a read larger than the buffers fetches each block once, in whatever order they arrive" {
+  settings = Settings { block_size: block, buffers: 3 }
+  var reader = reader_of(40, settings, DiskSettings { ..steady, jitter: 5ms })
+  read(edit reader, 39 * block)
+  read(edit reader, 5, 40 * block - 6)
+  expect reader.counts.bytes_fetched == 40 * block
+}
+
+test "the caller's own time isn't counted as waiting" {
+  var reader = reader_of(4)
+  reader.pass_time(1s)
+  read(edit reader, 0)
+  expect reader.disk.now == 1001ms and reader.counts.time_waited == 1ms
+}
