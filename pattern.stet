@@ -13,7 +13,7 @@ pub type Pattern = forward | backward | strided(Jump)
 internal type Fit = same_place | next | further | unrelated
 
 internal fn Pattern.fit(self, last: Span, read: Span) -> Fit {
-  if last.touches(read.first_block) and last.touches(read.last_block) { return :same_place }
+  if last.covers(read) { return :same_place }
 
   match self {
     :forward if read.first_block < last.first_block => :unrelated

@@ -13,3 +13,13 @@ internal fn Span.new(start: Size, end: Size, shift: Shift) -> Span {
 }
 
 internal fn Span.touches(self, block: Int) -> Bool { @first_block <= block <= @last_block }
+
+// Whether the other read touches no block that this one doesn't.
+internal fn Span.covers(self, other: Span) -> Bool {
+  (@first_block <= other.first_block) & (other.last_block <= @last_block)
+}
+
+// Whether there's no whole block between the two reads.
+internal fn Span.borders(self, other: Span) -> Bool {
+  (@first_block <= other.last_block + 1) & (other.first_block <= @last_block + 1)
+}

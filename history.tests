@@ -1,0 +1,44 @@
+// These tests read single bytes, from blocks of 4.
+fn byte_at(start: Size) -> Span { Span.new(start, start + 1, 2) }
+
+fn history_of(starts: [Size], capacity: Positive = 8) -> History {
+  var history = History.new(capacity)
+  for tick, start in starts { history.remember(byte_at(start), tick) }
+  history
+}
+
+test "two reads in neighboring blocks show a direction, whatever comes between them" {
+  history = history_of([100, 777, 2345])
+  expect history.spot(byte_at(107)) == :forward
+  expect history.spot(byte_at(96)) == :backward
+  expect history.spot(byte_at(108)) is none and history.spot(byte_at(95)) is none
+}
+
+test "of two neighbors, the later one decides" {
+  expect history_of([100, 108]).spot(byte_at(104)) == :backward
+  expect history_of([108, 100]).spot(byte_at(104)) == :forward
+}
+
+test "three evenly spaced reads show a stride, if they come in order" {
+  expect history_of([100, 5000, 137, 9999]).spot(byte_at(174)) == :strided(37)
+  expect history_of([174, 5000, 137, 9999]).spot(byte_at(100)) == :strided(-37)
+  expect history_of([137, 100]).spot(byte_at(174)) is none
+  expect history_of([100, 137]).spot(byte_at(175)) is none
+}
+
+test "evenly spaced streams aren't mistaken for one stride" {
+  expect history_of([0, 1000, 2000, 4, 1004]).spot(byte_at(2004)) == :forward
+  columns = history_of([0, 1000, 2000, 50, 1050, 2050, 100, 1100])
+  expect columns.spot(byte_at(2100)) == :strided(50)
+}
+
+test "the oldest read is forgotten when there's no room" {
+  expect history_of([100, 137, 5000], capacity: 3).spot(byte_at(174)) == :strided(37)
+  expect history_of([100, 137, 5000, 9999], capacity: 3).spot(byte_at(174)) is none
+}
+
+test "a read of the same block is a repeat only for a while" {
+  history = history_of([100])
+  expect history.is_repeat(byte_at(103), now: 8) and not history.is_repeat(byte_at(104), now: 8)
+  expect not history.is_repeat(byte_at(103), now: 9) and history.spot(byte_at(100)) is none
+}
