@@ -1,0 +1,89 @@
+// One run of reads that keeps to a pattern, and the blocks that have been guessed for it.
+import ./buffers { Buffers }
+import ./history { Tick }
+import ./pattern { Fit, Pattern }
+import ./span { Shift, Span }
+import ./window { Window }
+
+data Guess { block: Size, buffer: Size }
+
+internal type Stream {
+  internal readonly pattern: Pattern,
+  internal readonly last: Span,
+  internal readonly moved_at: Tick,
+  internal readonly steps: Size = 0,  // How many reads have followed the one that showed it.
+  internal readonly window: Window,
+
+  // The guesses in the order that the stream should reach them. Each holds its buffer, so that a
+  // fast stream can't push out a slow one's.
+  ahead: Deque<Guess> = Deque(),
+
+  // The block to guess next, which may be outside the file.
+  internal readonly next_block: Int,
+  shift: Shift,
+}
+
+internal fn Stream.new(
+  pattern: Pattern,
+  read: Span,
+  now: Tick,
+  window: Window,
+  shift: Shift,
+) -> Stream {
+  next_block = pattern.block_after(read, pattern.far_block(read), shift)
+  Stream { pattern, last: read, moved_at: now, window, next_block, shift }
+}
+
+// How many blocks have been guessed and not reached.
+internal fn Stream.lead(self) -> Size { @ahead.size }
+
+// A read that skips ahead belongs to the stream only if it lands among the guesses.
+internal fn Stream.fit(self, read: Span) -> Fit {
+  fit = @pattern.fit(@last, read)
+  if fit is :further and @pattern.is_before(@frontier(), @pattern.near_block(read)) {
+    return :unrelated
+  }
+
+  fit
+}
+
+// Moves on to a read that fits as the next step or a further one.
+internal fn Stream.advance(edit self, read: Span, now: Tick, edit buffers: Buffers) {
+  far_block = @pattern.far_block(read)
+  var used = 0
+  while @ahead.first() is some(guess) and not @pattern.is_before(far_block, guess.block) {
+    if read.touches(guess.block) { used += 1 }
+    buffers.release(guess.buffer)
+    @ahead.pop_front()
+  }
+
+  @window.widen(used)
+  @last = read
+  @moved_at = now
+  @steps += 1
+  @aim()
+}
+
+internal fn Stream.wants_guess(self, blocks_in_file: Size) -> Bool {
+  @ahead.size < @window.size and 0 <= @next_block < blocks_in_file
+}
+
+// Records that a buffer has next_block, or is loading it.
+internal fn Stream.add_guess(edit self, buffer: Size, edit buffers: Buffers) {
+  buffers.hold(buffer)
+  @ahead.push_back(Guess { block: @next_block, buffer })
+  @aim()
+}
+
+// Lets go of all but the nearest guesses. Their blocks stay until the buffers are reused.
+internal fn Stream.keep_guesses(edit self, count: Size, edit buffers: Buffers) {
+  while @ahead.size > count and @ahead.pop_back() is some(guess) { buffers.release(guess.buffer) }
+  @aim()
+}
+
+// The furthest block that has been read or guessed.
+fn Stream.frontier(self) -> Size { @ahead.last()?.block else @pattern.far_block(@last) }
+
+fn Stream.aim(edit self) {
+  @next_block = @pattern.block_after(@last, @frontier(), @shift)
+}

@@ -1,0 +1,58 @@
+// These tests have a file of 100 blocks of 4 bytes.
+fn whole(block: Size) -> Span { Span.new(4 * block, 4 * block + 4, 2) }
+
+fn stream_at(pattern: Pattern, block: Size) -> Stream {
+  Stream.new(pattern, whole(block), 0, Window.new(8), 2)
+}
+
+// Makes every guess that the stream wants, and returns all that it then has.
+fn fill(edit stream: Stream, edit buffers: Buffers) -> List<Size> {
+  while stream.wants_guess(100) {
+    id = buffers.start_loading(stream.next_block)
+    stream.add_guess(id, edit buffers)
+    buffers.finish_loading(id, [])
+  }
+
+  stream.ahead.map(guess => guess.block)
+}
+
+test "a stream guesses along its pattern, and stays inside the file" {
+  (pattern, from, expected) = each(
+    (Pattern.forward, 50, [51, 52].list()),
+    (Pattern.backward, 50, [49, 48].list()),
+    (Pattern.strided(40), 50, [60, 70].list()),
+    (Pattern.strided(-40), 15, [5].list()),
+    (Pattern.forward, 98, [99].list()),
+  )
+
+  var buffers = Buffers.new(20, 4), stream = stream_at(pattern, from)
+  expect fill(edit stream, edit buffers).map(block => Int(block)) == expected
+}
+
+test "each guess that's used widens the window, up to its limit" {
+  var buffers = Buffers.new(20, 4), stream = stream_at(:forward, 0), sizes = List<Int>()
+  for block in 1..=8 {
+    _ = fill(edit stream, edit buffers)
+    stream.advance(whole(block), block, edit buffers)
+    sizes.push(stream.window.size)
+  }
+
+  expect sizes == [3, 4, 5, 6, 7, 8, 8, 8]
+}
+
+test "a skip belongs to the stream only as far as it has guessed" {
+  var buffers = Buffers.new(20, 4), stream = stream_at(:forward, 0)
+  expect stream.fit(whole(2)) == :unrelated
+  _ = fill(edit stream, edit buffers)
+  expect stream.fit(whole(2)) == :further and stream.fit(whole(3)) == :unrelated
+}
+
+test "a guess holds its buffer until it's reached or let go" {
+  var buffers = Buffers.new(20, 4), stream = stream_at(:forward, 0)
+  _ = fill(edit stream, edit buffers)
+  expect buffers.spare_count == 18
+  stream.advance(whole(1), 1, edit buffers)
+  expect buffers.spare_count == 19
+  stream.keep_guesses(0, edit buffers)
+  expect buffers.spare_count == 20 and stream.next_block == 2
+}
