@@ -1,0 +1,92 @@
+// Sorts reads into streams, and chooses the stream to guess for next.
+import ./buffers { Buffers }
+import ./disk { Positive }
+import ./history { History, Tick }
+import ./pattern { Fit, Pattern }
+import ./span { Shift, Span }
+import ./stream { Stream }
+import ./window { Window }
+
+// A stride takes three reads to spot, so this leaves some room for reads that belong to no stream.
+const history_per_stream = 4
+
+internal type Tracker {
+  internal readonly streams: List<Stream> = [],
+  max_streams: Positive,
+  max_window: Size,
+  shift: Shift,
+  history: History,
+  now: Tick = 0,
+}
+
+internal fn Tracker.new(max_streams: Positive, max_window: Size, shift: Shift) -> Tracker {
+  Tracker { max_streams, max_window, shift, history: History.new(history_per_stream * max_streams) }
+}
+
+// Returns false if the read shows no movement, in which case nothing has changed.
+internal fn Tracker.observe(edit self, read: Span, edit buffers: Buffers) -> Bool {
+  (index, fit) = @best_fit(read)
+  if fit is :same_place or (fit is :unrelated and @history.is_repeat(read, @now)) { return false }
+
+  @now += 1
+  if fit is :unrelated {
+    if @history.spot(read) is some(pattern) { @start_stream(pattern, read, edit buffers) }
+    @history.remember(read, @now)
+  } else {
+    edit stream = @streams[index]
+    stream.advance(read, @now, edit buffers)
+
+    // A young stride may really be the first reads of several evenly spaced streams.
+    if stream.pattern is :strided(_) and stream.steps < @max_streams {
+      @history.remember(read, @now)
+    }
+  }
+
+  true
+}
+
+// Finds a stream that the read stays in or is the next step of, or else one that it skips along.
+fn Tracker.best_fit(self, read: Span) -> (Size, Fit) {
+  var best: (Size, Fit) = (0, :unrelated)
+  for index, stream in @streams {
+    match stream.fit(read) {
+      :same_place => return (index, :same_place)
+      :next => return (index, :next)
+      :further => best = (index, :further)
+      :unrelated => {}
+    }
+  }
+
+  best
+}
+
+// With no place free, a new stream replaces the one that has been still the longest. But it never
+// replaces one that's moving, or too many streams would push each other out before any paid off.
+fn Tracker.start_stream(edit self, pattern: Pattern, read: Span, edit buffers: Buffers) {
+  stream = Stream.new(pattern, read, @now, Window.new(@max_window), @shift)
+  if @streams.size < @max_streams {
+    @streams.push(stream)
+    return
+  }
+
+  stalest = @streams.find_min_by(other => other.moved_at) else panic("max_streams is at least 1")
+  if @now - @streams[stalest].moved_at <= @history.capacity { return }
+  @streams[stalest].keep_guesses(0, edit buffers)
+  @streams[stalest] = stream
+}
+
+// Of the streams that want a guess, finds the one with the fewest, which will run out soonest.
+internal fn Tracker.neediest(self, blocks_in_file: Size) -> Size? {
+  var found: Size? = none, fewest = Int.max_value()
+  for index, stream in @streams {
+    if stream.wants_guess(blocks_in_file) and stream.lead() < fewest {
+      (found, fewest) = (index, stream.lead())
+    }
+  }
+
+  found
+}
+
+internal fn Tracker.add_guess(edit self, index: Size, buffer: Size, edit buffers: Buffers) {
+  @streams[index].add_guess(buffer, edit buffers)
+}
