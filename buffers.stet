@@ -2,7 +2,8 @@
 // block. The others are spare, and are reused starting with the one that was used longest ago.
 import ./slot_index { SlotIndex }
 
-type Stage = empty | loading | ready
+// A buffer is awaited if it's loading, and the current read needs its block.
+type Stage = empty | loading | awaited | ready
 
 // The spare buffers are linked in a ring by older and newer.
 data Buffer { block: Size = 0, stage: Stage = :empty, holds: Size = 0, older: Size, newer: Size }
@@ -34,6 +35,14 @@ internal fn Buffers.find(self, block: Size) -> Size? { @by_block.find(block) }
 internal fn Buffers.block_in(self, id: Size) -> Size { @buffers[id].block }
 
 internal fn Buffers.is_ready(self, id: Size) -> Bool { @buffers[id].stage is :ready }
+
+internal fn Buffers.is_awaited(self, id: Size) -> Bool { @buffers[id].stage is :awaited }
+
+internal fn Buffers.mark_awaited(edit self, id: Size) {
+  require @buffers[id].stage is :loading
+
+  @buffers[id].stage = :awaited
+}
 
 // Returns part of a buffer's block, by positions inside the block.
 internal fn Buffers.bytes(self, id: Size, from: Size, to: Size) -> [u8] {

@@ -1,10 +1,13 @@
-// Reads a file on a simulated disk through a fixed set of buffers.
+// Reads a file on a simulated disk through a fixed set of buffers. It picks out the streams that
+// move forward, backward or by a regular jump, and fetches ahead of each one.
 
 pub module
 
 import ./buffers { Buffers }
 import ./disk { Transfer }
+import ./pattern
 import ./span { Shift, Span }
+import ./tracker { Tracker }
 
 pub type Delay = disk.Delay
 pub type Positive = disk.Positive
@@ -12,12 +15,16 @@ pub type SimulatedDisk = disk.SimulatedDisk
 pub type DiskSettings = disk.DiskSettings
 pub type Request = disk.Request
 pub type Purpose = disk.Purpose
+pub type Pattern = pattern.Pattern
+pub type Jump = pattern.Jump
 
 pub type BlockSize = Size where it.is_power_of_two()
 
 pub data Settings {
   block_size: BlockSize = 4096,  // The size of a buffer, and of a request to the disk.
-  buffers: Positive = 512,
+  buffers: Positive = 512,       // Guesses may hold half of them.
+  max_streams: Positive = 8,
+  max_window: Size = 32,  // In blocks, for each stream. With 0, nothing is guessed.
 }
 
 pub data Counts {
@@ -25,24 +32,51 @@ pub data Counts {
   bytes_read: Size = 0,
   waits: Size = 0,  // The reads that had to wait for the disk.
   time_waited: Duration = 0s,
-  bytes_fetched: Size = 0,
+
+  // The reads that didn't wait, and were the first to use a block that a guess had fetched.
+  waits_avoided: Size = 0,
+  bytes_fetched: Size = 0,  // For real requests and guesses together.
+  bytes_guessed: Size = 0,
+  bytes_used: Size = 0,     // Of those guessed. A block counts in full once any of it is read.
+  bytes_in_vain: Size = 0,  // Of those guessed. Their buffer was reused before any was read.
 }
 
-pub type Reader {
+// The guessed bytes that haven't been read, but still could be.
+pub fn Counts.bytes_pending(self) -> Int { @bytes_guessed - @bytes_used - @bytes_in_vain }
+
+pub data StreamInfo {
+  pattern: Pattern,
+  position: Size,  // Where its latest step started.
+  window: Size,    // How many blocks may be guessed ahead of it.
+  lead: Size,      // How many are.
+}
+
+pub unique type Reader {
   pub readonly disk: SimulatedDisk,
   pub readonly counts: Counts = Counts {},
   shift: Shift,
   buffers: Buffers,
+  tracker: Tracker,
+
+  // For each buffer, the size of its block if that was guessed and hasn't been read, or else 0.
+  unread: List<Size>,
+
+  // Guesses leave this many buffers spare, for real requests and for blocks that are being read.
+  reserve: Positive,
 
   // The blocks that the current read needs, and that haven't been sent to the disk yet.
   unsent: Deque<Size> = Deque(),
 }
 
 pub fn Reader.new(take disk: SimulatedDisk, settings: Settings = Settings {}) -> Reader {
+  shift = settings.block_size.trailing_zeros()
   Reader {
     disk,
-    shift: settings.block_size.trailing_zeros(),
+    shift,
     buffers: Buffers.new(settings.buffers, settings.block_size),
+    tracker: Tracker.new(settings.max_streams, settings.max_window, shift),
+    unread: List.filled(settings.buffers, 0),
+    reserve: settings.buffers.ceil_div(2),
   }
 }
 
@@ -60,19 +94,44 @@ pub fn Reader.read(edit self, at: Size, edit into: [u8]) -> Size {
   size
 }
 
-// Lets simulated time go by, as it would while the caller works on what it has read.
+// Lets simulated time go by, as it would while the caller works on what it has read. The disk
+// goes on fetching guesses meanwhile.
 pub fn Reader.pass_time(edit self, time: Delay) {
   deadline = @disk.now + time
-  while @disk.wait_until(deadline) is some(transfer) { @store(transfer) }
+  while @disk.wait_until(deadline) is some(transfer) {
+    @store(transfer)
+    @feed_disk()
+  }
+}
+
+// The streams that are being followed, in no particular order.
+pub fn Reader.streams(self) -> List<StreamInfo> {
+  @tracker.streams.map(stream => StreamInfo {
+    pattern: stream.pattern,
+    position: stream.last.start,
+    window: stream.window.size,
+    lead: stream.lead(),
+  })
+}
+
+// Returns the final counts, in which the guesses that were still pending are in vain too.
+pub fn Reader.close(take self) -> Counts {
+  Counts { ..@counts, bytes_in_vain: @counts.bytes_in_vain + @unread.sum() }
 }
 
 fn Reader.read_span(edit self, span: Span, edit into: [u8]) {
+  has_moved = @tracker.observe(span, edit @buffers)
+  used_before = @counts.bytes_used
+
   // What's here is copied first, since fetching the rest may reuse its buffers.
   var missing = 0
   for block in span.first_block..=span.last_block {
     match @buffers.find(block) {
       some(id) if @buffers.is_ready(id) => @deliver(id, span, edit into)
-      some(_) => missing += 1
+      some(id) => {
+        missing += 1
+        @buffers.mark_awaited(id)
+      }
       none => {
         missing += 1
         @unsent.push_back(block)
@@ -80,7 +139,13 @@ fn Reader.read_span(edit self, span: Span, edit into: [u8]) {
     }
   }
 
-  if missing > 0 { @wait_for(missing, span, edit into) }
+  if missing > 0 {
+    @wait_for(missing, span, edit into)
+  } else if @counts.bytes_used > used_before {
+    @counts.waits_avoided += 1
+  }
+
+  if missing > 0 or has_moved { @feed_disk() }
 }
 
 // Copies out each missing block as it arrives, in whatever order, which frees its buffer for the
@@ -91,13 +156,18 @@ fn Reader.wait_for(edit self, missing: Size, span: Span, edit into: [u8]) {
   while left > 0 {
     @feed_disk()
     transfer = @disk.wait()
+
+    // Being inside the span isn't enough, since a block that's already copied may be guessed again.
+    is_awaited = @buffers.is_awaited(transfer.tag)
     @store(transfer)
-    if span.touches(@buffers.block_in(transfer.tag)) {
+    if is_awaited {
       @deliver(transfer.tag, span, edit into)
       left -= 1
     }
   }
 
+  // Others may have ended at the same instant, and the next read needn't wait for those.
+  while @disk.wait_until(@disk.now) is some(transfer) { @store(transfer) }
   @counts.waits += 1
   @counts.time_waited += @disk.now - began
 }
@@ -109,20 +179,37 @@ fn Reader.deliver(edit self, id: Size, span: Span, edit into: [u8]) {
   to = min(span.end, base + (1 << @shift))
   into[from - span.start..to - span.start].copy_from(@buffers.bytes(id, from - base, to - base))
   @buffers.touch(id)
+  @counts.bytes_used += replace(edit @unread[id], 0)
 }
 
+// Guesses are never queued. Each is chosen when the disk has room for it, so none can be stale, or
+// stand in line before a real request.
 fn Reader.feed_disk(edit self) {
-  while @disk.has_room() and @buffers.spare_count > 0 {
-    block = @unsent.pop_front() else return
-    @fetch(:real, block)
+  while @disk.has_room() and @buffers.spare_count > 0 and @unsent.pop_front() is some(block) {
+    @buffers.mark_awaited(@fetch(:real, block))
+  }
+
+  blocks_in_file = (@size() + (1 << @shift) - 1) >> @shift
+  while @unsent.is_empty() and @disk.has_room() and @buffers.spare_count > @reserve {
+    index = @tracker.neediest(blocks_in_file) else return
+    block = @tracker.streams[index].next_block
+    id = @buffers.find(block) else @fetch(:guess, block)
+    @tracker.add_guess(index, id, edit @buffers)
   }
 }
 
-fn Reader.fetch(edit self, purpose: Purpose, block: Size) {
+// Sends a request for a block that no buffer has, and returns the buffer that it will go to.
+fn Reader.fetch(edit self, purpose: Purpose, block: Size) -> Size {
   offset = block << @shift
   size = min(1 << @shift, @size() - offset)
-  @disk.send(purpose, offset, size, tag: @buffers.start_loading(block))
+  id = @buffers.start_loading(block)
+  @disk.send(purpose, offset, size, tag: id)
+
+  guessed = if purpose is :guess { size } else { 0 }
   @counts.bytes_fetched += size
+  @counts.bytes_guessed += guessed
+  @counts.bytes_in_vain += replace(edit @unread[id], guessed)
+  id
 }
 
 fn Reader.store(edit self, transfer: Transfer) {

@@ -24,3 +24,21 @@ pub fn read(edit reader: Reader, at: Size, size: Size = block) {
   expect reader.read(at, edit into) == size
   expect into == reader.disk.contents[at..at + size]
 }
+
+// Reads at each position, and then works for long enough that every guess arrives.
+pub fn read_slowly(edit reader: Reader, starts: [Int], size: Size = block) {
+  for at in starts {
+    read(edit reader, at, size)
+    reader.pass_time(1s)
+  }
+}
+
+pub fn run_of(start: Int, jump: Int, count: Size) -> List<Int> {
+  List.filled_by(count, i => start + i * jump)
+}
+
+// Takes one position from each run in turn.
+pub fn interleaved(runs: [List<Int>]) -> List<Int> {
+  rounds = runs.map(run => run.size).max() else 0
+  run_of(0, 1, rounds).flat_map(round => runs.filter_map(run => run.get(round)))
+}

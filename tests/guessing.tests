@@ -1,0 +1,87 @@
+import random
+import readahead { DiskSettings, Pattern, Settings }
+import ./helpers { block, interleaved, read, read_slowly, reader_of, run_of, steady }
+
+test "a stream waits only until it's recognized" {
+  (jump, size, pattern, waits) = each(
+    (block, block, Pattern.forward, 2),
+    (-block, block, Pattern.backward, 2),
+    (1, 1, Pattern.forward, 2),
+    (-3, 3, Pattern.backward, 2),
+    (5 * block, block, Pattern.strided(5 * block), 3),
+    (-71, 1, Pattern.strided(-71), 3),
+    (101, 9, Pattern.strided(101), 3),
+  )
+
+  var reader = reader_of(2000)
+  read_slowly(edit reader, run_of(1000 * block, jump, 150), size)
+  expect reader.counts.waits == waits
+  expect reader.streams().map(stream => stream.pattern) == [pattern]
+}
+
+test "a forward stream's reads may have any sizes" {
+  var reader = reader_of(2000), rng = random.new(2), at = 0
+  for _ in 0..300 {
+    size = 1 + rng.below(if at < 8 * block { block } else { 5 * block })
+    read_slowly(edit reader, [at], size)
+    at += size
+  }
+
+  expect reader.counts.waits == 2
+}
+
+test "interleaved streams are each fetched ahead, among reads that belong to none" {
+  var reader = reader_of(60_000), rng = random.new(3)
+  strays = List.filled_by(60, _ => rng.between(20_000 * block, 59_000 * block))
+  read_slowly(edit reader, interleaved([
+    run_of(0, block, 60),
+    run_of(1000 * block, -block, 60),
+    run_of(2000 * block, 7 * block, 60),
+    run_of(9000 * block, -11 * block, 60),
+    strays,
+  ]))
+
+  expect reader.counts.waits == 2 + 2 + 3 + 3 + strays.size
+
+  // The first three reads happen to be a stride, and two of the strays are neighbors. Neither
+  // grows.
+  expect reader.streams().map(stream => stream.window).sorted() == [2, 2, 32, 32, 32, 32]
+  expect reader.streams().all(stream => stream.lead == stream.window)
+}
+
+test "a fast stream doesn't push out a slow one's guesses" {
+  var reader = reader_of(2000, Settings { block_size: block, buffers: 64, max_window: 8 })
+  read_slowly(edit reader, run_of(0, block, 10))
+  for round in 0..20 {
+    read_slowly(edit reader, run_of((100 + 30 * round) * block, block, 30) + [(10 + round) * block])
+  }
+
+  expect reader.counts.waits == 4
+}
+
+test "a caller that never pauses still gains, as the disk works on several guesses at once" {
+  var reader = reader_of(802)
+  for at in run_of(0, block, 802) { read(edit reader, at) }
+  expect reader.disk.now == 102ms and reader.counts.bytes_fetched == 802 * block
+}
+
+test "a real request goes before the guesses that haven't been sent" {
+  var reader = reader_of(100, disk: DiskSettings { ..steady, depth: 1 })
+  for at in [0, block] { read(edit reader, at) }
+  read(edit reader, 50 * block, 2 * block)
+  sent = reader.disk.log.map(request => "{request.purpose.name} {request.offset / block}")
+  expect sent == ["real 0", "real 1", "guess 2", "real 50", "real 51", "guess 3"]
+}
+
+test "with no window, or only one buffer, nothing is guessed" {
+  settings = each(Settings { max_window: 0 }, Settings { buffers: 1 })
+  var reader = reader_of(20, Settings { ..settings, block_size: block })
+  read_slowly(edit reader, run_of(0, block, 20))
+  expect reader.counts.waits == 20 and reader.disk.log.all(request => request.purpose is :real)
+}
+
+test "guesses hold no more than half of the buffers, and share them evenly" {
+  var reader = reader_of(2000, Settings { block_size: block, buffers: 24 })
+  read_slowly(edit reader, interleaved([0, 500, 1300].map(at => run_of(at * block, block, 50))))
+  expect reader.streams().map(stream => stream.lead) == [4, 4, 4]
+}
