@@ -70,13 +70,16 @@ pub unique type Reader {
 
 pub fn Reader.new(take disk: SimulatedDisk, settings: Settings = Settings {}) -> Reader {
   shift = settings.block_size.trailing_zeros()
+  reserve = settings.buffers.ceil_div(2)
   Reader {
     disk,
     shift,
     buffers: Buffers.new(settings.buffers, settings.block_size),
-    tracker: Tracker.new(settings.max_streams, settings.max_window, shift),
+
+    // A guess is kept for as long as a block that has been read would be.
+    tracker: Tracker.new(settings.max_streams, settings.max_window, patience: reserve, shift),
     unread: List.filled(settings.buffers, 0),
-    reserve: settings.buffers.ceil_div(2),
+    reserve,
   }
 }
 

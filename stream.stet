@@ -13,6 +13,7 @@ internal type Stream {
   internal readonly moved_at: Tick,
   internal readonly steps: Size = 0,  // How many reads have followed the one that showed it.
   internal readonly window: Window,
+  internal readonly judged_at: Tick,  // When its window was last judged.
 
   // The guesses in the order that the stream should reach them. Each holds its buffer, so that a
   // fast stream can't push out a slow one's.
@@ -31,7 +32,7 @@ internal fn Stream.new(
   shift: Shift,
 ) -> Stream {
   next_block = pattern.block_after(read, pattern.far_block(read), shift)
-  Stream { pattern, last: read, moved_at: now, window, next_block, shift }
+  Stream { pattern, last: read, moved_at: now, judged_at: now, window, next_block, shift }
 }
 
 // How many blocks have been guessed and not reached.
@@ -50,19 +51,31 @@ internal fn Stream.fit(self, read: Span) -> Fit {
 // Moves on to a read that fits as the next step or a further one.
 internal fn Stream.advance(edit self, read: Span, now: Tick, edit buffers: Buffers) {
   far_block = @pattern.far_block(read)
-  var used = 0
+  var used = 0, unused = 0
   while @ahead.first() is some(guess) and not @pattern.is_before(far_block, guess.block) {
-    if read.touches(guess.block) { used += 1 }
+    if read.touches(guess.block) { used += 1 } else { unused += 1 }
     buffers.release(guess.buffer)
     @ahead.pop_front()
   }
 
-  @window.widen(used)
   @last = read
   @moved_at = now
   @steps += 1
-  @aim()
+  @judge(used, unused, now, edit buffers)
 }
+
+// Called when the stream has left its guesses unused for too long.
+internal fn Stream.expire(edit self, now: Tick, edit buffers: Buffers) {
+  @judge(used: 0, unused: 1, now, edit buffers)
+}
+
+fn Stream.judge(edit self, used: Size, unused: Size, now: Tick, edit buffers: Buffers) {
+  @window.judge(used, unused)
+  @judged_at = now
+  @keep_guesses(@window.size, edit buffers)
+}
+
+internal fn Stream.reopen(edit self) { @window.reopen() }
 
 internal fn Stream.wants_guess(self, blocks_in_file: Size) -> Bool {
   @ahead.size < @window.size and 0 <= @next_block < blocks_in_file

@@ -16,11 +16,22 @@ internal type Tracker {
   max_window: Size,
   shift: Shift,
   history: History,
+
+  // How many ticks a stream may leave its guesses unused before its window is halved.
+  patience: Size,
   now: Tick = 0,
 }
 
-internal fn Tracker.new(max_streams: Positive, max_window: Size, shift: Shift) -> Tracker {
-  Tracker { max_streams, max_window, shift, history: History.new(history_per_stream * max_streams) }
+internal fn Tracker.new(
+  max_streams: Positive,
+  max_window: Size,
+  patience: Size,
+  shift: Shift,
+) -> Tracker {
+  history = History.new(history_per_stream * max_streams)
+
+  // Every stream has to get its turn before any is called late.
+  Tracker { max_streams, max_window, shift, patience: max(patience, history.capacity), history }
 }
 
 // Returns false if the read shows no movement, in which case nothing has changed.
@@ -33,16 +44,26 @@ internal fn Tracker.observe(edit self, read: Span, edit buffers: Buffers) -> Boo
     if @history.spot(read) is some(pattern) { @start_stream(pattern, read, edit buffers) }
     @history.remember(read, @now)
   } else {
-    edit stream = @streams[index]
-    stream.advance(read, @now, edit buffers)
+    @follow(index, read, edit buffers)
+  }
 
-    // A young stride may really be the first reads of several evenly spaced streams.
-    if stream.pattern is :strided(_) and stream.steps < @max_streams {
-      @history.remember(read, @now)
-    }
+  for edit stream in @streams {
+    if @now - stream.judged_at > @patience { stream.expire(@now, edit buffers) }
   }
 
   true
+}
+
+fn Tracker.follow(edit self, index: Size, read: Span, edit buffers: Buffers) {
+  edit stream = @streams[index]
+
+  // The window is shut, but a guess made at the last step would have been used in time.
+  deserves_window = stream.window.size == 0 and @now - stream.moved_at <= @patience
+  stream.advance(read, @now, edit buffers)
+  if deserves_window { stream.reopen() }
+
+  // A young stride may really be the first reads of several evenly spaced streams.
+  if stream.pattern is :strided(_) and stream.steps < @max_streams { @history.remember(read, @now) }
 }
 
 // Finds a stream that the read stays in or is the next step of, or else one that it skips along.

@@ -1,6 +1,7 @@
 // Has a tracker watch reads of single bytes, from blocks of 4.
 fn after_reading(starts: [Int], max_streams: Positive = 8) -> Tracker {
-  var tracker = Tracker.new(max_streams, 8, 2), buffers = Buffers.new(1, 4)
+  var tracker = Tracker.new(max_streams, max_window: 8, patience: 100, shift: 2)
+  var buffers = Buffers.new(1, 4)
   for start in starts {
     _ = tracker.observe(Span.new(start, start + 1, 2), edit buffers)
   }

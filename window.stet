@@ -8,9 +8,23 @@ const opening_size = 2
 
 internal fn Window.new(limit: Size) -> Window { Window { size: min(opening_size, limit), limit } }
 
-// Each guess that a step uses earns one more, so the window doubles each time it's used up.
-internal fn Window.widen(edit self, used: Size) {
-  claim @size == min(old @size + used, @limit) and @limit == old @limit
+// Resizes the window by what became of some guesses. Each one that was used earns one more, so the
+// window doubles each time it's used up. But each one that went unused halves it.
+internal fn Window.judge(edit self, used: Size, unused: Size) {
+  claim @limit == old @limit
+  claim if unused == 0 { @size == min(old @size + used, @limit) } else { @size <= old @size / 2 }
 
-  @size = min(@size + used, @limit)
+  // However many others were used, waste always costs an open window something.
+  claim if unused > 0 and old @size > 0 { @size < old @size }
+
+  if unused == 0 { @size = min(@size + used, @limit) }
+  for _ in 0..unused { @size /= 2 }
+}
+
+// A shut window makes no guesses that could widen it, so it needs another way back.
+internal fn Window.reopen(edit self) {
+  claim @limit == old @limit
+  claim if old @size > 0 { @size == old @size } else { (@size > 0) == (@limit > 0) }
+
+  if @size == 0 { @size = min(opening_size, @limit) }
 }

@@ -44,8 +44,8 @@ test "interleaved streams are each fetched ahead, among reads that belong to non
   expect reader.counts.waits == 2 + 2 + 3 + 3 + strays.size
 
   // The first three reads happen to be a stride, and two of the strays are neighbors. Neither
-  // grows.
-  expect reader.streams().map(stream => stream.window).sorted() == [2, 2, 32, 32, 32, 32]
+  // grows, and the older has been halved.
+  expect reader.streams().map(stream => stream.window).sorted() == [1, 2, 32, 32, 32, 32]
   expect reader.streams().all(stream => stream.lead == stream.window)
 }
 

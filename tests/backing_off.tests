@@ -1,0 +1,55 @@
+import random
+import readahead { Reader, Settings }
+import ./helpers { block, read_slowly, reader_of, run_of }
+
+// A stream that's still for more than 32 reads is late.
+const settings = Settings { block_size: block, buffers: 64, max_streams: 2 }
+
+fn window(reader: Reader) -> Size { reader.streams()[0].window }
+
+// Reads scattered bytes, far from the streams in these tests.
+fn read_elsewhere(edit reader: Reader, edit rng: random.Rng, count: Size) {
+  read_slowly(edit reader, List.filled_by(count, _ => rng.between(2000 * block, 90_000 * block)), 1)
+}
+
+test "each guess that a stream skips halves its window, and steady reading widens it again" {
+  jump = each(block, -block, 3 * block, -5 * block)
+  var reader = reader_of(2000, settings), at = 1000 * block + 39 * jump, windows = List<Int>()
+  read_slowly(edit reader, run_of(1000 * block, jump, 40))
+  expect window(reader) == 32
+  for steps in [2, 3, 2, 1, 1, 1] {
+    at += steps * jump
+    read_slowly(edit reader, [at])
+    windows.push(window(reader))
+  }
+
+  expect windows == [16, 4, 2, 3, 4, 5]
+  expect reader.counts.waits <= 3
+}
+
+test "a stream that stops has its window halved until it's shut, and its buffers go to others" {
+  var reader = reader_of(90_001, settings), rng = random.new(1), windows = List<Int>()
+  read_slowly(edit reader, run_of(0, block, 40))
+  for _ in 0..7 {
+    read_elsewhere(edit reader, edit rng, 33)
+    windows.push(window(reader))
+  }
+
+  expect windows == [16, 8, 4, 2, 1, 0, 0]
+  read_elsewhere(edit reader, edit rng, 64)
+  expect reader.counts.bytes_in_vain == 32 * block and reader.counts.bytes_pending() == 0
+}
+
+test "a stream that's always late gets no more guesses, until it speeds up" {
+  var reader = reader_of(90_001, Settings { ..settings, max_streams: 8 }), rng = random.new(1)
+  read_slowly(edit reader, run_of(0, block, 5))
+  for at in run_of(5 * block, block, 10) {
+    read_elsewhere(edit reader, edit rng, 110)
+    read_slowly(edit reader, [at])
+    expect window(reader) == 0
+  }
+
+  waits = reader.counts.waits
+  read_slowly(edit reader, run_of(15 * block, block, 50))
+  expect reader.counts.waits == waits + 1 and window(reader) == 32
+}
