@@ -10,6 +10,7 @@ data Guess { block: Size, buffer: Size }
 internal type Stream {
   internal readonly pattern: Pattern,
   internal readonly last: Span,
+  last_jump: Int = 0,  // From the start of the read before the last.
   internal readonly moved_at: Tick,
   internal readonly steps: Size = 0,  // How many reads have followed the one that showed it.
   internal readonly window: Window,
@@ -58,7 +59,15 @@ internal fn Stream.advance(edit self, read: Span, now: Tick, edit buffers: Buffe
     @ahead.pop_front()
   }
 
+  // Skipping by the same distance twice means that the stream really has that stride.
+  jump = read.start - @last.start
+  if jump == @last_jump and @pattern.fit(@last, read) is :further {
+    @keep_guesses(0, edit buffers)
+    @pattern = :strided(jump)
+  }
+
   @last = read
+  @last_jump = jump
   @moved_at = now
   @steps += 1
   @judge(used, unused, now, edit buffers)

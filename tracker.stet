@@ -62,20 +62,21 @@ fn Tracker.follow(edit self, index: Size, read: Span, edit buffers: Buffers) {
   stream.advance(read, @now, edit buffers)
   if deserves_window { stream.reopen() }
 
-  // A young stride may really be the first reads of several evenly spaced streams.
-  if stream.pattern is :strided(_) and stream.steps < @max_streams { @history.remember(read, @now) }
+  // A young stream may have been misjudged. It could be the first reads of several evenly spaced
+  // streams, or of a short stride.
+  if stream.steps < @max_streams { @history.remember(read, @now) }
 }
 
 // Finds a stream that the read stays in or is the next step of, or else one that it skips along.
+// Of several, the one that moved last wins. Otherwise a stream that has stopped, or one with a
+// multiple of the true stride, would take reads from the stream that they belong to.
 fn Tracker.best_fit(self, read: Span) -> (Size, Fit) {
-  var best: (Size, Fit) = (0, :unrelated)
+  var best: (Size, Fit) = (0, :unrelated), best_rank = (false, -1)
   for index, stream in @streams {
-    match stream.fit(read) {
-      :same_place => return (index, :same_place)
-      :next => return (index, :next)
-      :further => best = (index, :further)
-      :unrelated => {}
-    }
+    fit = stream.fit(read)
+    if fit is :unrelated { continue }
+    rank = (fit is not :further, Int(stream.moved_at))
+    if rank > best_rank { (best, best_rank) = ((index, fit), rank) }
   }
 
   best

@@ -85,3 +85,31 @@ test "guesses hold no more than half of the buffers, and share them evenly" {
   read_slowly(edit reader, interleaved([0, 500, 1300].map(at => run_of(at * block, block, 50))))
   expect reader.streams().map(stream => stream.lead) == [4, 4, 4]
 }
+
+test "a stride that starts in neighboring blocks isn't taken for forward or backward for long" {
+  jump = each(block + 2..2 * block) * each(1, -1)
+  var reader = reader_of(2000)
+  read_slowly(edit reader, run_of(1000 * block + each(0, 7, 15), jump, 200), size: 1)
+
+  // Any other stream was a false start, and never grew.
+  grown = reader.streams().filter(stream => stream.window > 2)
+  expect grown.map(stream => stream.pattern) == [:strided(jump)]
+  expect reader.counts.waits <= 4 and reader.close().bytes_in_vain <= (32 + 3) * block
+}
+
+test "a stream that changes to a longer stride is followed without a wait" {
+  jump = each(block, -block, 3 * block)
+  var reader = reader_of(2000)
+  read_slowly(edit reader, run_of(1000 * block, jump, 40))
+  waits = reader.counts.waits
+  read_slowly(edit reader, run_of(1000 * block + 41 * jump, 2 * jump, 50))
+  expect reader.streams().map(stream => (stream.pattern, stream.window))
+    == [(:strided(2 * jump), 32)]
+  expect reader.counts.waits == waits
+}
+
+test "a stream isn't disturbed by passing the place where another stopped" {
+  var reader = reader_of(2000)
+  read_slowly(edit reader, run_of(150 * block, -10 * block, 6) + run_of(0, block, 103))
+  expect reader.streams()[1].window == 32
+}
