@@ -10,6 +10,15 @@ import ./window { Window }
 // A stride takes three reads to spot, so this leaves some room for reads that belong to no stream.
 const history_per_stream = 4
 
+// A stream that stops before this many steps was a false start.
+const trial_steps = 3
+
+// A short stream is over before its own window can shrink, so the tracker learns from them as a
+// group. False starts raise its doubt, and streams that pass their trial lower it. From wary_doubt
+// up, a new stream gets no guesses until it has passed.
+const wary_doubt = 2
+const max_doubt = 3
+
 internal type Tracker {
   internal readonly streams: List<Stream> = [],
   max_streams: Positive,
@@ -20,6 +29,7 @@ internal type Tracker {
   // How many ticks a stream may leave its guesses unused before its window is halved.
   patience: Size,
   now: Tick = 0,
+  doubt: Size = 0,
 }
 
 internal fn Tracker.new(
@@ -47,11 +57,17 @@ internal fn Tracker.observe(edit self, read: Span, edit buffers: Buffers) -> Boo
     @follow(index, read, edit buffers)
   }
 
+  @age_streams(edit buffers)
+  true
+}
+
+// Runs once in every tick.
+fn Tracker.age_streams(edit self, edit buffers: Buffers) {
   for edit stream in @streams {
     if @now - stream.judged_at > @patience { stream.expire(@now, edit buffers) }
+    has_just_stopped = @now - stream.moved_at == @history.capacity
+    if has_just_stopped and stream.steps < trial_steps and @doubt < max_doubt { @doubt += 1 }
   }
-
-  true
 }
 
 fn Tracker.follow(edit self, index: Size, read: Span, edit buffers: Buffers) {
@@ -60,7 +76,8 @@ fn Tracker.follow(edit self, index: Size, read: Span, edit buffers: Buffers) {
   // The window is shut, but a guess made at the last step would have been used in time.
   deserves_window = stream.window.size == 0 and @now - stream.moved_at <= @patience
   stream.advance(read, @now, edit buffers)
-  if deserves_window { stream.reopen() }
+  if deserves_window and stream.steps >= trial_steps { stream.reopen() }
+  if stream.steps == trial_steps and @doubt > 0 { @doubt -= 1 }
 
   // A young stream may have been misjudged. It could be the first reads of several evenly spaced
   // streams, or of a short stride.
@@ -85,7 +102,8 @@ fn Tracker.best_fit(self, read: Span) -> (Size, Fit) {
 // With no place free, a new stream replaces the one that has been still the longest. But it never
 // replaces one that's moving, or too many streams would push each other out before any paid off.
 fn Tracker.start_stream(edit self, pattern: Pattern, read: Span, edit buffers: Buffers) {
-  stream = Stream.new(pattern, read, @now, Window.new(@max_window), @shift)
+  window = if @doubt >= wary_doubt { Window.shut(@max_window) } else { Window.new(@max_window) }
+  stream = Stream.new(pattern, read, @now, window, @shift)
   if @streams.size < @max_streams {
     @streams.push(stream)
     return

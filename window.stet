@@ -8,6 +8,8 @@ const opening_size = 2
 
 internal fn Window.new(limit: Size) -> Window { Window { size: min(opening_size, limit), limit } }
 
+internal fn Window.shut(limit: Size) -> Window { Window { size: 0, limit } }
+
 // Resizes the window by what became of some guesses. Each one that was used earns one more, so the
 // window doubles each time it's used up. But each one that went unused halves it.
 internal fn Window.judge(edit self, used: Size, unused: Size) {

@@ -53,3 +53,33 @@ test "a stream that's always late gets no more guesses, until it speeds up" {
   read_slowly(edit reader, run_of(15 * block, block, 50))
   expect reader.counts.waits == waits + 1 and window(reader) == 32
 }
+
+// Reads a few blocks in a row, at each of many scattered places.
+fn read_short_runs(edit reader: Reader, edit rng: random.Rng, runs: Size, length: Size) {
+  for _ in 0..runs {
+    read_slowly(edit reader, run_of(rng.between(2000, 89_000) * block, block, length))
+  }
+}
+
+test "runs that are too short to pay off stop getting guesses" {
+  var reader = reader_of(90_000, Settings { block_size: block }), rng = random.new(1)
+  length = each(2, 3, 4)
+  read_short_runs(edit reader, edit rng, 30, length)
+  guessed = reader.counts.bytes_guessed
+  read_short_runs(edit reader, edit rng, 200, length)
+  expect guessed > 0 and reader.counts.bytes_guessed == guessed
+}
+
+test "after those, long runs are on trial until two have passed" {
+  var reader = reader_of(90_000, Settings { block_size: block }), rng = random.new(1)
+  var waits = List<Int>()
+  read_short_runs(edit reader, edit rng, 50, length: 2)
+  read_slowly(edit reader, List.filled_by(40, _ => rng.between(2000 * block, 89_000 * block)), 1)
+  for start in [0, 700, 300, 1500] {
+    before = reader.counts.waits
+    read_slowly(edit reader, run_of(start * block, block, 50))
+    waits.push(reader.counts.waits - before)
+  }
+
+  expect waits == [5, 5, 2, 2]
+}
