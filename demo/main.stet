@@ -1,0 +1,81 @@
+// Reads a slow disk in several ways, with read-ahead and without, and prints what it saved.
+import random
+import readahead { Counts, Pattern, Reader, Settings, SimulatedDisk }
+import unicode
+
+const file_size = 16 << 20
+const record_size = 512
+const reads = 2000
+
+table Workload | title: Str {
+  forward      | "forward"
+  backward     | "backward"
+  strided      | "strided"
+  interleaved  | "all three in turn"
+  short_runs   | "short runs"
+  scattered    | "scattered"
+}
+
+// Where a workload's read number n starts.
+fn Workload.position(self, n: Size) -> Size {
+  match self {
+    :forward => forward(n)
+    :backward => backward(n)
+    :strided => strided(n)
+    :interleaved => [forward(n / 3), backward(n / 3), strided(n / 3)][n % 3]
+    :short_runs => somewhere(n / 12) + n % 12 * record_size
+    :scattered => somewhere(n)
+  }
+}
+
+fn forward(n: Size) -> Size { n * record_size }
+fn backward(n: Size) -> Size { file_size - (n + 1) * record_size }
+fn strided(n: Size) -> Size { 1_100_000 + n * 7000 }
+fn somewhere(seed: Int) -> Size { random.new(seed).below(file_size - 12 * record_size) }
+
+fn run(workload: Workload, file: [u8], settings: Settings) -> Reader {
+  var reader = Reader.new(SimulatedDisk.new(copy file), settings)
+  var record = [u8(0); record_size]
+  for n in 0..reads {
+    _ = reader.read(workload.position(n), edit record)
+    reader.pass_time(50us)  // This stands for the work that a program does on each record.
+  }
+
+  reader
+}
+
+fn waiting(counts: Counts) -> Text { "{counts.waits} ({counts.time_waited.ms()} ms)" }
+
+fn describe(pattern: Pattern) -> Text {
+  match pattern {
+    :forward => "forward"
+    :backward => "backward"
+    :strided(jump) => "by jumps of {jump} bytes"
+  }
+}
+
+fn main() {
+  file = random.new(1).bytes(file_size)
+  var rows: List<List<Text>> = [["", "waits without", "waits with", "avoided", "KiB in vain"]]
+  for workload in Workload.all {
+    plain = run(workload, file, Settings { max_window: 0 }).close()
+    counts = run(workload, file, Settings {}).close()
+    in_vain = counts.bytes_in_vain / 1024
+    rows.push([
+      workload.title,
+      waiting(plain),
+      waiting(counts),
+      "{counts.waits_avoided}",
+      "{in_vain}",
+    ])
+  }
+
+  Console.print("{reads} reads of {record_size} bytes, from a disk that takes 1 ms to answer:\n")
+  Console.print(unicode.format_table(rows, [:left, :right, :right, :right, :right]))
+  Console.print("The streams that were found when all three took turns:")
+  for stream in run(:interleaved, file, Settings {}).streams() {
+    Console.print(
+      "  {describe(stream.pattern)}, at {stream.position}, with a window of {stream.window} blocks"
+    )
+  }
+}
