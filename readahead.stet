@@ -3,8 +3,10 @@
 
 pub module
 
+import hint
 import ./buffers { Buffers }
 import ./disk { Transfer }
+import ./history { Tick }
 import ./pattern
 import ./span { Shift, Span }
 import ./tracker { Tracker }
@@ -51,15 +53,19 @@ pub data StreamInfo {
   lead: Size,      // How many are.
 }
 
+// What has been made of the block in one buffer.
+data Usage {
+  unread: Size = 0,  // Its size, if it was guessed and hasn't been read.
+  read_at: Tick? = none,
+}
+
 pub unique type Reader {
   pub readonly disk: SimulatedDisk,
   pub readonly counts: Counts = Counts {},
   shift: Shift,
   buffers: Buffers,
   tracker: Tracker,
-
-  // For each buffer, the size of its block if that was guessed and hasn't been read, or else 0.
-  unread: List<Size>,
+  usage: List<Usage>,
 
   // Guesses leave this many buffers spare, for real requests and for blocks that are being read.
   reserve: Positive,
@@ -78,7 +84,7 @@ pub fn Reader.new(take disk: SimulatedDisk, settings: Settings = Settings {}) ->
 
     // A guess is kept for as long as a block that has been read would be.
     tracker: Tracker.new(settings.max_streams, settings.max_window, patience: reserve, shift),
-    unread: List.filled(settings.buffers, 0),
+    usage: List.filled(settings.buffers, Usage {}),
     reserve,
   }
 }
@@ -93,7 +99,20 @@ pub fn Reader.read(edit self, at: Size, edit into: [u8]) -> Size {
   size = min(into.size, @size() - at)
   @counts.reads += 1
   @counts.bytes_read += size
-  @read_span(Span.new(at, at + size, @shift), edit into)
+  span = Span.new(at, at + size, @shift)
+
+  // Most small reads are in a block that has been read since any stream last moved. Those tell the
+  // tracker nothing, so they go straight to the buffer.
+  if span.first_block == span.last_block
+      and @buffers.find(span.first_block) is some(id)
+      and @usage[id].read_at == @tracker.now {
+    from = at - (span.first_block << @shift)
+    into[..size].copy_from(@buffers.bytes(id, from, from + size))
+    @buffers.touch(id)
+  } else {
+    @read_span(span, edit into)
+  }
+
   size
 }
 
@@ -119,10 +138,11 @@ pub fn Reader.streams(self) -> List<StreamInfo> {
 
 // Returns the final counts, in which the guesses that were still pending are in vain too.
 pub fn Reader.close(take self) -> Counts {
-  Counts { ..@counts, bytes_in_vain: @counts.bytes_in_vain + @unread.sum() }
+  Counts { ..@counts, bytes_in_vain: @counts.bytes_in_vain + @usage.sum(usage => usage.unread) }
 }
 
 fn Reader.read_span(edit self, span: Span, edit into: [u8]) {
+  hint.no_inline()
   has_moved = @tracker.observe(span, edit @buffers)
   used_before = @counts.bytes_used
 
@@ -182,7 +202,7 @@ fn Reader.deliver(edit self, id: Size, span: Span, edit into: [u8]) {
   to = min(span.end, base + (1 << @shift))
   into[from - span.start..to - span.start].copy_from(@buffers.bytes(id, from - base, to - base))
   @buffers.touch(id)
-  @counts.bytes_used += replace(edit @unread[id], 0)
+  @counts.bytes_used += replace(edit @usage[id], Usage { read_at: @tracker.now }).unread
 }
 
 // Guesses are never queued. Each is chosen when the disk has room for it, so none can be stale, or
@@ -211,7 +231,7 @@ fn Reader.fetch(edit self, purpose: Purpose, block: Size) -> Size {
   guessed = if purpose is :guess { size } else { 0 }
   @counts.bytes_fetched += size
   @counts.bytes_guessed += guessed
-  @counts.bytes_in_vain += replace(edit @unread[id], guessed)
+  @counts.bytes_in_vain += replace(edit @usage[id], Usage { unread: guessed }).unread
   id
 }
 

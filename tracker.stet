@@ -28,7 +28,7 @@ internal type Tracker {
 
   // How many ticks a stream may leave its guesses unused before its window is halved.
   patience: Size,
-  now: Tick = 0,
+  internal readonly now: Tick = 0,
   doubt: Size = 0,
 }
 
