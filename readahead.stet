@@ -95,6 +95,9 @@ pub fn Reader.size(self) -> Size { @disk.contents.size }
 // Fills `into` with the file's bytes from `at` on, and returns how many there were. That's less
 // than into.size only at the end of the file. A read may be larger than all the buffers together.
 pub fn Reader.read(edit self, at: Size, edit into: [u8]) -> Size {
+  claim result == max(0, min(into.size, old @disk.contents.size - at))
+  tested claim every i in 0..result { into[i] == @disk.contents[at + i] }
+
   if at >= @size() or into.is_empty() { return 0 }
   size = min(into.size, @size() - at)
   @counts.reads += 1
@@ -223,6 +226,9 @@ fn Reader.feed_disk(edit self) {
 
 // Sends a request for a block that no buffer has, and returns the buffer that it will go to.
 fn Reader.fetch(edit self, purpose: Purpose, block: Size) -> Size {
+  // Every request goes through here. A guess never passes a real one, or takes a reserved buffer.
+  proved require if purpose is :guess { @unsent.is_empty() and @buffers.spare_count > @reserve }
+
   offset = block << @shift
   size = min(1 << @shift, @size() - offset)
   id = @buffers.start_loading(block)

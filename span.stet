@@ -2,6 +2,7 @@
 
 // The end is just past the last byte.
 internal data Span { start: Size, end: Size, first_block: Size, last_block: Size }
+  where first_block <= last_block
 
 // A block has 2^shift bytes.
 internal type Shift = Int where 0 <= it <= 56

@@ -51,9 +51,14 @@ internal fn Stream.fit(self, read: Span) -> Fit {
 
 // Moves on to a read that fits as the next step or a further one.
 internal fn Stream.advance(edit self, read: Span, now: Tick, edit buffers: Buffers) {
+  claim if (old self).is_skipped_by(read) { @window.size <= old @window.size / 2 }
+  claim @ahead.size <= @window.size
+
   far_block = @pattern.far_block(read)
   var used = 0, unused = 0
   while @ahead.first() is some(guess) and not @pattern.is_before(far_block, guess.block) {
+    invariant if (old self).is_skipped_by(read) and unused == 0 { identical(@ahead, old @ahead) }
+
     if read.touches(guess.block) { used += 1 } else { unused += 1 }
     buffers.release(guess.buffer)
     @ahead.pop_front()
@@ -73,12 +78,22 @@ internal fn Stream.advance(edit self, read: Span, now: Tick, edit buffers: Buffe
   @judge(used, unused, now, edit buffers)
 }
 
+// Whether the read passes over the nearest guess.
+spec fn Stream.is_skipped_by(self, read: Span) -> Bool {
+  @ahead.size > 0 and @pattern.is_before(@ahead[0].block, @pattern.near_block(read))
+}
+
 // Called when the stream has left its guesses unused for too long.
 internal fn Stream.expire(edit self, now: Tick, edit buffers: Buffers) {
+  claim @window.size <= old @window.size / 2 and @ahead.size <= @window.size
+
   @judge(used: 0, unused: 1, now, edit buffers)
 }
 
 fn Stream.judge(edit self, used: Size, unused: Size, now: Tick, edit buffers: Buffers) {
+  claim if unused > 0 { @window.size <= old @window.size / 2 }
+  claim @ahead.size <= @window.size
+
   @window.judge(used, unused)
   @judged_at = now
   @keep_guesses(@window.size, edit buffers)
