@@ -9,7 +9,22 @@ import ./span { Span }
 // that a stream of tiny reads doesn't age the others any faster than one of whole blocks.
 internal type Tick = Size
 
-data Entry { read: Span, tick: Tick }
+// A read seems to continue a pattern. So did the `steps` reads before it, though no stream took
+// them.
+internal data Sighting { pattern: Pattern, steps: Size }
+
+data Entry { read: Span, tick: Tick, sighting: Sighting? }
+
+// The sighting for a read that follows this entry's by the pattern.
+fn Entry.followed_by(self, pattern: Pattern) -> Sighting {
+  steps = if @sighting is some(earlier) and earlier.pattern == pattern {
+    earlier.steps + 1
+  } else {
+    0
+  }
+
+  Sighting { pattern, steps }
+}
 
 // The entries are a ring, in which next_slot is the next to be written.
 internal type History {
@@ -25,8 +40,8 @@ internal fn History.new(capacity: Positive) -> History {
   History { capacity, entries, by_start: SlotIndex.new(capacity) }
 }
 
-internal fn History.remember(edit self, read: Span, now: Tick) {
-  entry = Entry { read, tick: now }
+internal fn History.remember(edit self, read: Span, now: Tick, sighting: Sighting? = none) {
+  entry = Entry { read, tick: now, sighting }
   if @entries.size < @capacity {
     @entries.push(entry)
   } else {
@@ -46,16 +61,18 @@ internal fn History.is_repeat(self, read: Span, now: Tick) -> Bool {
 
 // Returns the pattern that this read would continue. A neighbor is better evidence than a stride,
 // since evenly spaced streams that take turns look like a stride too.
-internal fn History.spot(self, read: Span) -> Pattern? { @neighbor(read) else @stride(read) }
+internal fn History.spot(self, read: Span) -> Sighting? { @neighbor(read) else @stride(read) }
 
 // Looks for the latest read that this one carries on from.
-fn History.neighbor(self, read: Span) -> Pattern? {
-  var found: Pattern? = none, latest = -1
+fn History.neighbor(self, read: Span) -> Sighting? {
+  var found: Sighting? = none, latest = -1
   for entry in @entries {
     // Most entries are nowhere near.
     if not entry.read.borders(read) or entry.tick < latest { continue }
     for pattern in [Pattern.forward, Pattern.backward] {
-      if pattern.fit(entry.read, read) is :next { (found, latest) = (pattern, entry.tick) }
+      if pattern.fit(entry.read, read) is :next {
+        (found, latest) = (entry.followed_by(pattern), entry.tick)
+      }
     }
   }
 
@@ -64,14 +81,16 @@ fn History.neighbor(self, read: Span) -> Pattern? {
 
 // Looks for two earlier reads that are evenly spaced with this one. The shortest jump wins, for the
 // same reason that a neighbor does.
-fn History.stride(self, read: Span) -> Pattern? {
-  var shortest = 0
+fn History.stride(self, read: Span) -> Sighting? {
+  var found: Sighting? = none, shortest = Int.max_value()
   for middle in @entries {
     jump = read.start - middle.read.start
     first = @by_start.find(middle.read.start - jump) else continue
     if @entries[first].tick >= middle.tick or middle.read.covers(read) { continue }
-    if shortest == 0 or jump.abs() < shortest.abs() { shortest = jump }
+    if jump.abs() < shortest {
+      (found, shortest) = (middle.followed_by(:strided(jump)), jump.abs())
+    }
   }
 
-  if shortest == 0 { none } else { :strided(shortest) }
+  found
 }

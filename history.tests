@@ -9,31 +9,31 @@ fn history_of(starts: [Size], capacity: Positive = 8) -> History {
 
 test "two reads in neighboring blocks show a direction, whatever comes between them" {
   history = history_of([100, 777, 2345])
-  expect history.spot(byte_at(107)) == :forward
-  expect history.spot(byte_at(96)) == :backward
+  expect history.spot(byte_at(107))?.pattern == :forward
+  expect history.spot(byte_at(96))?.pattern == :backward
   expect history.spot(byte_at(108)) is none and history.spot(byte_at(95)) is none
 }
 
 test "of two neighbors, the later one decides" {
-  expect history_of([100, 108]).spot(byte_at(104)) == :backward
-  expect history_of([108, 100]).spot(byte_at(104)) == :forward
+  expect history_of([100, 108]).spot(byte_at(104))?.pattern == :backward
+  expect history_of([108, 100]).spot(byte_at(104))?.pattern == :forward
 }
 
 test "three evenly spaced reads show a stride, if they come in order" {
-  expect history_of([100, 5000, 137, 9999]).spot(byte_at(174)) == :strided(37)
-  expect history_of([174, 5000, 137, 9999]).spot(byte_at(100)) == :strided(-37)
+  expect history_of([100, 5000, 137, 9999]).spot(byte_at(174))?.pattern == :strided(37)
+  expect history_of([174, 5000, 137, 9999]).spot(byte_at(100))?.pattern == :strided(-37)
   expect history_of([137, 100]).spot(byte_at(174)) is none
   expect history_of([100, 137]).spot(byte_at(175)) is none
 }
 
 test "evenly spaced streams aren't mistaken for one stride" {
-  expect history_of([0, 1000, 2000, 4, 1004]).spot(byte_at(2004)) == :forward
+  expect history_of([0, 1000, 2000, 4, 1004]).spot(byte_at(2004))?.pattern == :forward
   columns = history_of([0, 1000, 2000, 50, 1050, 2050, 100, 1100])
-  expect columns.spot(byte_at(2100)) == :strided(50)
+  expect columns.spot(byte_at(2100))?.pattern == :strided(50)
 }
 
 test "the oldest read is forgotten when there's no room" {
-  expect history_of([100, 137, 5000], capacity: 3).spot(byte_at(174)) == :strided(37)
+  expect history_of([100, 137, 5000], capacity: 3).spot(byte_at(174))?.pattern == :strided(37)
   expect history_of([100, 137, 5000, 9999], capacity: 3).spot(byte_at(174)) is none
 }
 
@@ -41,4 +41,15 @@ test "a read of the same block is a repeat only for a while" {
   history = history_of([100])
   expect history.is_repeat(byte_at(103), now: 8) and not history.is_repeat(byte_at(104), now: 8)
   expect not history.is_repeat(byte_at(103), now: 9) and history.spot(byte_at(100)) is none
+}
+
+test "sightings of one pattern add up" {
+  var history = History.new(8), steps = List<Size>()
+  for tick, start in [100, 104, 108, 112, 200, 196, 192] {
+    sighting = history.spot(byte_at(start))
+    if sighting is some(seen) { steps.push(seen.steps) }
+    history.remember(byte_at(start), tick, sighting)
+  }
+
+  expect steps == [0, 1, 2, 0, 1]
 }

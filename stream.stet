@@ -1,6 +1,6 @@
 // One run of reads that keeps to a pattern, and the blocks that have been guessed for it.
 import ./buffers { Buffers }
-import ./history { Tick }
+import ./history { Sighting, Tick }
 import ./pattern { Fit, Pattern }
 import ./span { Shift, Span }
 import ./window { Window }
@@ -12,7 +12,7 @@ internal type Stream {
   internal readonly last: Span,
   last_jump: Int = 0,  // From the start of the read before the last.
   internal readonly moved_at: Tick,
-  internal readonly steps: Size = 0,  // How many reads have followed the one that showed it.
+  internal readonly steps: Size,  // How many reads have followed the one that first showed it.
   internal readonly window: Window,
   internal readonly judged_at: Tick,  // When its window was last judged.
 
@@ -26,14 +26,15 @@ internal type Stream {
 }
 
 internal fn Stream.new(
-  pattern: Pattern,
+  sighting: Sighting,
   read: Span,
   now: Tick,
   window: Window,
   shift: Shift,
 ) -> Stream {
+  Sighting { pattern, steps } = sighting
   next_block = pattern.block_after(read, pattern.far_block(read), shift)
-  Stream { pattern, last: read, moved_at: now, judged_at: now, window, next_block, shift }
+  Stream { pattern, last: read, moved_at: now, steps, judged_at: now, window, next_block, shift }
 }
 
 // How many blocks have been guessed and not reached.

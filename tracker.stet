@@ -1,7 +1,7 @@
 // Sorts reads into streams, and chooses the stream to guess for next.
 import ./buffers { Buffers }
 import ./disk { Positive }
-import ./history { History, Tick }
+import ./history { History, Sighting, Tick }
 import ./pattern { Fit, Pattern }
 import ./span { Shift, Span }
 import ./stream { Stream }
@@ -51,8 +51,9 @@ internal fn Tracker.observe(edit self, read: Span, edit buffers: Buffers) -> Boo
 
   @now += 1
   if fit is :unrelated {
-    if @history.spot(read) is some(pattern) { @start_stream(pattern, read, edit buffers) }
-    @history.remember(read, @now)
+    sighting = @history.spot(read)
+    if sighting is some(seen) { @start_stream(seen, read, edit buffers) }
+    @history.remember(read, @now, sighting)
   } else {
     @follow(index, read, edit buffers)
   }
@@ -99,20 +100,31 @@ fn Tracker.best_fit(self, read: Span) -> (Size, Fit) {
   best
 }
 
-// With no place free, a new stream replaces the one that has been still the longest. But it never
-// replaces one that's moving, or too many streams would push each other out before any paid off.
-fn Tracker.start_stream(edit self, pattern: Pattern, read: Span, edit buffers: Buffers) {
-  window = if @doubt >= wary_doubt { Window.shut(@max_window) } else { Window.new(@max_window) }
-  stream = Stream.new(pattern, read, @now, window, @shift)
+fn Tracker.start_stream(edit self, sighting: Sighting, read: Span, edit buffers: Buffers) {
+  has_passed = sighting.steps >= trial_steps
+  is_trusted = has_passed or @doubt < wary_doubt
+  window = if is_trusted { Window.new(@max_window) } else { Window.shut(@max_window) }
+  stream = Stream.new(sighting, read, @now, window, @shift)
   if @streams.size < @max_streams {
     @streams.push(stream)
-    return
+  } else if @place_to_take(has_passed) is some(index) {
+    @streams[index].keep_guesses(0, edit buffers)
+    @streams[index] = stream
+  }
+}
+
+// Finds the stream that has been still the longest, among those that a new one may replace. One
+// that's moving keeps its place, or too many streams would push each other out before any paid off.
+// But if it's still on trial, it gives way to one that has passed.
+fn Tracker.place_to_take(self, has_passed: Bool) -> Size? {
+  var found: Size? = none, longest = -1
+  for index, stream in @streams {
+    still_for = @now - stream.moved_at
+    gives_way = still_for > @history.capacity or (has_passed and stream.steps < trial_steps)
+    if gives_way and still_for > longest { (found, longest) = (index, still_for) }
   }
 
-  stalest = @streams.find_min_by(other => other.moved_at) else panic("max_streams is at least 1")
-  if @now - @streams[stalest].moved_at <= @history.capacity { return }
-  @streams[stalest].keep_guesses(0, edit buffers)
-  @streams[stalest] = stream
+  found
 }
 
 // Of the streams that want a guess, finds the one with the fewest, which will run out soonest.

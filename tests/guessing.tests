@@ -113,3 +113,17 @@ test "a stream isn't disturbed by passing the place where another stopped" {
   read_slowly(edit reader, run_of(150 * block, -10 * block, 6) + run_of(0, block, 103))
   expect reader.streams()[1].window == 32
 }
+
+test "false starts don't keep a real stream from getting a place" {
+  var reader = reader_of(90_000), rng = random.new(1), waits = 0
+  (jump, length) = (each(block, -block, 9 * block), each(2, 3, 4))
+  for round in 0..200 {
+    read_slowly(edit reader, run_of(rng.between(5000, 89_000) * block, block, length))
+    if round < 50 { continue }
+    before = reader.counts.waits
+    read_slowly(edit reader, [1000 * block + (round - 50) * jump])
+    waits += reader.counts.waits - before
+  }
+
+  expect waits <= 6
+}
