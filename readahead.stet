@@ -8,6 +8,7 @@ import ./buffers { Buffers }
 import ./disk { Transfer }
 import ./history { Tick }
 import ./pattern
+import ./reserve { Reserve }
 import ./span { Shift, Span }
 import ./tracker { Tracker }
 
@@ -24,7 +25,7 @@ pub type BlockSize = Size where it.is_power_of_two()
 
 pub data Settings {
   block_size: BlockSize = 4096,  // The size of a buffer, and of a request to the disk.
-  buffers: Positive = 512,       // Guesses may hold half of them.
+  buffers: Positive = 512,       // Guesses may hold up to half of them.
   max_streams: Positive = 8,
   max_window: Size = 32,  // In blocks, for each stream. With 0, nothing is guessed.
 }
@@ -66,9 +67,7 @@ pub unique type Reader {
   buffers: Buffers,
   tracker: Tracker,
   usage: List<Usage>,
-
-  // Guesses leave this many buffers spare, for real requests and for blocks that are being read.
-  reserve: Positive,
+  reserve: Reserve,
 
   // The blocks that the current read needs, and that haven't been sent to the disk yet.
   unsent: Deque<Size> = Deque(),
@@ -76,14 +75,14 @@ pub unique type Reader {
 
 pub fn Reader.new(take disk: SimulatedDisk, settings: Settings = Settings {}) -> Reader {
   shift = settings.block_size.trailing_zeros()
-  reserve = settings.buffers.ceil_div(2)
+  reserve = Reserve.new(settings.buffers)
   Reader {
     disk,
     shift,
     buffers: Buffers.new(settings.buffers, settings.block_size),
 
     // A guess is kept for as long as a block that has been read would be.
-    tracker: Tracker.new(settings.max_streams, settings.max_window, patience: reserve, shift),
+    tracker: Tracker.new(settings.max_streams, settings.max_window, patience: reserve.size, shift),
     usage: List.filled(settings.buffers, Usage {}),
     reserve,
   }
@@ -165,6 +164,14 @@ fn Reader.read_span(edit self, span: Span, edit into: [u8]) {
     }
   }
 
+  if has_moved {
+    @reserve.age(@tracker.now)
+  } else if not @unsent.is_empty() {
+    // A block was pushed out while the caller was still reading it, so guesses have to make room.
+    @reserve.grow()
+    @tracker.drop_guess(edit @buffers)
+  }
+
   if missing > 0 {
     @wait_for(missing, span, edit into)
   } else if @counts.bytes_used > used_before {
@@ -216,7 +223,7 @@ fn Reader.feed_disk(edit self) {
   }
 
   blocks_in_file = (@size() + (1 << @shift) - 1) >> @shift
-  while @unsent.is_empty() and @disk.has_room() and @buffers.spare_count > @reserve {
+  while @unsent.is_empty() and @disk.has_room() and @buffers.spare_count > @reserve.size {
     index = @tracker.neediest(blocks_in_file) else return
     block = @tracker.streams[index].next_block
     id = @buffers.find(block) else @fetch(:guess, block)
@@ -227,7 +234,9 @@ fn Reader.feed_disk(edit self) {
 // Sends a request for a block that no buffer has, and returns the buffer that it will go to.
 fn Reader.fetch(edit self, purpose: Purpose, block: Size) -> Size {
   // Every request goes through here. A guess never passes a real one, or takes a reserved buffer.
-  proved require if purpose is :guess { @unsent.is_empty() and @buffers.spare_count > @reserve }
+  proved require if purpose is :guess {
+    @unsent.is_empty() and @buffers.spare_count > @reserve.size
+  }
 
   offset = block << @shift
   size = min(1 << @shift, @size() - offset)

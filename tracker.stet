@@ -142,3 +142,10 @@ internal fn Tracker.neediest(self, blocks_in_file: Size) -> Size? {
 internal fn Tracker.add_guess(edit self, index: Size, buffer: Size, edit buffers: Buffers) {
   @streams[index].add_guess(buffer, edit buffers)
 }
+
+// Frees a buffer, by letting go of the furthest guess of the stream that has the most.
+internal fn Tracker.drop_guess(edit self, edit buffers: Buffers) {
+  index = @streams.find_max_by(stream => stream.lead()) else return
+  edit stream = @streams[index]
+  if stream.lead() > 0 { stream.keep_guesses(stream.lead() - 1, edit buffers) }
+}

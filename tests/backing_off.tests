@@ -1,6 +1,6 @@
 import random
 import readahead { Reader, Settings }
-import ./helpers { block, read_slowly, reader_of, run_of }
+import ./helpers { block, interleaved, read_slowly, reader_of, run_of }
 
 // A stream that's still for more than 32 reads is late.
 const settings = Settings { block_size: block, buffers: 64, max_streams: 2 }
@@ -82,4 +82,26 @@ test "after those, long runs are on trial until two have passed" {
   }
 
   expect waits == [5, 5, 2, 2]
+}
+
+// Streams that take turns, a byte at a time, so that each needs a buffer for the block that it's
+// in.
+fn bytes_in_turn(streams: Size, blocks: Size) -> List<Int> {
+  interleaved(List.filled_by(streams, i => run_of(i * (i + 100) * block + i, 1, blocks * block)))
+}
+
+test "guesses give way when they push out blocks that are still being read" {
+  (streams, buffers) = each((8, 8), (8, 10), (12, 12), (12, 20))
+  tight = Settings { block_size: block, buffers }
+  var reader = reader_of(1500, tight), plain = reader_of(1500, Settings { ..tight, max_window: 0 })
+  read_slowly(edit reader, bytes_in_turn(streams, 40), 1)
+  read_slowly(edit plain, bytes_in_turn(streams, 40), 1)
+  expect reader.counts.waits * 100 <= plain.counts.waits * 130
+}
+
+test "and get their buffers back when the need has passed" {
+  var reader = reader_of(2000, Settings { block_size: block, buffers: 8 })
+  read_slowly(edit reader, bytes_in_turn(8, 10), 1)
+  read_slowly(edit reader, run_of(1000 * block, block, 400))
+  expect reader.streams().sum(stream => stream.lead) == 4
 }
