@@ -26,31 +26,36 @@ fn Entry.followed_by(self, pattern: Pattern) -> Sighting {
   Sighting { pattern, steps }
 }
 
-// The entries are a ring, in which next_slot is the next to be written.
+// Both lists are rings. The trail goes back twice as far as the entries, with only where each read
+// started and when, so that a stride can be traced back.
 internal type History {
   internal readonly capacity: Positive,
   entries: List<Entry>,
-  next_slot: Size = 0,
-  by_start: SlotIndex,
+  trail: List<Tick>,
+  trail_by_start: SlotIndex,
+  remembered: Size = 0,
 }
 
 internal fn History.new(capacity: Positive) -> History {
   var entries = List<Entry>()
   entries.reserve(capacity)
-  History { capacity, entries, by_start: SlotIndex.new(capacity) }
+  trail = List.filled(2 * capacity, Tick(0))
+  History { capacity, entries, trail_by_start: SlotIndex.new(trail.size), trail }
 }
 
 internal fn History.remember(edit self, read: Span, now: Tick, sighting: Sighting? = none) {
   entry = Entry { read, tick: now, sighting }
-  if @entries.size < @capacity {
+  if @remembered < @capacity {
     @entries.push(entry)
   } else {
-    @by_start.remove(@next_slot)
-    @entries[@next_slot] = entry
+    @entries[@remembered % @capacity] = entry
   }
 
-  @by_start.add(@next_slot, read.start)
-  @next_slot = if @next_slot + 1 == @capacity { 0 } else { @next_slot + 1 }
+  slot = @remembered % @trail.size
+  if @remembered >= @trail.size { @trail_by_start.remove(slot) }
+  @trail_by_start.add(slot, read.start)
+  @trail[slot] = now
+  @remembered += 1
 }
 
 // Whether the read stays in the blocks of a recent one, and so shows no movement. An old entry
@@ -79,18 +84,32 @@ fn History.neighbor(self, read: Span) -> Sighting? {
   found
 }
 
-// Looks for two earlier reads that are evenly spaced with this one. The shortest jump wins, for the
-// same reason that a neighbor does.
+// Looks for earlier reads that are evenly spaced with this one. When several streams have the same
+// jump, as a table's columns do, its rows and diagonals are evenly spaced too. But those soon reach
+// an edge, so the stride with the most reads wins, and of those the one with the shortest jump.
 fn History.stride(self, read: Span) -> Sighting? {
-  var found: Sighting? = none, shortest = Int.max_value()
-  for middle in @entries {
-    jump = read.start - middle.read.start
-    first = @by_start.find(middle.read.start - jump) else continue
-    if @entries[first].tick >= middle.tick or middle.read.covers(read) { continue }
-    if jump.abs() < shortest {
-      (found, shortest) = (middle.followed_by(:strided(jump)), jump.abs())
+  var found: Sighting? = none, best_rank = (0, 0)
+  for entry in @entries {
+    jump = read.start - entry.read.start
+    earlier = @reads_before(entry, jump)
+    if earlier == 0 or entry.read.covers(read) { continue }
+    rank = (earlier, -jump.abs())
+    if rank > best_rank {
+      (found, best_rank) = (entry.followed_by(:strided(jump)), rank)
     }
   }
 
   found
+}
+
+// Counts the reads that led up to an entry's by steps of this jump.
+fn History.reads_before(self, entry: Entry, jump: Int) -> Int {
+  var count = 0, start: Int = entry.read.start, tick = entry.tick
+  while @trail_by_start.find(start - jump) is some(slot) and @trail[slot] < tick {
+    count += 1
+    start -= jump
+    tick = @trail[slot]
+  }
+
+  count
 }

@@ -32,9 +32,21 @@ test "evenly spaced streams aren't mistaken for one stride" {
   expect columns.spot(byte_at(2100))?.pattern == :strided(50)
 }
 
-test "the oldest read is forgotten when there's no room" {
-  expect history_of([100, 137, 5000], capacity: 3).spot(byte_at(174))?.pattern == :strided(37)
-  expect history_of([100, 137, 5000, 9999], capacity: 3).spot(byte_at(174)) is none
+test "a stride with more reads beats a shorter one" {
+  history = history_of([0, 100, 120, 140, 200, 220, 240])
+  expect history.spot(byte_at(300))?.pattern == :strided(100)
+}
+
+test "the oldest reads are forgotten, but stay on the trail for twice as long" {
+  (starts, is_spotted) = each(
+    ([100, 137, 5000].list(), true),
+    ([100, 137, 5000, 9999].list(), false),
+    ([100, 5000, 9999, 137].list(), true),
+    ([100, 5000, 9999, 777, 137].list(), false),
+  )
+
+  history = history_of(starts.map(start => Size(start)), capacity: 2)
+  expect (history.spot(byte_at(174)) is not none) == is_spotted
 }
 
 test "a read of the same block is a repeat only for a while" {

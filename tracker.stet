@@ -7,7 +7,7 @@ import ./span { Shift, Span }
 import ./stream { Stream }
 import ./window { Window }
 
-// A stride takes three reads to spot, so this leaves some room for reads that belong to no stream.
+// Spotting a stream takes its previous read, so this leaves room for reads that belong to none.
 const history_per_stream = 4
 
 // A stream that stops before this many steps was a false start.

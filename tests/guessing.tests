@@ -127,3 +127,19 @@ test "false starts don't keep a real stream from getting a place" {
 
   expect waits <= 6
 }
+
+test "each column of a table is a stream, though its rows are evenly spaced too" {
+  (columns, gap, jump) = (each(2..=8), each(2, 10, 12) * block, each(100, -100) * block)
+  rows = interleaved(List.filled_by(columns, i => run_of(10_000 * block + i * gap, jump, 80)))
+  var reader = reader_of(20_000)
+  read_slowly(edit reader, rows[..40 * columns])
+  waits = reader.counts.waits
+  read_slowly(edit reader, rows[40 * columns..])
+  expect reader.counts.waits == waits
+
+  // Six or more columns 10 blocks apart are also one stride of 10, which skips a few steps each
+  // row.
+  is_one_stride = columns >= 6 and jump == 10 * gap
+  found = reader.streams().count(stream => stream.pattern == :strided(jump) and stream.window == 32)
+  expect found == if is_one_stride { 0 } else { columns }
+}
