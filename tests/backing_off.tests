@@ -105,3 +105,12 @@ test "and get their buffers back when the need has passed" {
   read_slowly(edit reader, run_of(1000 * block, block, 400))
   expect reader.streams().sum(stream => stream.lead) == 4
 }
+
+test "a stream that's replaced gives its buffers back" {
+  var reader = reader_of(2000, Settings { ..settings, max_streams: 1, max_window: 8 })
+  for run in 0..10 {
+    read_slowly(edit reader, run_of(run * (run + 100) * block, block, 20))
+  }
+
+  expect reader.streams().map(stream => stream.lead) == [8]
+}

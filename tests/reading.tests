@@ -1,5 +1,5 @@
 import readahead { DiskSettings, Reader, Settings, SimulatedDisk }
-import ./helpers { block, file_of, read, reader_of, steady }
+import ./helpers { block, file_of, read, read_slowly, reader_of, steady }
 
 test "every read of a small file gives its bytes, and leaves the rest of the caller's alone" {
   file = file_of(each(0, 1, 8, 11))
@@ -49,4 +49,20 @@ test "the caller's own time isn't counted as waiting" {
   reader.pass_time(1s)
   read(edit reader, 0)
   expect reader.disk.now == 1001ms and reader.counts.time_waited == 1ms
+}
+
+test "the block that was read longest ago makes way for a new one" {
+  var reader = reader_of(100, Settings { block_size: block, buffers: 2 })
+  read_slowly(edit reader, [0, 20, 0, 20, 70, 20].map(number => number * block))
+  expect reader.counts.waits == 3
+}
+
+test "a guess at a block that a long read has already copied isn't taken for one that it lacks" {
+  settings = Settings { block_size: block, buffers: 4, max_window: 2 }
+  var reader = reader_of(50, settings, DiskSettings { ..steady, jitter: 50ms, seed: each(0..20) })
+
+  // The backward stream holds the buffers that the forward one wants, until the long read.
+  read_slowly(edit reader, [41, 40, 9, 10].map(number => number * block))
+  read(edit reader, 0, 40 * block)
+  expect reader.disk.log.any(request => request.purpose is :guess and request.offset == 11 * block)
 }
