@@ -11,3 +11,17 @@
 4. Forward, backward and strided streams are each recognized, even when I interleave them.
 5. The buffers are a fixed set, and guesses never leave my read without one.
 6. The counts are honest: each guessed byte is used, fetched in vain or still ahead of me, and a read that waited is never called a wait avoided.
+
+## Other rules that a user would notice
+Age is measured in *moves*, which are reads that go to another block than their stream was in. The numbers in brackets are for the default settings.
+- Two reads in neighboring blocks start a forward or backward stream, and three evenly spaced ones start a strided stream. A stream isn't spotted if 4 × `max_streams` [32] moves come between its reads, not counting those of streams that are well under way.
+- A read that lands further along a stream's guesses continues that stream. If it skips by the same distance twice, that becomes its stride.
+- A window opens at 2 blocks, and gains one for each guess that's used. A read that skips guesses halves it for each one.
+- A stream is late, and its window is halved, each time it stays still for more than `buffers` / 2 [256] moves, or 4 × `max_streams` if that's more. A window of 0 opens again when the stream takes a step in time.
+- A stream is on trial for its first three steps. After a few have stopped during their trial, new ones get no guesses until they pass it.
+- With no place free, a new stream replaces one that has been still for more than 4 × `max_streams` moves. If it has passed its trial, it can also replace one that hasn't.
+- The stream with the fewest guesses gets the next one.
+- If a block is pushed out while it's still being read, guesses give up a buffer. They get one back every 64 moves.
+- A wait is avoided when a read doesn't wait and is the first to use a guessed block. A read that has to wait for a guess to arrive counts as a wait.
+- A guessed block counts as used in full once any of it is read. It's in vain once its buffer is reused or the reader is closed, and is pending until then.
+- A read that returns no bytes isn't counted.
