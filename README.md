@@ -59,7 +59,7 @@ scattered          1799 (1836 ms)  1800 (1837 ms)        0           24
 
 Guesses aren't free. A run that ends leaves up to a window of them unused, so runs of 5 to 32 blocks fetch about twice what they read. On a disk of depth 1, with a caller that never pauses, there's nothing to gain, and runs of 5 blocks take 40% longer.
 
-bench/main.stet is built the same way, and times the package's own work on a file of 1 GiB. On one machine, a buffered read of 16 bytes took about 14 ns, and a read that needed a new block of 4 KiB took 0.6 to 0.9 µs, with the simulated disk's copying.
+bench/main.stet is built the same way, and times the package's own work on a file of 1 GiB. On one machine, a buffered read of 16 bytes took about 15 ns, and a read that needed a new block of 4 KiB took about 1 µs, with the simulated disk's copying.
 
 ## What's proved, and what's tested
 Proved:

@@ -3,7 +3,6 @@
 
 pub module
 
-import hint
 import ./buffers { Buffers }
 import ./disk { Transfer }
 import ./history { Tick }
@@ -144,7 +143,6 @@ pub fn Reader.close(take self) -> Counts {
 }
 
 fn Reader.read_span(edit self, span: Span, edit into: [u8]) {
-  hint.no_inline()
   has_moved = @tracker.observe(span, edit @buffers)
   used_before = @counts.bytes_used
 
