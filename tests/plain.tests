@@ -1,0 +1,386 @@
+// A plain version of the reader, which searches a list wherever the real one has an index or a
+// shortcut. It shares no code with the real one, and keeps no bytes, since those are the file's.
+import random
+import readahead { Counts, DiskSettings, Pattern, Purpose, Request, Settings, StreamInfo }
+
+data Span { start: Int, end: Int, first: Int, last: Int }
+type Fit = same_place | next | further | unrelated
+
+fn Span.covers(self, other: Span) -> Bool { @first <= other.first and other.last <= @last }
+
+fn fit_of(pattern: Pattern, last: Span, read: Span) -> Fit {
+  if last.covers(read) { return :same_place }
+
+  moved = read.start - last.start
+  match pattern {
+    :forward if read.first < last.first => :unrelated
+    :forward => if read.first <= last.last + 1 { :next } else { :further }
+    :backward if read.last > last.last => :unrelated
+    :backward => if read.last >= last.first - 1 { :next } else { :further }
+    :strided(jump) if moved == jump => :next
+    :strided(jump) => if moved % jump == 0 and moved / jump > 1 { :further } else { :unrelated }
+  }
+}
+
+type Stream {
+  pattern: Pattern,
+  last: Span,
+  last_jump: Int = 0,
+  moved_at: Int,
+  judged_at: Int,
+  steps: Int,
+  window: Int,
+  ahead: List<Int> = [],  // The blocks that have been guessed, nearest first.
+}
+
+fn Stream.rises(self) -> Bool {
+  if @pattern is :strided(jump) { jump > 0 } else { @pattern is :forward }
+}
+
+fn Stream.is_before(self, a: Int, b: Int) -> Bool {
+  if @rises() { a < b } else { a > b }
+}
+
+fn Stream.near(self, read: Span) -> Int {
+  if @rises() { read.first } else { read.last }
+}
+
+fn Stream.far(self, read: Span) -> Int {
+  if @rises() { read.last } else { read.first }
+}
+
+fn Stream.frontier(self) -> Int { @ahead.last() else @far(@last) }
+
+fn Stream.fit(self, read: Span) -> Fit {
+  fit = fit_of(@pattern, @last, read)
+  if fit is :further and @is_before(@frontier(), @near(read)) { :unrelated } else { fit }
+}
+
+// Takes one jump after another, until a read would touch a block past the frontier.
+fn Stream.next_block(self, block_size: Int) -> Int {
+  neighbor = @frontier() + if @rises() { 1 } else { -1 }
+  :strided(jump) = @pattern else return neighbor
+  var start = @last.start, end = @last.end
+  while @is_before((if jump > 0 { end - 1 } else { start }).floor_div(block_size), neighbor) {
+    (start, end) = (start + jump, end + jump)
+  }
+
+  near = (if jump > 0 { start } else { end - 1 }).floor_div(block_size)
+  if @is_before(near, neighbor) { neighbor } else { near }
+}
+
+data Sighting { pattern: Pattern, steps: Int }
+data Entry { read: Span, tick: Int, sighting: Sighting? }
+
+fn Entry.followed_by(self, pattern: Pattern) -> Sighting {
+  steps = if @sighting is some(seen) and seen.pattern == pattern { seen.steps + 1 } else { 0 }
+  Sighting { pattern, steps }
+}
+
+// An empty buffer has the block -1.
+data Buffer { block: Int = -1, is_ready: Bool = false, unread: Int = 0, read_at: Int = -1 }
+data Transfer { block: Int, done_at: Duration }
+
+fn ends_first(a: Transfer, b: Transfer) -> Bool { a.done_at < b.done_at }
+
+pub type PlainReader {
+  pub readonly counts: Counts = Counts {},
+  pub readonly now: Duration = 0s,
+  pub readonly log: List<Request> = [],
+  file_size: Int,
+  settings: Settings,
+  timing: DiskSettings,
+  rng: random.Rng,
+  transfers: Heap<Transfer> = Heap(),
+  buffers: List<Buffer>,  // The spare ones are in the order in which they'll be reused.
+  reserve: Int,
+  unsent: List<Int> = [],
+  awaited: List<Int> = [],
+  followed: List<Stream> = [],
+  history: List<Entry> = [],  // Every read that was ever remembered.
+  tick: Int = 0,
+  doubt: Int = 0,
+}
+
+pub fn PlainReader.new(file_size: Size, settings: Settings, timing: DiskSettings) -> PlainReader {
+  PlainReader {
+    file_size,
+    settings,
+    timing,
+    rng: random.new(timing.seed),
+    buffers: List.filled(settings.buffers, Buffer {}),
+    reserve: settings.buffers.ceil_div(2),
+  }
+}
+
+pub fn PlainReader.streams(self) -> List<StreamInfo> {
+  @followed.map(stream => StreamInfo {
+    pattern: stream.pattern,
+    position: stream.last.start,
+    window: stream.window,
+    lead: stream.ahead.size,
+  })
+}
+
+pub fn PlainReader.pass_time(edit self, time: Duration) {
+  deadline = @now + time
+  while @has_arrival_by(deadline) {
+    _ = @receive()
+    @feed_disk()
+  }
+
+  @now = deadline
+}
+
+pub fn PlainReader.read(edit self, at: Int, size: Int) -> Int {
+  end = min(at + size, @file_size)
+  if end <= at { return 0 }
+
+  @counts.reads += 1
+  @counts.bytes_read += end - at
+  block_size = @settings.block_size
+  span = Span { start: at, end, first: at / block_size, last: (end - 1) / block_size }
+  is_reread = span.first == span.last
+    and @buffers.any(buffer => buffer.block == span.first and buffer.read_at == @tick)
+  has_moved = not is_reread and @observe(span)
+  used_before = @counts.bytes_used
+  for block in span.first..=span.last {
+    match @find(block) {
+      some(index) if @buffers[index].is_ready => @deliver(block)
+      some(_) => @awaited.push(block)
+      none => @unsent.push(block)
+    }
+  }
+
+  if has_moved {
+    if @tick % 64 == 0 { @reserve = max(@reserve - 1, @settings.buffers.ceil_div(2)) }
+  } else if not @unsent.is_empty() {
+    @reserve = min(@reserve + 1, @settings.buffers)
+    if @followed.find_max_by(stream => stream.ahead.size) is some(index) {
+      @keep_guesses(index, max(@followed[index].ahead.size - 1, 0))
+    }
+  }
+
+  has_to_wait = @awaited.size + @unsent.size > 0
+  if has_to_wait { @wait() } else if @counts.bytes_used > used_before { @counts.waits_avoided += 1 }
+
+  if has_to_wait or has_moved { @feed_disk() }
+  end - at
+}
+
+fn PlainReader.wait(edit self) {
+  began = @now
+  while @awaited.size + @unsent.size > 0 {
+    @feed_disk()
+    block = @receive()
+    if @awaited.find(block) is some(index) { @deliver(@awaited.remove(index)) }
+  }
+
+  while @has_arrival_by(@now) { _ = @receive() }
+  @counts.waits += 1
+  @counts.time_waited += @now - began
+}
+
+fn PlainReader.has_arrival_by(self, time: Duration) -> Bool {
+  @transfers.peek() is some(transfer) and transfer.done_at <= time
+}
+
+fn PlainReader.receive(edit self) -> Int {
+  transfer = @transfers.pop(ends_first) else panic("the disk is idle")
+  @now = transfer.done_at
+  @touch(transfer.block).is_ready = true
+  transfer.block
+}
+
+fn PlainReader.deliver(edit self, block: Int) {
+  tick = @tick
+  edit buffer = @touch(block)
+  buffer.read_at = tick
+  unread = replace(edit buffer.unread, 0)
+  @counts.bytes_used += unread
+}
+
+fn PlainReader.find(self, block: Int) -> Int? { @buffers.find_where(b => b.block == block) }
+
+// Makes a block's buffer the last to be reused.
+fn PlainReader.touch(edit self, block: Int) -> edit Buffer {
+  buffer = @buffers.remove(@find(block) else panic("no buffer has the block"))
+  @buffers.push(buffer)
+  @buffers[@buffers.size - 1]
+}
+
+fn PlainReader.is_spare(self, buffer: Buffer) -> Bool {
+  buffer.block < 0 or (buffer.is_ready and not @followed.any(s => s.ahead.has(buffer.block)))
+}
+
+fn PlainReader.can_send(self, reserved: Int) -> Bool {
+  @transfers.size < @timing.depth and @buffers.count(buffer => @is_spare(buffer)) > reserved
+}
+
+fn PlainReader.feed_disk(edit self) {
+  while not @unsent.is_empty() and @can_send(0) {
+    block = @unsent.remove(0)
+    @fetch(:real, block)
+    @awaited.push(block)
+  }
+
+  while @unsent.is_empty() and @can_send(@reserve) {
+    index = @followed.find_min_by(s => (not @wants_guess(s), s.ahead.size)) else return
+    if not @wants_guess(@followed[index]) { return }
+    block = @followed[index].next_block(@settings.block_size)
+    if @find(block) is none { @fetch(:guess, block) }
+    @followed[index].ahead.push(block)
+  }
+}
+
+fn PlainReader.wants_guess(self, stream: Stream) -> Bool {
+  stream.ahead.size < stream.window
+    and 0 <= stream.next_block(@settings.block_size) * @settings.block_size < @file_size
+}
+
+fn PlainReader.fetch(edit self, purpose: Purpose, block: Int) {
+  offset = block * @settings.block_size
+  size = min(@settings.block_size, @file_size - offset)
+  guessed = if purpose is :guess { size } else { 0 }
+  index = @buffers.find_where(buffer => @is_spare(buffer)) else panic("no buffer is spare")
+  @counts.bytes_fetched += size
+  @counts.bytes_guessed += guessed
+  @counts.bytes_in_vain += @buffers[index].unread
+  @buffers[index] = Buffer { block, unread: guessed }
+
+  jitter = if @timing.jitter == 0s { 0 } else { @rng.below(@timing.jitter.micros() + 1) }
+  moving = (size * 1_000_000).ceil_div(@timing.bytes_per_second)
+  done_at = @now + @timing.latency + (moving + jitter) * 1us
+  @transfers.push(Transfer { block, done_at }, ends_first)
+  @log.push(Request { purpose, offset, size, sent_at: @now, done_at })
+}
+
+fn PlainReader.memory(self) -> Int { 4 * @settings.max_streams }
+fn PlainReader.patience(self) -> Int { max(@settings.buffers.ceil_div(2), @memory()) }
+
+// Returns whether the read was a move.
+fn PlainReader.observe(edit self, read: Span) -> Bool {
+  best = @followed.find_max_by(
+    s => (s.fit(read) is not :unrelated, s.fit(read) is not :further, s.moved_at)
+  )
+
+  fit: Fit = if best is some(index) { @followed[index].fit(read) } else { :unrelated }
+  is_repeat = @history.last_items(@memory())
+    .any(entry => entry.read.covers(read) and @tick - entry.tick <= @memory())
+  if fit is :same_place or (fit is :unrelated and is_repeat) { return false }
+
+  @tick += 1
+  if best is some(index) and fit is not :unrelated {
+    @follow(index, read)
+  } else {
+    sighting = @neighbor(read) else @stride(read)
+    if sighting is some(seen) { @start_stream(seen, read) }
+    @history.push(Entry { read, tick: @tick, sighting })
+  }
+
+  for index in 0..@followed.size {
+    if @tick - @followed[index].judged_at > @patience() { @judge(index, used: 0, unused: 1) }
+    if @tick - @followed[index].moved_at == @memory() and @followed[index].steps < 3 {
+      @doubt = min(@doubt + 1, 3)
+    }
+  }
+
+  true
+}
+
+fn PlainReader.follow(edit self, index: Int, read: Span) {
+  before = copy @followed[index]
+  reached = before.ahead.filter(block => not before.is_before(before.far(read), block))
+  used = reached.count(block => read.first <= block <= read.last)
+  for block in reached { _ = @touch(block) }
+  @followed[index].ahead.remove_range(0, reached.size)
+
+  jump = read.start - before.last.start
+  if jump == before.last_jump and before.fit(read) is :further {
+    @keep_guesses(index, 0)
+    @followed[index].pattern = :strided(jump)
+  }
+
+  steps = before.steps + 1
+  @followed[index] = Stream {
+    ..@followed[index],
+    last: read,
+    last_jump: jump,
+    moved_at: @tick,
+    steps,
+  }
+
+  @judge(index, used, unused: reached.size - used)
+  if before.window == 0 and @tick - before.moved_at <= @patience() and steps >= 3 {
+    @followed[index].window = min(2, @settings.max_window)
+  }
+
+  if steps == 3 { @doubt = max(@doubt - 1, 0) }
+  if steps < @settings.max_streams { @history.push(Entry { read, tick: @tick, sighting: none }) }
+}
+
+fn PlainReader.judge(edit self, index: Int, used: Int, unused: Int) {
+  var window = @followed[index].window
+  if unused == 0 { window = min(window + used, @settings.max_window) }
+  for _ in 0..unused { window /= 2 }
+  @followed[index].window = window
+  @followed[index].judged_at = @tick
+  @keep_guesses(index, window)
+}
+
+fn PlainReader.keep_guesses(edit self, index: Int, count: Int) {
+  while @followed[index].ahead.size > count and @followed[index].ahead.pop() is some(block) {
+    _ = @touch(block)
+  }
+}
+
+fn PlainReader.start_stream(edit self, sighting: Sighting, read: Span) {
+  Sighting { pattern, steps } = sighting
+  window = if steps >= 3 or @doubt < 2 { min(2, @settings.max_window) } else { 0 }
+  stream = Stream { pattern, last: read, moved_at: @tick, judged_at: @tick, steps, window }
+  if @followed.size < @settings.max_streams {
+    @followed.push(stream)
+    return
+  }
+
+  gives_way = @followed.map(s => @tick - s.moved_at > @memory() or (steps >= 3 and s.steps < 3))
+  index = List
+      .filled_by(@followed.size, i => i)
+      .filter(i => gives_way[i])
+      .min_by(i => @followed[i].moved_at)
+    else return
+  @keep_guesses(index, 0)
+  @followed[index] = stream
+}
+
+fn PlainReader.neighbor(self, read: Span) -> Sighting? {
+  for entry in reverse @history.last_items(@memory()) {
+    for pattern in [Pattern.backward, Pattern.forward] {
+      if fit_of(pattern, entry.read, read) is :next { return entry.followed_by(pattern) }
+    }
+  }
+
+  none
+}
+
+// A tie goes to the entry that's first in the real reader's ring.
+fn PlainReader.stride(self, read: Span) -> Sighting? {
+  var found: Sighting? = none, best_rank = (1, Int.min_value(), 0)
+  trail = @history.last_items(2 * @memory())
+  for number in max(@history.size - @memory(), 0)..@history.size {
+    entry = @history[number]
+    jump = read.start - entry.read.start
+    var count = 0, later = entry
+    while trail.last_where(e => e.read.start == later.read.start - jump) is some(earlier)
+        and earlier.tick < later.tick {
+      (count, later) = (count + 1, earlier)
+    }
+
+    rank = (count, -jump.abs(), -(number % @memory()))
+    if rank > best_rank and not entry.read.covers(read) {
+      (found, best_rank) = (entry.followed_by(:strided(jump)), rank)
+    }
+  }
+
+  found
+}

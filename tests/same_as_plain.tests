@@ -1,0 +1,94 @@
+// Gives the same calls to the reader and to its plain version, and compares all that a caller sees.
+import random
+import readahead { DiskSettings, Reader, Settings, SimulatedDisk }
+import ./helpers { file_of, read }
+import ./plain { PlainReader }
+
+type Pair { reader: Reader, plain: PlainReader, requests_seen: Size = 0 }
+
+fn Pair.new(file_size: Size, settings: Settings, timing: DiskSettings) -> Pair {
+  disk = SimulatedDisk.new(file_of(file_size), DiskSettings { ..timing, keeps_log: true })
+  Pair { reader: Reader.new(disk, settings), plain: PlainReader.new(file_size, settings, timing) }
+}
+
+// The read has to start inside the file.
+fn Pair.step(edit self, at: Size, size: Size, pause: Duration) {
+  got = @plain.read(at, size)
+  read(edit @reader, at, got)
+  @reader.pass_time(pause)
+  @plain.pass_time(pause)
+  expect @reader.disk.log[@requests_seen..] == @plain.log[@requests_seen..]
+  expect @reader.disk.now == @plain.now and @reader.counts == @plain.counts
+  expect @reader.streams() == @plain.streams()
+  @requests_seen = @plain.log.size
+}
+
+data Cursor { at: Int, jump: Int, size: Size }
+
+fn new_cursor(edit rng: random.Rng, file_size: Size, block_size: Size) -> Cursor {
+  size = 1 + rng.below(if rng.chance(0.15) { 5 * block_size } else { block_size.ceil_div(2) })
+  distance = if rng.chance(0.6) { size } else { 1 + rng.below(4 * block_size) }
+  Cursor {
+    at: rng.below(file_size),
+    jump: if rng.chance(0.5) { distance } else { -distance },
+    size,
+  }
+}
+
+// Cursors take turns at random. In a small file they often cross, and share blocks.
+test "any workload gets the plain version's answers" (seed: u32) {
+  var rng = random.new(seed)
+  settings = Settings {
+    block_size: 1 << rng.below(11),
+    buffers: 1 + rng.below(if rng.chance(0.3) { 8 } else { 48 }),
+    max_streams: 1 + rng.below(if rng.chance(0.7) { 4 } else { 20 }),
+    max_window: rng.below(12),
+  }
+
+  timing = DiskSettings { jitter: rng.below(2) * 3ms, depth: 1 + rng.below(10), seed }
+  block_size = settings.block_size
+  file_size = 1 + rng.below(block_size * if rng.chance(0.5) { 40 } else { 400 })
+  var pair = Pair.new(file_size, settings, timing)
+  var cursors = List.filled_by(
+    1 + rng.below(settings.max_streams + 2),
+    _ => new_cursor(edit rng, file_size, block_size),
+  )
+
+  longest_pause = 1 + rng.below(if rng.chance(0.5) { 200 } else { 4000 })
+  for _ in 0..200 {
+    edit cursor = cursors[rng.below(cursors.size)]
+    cursor.at += cursor.jump * if rng.chance(0.1) { rng.below(4) } else { 1 }
+    if rng.chance(0.01) { cursor.jump *= 2 }
+    if not 0 <= cursor.at < file_size or rng.chance(0.02) {
+      cursor = new_cursor(edit rng, file_size, block_size)
+    }
+
+    at = if rng.chance(0.05) { rng.below(file_size) } else { cursor.at }
+    pair.step(at, cursor.size, rng.below(longest_pause) * 1us)
+  }
+}
+
+test "so does a merge of more runs than fit in one word of bits" {
+  settings = Settings { block_size: 16, buffers: 200, max_streams: 70 }
+  var pair = Pair.new(70 * 1000, settings, DiskSettings {}), rng = random.new(1)
+  var places = List.filled_by(70, run => run * 1000)
+  for _ in 0..800 {
+    edit at = places[rng.below(places.size)]
+    size = rng.between(1, 12)
+    pair.step(at, size, rng.between(1, 200) * 1us)
+    at += size
+  }
+
+  expect pair.reader.streams().size > 64
+}
+
+test "so do short runs and lookups, with the default settings" {
+  var pair = Pair.new(16 << 20, Settings {}, DiskSettings {}), rng = random.new(1)
+  for _ in 0..80 {
+    start = rng.below(15 << 20)
+    length = if rng.chance(0.5) { 1 } else { rng.between(2, 32) * 4096 }
+    for at in start..start + length by 2000 { pair.step(at, 2000, rng.between(1, 800) * 1us) }
+  }
+
+  expect pair.reader.counts.bytes_in_vain > 0
+}
