@@ -46,6 +46,15 @@ internal fn Pattern.far_block(self, read: Span) -> Size {
   if @rises() { read.last_block } else { read.first_block }
 }
 
+// Any read that fits as the step after `last` touches this block. It may be outside the file.
+internal fn Pattern.step_block(self, last: Span, shift: Shift) -> Int {
+  match self {
+    :forward => last.last_block + 1
+    :backward => last.first_block - 1
+    :strided(jump) => (last.start + jump) >> shift
+  }
+}
+
 // Whether the stream comes to block a before block b.
 internal fn Pattern.is_before(self, a: Int, b: Int) -> Bool {
   if @rises() { a < b } else { a > b }

@@ -75,13 +75,20 @@ pub unique type Reader {
 pub fn Reader.new(take disk: SimulatedDisk, settings: Settings = Settings {}) -> Reader {
   shift = settings.block_size.trailing_zeros()
   reserve = Reserve.new(settings.buffers)
+  blocks = disk.contents.size.ceil_div(settings.block_size)
   Reader {
     disk,
     shift,
     buffers: Buffers.new(settings.buffers, settings.block_size),
 
     // A guess is kept for as long as a block that has been read would be.
-    tracker: Tracker.new(settings.max_streams, settings.max_window, patience: reserve.size, shift),
+    tracker: Tracker.new(
+      settings.max_streams,
+      settings.max_window,
+      patience: reserve.size,
+      shift,
+      blocks,
+    ),
     usage: List.filled(settings.buffers, Usage {}),
     reserve,
   }
@@ -220,9 +227,8 @@ fn Reader.feed_disk(edit self) {
     @buffers.mark_awaited(@fetch(:real, block))
   }
 
-  blocks_in_file = (@size() + (1 << @shift) - 1) >> @shift
   while @unsent.is_empty() and @disk.has_room() and @buffers.spare_count > @reserve.size {
-    index = @tracker.neediest(blocks_in_file) else return
+    index = @tracker.neediest() else return
     block = @tracker.streams[index].next_block
     id = @buffers.find(block) else @fetch(:guess, block)
     @tracker.add_guess(index, id, edit @buffers)

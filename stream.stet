@@ -50,10 +50,20 @@ internal fn Stream.fit(self, read: Span) -> Fit {
   fit
 }
 
+// The lowest and highest of a range of blocks, outside which no read fits.
+internal fn Stream.reach(self) -> (Int, Int) {
+  step = @pattern.step_block(@last, @shift)
+  if @pattern.rises() {
+    (@last.first_block, max(@frontier(), step))
+  } else {
+    (min(@frontier(), step), @last.last_block)
+  }
+}
+
 // Moves on to a read that fits as the next step or a further one.
 internal fn Stream.advance(edit self, read: Span, now: Tick, edit buffers: Buffers) {
-  claim if (old self).is_skipped_by(read) { @window.size <= old @window.size / 2 }
-  claim @ahead.size <= @window.size
+  tested claim if (old self).is_skipped_by(read) { @window.size <= old @window.size / 2 }
+  tested claim @ahead.size <= @window.size
 
   far_block = @pattern.far_block(read)
   var used = 0, unused = 0
@@ -86,14 +96,14 @@ spec fn Stream.is_skipped_by(self, read: Span) -> Bool {
 
 // Called when the stream has left its guesses unused for too long.
 internal fn Stream.expire(edit self, now: Tick, edit buffers: Buffers) {
-  claim @window.size <= old @window.size / 2 and @ahead.size <= @window.size
+  tested claim @window.size <= old @window.size / 2 and @ahead.size <= @window.size
 
   @judge(used: 0, unused: 1, now, edit buffers)
 }
 
 fn Stream.judge(edit self, used: Size, unused: Size, now: Tick, edit buffers: Buffers) {
-  claim if unused > 0 { @window.size <= old @window.size / 2 }
-  claim @ahead.size <= @window.size
+  tested claim if unused > 0 { @window.size <= old @window.size / 2 }
+  tested claim @ahead.size <= @window.size
 
   @window.judge(used, unused)
   @judged_at = now

@@ -3,8 +3,10 @@ import ./buffers { Buffers }
 import ./disk { Positive }
 import ./history { History, Sighting, Tick }
 import ./pattern { Fit, Pattern }
+import ./ranges { Ranges }
 import ./span { Shift, Span }
 import ./stream { Stream }
+import ./tournament { Tournament }
 import ./window { Window }
 
 // Spotting a stream takes its previous read, so this leaves room for reads that belong to none.
@@ -19,12 +21,23 @@ const trial_steps = 3
 const wary_doubt = 2
 const max_doubt = 3
 
+const never_due = Int.max_value()
+
 internal type Tracker {
   internal readonly streams: List<Stream> = [],
   max_streams: Positive,
   max_window: Size,
   shift: Shift,
+  blocks_in_file: Size,
   history: History,
+
+  // Two indexes of the streams, which `reindex` keeps up: the blocks where a read could fit each,
+  // and the lead of each that wants a guess.
+  reaches: Ranges = Ranges.new(),
+  needs: Tournament,
+
+  // No stream is late, or turns out to be a false start, before this tick.
+  alarm: Int = never_due,
 
   // How many ticks a stream may leave its guesses unused before its window is halved.
   patience: Size,
@@ -37,11 +50,20 @@ internal fn Tracker.new(
   max_window: Size,
   patience: Size,
   shift: Shift,
+  blocks_in_file: Size,
 ) -> Tracker {
   history = History.new(history_per_stream * max_streams)
+  Tracker {
+    max_streams,
+    max_window,
+    shift,
+    blocks_in_file,
 
-  // Every stream has to get its turn before any is called late.
-  Tracker { max_streams, max_window, shift, patience: max(patience, history.capacity), history }
+    // Every stream has to get its turn before any is called late.
+    patience: max(patience, history.capacity),
+    history,
+    needs: Tournament.new(max_streams),
+  }
 }
 
 // Returns false if the read shows no movement, in which case nothing has changed.
@@ -58,17 +80,46 @@ internal fn Tracker.observe(edit self, read: Span, edit buffers: Buffers) -> Boo
     @follow(index, read, edit buffers)
   }
 
-  @age_streams(edit buffers)
+  if @now >= @alarm { @age_streams(edit buffers) }
   true
 }
 
-// Runs once in every tick.
 fn Tracker.age_streams(edit self, edit buffers: Buffers) {
-  for edit stream in @streams {
-    if @now - stream.judged_at > @patience { stream.expire(@now, edit buffers) }
-    has_just_stopped = @now - stream.moved_at == @history.capacity
-    if has_just_stopped and stream.steps < trial_steps and @doubt < max_doubt { @doubt += 1 }
+  @alarm = never_due
+  for index in 0..@streams.size {
+    if @now >= @late_at(@streams[index]) {
+      @streams[index].expire(@now, edit buffers)
+      @reindex(index)
+    }
+
+    if @now == @false_start_at(@streams[index]) and @doubt < max_doubt { @doubt += 1 }
+    @set_alarm(index)
   }
+}
+
+// When a stream will be late if it stays still. A shut window has nothing left to lose.
+fn Tracker.late_at(self, stream: Stream) -> Int {
+  if stream.window.size > 0 { stream.judged_at + @patience + 1 } else { never_due }
+}
+
+// When a stream that stays still is taken to have stopped during its trial.
+fn Tracker.false_start_at(self, stream: Stream) -> Int {
+  if stream.steps < trial_steps { stream.moved_at + @history.capacity } else { never_due }
+}
+
+// This only brings the alarm forward. One that goes off early costs just a look at each stream.
+fn Tracker.set_alarm(edit self, index: Size) {
+  @alarm = min(@alarm, @late_at(@streams[index]))
+  false_start_at = @false_start_at(@streams[index])
+  if false_start_at > @now { @alarm = min(@alarm, false_start_at) }
+}
+
+// Has to follow every change to a stream.
+fn Tracker.reindex(edit self, index: Size) {
+  stream = @streams[index]
+  (low, high) = stream.reach()
+  @reaches.set(index, low, high)
+  @needs.set(index, if stream.wants_guess(@blocks_in_file) { stream.lead() } else { none })
 }
 
 fn Tracker.follow(edit self, index: Size, read: Span, edit buffers: Buffers) {
@@ -83,6 +134,8 @@ fn Tracker.follow(edit self, index: Size, read: Span, edit buffers: Buffers) {
   // A young stream may have been misjudged. It could be the first reads of several evenly spaced
   // streams, or of a short stride.
   if stream.steps < @max_streams { @history.remember(read, @now) }
+  @reindex(index)
+  @set_alarm(index)
 }
 
 // Finds a stream that the read stays in or is the next step of, or else one that it skips along.
@@ -90,12 +143,12 @@ fn Tracker.follow(edit self, index: Size, read: Span, edit buffers: Buffers) {
 // multiple of the true stride, would take reads from the stream that they belong to.
 fn Tracker.best_fit(self, read: Span) -> (Size, Fit) {
   var best: (Size, Fit) = (0, :unrelated), best_rank = (false, -1)
-  for index, stream in @streams {
-    fit = stream.fit(read)
-    if fit is :unrelated { continue }
-    rank = (fit is not :further, Int(stream.moved_at))
+  @reaches.each_overlapping(read.first_block, read.last_block, index => {
+    fit = @streams[index].fit(read)
+    if fit is :unrelated { return }
+    rank = (fit is not :further, Int(@streams[index].moved_at))
     if rank > best_rank { (best, best_rank) = ((index, fit), rank) }
-  }
+  })
 
   best
 }
@@ -105,12 +158,17 @@ fn Tracker.start_stream(edit self, sighting: Sighting, read: Span, edit buffers:
   is_trusted = has_passed or @doubt < wary_doubt
   window = if is_trusted { Window.new(@max_window) } else { Window.shut(@max_window) }
   stream = Stream.new(sighting, read, @now, window, @shift)
-  if @streams.size < @max_streams {
+  var index = @streams.size
+  if index < @max_streams {
     @streams.push(stream)
-  } else if @place_to_take(has_passed) is some(index) {
+  } else {
+    index = @place_to_take(has_passed) else return
     @streams[index].keep_guesses(0, edit buffers)
     @streams[index] = stream
   }
+
+  @reindex(index)
+  @set_alarm(index)
 }
 
 // Finds the stream that has been still the longest, among those that a new one may replace. One
@@ -128,19 +186,11 @@ fn Tracker.place_to_take(self, has_passed: Bool) -> Size? {
 }
 
 // Of the streams that want a guess, finds the one with the fewest, which will run out soonest.
-internal fn Tracker.neediest(self, blocks_in_file: Size) -> Size? {
-  var found: Size? = none, fewest = Int.max_value()
-  for index, stream in @streams {
-    if stream.wants_guess(blocks_in_file) and stream.lead() < fewest {
-      (found, fewest) = (index, stream.lead())
-    }
-  }
-
-  found
-}
+internal fn Tracker.neediest(self) -> Size? { @needs.winner() }
 
 internal fn Tracker.add_guess(edit self, index: Size, buffer: Size, edit buffers: Buffers) {
   @streams[index].add_guess(buffer, edit buffers)
+  @reindex(index)
 }
 
 // Frees a buffer, by letting go of the furthest guess of the stream that has the most.
@@ -148,4 +198,5 @@ internal fn Tracker.drop_guess(edit self, edit buffers: Buffers) {
   index = @streams.find_max_by(stream => stream.lead()) else return
   edit stream = @streams[index]
   if stream.lead() > 0 { stream.keep_guesses(stream.lead() - 1, edit buffers) }
+  @reindex(index)
 }

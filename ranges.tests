@@ -1,0 +1,13 @@
+type Slot = Int where 0 <= it < 20
+
+test "it finds the slots that a search finds" (sets: List<(Slot, i8, u8)>, low: u8, length: u8) {
+  var ranges = Ranges.new(), plain = Map<Int, (Int, Int)>(), found = List<Int>()
+  for (slot, start, size) in sets {
+    ranges.set(slot, start, Int(start) + size)
+    plain[slot] = (start, Int(start) + size)
+  }
+
+  high = Int(low) + length
+  ranges.each_overlapping(low, high, slot => found.push(slot))
+  expect found == plain.filter((_, ends) => ends.0 <= high and low <= ends.1).keys().sorted()
+}
