@@ -1,12 +1,26 @@
 // A fixed set of buffers, each with room for one block of the file. A buffer that's held keeps its
 // block. The others are spare, and are reused starting with the one that was used longest ago.
+import ./history { Tick }
 import ./slot_index { SlotIndex }
 
 // A buffer is awaited if it's loading, and the current read needs its block.
 type Stage = empty | loading | awaited | ready
 
-// The spare buffers are linked in a ring by older and newer.
-data Buffer { block: Size = 0, stage: Stage = :empty, holds: Size = 0, older: Size, newer: Size }
+const not_quiet = -1
+
+data Buffer {
+  block: Size = 0,
+  stage: Stage = :empty,
+  holds: Size = 0,
+  unread: Size = 0,  // The block's size, if it was guessed and hasn't been read.
+
+  // Up to this tick, a read that stays inside the block would tell the tracker nothing.
+  quiet_until: Int = not_quiet,
+
+  // The spare buffers are linked in a ring.
+  older: Size,
+  newer: Size,
+}
 
 internal type Buffers {
   block_size: Size,
@@ -44,6 +58,29 @@ internal fn Buffers.mark_awaited(edit self, id: Size) {
   @buffers[id].stage = :awaited
 }
 
+// Only a buffer that has been read can be quiet.
+internal fn Buffers.is_quiet(self, id: Size, now: Tick) -> Bool { now <= @buffers[id].quiet_until }
+
+internal fn Buffers.end_quiet(edit self, block: Int) {
+  if @by_block.find(block) is some(id) { @buffers[id].quiet_until = not_quiet }
+}
+
+// Returns the number of guessed bytes that this is the first read to use.
+internal fn Buffers.mark_read(edit self, id: Size, quiet_until: Int) -> Size {
+  @touch(id)
+  edit buffer = @buffers[id]
+  buffer.quiet_until = max(buffer.quiet_until, quiet_until)
+  replace(edit buffer.unread, 0)
+}
+
+// Returns the number of guessed bytes that were never read, of the block that the buffer had
+// before.
+internal fn Buffers.replace_unread(edit self, id: Size, guessed: Size) -> Size {
+  replace(edit @buffers[id].unread, guessed)
+}
+
+internal fn Buffers.bytes_unread(self) -> Size { @buffers.sum(buffer => buffer.unread) }
+
 // Returns part of a buffer's block, by positions inside the block.
 internal fn Buffers.bytes(self, id: Size, from: Size, to: Size) -> [u8] {
   base = id * @block_size
@@ -60,6 +97,7 @@ internal fn Buffers.start_loading(edit self, block: Size) -> Size {
   @by_block.add(id, block)
   @buffers[id].block = block
   @buffers[id].stage = :loading
+  @buffers[id].quiet_until = not_quiet
   id
 }
 
@@ -91,7 +129,7 @@ internal fn Buffers.release(edit self, id: Size) {
 
 // Notes that a buffer was just used, so that it's the last to be reused.
 internal fn Buffers.touch(edit self, id: Size) {
-  if @buffers[id].holds > 0 { return }
+  if @buffers[id].newer == @ring_end() or @buffers[id].holds > 0 { return }
   @unlink(id)
   @link_as_newest(id)
 }

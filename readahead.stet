@@ -5,7 +5,6 @@ pub module
 
 import ./buffers { Buffers }
 import ./disk { Transfer }
-import ./history { Tick }
 import ./pattern
 import ./reserve { Reserve }
 import ./span { Shift, Span }
@@ -53,19 +52,12 @@ pub data StreamInfo {
   lead: Size,      // How many are.
 }
 
-// What has been made of the block in one buffer.
-data Usage {
-  unread: Size = 0,  // Its size, if it was guessed and hasn't been read.
-  read_at: Tick? = none,
-}
-
 pub unique type Reader {
   pub readonly disk: SimulatedDisk,
   pub readonly counts: Counts = Counts {},
   shift: Shift,
   buffers: Buffers,
   tracker: Tracker,
-  usage: List<Usage>,
   reserve: Reserve,
 
   // The blocks that the current read needs, and that haven't been sent to the disk yet.
@@ -89,7 +81,6 @@ pub fn Reader.new(take disk: SimulatedDisk, settings: Settings = Settings {}) ->
       shift,
       blocks,
     ),
-    usage: List.filled(settings.buffers, Usage {}),
     reserve,
   }
 }
@@ -100,7 +91,7 @@ pub fn Reader.size(self) -> Size { @disk.contents.size }
 // Fills `into` with the file's bytes from `at` on, and returns how many there were. That's less
 // than into.size only at the end of the file. A read may be larger than all the buffers together.
 pub fn Reader.read(edit self, at: Size, edit into: [u8]) -> Size {
-  claim result == max(0, min(into.size, old @disk.contents.size - at))
+  tested claim result == max(0, min(into.size, old @disk.contents.size - at))
   tested claim every i in 0..result { into[i] == @disk.contents[at + i] }
 
   if at >= @size() or into.is_empty() { return 0 }
@@ -109,11 +100,11 @@ pub fn Reader.read(edit self, at: Size, edit into: [u8]) -> Size {
   @counts.bytes_read += size
   span = Span.new(at, at + size, @shift)
 
-  // Most small reads are in a block that has been read since any stream last moved. Those tell the
-  // tracker nothing, so they go straight to the buffer.
+  // Most small reads stay in the block that their stream is in, or in one that has been read since
+  // the last move. Those tell the tracker nothing, so they go straight to the buffer.
   if span.first_block == span.last_block
       and @buffers.find(span.first_block) is some(id)
-      and @usage[id].read_at == @tracker.now {
+      and @buffers.is_quiet(id, @tracker.now) {
     from = at - (span.first_block << @shift)
     into[..size].copy_from(@buffers.bytes(id, from, from + size))
     @buffers.touch(id)
@@ -146,18 +137,20 @@ pub fn Reader.streams(self) -> List<StreamInfo> {
 
 // Returns the final counts, in which the guesses that were still pending are in vain too.
 pub fn Reader.close(take self) -> Counts {
-  Counts { ..@counts, bytes_in_vain: @counts.bytes_in_vain + @usage.sum(usage => usage.unread) }
+  Counts { ..@counts, bytes_in_vain: @counts.bytes_in_vain + @buffers.bytes_unread() }
 }
 
 fn Reader.read_span(edit self, span: Span, edit into: [u8]) {
-  has_moved = @tracker.observe(span, edit @buffers)
+  outcome = @tracker.observe(span, edit @buffers)
+  has_moved = outcome is not :stayed
+  quiet_until = if outcome is :stepped { Int.max_value() } else { @tracker.now }
   used_before = @counts.bytes_used
 
   // What's here is copied first, since fetching the rest may reuse its buffers.
   var missing = 0
   for block in span.first_block..=span.last_block {
     match @buffers.find(block) {
-      some(id) if @buffers.is_ready(id) => @deliver(id, span, edit into)
+      some(id) if @buffers.is_ready(id) => @deliver(id, span, quiet_until, edit into)
       some(id) => {
         missing += 1
         @buffers.mark_awaited(id)
@@ -178,7 +171,7 @@ fn Reader.read_span(edit self, span: Span, edit into: [u8]) {
   }
 
   if missing > 0 {
-    @wait_for(missing, span, edit into)
+    @wait_for(missing, span, quiet_until, edit into)
   } else if @counts.bytes_used > used_before {
     @counts.waits_avoided += 1
   }
@@ -188,7 +181,7 @@ fn Reader.read_span(edit self, span: Span, edit into: [u8]) {
 
 // Copies out each missing block as it arrives, in whatever order, which frees its buffer for the
 // next.
-fn Reader.wait_for(edit self, missing: Size, span: Span, edit into: [u8]) {
+fn Reader.wait_for(edit self, missing: Size, span: Span, quiet_until: Int, edit into: [u8]) {
   began = @disk.now
   var left = missing
   while left > 0 {
@@ -199,7 +192,7 @@ fn Reader.wait_for(edit self, missing: Size, span: Span, edit into: [u8]) {
     is_awaited = @buffers.is_awaited(transfer.tag)
     @store(transfer)
     if is_awaited {
-      @deliver(transfer.tag, span, edit into)
+      @deliver(transfer.tag, span, quiet_until, edit into)
       left -= 1
     }
   }
@@ -211,13 +204,12 @@ fn Reader.wait_for(edit self, missing: Size, span: Span, edit into: [u8]) {
 }
 
 // Copies the part of a read that's in one buffer to its place in `into`.
-fn Reader.deliver(edit self, id: Size, span: Span, edit into: [u8]) {
+fn Reader.deliver(edit self, id: Size, span: Span, quiet_until: Int, edit into: [u8]) {
   base = @buffers.block_in(id) << @shift
   from = max(span.start, base)
   to = min(span.end, base + (1 << @shift))
   into[from - span.start..to - span.start].copy_from(@buffers.bytes(id, from - base, to - base))
-  @buffers.touch(id)
-  @counts.bytes_used += replace(edit @usage[id], Usage { read_at: @tracker.now }).unread
+  @counts.bytes_used += @buffers.mark_read(id, quiet_until)
 }
 
 // Guesses are never queued. Each is chosen when the disk has room for it, so none can be stale, or
@@ -250,7 +242,7 @@ fn Reader.fetch(edit self, purpose: Purpose, block: Size) -> Size {
   guessed = if purpose is :guess { size } else { 0 }
   @counts.bytes_fetched += size
   @counts.bytes_guessed += guessed
-  @counts.bytes_in_vain += replace(edit @usage[id], Usage { unread: guessed }).unread
+  @counts.bytes_in_vain += @buffers.replace_unread(id, guessed)
   id
 }
 

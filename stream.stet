@@ -50,9 +50,16 @@ internal fn Stream.fit(self, read: Span) -> Fit {
   fit
 }
 
+internal fn Stream.step_block(self) -> Int { @pattern.step_block(@last, @shift) }
+
+// Called before the stream moves on or is replaced, after which a read of its blocks may be news.
+internal fn Stream.leave_blocks(self, edit buffers: Buffers) {
+  for block in @last.first_block..=@last.last_block { buffers.end_quiet(block) }
+}
+
 // The lowest and highest of a range of blocks, outside which no read fits.
 internal fn Stream.reach(self) -> (Int, Int) {
-  step = @pattern.step_block(@last, @shift)
+  step = @step_block()
   if @pattern.rises() {
     (@last.first_block, max(@frontier(), step))
   } else {

@@ -23,6 +23,9 @@ const max_doubt = 3
 
 const never_due = Int.max_value()
 
+// What a read showed: no movement, a move that no stream took, or a stream's first or next step.
+internal type Outcome = stayed | strayed | stepped
+
 internal type Tracker {
   internal readonly streams: List<Stream> = [],
   max_streams: Positive,
@@ -66,22 +69,24 @@ internal fn Tracker.new(
   }
 }
 
-// Returns false if the read shows no movement, in which case nothing has changed.
-internal fn Tracker.observe(edit self, read: Span, edit buffers: Buffers) -> Bool {
+// If the read stayed, nothing has changed. If it stepped, any read inside one of its blocks will
+// stay, until the tracker ends that block's quiet.
+internal fn Tracker.observe(edit self, read: Span, edit buffers: Buffers) -> Outcome {
   (index, fit) = @best_fit(read)
-  if fit is :same_place or (fit is :unrelated and @history.is_repeat(read, @now)) { return false }
+  if fit is :same_place or (fit is :unrelated and @history.is_repeat(read, @now)) { return :stayed }
 
   @now += 1
+  var has_stepped = true
   if fit is :unrelated {
     sighting = @history.spot(read)
-    if sighting is some(seen) { @start_stream(seen, read, edit buffers) }
+    has_stepped = sighting is some(seen) and @start_stream(seen, read, edit buffers)
     @history.remember(read, @now, sighting)
   } else {
     @follow(index, read, edit buffers)
   }
 
   if @now >= @alarm { @age_streams(edit buffers) }
-  true
+  if has_stepped { :stepped } else { :strayed }
 }
 
 fn Tracker.age_streams(edit self, edit buffers: Buffers) {
@@ -127,6 +132,7 @@ fn Tracker.follow(edit self, index: Size, read: Span, edit buffers: Buffers) {
 
   // The window is shut, but a guess made at the last step would have been used in time.
   deserves_window = stream.window.size == 0 and @now - stream.moved_at <= @patience
+  stream.leave_blocks(edit buffers)
   stream.advance(read, @now, edit buffers)
   if deserves_window and stream.steps >= trial_steps { stream.reopen() }
   if stream.steps == trial_steps and @doubt > 0 { @doubt -= 1 }
@@ -134,6 +140,12 @@ fn Tracker.follow(edit self, index: Size, read: Span, edit buffers: Buffers) {
   // A young stream may have been misjudged. It could be the first reads of several evenly spaced
   // streams, or of a short stride.
   if stream.steps < @max_streams { @history.remember(read, @now) }
+  @note_step(index, edit buffers)
+}
+
+fn Tracker.note_step(edit self, index: Size, edit buffers: Buffers) {
+  // This stream moved last, so it would win a read there from a stream that's staying in the block.
+  buffers.end_quiet(@streams[index].step_block())
   @reindex(index)
   @set_alarm(index)
 }
@@ -153,7 +165,8 @@ fn Tracker.best_fit(self, read: Span) -> (Size, Fit) {
   best
 }
 
-fn Tracker.start_stream(edit self, sighting: Sighting, read: Span, edit buffers: Buffers) {
+// Returns false if there is no place for it.
+fn Tracker.start_stream(edit self, sighting: Sighting, read: Span, edit buffers: Buffers) -> Bool {
   has_passed = sighting.steps >= trial_steps
   is_trusted = has_passed or @doubt < wary_doubt
   window = if is_trusted { Window.new(@max_window) } else { Window.shut(@max_window) }
@@ -162,13 +175,14 @@ fn Tracker.start_stream(edit self, sighting: Sighting, read: Span, edit buffers:
   if index < @max_streams {
     @streams.push(stream)
   } else {
-    index = @place_to_take(has_passed) else return
+    index = @place_to_take(has_passed) else return false
+    @streams[index].leave_blocks(edit buffers)
     @streams[index].keep_guesses(0, edit buffers)
     @streams[index] = stream
   }
 
-  @reindex(index)
-  @set_alarm(index)
+  @note_step(index, edit buffers)
+  true
 }
 
 // Finds the stream that has been still the longest, among those that a new one may replace. One
