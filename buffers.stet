@@ -24,7 +24,7 @@ data Buffer {
 
 internal type Buffers {
   block_size: Size,
-  memory: List<u8>,
+  internal readonly memory: List<u8>,
 
   // The last of these has no memory, and only marks where the ring starts and ends.
   buffers: List<Buffer>,

@@ -6,6 +6,7 @@ pub module
 import ./buffers { Buffers }
 import ./disk { Transfer }
 import ./pattern
+import ./prefetcher { Prefetcher }
 import ./reserve { Reserve }
 import ./span { Shift, Span }
 import ./tracker { Tracker }
@@ -59,6 +60,7 @@ pub unique type Reader {
   buffers: Buffers,
   tracker: Tracker,
   reserve: Reserve,
+  prefetcher: Prefetcher,
 
   // The blocks that the current read needs, and that haven't been sent to the disk yet.
   unsent: Deque<Size> = Deque(),
@@ -82,6 +84,7 @@ pub fn Reader.new(take disk: SimulatedDisk, settings: Settings = Settings {}) ->
       blocks,
     ),
     reserve,
+    prefetcher: Prefetcher.new(settings.block_size),
   }
 }
 
@@ -112,6 +115,7 @@ pub fn Reader.read(edit self, at: Size, edit into: [u8]) -> Size {
     @read_span(span, edit into)
   }
 
+  @prefetcher.step(@disk.contents, @buffers.memory)
   size
 }
 
@@ -238,6 +242,7 @@ fn Reader.fetch(edit self, purpose: Purpose, block: Size) -> Size {
   size = min(1 << @shift, @size() - offset)
   id = @buffers.start_loading(block)
   @disk.send(purpose, offset, size, tag: id)
+  @prefetcher.add(from: offset, to: id << @shift)
 
   guessed = if purpose is :guess { size } else { 0 }
   @counts.bytes_fetched += size
@@ -248,4 +253,5 @@ fn Reader.fetch(edit self, purpose: Purpose, block: Size) -> Size {
 
 fn Reader.store(edit self, transfer: Transfer) {
   @buffers.finish_loading(transfer.tag, @disk.bytes_of(transfer))
+  @prefetcher.end_one()
 }

@@ -1,0 +1,56 @@
+// Copying a block from the file to its buffer mostly waits for memory. So while a transfer is under
+// way, this asks the processor to load both ends, a few lines at a time between the caller's reads.
+// It only gives hints, which can't change a result.
+
+const line_size = 64
+const piece_size = 8 * line_size
+
+// Any older transfers are forgotten.
+const max_jobs = 16
+
+data Job { from: Size = 0, to: Size = 0 }
+
+internal type Prefetcher {
+  block_size: Size,
+  jobs: [Job; max_jobs] = [Job {}; max_jobs],  // A ring, in the order they were sent.
+  added: Int = 0,
+  ended: Int = 0,
+  current: Int = 0,
+  position: Size = 0,  // Inside the current job's block.
+}
+
+internal fn Prefetcher.new(block_size: Size) -> Prefetcher { Prefetcher { block_size } }
+
+internal fn Prefetcher.add(edit self, from: Size, to: Size) {
+  @jobs[@added & (max_jobs - 1)] = Job { from, to }
+  @added += 1
+}
+
+// Transfers mostly end in the order they were sent, so this gives up on the oldest.
+internal fn Prefetcher.end_one(edit self) {
+  @ended += 1
+  if @current < @ended { (@current, @position) = (@ended, 0) }
+}
+
+// Asking for much more at once would stall the processor until the first lines had arrived.
+internal fn Prefetcher.step(edit self, file: [u8], memory: [u8]) {
+  if @current == @added { return }
+  @load_piece(file, memory)
+  if @added - @current > 1 { @load_piece(file, memory) }
+}
+
+inline fn Prefetcher.load_piece(edit self, file: [u8], memory: [u8]) {
+  job = @jobs[@current & (max_jobs - 1)]
+  from = job.from + @position
+  to = job.to + @position
+  for offset in 0..piece_size by line_size {
+    file.prefetch(from + offset)
+    memory.prefetch(to + offset)
+  }
+
+  if @position + piece_size < @block_size {
+    @position += piece_size
+  } else {
+    (@current, @position) = (@current + 1, 0)
+  }
+}
