@@ -1,5 +1,6 @@
 // A fixed set of buffers, each with room for one block of the file. A buffer that's held keeps its
 // block. The others are spare, and are reused starting with the one that was used longest ago.
+import ./copying { copy_block }
 import ./history { Tick }
 import ./slot_index { SlotIndex }
 
@@ -105,7 +106,7 @@ internal fn Buffers.finish_loading(edit self, id: Size, bytes: [u8]) {
   require bytes.size <= @block_size
 
   base = id * @block_size
-  @memory[base..base + bytes.size].copy_from(bytes)
+  copy_block(edit @memory[base..base + bytes.size], bytes)
   @buffers[id].stage = :ready
   @release(id)
 }

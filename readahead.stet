@@ -4,6 +4,7 @@
 pub module
 
 import ./buffers { Buffers }
+import ./copying { copy_record }
 import ./disk { Transfer }
 import ./pattern
 import ./prefetcher { Prefetcher }
@@ -109,7 +110,7 @@ pub fn Reader.read(edit self, at: Size, edit into: [u8]) -> Size {
       and @buffers.find(span.first_block) is some(id)
       and @buffers.is_quiet(id, @tracker.now) {
     from = at - (span.first_block << @shift)
-    into[..size].copy_from(@buffers.bytes(id, from, from + size))
+    copy_record(edit into[..size], @buffers.bytes(id, from, from + size))
     @buffers.touch(id)
   } else {
     @read_span(span, edit into)
@@ -212,7 +213,10 @@ fn Reader.deliver(edit self, id: Size, span: Span, quiet_until: Int, edit into: 
   base = @buffers.block_in(id) << @shift
   from = max(span.start, base)
   to = min(span.end, base + (1 << @shift))
-  into[from - span.start..to - span.start].copy_from(@buffers.bytes(id, from - base, to - base))
+  copy_record(
+    edit into[from - span.start..to - span.start],
+    @buffers.bytes(id, from - base, to - base),
+  )
   @counts.bytes_used += @buffers.mark_read(id, quiet_until)
 }
 
