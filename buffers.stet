@@ -9,10 +9,10 @@ type Stage = empty | loading | awaited | ready
 
 const not_quiet = -1
 
+// With its block and its link in the index, this fills one cache line.
 data Buffer {
-  block: Size = 0,
   stage: Stage = :empty,
-  holds: Size = 0,
+  holds: Int = 0,
   unread: Size = 0,  // The block's size, if it was guessed and hasn't been read.
 
   // Up to this tick, a read that stays inside the block would tell the tracker nothing.
@@ -26,11 +26,9 @@ data Buffer {
 internal type Buffers {
   block_size: Size,
   internal readonly memory: List<u8>,
-
-  // The last of these has no memory, and only marks where the ring starts and ends.
-  buffers: List<Buffer>,
-  by_block: SlotIndex,
-  internal readonly spare_count: Size,
+  by_block: SlotIndex<Buffer>,
+  ring_end: Size,  // The last slot has no memory, and only marks where the ring starts and ends.
+  internal readonly spare_count: Int,
 }
 
 internal fn Buffers.new(count: Size, block_size: Size) -> Buffers {
@@ -38,8 +36,13 @@ internal fn Buffers.new(count: Size, block_size: Size) -> Buffers {
   Buffers {
     block_size,
     memory: List.filled(count * block_size, u8(0)),
-    buffers: List.filled_by(ring, i => Buffer { older: (i + count) % ring, newer: (i + 1) % ring }),
-    by_block: SlotIndex.new(count),
+
+    // With so many chains, a search for an absent block usually ends at once.
+    by_block: SlotIndex.new(ring, chains: 4 * count, id => Buffer {
+      older: (id + count) % ring,
+      newer: (id + 1) % ring,
+    }),
+    ring_end: count,
     spare_count: count,
   }
 }
@@ -47,29 +50,39 @@ internal fn Buffers.new(count: Size, block_size: Size) -> Buffers {
 // Finds the buffer that has the block, or is loading it.
 internal fn Buffers.find(self, block: Size) -> Size? { @by_block.find(block) }
 
-internal fn Buffers.block_in(self, id: Size) -> Size { @buffers[id].block }
+internal fn Buffers.block_in(self, id: Size) -> Size { @by_block.key_of(id) }
 
-internal fn Buffers.is_ready(self, id: Size) -> Bool { @buffers[id].stage is :ready }
+internal fn Buffers.is_ready(self, id: Size) -> Bool { @by_block.at(id).stage is :ready }
 
-internal fn Buffers.is_awaited(self, id: Size) -> Bool { @buffers[id].stage is :awaited }
+internal fn Buffers.is_awaited(self, id: Size) -> Bool { @by_block.at(id).stage is :awaited }
 
 internal fn Buffers.mark_awaited(edit self, id: Size) {
-  require @buffers[id].stage is :loading
+  require @by_block.at(id).stage is :loading
 
-  @buffers[id].stage = :awaited
+  @by_block.at(id).stage = :awaited
 }
 
-// Only a buffer that has been read can be quiet.
-internal fn Buffers.is_quiet(self, id: Size, now: Tick) -> Bool { now <= @buffers[id].quiet_until }
+// If the block is quiet, this notes that its buffer was just used, and returns it. Only a buffer
+// that has been read can be quiet.
+internal inline fn Buffers.touch_if_quiet(edit self, block: Size, now: Tick) -> Size? {
+  // A caller with one stream is mostly in the buffer that it used last.
+  newest = @by_block.at(@ring_end).older
+  if @by_block.key_of(newest) == block and now <= @by_block.at(newest).quiet_until { return newest }
+
+  id = try @find(block)
+  if now > @by_block.at(id).quiet_until { return none }
+  @touch(id)
+  id
+}
 
 internal fn Buffers.end_quiet(edit self, block: Int) {
-  if @by_block.find(block) is some(id) { @buffers[id].quiet_until = not_quiet }
+  if @by_block.find(block) is some(id) { @by_block.at(id).quiet_until = not_quiet }
 }
 
 // Returns the number of guessed bytes that this is the first read to use.
 internal fn Buffers.mark_read(edit self, id: Size, quiet_until: Int) -> Size {
   @touch(id)
-  edit buffer = @buffers[id]
+  edit buffer = @by_block.at(id)
   buffer.quiet_until = max(buffer.quiet_until, quiet_until)
   replace(edit buffer.unread, 0)
 }
@@ -77,10 +90,14 @@ internal fn Buffers.mark_read(edit self, id: Size, quiet_until: Int) -> Size {
 // Returns the number of guessed bytes that were never read, of the block that the buffer had
 // before.
 internal fn Buffers.replace_unread(edit self, id: Size, guessed: Size) -> Size {
-  replace(edit @buffers[id].unread, guessed)
+  replace(edit @by_block.at(id).unread, guessed)
 }
 
-internal fn Buffers.bytes_unread(self) -> Size { @buffers.sum(buffer => buffer.unread) }
+internal fn Buffers.bytes_unread(self) -> Size {
+  var total = 0
+  for id in 0..@ring_end { total += @by_block.at(id).unread }
+  total
+}
 
 // Returns part of a buffer's block, by positions inside the block.
 internal fn Buffers.bytes(self, id: Size, from: Size, to: Size) -> [u8] {
@@ -92,13 +109,12 @@ internal fn Buffers.bytes(self, id: Size, from: Size, to: Size) -> [u8] {
 internal fn Buffers.start_loading(edit self, block: Size) -> Size {
   require @spare_count > 0
 
-  id = @buffers[@ring_end()].newer
+  id = @by_block.at(@ring_end).newer
   @hold(id)
-  if @buffers[id].stage is not :empty { @by_block.remove(id) }
+  edit buffer = @by_block.at(id)
+  buffer.quiet_until = not_quiet
+  if replace(edit buffer.stage, :loading) is not :empty { @by_block.remove(id) }
   @by_block.add(id, block)
-  @buffers[id].block = block
-  @buffers[id].stage = :loading
-  @buffers[id].quiet_until = not_quiet
   id
 }
 
@@ -107,22 +123,25 @@ internal fn Buffers.finish_loading(edit self, id: Size, bytes: [u8]) {
 
   base = id * @block_size
   copy_block(edit @memory[base..base + bytes.size], bytes)
-  @buffers[id].stage = :ready
+  @by_block.at(id).stage = :ready
   @release(id)
 }
 
 internal fn Buffers.hold(edit self, id: Size) {
-  if @buffers[id].holds == 0 {
+  edit buffer = @by_block.at(id)
+  buffer.holds += 1
+  if buffer.holds == 1 {
     @unlink(id)
     @spare_count -= 1
   }
-
-  @buffers[id].holds += 1
 }
 
 internal fn Buffers.release(edit self, id: Size) {
-  @buffers[id].holds -= 1
-  if @buffers[id].holds == 0 {
+  require @by_block.at(id).holds > 0
+
+  edit buffer = @by_block.at(id)
+  buffer.holds -= 1
+  if buffer.holds == 0 {
     @link_as_newest(id)
     @spare_count += 1
   }
@@ -130,25 +149,23 @@ internal fn Buffers.release(edit self, id: Size) {
 
 // Notes that a buffer was just used, so that it's the last to be reused.
 internal fn Buffers.touch(edit self, id: Size) {
-  if @buffers[id].newer == @ring_end() or @buffers[id].holds > 0 { return }
+  if @by_block.at(id).holds > 0 { return }
   @unlink(id)
   @link_as_newest(id)
 }
 
-fn Buffers.ring_end(self) -> Size { @buffers.size - 1 }
-
 fn Buffers.unlink(edit self, id: Size) {
-  older = @buffers[id].older
-  newer = @buffers[id].newer
-  @buffers[older].newer = newer
-  @buffers[newer].older = older
+  older = @by_block.at(id).older
+  newer = @by_block.at(id).newer
+  @by_block.at(older).newer = newer
+  @by_block.at(newer).older = older
 }
 
 fn Buffers.link_as_newest(edit self, id: Size) {
-  end = @ring_end()
-  newest = @buffers[end].older
-  @buffers[id].older = newest
-  @buffers[id].newer = end
-  @buffers[newest].newer = id
-  @buffers[end].older = id
+  end = @ring_end
+  newest = replace(edit @by_block.at(end).older, id)
+  edit buffer = @by_block.at(id)
+  buffer.older = newest
+  buffer.newer = end
+  @by_block.at(newest).newer = id
 }

@@ -31,16 +31,15 @@ fn Entry.followed_by(self, pattern: Pattern) -> Sighting {
 internal type History {
   internal readonly capacity: Positive,
   entries: List<Entry>,
-  trail: List<Tick>,
-  trail_by_start: SlotIndex,
+  trail: SlotIndex<Tick>,
   remembered: Size = 0,
 }
 
 internal fn History.new(capacity: Positive) -> History {
   var entries = List<Entry>()
   entries.reserve(capacity)
-  trail = List.filled(2 * capacity, Tick(0))
-  History { capacity, entries, trail_by_start: SlotIndex.new(trail.size), trail }
+  trail = SlotIndex.new(2 * capacity, chains: 16 * capacity, _ => Tick(0))
+  History { capacity, entries, trail }
 }
 
 internal fn History.remember(edit self, read: Span, now: Tick, sighting: Sighting? = none) {
@@ -51,10 +50,10 @@ internal fn History.remember(edit self, read: Span, now: Tick, sighting: Sightin
     @entries[@remembered % @capacity] = entry
   }
 
-  slot = @remembered % @trail.size
-  if @remembered >= @trail.size { @trail_by_start.remove(slot) }
-  @trail_by_start.add(slot, read.start)
-  @trail[slot] = now
+  slot = @remembered % @trail.size()
+  if @remembered >= @trail.size() { @trail.remove(slot) }
+  @trail.add(slot, read.start)
+  @trail.at(slot) = now
   @remembered += 1
 }
 
@@ -105,10 +104,10 @@ fn History.stride(self, read: Span) -> Sighting? {
 // Counts the reads that led up to an entry's by steps of this jump.
 fn History.reads_before(self, entry: Entry, jump: Int) -> Int {
   var count = 0, start: Int = entry.read.start, tick = entry.tick
-  while @trail_by_start.find(start - jump) is some(slot) and @trail[slot] < tick {
+  while @trail.find(start - jump) is some(slot) and @trail.at(slot) < tick {
     count += 1
     start -= jump
-    tick = @trail[slot]
+    tick = @trail.at(slot)
   }
 
   count

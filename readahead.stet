@@ -3,6 +3,7 @@
 
 pub module
 
+import hint
 import ./buffers { Buffers }
 import ./copying { copy_record }
 import ./disk { Transfer }
@@ -57,6 +58,7 @@ pub data StreamInfo {
 pub unique type Reader {
   pub readonly disk: SimulatedDisk,
   pub readonly counts: Counts = Counts {},
+  block_size: BlockSize,
   shift: Shift,
   buffers: Buffers,
   tracker: Tracker,
@@ -73,6 +75,7 @@ pub fn Reader.new(take disk: SimulatedDisk, settings: Settings = Settings {}) ->
   blocks = disk.contents.size.ceil_div(settings.block_size)
   Reader {
     disk,
+    block_size: settings.block_size,
     shift,
     buffers: Buffers.new(settings.buffers, settings.block_size),
 
@@ -102,18 +105,15 @@ pub fn Reader.read(edit self, at: Size, edit into: [u8]) -> Size {
   size = min(into.size, @size() - at)
   @counts.reads += 1
   @counts.bytes_read += size
-  span = Span.new(at, at + size, @shift)
 
   // Most small reads stay in the block that their stream is in, or in one that has been read since
   // the last move. Those tell the tracker nothing, so they go straight to the buffer.
-  if span.first_block == span.last_block
-      and @buffers.find(span.first_block) is some(id)
-      and @buffers.is_quiet(id, @tracker.now) {
-    from = at - (span.first_block << @shift)
+  from = at & (@block_size - 1)
+  if from + size <= @block_size
+      and @buffers.touch_if_quiet(at >> @shift, @tracker.now) is some(id) {
     copy_record(edit into[..size], @buffers.bytes(id, from, from + size))
-    @buffers.touch(id)
   } else {
-    @read_span(span, edit into)
+    @read_span(Span.new(at, at + size, @shift), edit into)
   }
 
   @prefetcher.step(@disk.contents, @buffers.memory)
@@ -146,6 +146,7 @@ pub fn Reader.close(take self) -> Counts {
 }
 
 fn Reader.read_span(edit self, span: Span, edit into: [u8]) {
+  hint.no_inline()
   outcome = @tracker.observe(span, edit @buffers)
   has_moved = outcome is not :stayed
   quiet_until = if outcome is :stepped { Int.max_value() } else { @tracker.now }
@@ -212,7 +213,7 @@ fn Reader.wait_for(edit self, missing: Size, span: Span, quiet_until: Int, edit 
 fn Reader.deliver(edit self, id: Size, span: Span, quiet_until: Int, edit into: [u8]) {
   base = @buffers.block_in(id) << @shift
   from = max(span.start, base)
-  to = min(span.end, base + (1 << @shift))
+  to = min(span.end, base + @block_size)
   copy_record(
     edit into[from - span.start..to - span.start],
     @buffers.bytes(id, from - base, to - base),
@@ -243,7 +244,7 @@ fn Reader.fetch(edit self, purpose: Purpose, block: Size) -> Size {
   }
 
   offset = block << @shift
-  size = min(1 << @shift, @size() - offset)
+  size = min(@block_size, @size() - offset)
   id = @buffers.start_loading(block)
   @disk.send(purpose, offset, size, tag: id)
   @prefetcher.add(from: offset, to: id << @shift)

@@ -1,29 +1,36 @@
-// A hash table that finds which of a fixed number of slots has a key. Its chains run through the
-// slots themselves, so it never allocates once it's made.
+// A fixed number of slots that each hold a value, with a hash table that finds which has a key. Its
+// chains run through the slots themselves, so it never allocates once it's made.
 
 const no_slot = -1
 
-data Link { key: Int, next: Int }
+data Slot<T: Plain> { key: Int = 0, next: Int = no_slot, value: T }
 
-internal type SlotIndex { heads: List<Int>, links: List<Link>, shift: Int }
+internal type SlotIndex<T: Plain> { heads: List<Int>, slots: List<Slot<T>>, shift: Int }
+  where 1 <= shift <= 63
 
-internal fn SlotIndex.new(slots: Size) -> SlotIndex {
-  // At most a quarter of the chains are in use, so a search for an absent key usually ends at once.
-  bits = slots.bit_width() + 2
+// No slot is in the index at first. It has at least `chains` chains.
+internal fn SlotIndex.new(slots: Size, chains: Size, value_at: fn(Size) -> T) -> SlotIndex<T> {
+  bits = max(chains - 1, 1).bit_width()
   SlotIndex {
     heads: List.filled(1 << bits, no_slot),
-    links: List.filled(slots, Link { key: 0, next: no_slot }),
+    slots: List.filled_by(slots, slot => Slot { value: value_at(slot) }),
     shift: 64 - bits,
   }
 }
+
+internal fn SlotIndex.size(self) -> Size { @slots.size }
+
+internal fn SlotIndex.at(self, slot: Int) -> edit T { @slots[slot].value }
+
+// The key that the slot was last added with.
+internal fn SlotIndex.key_of(self, slot: Int) -> Int { @slots[slot].key }
 
 // If several slots have the key, this finds the one that was added last.
 internal fn SlotIndex.find(self, key: Int) -> Size? {
   var slot = @heads[@chain_of(key)]
   while slot != no_slot {
-    link = @links[slot]
-    if link.key == key { return slot }
-    slot = link.next
+    if @slots[slot].key == key { return slot }
+    slot = @slots[slot].next
   }
 
   none
@@ -32,22 +39,22 @@ internal fn SlotIndex.find(self, key: Int) -> Size? {
 // The slot must not be in the index already.
 internal fn SlotIndex.add(edit self, slot: Size, key: Int) {
   chain = @chain_of(key)
-  @links[slot] = Link { key, next: @heads[chain] }
-  @heads[chain] = slot
+  @slots[slot].key = key
+  @slots[slot].next = replace(edit @heads[chain], slot)
 }
 
 // The slot must be in the index.
 internal fn SlotIndex.remove(edit self, slot: Size) {
-  link = @links[slot]
-  chain = @chain_of(link.key)
+  next = @slots[slot].next
+  chain = @chain_of(@slots[slot].key)
   var before = @heads[chain]
   if before == slot {
-    @heads[chain] = link.next
+    @heads[chain] = next
     return
   }
 
-  while @links[before].next != slot { before = @links[before].next }
-  @links[before].next = link.next
+  while @slots[before].next != slot { before = @slots[before].next }
+  @slots[before].next = next
 }
 
 // Multiplying by the golden ratio spreads out keys that are evenly spaced, as a stride's are.

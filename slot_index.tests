@@ -1,7 +1,7 @@
-type Slot = Int where 0 <= it < 6
+type Number = Int where 0 <= it < 6
 
-test "it finds what a search of the slots finds" (steps: List<(Slot, i8)>) {
-  var index = SlotIndex.new(6), newest_last = List<(Int, Int)>()
+test "it finds what a search of the slots finds" (steps: List<(Number, i8)>) {
+  var index = SlotIndex.new(6, chains: 8, slot => slot), newest_last = List<(Int, Int)>()
   for (slot, key) in steps {
     if newest_last.find_where(entry => entry.0 == slot) is some(at) {
       index.remove(slot)
@@ -19,7 +19,7 @@ test "it finds what a search of the slots finds" (steps: List<(Slot, i8)>) {
 }
 
 test "a slot can be removed from anywhere in a chain" {
-  var index = SlotIndex.new(3)
+  var index = SlotIndex.new(3, chains: 16, slot => slot)
   keys = List.filled_by(500, key => key).filter(key => index.chain_of(key) == 0)
   for slot in 0..3 { index.add(slot, keys[slot]) }
   removed = each(0..3)
