@@ -1,7 +1,9 @@
 // Remembers recent reads, and looks among them for the start of a stream. The reads of a stream
 // needn't be next to each other here, which is how interleaved streams are told apart.
+import masks
 import ./disk { Positive }
 import ./pattern { Pattern }
+import ./ranges { Ranges }
 import ./slot_index { SlotIndex }
 import ./span { Span }
 
@@ -30,37 +32,43 @@ fn Entry.followed_by(self, pattern: Pattern) -> Sighting {
 // started and when, so that a stride can be traced back.
 internal type History {
   internal readonly capacity: Positive,
-  entries: List<Entry>,
+  entries: List<Entry> = [],
+  blocks: Ranges = Ranges.new(),  // Those of each entry's read.
   trail: SlotIndex<Tick>,
-  remembered: Size = 0,
+  next_slot: Size = 0,  // In the trail.
+  is_trail_full: Bool = false,
 }
 
 internal fn History.new(capacity: Positive) -> History {
-  var entries = List<Entry>()
-  entries.reserve(capacity)
-  trail = SlotIndex.new(2 * capacity, chains: 16 * capacity, _ => Tick(0))
-  History { capacity, entries, trail }
+  // Each search for a stride looks up as many absent starts as there are entries, so few of the
+  // chains may be in use.
+  History { capacity, trail: SlotIndex.new(2 * capacity, chains: 16 * capacity, _ => Tick(0)) }
 }
 
 internal fn History.remember(edit self, read: Span, now: Tick, sighting: Sighting? = none) {
+  slot = @next_slot
+  index = if slot < @capacity { slot } else { slot - @capacity }
   entry = Entry { read, tick: now, sighting }
-  if @remembered < @capacity {
-    @entries.push(entry)
-  } else {
-    @entries[@remembered % @capacity] = entry
-  }
+  if index == @entries.size { @entries.push(entry) } else { @entries[index] = entry }
+  @blocks.set(index, read.first_block, read.last_block)
 
-  slot = @remembered % @trail.size()
-  if @remembered >= @trail.size() { @trail.remove(slot) }
+  if @is_trail_full { @trail.remove(slot) }
   @trail.add(slot, read.start)
   @trail.at(slot) = now
-  @remembered += 1
+  @next_slot = slot + 1
+  if @next_slot == @trail.size() { (@next_slot, @is_trail_full) = (0, true) }
 }
 
 // Whether the read stays in the blocks of a recent one, and so shows no movement. An old entry
 // doesn't count, or a second pass over the same blocks would go unnoticed.
 internal fn History.is_repeat(self, read: Span, now: Tick) -> Bool {
-  @entries.any(entry => entry.read.covers(read) and now - entry.tick <= @capacity)
+  var found = false
+  @blocks.each_overlapping(read.first_block, read.last_block, index => {
+    entry = @entries[index]
+    if entry.read.covers(read) and now - entry.tick <= @capacity { found = true }
+  })
+
+  found
 }
 
 // Returns the pattern that this read would continue. A neighbor is better evidence than a stride,
@@ -70,15 +78,15 @@ internal fn History.spot(self, read: Span) -> Sighting? { @neighbor(read) else @
 // Looks for the latest read that this one carries on from.
 fn History.neighbor(self, read: Span) -> Sighting? {
   var found: Sighting? = none, latest = -1
-  for entry in @entries {
-    // Most entries are nowhere near.
-    if not entry.read.borders(read) or entry.tick < latest { continue }
+  @blocks.each_overlapping(read.first_block - 1, read.last_block + 1, index => {
+    entry = @entries[index]
+    if entry.tick < latest { return }
     for pattern in [Pattern.forward, Pattern.backward] {
       if pattern.fit(entry.read, read) is :next {
         (found, latest) = (entry.followed_by(pattern), entry.tick)
       }
     }
-  }
+  })
 
   found
 }
@@ -88,17 +96,35 @@ fn History.neighbor(self, read: Span) -> Sighting? {
 // an edge, so the stride with the most reads wins, and of those the one with the shortest jump.
 fn History.stride(self, read: Span) -> Sighting? {
   var found: Sighting? = none, best_rank = (0, 0)
-  for entry in @entries {
-    jump = read.start - entry.read.start
-    earlier = @reads_before(entry, jump)
-    if earlier == 0 or entry.read.covers(read) { continue }
-    rank = (earlier, -jump.abs())
-    if rank > best_rank {
-      (found, best_rank) = (entry.followed_by(:strided(jump)), rank)
+  for first in 0..@entries.size by 64 {
+    var hopefuls = @may_have_stride(@entries[first..].first_items(64), read)
+    while hopefuls != 0 {
+      entry = @entries[first + masks.first_set_bit(hopefuls)]
+      hopefuls = masks.clear_first_set_bit(hopefuls)
+      jump = read.start - entry.read.start
+      earlier = @reads_before(entry, jump)
+      if earlier == 0 or entry.read.covers(read) { continue }
+      rank = (earlier, -jump.abs())
+      if rank > best_rank {
+        (found, best_rank) = (entry.followed_by(:strided(jump)), rank)
+      }
     }
   }
 
   found
+}
+
+// Returns a bit for each entry, which is clear if no read on the trail is a jump before it. That
+// rules out nearly all of them, without a branch for each.
+fn History.may_have_stride(self, entries: [Entry], read: Span) -> u64 {
+  require entries.size <= 64
+
+  var bits: u64 = 0
+  for entry in reverse entries {
+    bits = (bits <<% 1) | u64(@trail.may_have(2 * entry.read.start - read.start))
+  }
+
+  bits
 }
 
 // Counts the reads that led up to an entry's by steps of this jump.

@@ -24,7 +24,7 @@ internal fn Ranges.set(edit self, slot: Size, low: Int, high: Int) {
 }
 
 // Visits the slots in order.
-internal fn Ranges.each_overlapping(self, low: Size, high: Size, visit: fn(Size)) {
+internal fn Ranges.each_overlapping(self, low: Int, high: Int, visit: fn(Size)) {
   for number, group in @groups {
     var found: u64 = 0
     for k in 0..group_size {

@@ -36,6 +36,9 @@ internal fn SlotIndex.find(self, key: Int) -> Size? {
   none
 }
 
+// If this is false, no slot has the key.
+internal fn SlotIndex.may_have(self, key: Int) -> Bool { @heads[@chain_of(key)] != no_slot }
+
 // The slot must not be in the index already.
 internal fn SlotIndex.add(edit self, slot: Size, key: Int) {
   chain = @chain_of(key)

@@ -19,8 +19,3 @@ internal fn Span.touches(self, block: Int) -> Bool { @first_block <= block <= @l
 internal fn Span.covers(self, other: Span) -> Bool {
   (@first_block <= other.first_block) & (other.last_block <= @last_block)
 }
-
-// Whether there's no whole block between the two reads.
-internal fn Span.borders(self, other: Span) -> Bool {
-  (@first_block <= other.last_block + 1) & (other.first_block <= @last_block + 1)
-}
