@@ -40,13 +40,22 @@ pub type SimulatedDisk {
   pub readonly log: List<Request> = [],
   transfers: Heap<Transfer> = Heap(),
   rng: random.Rng,
+
+  // What the last request took without its jitter. Nearly all of them have the same size.
+  last_size: Size = 0,
+  steady_time: Duration,
 }
 
 pub fn SimulatedDisk.new(
   take contents: List<u8>,
   settings: DiskSettings = DiskSettings {},
 ) -> SimulatedDisk {
-  SimulatedDisk { contents, settings, rng: random.new(settings.seed) }
+  SimulatedDisk {
+    contents,
+    settings,
+    rng: random.new(settings.seed),
+    steady_time: settings.latency,
+  }
 }
 
 // The disk has no queue of its own, so the sender decides what goes next.
@@ -63,10 +72,13 @@ internal fn SimulatedDisk.send(edit self, purpose: Purpose, offset: Size, size: 
 }
 
 fn SimulatedDisk.service_time(edit self, size: Size) -> Duration {
-  moving = (size * 1_000_000).ceil_div(@settings.bytes_per_second) * 1us
-  steady = @settings.latency + moving
-  if @settings.jitter == 0s { return steady }
-  steady + @rng.below(@settings.jitter.micros() + 1) * 1us
+  if size != @last_size {
+    moving = (size * 1_000_000).ceil_div(@settings.bytes_per_second) * 1us
+    (@last_size, @steady_time) = (size, @settings.latency + moving)
+  }
+
+  if @settings.jitter == 0s { return @steady_time }
+  @steady_time + @rng.below(@settings.jitter.micros() + 1) * 1us
 }
 
 // Moves the clock on to the end of the next transfer, and returns that transfer.
@@ -80,9 +92,14 @@ internal fn SimulatedDisk.wait(edit self) -> Transfer {
 internal fn SimulatedDisk.wait_until(edit self, deadline: Duration) -> Transfer? {
   require deadline >= @now
 
-  if @transfers.peek() is some(next) and next.done_at <= deadline { return @wait() }
+  if @skip_to(deadline) { none } else { @wait() }
+}
+
+// Moves the clock on to the deadline and returns true, unless a transfer would end by then.
+internal fn SimulatedDisk.skip_to(edit self, deadline: Duration) -> Bool {
+  if @transfers.peek() is some(next) and next.done_at <= deadline { return false }
   @now = deadline
-  none
+  true
 }
 
 // The bytes that a finished transfer brought.

@@ -23,6 +23,13 @@ internal fn Ranges.set(edit self, slot: Size, low: Int, high: Int) {
   group.highs[slot % group_size] = high
 }
 
+// Widens a slot's range to take in one more block.
+internal fn Ranges.extend(edit self, slot: Size, to: Int) {
+  edit group = @groups[slot / group_size]
+  group.lows[slot % group_size] = min(group.lows[slot % group_size], to)
+  group.highs[slot % group_size] = max(group.highs[slot % group_size], to)
+}
+
 // Visits the slots in order.
 internal fn Ranges.each_overlapping(self, low: Int, high: Int, visit: fn(Size)) {
   for number, group in @groups {

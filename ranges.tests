@@ -11,3 +11,15 @@ test "it finds the slots that a search finds" (sets: List<(Slot, i8, u8)>, low: 
   ranges.each_overlapping(low, high, slot => found.push(slot))
   expect found == plain.filter((_, ends) => ends.0 <= high and low <= ends.1).keys().sorted()
 }
+
+test "extending a range keeps what it had" {
+  var ranges = Ranges.new(), found = List<Int>()
+  ranges.set(9, 10, 12)
+  ranges.extend(9, to: 15)
+  ranges.extend(9, to: 8)
+  for block in 0..20 {
+    ranges.each_overlapping(block, block, _ => found.push(block))
+  }
+
+  expect found == [8, 9, 10, 11, 12, 13, 14, 15]
+}

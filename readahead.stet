@@ -124,6 +124,11 @@ pub fn Reader.read(edit self, at: Size, edit into: [u8]) -> Size {
 // goes on fetching guesses meanwhile.
 pub fn Reader.pass_time(edit self, time: Delay) {
   deadline = @disk.now + time
+  if not @disk.skip_to(deadline) { @run_disk_until(deadline) }
+}
+
+fn Reader.run_disk_until(edit self, deadline: Duration) {
+  hint.no_inline()
   while @disk.wait_until(deadline) is some(transfer) {
     @store(transfer)
     @feed_disk()
@@ -223,21 +228,33 @@ fn Reader.deliver(edit self, id: Size, span: Span, quiet_until: Int, edit into: 
 
 // Guesses are never queued. Each is chosen when the disk has room for it, so none can be stale, or
 // stand in line before a real request.
-fn Reader.feed_disk(edit self) {
+inline fn Reader.feed_disk(edit self) {
+  if not @unsent.is_empty() { @send_real_requests() }
+  while @may_guess() and @tracker.neediest() is some(index) { @guess_for(index) }
+}
+
+fn Reader.send_real_requests(edit self) {
+  hint.no_inline()
   while @disk.has_room() and @buffers.spare_count > 0 and @unsent.pop_front() is some(block) {
     @buffers.mark_awaited(@fetch(:real, block))
   }
+}
 
-  while @unsent.is_empty() and @disk.has_room() and @buffers.spare_count > @reserve.size {
-    index = @tracker.neediest() else return
-    block = @tracker.streams[index].next_block
-    id = @buffers.find(block) else @fetch(:guess, block)
-    @tracker.add_guess(index, id, edit @buffers)
-  }
+fn Reader.may_guess(self) -> Bool {
+  @unsent.is_empty() and @disk.has_room() and @buffers.spare_count > @reserve.size
+}
+
+fn Reader.guess_for(edit self, index: Size) {
+  proved require @may_guess()
+
+  hint.no_inline()
+  block = @tracker.streams[index].next_block
+  id = @buffers.find(block) else @fetch(:guess, block)
+  @tracker.add_guess(index, id, edit @buffers)
 }
 
 // Sends a request for a block that no buffer has, and returns the buffer that it will go to.
-fn Reader.fetch(edit self, purpose: Purpose, block: Size) -> Size {
+inline fn Reader.fetch(edit self, purpose: Purpose, block: Size) -> Size {
   // Every request goes through here. A guess never passes a real one, or takes a reserved buffer.
   proved require if purpose is :guess {
     @unsent.is_empty() and @buffers.spare_count > @reserve.size

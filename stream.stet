@@ -127,18 +127,14 @@ internal fn Stream.wants_guess(self, blocks_in_file: Size) -> Bool {
 internal fn Stream.add_guess(edit self, buffer: Size, edit buffers: Buffers) {
   buffers.hold(buffer)
   @ahead.push_back(Guess { block: @next_block, buffer })
-  @aim()
+  @next_block = @pattern.block_after(@last, @next_block, @shift)
 }
 
 // Lets go of all but the nearest guesses. Their blocks stay until the buffers are reused.
 internal fn Stream.keep_guesses(edit self, count: Size, edit buffers: Buffers) {
   while @ahead.size > count and @ahead.pop_back() is some(guess) { buffers.release(guess.buffer) }
-  @aim()
+  @next_block = @pattern.block_after(@last, @frontier(), @shift)
 }
 
 // The furthest block that has been read or guessed.
 fn Stream.frontier(self) -> Size { @ahead.last()?.block else @pattern.far_block(@last) }
-
-fn Stream.aim(edit self) {
-  @next_block = @pattern.block_after(@last, @frontier(), @shift)
-}

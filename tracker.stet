@@ -121,9 +121,13 @@ fn Tracker.set_alarm(edit self, index: Size) {
 
 // Has to follow every change to a stream.
 fn Tracker.reindex(edit self, index: Size) {
-  stream = @streams[index]
-  (low, high) = stream.reach()
+  (low, high) = @streams[index].reach()
   @reaches.set(index, low, high)
+  @rank_need(index)
+}
+
+inline fn Tracker.rank_need(edit self, index: Size) {
+  stream = @streams[index]
   @needs.set(index, if stream.wants_guess(@blocks_in_file) { stream.lead() } else { none })
 }
 
@@ -203,8 +207,9 @@ fn Tracker.place_to_take(self, has_passed: Bool) -> Size? {
 internal fn Tracker.neediest(self) -> Size? { @needs.winner() }
 
 internal fn Tracker.add_guess(edit self, index: Size, buffer: Size, edit buffers: Buffers) {
+  @reaches.extend(index, to: @streams[index].next_block)
   @streams[index].add_guess(buffer, edit buffers)
-  @reindex(index)
+  @rank_need(index)
 }
 
 // Frees a buffer, by letting go of the furthest guess of the stream that has the most.
