@@ -105,6 +105,13 @@ internal fn Buffers.bytes(self, id: Size, from: Size, to: Size) -> [u8] {
   @memory[base + from..base + to]
 }
 
+// When many streams take turns, a block has often left the processor's cache since it was stored.
+// This asks for the lines that a stream going forward will read next.
+internal fn Buffers.prefetch_after(self, id: Size, position: Size) {
+  at = id * @block_size + position
+  for line in 1..=4 { @memory.prefetch(at + line * 64) }
+}
+
 // Gives the oldest spare buffer to a block that has none. It's held until finish_loading.
 internal fn Buffers.start_loading(edit self, block: Size) -> Size {
   require @spare_count > 0

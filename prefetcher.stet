@@ -1,5 +1,5 @@
 // Copying a block from the file to its buffer mostly waits for memory. So while a transfer is under
-// way, this asks the processor to load both ends, a few lines at a time between the caller's reads.
+// way, this asks the processor to load both ends, a few lines at a time between other work.
 // It only gives hints, which can't change a result.
 
 const line_size = 64
@@ -33,13 +33,8 @@ internal fn Prefetcher.end_one(edit self) {
 }
 
 // Asking for much more at once would stall the processor until the first lines had arrived.
-internal fn Prefetcher.step(edit self, file: [u8], memory: [u8]) {
+internal inline fn Prefetcher.step(edit self, file: [u8], memory: [u8]) {
   if @current == @added { return }
-  @load_piece(file, memory)
-  if @added - @current > 1 { @load_piece(file, memory) }
-}
-
-inline fn Prefetcher.load_piece(edit self, file: [u8], memory: [u8]) {
   job = @jobs[@current & (max_jobs - 1)]
   from = job.from + @position
   to = job.to + @position

@@ -1,12 +1,12 @@
-test "it works through each block a piece at a time, and faster when it's behind" {
+test "it works through each block a piece at a time" {
   var prefetcher = Prefetcher.new(4 * piece_size), places = List<(Int, Int)>()
   for _ in 0..2 { prefetcher.add(from: 0, to: 0) }
-  for _ in 0..7 {
+  for _ in 0..9 {
     prefetcher.step([], [])
     places.push((prefetcher.current, prefetcher.position / piece_size))
   }
 
-  expect places == [(0, 2), (1, 0), (1, 1), (1, 2), (1, 3), (2, 0), (2, 0)]
+  expect places == [(0, 1), (0, 2), (0, 3), (1, 0), (1, 1), (1, 2), (1, 3), (2, 0), (2, 0)]
 }
 
 test "it gives up on a transfer that has ended" {

@@ -112,11 +112,12 @@ pub fn Reader.read(edit self, at: Size, edit into: [u8]) -> Size {
   if from + size <= @block_size
       and @buffers.touch_if_quiet(at >> @shift, @tracker.now) is some(id) {
     copy_record(edit into[..size], @buffers.bytes(id, from, from + size))
+    @buffers.prefetch_after(id, from + size)
   } else {
     @read_span(Span.new(at, at + size, @shift), edit into)
   }
 
-  @prefetcher.step(@disk.contents, @buffers.memory)
+  @prefetch()
   size
 }
 
@@ -152,7 +153,9 @@ pub fn Reader.close(take self) -> Counts {
 
 fn Reader.read_span(edit self, span: Span, edit into: [u8]) {
   hint.no_inline()
+  @prefetch()
   outcome = @tracker.observe(span, edit @buffers)
+  @prefetch()
   has_moved = outcome is not :stayed
   quiet_until = if outcome is :stepped { Int.max_value() } else { @tracker.now }
   used_before = @counts.bytes_used
@@ -224,6 +227,7 @@ fn Reader.deliver(edit self, id: Size, span: Span, quiet_until: Int, edit into: 
     @buffers.bytes(id, from - base, to - base),
   )
   @counts.bytes_used += @buffers.mark_read(id, quiet_until)
+  @prefetch()
 }
 
 // Guesses are never queued. Each is chosen when the disk has room for it, so none can be stale, or
@@ -251,6 +255,7 @@ fn Reader.guess_for(edit self, index: Size) {
   block = @tracker.streams[index].next_block
   id = @buffers.find(block) else @fetch(:guess, block)
   @tracker.add_guess(index, id, edit @buffers)
+  @prefetch()
 }
 
 // Sends a request for a block that no buffer has, and returns the buffer that it will go to.
@@ -276,4 +281,8 @@ inline fn Reader.fetch(edit self, purpose: Purpose, block: Size) -> Size {
 fn Reader.store(edit self, transfer: Transfer) {
   @buffers.finish_loading(transfer.tag, @disk.bytes_of(transfer))
   @prefetcher.end_one()
+  @prefetch()
 }
+
+// Called between all the pieces of work, so that memory is kept busy during each.
+inline fn Reader.prefetch(edit self) { @prefetcher.step(@disk.contents, @buffers.memory) }
