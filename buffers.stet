@@ -1,7 +1,7 @@
 // A fixed set of buffers, each with room for one block of the file. A buffer that's held keeps its
 // block. The others are spare, and are reused starting with the one that was used longest ago.
-import ./copying { copy_block }
 import ./history { Tick }
+import ./prefetcher { line_size }
 import ./slot_index { SlotIndex }
 
 // A buffer is awaited if it's loading, and the current read needs its block.
@@ -31,16 +31,17 @@ internal type Buffers {
   internal readonly spare_count: Int,
 }
 
-internal fn Buffers.new(count: Size, block_size: Size) -> Buffers {
-  ring = count + 1
+// Empty buffers are taken in order, and no block has two. So a file with fewer blocks than there
+// are buffers never uses the rest, and they get no memory.
+internal fn Buffers.new(count: Size, block_size: Size, blocks_in_file: Size? = none) -> Buffers {
   Buffers {
     block_size,
-    memory: List.filled(count * block_size, u8(0)),
+    memory: List.filled(min(count, blocks_in_file else count) * block_size, u8(0)),
 
     // With so many chains, a search for an absent block usually ends at once.
-    by_block: SlotIndex.new(ring, chains: 4 * count, id => Buffer {
-      older: (id + count) % ring,
-      newer: (id + 1) % ring,
+    by_block: SlotIndex.new(count + 1, chains: 4 * count, id => Buffer {
+      older: if id == 0 { count } else { id - 1 },
+      newer: if id == count { 0 } else { id + 1 },
     }),
     ring_end: count,
     spare_count: count,
@@ -109,7 +110,7 @@ internal fn Buffers.bytes(self, id: Size, from: Size, to: Size) -> [u8] {
 // This asks for the lines that a stream going forward will read next.
 internal fn Buffers.prefetch_after(self, id: Size, position: Size) {
   at = id * @block_size + position
-  for line in 1..=4 { @memory.prefetch(at + line * 64) }
+  for line in 1..=4 { @memory.prefetch(at + line * line_size) }
 }
 
 // Gives the oldest spare buffer to a block that has none. It's held until finish_loading.
@@ -129,7 +130,7 @@ internal fn Buffers.finish_loading(edit self, id: Size, bytes: [u8]) {
   require bytes.size <= @block_size
 
   base = id * @block_size
-  copy_block(edit @memory[base..base + bytes.size], bytes)
+  @memory[base..base + bytes.size].copy_from(bytes)
   @by_block.at(id).stage = :ready
   @release(id)
 }

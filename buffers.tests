@@ -45,3 +45,26 @@ test "the spare buffer that was used longest ago is the one reused" (steps: List
     if buffers.find(block) is some(id) { expect buffers.bytes(id, 0, 1) == [u8.wrap(block)] }
   }
 }
+
+test "a small file gets only the memory that it can fill" {
+  var buffers = Buffers.new(10, 4, blocks_in_file: 2)
+  for block in [1, 0] {
+    buffers.finish_loading(buffers.start_loading(block), [1, 2, 3, 4])
+  }
+
+  expect buffers.memory.size == 8 and buffers.spare_count == 10
+}
+
+test "a block is quiet from when it's read, until its time is up or its quiet is ended" {
+  var buffers = Buffers.new(2, 4)
+  for block in [7, 8] { buffers.finish_loading(buffers.start_loading(block), []) }
+  expect buffers.touch_if_quiet(7, now: 0) is none
+  _ = buffers.mark_read(0, quiet_until: 5)
+  _ = buffers.mark_read(1, quiet_until: 9)
+  expect buffers.touch_if_quiet(7, now: 5) == 0 and buffers.touch_if_quiet(7, now: 6) is none
+  buffers.end_quiet(7)
+  expect buffers.touch_if_quiet(7, now: 0) is none
+
+  // Block 8 was used longest ago, and its buffer's new block isn't quiet.
+  expect buffers.start_loading(9) == 1 and buffers.touch_if_quiet(9, now: 0) is none
+}

@@ -1,25 +1,22 @@
-// Copies bytes in rows of 64, each of which is one or two vector instructions.
+// Copies a caller's record in rows of 64, each of which is one or two vector instructions.
 
 const row_size = 64
 
-// For a whole block, whose size is usually the same from one call to the next.
-internal simd fn copy_block(edit to: [u8], from: [u8]) {
+// A record's size often can't be predicted, so it's quicker to copy some bytes several times than
+// to branch on it.
+internal inline fn copy_record(edit to: [u8], from: [u8]) {
   require to.size == from.size
 
-  if from.size % (8 * row_size) != 0 { return to.copy_from(from) }
-  for at in 0..from.size by 8 * row_size {
-    edit to_part = to[at..at + 8 * row_size]
-    from_part = from[at..at + 8 * row_size]
-    for row in 0..8 { copy_row(edit to_part, from_part, row * row_size) }
+  if row_size <= from.size <= 8 * row_size {
+    copy_eight_rows(edit to, from)
+  } else {
+    to.copy_from(from)
   }
 }
 
-// For a caller's record, whose size can't be predicted. It's quicker to copy some bytes several
-// times than to branch on the size.
-internal simd fn copy_record(edit to: [u8], from: [u8]) {
-  require to.size == from.size
+simd fn copy_eight_rows(edit to: [u8], from: [u8]) {
+  require to.size == from.size, row_size <= from.size <= 8 * row_size
 
-  if not row_size <= from.size <= 8 * row_size { return to.copy_from(from) }
   for row in 0..8 {
     copy_row(edit to, from, min(row * row_size, from.size - row_size))
   }

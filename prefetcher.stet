@@ -2,7 +2,7 @@
 // way, this asks the processor to load both ends, a few lines at a time between other work.
 // It only gives hints, which can't change a result.
 
-const line_size = 64
+internal const line_size = 64
 const piece_size = 8 * line_size
 
 // Any older transfers are forgotten.
@@ -22,12 +22,15 @@ internal type Prefetcher {
 internal fn Prefetcher.new(block_size: Size) -> Prefetcher { Prefetcher { block_size } }
 
 internal fn Prefetcher.add(edit self, from: Size, to: Size) {
+  // A smaller block shares its lines with its neighbors, and the hints would only cost time.
+  if @block_size < piece_size { return }
   @jobs[@added & (max_jobs - 1)] = Job { from, to }
   @added += 1
 }
 
 // Transfers mostly end in the order they were sent, so this gives up on the oldest.
 internal fn Prefetcher.end_one(edit self) {
+  if @ended == @added { return }
   @ended += 1
   if @current < @ended { (@current, @position) = (@ended, 0) }
 }

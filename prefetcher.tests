@@ -16,3 +16,11 @@ test "it gives up on a transfer that has ended" {
   prefetcher.end_one()
   expect prefetcher.current == 1 and prefetcher.position == 0
 }
+
+test "it leaves small blocks alone" {
+  var prefetcher = Prefetcher.new(16)
+  prefetcher.add(from: 0, to: 0)
+  prefetcher.step([], [])
+  prefetcher.end_one()
+  expect prefetcher.current == 0 and prefetcher.added == 0
+}

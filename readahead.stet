@@ -8,7 +8,7 @@ import ./buffers { Buffers }
 import ./copying { copy_record }
 import ./disk { Transfer }
 import ./pattern
-import ./prefetcher { Prefetcher }
+import ./prefetcher { Prefetcher, line_size }
 import ./reserve { Reserve }
 import ./span { Shift, Span }
 import ./tracker { Tracker }
@@ -77,7 +77,7 @@ pub fn Reader.new(take disk: SimulatedDisk, settings: Settings = Settings {}) ->
     disk,
     block_size: settings.block_size,
     shift,
-    buffers: Buffers.new(settings.buffers, settings.block_size),
+    buffers: Buffers.new(settings.buffers, settings.block_size, blocks),
 
     // A guess is kept for as long as a block that has been read would be.
     tracker: Tracker.new(
@@ -112,7 +112,7 @@ pub fn Reader.read(edit self, at: Size, edit into: [u8]) -> Size {
   if from + size <= @block_size
       and @buffers.touch_if_quiet(at >> @shift, @tracker.now) is some(id) {
     copy_record(edit into[..size], @buffers.bytes(id, from, from + size))
-    @buffers.prefetch_after(id, from + size)
+    if size >= line_size { @buffers.prefetch_after(id, from + size) }
   } else {
     @read_span(Span.new(at, at + size, @shift), edit into)
   }
