@@ -98,7 +98,7 @@ pub fn Reader.size(self) -> Size { @disk.contents.size }
 // Fills `into` with the file's bytes from `at` on, and returns how many there were. That's less
 // than into.size only at the end of the file. A read may be larger than all the buffers together.
 pub fn Reader.read(edit self, at: Size, edit into: [u8]) -> Size {
-  tested claim result == max(0, min(into.size, old @disk.contents.size - at))
+  claim result == max(0, min(into.size, old @disk.contents.size - at))
   tested claim every i in 0..result { into[i] == @disk.contents[at + i] }
 
   if at >= @size() or into.is_empty() { return 0 }

@@ -69,8 +69,8 @@ internal fn Stream.reach(self) -> (Int, Int) {
 
 // Moves on to a read that fits as the next step or a further one.
 internal fn Stream.advance(edit self, read: Span, now: Tick, edit buffers: Buffers) {
-  tested claim if (old self).is_skipped_by(read) { @window.size <= old @window.size / 2 }
-  tested claim @ahead.size <= @window.size
+  claim if (old self).is_skipped_by(read) { @window.size <= old @window.size / 2 }
+  claim @ahead.size <= @window.size
 
   far_block = @pattern.far_block(read)
   var used = 0, unused = 0
@@ -103,14 +103,14 @@ spec fn Stream.is_skipped_by(self, read: Span) -> Bool {
 
 // Called when the stream has left its guesses unused for too long.
 internal fn Stream.expire(edit self, now: Tick, edit buffers: Buffers) {
-  tested claim @window.size <= old @window.size / 2 and @ahead.size <= @window.size
+  claim @window.size <= old @window.size / 2 and @ahead.size <= @window.size
 
   @judge(used: 0, unused: 1, now, edit buffers)
 }
 
 fn Stream.judge(edit self, used: Size, unused: Size, now: Tick, edit buffers: Buffers) {
-  tested claim if unused > 0 { @window.size <= old @window.size / 2 }
-  tested claim @ahead.size <= @window.size
+  claim if unused > 0 { @window.size <= old @window.size / 2 }
+  claim @ahead.size <= @window.size
 
   @window.judge(used, unused)
   @judged_at = now
