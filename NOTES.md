@@ -3,6 +3,7 @@
 ## Open questions
 - SPEC.md speaks only of a simulated disk, so that's the only one. It holds one file, which never changes, and it never fails.
 - "Ahead of a waiting real request" is taken to be about the order in which requests are sent. A guess that's already on the disk isn't called back when a real request turns up.
+- "Fills a fixed set of buffers" is taken literally: every block is copied to its buffer when it arrives, even a guess that's never read. That copying is most of the package's running time. Reading straight from the simulated disk would give the same answers sooner, but wouldn't be read-ahead.
 
 ## Rules that must always hold
 1. Every read gives me exactly the bytes in the file.

@@ -59,7 +59,19 @@ scattered          1799 (1836 ms)  1800 (1837 ms)        0           24
 
 Guesses aren't free. A run that ends leaves up to a window of them unused, so runs of 5 to 32 blocks fetch about twice what they read. On a disk of depth 1, with a caller that never pauses, there's nothing to gain, and runs of 5 blocks take 40% longer.
 
-bench/main.stet is built the same way, and times the package's own work on a file of 1 GiB. On one machine, a buffered read of 16 bytes took about 15 ns, and a read that needed a new block of 4 KiB took about 1 µs, with the simulated disk's copying.
+bench/main.stet is built the same way, and times the package's own work on a file of 1 GiB. On one machine, a buffered read of 16 bytes took about 10 ns, and a read that needed a new block of 4 KiB took 0.6 to 0.9 µs, with the simulated disk's copying.
+
+bench/load.stet is the load that the package was tuned on, with a pause of 1 to 200 µs after each read. These times are for one pass, with the caller's own work, and vary by a third on a shared machine:
+
+| Way | Reads | Copied to buffers | Before tuning | Now |
+|-|-|-|-|-|
+| Forward scan | 5.2 million | 1 GiB | 370 ms | 260 ms |
+| Backward scan | 5.2 million | 1 GiB | 400 ms | 280 ms |
+| Eight streams, with lookups | 2 million | 3.6 GiB | 1,090 ms | 730 ms |
+| Merge of 64 runs | 4.8 million | 1 GiB | 1,390 ms | 340 ms |
+| Jumps and short runs | 17 million | 17.5 GiB | 4,060 ms | 2,790 ms |
+
+That machine's memory takes about 0.11 s for each GiB that's copied, which is most of what's left in the third and last. Besides the file, a reader needs its buffers (2 MiB by default, and less for a smaller file) and about 60 KiB.
 
 ## What's proved, and what's tested
 Proved:
@@ -69,6 +81,7 @@ Proved:
 
 Tested:
 - Every read gives exactly the file's bytes. Generated workloads, with few buffers and a disk that answers out of order, compare each read with the file. They also check the order of requests and the counts against the disk's log.
+- The indexes and shortcuts change no answer. On generated workloads, every request, count and stream is compared with those of a plain version, tests/plain.tests.
 - Each pattern is recognized, alone or interleaved, and windows widen and back off as NOTES.md says.
 
 Indexes and arithmetic are checked at run time, and so are the ranges of settings and offsets. A negative offset, for example, panics.

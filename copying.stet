@@ -1,4 +1,4 @@
-// Copies a caller's record in rows of 64, each of which is one or two vector instructions.
+// Copies a caller's record in rows of 64 bytes, each of which is one or two vector instructions.
 
 const row_size = 64
 

@@ -28,8 +28,8 @@ fn Entry.followed_by(self, pattern: Pattern) -> Sighting {
   Sighting { pattern, steps }
 }
 
-// Both lists are rings. The trail goes back twice as far as the entries, with only where each read
-// started and when, so that a stride can be traced back.
+// The entries and the trail are both rings. The trail goes back twice as far, with only where each
+// read started and when, so that a stride can be traced back.
 internal type History {
   internal readonly capacity: Positive,
   entries: List<Entry> = [],

@@ -22,7 +22,7 @@ internal type Prefetcher {
 internal fn Prefetcher.new(block_size: Size) -> Prefetcher { Prefetcher { block_size } }
 
 internal fn Prefetcher.add(edit self, from: Size, to: Size) {
-  // A smaller block shares its lines with its neighbors, and the hints would only cost time.
+  // Most of the hints for a smaller block would be for lines that it doesn't use.
   if @block_size < piece_size { return }
   @jobs[@added & (max_jobs - 1)] = Job { from, to }
   @added += 1

@@ -119,7 +119,7 @@ fn Tracker.set_alarm(edit self, index: Size) {
   if false_start_at > @now { @alarm = min(@alarm, false_start_at) }
 }
 
-// Has to follow every change to a stream.
+// Has to follow every change to a stream, apart from a new guess, for which add_guess does less.
 fn Tracker.reindex(edit self, index: Size) {
   (low, high) = @streams[index].reach()
   @reaches.set(index, low, high)
