@@ -3,7 +3,6 @@
 
 pub module
 
-import hint
 import ./buffers { Buffers }
 import ./copying { copy_record }
 import ./disk { Transfer }
@@ -129,7 +128,6 @@ pub fn Reader.pass_time(edit self, time: Delay) {
 }
 
 fn Reader.run_disk_until(edit self, deadline: Duration) {
-  hint.no_inline()
   while @disk.wait_until(deadline) is some(transfer) {
     @store(transfer)
     @feed_disk()
@@ -152,7 +150,6 @@ pub fn Reader.close(take self) -> Counts {
 }
 
 fn Reader.read_span(edit self, span: Span, edit into: [u8]) {
-  hint.no_inline()
   @prefetch()
   outcome = @tracker.observe(span, edit @buffers)
   @prefetch()
@@ -238,7 +235,6 @@ inline fn Reader.feed_disk(edit self) {
 }
 
 fn Reader.send_real_requests(edit self) {
-  hint.no_inline()
   while @disk.has_room() and @buffers.spare_count > 0 and @unsent.pop_front() is some(block) {
     @buffers.mark_awaited(@fetch(:real, block))
   }
@@ -251,7 +247,6 @@ fn Reader.may_guess(self) -> Bool {
 fn Reader.guess_for(edit self, index: Size) {
   proved require @may_guess()
 
-  hint.no_inline()
   block = @tracker.streams[index].next_block
   id = @buffers.find(block) else @fetch(:guess, block)
   @tracker.add_guess(index, id, edit @buffers)
