@@ -58,6 +58,9 @@ pub fn SimulatedDisk.new(
   }
 }
 
+// Gives up on the requests that are under way.
+internal fn SimulatedDisk.cancel_all(edit self) { @transfers.clear() }
+
 // The disk has no queue of its own, so the sender decides what goes next.
 internal fn SimulatedDisk.has_room(self) -> Bool { @transfers.size < @settings.depth }
 

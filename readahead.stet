@@ -69,6 +69,8 @@ pub unique type Reader {
 }
 
 pub fn Reader.new(take disk: SimulatedDisk, settings: Settings = Settings {}) -> Reader {
+  // A copy of another reader's disk may be in the middle of transfers to that reader's buffers.
+  disk.cancel_all()
   shift = settings.block_size.trailing_zeros()
   reserve = Reserve.new(settings.buffers)
   blocks = disk.contents.size.ceil_div(settings.block_size)

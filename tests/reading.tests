@@ -1,5 +1,5 @@
 import readahead { DiskSettings, Reader, Settings, SimulatedDisk }
-import ./helpers { block, file_of, read, read_slowly, reader_of, steady }
+import ./helpers { block, file_of, read, read_slowly, reader_of, run_of, steady }
 
 test "every read of a small file gives its bytes, and leaves the rest of the caller's alone" {
   file = file_of(each(0, 1, 8, 11))
@@ -65,4 +65,14 @@ test "a guess at a block that a long read has already copied isn't taken for one
   read_slowly(edit reader, [41, 40, 9, 10].map(number => number * block))
   read(edit reader, 0, 40 * block)
   expect reader.disk.log.any(request => request.purpose is :guess and request.offset == 11 * block)
+}
+
+test "a reader can be made from another's disk while guesses are under way" {
+  var first = reader_of(100)
+  for at in run_of(0, block, 3) { read(edit first, at) }
+  expect first.disk.log.any(request => request.done_at > first.disk.now)
+  settings = Settings { block_size: each(4, block), buffers: each(1, 8) }
+  var second = Reader.new(first.disk, settings)
+  for number in [50, 2, 70, 3] { read(edit second, number * block, 4 * block) }
+  read(edit first, 3 * block)
 }
