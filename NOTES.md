@@ -27,3 +27,4 @@ Age is measured in *moves*, which are reads that go to another block than their 
 - A guessed block counts as used in full once any of it is read. It's in vain once its buffer is reused or the reader is closed, and is pending until then.
 - A read that returns no bytes isn't counted.
 - A reader may be made from a copy of another's disk. It keeps that disk's clock and log, and drops the requests that were under way.
+- Transfers that end at the same instant arrive in the order they were sent.

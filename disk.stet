@@ -26,8 +26,9 @@ pub data Request {
   done_at: Duration,
 }
 
-// A request that's under way. Its tag is the sender's own number for it.
-internal data Transfer { tag: Size, offset: Size, size: Size, done_at: Duration }
+// A request that's under way. Its tag is the sender's own name for it, and its number is how many
+// were sent before it.
+internal data Transfer { tag: Size, offset: Size, size: Size, done_at: Duration, number: Size }
 
 pub type SimulatedDisk {
   pub readonly contents: List<u8>,
@@ -39,6 +40,7 @@ pub type SimulatedDisk {
   // Every request in the order it was sent, if the settings ask for that.
   pub readonly log: List<Request> = [],
   transfers: Heap<Transfer> = Heap(),
+  sent_count: Size = 0,
   rng: random.Rng,
 
   // What the last request took without its jitter. Nearly all of them have the same size.
@@ -68,7 +70,8 @@ internal fn SimulatedDisk.send(edit self, purpose: Purpose, offset: Size, size: 
   require @has_room(), offset + size <= @contents.size
 
   done_at = @now + @service_time(size)
-  @transfers.push(Transfer { tag, offset, size, done_at }, ends_first)
+  @transfers.push(Transfer { tag, offset, size, done_at, number: @sent_count }, ends_first)
+  @sent_count += 1
   if @settings.keeps_log {
     @log.push(Request { purpose, offset, size, sent_at: @now, done_at })
   }
@@ -110,4 +113,7 @@ internal fn SimulatedDisk.bytes_of(self, transfer: Transfer) -> [u8] {
   @contents[transfer.offset..transfer.offset + transfer.size]
 }
 
-fn ends_first(a: Transfer, b: Transfer) -> Bool { a.done_at < b.done_at }
+// A Heap promises no order for a tie, so those that end together go in the order they were sent.
+fn ends_first(a: Transfer, b: Transfer) -> Bool {
+  a.done_at < b.done_at or (a.done_at == b.done_at and a.number < b.number)
+}

@@ -35,3 +35,10 @@ test "jitter stays in its range, and reorders requests" {
   expect ends.size == 50 and ends.all(end => 1001us <= end <= 3001us)
   expect not ends.is_sorted()
 }
+
+test "transfers that end at the same instant arrive in the order they were sent" (sizes: [u8]) {
+  var disk = ten_bytes(DiskSettings { bytes_per_second: 1000, depth: sizes.size + 1 })
+  for tag, size in sizes { disk.send(:guess, 0, size % 3, tag) }
+  arrivals = List.filled_by(sizes.size, _ => Int(disk.wait().tag))
+  expect arrivals == List.filled_by(sizes.size, tag => tag).sorted_by(tag => (sizes[tag] % 3, tag))
+}

@@ -81,8 +81,6 @@ fn Entry.followed_by(self, pattern: Pattern) -> Sighting {
 data Buffer { block: Int = -1, is_ready: Bool = false, unread: Int = 0, read_at: Int = -1 }
 data Transfer { block: Int, done_at: Duration }
 
-fn ends_first(a: Transfer, b: Transfer) -> Bool { a.done_at < b.done_at }
-
 pub type PlainReader {
   pub readonly counts: Counts = Counts {},
   pub readonly now: Duration = 0s,
@@ -91,8 +89,8 @@ pub type PlainReader {
   settings: Settings,
   timing: DiskSettings,
   rng: random.Rng,
-  transfers: Heap<Transfer> = Heap(),
-  buffers: List<Buffer>,  // The spare ones are in the order in which they'll be reused.
+  transfers: List<Transfer> = [],  // In the order they were sent.
+  buffers: List<Buffer>,           // The spare ones are in the order in which they'll be reused.
   reserve: Int,
   unsent: List<Int> = [],
   awaited: List<Int> = [],
@@ -182,11 +180,12 @@ fn PlainReader.wait(edit self) {
 }
 
 fn PlainReader.has_arrival_by(self, time: Duration) -> Bool {
-  @transfers.peek() is some(transfer) and transfer.done_at <= time
+  @transfers.any(transfer => transfer.done_at <= time)
 }
 
 fn PlainReader.receive(edit self) -> Int {
-  transfer = @transfers.pop(ends_first) else panic("the disk is idle")
+  first = @transfers.find_min_by(transfer => transfer.done_at) else panic("the disk is idle")
+  transfer = @transfers.remove(first)
   @now = transfer.done_at
   @touch(transfer.block).is_ready = true
   transfer.block
@@ -251,7 +250,7 @@ fn PlainReader.fetch(edit self, purpose: Purpose, block: Int) {
   jitter = if @timing.jitter == 0s { 0 } else { @rng.below(@timing.jitter.micros() + 1) }
   moving = (size * 1_000_000).ceil_div(@timing.bytes_per_second)
   done_at = @now + @timing.latency + (moving + jitter) * 1us
-  @transfers.push(Transfer { block, done_at }, ends_first)
+  @transfers.push(Transfer { block, done_at })
   @log.push(Request { purpose, offset, size, sent_at: @now, done_at })
 }
 
