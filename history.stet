@@ -63,10 +63,10 @@ internal fn History.remember(edit self, read: Span, now: Tick, sighting: Sightin
 // doesn't count, or a second pass over the same blocks would go unnoticed.
 internal fn History.is_repeat(self, read: Span, now: Tick) -> Bool {
   var found = false
-  @blocks.each_overlapping(read.first_block, read.last_block, index => {
+  for index in @blocks.overlapping(read.first_block, read.last_block) {
     entry = @entries[index]
     if entry.read.covers(read) and now - entry.tick <= @capacity { found = true }
-  })
+  }
 
   found
 }
@@ -78,15 +78,15 @@ internal fn History.spot(self, read: Span) -> Sighting? { @neighbor(read) else @
 // Looks for the latest read that this one carries on from.
 fn History.neighbor(self, read: Span) -> Sighting? {
   var found: Sighting? = none, latest = -1
-  @blocks.each_overlapping(read.first_block - 1, read.last_block + 1, index => {
+  for index in @blocks.overlapping(read.first_block - 1, read.last_block + 1) {
     entry = @entries[index]
-    if entry.tick < latest { return }
+    if entry.tick < latest { continue }
     for pattern in [Pattern.forward, Pattern.backward] {
       if pattern.fit(entry.read, read) is :next {
         (found, latest) = (entry.followed_by(pattern), entry.tick)
       }
     }
-  })
+  }
 
   found
 }

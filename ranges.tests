@@ -8,7 +8,7 @@ test "it finds the slots that a search finds" (sets: List<(Slot, i8, u8)>, low: 
   }
 
   high = Int(low) + length
-  ranges.each_overlapping(low, high, slot => found.push(slot))
+  for slot in ranges.overlapping(low, high) { found.push(slot) }
   expect found == plain.filter((_, ends) => ends.0 <= high and low <= ends.1).keys().sorted()
 }
 
@@ -18,7 +18,7 @@ test "extending a range keeps what it had" {
   ranges.extend(9, to: 15)
   ranges.extend(9, to: 8)
   for block in 0..20 {
-    ranges.each_overlapping(block, block, _ => found.push(block))
+    for _ in ranges.overlapping(block, block) { found.push(block) }
   }
 
   expect found == [8, 9, 10, 11, 12, 13, 14, 15]

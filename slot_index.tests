@@ -20,7 +20,7 @@ test "it finds what a search of the slots finds" (steps: List<(Number, i8)>) {
 
 test "a slot can be removed from anywhere in a chain" {
   var index = SlotIndex.new(3, chains: 16, slot => slot)
-  keys = List.filled_by(500, key => key).filter(key => index.chain_of(key) == 0)
+  keys = List.filled_by(500, key => key).filter(key => chain_of(key, index.shift) == 0)
   for slot in 0..3 { index.add(slot, keys[slot]) }
   removed = each(0..3)
   index.remove(removed)

@@ -159,12 +159,12 @@ fn Tracker.note_step(edit self, index: Size, edit buffers: Buffers) {
 // multiple of the true stride, would take reads from the stream that they belong to.
 fn Tracker.best_fit(self, read: Span) -> (Size, Fit) {
   var best: (Size, Fit) = (0, :unrelated), best_rank = (false, -1)
-  @reaches.each_overlapping(read.first_block, read.last_block, index => {
+  for index in @reaches.overlapping(read.first_block, read.last_block) {
     fit = @streams[index].fit(read)
-    if fit is :unrelated { return }
+    if fit is :unrelated { continue }
     rank = (fit is not :further, Int(@streams[index].moved_at))
     if rank > best_rank { (best, best_rank) = ((index, fit), rank) }
-  })
+  }
 
   best
 }
