@@ -1,11 +1,15 @@
 // Remembers recent reads, and looks among them for the start of a stream. The reads of a stream
 // needn't be next to each other here, which is how interleaved streams are told apart.
+
+must not panic
+
 import masks
 import ./disk { Positive }
-import ./pattern { Pattern }
+import ./pattern { Jump, Pattern }
 import ./ranges { Ranges }
 import ./slot_index { SlotIndex }
 import ./span { Span }
+import ./tally { tally }
 
 // A tick is a read that moved to another block. Ticks are the clock by which things grow old, so
 // that a stream of tiny reads doesn't age the others any faster than one of whole blocks.
@@ -20,7 +24,7 @@ data Entry { read: Span, tick: Tick, sighting: Sighting? }
 // The sighting for a read that follows this entry's by the pattern.
 fn Entry.followed_by(self, pattern: Pattern) -> Sighting {
   steps = if @sighting is some(earlier) and earlier.pattern == pattern {
-    earlier.steps + 1
+    tally(earlier.steps)
   } else {
     0
   }
@@ -38,14 +42,27 @@ internal type History {
   next_slot: Size = 0,  // In the trail.
   is_trail_full: Bool = false,
 }
+  claim @trail.size() == 2 * @capacity and @next_slot < @trail.size()
+  claim every slot in 0..@trail.size() { @trail.has(slot) == (@is_trail_full or slot < @next_slot) }
+  claim every slot in 0..@trail.size() {
+    0 <= @trail.key_of(slot) <= 1 << 56 or not @trail.has(slot)
+  }
+  claim @entries.size == if @is_trail_full { @capacity } else { min(@next_slot, @capacity) }
+  claim every slot: Size {
+    if @blocks.is_set(slot) { slot < @entries.size }
+  }
 
 internal fn History.new(capacity: Positive) -> History {
+  claim result.capacity == capacity
+
   // Each search for a stride looks up as many absent starts as there are entries, so few of the
   // chains may be in use.
   History { capacity, trail: SlotIndex.new(2 * capacity, chains: 16 * capacity, _ => Tick(0)) }
 }
 
 internal fn History.remember(edit self, read: Span, now: Tick, sighting: Sighting? = none) {
+  claim @capacity == old @capacity
+
   slot = @next_slot
   index = if slot < @capacity { slot } else { slot - @capacity }
   entry = Entry { read, tick: now, sighting }
@@ -64,6 +81,12 @@ internal fn History.remember(edit self, read: Span, now: Tick, sighting: Sightin
 internal fn History.is_repeat(self, read: Span, now: Tick) -> Bool {
   var found = false
   for index in @blocks.overlapping(read.first_block, read.last_block) {
+    invariant every slot: Size {
+      if _rest.has(slot) { slot < @entries.size }
+    }
+
+    decreases _rest.work_left()
+
     entry = @entries[index]
     if entry.read.covers(read) and now - entry.tick <= @capacity { found = true }
   }
@@ -79,6 +102,12 @@ internal fn History.spot(self, read: Span) -> Sighting? { @neighbor(read) else @
 fn History.neighbor(self, read: Span) -> Sighting? {
   var found: Sighting? = none, latest = -1
   for index in @blocks.overlapping(read.first_block - 1, read.last_block + 1) {
+    invariant every slot: Size {
+      if _rest.has(slot) { slot < @entries.size }
+    }
+
+    decreases _rest.work_left()
+
     entry = @entries[index]
     if entry.tick < latest { continue }
     for pattern in [Pattern.forward, Pattern.backward] {
@@ -99,9 +128,13 @@ fn History.stride(self, read: Span) -> Sighting? {
   for first in 0..@entries.size by 64 {
     var hopefuls = @may_have_stride(@entries[first..].first_items(64), read)
     while hopefuls != 0 {
+      invariant every k in 0..64 {
+        if has_bit(hopefuls, k) { first + k < @entries.size }
+      }
+
       entry = @entries[first + masks.first_set_bit(hopefuls)]
       hopefuls = masks.clear_first_set_bit(hopefuls)
-      jump = read.start - entry.read.start
+      jump = Jump.of(read.start - entry.read.start) else continue
       earlier = @reads_before(entry, jump)
       if earlier == 0 or entry.read.covers(read) { continue }
       rank = (earlier, -jump.abs())
@@ -118,9 +151,12 @@ fn History.stride(self, read: Span) -> Sighting? {
 // rules out nearly all of them, without a branch for each.
 fn History.may_have_stride(self, entries: [Entry], read: Span) -> u64 {
   require entries.size <= 64
+  claim every k in entries.size..64 { not has_bit(result, k) }
 
   var bits: u64 = 0
-  for entry in reverse entries {
+  for at, entry in reverse entries {
+    invariant every k in entries.size - at..64 { not has_bit(bits, k) }
+
     bits = (bits <<% 1) | u64(@trail.may_have(2 * entry.read.start - read.start))
   }
 
@@ -128,9 +164,12 @@ fn History.may_have_stride(self, entries: [Entry], read: Span) -> u64 {
 }
 
 // Counts the reads that led up to an entry's by steps of this jump.
-fn History.reads_before(self, entry: Entry, jump: Int) -> Int {
+fn History.reads_before(self, entry: Entry, jump: Jump) -> Int {
   var count = 0, start: Int = entry.read.start, tick = entry.tick
   while @trail.find(start - jump) is some(slot) and @trail.at(slot) < tick {
+    invariant 0 <= start <= 1 << 56 and count + tick <= entry.tick
+    decreases tick
+
     count += 1
     start -= jump
     tick = @trail.at(slot)

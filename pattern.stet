@@ -1,8 +1,11 @@
 // The ways in which a stream moves through a file, and what each one predicts.
+
+must not panic
+
 import ./span { Shift, Span }
 
 // The distance in bytes from the start of one read to the start of the next.
-pub type Jump = Int where it != 0
+pub type Jump = Int where it != 0 and -(1 << 56) <= it <= 1 << 56
 
 // Forward and backward are judged in whole blocks, so their reads may differ in size, overlap or
 // leave small gaps. A stride is judged in bytes, so it needn't be a multiple of the block size.
@@ -63,7 +66,9 @@ internal fn Pattern.is_before(self, a: Int, b: Int) -> Bool {
 // Returns the first block past `block` that the reads after `last` will touch, if they keep to the
 // pattern. It may be outside the file.
 internal fn Pattern.block_after(self, last: Span, block: Size, shift: Shift) -> Int {
-  require not @is_before(block, @far_block(last))
+  proved require last.is_cut_by(shift) and block << shift <= 1 << 56
+  proved require not @is_before(block, @far_block(last))
+  claim @is_before(block, result)
 
   match self {
     :forward => block + 1

@@ -7,8 +7,14 @@ internal data Span { start: Size, end: Size, first_block: Size, last_block: Size
 // A block has 2^shift bytes.
 internal type Shift = Int where 0 <= it <= 56
 
+// Whether the span has some bytes, and its blocks are the ones that they fall in.
+internal spec fn Span.is_cut_by(self, shift: Shift) -> Bool {
+  @start < @end and @first_block == @start >> shift and @last_block == (@end - 1) >> shift
+}
+
 internal fn Span.new(start: Size, end: Size, shift: Shift) -> Span {
   require start < end
+  claim result.start == start and result.end == end and result.is_cut_by(shift)
 
   Span { start, end, first_block: start >> shift, last_block: (end - 1) >> shift }
 }
