@@ -1,6 +1,10 @@
 // A slow disk that holds one file. Its time is simulated, so nothing ever sleeps, and a run repeats
 // exactly.
+
+must not panic
+
 import random
+import ./tally { full_count, tally }
 
 pub type Positive = Size where it >= 1
 pub type Delay = Duration where it >= 0s
@@ -45,7 +49,18 @@ pub type SimulatedDisk {
 
   // What the last request took without its jitter. Nearly all of them have the same size.
   last_size: Size = 0,
-  steady_time: Duration,
+  steady_time: Delay,
+}
+  claim is_heap(@transfers.items(), ends_first)
+  claim every transfer in @transfers.items() {
+    transfer.done_at >= @now and transfer.offset + transfer.size <= @contents.size
+  }
+
+internal spec fn SimulatedDisk.under_way(self) -> [Transfer] { @transfers.items() }
+
+// How many of the transfers under way have this tag.
+internal spec fn SimulatedDisk.bound_for(self, tag: Int) -> Int {
+  @under_way().count(transfer => transfer.tag == tag)
 }
 
 pub fn SimulatedDisk.new(
@@ -61,25 +76,47 @@ pub fn SimulatedDisk.new(
 }
 
 // Gives up on the requests that are under way.
-internal fn SimulatedDisk.cancel_all(edit self) { @transfers.clear() }
+internal fn SimulatedDisk.cancel_all(edit self) {
+  claim @under_way().size == 0
+
+  @transfers.clear()
+}
 
 // The disk has no queue of its own, so the sender decides what goes next.
 internal fn SimulatedDisk.has_room(self) -> Bool { @transfers.size < @settings.depth }
 
 internal fn SimulatedDisk.send(edit self, purpose: Purpose, offset: Size, size: Size, tag: Size) {
-  require @has_room(), offset + size <= @contents.size
+  proved require @has_room() and offset + size <= @contents.size
+  claim @under_way().size == (old self).under_way().size + 1
+  claim every other: Size {
+    @bound_for(other) == (old self).bound_for(other) + Int(other == tag)
+  }
+
+  claim every transfer in @under_way() {
+    (old self).under_way().has(transfer)
+      or (transfer.tag == tag
+        and transfer.offset == offset
+        and transfer.size == size
+        and transfer.number == old @sent_count)
+  }
+
+  claim @sent_count == min(old @sent_count + 1, full_count)
 
   done_at = @now + @service_time(size)
   @transfers.push(Transfer { tag, offset, size, done_at, number: @sent_count }, ends_first)
-  @sent_count += 1
+  @sent_count = tally(@sent_count)
   if @settings.keeps_log {
     @log.push(Request { purpose, offset, size, sent_at: @now, done_at })
   }
 }
 
 fn SimulatedDisk.service_time(edit self, size: Size) -> Duration {
+  claim result >= 0s
+
   if size != @last_size {
-    moving = (size * 1_000_000).ceil_div(@settings.bytes_per_second) * 1us
+    // Like any Duration, one that's too long to represent is as good as forever.
+    micros = size.mul_div(1_000_000, @settings.bytes_per_second, :ceiling) else Int.max_value()
+    moving = micros * 1us
     (@last_size, @steady_time) = (size, @settings.latency + moving)
   }
 
@@ -87,22 +124,51 @@ fn SimulatedDisk.service_time(edit self, size: Size) -> Duration {
   @steady_time + @rng.below(@settings.jitter.micros() + 1) * 1us
 }
 
+// Whether all that has happened since `before` is that the clock reached a transfer's end.
+internal spec fn SimulatedDisk.has_ended(self, ended: Transfer, before: SimulatedDisk) -> Bool {
+  before.under_way().has(ended)
+    and before.now <= @now
+    and @now == ended.done_at
+    and @under_way().size == before.under_way().size - 1
+    and (every tag: Size {
+      @bound_for(tag) == before.bound_for(tag) - Int(tag == ended.tag)
+    })
+    and every transfer in @under_way() { before.under_way().has(transfer) }
+}
+
 // Moves the clock on to the end of the next transfer, and returns that transfer.
 internal fn SimulatedDisk.wait(edit self) -> Transfer {
-  transfer = @transfers.pop(ends_first) else panic("waiting for an idle disk would never end")
+  proved require @under_way().size > 0
+  claim @has_ended(result, old self)
+
+  // Of the transfers that end first, it's the one that was sent first.
+  claim every other in @under_way() {
+    other.done_at > result.done_at
+      or (other.done_at == result.done_at and other.number >= result.number)
+  }
+
+  transfer = @transfers.pop(ends_first) else never
   @now = transfer.done_at
   transfer
 }
 
 // Like wait, but if no transfer ends by the deadline, it moves the clock there and returns none.
 internal fn SimulatedDisk.wait_until(edit self, deadline: Duration) -> Transfer? {
-  require deadline >= @now
+  proved require deadline >= @now
+  claim if result is some(transfer) {
+    @has_ended(transfer, old self) and @now <= deadline
+  } else {
+    @under_way() == (old self).under_way() and @now == deadline
+  }
 
   if @skip_to(deadline) { none } else { @wait() }
 }
 
 // Moves the clock on to the deadline and returns true, unless a transfer would end by then.
 internal fn SimulatedDisk.skip_to(edit self, deadline: Duration) -> Bool {
+  claim @now == if result { deadline } else { old @now }
+  claim result or (@under_way().size > 0 and @under_way()[0].done_at <= deadline)
+
   if @transfers.peek() is some(next) and next.done_at <= deadline { return false }
   @now = deadline
   true
@@ -110,6 +176,8 @@ internal fn SimulatedDisk.skip_to(edit self, deadline: Duration) -> Bool {
 
 // The bytes that a finished transfer brought.
 internal fn SimulatedDisk.bytes_of(self, transfer: Transfer) -> [u8] {
+  proved require transfer.offset + transfer.size <= @contents.size
+
   @contents[transfer.offset..transfer.offset + transfer.size]
 }
 
