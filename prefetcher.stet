@@ -2,6 +2,8 @@
 // way, this asks the processor to load both ends, a few lines at a time between other work.
 // It only gives hints, which can't change a result.
 
+must not panic
+
 internal const line_size = 64
 const piece_size = 8 * line_size
 
@@ -13,6 +15,8 @@ data Job { from: Size = 0, to: Size = 0 }
 internal type Prefetcher {
   block_size: Size,
   jobs: [Job; max_jobs] = [Job {}; max_jobs],  // A ring, in the order they were sent.
+
+  // These count jobs, and may wrap, since they're only compared for equality.
   added: Int = 0,
   ended: Int = 0,
   current: Int = 0,
@@ -25,14 +29,14 @@ internal fn Prefetcher.add(edit self, from: Size, to: Size) {
   // Most of the hints for a smaller block would be for lines that it doesn't use.
   if @block_size < piece_size { return }
   @jobs[@added & (max_jobs - 1)] = Job { from, to }
-  @added += 1
+  @added +%= 1
 }
 
 // Transfers mostly end in the order they were sent, so this gives up on the oldest.
 internal fn Prefetcher.end_one(edit self) {
   if @ended == @added { return }
-  @ended += 1
-  if @current < @ended { (@current, @position) = (@ended, 0) }
+  if @current == @ended { (@current, @position) = (@current +% 1, 0) }
+  @ended +%= 1
 }
 
 // Asking for much more at once would stall the processor until the first lines had arrived.
@@ -49,6 +53,6 @@ internal inline fn Prefetcher.step(edit self, file: [u8], memory: [u8]) {
   if @position + piece_size < @block_size {
     @position += piece_size
   } else {
-    (@current, @position) = (@current + 1, 0)
+    (@current, @position) = (@current +% 1, 0)
   }
 }
