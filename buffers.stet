@@ -1,11 +1,16 @@
 // A fixed set of buffers, each with room for one block of the file. A buffer that's held keeps its
 // block. The others are spare, and are reused starting with the one that was used longest ago.
+
+must not panic
+
+part ring
+
 import ./history { Tick }
 import ./prefetcher { line_size }
 import ./slot_index { SlotIndex }
 
 // A buffer is awaited if it's loading, and the current read needs its block.
-type Stage = empty | loading | awaited | ready
+internal type Stage = empty | loading | awaited | ready
 
 const not_quiet = -1
 
@@ -23,49 +28,170 @@ data Buffer {
   newer: Size,
 }
 
+// What other modules' proofs see of a buffer.
+internal spec data View { stage: Stage, block: Int }
+
+internal spec fn View.has(self, block: Int) -> Bool { @stage is not :empty and @block == block }
+
+internal spec fn View.is_loading(self) -> Bool { @stage is :loading | :awaited }
+
 internal type Buffers {
-  block_size: Size,
+  internal readonly block_size: Size,
   internal readonly memory: List<u8>,
   by_block: SlotIndex<Buffer>,
   ring_end: Size,  // The last slot has no memory, and only marks where the ring starts and ends.
   internal readonly spare_count: Int,
+
+  // For proofs, these say what each buffer has, without the index, the ring or the memory's layout.
+  internal readonly views: ProofOnly<List<View>>,
+  internal readonly stored: ProofOnly<List<List<u8>>>,
+  internal readonly unread: ProofOnly<List<Size>>,
+  internal readonly pins: ProofOnly<List<Size>>,  // Its holds, apart from the one while it loads.
+  internal readonly block_limit: ProofOnly<Size>,
+  order: ProofOnly<Order>,
+}
+  claim @by_block.size() == @ring_end + 1 and @views.size == @ring_end and @pins.size == @ring_end
+  claim @stored.size == @ring_end and @unread.size == @ring_end
+  claim @memory.size == min(@ring_end, @block_limit) * @block_size
+  claim is_ring(@by_block, @order) and @order.latest >= @ring_end
+  claim @spare_count == @order.used_at.count(time => time > 0)
+  claim not @by_block.has(@ring_end) and @by_block.at(@ring_end).quiet_until == not_quiet
+  claim every id in 0..@ring_end {
+    buffer = @by_block.at(id)
+    view = @views[id]
+    buffer.stage == view.stage
+      and buffer.unread == @unread[id]
+      and buffer.holds == @pins[id] + Int(view.is_loading())
+      and (@order.used_at[id] > 0) == (buffer.holds == 0)
+      and @by_block.has(id) == (view.stage is not :empty)
+      and (view.stage is :empty or @by_block.key_of(id) == view.block)
+      and (buffer.quiet_until <= not_quiet or (view.stage is :ready and buffer.unread == 0))
+  }
+
+  // Empty buffers are the oldest, in order. The rest have memory, and no block has two of them.
+  claim every id, view in @views {
+    if view.stage is :empty {
+      @order.used_at[id] == id + 1
+    } else {
+      id < @block_limit
+        and 0 <= view.block < @block_limit
+        and (@order.used_at[id] == 0 or @order.used_at[id] > @ring_end)
+    }
+  }
+  claim every a in 0..@ring_end {
+    every b in 0..@ring_end {
+      a == b or @views[a].stage is :empty or not @views[b].has(@views[a].block)
+    }
+  }
+
+  // No buffer's bytes are overwritten by another's.
+  claim every id, bytes in @stored { is_stored(@memory, @block_size, id, bytes) }
+
+spec fn is_stored(memory: [u8], block_size: Int, id: Int, bytes: [u8]) -> Bool {
+  base = id * block_size
+  bytes.size == 0
+    or (bytes.size <= block_size
+      and 0 <= base <= memory.size - block_size
+      and memory[base..base + bytes.size] == bytes)
+}
+
+internal spec fn Buffers.has_block(self, block: Int) -> Bool {
+  any view in @views { view.has(block) }
+}
+
+internal spec fn Buffers.is_at(self, id: Int, stage: Stage) -> Bool {
+  0 <= id < @views.size and @views[id].stage == stage
+}
+
+internal spec fn Buffers.is_spare(self, id: Int) -> Bool {
+  0 <= id < @views.size and @pins[id] == 0 and not @views[id].is_loading()
+}
+
+// A buffer is spare just when nothing holds it, and spare_count doesn't miss one.
+internal proof fn counts_spare(buffers: Buffers) {
+  claim (buffers.spare_count > 0) == any id in 0..buffers.views.size { buffers.is_spare(id) }
 }
 
 // Empty buffers are taken in order, and no block has two. So a file with fewer blocks than there
 // are buffers never uses the rest, and they get no memory.
 internal fn Buffers.new(count: Size, block_size: Size, blocks_in_file: Size? = none) -> Buffers {
+  proved require min(count, blocks_in_file else count) * block_size <= 1 << 62
+  claim result.views.size == count and result.block_size == block_size
+  claim if blocks_in_file is some(blocks) { result.block_limit == blocks }
+  claim every id in 0..count {
+    result.is_at(id, :empty) and result.pins[id] == 0 and result.unread[id] == 0
+  }
+
+  // With so many chains, a search for an absent block usually ends at once.
+  by_block = SlotIndex.new(count + 1, chains: 4 * count, id => Buffer {
+    older: if id == 0 { count } else { id - 1 },
+    newer: if id >= count { 0 } else { id + 1 },
+  })
+
+  spec ids = range_list(0, count)
   Buffers {
     block_size,
     memory: List.filled(min(count, blocks_in_file else count) * block_size, u8(0)),
-
-    // With so many chains, a search for an absent block usually ends at once.
-    by_block: SlotIndex.new(count + 1, chains: 4 * count, id => Buffer {
-      older: if id == 0 { count } else { id - 1 },
-      newer: if id == count { 0 } else { id + 1 },
-    }),
+    by_block,
     ring_end: count,
     spare_count: count,
+    views: proof_only(ids.map(_ => View { stage: :empty, block: 0 })),
+    stored: proof_only(ids.map(_ => repeated_byte(0, 0))),
+    unread: proof_only(ids.map(_ => Size(0))),
+    pins: proof_only(ids.map(_ => Size(0))),
+    block_limit: proof_only(blocks_in_file else Size(count)),
+    order: proof_only(Order { used_at: ids.map(id => id + 1) + [0], latest: count }),
   }
 }
 
 // Finds the buffer that has the block, or is loading it.
-internal fn Buffers.find(self, block: Size) -> Size? { @by_block.find(block) }
+internal fn Buffers.find(self, block: Size) -> Size? {
+  claim if result is some(id) {
+    id < @views.size and @views[id].has(block)
+  } else {
+    not @has_block(block)
+  }
 
-internal fn Buffers.block_in(self, id: Size) -> Size { @by_block.key_of(id) }
+  @by_block.find(block)
+}
 
-internal fn Buffers.is_ready(self, id: Size) -> Bool { @by_block.at(id).stage is :ready }
+internal fn Buffers.block_in(self, id: Size) -> Size {
+  proved require @is_at(id, :ready)
+  claim result == @views[id].block
 
-internal fn Buffers.is_awaited(self, id: Size) -> Bool { @by_block.at(id).stage is :awaited }
+  @by_block.key_of(id)
+}
+
+internal fn Buffers.is_ready(self, id: Size) -> Bool {
+  proved require id < @views.size
+  claim result == @is_at(id, :ready)
+
+  @by_block.at(id).stage is :ready
+}
+
+internal fn Buffers.is_awaited(self, id: Size) -> Bool {
+  proved require id < @views.size
+  claim result == @is_at(id, :awaited)
+
+  @by_block.at(id).stage is :awaited
+}
 
 internal fn Buffers.mark_awaited(edit self, id: Size) {
-  require @by_block.at(id).stage is :loading
+  proved require @is_at(id, :loading)
+  claim @views
+    == (old @views).with_item_at(id, View { stage: :awaited, block: (old @views)[id].block })
 
   @by_block.at(id).stage = :awaited
+  @views = proof_only(@views.with_item_at(id, View { stage: :awaited, block: @views[id].block }))
 }
 
 // If the block is quiet, this notes that its buffer was just used, and returns it. Only a buffer
 // that has been read can be quiet.
 internal inline fn Buffers.touch_if_quiet(edit self, block: Size, now: Tick) -> Size? {
+  claim if result is some(id) {
+    @is_at(id, :ready) and @views[id].block == block and @unread[id] == 0
+  }
+
   // A caller with one stream is mostly in the buffer that it used last.
   newest = @by_block.at(@ring_end).older
   if @by_block.key_of(newest) == block and now <= @by_block.at(newest).quiet_until { return newest }
@@ -82,7 +208,11 @@ internal fn Buffers.end_quiet(edit self, block: Int) {
 
 // Returns the number of guessed bytes that this is the first read to use.
 internal fn Buffers.mark_read(edit self, id: Size, quiet_until: Int) -> Size {
+  proved require @is_at(id, :ready)
+  claim result == (old @unread)[id] and @unread == (old @unread).with_item_at(id, 0)
+
   @touch(id)
+  @unread = proof_only(@unread.with_item_at(id, 0))
   edit buffer = @by_block.at(id)
   buffer.quiet_until = max(buffer.quiet_until, quiet_until)
   replace(edit buffer.unread, 0)
@@ -91,17 +221,33 @@ internal fn Buffers.mark_read(edit self, id: Size, quiet_until: Int) -> Size {
 // Returns the number of guessed bytes that were never read, of the block that the buffer had
 // before.
 internal fn Buffers.replace_unread(edit self, id: Size, guessed: Size) -> Size {
+  proved require @is_at(id, :loading)
+  claim result == (old @unread)[id] and @unread == (old @unread).with_item_at(id, guessed)
+
+  @unread = proof_only(@unread.with_item_at(id, guessed))
   replace(edit @by_block.at(id).unread, guessed)
 }
 
 internal fn Buffers.bytes_unread(self) -> Size {
+  proved require @unread.sum() <= 1 << 56
+  claim result == @unread.sum()
+
   var total = 0
-  for id in 0..@ring_end { total += @by_block.at(id).unread }
+  for id in 0..@ring_end {
+    invariant total == @unread[..id].sum()
+
+    prove @unread[..id + 1].sum() <= @unread.sum()
+    total += @by_block.at(id).unread
+  }
+
   total
 }
 
 // Returns part of a buffer's block, by positions inside the block.
 internal fn Buffers.bytes(self, id: Size, from: Size, to: Size) -> [u8] {
+  proved require id < @stored.size and from < to <= @stored[id].size
+  claim result == @stored[id][from..to]
+
   base = id * @block_size
   @memory[base + from..base + to]
 }
@@ -109,71 +255,118 @@ internal fn Buffers.bytes(self, id: Size, from: Size, to: Size) -> [u8] {
 // When many streams take turns, a block has often left the processor's cache since it was stored.
 // This asks for the lines that a stream going forward will read next.
 internal fn Buffers.prefetch_after(self, id: Size, position: Size) {
-  at = id * @block_size + position
-  for line in 1..=4 { @memory.prefetch(at + line * line_size) }
+  at = id *% @block_size +% position
+  for line in 1..=4 { @memory.prefetch(at +% line *% line_size) }
 }
 
 // Gives the oldest spare buffer to a block that has none. It's held until finish_loading.
 internal fn Buffers.start_loading(edit self, block: Size) -> Size {
-  require @spare_count > 0
+  proved require @spare_count > 0 and block < @block_limit and not @has_block(block)
+  claim (old self).is_spare(result)
+    and result < @block_limit
+    and @spare_count == old @spare_count - 1
+  claim @views == (old @views).with_item_at(result, View { stage: :loading, block })
 
   id = @by_block.at(@ring_end).newer
-  @hold(id)
+  proof oldest_has_memory(self, id, block)
+  unlink(edit @by_block, edit @order, id)
+  @spare_count -= 1
   edit buffer = @by_block.at(id)
+  buffer.holds = 1
   buffer.quiet_until = not_quiet
   if replace(edit buffer.stage, :loading) is not :empty { @by_block.remove(id) }
   @by_block.add(id, block)
+  @views = proof_only(@views.with_item_at(id, View { stage: :loading, block }))
   id
 }
 
-internal fn Buffers.finish_loading(edit self, id: Size, bytes: [u8]) {
-  require bytes.size <= @block_size
+// If the oldest buffer is empty, all those before it have other blocks of the file.
+proof fn oldest_has_memory(buffers: Buffers, id: Size, block: Size) {
+  require buffers.spare_count > 0 and block < buffers.block_limit and not buffers.has_block(block)
+  require id == buffers.by_block.at(buffers.ring_end).newer
+  claim buffers.is_spare(id) and id < buffers.block_limit
 
-  base = id * @block_size
-  @memory[base..base + bytes.size].copy_from(bytes)
+  prove buffers.is_spare(id)
+
+  if buffers.views[id].stage is :empty {
+    prove every other in 0..id { buffers.views[other].stage is not :empty }
+    blocks = buffers.views[..id].map(view => view.block) + [block]
+    pigeonhole_in_range(blocks, number => number, 0, buffers.block_limit)
+  }
+}
+
+internal fn Buffers.finish_loading(edit self, id: Size, bytes: [u8]) {
+  proved require id < @views.size and @views[id].is_loading() and bytes.size <= @block_size
+  claim @views
+    == (old @views).with_item_at(id, View { stage: :ready, block: (old @views)[id].block })
+  claim @stored == (old @stored).with_item_at(id, bytes)
+
+  write_block(edit @memory, @block_size, id, bytes)
+  @stored = proof_only(@stored.with_item_at(id, bytes))
+  @views = proof_only(@views.with_item_at(id, View { stage: :ready, block: @views[id].block }))
   @by_block.at(id).stage = :ready
-  @release(id)
+  drop_hold(edit @by_block, edit @order, edit @spare_count, id)
+}
+
+inline fn write_block(edit memory: [u8], block_size: Size, id: Size, bytes: [u8]) {
+  proved require (id + 1) * block_size <= memory.size and bytes.size <= block_size
+  claim is_stored(memory, block_size, id, bytes)
+  claim every other: Size {
+    every kept: List<u8> {
+      if other != id and is_stored(old memory, block_size, other, kept) {
+        is_stored(memory, block_size, other, kept)
+      }
+    }
+  }
+
+  base = id * block_size
+  memory[base..base + bytes.size].copy_from(bytes)
 }
 
 internal fn Buffers.hold(edit self, id: Size) {
+  proved require id < @views.size and not @is_at(id, :empty) and @pins[id] < 1 << 56
+  claim @pins == (old @pins).with_item_at(id, (old @pins)[id] + 1)
+  claim @spare_count == old @spare_count - Int((old self).is_spare(id))
+
+  @pins = proof_only(@pins.with_item_at(id, @pins[id] + 1))
   edit buffer = @by_block.at(id)
   buffer.holds += 1
   if buffer.holds == 1 {
-    @unlink(id)
+    unlink(edit @by_block, edit @order, id)
     @spare_count -= 1
   }
 }
 
 internal fn Buffers.release(edit self, id: Size) {
-  require @by_block.at(id).holds > 0
+  proved require id < @pins.size and @pins[id] > 0
+  claim @pins == (old @pins).with_item_at(id, (old @pins)[id] - 1)
 
-  edit buffer = @by_block.at(id)
+  @pins = proof_only(@pins.with_item_at(id, @pins[id] - 1))
+  drop_hold(edit @by_block, edit @order, edit @spare_count, id)
+}
+
+inline fn drop_hold(
+  edit slots: SlotIndex<Buffer>,
+  edit order: ProofOnly<Order>,
+  edit spare_count: Int,
+  id: Size,
+) {
+  proved require is_ring(slots, order) and id < slots.size() - 1 and order.used_at[id] == 0
+  proved require slots.at(id).holds > 0 and spare_count <= slots.size()
+
+  edit buffer = slots.at(id)
   buffer.holds -= 1
   if buffer.holds == 0 {
-    @link_as_newest(id)
-    @spare_count += 1
+    link_as_newest(edit slots, edit order, id)
+    spare_count += 1
   }
 }
 
 // Notes that a buffer was just used, so that it's the last to be reused.
 internal fn Buffers.touch(edit self, id: Size) {
+  proved require @is_at(id, :ready)
+
   if @by_block.at(id).holds > 0 { return }
-  @unlink(id)
-  @link_as_newest(id)
-}
-
-fn Buffers.unlink(edit self, id: Size) {
-  older = @by_block.at(id).older
-  newer = @by_block.at(id).newer
-  @by_block.at(older).newer = newer
-  @by_block.at(newer).older = older
-}
-
-fn Buffers.link_as_newest(edit self, id: Size) {
-  end = @ring_end
-  newest = replace(edit @by_block.at(end).older, id)
-  edit buffer = @by_block.at(id)
-  buffer.older = newest
-  buffer.newer = end
-  @by_block.at(newest).newer = id
+  unlink(edit @by_block, edit @order, id)
+  link_as_newest(edit @by_block, edit @order, id)
 }
