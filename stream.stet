@@ -1,8 +1,12 @@
 // One run of reads that keeps to a pattern, and the blocks that have been guessed for it.
+
+must not panic
+
 import ./buffers { Buffers }
 import ./history { Sighting, Tick }
 import ./pattern { Fit, Pattern }
 import ./span { Shift, Span }
+import ./tally { tally }
 import ./window { Window }
 
 data Guess { block: Size, buffer: Size }
@@ -22,7 +26,59 @@ internal type Stream {
 
   // The block to guess next, which may be outside the file.
   internal readonly next_block: Int,
-  shift: Shift,
+  internal readonly shift: Shift,
+
+  // For proofs, how often it has been late since it last moved.
+  internal readonly lateness: ProofOnly<Lateness> = proof_only(Lateness { times: 0 }),
+}
+  claim @last.is_cut_by(@shift)
+  claim every guess in @ahead {
+    @pattern.is_before(@pattern.far_block(@last), guess.block) and guess.block << @shift <= 1 << 56
+  }
+  claim are_in_order(@pattern, @ahead.items())
+
+spec fn are_in_order(pattern: Pattern, guesses: [Guess]) -> Bool {
+  every j in 0..guesses.size {
+    every i in 0..j { pattern.is_before(guesses[i].block, guesses[j].block) }
+  }
+}
+
+internal spec data Lateness { times: Int }
+
+// How many of its guesses hold this buffer.
+internal spec fn Stream.holds_on(self, id: Int) -> Int {
+  @ahead.items().count(guess => guess.buffer == id)
+}
+
+// Whether each guess's buffer still has its block.
+internal spec fn Stream.has_its_blocks(self, buffers: Buffers) -> Bool {
+  every guess in @ahead {
+    guess.buffer < buffers.views.size and buffers.views[guess.buffer].has(guess.block)
+  }
+}
+
+internal spec fn Stream.holds_its_guesses(self, buffers: Buffers) -> Bool {
+  @has_its_blocks(buffers)
+    and every id in 0..buffers.pins.size { @holds_on(id) <= min(1, buffers.pins[id]) }
+}
+
+// Whether it keeps no more guesses than fit its window, and the next would be beyond them.
+internal spec fn Stream.is_settled(self) -> Bool {
+  @ahead.size <= @window.size and @pattern.is_before(@frontier(), @next_block)
+}
+
+// Whether the buffers have lost just the holds that this stream has let go of.
+internal spec fn Stream.has_let_go(
+  self,
+  buffers: Buffers,
+  was: Stream,
+  buffers_were: Buffers,
+) -> Bool {
+  @holds_its_guesses(buffers)
+    and buffers.pins.size == buffers_were.pins.size
+    and every id in 0..buffers.pins.size {
+      0 <= was.holds_on(id) - @holds_on(id) == buffers_were.pins[id] - buffers.pins[id]
+    }
 }
 
 internal fn Stream.new(
@@ -32,6 +88,13 @@ internal fn Stream.new(
   window: Window,
   shift: Shift,
 ) -> Stream {
+  proved require read.is_cut_by(shift)
+  claim result.is_settled()
+    and result.lead() == 0
+    and result.window == window
+    and result.shift == shift
+  claim result.moved_at == now and result.judged_at == now and result.lateness.times == 0
+
   Sighting { pattern, steps } = sighting
   next_block = pattern.block_after(read, pattern.far_block(read), shift)
   Stream { pattern, last: read, moved_at: now, steps, judged_at: now, window, next_block, shift }
@@ -59,6 +122,8 @@ internal fn Stream.leave_blocks(self, edit buffers: Buffers) {
 
 // The lowest and highest of a range of blocks, outside which no read fits.
 internal fn Stream.reach(self) -> (Int, Int) {
+  claim result.0 < Int.max_value()
+
   step = @step_block()
   if @pattern.rises() {
     (@last.first_block, max(@frontier(), step))
@@ -67,24 +132,29 @@ internal fn Stream.reach(self) -> (Int, Int) {
   }
 }
 
+internal proof fn fits_only_in_reach(stream: Stream, read: Span) {
+  require read.is_cut_by(stream.shift) and stream.fit(read) is not :unrelated
+  claim stream.reach().0 <= read.last_block and read.first_block <= stream.reach().1
+}
+
 // Moves on to a read that fits as the next step or a further one.
 internal fn Stream.advance(edit self, read: Span, now: Tick, edit buffers: Buffers) {
-  claim if (old self).is_skipped_by(read) { @window.size <= old @window.size / 2 }
-  claim @ahead.size <= @window.size
-
-  far_block = @pattern.far_block(read)
-  var used = 0, unused = 0
-  while @ahead.first() is some(guess) and not @pattern.is_before(far_block, guess.block) {
-    invariant if (old self).is_skipped_by(read) and unused == 0 { identical(@ahead, old @ahead) }
-
-    if read.touches(guess.block) { used += 1 } else { unused += 1 }
-    buffers.release(guess.buffer)
-    @ahead.pop_front()
+  proved require read.is_cut_by(@shift) and @holds_its_guesses(buffers)
+  claim if (old self).is_skipped_by(read) {
+    @window.size <= old @window.size / 2
+  } else {
+    @window.size == min(old @window.size + (old self).guesses_used_by(read), @window.limit)
   }
+
+  claim @is_settled() and @has_let_go(buffers, old self, old buffers)
+  claim @last == read and @moved_at == now and @judged_at == now and @lateness.times == 0
+
+  (used, unused) = @pass_guesses(read, edit buffers)
 
   // Skipping by the same distance twice means that the stream really has that stride.
   jump = read.start - @last.start
   if jump == @last_jump and @pattern.fit(@last, read) is :further {
+    prove jump != 0
     @keep_guesses(0, edit buffers)
     @pattern = :strided(jump)
   }
@@ -92,25 +162,88 @@ internal fn Stream.advance(edit self, read: Span, now: Tick, edit buffers: Buffe
   @last = read
   @last_jump = jump
   @moved_at = now
-  @steps += 1
+  @steps = tally(@steps)
+  @lateness = proof_only(Lateness { times: 0 })
   @judge(used, unused, now, edit buffers)
 }
 
+// Lets go of the guesses that a read reaches, and counts those that it uses and those that it
+// skips.
+inline fn Stream.pass_guesses(edit self, read: Span, edit buffers: Buffers) -> (Size, Size) {
+  proved require @holds_its_guesses(buffers)
+  claim if (old self).is_skipped_by(read) {
+    result.1 > 0
+  } else {
+    result.1 == 0 and result.0 == (old self).guesses_used_by(read)
+  }
+
+  claim every guess in @ahead { @pattern.is_before(@pattern.far_block(read), guess.block) }
+  claim @has_let_go(buffers, old self, old buffers)
+
+  spec guesses = @ahead.items()
+  spec near_block = @pattern.near_block(read)
+  prove if not @is_skipped_by(read) {
+    every guess in guesses { not @pattern.is_before(guess.block, near_block) }
+  }
+
+  far_block = @pattern.far_block(read)
+  var used = 0, unused = 0
+  while @ahead.first() is some(guess) and not @pattern.is_before(far_block, guess.block) {
+    invariant used >= 0 and unused >= 0 and used + unused <= guesses.size
+    invariant @ahead.items() == guesses[used + unused..]
+    invariant @has_let_go(buffers, old self, old buffers)
+    invariant if (old self).is_skipped_by(read) { used == 0 or unused > 0 } else { unused == 0 }
+    invariant used + @guesses_used_by(read) == (old self).guesses_used_by(read)
+    decreases @ahead.size
+
+    prove guess == guesses[used + unused]
+    if read.touches(guess.block) { used += 1 } else { unused += 1 }
+    buffers.release(guess.buffer)
+    @ahead.pop_front()
+  }
+
+  prove @ahead.size == 0 or @pattern.is_before(far_block, @ahead.items()[0].block)
+  proof rest_are_beyond(@pattern, guesses, used + unused, read)
+  (used, unused)
+}
+
+proof fn rest_are_beyond(pattern: Pattern, guesses: [Guess], from: Int, read: Span) {
+  require are_in_order(pattern, guesses) and 0 <= from <= guesses.size
+  require from == guesses.size or pattern.is_before(pattern.far_block(read), guesses[from].block)
+  claim every guess in guesses[from..] { pattern.is_before(pattern.far_block(read), guess.block) }
+  claim guesses[from..].count(guess => read.touches(guess.block)) == 0
+  claim are_in_order(pattern, guesses[from..])
+}
+
 // Whether the read passes over the nearest guess.
-spec fn Stream.is_skipped_by(self, read: Span) -> Bool {
+internal spec fn Stream.is_skipped_by(self, read: Span) -> Bool {
   @ahead.size > 0 and @pattern.is_before(@ahead[0].block, @pattern.near_block(read))
+}
+
+internal spec fn Stream.guesses_used_by(self, read: Span) -> Int {
+  @ahead.items().count(guess => read.touches(guess.block))
 }
 
 // Called when the stream has left its guesses unused for too long.
 internal fn Stream.expire(edit self, now: Tick, edit buffers: Buffers) {
-  claim @window.size <= old @window.size / 2 and @ahead.size <= @window.size
+  proved require @holds_its_guesses(buffers)
+  claim @window.size <= old @window.size / 2 and @is_settled()
+  claim @judged_at == now and @lateness.times == old @lateness.times + 1
+  claim @has_let_go(buffers, old self, old buffers)
 
+  @lateness = proof_only(Lateness { times: @lateness.times + 1 })
   @judge(used: 0, unused: 1, now, edit buffers)
 }
 
 fn Stream.judge(edit self, used: Size, unused: Size, now: Tick, edit buffers: Buffers) {
-  claim if unused > 0 { @window.size <= old @window.size / 2 }
-  claim @ahead.size <= @window.size
+  proved require @holds_its_guesses(buffers)
+  claim if unused > 0 {
+    @window.size <= old @window.size / 2
+  } else {
+    @window.size == min(old @window.size + used, @window.limit)
+  }
+
+  claim @is_settled() and @judged_at == now and @has_let_go(buffers, old self, old buffers)
 
   @window.judge(used, unused)
   @judged_at = now
@@ -125,6 +258,17 @@ internal fn Stream.wants_guess(self, blocks_in_file: Size) -> Bool {
 
 // Records that a buffer has next_block, or is loading it.
 internal fn Stream.add_guess(edit self, buffer: Size, edit buffers: Buffers) {
+  proved require @is_settled() and @ahead.size < @window.size and @has_its_blocks(buffers)
+  proved require 0 <= @next_block and @next_block << @shift <= 1 << 56
+  proved require buffer < buffers.views.size and buffers.views[buffer].has(@next_block)
+  proved require buffers.pins[buffer] < 1 << 56
+  claim @is_settled() and @has_its_blocks(buffers) and @lead() == (old self).lead() + 1
+  claim @frontier() == old @next_block and (old self).holds_on(buffer) == 0
+  claim every id: Size { @holds_on(id) == (old self).holds_on(id) + Int(id == buffer) }
+  claim buffers.pins == (old buffers).pins.with_item_at(buffer, (old buffers).pins[buffer] + 1)
+  claim buffers.spare_count == (old buffers).spare_count - Int((old buffers).is_spare(buffer))
+
+  prove every guess in @ahead { @pattern.is_before(guess.block, @next_block) }
   buffers.hold(buffer)
   @ahead.push_back(Guess { block: @next_block, buffer })
   @next_block = @pattern.block_after(@last, @next_block, @shift)
@@ -132,7 +276,19 @@ internal fn Stream.add_guess(edit self, buffer: Size, edit buffers: Buffers) {
 
 // Lets go of all but the nearest guesses. Their blocks stay until the buffers are reused.
 internal fn Stream.keep_guesses(edit self, count: Size, edit buffers: Buffers) {
-  while @ahead.size > count and @ahead.pop_back() is some(guess) { buffers.release(guess.buffer) }
+  proved require @holds_its_guesses(buffers)
+  claim @lead() == min((old self).lead(), count) and @pattern.is_before(@frontier(), @next_block)
+  claim @has_let_go(buffers, old self, old buffers)
+
+  while @ahead.size > count and @ahead.pop_back() is some(guess) {
+    invariant min(old @ahead.size, count) <= @ahead.size <= old @ahead.size
+    invariant @ahead.items() == (old @ahead).items()[..@ahead.size]
+    invariant @has_let_go(buffers, old self, old buffers)
+    decreases @ahead.size
+
+    buffers.release(guess.buffer)
+  }
+
   @next_block = @pattern.block_after(@last, @frontier(), @shift)
 }
 
