@@ -370,3 +370,8 @@ internal fn Buffers.touch(edit self, id: Size) {
   unlink(edit @by_block, edit @order, id)
   link_as_newest(edit @by_block, edit @order, id)
 }
+
+internal spec fn has_no_new_pins(buffers: Buffers, before: Buffers) -> Bool {
+  buffers.pins.size == before.pins.size
+    and every id, count in buffers.pins { count <= before.pins[id] }
+}

@@ -67,6 +67,10 @@ internal spec fn Stream.is_settled(self) -> Bool {
   @ahead.size <= @window.size and @pattern.is_before(@frontier(), @next_block)
 }
 
+internal spec fn Stream.has_just_moved(self, now: Int) -> Bool {
+  @moved_at == now and @judged_at == now and @lateness.times == 0
+}
+
 // Whether the buffers have lost just the holds that this stream has let go of.
 internal spec fn Stream.has_let_go(
   self,
@@ -93,7 +97,7 @@ internal fn Stream.new(
     and result.lead() == 0
     and result.window == window
     and result.shift == shift
-  claim result.moved_at == now and result.judged_at == now and result.lateness.times == 0
+  claim result.has_just_moved(now)
 
   Sighting { pattern, steps } = sighting
   next_block = pattern.block_after(read, pattern.far_block(read), shift)
@@ -147,7 +151,7 @@ internal fn Stream.advance(edit self, read: Span, now: Tick, edit buffers: Buffe
   }
 
   claim @is_settled() and @has_let_go(buffers, old self, old buffers)
-  claim @last == read and @moved_at == now and @judged_at == now and @lateness.times == 0
+  claim @last == read and @has_just_moved(now)
 
   (used, unused) = @pass_guesses(read, edit buffers)
 

@@ -23,6 +23,7 @@ internal spec fn Tournament.has_score(self, slot: Int) -> Bool {
 
 internal fn Tournament.new(slots: Size) -> Tournament {
   require slots > 0
+  claim slots <= 1 << 48
   claim every slot: Size {
     (slot >= slots or result.has_slot(slot)) and not result.has_score(slot)
   }

@@ -1,11 +1,17 @@
 // Sorts reads into streams, and chooses the stream to guess for next.
-import ./buffers { Buffers }
+
+must not panic
+
+part proofs/tracker
+
+import ./buffers { Buffers, has_no_new_pins }
 import ./disk { Positive }
 import ./history { History, Sighting, Tick }
 import ./pattern { Fit, Pattern }
 import ./ranges { Ranges }
 import ./span { Shift, Span }
-import ./stream { Stream }
+import ./stream { Stream, fits_only_in_reach }
+import ./tally { tally }
 import ./tournament { Tournament }
 import ./window { Window }
 
@@ -29,9 +35,9 @@ internal type Outcome = stayed | strayed | stepped
 internal type Tracker {
   internal readonly streams: List<Stream> = [],
   max_streams: Positive,
-  max_window: Size,
-  shift: Shift,
-  blocks_in_file: Size,
+  internal readonly max_window: Size,
+  internal readonly shift: Shift,
+  internal readonly blocks_in_file: Size,
   history: History,
 
   // Two indexes of the streams, which `reindex` keeps up: the blocks where a read could fit each,
@@ -43,9 +49,84 @@ internal type Tracker {
   alarm: Int = never_due,
 
   // How many ticks a stream may leave its guesses unused before its window is halved.
-  patience: Size,
+  internal readonly patience: Size,
   internal readonly now: Tick = 0,
   doubt: Size = 0,
+}
+  claim @streams.size <= @max_streams and @needs.has_slot(@max_streams - 1)
+  claim (@blocks_in_file - 1) << @shift <= 1 << 56
+  claim every slot: Size {
+    slot < @streams.size or not (@reaches.is_set(slot) or @needs.has_score(slot))
+  }
+  claim every stream in @streams {
+    stream.shift == @shift and stream.window.limit == @max_window
+  }
+
+// What's true between reads. No stream is overdue, since the alarm goes off for each that's late.
+internal spec fn Tracker.is_sound(self, buffers: Buffers) -> Bool {
+  hold_their_guesses(@streams, buffers)
+    and (every index in 0..@streams.size { @is_indexed(index) and @is_watched(index) })
+    and every stream in @streams { @now < @late_at(stream) }
+}
+
+// However a stream got there, staying still for longer than the patience halves the most that its
+// window can be, again and again.
+internal proof fn still_streams_shrink(
+  tracker: Tracker,
+  buffers: Buffers,
+  index: Size,
+  times: Size,
+) {
+  require tracker.is_sound(buffers) and index < tracker.streams.size
+  require tracker.now - tracker.streams[index].moved_at >= times * (tracker.patience + 1)
+  claim tracker.streams[index].window.size << times <= tracker.max_window
+
+  stream = tracker.streams[index]
+  prove tracker.is_watched(index)
+  if stream.window.size > 0 {
+    prove times * (tracker.patience + 1) < (stream.lateness.times + 1) * (tracker.patience + 1)
+    prove times <= stream.lateness.times
+    prove 1 << times <= 1 << stream.lateness.times
+  }
+}
+
+// Whether a read is a step of this stream, which has a better claim to it than any other has.
+internal spec fn Tracker.gives_to(self, index: Int, read: Span) -> Bool {
+  0 <= index < @streams.size
+    and @streams[index].fit(read) is :next | :further
+    and every other, rival in @streams {
+      other == index or rival.fit(read) is :unrelated or outranks(@streams[index], rival, read)
+    }
+}
+
+spec fn outranks(a: Stream, b: Stream, read: Span) -> Bool {
+  is_skip = a.fit(read) is :further
+  if is_skip == (b.fit(read) is :further) { a.moved_at > b.moved_at } else { not is_skip }
+}
+
+internal spec fn Tracker.windows(self) -> [Size] { @streams.map(stream => stream.window.size) }
+
+// Whether these are fair windows for the streams to have after a read. The one that takes the step
+// is halved if it skips a guess, and otherwise gains a block for each guess that it uses.
+internal spec fn Tracker.is_fair(self, read: Span, windows: [Size]) -> Bool {
+  windows.size >= @streams.size and every index, stream in @streams {
+    if @gives_to(index, read) { is_fair_step(stream, read, windows[index]) }
+  }
+}
+
+spec fn is_fair_step(stream: Stream, read: Span, window: Int) -> Bool {
+  if stream.is_skipped_by(read) {
+    window <= stream.window.size / 2
+  } else {
+    window >= min(stream.window.size + stream.guesses_used_by(read), stream.window.limit)
+  }
+}
+
+// How many more guesses the windows have room for.
+internal spec fn Tracker.room(self) -> Int {
+  claim result >= 0
+
+  @streams.sum(stream => max(stream.window.size - stream.lead(), 0))
 }
 
 internal fn Tracker.new(
@@ -55,6 +136,13 @@ internal fn Tracker.new(
   shift: Shift,
   blocks_in_file: Size,
 ) -> Tracker {
+  proved require (blocks_in_file - 1) << shift <= 1 << 56
+  claim result.streams.size == 0
+    and result.shift == shift
+    and result.blocks_in_file == blocks_in_file
+  claim result.max_window == max_window and result.patience == max(patience, 4 * max_streams)
+
+  needs = Tournament.new(max_streams)
   history = History.new(history_per_stream * max_streams)
   Tracker {
     max_streams,
@@ -65,17 +153,22 @@ internal fn Tracker.new(
     // Every stream has to get its turn before any is called late.
     patience: max(patience, history.capacity),
     history,
-    needs: Tournament.new(max_streams),
+    needs,
   }
 }
 
 // If the read stayed, nothing has changed. If it stepped, any read inside one of its blocks will
 // stay, until the tracker ends that block's quiet.
 internal fn Tracker.observe(edit self, read: Span, edit buffers: Buffers) -> Outcome {
+  proved require @is_sound(buffers) and read.is_cut_by(@shift)
+  claim @is_sound(buffers) and has_no_new_pins(buffers, old buffers)
+  claim (old self).is_fair(read, @windows())
+  claim @now == if result is :stayed { old @now } else { tally(old @now) }
+
   (index, fit) = @best_fit(read)
   if fit is :same_place or (fit is :unrelated and @history.is_repeat(read, @now)) { return :stayed }
 
-  @now += 1
+  @now = tally(@now)
   var has_stepped = true
   if fit is :unrelated {
     sighting = @history.spot(read)
@@ -90,16 +183,65 @@ internal fn Tracker.observe(edit self, read: Span, edit buffers: Buffers) -> Out
 }
 
 fn Tracker.age_streams(edit self, edit buffers: Buffers) {
+  proved require @is_sound_until_now(buffers)
+  claim @is_sound(buffers)
+    and has_no_new_pins(buffers, old buffers)
+    and @streams.size == old @streams.size
+
+  // Each stream that's late is halved, and no other.
+  claim every index, was in old @streams {
+    window = @streams[index].window.size
+    if @now - was.judged_at > @patience {
+      window <= was.window.size / 2
+    } else {
+      window == was.window.size
+    }
+  }
+
   @alarm = never_due
   for index in 0..@streams.size {
-    if @now >= @late_at(@streams[index]) {
-      @streams[index].expire(@now, edit buffers)
-      @reindex(index)
+    invariant @streams.size == old @streams.size
+    invariant hold_their_guesses(@streams, buffers) and has_no_new_pins(buffers, old buffers)
+    invariant every other in 0..@streams.size { @is_indexed(other) }
+    invariant every other in index..@streams.size {
+      identical(@streams[other], (old @streams)[other])
     }
 
+    invariant every other in 0..index { @is_watched(other) and @now < @late_at(@streams[other]) }
+    invariant every other in 0..index {
+      was = (old @streams)[other]
+      window = @streams[other].window.size
+      if @now - was.judged_at > @patience {
+        window <= was.window.size / 2
+      } else {
+        window == was.window.size
+      }
+    }
+
+    prove (old self).is_watched(index)
+    if @now >= @late_at(@streams[index]) { @expire(index, edit buffers) }
     if @now == @false_start_at(@streams[index]) and @doubt < max_doubt { @doubt += 1 }
     @set_alarm(index)
   }
+}
+
+inline fn Tracker.expire(edit self, index: Size, edit buffers: Buffers) {
+  proved require index < @streams.size and hold_their_guesses(@streams, buffers)
+  proved require @now == @late_at(@streams[index]) and @has_shrunk(@streams[index])
+  claim @differs_only_at(old self, index) and @is_indexed(index) and @has_shrunk(@streams[index])
+  claim hold_their_guesses(@streams, buffers) and has_no_new_pins(buffers, old buffers)
+  claim @streams[index].judged_at == @now
+  claim @streams[index].window.size <= (old @streams)[index].window.size / 2
+
+  proof one_holds(@streams, buffers, index)
+  @streams[index].expire(@now, edit buffers)
+  proof one_let_go(old @streams, old buffers, index, @streams[index], buffers)
+  proof halving(
+    (old @streams)[index].window.size,
+    @streams[index].window.size,
+    (old @streams)[index].lateness.times,
+  )
+  @reindex(index)
 }
 
 // When a stream will be late if it stays still. A shut window has nothing left to lose.
@@ -114,6 +256,9 @@ fn Tracker.false_start_at(self, stream: Stream) -> Int {
 
 // This only brings the alarm forward. One that goes off early costs just a look at each stream.
 fn Tracker.set_alarm(edit self, index: Size) {
+  proved require index < @streams.size
+  claim @alarm <= min(old @alarm, @late_at(@streams[index]))
+
   @alarm = min(@alarm, @late_at(@streams[index]))
   false_start_at = @false_start_at(@streams[index])
   if false_start_at > @now { @alarm = min(@alarm, false_start_at) }
@@ -121,17 +266,32 @@ fn Tracker.set_alarm(edit self, index: Size) {
 
 // Has to follow every change to a stream, apart from a new guess, for which add_guess does less.
 fn Tracker.reindex(edit self, index: Size) {
+  proved require index < @streams.size
+  claim @is_indexed(index) and @differs_only_at(old self, index)
+
   (low, high) = @streams[index].reach()
   @reaches.set(index, low, high)
   @rank_need(index)
 }
 
 inline fn Tracker.rank_need(edit self, index: Size) {
+  proved require index < @streams.size
+  claim @needs.has_score(index) == @streams[index].wants_guess(@blocks_in_file)
+  claim every other: Size {
+    other == index or @needs.has_score(other) == (old @needs).has_score(other)
+  }
+
   stream = @streams[index]
   @needs.set(index, if stream.wants_guess(@blocks_in_file) { stream.lead() } else { none })
 }
 
 fn Tracker.follow(edit self, index: Size, read: Span, edit buffers: Buffers) {
+  proved require index < @streams.size and read.is_cut_by(@shift) and @is_sound_until_now(buffers)
+  claim @is_sound_until_now(buffers) and has_no_new_pins(buffers, old buffers)
+  claim @streams.size == old @streams.size and @streams[index].judged_at == @now
+  claim is_fair_step((old @streams)[index], read, @streams[index].window.size)
+
+  proof one_holds(@streams, buffers, index)
   edit stream = @streams[index]
 
   // The window is shut, but a guess made at the last step would have been used in time.
@@ -139,6 +299,7 @@ fn Tracker.follow(edit self, index: Size, read: Span, edit buffers: Buffers) {
   stream.leave_blocks(edit buffers)
   stream.advance(read, @now, edit buffers)
   if deserves_window and stream.steps >= trial_steps { stream.reopen() }
+  proof one_let_go(old @streams, old buffers, index, stream, buffers)
   if stream.steps == trial_steps and @doubt > 0 { @doubt -= 1 }
 
   // A young stream may have been misjudged. It could be the first reads of several evenly spaced
@@ -148,6 +309,11 @@ fn Tracker.follow(edit self, index: Size, read: Span, edit buffers: Buffers) {
 }
 
 fn Tracker.note_step(edit self, index: Size, edit buffers: Buffers) {
+  proved require index < @streams.size and hold_their_guesses(@streams, buffers)
+  proved require @streams[index].has_just_moved(@now)
+  proved require every other in 0..@streams.size { other == index or @is_up_to_date(other) }
+  claim @is_sound_until_now(buffers)
+
   // This stream moved last, so it would win a read there from a stream that's staying in the block.
   buffers.end_quiet(@streams[index].step_block())
   @reindex(index)
@@ -158,8 +324,43 @@ fn Tracker.note_step(edit self, index: Size, edit buffers: Buffers) {
 // Of several, the one that moved last wins. Otherwise a stream that has stopped, or one with a
 // multiple of the true stride, would take reads from the stream that they belong to.
 fn Tracker.best_fit(self, read: Span) -> (Size, Fit) {
+  proved require read.is_cut_by(@shift) and every index in 0..@streams.size { @is_indexed(index) }
+  claim result.1 is :unrelated
+    or (result.0 < @streams.size and result.1 == @streams[result.0].fit(read))
+  claim every index in 0..@streams.size {
+    if @gives_to(index, read) { result.0 == index and result.1 is :next | :further }
+  }
+
+  prove every index, stream in @streams {
+    if stream.fit(read) is not :unrelated {
+      @reaches.overlaps(index, read.first_block, read.last_block)
+    }
+  } by {
+    fits_only_in_reach(stream, read)
+  }
+
   var best: (Size, Fit) = (0, :unrelated), best_rank = (false, -1)
   for index in @reaches.overlapping(read.first_block, read.last_block) {
+    invariant every slot: Size {
+      if _rest.has(slot) { slot < @streams.size }
+    }
+
+    invariant if best.1 is :unrelated {
+      best_rank == (false, -1)
+    } else {
+      best.0 < @streams.size
+        and best.1 == @streams[best.0].fit(read)
+        and best_rank == (best.1 is not :further, Int(@streams[best.0].moved_at))
+    }
+
+    invariant every other, rival in @streams {
+      _rest.has(other)
+        or rival.fit(read) is :unrelated
+        or (best.1 is not :unrelated and not outranks(rival, @streams[best.0], read))
+    }
+
+    decreases _rest.work_left()
+
     fit = @streams[index].fit(read)
     if fit is :unrelated { continue }
     rank = (fit is not :further, Int(@streams[index].moved_at))
@@ -171,6 +372,10 @@ fn Tracker.best_fit(self, read: Span) -> (Size, Fit) {
 
 // Returns false if there is no place for it.
 fn Tracker.start_stream(edit self, sighting: Sighting, read: Span, edit buffers: Buffers) -> Bool {
+  proved require read.is_cut_by(@shift) and @is_sound_until_now(buffers)
+  claim @is_sound_until_now(buffers) and has_no_new_pins(buffers, old buffers)
+  claim @streams.size >= old @streams.size
+
   has_passed = sighting.steps >= trial_steps
   is_trusted = has_passed or @doubt < wary_doubt
   window = if is_trusted { Window.new(@max_window) } else { Window.shut(@max_window) }
@@ -180,8 +385,10 @@ fn Tracker.start_stream(edit self, sighting: Sighting, read: Span, edit buffers:
     @streams.push(stream)
   } else {
     index = @place_to_take(has_passed) else return false
+    proof one_holds(@streams, buffers, index)
     @streams[index].leave_blocks(edit buffers)
     @streams[index].keep_guesses(0, edit buffers)
+    proof one_let_go(old @streams, old buffers, index, stream, buffers)
     @streams[index] = stream
   }
 
@@ -193,6 +400,8 @@ fn Tracker.start_stream(edit self, sighting: Sighting, read: Span, edit buffers:
 // that's moving keeps its place, or too many streams would push each other out before any paid off.
 // But if it's still on trial, it gives way to one that has passed.
 fn Tracker.place_to_take(self, has_passed: Bool) -> Size? {
+  claim if result is some(index) { index < @streams.size }
+
   var found: Size? = none, longest = -1
   for index, stream in @streams {
     still_for = @now - stream.moved_at
@@ -204,18 +413,50 @@ fn Tracker.place_to_take(self, has_passed: Bool) -> Size? {
 }
 
 // Of the streams that want a guess, finds the one with the fewest, which will run out soonest.
-internal fn Tracker.neediest(self) -> Size? { @needs.winner() }
+internal fn Tracker.neediest(self) -> Size? {
+  claim if every index in 0..@streams.size { @is_indexed(index) } {
+    if result is some(index) {
+      @wants_guess(index)
+    } else {
+      every index in 0..@streams.size { not @wants_guess(index) }
+    }
+  }
+
+  @needs.winner()
+}
+
+internal spec fn Tracker.wants_guess(self, index: Int) -> Bool {
+  0 <= index < @streams.size and @streams[index].wants_guess(@blocks_in_file)
+}
 
 internal fn Tracker.add_guess(edit self, index: Size, buffer: Size, edit buffers: Buffers) {
+  proved require @is_sound(buffers) and @wants_guess(index)
+  proved require buffer < buffers.views.size
+    and buffers.views[buffer].has(@streams[index].next_block)
+  claim @is_sound(buffers)
+    and @windows() == (old self).windows()
+    and @room() == (old self).room() - 1
+  claim buffers.spare_count == (old buffers).spare_count - Int((old buffers).is_spare(buffer))
+
+  prove @is_indexed(index) and @is_watched(index)
+  proof pins_are_few(@streams, buffers, buffer)
   @reaches.extend(index, to: @streams[index].next_block)
   @streams[index].add_guess(buffer, edit buffers)
+  proof one_held_more(old @streams, old buffers, index, @streams[index], buffers, buffer)
   @rank_need(index)
 }
 
 // Frees a buffer, by letting go of the furthest guess of the stream that has the most.
 internal fn Tracker.drop_guess(edit self, edit buffers: Buffers) {
+  proved require @is_sound(buffers)
+  claim @is_sound(buffers)
+    and has_no_new_pins(buffers, old buffers)
+    and @windows() == (old self).windows()
+
   index = @streams.find_max_by(stream => stream.lead()) else return
+  proof one_holds(@streams, buffers, index)
   edit stream = @streams[index]
   if stream.lead() > 0 { stream.keep_guesses(stream.lead() - 1, edit buffers) }
+  proof one_let_go(old @streams, old buffers, index, stream, buffers)
   @reindex(index)
 }

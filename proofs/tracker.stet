@@ -1,0 +1,106 @@
+// What the tracker keeps true of each stream, and the lemmas about their holds on the buffers.
+
+part of tracker
+
+// Whether the two indexes say where a read could fit the stream, and whether it wants a guess.
+spec fn Tracker.is_indexed(self, index: Int) -> Bool {
+  0 <= index < @streams.size
+    and @reaches.low_of(index) <= @streams[index].reach().0
+    and @reaches.high_of(index) >= @streams[index].reach().1
+    and @needs.has_score(index) == @streams[index].wants_guess(@blocks_in_file)
+}
+
+// Whether the alarm will go off by the time that the stream is late, as it has each time so far.
+spec fn Tracker.is_watched(self, index: Int) -> Bool {
+  0 <= index < @streams.size
+    and @alarm <= @late_at(@streams[index])
+    and @has_shrunk(@streams[index])
+}
+
+spec fn Tracker.has_shrunk(self, stream: Stream) -> Bool {
+  times = stream.lateness.times
+  stream.window.size == 0
+    or (times >= 0
+      and stream.judged_at - stream.moved_at <= times * (@patience + 1)
+      and stream.window.size << times <= @max_window)
+}
+
+spec fn Tracker.is_up_to_date(self, index: Int) -> Bool {
+  @is_indexed(index) and @is_watched(index) and @now <= @late_at(@streams[index])
+}
+
+// Like is_sound, except that a stream may have become late in this very tick.
+spec fn Tracker.is_sound_until_now(self, buffers: Buffers) -> Bool {
+  hold_their_guesses(@streams, buffers)
+    and every index in 0..@streams.size { @is_up_to_date(index) }
+}
+
+spec fn Tracker.differs_only_at(self, before: Tracker, index: Int) -> Bool {
+  @streams.size == before.streams.size and every other in 0..@streams.size {
+    other == index
+      or (identical(@streams[other], before.streams[other])
+        and @is_indexed(other) == before.is_indexed(other))
+  }
+}
+
+// Whether every guess has a buffer with its block, and the buffers' pins are just those guesses.
+internal spec fn hold_their_guesses(streams: [Stream], buffers: Buffers) -> Bool {
+  (every stream in streams { stream.is_settled() and stream.has_its_blocks(buffers) })
+    and every id, count in buffers.pins {
+      count == streams.sum(stream => stream.holds_on(id))
+        and every stream in streams { stream.holds_on(id) <= 1 }
+    }
+}
+
+proof fn one_holds(streams: [Stream], buffers: Buffers, index: Size) {
+  require hold_their_guesses(streams, buffers) and index < streams.size
+  claim streams[index].holds_its_guesses(buffers) and streams[index].is_settled()
+}
+
+proof fn one_let_go(
+  streams: [Stream],
+  before: Buffers,
+  index: Size,
+  stream: Stream,
+  buffers: Buffers,
+) {
+  require hold_their_guesses(streams, before)
+    and index < streams.size
+    and buffers.views == before.views
+  require stream.is_settled() and stream.has_let_go(buffers, streams[index], before)
+  claim hold_their_guesses(streams.with_item_at(index, stream), buffers)
+  claim has_no_new_pins(buffers, before)
+}
+
+proof fn one_held_more(
+  streams: [Stream],
+  before: Buffers,
+  index: Size,
+  stream: Stream,
+  buffers: Buffers,
+  id: Size,
+) {
+  require hold_their_guesses(streams, before)
+    and index < streams.size
+    and buffers.views == before.views
+  require stream.is_settled() and stream.has_its_blocks(buffers) and id < before.pins.size
+  require streams[index].holds_on(id) == 0
+  require every other: Size {
+    stream.holds_on(other) == streams[index].holds_on(other) + Int(other == id)
+  }
+
+  require buffers.pins == before.pins.with_item_at(id, before.pins[id] + 1)
+  claim hold_their_guesses(streams.with_item_at(index, stream), buffers)
+}
+
+proof fn pins_are_few(streams: [Stream], buffers: Buffers, id: Size) {
+  require hold_their_guesses(streams, buffers) and id < buffers.pins.size
+  claim buffers.pins[id] <= streams.size
+
+  sum_bounds(streams, stream => stream.holds_on(id), 0, 1)
+}
+
+proof fn halving(size: Int, half: Int, times: Int) {
+  require times >= 0 and size >= 0 and 0 <= half <= size / 2
+  claim half << (times + 1) <= size << times
+}
