@@ -1,8 +1,6 @@
 // A fixed set of buffers, each with room for one block of the file. A buffer that's held keeps its
 // block. The others are spare, and are reused starting with the one that was used longest ago.
 
-must not panic
-
 part ring
 
 import ./history { Tick }

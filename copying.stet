@@ -1,7 +1,5 @@
 // Copies a caller's record in rows of 64 bytes, each of which is one or two vector instructions.
 
-must not panic
-
 const row_size = 64
 
 // A record's size often can't be predicted, so it's quicker to copy some bytes several times than

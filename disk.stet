@@ -1,8 +1,5 @@
 // A slow disk that holds one file. Its time is simulated, so nothing ever sleeps, and a run repeats
 // exactly.
-
-must not panic
-
 import random
 import ./tally { full_count, tally }
 
@@ -124,22 +121,16 @@ fn SimulatedDisk.service_time(edit self, size: Size) -> Duration {
   @steady_time + @rng.below(@settings.jitter.micros() + 1) * 1us
 }
 
-// Whether all that has happened since `before` is that the clock reached a transfer's end.
-internal spec fn SimulatedDisk.has_ended(self, ended: Transfer, before: SimulatedDisk) -> Bool {
-  before.under_way().has(ended)
-    and before.now <= @now
-    and @now == ended.done_at
-    and @under_way().size == before.under_way().size - 1
-    and (every tag: Size {
-      @bound_for(tag) == before.bound_for(tag) - Int(tag == ended.tag)
-    })
-    and every transfer in @under_way() { before.under_way().has(transfer) }
-}
-
 // Moves the clock on to the end of the next transfer, and returns that transfer.
 internal fn SimulatedDisk.wait(edit self) -> Transfer {
   proved require @under_way().size > 0
-  claim @has_ended(result, old self)
+  claim result == (old self).under_way()[0] and old @now <= @now == result.done_at
+  claim @under_way().size == (old self).under_way().size - 1
+  claim every tag: Size {
+    @bound_for(tag) == (old self).bound_for(tag) - Int(tag == result.tag)
+  }
+
+  claim every transfer in @under_way() { (old self).under_way().has(transfer) }
 
   // Of the transfers that end first, it's the one that was sent first.
   claim every other in @under_way() {
@@ -150,18 +141,6 @@ internal fn SimulatedDisk.wait(edit self) -> Transfer {
   transfer = @transfers.pop(ends_first) else never
   @now = transfer.done_at
   transfer
-}
-
-// Like wait, but if no transfer ends by the deadline, it moves the clock there and returns none.
-internal fn SimulatedDisk.wait_until(edit self, deadline: Duration) -> Transfer? {
-  proved require deadline >= @now
-  claim if result is some(transfer) {
-    @has_ended(transfer, old self) and @now <= deadline
-  } else {
-    @under_way() == (old self).under_way() and @now == deadline
-  }
-
-  if @skip_to(deadline) { none } else { @wait() }
 }
 
 // Moves the clock on to the deadline and returns true, unless a transfer would end by then.

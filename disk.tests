@@ -23,9 +23,9 @@ test "the disk works on as many requests as its depth, and the shorter ends firs
 test "waiting stops at a deadline" {
   var disk = ten_bytes(DiskSettings { latency: 5ms, bytes_per_second: 1000 })
   disk.send(:guess, 0, 1, tag: 0)
-  expect disk.wait_until(4ms) is none and disk.now == 4ms
-  expect disk.wait_until(6ms) is not none and disk.now == 6ms
-  expect disk.wait_until(1s) is none and disk.now == 1s
+  expect disk.skip_to(4ms) and disk.now == 4ms
+  expect not disk.skip_to(6ms) and disk.wait().tag == 0 and disk.now == 6ms
+  expect disk.skip_to(1s) and disk.now == 1s
 }
 
 test "jitter stays in its range, and reorders requests" {

@@ -1,13 +1,17 @@
 // Does a reader's work: it serves reads from the buffers, and keeps the disk busy. Its methods call
 // each other partway through a read, when what a Reader claims of itself doesn't hold.
-import ./buffers { Buffers }
+
+part proofs/fetcher
+
+import ./buffers { Buffers, View, counts_spare }
 import ./copying { copy_record }
 import ./disk { Purpose, SimulatedDisk, Transfer }
 import ./prefetcher { Prefetcher, line_size }
 import ./readahead { BlockSize, Counts, Settings }
 import ./reserve { Reserve }
 import ./span { Shift, Span }
-import ./tracker { Tracker }
+import ./tally { full_count, tally }
+import ./tracker { Tracker, only_spare_changed }
 
 internal type Fetcher {
   block_size: BlockSize,
@@ -20,11 +24,21 @@ internal type Fetcher {
   // The blocks that the current read needs, and that haven't been sent to the disk yet.
   unsent: Deque<Size> = Deque(),
 }
+  claim @block_size == 1 << @shift and @buffers.block_size == @block_size
+  claim @tracker.shift == @shift and @tracker.blocks_in_file == @buffers.block_limit
 
-internal fn Fetcher.new(settings: Settings, file_size: Size) -> Fetcher {
+// What's true between reads: the buffers and the disk agree, and no block is being waited for.
+internal spec fn Fetcher.is_at_rest(self, disk: SimulatedDisk, counts: Counts) -> Bool {
+  @is_sound(disk, counts) and @blocks_lacked() == 0
+}
+
+internal fn Fetcher.new(disk: SimulatedDisk, settings: Settings) -> Fetcher {
+  proved require disk.under_way().size == 0
+  claim result.is_at_rest(disk, Counts {})
+
   shift = settings.block_size.trailing_zeros()
   reserve = Reserve.new(settings.buffers)
-  blocks = file_size.ceil_div(settings.block_size)
+  blocks = disk.contents.size.ceil_div(settings.block_size)
   Fetcher {
     block_size: settings.block_size,
     shift,
@@ -51,6 +65,9 @@ internal inline fn Fetcher.read(
   at: Size,
   edit into: [u8],
 ) {
+  proved require @is_at_rest(disk, counts) and 0 < into.size <= disk.contents.size - at
+  claim @is_at_rest(disk, counts) and into == disk.contents[at..at + into.size]
+
   size = into.size
 
   // Most small reads stay in the block that their stream is in, or in one that has been read since
@@ -58,6 +75,8 @@ internal inline fn Fetcher.read(
   from = at & (@block_size - 1)
   if from + size <= @block_size
       and @buffers.touch_if_quiet(at >> @shift, @tracker.now) is some(id) {
+    prove at == (at >> @shift) * @block_size + from
+    prove is_block(@buffers.stored[id], disk.contents, at >> @shift, @block_size)
     copy_record(edit into, @buffers.bytes(id, from, from + size))
     if size >= line_size { @buffers.prefetch_after(id, from + size) }
   } else {
@@ -73,8 +92,14 @@ internal fn Fetcher.run_disk_until(
   edit counts: Counts,
   deadline: Duration,
 ) {
-  while disk.wait_until(deadline) is some(transfer) {
-    @store(disk, transfer)
+  proved require @is_at_rest(disk, counts) and deadline >= disk.now
+  claim @is_at_rest(disk, counts) and disk.now == deadline
+
+  while not disk.skip_to(deadline) {
+    invariant @is_at_rest(disk, counts) and deadline >= disk.now
+    decreases @work_left(disk)
+
+    _ = @receive(edit disk)
     @feed_disk(edit disk, edit counts)
   }
 }
@@ -86,6 +111,10 @@ fn Fetcher.read_span(
   span: Span,
   edit into: [u8],
 ) {
+  proved require @is_at_rest(disk, counts) and span.is_cut_by(@shift)
+  proved require span.end <= disk.contents.size and into.size == span.end - span.start
+  claim @is_at_rest(disk, counts) and into == disk.contents[span.start..span.end]
+
   @prefetch(disk)
   outcome = @tracker.observe(span, edit @buffers)
   @prefetch(disk)
@@ -93,23 +122,7 @@ fn Fetcher.read_span(
   quiet_until = if outcome is :stepped { Int.max_value() } else { @tracker.now }
   used_before = counts.bytes_used
 
-  // What's here is copied first, since fetching the rest may reuse its buffers.
-  var missing = 0
-  for block in span.first_block..=span.last_block {
-    match @buffers.find(block) {
-      some(id) if @buffers.is_ready(id) =>
-        @deliver(disk, edit counts, id, span, quiet_until, edit into)
-      some(id) => {
-        missing += 1
-        @buffers.mark_awaited(id)
-      }
-      none => {
-        missing += 1
-        @unsent.push_back(block)
-      }
-    }
-  }
-
+  missing = @gather(disk, edit counts, span, quiet_until, edit into)
   if has_moved {
     @reserve.age(@tracker.now)
   } else if not @unsent.is_empty() {
@@ -121,10 +134,73 @@ fn Fetcher.read_span(
   if missing > 0 {
     @wait_for(edit disk, edit counts, missing, span, quiet_until, edit into)
   } else if counts.bytes_used > used_before {
-    counts.waits_avoided += 1
+    counts.waits_avoided = tally(counts.waits_avoided)
   }
 
+  proof lacks_nothing(self)
   if missing > 0 or has_moved { @feed_disk(edit disk, edit counts) }
+}
+
+// Copies what's here first, since fetching the rest may reuse its buffers. It queues the blocks
+// that no buffer has, and returns how many the read has to wait for.
+inline fn Fetcher.gather(
+  edit self,
+  disk: SimulatedDisk,
+  edit counts: Counts,
+  span: Span,
+  quiet_until: Int,
+  edit into: [u8],
+) -> Size {
+  proved require @is_at_rest(disk, counts) and span.is_cut_by(@shift)
+  proved require span.end <= disk.contents.size and into.size == span.end - span.start
+  claim @is_sound(disk, counts) and @has_copied(span, into, disk.contents)
+  claim result == @blocks_lacked()
+
+  proof lacks_nothing(self)
+  prove span.last_block < @buffers.block_limit and span.last_block < 1 << 48
+  var missing = 0
+  for block in span.first_block..span.last_block + 1 {
+    invariant @is_sound(disk, counts) and missing == @blocks_lacked() and 0 <= missing <= block
+    invariant every other: Size {
+      if @lacks(other) { span.first_block <= other < block }
+    }
+
+    invariant every i in 0..into.size {
+      own = (span.start + i) >> @shift
+      own >= block or into[i] == disk.contents[span.start + i] or @lacks(own)
+    }
+
+    match @buffers.find(block) {
+      some(id) if @buffers.is_ready(id) =>
+        @deliver(disk, edit counts, id, span, quiet_until, edit into)
+      found => {
+        missing += 1
+        @wait_on(disk, block, found)
+      }
+    }
+  }
+
+  missing
+}
+
+// Notes that the read lacks a block, which is either loading in this buffer or has none.
+inline fn Fetcher.wait_on(edit self, _disk: SimulatedDisk, block: Size, buffer: Size?) {
+  proved require @agrees_with(_disk) and block < @buffers.block_limit
+  proved require every other: Size {
+    if @lacks(other) { other < block }
+  }
+
+  proved require if buffer is some(id) {
+    id < @buffers.views.size and @buffers.views[id].has(block) and not @buffers.is_at(id, :ready)
+  } else {
+    not @buffers.has_block(block)
+  }
+
+  claim @agrees_with(_disk) and @blocks_lacked() == (old self).blocks_lacked() + 1
+  claim every other: Size { @lacks(other) == (other == block or (old self).lacks(other)) }
+
+  prove not @lacks(block)
+  if buffer is some(id) { @buffers.mark_awaited(id) } else { @unsent.push_back(block) }
 }
 
 // Copies out each missing block as it arrives, in whatever order, which frees its buffer for the
@@ -138,24 +214,34 @@ fn Fetcher.wait_for(
   quiet_until: Int,
   edit into: [u8],
 ) {
+  proved require @is_sound(disk, counts) and @has_copied(span, into, disk.contents)
+  proved require missing == @blocks_lacked()
+  claim @is_at_rest(disk, counts) and @has_copied(span, into, disk.contents)
+
   began = disk.now
   var left = missing
   while left > 0 {
-    @feed_disk(edit disk, edit counts)
-    transfer = disk.wait()
+    invariant @is_sound(disk, counts) and @has_copied(span, into, disk.contents)
+    invariant left == @blocks_lacked()
+    decreases @work_left(disk)
 
-    // Being inside the span isn't enough, since a block that's already copied may be guessed again.
-    is_awaited = @buffers.is_awaited(transfer.tag)
-    @store(disk, transfer)
-    if is_awaited {
-      @deliver(disk, edit counts, transfer.tag, span, quiet_until, edit into)
+    @feed_disk(edit disk, edit counts)
+    if @receive(edit disk) is some(id) {
+      @deliver(disk, edit counts, id, span, quiet_until, edit into)
       left -= 1
     }
   }
 
   // Others may have ended at the same instant, and the next read needn't wait for those.
-  while disk.wait_until(disk.now) is some(transfer) { @store(disk, transfer) }
-  counts.waits += 1
+  while not disk.skip_to(disk.now) {
+    invariant @is_at_rest(disk, counts)
+    decreases disk.under_way().size
+
+    _ = @receive(edit disk)
+  }
+
+  proof lacks_nothing(self)
+  counts.waits = tally(counts.waits)
   counts.time_waited += disk.now - began
 }
 
@@ -169,7 +255,27 @@ fn Fetcher.deliver(
   quiet_until: Int,
   edit into: [u8],
 ) {
+  spec block = (old @buffers).views[id].block
+
+  proved require @is_sound(disk, counts) and @buffers.is_at(id, :ready) and span.is_cut_by(@shift)
+  proved require span.end <= disk.contents.size and into.size == span.end - span.start
+  proved require span.touches(block)
+  claim @is_sound(disk, counts) and counts.bytes_used >= old counts.bytes_used
+  claim every i in 0..into.size {
+    into[i]
+      == if (span.start + i) >> @shift == block {
+        disk.contents[span.start + i]
+      } else {
+        (old into)[i]
+      }
+  }
+
   base = @buffers.block_in(id) << @shift
+  prove is_block(@buffers.stored[id], disk.contents, block, @block_size)
+  prove every i in 0..into.size {
+    ((span.start + i) >> @shift == block) == (base <= span.start + i < base + @block_size)
+  }
+
   from = max(span.start, base)
   to = min(span.end, base + @block_size)
   copy_record(
@@ -183,14 +289,37 @@ fn Fetcher.deliver(
 // Guesses are never queued. Each is chosen when the disk has room for it, so none can be stale, or
 // stand in line before a real request.
 inline fn Fetcher.feed_disk(edit self, edit disk: SimulatedDisk, edit counts: Counts) {
+  proved require @is_sound(disk, counts)
+  claim @is_sound(disk, counts) and @lacks_the_same_as(old self)
+  claim @work_left(disk) <= (old self).work_left(old disk)
+
+  // The guesses never keep a read from getting a buffer, so it never waits on an idle disk.
+  claim @blocks_lacked() == 0 or disk.under_way().size > 0 by {
+    if disk.under_way().size == 0 { is_spare_when_idle(self, disk, counts) }
+  }
+
   if not @unsent.is_empty() { @send_real_requests(edit disk, edit counts) }
   while @may_guess(disk) and @tracker.neediest() is some(index) {
+    invariant @is_sound(disk, counts) and @lacks_the_same_as(old self)
+    invariant @work_left(disk) <= (old self).work_left(old disk)
+    invariant @unsent.size == 0 or not disk.has_room() or @buffers.spare_count <= 0
+    decreases @tracker.room()
+
     @guess_for(edit disk, edit counts, index)
   }
 }
 
 fn Fetcher.send_real_requests(edit self, edit disk: SimulatedDisk, edit counts: Counts) {
+  proved require @is_sound(disk, counts)
+  claim @is_sound(disk, counts) and @lacks_the_same_as(old self)
+  claim @work_left(disk) == (old self).work_left(old disk)
+  claim @unsent.size == 0 or not disk.has_room() or @buffers.spare_count <= 0
+
   while disk.has_room() and @buffers.spare_count > 0 and @unsent.pop_front() is some(block) {
+    invariant @is_sound(disk, counts) and @lacks_the_same_as(old self)
+    invariant @work_left(disk) == (old self).work_left(old disk)
+    decreases @unsent.size
+
     @buffers.mark_awaited(@fetch(edit disk, edit counts, :real, block))
   }
 }
@@ -200,11 +329,16 @@ fn Fetcher.may_guess(self, disk: SimulatedDisk) -> Bool {
 }
 
 fn Fetcher.guess_for(edit self, edit disk: SimulatedDisk, edit counts: Counts, index: Size) {
-  proved require @may_guess(disk)
+  proved require @may_guess(disk) and @is_sound(disk, counts) and @tracker.wants_guess(index)
+  claim @is_sound(disk, counts) and @lacks_the_same_as(old self)
+  claim @tracker.room() == (old @tracker).room() - 1
+  claim disk.under_way().size <= (old disk).under_way().size + 1
 
   block = @tracker.streams[index].next_block
   id = @buffers.find(block) else @fetch(edit disk, edit counts, :guess, block)
+  prove @buffers.views[id].has(block) and @is_sound(disk, counts)
   @tracker.add_guess(index, id, edit @buffers)
+  proof counts_spare(@buffers)
   @prefetch(disk)
 }
 
@@ -221,23 +355,49 @@ inline fn Fetcher.fetch(
     @unsent.is_empty() and @buffers.spare_count > @reserve.size
   }
 
+  proved require @is_sound(disk, counts) and disk.has_room() and @buffers.spare_count > 0
+  proved require block < @buffers.block_limit and not @buffers.has_block(block)
+  proved require not @unsent.items().has(block)
+  claim @is_sound(disk, counts) and @lacks_the_same_as(old self)
+  claim (old @buffers).is_spare(result) and @buffers.spare_count == old @buffers.spare_count - 1
+  claim @buffers.views == (old @buffers).views.with_item_at(result, View { stage: :loading, block })
+  claim disk.under_way().size == (old disk).under_way().size + 1
+
   offset = block << @shift
   size = min(@block_size, disk.contents.size - offset)
   id = @buffers.start_loading(block)
+  proof only_spare_changed(@tracker.streams, old @buffers, @buffers, id)
   disk.send(purpose, offset, size, tag: id)
   @prefetcher.add(from: offset, to: id << @shift)
 
-  guessed = if purpose is :guess { size } else { 0 }
-  counts.bytes_fetched += size
+  // Once the count of guessed bytes is full, the counts of what became of them stop too.
+  guessed = if purpose is :guess { min(size, full_count - counts.bytes_guessed) } else { 0 }
+  counts.bytes_fetched = tally(counts.bytes_fetched, size)
   counts.bytes_guessed += guessed
   counts.bytes_in_vain += @buffers.replace_unread(id, guessed)
   id
 }
 
-fn Fetcher.store(edit self, disk: SimulatedDisk, transfer: Transfer) {
+// Waits for the next transfer and stores it. Returns its buffer, if the read was waiting for that.
+fn Fetcher.receive(edit self, edit disk: SimulatedDisk) -> Size? {
+  proved require @agrees_with(disk) and disk.under_way().size > 0
+  claim @agrees_with(disk) and old disk.now <= disk.now == (old disk).under_way()[0].done_at
+  claim disk.under_way().size == (old disk).under_way().size - 1
+  claim @blocks_lacked() == (old self).blocks_lacked() - Int(result is not none)
+  claim if result is some(id) { @buffers.is_at(id, :ready) }
+  claim every block: Size {
+    (old self).lacks(block)
+      == (@lacks(block) or (result is some(id) and @buffers.views[id].block == block))
+  }
+
+  transfer = disk.wait()
+
+  // Being inside the span isn't enough, since a block that's already copied may be guessed again.
+  is_awaited = @buffers.is_awaited(transfer.tag)
   @buffers.finish_loading(transfer.tag, disk.bytes_of(transfer))
   @prefetcher.end_one()
   @prefetch(disk)
+  if is_awaited { transfer.tag } else { none }
 }
 
 // Called between all the pieces of work, so that memory is kept busy during each.

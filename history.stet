@@ -1,8 +1,5 @@
 // Remembers recent reads, and looks among them for the start of a stream. The reads of a stream
 // needn't be next to each other here, which is how interleaved streams are told apart.
-
-must not panic
-
 import masks
 import ./disk { Positive }
 import ./pattern { Jump, Pattern }

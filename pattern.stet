@@ -1,7 +1,4 @@
 // The ways in which a stream moves through a file, and what each one predicts.
-
-must not panic
-
 import ./span { Shift, Span }
 
 // The distance in bytes from the start of one read to the start of the next.

@@ -2,8 +2,6 @@
 // way, this asks the processor to load both ends, a few lines at a time between other work.
 // It only gives hints, which can't change a result.
 
-must not panic
-
 internal const line_size = 64
 const piece_size = 8 * line_size
 

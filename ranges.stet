@@ -1,8 +1,5 @@
 // Numbered slots, each with a range of blocks. It finds those that overlap another range,
 // without a branch for each slot.
-
-must not panic
-
 import masks
 
 // The slots are compared a group at a time, as one or two vectors.

@@ -3,9 +3,13 @@
 
 pub module
 
+must not panic
+must terminate
+
 import ./disk
 import ./fetcher { Fetcher }
 import ./pattern
+import ./tally { tally }
 
 pub type Delay = disk.Delay
 pub type Positive = disk.Positive
@@ -54,11 +58,12 @@ pub unique type Reader {
   pub readonly counts: Counts = Counts {},
   fetcher: Fetcher,
 }
+  claim @fetcher.is_at_rest(@disk, @counts)
 
 pub fn Reader.new(take disk: SimulatedDisk, settings: Settings = Settings {}) -> Reader {
   // A copy of another reader's disk may be in the middle of transfers to that reader's buffers.
   disk.cancel_all()
-  fetcher = Fetcher.new(settings, disk.contents.size)
+  fetcher = Fetcher.new(disk, settings)
   Reader { disk, fetcher }
 }
 
@@ -69,12 +74,12 @@ pub fn Reader.size(self) -> Size { @disk.contents.size }
 // than into.size only at the end of the file. A read may be larger than all the buffers together.
 pub fn Reader.read(edit self, at: Size, edit into: [u8]) -> Size {
   claim result == max(0, min(into.size, old @disk.contents.size - at))
-  tested claim every i in 0..result { into[i] == @disk.contents[at + i] }
+  claim every i in 0..result { into[i] == @disk.contents[at + i] }
 
   if at >= @size() or into.is_empty() { return 0 }
   size = min(into.size, @size() - at)
-  @counts.reads += 1
-  @counts.bytes_read += size
+  @counts.reads = tally(@counts.reads)
+  @counts.bytes_read = tally(@counts.bytes_read, size)
   @fetcher.read(edit @disk, edit @counts, at, edit into[..size])
   size
 }

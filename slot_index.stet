@@ -1,8 +1,6 @@
 // A fixed number of slots that each hold a value, with a hash table that finds which has a key. Its
 // chains run through the slots themselves, so it never allocates once it's made.
 
-must not panic
-
 const no_slot = -1
 
 data Slot<T: Plain> { key: Int = 0, next: Int = no_slot, value: T }
@@ -74,7 +72,11 @@ internal fn SlotIndex.new(slots: Int, chains: Int, value_at: fn(Size) -> T) -> S
 
 internal fn SlotIndex.size(self) -> Size { @slots.size }
 
-internal fn SlotIndex.at(self, slot: Int) -> edit T { @slots[slot].value }
+internal fn SlotIndex.at(self, slot: Int) -> edit T {
+  require 0 <= slot < @slots.size
+
+  @slots[slot].value
+}
 
 // The key that the slot was last added with.
 internal fn SlotIndex.key_of(self, slot: Int) -> Int {

@@ -1,7 +1,4 @@
 // One run of reads that keeps to a pattern, and the blocks that have been guessed for it.
-
-must not panic
-
 import ./buffers { Buffers }
 import ./history { Sighting, Tick }
 import ./pattern { Fit, Pattern }

@@ -1,7 +1,5 @@
 // Keeps track of which of a fixed number of slots has the lowest score. A tie goes to the first.
 
-must not panic
-
 // A key is a score with its slot in the low bits, so that one comparison also settles a tie.
 const no_score = Int.max_value()
 

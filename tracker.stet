@@ -1,7 +1,5 @@
 // Sorts reads into streams, and chooses the stream to guess for next.
 
-must not panic
-
 part proofs/tracker
 
 import ./buffers { Buffers, has_no_new_pins }

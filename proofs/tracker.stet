@@ -104,3 +104,23 @@ proof fn halving(size: Int, half: Int, times: Int) {
   require times >= 0 and size >= 0 and 0 <= half <= size / 2
   claim half << (times + 1) <= size << times
 }
+
+// A spare buffer is no stream's guess, so giving it another block takes nothing from them.
+internal proof fn only_spare_changed(
+  streams: [Stream],
+  before: Buffers,
+  buffers: Buffers,
+  id: Size,
+) {
+  require hold_their_guesses(streams, before)
+    and before.is_spare(id)
+    and buffers.pins == before.pins
+  require every other in 0..before.views.size {
+    other == id or buffers.views[other] == before.views[other]
+  }
+
+  claim hold_their_guesses(streams, buffers)
+
+  prove every stream in streams { stream.holds_on(id) == 0 }
+  prove every stream in streams { stream.has_its_blocks(buffers) }
+}
