@@ -294,7 +294,8 @@ proof fn oldest_has_memory(buffers: Buffers, id: Size, block: Size) {
 }
 
 internal fn Buffers.finish_loading(edit self, id: Size, bytes: [u8]) {
-  proved require id < @views.size and @views[id].is_loading() and bytes.size <= @block_size
+  require bytes.size <= @block_size
+  proved require id < @views.size and @views[id].is_loading()
   claim @views
     == (old @views).with_item_at(id, View { stage: :ready, block: (old @views)[id].block })
   claim @stored == (old @stored).with_item_at(id, bytes)

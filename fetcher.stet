@@ -32,6 +32,10 @@ internal spec fn Fetcher.is_at_rest(self, disk: SimulatedDisk, counts: Counts) -
   @is_sound(disk, counts) and @blocks_lacked() == 0
 }
 
+internal spec fn has_guessed() -> Bool {
+  any SimulatedDisk.send(_, purpose) returned _ { purpose is :guess }
+}
+
 internal fn Fetcher.new(disk: SimulatedDisk, settings: Settings) -> Fetcher {
   proved require disk.under_way().size == 0
   claim result.is_at_rest(disk, Counts {})

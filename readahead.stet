@@ -7,7 +7,7 @@ must not panic
 must terminate
 
 import ./disk
-import ./fetcher { Fetcher }
+import ./fetcher { Fetcher, has_guessed }
 import ./pattern
 import ./tally { tally }
 
@@ -60,7 +60,17 @@ pub unique type Reader {
 }
   claim @fetcher.is_at_rest(@disk, @counts)
 
+  // The file never changes, and the buffers are a fixed set.
+  claim every method {
+    @disk.contents == old @disk.contents
+      and @fetcher.buffers.memory.size == old @fetcher.buffers.memory.size
+  }
+
 pub fn Reader.new(take disk: SimulatedDisk, settings: Settings = Settings {}) -> Reader {
+  claim never panics
+  claim result.disk.contents == disk.contents and result.counts == Counts {}
+  claim result.fetcher.buffers.memory.size <= settings.buffers * settings.block_size
+
   // A copy of another reader's disk may be in the middle of transfers to that reader's buffers.
   disk.cancel_all()
   fetcher = Fetcher.new(disk, settings)
@@ -75,6 +85,12 @@ pub fn Reader.size(self) -> Size { @disk.contents.size }
 pub fn Reader.read(edit self, at: Size, edit into: [u8]) -> Size {
   claim result == max(0, min(into.size, old @disk.contents.size - at))
   claim every i in 0..result { into[i] == @disk.contents[at + i] }
+  claim terminates
+  claim never panics
+  claim into[result..] == (old into)[result..]
+
+  // Once it has sent a guess, it never turns out to have a real request left to send.
+  claim before SimulatedDisk.send(_, purpose) { purpose is :guess or not has_guessed() }
 
   if at >= @size() or into.is_empty() { return 0 }
   size = min(into.size, @size() - at)
@@ -87,6 +103,13 @@ pub fn Reader.read(edit self, at: Size, edit into: [u8]) -> Size {
 // Lets simulated time go by, as it would while the caller works on what it has read. The disk
 // goes on fetching guesses meanwhile.
 pub fn Reader.pass_time(edit self, time: Delay) {
+  claim terminates
+  claim never panics
+  claim @disk.now == old @disk.now + time
+
+  // No real request is ever left waiting between reads.
+  claim before SimulatedDisk.send(_, purpose) { purpose is :guess }
+
   deadline = @disk.now + time
   if not @disk.skip_to(deadline) { @fetcher.run_disk_until(edit @disk, edit @counts, deadline) }
 }
@@ -103,5 +126,7 @@ pub fn Reader.streams(self) -> List<StreamInfo> {
 
 // Returns the final counts, in which the guesses that were still pending are in vain too.
 pub fn Reader.close(take self) -> Counts {
+  claim never panics
+
   Counts { ..@counts, bytes_in_vain: @counts.bytes_in_vain + @fetcher.buffers.bytes_unread() }
 }
