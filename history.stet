@@ -77,12 +77,13 @@ internal fn History.remember(edit self, read: Span, now: Tick, sighting: Sightin
 // doesn't count, or a second pass over the same blocks would go unnoticed.
 internal fn History.is_repeat(self, read: Span, now: Tick) -> Bool {
   var found = false
-  for index in @blocks.overlapping(read.first_block, read.last_block) {
+  var near = @blocks.overlapping(read.first_block, read.last_block)
+  while near.next() is some(index) {
     invariant every slot: Size {
-      if _rest.has(slot) { slot < @entries.size }
+      if near.has(slot) { slot < @entries.size }
     }
 
-    decreases _rest.work_left()
+    decreases ((1 << 56) - near.groups_done, near.found)
 
     entry = @entries[index]
     if entry.read.covers(read) and now - entry.tick <= @capacity { found = true }
@@ -98,12 +99,13 @@ internal fn History.spot(self, read: Span) -> Sighting? { @neighbor(read) else @
 // Looks for the latest read that this one carries on from.
 fn History.neighbor(self, read: Span) -> Sighting? {
   var found: Sighting? = none, latest = -1
-  for index in @blocks.overlapping(read.first_block - 1, read.last_block + 1) {
+  var near = @blocks.overlapping(read.first_block - 1, read.last_block + 1)
+  while near.next() is some(index) {
     invariant every slot: Size {
-      if _rest.has(slot) { slot < @entries.size }
+      if near.has(slot) { slot < @entries.size }
     }
 
-    decreases _rest.work_left()
+    decreases ((1 << 56) - near.groups_done, near.found)
 
     entry = @entries[index]
     if entry.tick < latest { continue }

@@ -81,8 +81,10 @@ internal type Overlaps {
   ranges: read Ranges,
   low: Int,
   high: Int,
-  groups_done: Size = 0,
-  found: u64 = 0,  // A bit for each slot of the last of those groups that's still to come.
+  internal readonly groups_done: Size = 0,
+
+  // A bit for each slot of the last of those groups that's still to come.
+  internal readonly found: u64 = 0,
 }
   claim @high < Int.max_value() and @groups_done <= @ranges.groups.size
   claim @found < 1 << group_size and (@found == 0 or @groups_done > 0)
@@ -96,19 +98,11 @@ internal spec fn Overlaps.has(self, slot: Int) -> Bool {
   }
 }
 
-// A number that falls with each slot, to show that a loop ends.
-internal spec fn Overlaps.work_left(self) -> Int {
-  claim result >= 0
-
-  (@ranges.groups.size - @groups_done) * (1 << group_size) + Int(@found)
-}
-
 pub Overlaps is Iterator {
   inline fn next(edit self) -> Size? {
-    claim if result is some(slot) {
-      (old self).has(slot) and @work_left() < (old self).work_left()
-    }
-
+    claim @groups_done >= old @groups_done
+    claim result is none or @groups_done > old @groups_done or @found < old @found
+    claim if result is some(slot) { (old self).has(slot) }
     claim every slot: Size { (old self).has(slot) == (@has(slot) or result == slot) }
     claim if result is none {
       every slot: Size { not @has(slot) }
@@ -117,7 +111,8 @@ pub Overlaps is Iterator {
     while @found == 0 {
       invariant @groups_done <= @ranges.groups.size
       invariant @found < 1 << group_size and (@found == 0 or @groups_done > 0)
-      invariant @work_left() <= (old self).work_left()
+      invariant @groups_done >= old @groups_done
+      invariant @groups_done > old @groups_done or @found == old @found
       invariant every slot: Size { @has(slot) == (old self).has(slot) }
 
       if @groups_done >= @ranges.groups.size { return none }
