@@ -71,6 +71,7 @@ internal inline fn Fetcher.read(
 ) {
   proved require @is_at_rest(disk, counts) and 0 < into.size <= disk.contents.size - at
   claim @is_at_rest(disk, counts) and into == disk.contents[at..at + into.size]
+  claim counts.tell_of_a_read(old counts, waited: disk.now - old disk.now)
 
   size = into.size
 
@@ -118,6 +119,7 @@ fn Fetcher.read_span(
   proved require @is_at_rest(disk, counts) and span.is_cut_by(@shift)
   proved require span.end <= disk.contents.size and into.size == span.end - span.start
   claim @is_at_rest(disk, counts) and into == disk.contents[span.start..span.end]
+  claim counts.tell_of_a_read(old counts, waited: disk.now - old disk.now)
 
   @prefetch(disk)
   outcome = @tracker.observe(span, edit @buffers)
@@ -221,6 +223,8 @@ fn Fetcher.wait_for(
   proved require @is_sound(disk, counts) and @has_copied(span, into, disk.contents)
   proved require missing == @blocks_lacked()
   claim @is_at_rest(disk, counts) and @has_copied(span, into, disk.contents)
+  claim counts.waits == tally(old counts.waits)
+  claim counts.time_waited == old counts.time_waited + (disk.now - old disk.now)
 
   began = disk.now
   var left = missing

@@ -9,7 +9,7 @@ must terminate
 import ./disk
 import ./fetcher { Fetcher, has_guessed }
 import ./pattern
-import ./tally { tally }
+import ./tally { full_count, tally }
 
 pub type Delay = disk.Delay
 pub type Positive = disk.Positive
@@ -46,6 +46,17 @@ pub data Counts {
 // The guessed bytes that haven't been read, but still could be.
 pub fn Counts.bytes_pending(self) -> Int { @bytes_guessed - @bytes_used - @bytes_in_vain }
 
+// Whether one read is counted fairly, given how long it waited. It's a wait avoided only if it
+// didn't wait, and was the first to use some guessed bytes.
+internal spec fn Counts.tell_of_a_read(self, before: Counts, waited: Duration) -> Bool {
+  is_a_wait = @waits == min(before.waits + 1, full_count) and @waits_avoided == before.waits_avoided
+  has_used_a_guess = @bytes_used > before.bytes_used
+  is_no_wait = waited == 0s
+    and @waits == before.waits
+    and @waits_avoided == min(before.waits_avoided + Int(has_used_a_guess), full_count)
+  (is_a_wait or is_no_wait) and @time_waited == before.time_waited + waited
+}
+
 pub data StreamInfo {
   pattern: Pattern,
   position: Size,  // Where its latest step started.
@@ -59,6 +70,10 @@ pub unique type Reader {
   fetcher: Fetcher,
 }
   claim @fetcher.is_at_rest(@disk, @counts)
+
+  // Each guessed byte has been used, was fetched in vain, or is still unread in a buffer.
+  claim @counts.bytes_guessed
+    == @counts.bytes_used + @counts.bytes_in_vain + @fetcher.buffers.unread.sum()
 
   // The file never changes, and the buffers are a fixed set.
   claim every method {
@@ -89,6 +104,10 @@ pub fn Reader.read(edit self, at: Size, edit into: [u8]) -> Size {
   claim never panics
   claim into[result..] == (old into)[result..]
 
+  claim @counts.reads == min(old @counts.reads + Int(result > 0), full_count)
+  claim @counts.bytes_read == min(old @counts.bytes_read + result, full_count)
+  claim @counts.tell_of_a_read(old @counts, waited: @disk.now - old @disk.now)
+
   // Once it has sent a guess, it never turns out to have a real request left to send.
   claim before SimulatedDisk.send(_, purpose) { purpose is :guess or not has_guessed() }
 
@@ -106,6 +125,14 @@ pub fn Reader.pass_time(edit self, time: Delay) {
   claim terminates
   claim never panics
   claim @disk.now == old @disk.now + time
+
+  // The caller's own time only counts toward what's guessed, and what's pushed out for that.
+  claim @counts == Counts {
+    ..old @counts,
+    bytes_fetched: @counts.bytes_fetched,
+    bytes_guessed: @counts.bytes_guessed,
+    bytes_in_vain: @counts.bytes_in_vain,
+  }
 
   // No real request is ever left waiting between reads.
   claim before SimulatedDisk.send(_, purpose) { purpose is :guess }
@@ -127,6 +154,7 @@ pub fn Reader.streams(self) -> List<StreamInfo> {
 // Returns the final counts, in which the guesses that were still pending are in vain too.
 pub fn Reader.close(take self) -> Counts {
   claim never panics
+  claim result == Counts { ..@counts, bytes_in_vain: @counts.bytes_guessed - @counts.bytes_used }
 
   Counts { ..@counts, bytes_in_vain: @counts.bytes_in_vain + @fetcher.buffers.bytes_unread() }
 }
