@@ -32,6 +32,13 @@ internal spec fn Fetcher.is_at_rest(self, disk: SimulatedDisk, counts: Counts) -
   @is_sound(disk, counts) and @blocks_lacked() == 0
 }
 
+// Whether the stream that took a read, if any did, now has the window that it earned by it.
+internal spec fn Fetcher.has_judged(self, before: Fetcher, at: Size, size: Size) -> Bool {
+  require 0 < size and at + size <= 1 << 56
+
+  before.tracker.is_fair(Span.new(at, at + size, @shift), @tracker.windows())
+}
+
 internal spec fn has_guessed() -> Bool {
   any SimulatedDisk.send(_, purpose) returned _ { purpose is :guess }
 }
@@ -39,6 +46,8 @@ internal spec fn has_guessed() -> Bool {
 internal fn Fetcher.new(disk: SimulatedDisk, settings: Settings) -> Fetcher {
   proved require disk.under_way().size == 0
   claim result.is_at_rest(disk, Counts {})
+  claim result.tracker.max_window == settings.max_window
+  claim result.tracker.patience == max(settings.buffers.ceil_div(2), 4 * settings.max_streams)
 
   shift = settings.block_size.trailing_zeros()
   reserve = Reserve.new(settings.buffers)
@@ -71,6 +80,10 @@ internal inline fn Fetcher.read(
 ) {
   proved require @is_at_rest(disk, counts) and 0 < into.size <= disk.contents.size - at
   claim @is_at_rest(disk, counts) and into == disk.contents[at..at + into.size]
+  claim if counts.bytes_used > old counts.bytes_used or @tracker.now != old @tracker.now {
+    @has_judged(old self, at, into.size)
+  }
+
   claim counts.tell_of_a_read(old counts, waited: disk.now - old disk.now)
 
   size = into.size
@@ -99,9 +112,11 @@ internal fn Fetcher.run_disk_until(
 ) {
   proved require @is_at_rest(disk, counts) and deadline >= disk.now
   claim @is_at_rest(disk, counts) and disk.now == deadline
+  claim @tracker.windows() == (old @tracker).windows()
 
   while not disk.skip_to(deadline) {
     invariant @is_at_rest(disk, counts) and deadline >= disk.now
+    invariant @tracker.windows() == (old @tracker).windows()
     decreases @work_left(disk)
 
     _ = @receive(edit disk)
@@ -119,6 +134,7 @@ fn Fetcher.read_span(
   proved require @is_at_rest(disk, counts) and span.is_cut_by(@shift)
   proved require span.end <= disk.contents.size and into.size == span.end - span.start
   claim @is_at_rest(disk, counts) and into == disk.contents[span.start..span.end]
+  claim (old @tracker).is_fair(span, @tracker.windows())
   claim counts.tell_of_a_read(old counts, waited: disk.now - old disk.now)
 
   @prefetch(disk)
@@ -223,6 +239,7 @@ fn Fetcher.wait_for(
   proved require @is_sound(disk, counts) and @has_copied(span, into, disk.contents)
   proved require missing == @blocks_lacked()
   claim @is_at_rest(disk, counts) and @has_copied(span, into, disk.contents)
+  claim @tracker.windows() == (old @tracker).windows()
   claim counts.waits == tally(old counts.waits)
   claim counts.time_waited == old counts.time_waited + (disk.now - old disk.now)
 
@@ -231,6 +248,7 @@ fn Fetcher.wait_for(
   while left > 0 {
     invariant @is_sound(disk, counts) and @has_copied(span, into, disk.contents)
     invariant left == @blocks_lacked()
+    invariant @tracker.windows() == (old @tracker).windows()
     decreases @work_left(disk)
 
     @feed_disk(edit disk, edit counts)
@@ -299,6 +317,7 @@ fn Fetcher.deliver(
 inline fn Fetcher.feed_disk(edit self, edit disk: SimulatedDisk, edit counts: Counts) {
   proved require @is_sound(disk, counts)
   claim @is_sound(disk, counts) and @lacks_the_same_as(old self)
+  claim @tracker.windows() == (old @tracker).windows()
   claim @work_left(disk) <= (old self).work_left(old disk)
 
   // The guesses never keep a read from getting a buffer, so it never waits on an idle disk.
@@ -311,6 +330,7 @@ inline fn Fetcher.feed_disk(edit self, edit disk: SimulatedDisk, edit counts: Co
     invariant @is_sound(disk, counts) and @lacks_the_same_as(old self)
     invariant @work_left(disk) <= (old self).work_left(old disk)
     invariant @unsent.size == 0 or not disk.has_room() or @buffers.spare_count <= 0
+    invariant @tracker.windows() == (old @tracker).windows()
     decreases @tracker.room()
 
     @guess_for(edit disk, edit counts, index)
@@ -339,6 +359,7 @@ fn Fetcher.may_guess(self, disk: SimulatedDisk) -> Bool {
 fn Fetcher.guess_for(edit self, edit disk: SimulatedDisk, edit counts: Counts, index: Size) {
   proved require @may_guess(disk) and @is_sound(disk, counts) and @tracker.wants_guess(index)
   claim @is_sound(disk, counts) and @lacks_the_same_as(old self)
+  claim @tracker.windows() == (old @tracker).windows()
   claim @tracker.room() == (old @tracker).room() - 1
   claim disk.under_way().size <= (old disk).under_way().size + 1
 

@@ -10,6 +10,7 @@ import ./disk
 import ./fetcher { Fetcher, has_guessed }
 import ./pattern
 import ./tally { full_count, tally }
+import ./tracker { still_streams_shrink }
 
 pub type Delay = disk.Delay
 pub type Positive = disk.Positive
@@ -81,8 +82,28 @@ pub unique type Reader {
       and @fetcher.buffers.memory.size == old @fetcher.buffers.memory.size
   }
 
+// How many reads have gone to another block than their stream was in.
+spec fn Reader.moves(self) -> Int { @fetcher.tracker.now }
+
+// A stream can't sit on its guesses. Each time that it stays still for longer than the patience,
+// the most that its window can be is halved, and so is the number of buffers that it can hold.
+pub proof fn still_streams_back_off(reader: Reader, index: Size, times: Size) {
+  spec tracker = reader.fetcher.tracker
+
+  require index < tracker.streams.size
+  require reader.moves() - tracker.streams[index].moved_at >= times * (tracker.patience + 1)
+
+  claim tracker.streams[index].lead() <= tracker.streams[index].window.size
+  claim tracker.streams[index].window.size << times <= tracker.max_window
+
+  still_streams_shrink(tracker, reader.fetcher.buffers, index, times)
+}
+
 pub fn Reader.new(take disk: SimulatedDisk, settings: Settings = Settings {}) -> Reader {
   claim never panics
+  claim result.fetcher.tracker.max_window == settings.max_window
+  claim result.fetcher.tracker.patience
+    == max(settings.buffers.ceil_div(2), 4 * settings.max_streams)
   claim result.disk.contents == disk.contents and result.counts == Counts {}
   claim result.fetcher.buffers.memory.size <= settings.buffers * settings.block_size
 
@@ -100,13 +121,19 @@ pub fn Reader.size(self) -> Size { @disk.contents.size }
 pub fn Reader.read(edit self, at: Size, edit into: [u8]) -> Size {
   claim result == max(0, min(into.size, old @disk.contents.size - at))
   claim every i in 0..result { into[i] == @disk.contents[at + i] }
+  claim into[result..] == (old into)[result..]
   claim terminates
   claim never panics
-  claim into[result..] == (old into)[result..]
 
   claim @counts.reads == min(old @counts.reads + Int(result > 0), full_count)
   claim @counts.bytes_read == min(old @counts.bytes_read + result, full_count)
   claim @counts.tell_of_a_read(old @counts, waited: @disk.now - old @disk.now)
+
+  // The tracker sees each read that's the first to use a guess. Its stream's window is halved if it
+  // skips a guess, and otherwise gains a block for each guess that it uses.
+  claim if @counts.bytes_used > old @counts.bytes_used or @moves() != (old self).moves() {
+    result > 0 and @fetcher.has_judged(old @fetcher, at, result)
+  }
 
   // Once it has sent a guess, it never turns out to have a real request left to send.
   claim before SimulatedDisk.send(_, purpose) { purpose is :guess or not has_guessed() }
@@ -125,6 +152,7 @@ pub fn Reader.pass_time(edit self, time: Delay) {
   claim terminates
   claim never panics
   claim @disk.now == old @disk.now + time
+  claim @fetcher.tracker.windows() == (old @fetcher.tracker).windows()
 
   // The caller's own time only counts toward what's guessed, and what's pushed out for that.
   claim @counts == Counts {
@@ -143,6 +171,9 @@ pub fn Reader.pass_time(edit self, time: Delay) {
 
 // The streams that are being followed, in no particular order.
 pub fn Reader.streams(self) -> List<StreamInfo> {
+  claim result.map(stream => stream.window) == @fetcher.tracker.windows()
+  claim every stream in result { stream.lead <= stream.window <= @fetcher.tracker.max_window }
+
   @fetcher.tracker.streams.map(stream => StreamInfo {
     pattern: stream.pattern,
     position: stream.last.start,

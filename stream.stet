@@ -94,7 +94,7 @@ internal fn Stream.new(
     and result.lead() == 0
     and result.window == window
     and result.shift == shift
-  claim result.has_just_moved(now)
+  claim result.has_just_moved(now) and result.last == read
 
   Sighting { pattern, steps } = sighting
   next_block = pattern.block_after(read, pattern.far_block(read), shift)

@@ -120,6 +120,14 @@ spec fn is_fair_step(stream: Stream, read: Span, window: Int) -> Bool {
   }
 }
 
+// Whether each stream is now at the read, or has been still for as long as it had before.
+spec fn Tracker.has_only_moved_to(self, read: Span, before: Tracker) -> Bool {
+  every index, stream in @streams {
+    stream.last == read
+      or (index < before.streams.size and stream.moved_at == before.streams[index].moved_at)
+  }
+}
+
 // How many more guesses the windows have room for.
 internal spec fn Tracker.room(self) -> Int {
   claim result >= 0
@@ -160,7 +168,7 @@ internal fn Tracker.new(
 internal fn Tracker.observe(edit self, read: Span, edit buffers: Buffers) -> Outcome {
   proved require @is_sound(buffers) and read.is_cut_by(@shift)
   claim @is_sound(buffers) and has_no_new_pins(buffers, old buffers)
-  claim (old self).is_fair(read, @windows())
+  claim (old self).is_fair(read, @windows()) and @has_only_moved_to(read, old self)
   claim @now == if result is :stayed { old @now } else { tally(old @now) }
 
   (index, fit) = @best_fit(read)
@@ -186,6 +194,10 @@ fn Tracker.age_streams(edit self, edit buffers: Buffers) {
     and has_no_new_pins(buffers, old buffers)
     and @streams.size == old @streams.size
 
+  claim every index, was in old @streams {
+    @streams[index].last == was.last and @streams[index].moved_at == was.moved_at
+  }
+
   // Each stream that's late is halved, and no other.
   claim every index, was in old @streams {
     window = @streams[index].window.size
@@ -199,6 +211,10 @@ fn Tracker.age_streams(edit self, edit buffers: Buffers) {
   @alarm = never_due
   for index in 0..@streams.size {
     invariant @streams.size == old @streams.size
+    invariant every other, was in old @streams {
+      @streams[other].last == was.last and @streams[other].moved_at == was.moved_at
+    }
+
     invariant hold_their_guesses(@streams, buffers) and has_no_new_pins(buffers, old buffers)
     invariant every other in 0..@streams.size { @is_indexed(other) }
     invariant every other in index..@streams.size {
@@ -228,7 +244,8 @@ inline fn Tracker.expire(edit self, index: Size, edit buffers: Buffers) {
   proved require @now == @late_at(@streams[index]) and @has_shrunk(@streams[index])
   claim @differs_only_at(old self, index) and @is_indexed(index) and @has_shrunk(@streams[index])
   claim hold_their_guesses(@streams, buffers) and has_no_new_pins(buffers, old buffers)
-  claim @streams[index].judged_at == @now
+  claim @streams[index].judged_at == @now and @streams[index].last == (old @streams)[index].last
+  claim @streams[index].moved_at == (old @streams)[index].moved_at
   claim @streams[index].window.size <= (old @streams)[index].window.size / 2
 
   proof one_holds(@streams, buffers, index)
@@ -287,6 +304,7 @@ fn Tracker.follow(edit self, index: Size, read: Span, edit buffers: Buffers) {
   proved require index < @streams.size and read.is_cut_by(@shift) and @is_sound_until_now(buffers)
   claim @is_sound_until_now(buffers) and has_no_new_pins(buffers, old buffers)
   claim @streams.size == old @streams.size and @streams[index].judged_at == @now
+  claim @has_only_moved_to(read, old self)
   claim is_fair_step((old @streams)[index], read, @streams[index].window.size)
 
   proof one_holds(@streams, buffers, index)
@@ -373,7 +391,7 @@ fn Tracker.best_fit(self, read: Span) -> (Size, Fit) {
 fn Tracker.start_stream(edit self, sighting: Sighting, read: Span, edit buffers: Buffers) -> Bool {
   proved require read.is_cut_by(@shift) and @is_sound_until_now(buffers)
   claim @is_sound_until_now(buffers) and has_no_new_pins(buffers, old buffers)
-  claim @streams.size >= old @streams.size
+  claim @streams.size >= old @streams.size and @has_only_moved_to(read, old self)
 
   has_passed = sighting.steps >= trial_steps
   is_trusted = has_passed or @doubt < wary_doubt
