@@ -143,3 +143,30 @@ test "each column of a table is a stream, though its rows are evenly spaced too"
   found = reader.streams().count(stream => stream.pattern == :strided(jump) and stream.window == 32)
   expect found == if is_one_stride { 0 } else { columns }
 }
+
+// Each stream has its own part of the file, and each round takes them in a new order.
+test "any mix of streams is recognized, and then never waits" (seed: u32) {
+  var rng = random.new(seed), runs = List<List<Int>>(), patterns = List<Pattern>()
+  for part in 0..rng.between(1, 8) {
+    direction = if rng.chance(0.5) { 1 } else { -1 }
+    jump = direction * if rng.chance(0.5) { block } else { rng.between(2 * block, 10 * block) }
+    runs.push(run_of((1000 * part + 450) * block + rng.below(100 * block), jump, 40))
+    patterns.push(
+      if jump == block { :forward } else if jump == -block { :backward } else { :strided(jump) }
+    )
+  }
+
+  var reader = reader_of(1000 * runs.size), waits_to_learn = 0
+  for round in 0..40 {
+    var starts = runs.map(run => run[round])
+    rng.shuffle(edit starts)
+    read_slowly(edit reader, starts, size: 1)
+    if round == 19 { waits_to_learn = reader.counts.waits }
+  }
+
+  expect reader.counts.waits == waits_to_learn
+  for index, run in runs {
+    found = reader.streams().filter(stream => stream.position == run[39])
+    expect found.map(stream => stream.pattern) == [patterns[index]]
+  }
+}

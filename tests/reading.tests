@@ -76,3 +76,21 @@ test "a reader can be made from another's disk while guesses are under way" {
   for number in [50, 2, 70, 3] { read(edit second, number * block, 4 * block) }
   read(edit first, 3 * block)
 }
+
+test "the bytes are right at the ends of the settings' ranges, and of the clock's" {
+  forever = Duration.from_ms(Int.max_value())
+  disk = each(
+    DiskSettings { latency: 0s, bytes_per_second: 1 << 56, depth: 1 << 56 },
+    DiskSettings { latency: forever, bytes_per_second: 1 },
+    DiskSettings { jitter: forever, depth: 1 },
+  )
+
+  settings = Settings { block_size: each(1, block, 1 << 20), max_window: 1 << 56 }
+  var reader = reader_of(100, settings, disk)
+  for pause in [0s, forever] {
+    for at in run_of(0, block, 50) + run_of(99 * block, -7 * block, 14) {
+      read(edit reader, at)
+      reader.pass_time(pause)
+    }
+  }
+}
