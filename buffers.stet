@@ -105,7 +105,7 @@ internal spec fn Buffers.is_spare(self, id: Int) -> Bool {
   0 <= id < @views.size and @pins[id] == 0 and not @views[id].is_loading()
 }
 
-// A buffer is spare just when nothing holds it, and spare_count doesn't miss one.
+// spare_count is above 0 just when some buffer is held by nothing.
 internal proof fn counts_spare(buffers: Buffers) {
   claim (buffers.spare_count > 0) == any id in 0..buffers.views.size { buffers.is_spare(id) }
 }
@@ -234,7 +234,6 @@ internal fn Buffers.bytes_unread(self) -> Size {
   for id in 0..@ring_end {
     invariant total == @unread[..id].sum()
 
-    prove @unread[..id + 1].sum() <= @unread.sum()
     total += @by_block.at(id).unread
   }
 
@@ -284,10 +283,7 @@ proof fn oldest_has_memory(buffers: Buffers, id: Size, block: Size) {
   require id == buffers.by_block.at(buffers.ring_end).newer
   claim buffers.is_spare(id) and id < buffers.block_limit
 
-  prove buffers.is_spare(id)
-
   if buffers.views[id].stage is :empty {
-    prove every other in 0..id { buffers.views[other].stage is not :empty }
     blocks = buffers.views[..id].map(view => view.block) + [block]
     pigeonhole_in_range(blocks, number => number, 0, buffers.block_limit)
   }

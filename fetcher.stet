@@ -116,7 +116,6 @@ internal fn Fetcher.run_disk_until(
 
   while not disk.skip_to(deadline) {
     invariant @is_at_rest(disk, counts) and deadline >= disk.now
-    invariant @tracker.windows() == (old @tracker).windows()
     decreases @work_left(disk)
 
     _ = @receive(edit disk)
@@ -178,10 +177,10 @@ inline fn Fetcher.gather(
   claim @is_sound(disk, counts) and @has_copied(span, into, disk.contents)
   claim result == @blocks_lacked()
 
-  proof lacks_nothing(self)
   prove span.last_block < @buffers.block_limit and span.last_block < 1 << 48
   var missing = 0
   for block in span.first_block..span.last_block + 1 {
+    // Each block so far has been copied, or is counted among those that the read lacks.
     invariant @is_sound(disk, counts) and missing == @blocks_lacked() and 0 <= missing <= block
     invariant every other: Size {
       if @lacks(other) { span.first_block <= other < block }

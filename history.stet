@@ -166,7 +166,6 @@ fn History.may_have_stride(self, entries: [Entry], read: Span) -> u64 {
 fn History.reads_before(self, entry: Entry, jump: Jump) -> Int {
   var count = 0, start: Int = entry.read.start, tick = entry.tick
   while @trail.find(start - jump) is some(slot) and @trail.at(slot) < tick {
-    invariant 0 <= start <= 1 << 56 and count + tick <= entry.tick
     decreases tick
 
     count += 1

@@ -109,12 +109,6 @@ pub Overlaps is Iterator {
     }
 
     while @found == 0 {
-      invariant @groups_done <= @ranges.groups.size
-      invariant @found < 1 << group_size and (@found == 0 or @groups_done > 0)
-      invariant @groups_done >= old @groups_done
-      invariant @groups_done > old @groups_done or @found == old @found
-      invariant every slot: Size { @has(slot) == (old self).has(slot) }
-
       if @groups_done >= @ranges.groups.size { return none }
       @found = @ranges.groups[@groups_done].overlaps(@low, @high)
       @groups_done += 1

@@ -155,7 +155,6 @@ internal fn Stream.advance(edit self, read: Span, now: Tick, edit buffers: Buffe
   // Skipping by the same distance twice means that the stream really has that stride.
   jump = read.start - @last.start
   if jump == @last_jump and @pattern.fit(@last, read) is :further {
-    prove jump != 0
     @keep_guesses(0, edit buffers)
     @pattern = :strided(jump)
   }
@@ -182,15 +181,10 @@ inline fn Stream.pass_guesses(edit self, read: Span, edit buffers: Buffers) -> (
   claim @has_let_go(buffers, old self, old buffers)
 
   spec guesses = @ahead.items()
-  spec near_block = @pattern.near_block(read)
-  prove if not @is_skipped_by(read) {
-    every guess in guesses { not @pattern.is_before(guess.block, near_block) }
-  }
 
   far_block = @pattern.far_block(read)
   var used = 0, unused = 0
   while @ahead.first() is some(guess) and not @pattern.is_before(far_block, guess.block) {
-    invariant used >= 0 and unused >= 0 and used + unused <= guesses.size
     invariant @ahead.items() == guesses[used + unused..]
     invariant @has_let_go(buffers, old self, old buffers)
     invariant if (old self).is_skipped_by(read) { used == 0 or unused > 0 } else { unused == 0 }
@@ -203,7 +197,6 @@ inline fn Stream.pass_guesses(edit self, read: Span, edit buffers: Buffers) -> (
     @ahead.pop_front()
   }
 
-  prove @ahead.size == 0 or @pattern.is_before(far_block, @ahead.items()[0].block)
   proof rest_are_beyond(@pattern, guesses, used + unused, read)
   (used, unused)
 }
@@ -269,7 +262,6 @@ internal fn Stream.add_guess(edit self, buffer: Size, edit buffers: Buffers) {
   claim buffers.pins == (old buffers).pins.with_item_at(buffer, (old buffers).pins[buffer] + 1)
   claim buffers.spare_count == (old buffers).spare_count - Int((old buffers).is_spare(buffer))
 
-  prove every guess in @ahead { @pattern.is_before(guess.block, @next_block) }
   buffers.hold(buffer)
   @ahead.push_back(Guess { block: @next_block, buffer })
   @next_block = @pattern.block_after(@last, @next_block, @shift)
@@ -282,7 +274,6 @@ internal fn Stream.keep_guesses(edit self, count: Size, edit buffers: Buffers) {
   claim @has_let_go(buffers, old self, old buffers)
 
   while @ahead.size > count and @ahead.pop_back() is some(guess) {
-    invariant min(old @ahead.size, count) <= @ahead.size <= old @ahead.size
     invariant @ahead.items() == (old @ahead).items()[..@ahead.size]
     invariant @has_let_go(buffers, old self, old buffers)
     decreases @ahead.size

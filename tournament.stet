@@ -40,17 +40,12 @@ internal fn Tournament.set(edit self, slot: Size, score: Size?) {
   }
 
   var key = if score is some(number) { key_of(number, slot, @levels) } else { no_score }
-  spec leaf = key
   var node = (1 << @levels) + slot
   @keys[node] = key
   while node > 1 {
     invariant 1 <= node < 2 << @levels and @keys[node] == key
     invariant every other in 1..1 << @levels {
       other == node / 2 or @keys[other] == min(@keys[2 * other], @keys[2 * other + 1])
-    }
-
-    invariant every other in 1 << @levels..2 << @levels {
-      @keys[other] == if other == (1 << @levels) + slot { leaf } else { (old @keys)[other] }
     }
 
     key = min(key, @keys[node ^ 1])
@@ -67,7 +62,7 @@ internal fn Tournament.winner(self) -> Size? {
   }
 
   proof is_a_leaf(self, 1)
-  prove every node in 1..@keys.size { @keys[1] <= @keys[node] } by { root_is_lowest(self, node) }
+  prove every node in 1..@keys.size { @keys[1] <= @keys[node] }
   if @keys[1] == no_score { none } else { @keys[1] & ((1 << @levels) - 1) }
 }
 
@@ -89,14 +84,5 @@ proof fn is_a_leaf(tree: Tournament, node: Int) {
   if node < 1 << tree.levels {
     is_a_leaf(tree, 2 * node)
     is_a_leaf(tree, 2 * node + 1)
-  } else {
-    prove tree.keys[node] == tree.keys[(1 << tree.levels) + (node - (1 << tree.levels))]
   }
-}
-
-proof fn root_is_lowest(tree: Tournament, node: Int) {
-  require 1 <= node < tree.keys.size
-  claim tree.keys[1] <= tree.keys[node]
-
-  if node > 1 { root_is_lowest(tree, node / 2) }
 }

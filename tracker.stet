@@ -78,14 +78,6 @@ internal proof fn still_streams_shrink(
   require tracker.is_sound(buffers) and index < tracker.streams.size
   require tracker.now - tracker.streams[index].moved_at >= times * (tracker.patience + 1)
   claim tracker.streams[index].window.size << times <= tracker.max_window
-
-  stream = tracker.streams[index]
-  prove tracker.is_watched(index)
-  if stream.window.size > 0 {
-    prove times * (tracker.patience + 1) < (stream.lateness.times + 1) * (tracker.patience + 1)
-    prove times <= stream.lateness.times
-    prove 1 << times <= 1 << stream.lateness.times
-  }
 }
 
 // Whether a read is a step of this stream, which has a better claim to it than any other has.
@@ -210,17 +202,12 @@ fn Tracker.age_streams(edit self, edit buffers: Buffers) {
 
   @alarm = never_due
   for index in 0..@streams.size {
-    invariant @streams.size == old @streams.size
-    invariant every other, was in old @streams {
-      @streams[other].last == was.last and @streams[other].moved_at == was.moved_at
-    }
-
-    invariant hold_their_guesses(@streams, buffers) and has_no_new_pins(buffers, old buffers)
     invariant every other in 0..@streams.size { @is_indexed(other) }
     invariant every other in index..@streams.size {
       identical(@streams[other], (old @streams)[other])
     }
 
+    // The streams so far are no longer late, and the alarm is set for when each next could be.
     invariant every other in 0..index { @is_watched(other) and @now < @late_at(@streams[other]) }
     invariant every other in 0..index {
       was = (old @streams)[other]
@@ -248,9 +235,7 @@ inline fn Tracker.expire(edit self, index: Size, edit buffers: Buffers) {
   claim @streams[index].moved_at == (old @streams)[index].moved_at
   claim @streams[index].window.size <= (old @streams)[index].window.size / 2
 
-  proof one_holds(@streams, buffers, index)
   @streams[index].expire(@now, edit buffers)
-  proof one_let_go(old @streams, old buffers, index, @streams[index], buffers)
   proof halving(
     (old @streams)[index].window.size,
     @streams[index].window.size,
@@ -315,7 +300,6 @@ fn Tracker.follow(edit self, index: Size, read: Span, edit buffers: Buffers) {
   stream.leave_blocks(edit buffers)
   stream.advance(read, @now, edit buffers)
   if deserves_window and stream.steps >= trial_steps { stream.reopen() }
-  proof one_let_go(old @streams, old buffers, index, stream, buffers)
   if stream.steps == trial_steps and @doubt > 0 { @doubt -= 1 }
 
   // A young stream may have been misjudged. It could be the first reads of several evenly spaced
@@ -455,11 +439,9 @@ internal fn Tracker.add_guess(edit self, index: Size, buffer: Size, edit buffers
     and @room() == (old self).room() - 1
   claim buffers.spare_count == (old buffers).spare_count - Int((old buffers).is_spare(buffer))
 
-  prove @is_indexed(index) and @is_watched(index)
   proof pins_are_few(@streams, buffers, buffer)
   @reaches.extend(index, to: @streams[index].next_block)
   @streams[index].add_guess(buffer, edit buffers)
-  proof one_held_more(old @streams, old buffers, index, @streams[index], buffers, buffer)
   @rank_need(index)
 }
 

@@ -116,6 +116,4 @@ proof fn is_spare_when_idle(fetcher: Fetcher, disk: SimulatedDisk, counts: Count
   claim fetcher.buffers.spare_count > 0 and fetcher.blocks_lacked() == fetcher.unsent.size
 
   prove every view in fetcher.buffers.views { not view.is_loading() }
-
-  counts_spare(fetcher.buffers)
 }

@@ -72,32 +72,9 @@ proof fn one_let_go(
   claim has_no_new_pins(buffers, before)
 }
 
-proof fn one_held_more(
-  streams: [Stream],
-  before: Buffers,
-  index: Size,
-  stream: Stream,
-  buffers: Buffers,
-  id: Size,
-) {
-  require hold_their_guesses(streams, before)
-    and index < streams.size
-    and buffers.views == before.views
-  require stream.is_settled() and stream.has_its_blocks(buffers) and id < before.pins.size
-  require streams[index].holds_on(id) == 0
-  require every other: Size {
-    stream.holds_on(other) == streams[index].holds_on(other) + Int(other == id)
-  }
-
-  require buffers.pins == before.pins.with_item_at(id, before.pins[id] + 1)
-  claim hold_their_guesses(streams.with_item_at(index, stream), buffers)
-}
-
 proof fn pins_are_few(streams: [Stream], buffers: Buffers, id: Size) {
   require hold_their_guesses(streams, buffers) and id < buffers.pins.size
   claim buffers.pins[id] <= streams.size
-
-  sum_bounds(streams, stream => stream.holds_on(id), 0, 1)
 }
 
 proof fn halving(size: Int, half: Int, times: Int) {
@@ -122,5 +99,4 @@ internal proof fn only_spare_changed(
   claim hold_their_guesses(streams, buffers)
 
   prove every stream in streams { stream.holds_on(id) == 0 }
-  prove every stream in streams { stream.has_its_blocks(buffers) }
 }
