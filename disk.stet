@@ -48,6 +48,7 @@ pub type SimulatedDisk {
   last_size: Size = 0,
   steady_time: Delay,
 }
+  claim every method { @now >= old @now }
   claim is_heap(@transfers.items(), ends_first)
   claim every transfer in @transfers.items() {
     transfer.done_at >= @now and transfer.offset + transfer.size <= @contents.size
@@ -145,6 +146,7 @@ internal fn SimulatedDisk.wait(edit self) -> Transfer {
 
 // Moves the clock on to the deadline and returns true, unless a transfer would end by then.
 internal fn SimulatedDisk.skip_to(edit self, deadline: Duration) -> Bool {
+  proved require deadline >= @now
   claim @now == if result { deadline } else { old @now }
   claim result or (@under_way().size > 0 and @under_way()[0].done_at <= deadline)
 

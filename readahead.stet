@@ -76,10 +76,12 @@ pub unique type Reader {
   claim @counts.bytes_guessed
     == @counts.bytes_used + @counts.bytes_in_vain + @fetcher.buffers.unread.sum()
 
-  // The file never changes, and the buffers are a fixed set.
+  // The file and the limits on windows never change, and the buffers are a fixed set.
   claim every method {
     @disk.contents == old @disk.contents
       and @fetcher.buffers.memory.size == old @fetcher.buffers.memory.size
+      and @fetcher.tracker.max_window == old @fetcher.tracker.max_window
+      and @fetcher.tracker.patience == old @fetcher.tracker.patience
   }
 
 // How many reads have gone to another block than their stream was in.
@@ -100,6 +102,7 @@ pub proof fn still_streams_back_off(reader: Reader, index: Size, times: Size) {
 }
 
 pub fn Reader.new(take disk: SimulatedDisk, settings: Settings = Settings {}) -> Reader {
+  claim terminates
   claim never panics
   claim result.fetcher.tracker.max_window == settings.max_window
   claim result.fetcher.tracker.patience
@@ -171,6 +174,8 @@ pub fn Reader.pass_time(edit self, time: Delay) {
 
 // The streams that are being followed, in no particular order.
 pub fn Reader.streams(self) -> List<StreamInfo> {
+  claim terminates
+  claim never panics
   claim result.map(stream => stream.window) == @fetcher.tracker.windows()
   claim every stream in result { stream.lead <= stream.window <= @fetcher.tracker.max_window }
 
@@ -184,6 +189,7 @@ pub fn Reader.streams(self) -> List<StreamInfo> {
 
 // Returns the final counts, in which the guesses that were still pending are in vain too.
 pub fn Reader.close(take self) -> Counts {
+  claim terminates
   claim never panics
   claim result == Counts { ..@counts, bytes_in_vain: @counts.bytes_guessed - @counts.bytes_used }
 
