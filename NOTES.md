@@ -4,6 +4,7 @@
 - SPEC.md speaks only of a simulated disk, so that's the only one. It holds one file, which never changes, and it never fails.
 - "Ahead of a waiting real request" is taken to be about the order in which requests are sent. A guess that's already on the disk isn't called back when a real request turns up.
 - "Fills a fixed set of buffers" is taken literally: every block is copied to its buffer when it arrives, even a guess that's never read. That copying is most of the package's running time. Reading straight from the simulated disk would give the same answers sooner, but wouldn't be read-ahead.
+- SPEC.md doesn't say what a count does when it's full. Each stops at 2^56, so that a statistic never ends a read. For bytes, that takes months of reading without a pause. The guessed, used and in-vain bytes stop together, so they still add up, and the waits avoided stop with them. Streams stop aging after 2^56 moves.
 
 ## Rules that must always hold
 1. Every read gives me exactly the bytes in the file.
@@ -12,13 +13,14 @@
 4. Forward, backward and strided streams are each recognized, even when I interleave them.
 5. The buffers are a fixed set, and guesses never leave my read without one.
 6. The counts are honest: each guessed byte is used, fetched in vain or still ahead of me, and a read that waited is never called a wait avoided.
+7. No call of mine panics or hangs, given settings and offsets in their ranges, and enough memory.
 
 ## Other rules that a user would notice
 Age is measured in *moves*, which are reads that go to another block than their stream was in. The numbers in brackets are for the default settings.
 - Two reads in neighboring blocks start a forward or backward stream, and three evenly spaced ones start a strided stream. A stream isn't spotted if 4 × `max_streams` [32] moves come between its reads, not counting those of streams that are well under way.
 - A read that lands further along a stream's guesses continues that stream. If it skips by the same distance twice, that becomes its stride.
 - A window opens at 2 blocks, and gains one for each guess that's used. A read that skips guesses halves it for each one.
-- A stream is late, and its window is halved, each time it stays still for more than `buffers` / 2 [256] moves, or 4 × `max_streams` if that's more. A window of 0 opens again when the stream takes a step in time.
+- A stream is late, and its window is halved, each time it stays still for more than `buffers` / 2 [256] moves, or 4 × `max_streams` if that's more. That's its *patience*. A window of 0 opens again when the stream takes a step in time.
 - A stream is on trial for its first three steps. After a few have stopped during their trial, new ones get no guesses until they pass it.
 - With no place free, a new stream replaces one that has been still for more than 4 × `max_streams` moves. If it has passed its trial, it can also replace one that hasn't.
 - The stream with the fewest guesses gets the next one.

@@ -74,14 +74,20 @@ bench/load.stet is the load that the package was tuned on, with a pause of 1 to 
 That machine's memory takes about 0.11 s for each GiB that's copied, which is most of what's left in the third and last. Besides the file, a reader needs its buffers (2 MiB by default, and less for a smaller file) and about 60 KiB.
 
 ## What's proved, and what's tested
-Proved:
-- The one function that sends requests is only asked for a guess when the queue of real requests is empty, and more buffers are spare than are reserved for them. That a read puts all its missing blocks in that queue is only tested.
-- When a stream steps over its nearest guess, or is found to be late, that step at least halves its window, and it keeps no more guesses than fit. A window never exceeds its limit. Which stream a read belongs to, and when a stream is late, are only tested.
-- A read that returns reports as many bytes as were asked for, or as the file has left.
+These are proved for any file, settings and series of calls. The claims are on `Reader`, in readahead.stet.
+- **Bytes.** A read gives exactly the file's bytes, as many as were asked for or as the file has left, and leaves the rest of `into` alone. That covers the shortcut to a buffer that was just read, the copying in rows, and the buffers that get no memory when the file is small.
+- **Real requests go first.** Once a read has sent a guess, it sends no real request, and `pass_time` sends only guesses. A guess is sent only while more buffers are spare than are reserved for real requests.
+- **No panic, and no hang.** `Reader.new`, `read`, `pass_time`, `streams` and `close` never panic, unless memory runs out, and every loop ends. So a read always gets a buffer, and never waits on an idle disk. The buffers' memory is at most `buffers` × `block_size`, and its size never changes.
+- **Backing off.** Each time that a stream stays still for longer than its patience (NOTES.md), the most that its window can be is halved. A move that skips its stream's nearest guess at least halves that window. A stream never has more guesses than its window, or a window above `max_window`.
+- **Widening.** A move that skips no guess adds a block to its stream's window for each guess that it uses, up to `max_window`. That holds for any read that's the first to use a guess. Both rules on a move are about the stream that has the best claim to the read, and leave out a tie.
+- **Counts.** The bytes guessed are exactly those used, those in vain and those still unread in a buffer, and `close` counts the last as in vain. A read during which the clock moved is counted as a wait, with its time. A read is a wait avoided just when it isn't a wait and it adds to `bytes_used`. Counts stop at 2^56.
 
-Tested:
-- Every read gives exactly the file's bytes. Generated workloads, with few buffers and a disk that answers out of order, compare each read with the file. They also check the order of requests and the counts against the disk's log.
-- The indexes and shortcuts change no answer. On generated workloads, every request, count and stream is compared with those of a plain version, tests/plain.tests.
-- Each pattern is recognized, alone or interleaved, and windows widen and back off as NOTES.md says.
+The proofs stop short of these, which are only tested:
+- **Spotting patterns:** when a stream starts, which reads are moves, whether a read fits a pattern, and which blocks are guessed. The proofs above would hold for a reader that never guessed. Tests have each pattern alone, and generated mixes of up to eight streams.
+- **The counts match the disk.** Generated workloads, with few buffers and a disk that answers out of order, work out the bytes fetched, guessed and used, and the waits, from the disk's log.
+- **The finer rules in NOTES.md,** such as trials, which stream gets the next guess and the order in which buffers are reused. On generated workloads, every request, count and stream is compared with those of a plain version, tests/plain.tests. That also shows that the shortcuts change no count.
+- **The disk's timing.** It's proved that its clock never goes back, and that of the transfers that end first, the one that was sent first arrives first. How long a request takes is only tested.
 
-Indexes and arithmetic are checked at run time, and so are the ranges of settings and offsets. A negative offset, for example, panics.
+The ranges of settings and offsets are checked at run time, in the caller's code. A negative offset, for example, panics there.
+
+`stet add` reports no panics or guards in the package. It does list 6 loops that may not end, since it doesn't use the claims that show that they do. To rely on those proofs, write `claim terminates` or `claim never panics` on your own function. A `must terminate` or `must not panic` line in your program is still refused.
