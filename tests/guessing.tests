@@ -170,3 +170,12 @@ test "any mix of streams is recognized, and then never waits" (seed: u32) {
     expect found.map(stream => stream.pattern) == [patterns[index]]
   }
 }
+
+test "a file that was read in large pieces is still fetched ahead on the next pass" {
+  piece = each(2048, 256) * block
+  var reader = reader_of(2048)
+  read_slowly(edit reader, run_of(0, piece, 2048 * block / piece), piece)
+  waits = reader.counts.waits
+  read_slowly(edit reader, run_of(0, block, 2048))
+  expect reader.counts.waits - waits <= 3
+}
