@@ -179,3 +179,39 @@ test "a file that was read in large pieces is still fetched ahead on the next pa
   read_slowly(edit reader, run_of(0, block, 2048))
   expect reader.counts.waits - waits <= 3
 }
+
+// The earlier reads go over the same blocks, in pieces of any size.
+test "a scan stops waiting, whatever was read before it" (seed: u32) {
+  var rng = random.new(seed)
+  max_streams = rng.between(4, 8)
+  var reader =
+    reader_of(1200, Settings { block_size: block, buffers: rng.between(8, 64), max_streams })
+  jump = if rng.chance(0.5) { block } else { rng.between(block, 4 * block) }
+  var scan = run_of(rng.below(block), jump, 300)
+  if rng.chance(0.5) { scan.reverse() }
+
+  for _ in 0..rng.between(1, 4) {
+    size = rng.between(1, (1200 * block) >> rng.below(8))
+    var pieces = run_of(0, size, min(1200 * block / size, rng.between(1, 12)))
+    if rng.chance(0.5) { pieces.reverse() }
+    read_slowly(edit reader, pieces, size)
+    if rng.chance(0.2) { read_slowly(edit reader, scan, 1) }
+  }
+
+  read_slowly(edit reader, scan[..150], 1)
+  waits = reader.counts.waits
+  read_slowly(edit reader, scan[150..], 1)
+  expect reader.counts.waits == waits
+}
+
+// The reader remembers every read of the loop, though it has no room for their blocks.
+test "each pass of a loop over more blocks than there are buffers is fetched ahead" {
+  (jump, size) = each((block, block), (-block, 1), (2 * block, 2 * block), (5 * block, 1))
+  settings = Settings { block_size: block, buffers: 40, max_streams: 64, max_window: 2 }
+  var reader = reader_of(400, settings)
+  for _ in 0..4 {
+    waits = reader.counts.waits
+    read_slowly(edit reader, run_of(60 * block, jump, 60), size)
+    expect reader.counts.waits - waits <= 4
+  }
+}
