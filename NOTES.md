@@ -17,6 +17,7 @@
 
 ## Other rules that a user would notice
 Age is measured in *moves*, which are reads that go to another block than their stream was in. The numbers in brackets are for the default settings.
+- A read inside a recent one isn't a move while the buffers still have its blocks. If it needs the disk it's a move, unless it's inside a stream's latest step, and that had only one or two blocks.
 - Two reads in neighboring blocks start a forward or backward stream, and three evenly spaced ones start a strided stream. A stream isn't spotted if 4 × `max_streams` [32] moves come between its reads, not counting those of streams that are well under way.
 - A read that lands further along a stream's guesses continues that stream. If it skips by the same distance twice, that becomes its stride.
 - A window opens at 2 blocks, and gains one for each guess that's used. A read that skips guesses halves it for each one.

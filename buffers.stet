@@ -6,6 +6,7 @@ part ring
 import ./history { Tick }
 import ./prefetcher { line_size }
 import ./slot_index { SlotIndex }
+import ./span { Span }
 
 // A buffer is awaited if it's loading, and the current read needs its block.
 internal type Stage = empty | loading | awaited | ready
@@ -151,6 +152,15 @@ internal fn Buffers.find(self, block: Size) -> Size? {
   }
 
   @by_block.find(block)
+}
+
+// Whether the read can be served without a request of its own.
+internal fn Buffers.has_all_of(self, read: Span) -> Bool {
+  for block in read.first_block..=read.last_block {
+    if @find(block) is none { return false }
+  }
+
+  true
 }
 
 internal fn Buffers.block_in(self, id: Size) -> Size {

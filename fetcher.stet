@@ -140,13 +140,13 @@ fn Fetcher.read_span(
   outcome = @tracker.observe(span, edit @buffers)
   @prefetch(disk)
   has_moved = outcome is not :stayed
-  quiet_until = if outcome is :stepped { Int.max_value() } else { @tracker.now }
+  is_resting_place = outcome is :stepped and not span.is_long()
+  quiet_until = if is_resting_place { Int.max_value() } else { @tracker.now }
   used_before = counts.bytes_used
 
   missing = @gather(disk, edit counts, span, quiet_until, edit into)
-  if has_moved {
-    @reserve.age(@tracker.now)
-  } else if not @unsent.is_empty() {
+  if has_moved { @reserve.age(@tracker.now) }
+  if outcome is :stayed | :came_back and not @unsent.is_empty() {
     // A block was pushed out while the caller was still reading it, so guesses have to make room.
     @reserve.grow()
     @tracker.drop_guess(edit @buffers)

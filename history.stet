@@ -73,8 +73,8 @@ internal fn History.remember(edit self, read: Span, now: Tick, sighting: Sightin
   if @next_slot == @trail.size() { (@next_slot, @is_trail_full) = (0, true) }
 }
 
-// Whether the read stays in the blocks of a recent one, and so shows no movement. An old entry
-// doesn't count, or a second pass over the same blocks would go unnoticed.
+// Whether the read stays in the blocks of a recent one. An old entry doesn't count, or a second
+// pass over blocks that are still buffered would go unnoticed.
 internal fn History.is_repeat(self, read: Span, now: Tick) -> Bool {
   var found = false
   var near = @blocks.overlapping(read.first_block, read.last_block)

@@ -21,6 +21,10 @@ internal fn Span.new(start: Size, end: Size, shift: Shift) -> Span {
 
 internal fn Span.touches(self, block: Int) -> Bool { @first_block <= block <= @last_block }
 
+// A small record has at most two blocks. A longer span is a part of the file that the caller could
+// go on to scan, so being inside it isn't the same as staying in one place.
+internal fn Span.is_long(self) -> Bool { @last_block - @first_block >= 2 }
+
 // Whether the other read touches no block that this one doesn't.
 internal fn Span.covers(self, other: Span) -> Bool {
   (@first_block <= other.first_block) & (other.last_block <= @last_block)

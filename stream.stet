@@ -104,9 +104,11 @@ internal fn Stream.new(
 // How many blocks have been guessed and not reached.
 internal fn Stream.lead(self) -> Size { @ahead.size }
 
-// A read that skips ahead belongs to the stream only if it lands among the guesses.
+// A read that skips ahead belongs to the stream only if it lands among the guesses. One that's
+// inside a long step is left for other streams.
 internal fn Stream.fit(self, read: Span) -> Fit {
   fit = @pattern.fit(@last, read)
+  if fit is :same_place and @last.is_long() { return :unrelated }
   if fit is :further and @pattern.is_before(@frontier(), @pattern.near_block(read)) {
     return :unrelated
   }

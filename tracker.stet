@@ -28,7 +28,8 @@ const max_doubt = 3
 const never_due = Int.max_value()
 
 // What a read showed: no movement, a move that no stream took, or a stream's first or next step.
-internal type Outcome = stayed | strayed | stepped
+// If no stream took it, it either came back to blocks that were read lately, or strayed.
+internal type Outcome = stayed | came_back | strayed | stepped
 
 internal type Tracker {
   internal readonly streams: List<Stream> = [],
@@ -155,8 +156,8 @@ internal fn Tracker.new(
   }
 }
 
-// If the read stayed, nothing has changed. If it stepped, any read inside one of its blocks will
-// stay, until the tracker ends that block's quiet.
+// If the read stayed, nothing has changed. If it stepped and isn't long, any read inside one of its
+// blocks will stay, until the tracker ends that block's quiet.
 internal fn Tracker.observe(edit self, read: Span, edit buffers: Buffers) -> Outcome {
   proved require @is_sound(buffers) and read.is_cut_by(@shift)
   claim @is_sound(buffers) and has_no_new_pins(buffers, old buffers)
@@ -164,7 +165,10 @@ internal fn Tracker.observe(edit self, read: Span, edit buffers: Buffers) -> Out
   claim @now == if result is :stayed { old @now } else { tally(old @now) }
 
   (index, fit) = @best_fit(read)
-  if fit is :same_place or (fit is :unrelated and @history.is_repeat(read, @now)) { return :stayed }
+
+  // A repeat that needs the disk is a move, since it could be part of a second pass.
+  is_repeat = fit is :unrelated and @is_repeat(read)
+  if fit is :same_place or (is_repeat and buffers.has_all_of(read)) { return :stayed }
 
   @now = tally(@now)
   var has_stepped = true
@@ -177,7 +181,12 @@ internal fn Tracker.observe(edit self, read: Span, edit buffers: Buffers) -> Out
   }
 
   if @now >= @alarm { @age_streams(edit buffers) }
-  if has_stepped { :stepped } else { :strayed }
+  if has_stepped { :stepped } else if is_repeat { :came_back } else { :strayed }
+}
+
+// Whether the read is inside a recent one, or a stream's latest step.
+fn Tracker.is_repeat(self, read: Span) -> Bool {
+  @history.is_repeat(read, @now) or @streams.any(stream => stream.last.covers(read))
 }
 
 fn Tracker.age_streams(edit self, edit buffers: Buffers) {

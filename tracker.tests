@@ -1,10 +1,11 @@
-// Has a tracker watch reads of single bytes, from blocks of 4.
+// Has a tracker watch reads of single bytes, from blocks of 4. Every block keeps its buffer.
 fn after_reading(starts: [Int], max_streams: Positive = 8) -> Tracker {
   var tracker =
     Tracker.new(max_streams, max_window: 8, patience: 100, shift: 2, blocks_in_file: 10_000)
-  var buffers = Buffers.new(1, 4)
+  var buffers = Buffers.new(starts.size, 4)
   for start in starts {
     _ = tracker.observe(Span.new(start, start + 1, 2), edit buffers)
+    if buffers.find(start / 4) is none { _ = buffers.start_loading(start / 4) }
   }
 
   tracker

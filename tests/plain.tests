@@ -53,6 +53,7 @@ fn Stream.frontier(self) -> Int { @ahead.last() else @far(@last) }
 
 fn Stream.fit(self, read: Span) -> Fit {
   fit = fit_of(@pattern, @last, read)
+  if fit is :same_place and @last.last > @last.first + 1 { return :unrelated }
   if fit is :further and @is_before(@frontier(), @near(read)) { :unrelated } else { fit }
 }
 
@@ -140,7 +141,7 @@ pub fn PlainReader.read(edit self, at: Int, size: Int) -> Int {
   span = Span { start: at, end, first: at / block_size, last: (end - 1) / block_size }
   is_reread = span.first == span.last
     and @buffers.any(buffer => buffer.block == span.first and buffer.read_at == @tick)
-  has_moved = not is_reread and @observe(span)
+  (has_moved, is_back) = if is_reread { (false, true) } else { @observe(span) }
   used_before = @counts.bytes_used
   for block in span.first..=span.last {
     match @find(block) {
@@ -150,9 +151,8 @@ pub fn PlainReader.read(edit self, at: Int, size: Int) -> Int {
     }
   }
 
-  if has_moved {
-    if @tick % 64 == 0 { @reserve = max(@reserve - 1, @settings.buffers.ceil_div(2)) }
-  } else if not @unsent.is_empty() {
+  if has_moved and @tick % 64 == 0 { @reserve = max(@reserve - 1, @settings.buffers.ceil_div(2)) }
+  if is_back and not @unsent.is_empty() {
     @reserve = min(@reserve + 1, @settings.buffers)
     if @followed.find_max_by(stream => stream.ahead.size) is some(index) {
       @keep_guesses(index, max(@followed[index].ahead.size - 1, 0))
@@ -257,16 +257,22 @@ fn PlainReader.fetch(edit self, purpose: Purpose, block: Int) {
 fn PlainReader.memory(self) -> Int { 4 * @settings.max_streams }
 fn PlainReader.patience(self) -> Int { max(@settings.buffers.ceil_div(2), @memory()) }
 
-// Returns whether the read was a move.
-fn PlainReader.observe(edit self, read: Span) -> Bool {
+// Returns whether the read was a move, and whether it only went back to blocks that were read
+// lately.
+fn PlainReader.observe(edit self, read: Span) -> (Bool, Bool) {
   best = @followed.find_max_by(
     s => (s.fit(read) is not :unrelated, s.fit(read) is not :further, s.moved_at)
   )
 
   fit: Fit = if best is some(index) { @followed[index].fit(read) } else { :unrelated }
-  is_repeat = @history.last_items(@memory())
-    .any(entry => entry.read.covers(read) and @tick - entry.tick <= @memory())
-  if fit is :same_place or (fit is :unrelated and is_repeat) { return false }
+  is_repeat = @followed.any(stream => stream.last.covers(read))
+    or @history.last_items(@memory())
+      .any(entry => entry.read.covers(read) and @tick - entry.tick <= @memory())
+  is_buffered =
+    @buffers.count(buffer => read.first <= buffer.block <= read.last) == read.last - read.first + 1
+  if fit is :same_place or (fit is :unrelated and is_repeat and is_buffered) {
+    return (false, true)
+  }
 
   @tick += 1
   if best is some(index) and fit is not :unrelated {
@@ -284,7 +290,7 @@ fn PlainReader.observe(edit self, read: Span) -> Bool {
     }
   }
 
-  true
+  (true, is_repeat and not @followed.any(stream => stream.moved_at == @tick))
 }
 
 fn PlainReader.follow(edit self, index: Int, read: Span) {
