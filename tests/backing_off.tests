@@ -114,3 +114,14 @@ test "a stream that's replaced gives its buffers back" {
 
   expect reader.streams().map(stream => stream.lead) == [8]
 }
+
+test "an index that's read now and then doesn't take the guesses away from a scan" {
+  var reader = reader_of(4100, Settings { block_size: block, buffers: 16 })
+  for round in 0..200 {
+    read_slowly(edit reader, [round / 16], 1)
+    read_slowly(edit reader, run_of((100 + 20 * round) * block, block, 20))
+  }
+
+  // The scan pushes the index's block out in every round, however many buffers are spare.
+  expect reader.counts.waits <= 200 + 2
+}
