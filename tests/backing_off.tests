@@ -125,3 +125,27 @@ test "an index that's read now and then doesn't take the guesses away from a sca
   // The scan pushes the index's block out in every round, however many buffers are spare.
   expect reader.counts.waits <= 200 + 2
 }
+
+// The other readers each go over a few bytes, so seldom that the scan may push their block out. The
+// scan has at least eight reads for each of theirs, and may begin when guesses have no buffers.
+test "a scan whose guesses pay off isn't made to wait for slower readers" (seed: u32) {
+  var rng = random.new(seed)
+  (others, size) = (rng.between(1, 3), rng.between(1, 2) * block)
+  (buffers, burst) = (rng.between(16, 32), rng.between(8 * others, 60))
+  var reader = reader_of(5000, Settings { block_size: block, buffers })
+  if rng.chance(0.5) { read_slowly(edit reader, bytes_in_turn(32, 3), 1) }
+
+  var scan_waits = 0
+  for step in 0..1500 {
+    if step % burst == 0 {
+      round = step / burst
+      read_slowly(edit reader, List.filled_by(others, i => (i * i + i) * 50 * block + round), 1)
+    }
+
+    waits = reader.counts.waits
+    read_slowly(edit reader, [1000 * block + step * size], size)
+    if step >= 1000 { scan_waits += reader.counts.waits - waits }
+  }
+
+  expect scan_waits == 0
+}
