@@ -25,7 +25,7 @@ Age is measured in *moves*, which are reads that go to another block than their 
 - A stream is on trial for its first three steps. After a few have stopped during their trial, new ones get no guesses until they pass it.
 - With no place free, a new stream replaces one that has been still for more than 4 × `max_streams` moves. If it has passed its trial, it can also replace one that hasn't.
 - The stream with the fewest guesses gets the next one.
-- If a block is pushed out while it's still being read, guesses give up a buffer. They get one back every 64 moves.
+- If a block is pushed out while it's still being read, guesses give up a buffer. They get one back for every 4 guessed blocks that are used, and one every 64 moves.
 - A wait is avoided when a read doesn't wait and is the first to use a guessed block. A read that has to wait for a guess to arrive counts as a wait.
 - A guessed block counts as used in full once any of it is read. It's in vain once its buffer is reused or the reader is closed, and is pending until then.
 - A read that returns no bytes isn't counted.

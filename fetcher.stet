@@ -158,6 +158,10 @@ fn Fetcher.read_span(
     counts.waits_avoided = tally(counts.waits_avoided)
   }
 
+  if counts.bytes_used > used_before {
+    @reserve.note_used_guesses((counts.bytes_used - used_before) >> @shift)
+  }
+
   proof lacks_nothing(self)
   if missing > 0 or has_moved { @feed_disk(edit disk, edit counts) }
 }

@@ -6,7 +6,16 @@ import ./history { Tick }
 // A reserve that has grown gives up a buffer this often, in case the need has passed.
 const ticks_to_shrink = 64
 
-internal type Reserve { internal readonly size: Positive, least: Positive, most: Positive }
+// It also gives one up for this many guesses that are used, in case growing hasn't helped. With
+// fewer, guesses would keep pushing out the blocks of streams that really need the room.
+const uses_to_shrink = 4
+
+internal type Reserve {
+  internal readonly size: Positive,
+  least: Positive,
+  most: Positive,
+  uses: Size = 0,  // Those that haven't yet earned a buffer.
+}
   claim @least <= @size <= @most
 
 internal fn Reserve.new(buffers: Positive) -> Reserve {
@@ -16,6 +25,12 @@ internal fn Reserve.new(buffers: Positive) -> Reserve {
 
 internal fn Reserve.grow(edit self) {
   if @size < @most { @size += 1 }
+}
+
+internal fn Reserve.note_used_guesses(edit self, count: Size) {
+  uses = @uses + count
+  @size = max(@size - uses / uses_to_shrink, @least)
+  @uses = uses % uses_to_shrink
 }
 
 // Runs once in every tick.

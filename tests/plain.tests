@@ -93,6 +93,7 @@ pub type PlainReader {
   transfers: List<Transfer> = [],  // In the order they were sent.
   buffers: List<Buffer>,           // The spare ones are in the order in which they'll be reused.
   reserve: Int,
+  blocks_used: Int = 0,
   unsent: List<Int> = [],
   awaited: List<Int> = [],
   followed: List<Stream> = [],
@@ -151,7 +152,7 @@ pub fn PlainReader.read(edit self, at: Int, size: Int) -> Int {
     }
   }
 
-  if has_moved and @tick % 64 == 0 { @reserve = max(@reserve - 1, @settings.buffers.ceil_div(2)) }
+  if has_moved and @tick % 64 == 0 { @shrink_reserve() }
   if is_back and not @unsent.is_empty() {
     @reserve = min(@reserve + 1, @settings.buffers)
     if @followed.find_max_by(stream => stream.ahead.size) is some(index) {
@@ -162,8 +163,17 @@ pub fn PlainReader.read(edit self, at: Int, size: Int) -> Int {
   has_to_wait = @awaited.size + @unsent.size > 0
   if has_to_wait { @wait() } else if @counts.bytes_used > used_before { @counts.waits_avoided += 1 }
 
+  for _ in 0..(@counts.bytes_used - used_before) / block_size {
+    @blocks_used += 1
+    if @blocks_used % 4 == 0 { @shrink_reserve() }
+  }
+
   if has_to_wait or has_moved { @feed_disk() }
   end - at
+}
+
+fn PlainReader.shrink_reserve(edit self) {
+  @reserve = max(@reserve - 1, @settings.buffers.ceil_div(2))
 }
 
 fn PlainReader.wait(edit self) {
