@@ -215,3 +215,18 @@ test "each pass of a loop over more blocks than there are buffers is fetched ahe
     expect reader.counts.waits - waits <= 4
   }
 }
+
+test "a stride that's just over a block is found, though the stream has few guesses" {
+  var reader = reader_of(1200, Settings { block_size: block, buffers: each(2, 8) })
+
+  // The streams that these leave behind hold the guesses' buffers for a while.
+  for (size, count) in [(81, 11), (173, 3), (2615, 7), (2286, 8)] {
+    read_slowly(edit reader, run_of(0, size, count), size)
+  }
+
+  scan = run_of(3, block + 1, 300)
+  read_slowly(edit reader, scan[..150], 1)
+  waits = reader.counts.waits
+  read_slowly(edit reader, scan[150..], 1)
+  expect reader.counts.waits == waits
+}
