@@ -230,3 +230,21 @@ test "a stride that's just over a block is found, though the stream has few gues
   read_slowly(edit reader, scan[150..], 1)
   expect reader.counts.waits == waits
 }
+
+test "any stride stops waiting, however few guesses the settings allow" (seed: u32) {
+  var rng = random.new(seed)
+  settings = Settings {
+    block_size: block,
+    buffers: rng.between(2, 8),
+    max_streams: rng.between(1, 8),
+    max_window: rng.between(1, 4),
+  }
+
+  jump = rng.between(1, 3 * block) * if rng.chance(0.5) { 1 } else { -1 }
+  scan = run_of(1000 * block + rng.below(block), jump, 300)
+  var reader = reader_of(2000, settings)
+  read_slowly(edit reader, scan[..150], 1)
+  waits = reader.counts.waits
+  read_slowly(edit reader, scan[150..], 1)
+  expect reader.counts.waits == waits
+}
