@@ -19,7 +19,7 @@
 Age is measured in *moves*, which are reads that go to another block than their stream was in. The numbers in brackets are for the default settings.
 - A read inside a recent one isn't a move while the buffers still have its blocks. If it needs the disk it's a move, unless it's inside a stream's latest step, and that had only one or two blocks.
 - Two reads in neighboring blocks start a forward or backward stream, and three evenly spaced ones start a strided stream. A stream isn't spotted if 4 × `max_streams` [32] moves come between its reads, not counting those of streams that are well under way.
-- A read that lands further along a stream's guesses continues that stream. If it skips by the same distance twice, that becomes its stride.
+- A read that lands further along a stream's guesses continues that stream. If it skips by the same distance as its last step, that becomes its stride, even if it lands beyond the guesses.
 - A window opens at 2 blocks, and gains one for each guess that's used. A read that skips guesses halves it for each one.
 - A stream is late, and its window is halved, each time it stays still for more than `buffers` / 2 [256] moves, or 4 × `max_streams` if that's more. That's its *patience*. A window of 0 opens again when the stream takes a step in time.
 - A stream is on trial for its first three steps. After a few have stopped during their trial, new ones get no guesses until they pass it.

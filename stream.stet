@@ -104,14 +104,14 @@ internal fn Stream.new(
 // How many blocks have been guessed and not reached.
 internal fn Stream.lead(self) -> Size { @ahead.size }
 
-// A read that skips ahead belongs to the stream only if it lands among the guesses. One that's
-// inside a long step is left for other streams.
+// A read that skips ahead belongs to the stream only if it lands among the guesses, or repeats the
+// stream's last jump. One that's inside a long step is left for other streams.
 internal fn Stream.fit(self, read: Span) -> Fit {
   fit = @pattern.fit(@last, read)
   if fit is :same_place and @last.is_long() { return :unrelated }
-  if fit is :further and @pattern.is_before(@frontier(), @pattern.near_block(read)) {
-    return :unrelated
-  }
+  is_past_guesses = @pattern.is_before(@frontier(), @pattern.near_block(read))
+  repeats_jump = read.start == @last.start + @last_jump
+  if fit is :further and is_past_guesses and not repeats_jump { return :unrelated }
 
   fit
 }
@@ -128,10 +128,11 @@ internal fn Stream.reach(self) -> (Int, Int) {
   claim result.0 < Int.max_value()
 
   step = @step_block()
+  same_jump = (@last.start + @last_jump) >> @shift
   if @pattern.rises() {
-    (@last.first_block, max(@frontier(), step))
+    (@last.first_block, max(max(@frontier(), step), same_jump))
   } else {
-    (min(@frontier(), step), @last.last_block)
+    (min(min(@frontier(), step), same_jump), @last.last_block)
   }
 }
 

@@ -94,7 +94,9 @@ test "a stride that starts in neighboring blocks isn't taken for forward or back
   // Any other stream was a false start, and never grew.
   grown = reader.streams().filter(stream => stream.window > 2)
   expect grown.map(stream => stream.pattern) == [:strided(jump)]
-  expect reader.counts.waits <= 4 and reader.close().bytes_in_vain <= (32 + 3) * block
+
+  // If its first two steps both skip a guess, its window is shut for one read.
+  expect reader.counts.waits <= 5 and reader.close().bytes_in_vain <= (32 + 3) * block
 }
 
 test "a stream that changes to a longer stride is followed without a wait" {

@@ -54,6 +54,7 @@ fn Stream.frontier(self) -> Int { @ahead.last() else @far(@last) }
 fn Stream.fit(self, read: Span) -> Fit {
   fit = fit_of(@pattern, @last, read)
   if fit is :same_place and @last.last > @last.first + 1 { return :unrelated }
+  if read.start - @last.start == @last_jump { return fit }
   if fit is :further and @is_before(@frontier(), @near(read)) { :unrelated } else { fit }
 }
 
