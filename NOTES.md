@@ -5,6 +5,9 @@
 - "Ahead of a waiting real request" is taken to be about the order in which requests are sent. A guess that's already on the disk isn't called back when a real request turns up.
 - "Fills a fixed set of buffers" is taken literally: every block is copied to its buffer when it arrives, even a guess that's never read. That copying is most of the package's running time. Reading straight from the simulated disk would give the same answers sooner, but wouldn't be read-ahead.
 - SPEC.md doesn't say what a count does when it's full. Each stops at 2^56, so that a statistic never ends a read. For bytes, that takes months of reading without a pause. The guessed, used and in-vain bytes stop together, so they still add up, and the waits avoided stop with them. Streams stop aging after 2^56 moves.
+- SPEC.md doesn't say how well a stream has to be recognized once it has been misjudged. A stride that halves, or whose reads cross another stream's, can be followed as two or three streams with a multiple of its jump. That costs waits only when the places run out, but then for as long as it lasts, so it's an exception to rule 4. It happened in about 1 in 80 generated mixes of crossing streams. The alternative is to merge such streams.
+- A stream that has stopped keeps its guesses until it's late. If stopped streams hold half of the buffers, a new one gets no guesses for about a patience. The default settings have room for every window. The alternative is to take guesses from the stream that has the most.
+- A stride is judged in bytes, so reading every tenth block at a varying offset gets no guesses. The alternative is to judge it in blocks too.
 
 ## Rules that must always hold
 1. Every read gives me exactly the bytes in the file.

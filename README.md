@@ -39,7 +39,7 @@ Both kinds of settings are optional.
 |-|-|-|
 | `block_size` | 4096 | The size of a buffer and of a request. It has to be a power of two. |
 | `buffers` | 512 | Guesses may hold up to half. Allow at least two for each stream that you interleave. |
-| `max_streams` | 8 | Any others are read without guesses. |
+| `max_streams` | 8 | Any others are read without guesses. If over four times as many take turns, none is spotted. |
 | `max_window` | 32 | In blocks, for each stream. 0 turns guessing off. |
 
 `DiskSettings` has `latency` (1 ms), `jitter` (none) and its `seed`, `bytes_per_second` for each request (200 million), and `depth`, the number of requests at once (8). With `keeps_log: true`, `reader.disk.log` lists every request.
@@ -79,13 +79,13 @@ These are proved for any file, settings and series of calls. The claims are on `
 - **Real requests go first.** Once a read has sent a guess, it sends no real request, and `pass_time` sends only guesses. A guess is sent only while more buffers are spare than are reserved for real requests.
 - **No panic, and no hang.** `Reader.new`, `read`, `pass_time`, `streams` and `close` never panic, unless memory runs out, and every loop ends. So a read always gets a buffer, and never waits on an idle disk. The buffers' memory is at most `buffers` × `block_size`, and its size never changes.
 - **Backing off.** Each time that a stream stays still for longer than its patience (NOTES.md), the most that its window can be is halved. A move that skips its stream's nearest guess at least halves that window. A stream never has more guesses than its window, or a window above `max_window`.
-- **Widening.** A move that skips no guess adds a block to its stream's window for each guess that it uses, up to `max_window`. That holds for any read that's the first to use a guess. Both rules on a move are about the stream that has the best claim to the read, and leave out a tie.
+- **Widening.** A move that skips no guess adds a block to its stream's window for each guess that it uses, up to `max_window`. Both rules on a move are about the stream that takes the read as its step. A guess that another read happens to use widens nothing.
 - **Counts.** The bytes guessed are exactly those used, those in vain and those still unread in a buffer, and `close` counts the last as in vain. A read during which the clock moved is counted as a wait, with its time. A read is a wait avoided just when it isn't a wait and it adds to `bytes_used`. Counts stop at 2^56.
 
 The proofs stop short of these, which are only tested:
-- **Spotting patterns:** when a stream starts, which reads are moves, whether a read fits a pattern, and which blocks are guessed. The proofs above would hold for a reader that never guessed. Tests have each pattern alone, and generated mixes of up to eight streams.
+- **Spotting patterns:** when a stream starts, which reads are moves, whether a read fits a pattern, and which blocks are guessed. The proofs above would hold for a reader that never guessed. Tests have each pattern alone, generated mixes of up to eight streams in separate parts of the file, and scans that follow other reading of the same blocks. NOTES.md lists the cases that aren't spotted well.
 - **The counts match the disk.** Generated workloads, with few buffers and a disk that answers out of order, work out the bytes fetched, guessed and used, and the waits, from the disk's log.
-- **The finer rules in NOTES.md,** such as trials, which stream gets the next guess and the order in which buffers are reused. On generated workloads, every request, count and stream is compared with those of a plain version, tests/plain.tests. That also shows that the shortcuts change no count.
+- **The finer rules in NOTES.md,** such as trials, how many buffers the guesses give up, which stream gets the next guess and the order in which buffers are reused. On generated workloads, every request, count and stream is compared with those of a plain version, tests/plain.tests. That also shows that the shortcuts change no count.
 - **The disk's timing.** It's proved that its clock never goes back, and that of the transfers that end first, the one that was sent first arrives first. How long a request takes is only tested.
 
 The ranges of settings and offsets are checked at run time, in the caller's code. A negative offset, for example, panics there.
