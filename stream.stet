@@ -7,11 +7,12 @@ import ./tally { tally }
 import ./window { Window }
 
 data Guess { block: Size, buffer: Size }
+type Distance = Int where -(1 << 56) <= it <= 1 << 56
 
 internal type Stream {
   internal readonly pattern: Pattern,
   internal readonly last: Span,
-  last_jump: Int = 0,  // From the start of the read before the last.
+  last_jump: Distance = 0,  // From the start of the read before the last.
   internal readonly moved_at: Tick,
   internal readonly steps: Size,  // How many reads have followed the one that first showed it.
   internal readonly window: Window,
