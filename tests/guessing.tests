@@ -1,6 +1,8 @@
 import random
 import readahead { DiskSettings, Pattern, Settings }
-import ./helpers { block, interleaved, read, read_slowly, reader_of, run_of, steady }
+import ./helpers {
+  block, interleaved, large_reader, read, read_slowly, reader_of, run_of, steady, waits_for,
+}
 
 test "a stream waits only until it's recognized" {
   (jump, size, pattern, waits) = each(
@@ -94,9 +96,12 @@ test "a stride that starts in neighboring blocks isn't taken for forward or back
   // Any other stream was a false start, and never grew.
   grown = reader.streams().filter(stream => stream.window > 2)
   expect grown.map(stream => stream.pattern) == [:strided(jump)]
+  expect reader.counts.waits <= 4 and reader.close().bytes_in_vain <= (32 + 3) * block
+}
 
-  // If its first two steps both skip a guess, its window is shut for one read.
-  expect reader.counts.waits <= 5 and reader.close().bytes_in_vain <= (32 + 3) * block
+test "nor is one whose first two steps both skip a block" {
+  var reader = large_reader()
+  expect waits_for(edit reader, run_of(3000, 6600, 100), 1) <= 4
 }
 
 test "a stream that changes to a longer stride is followed without a wait" {

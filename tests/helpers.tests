@@ -42,3 +42,19 @@ pub fn interleaved(runs: [List<Int>]) -> List<Int> {
   rounds = runs.map(run => run.size).max() else 0
   run_of(0, 1, rounds).flat_map(round => runs.filter_map(run => run.get(round)))
 }
+
+// A reader of 64 MiB on the default disk. It's for tests of waits, so every byte is 0.
+pub fn large_reader(settings: Settings = Settings {}) -> Reader {
+  Reader.new(SimulatedDisk.new(List.filled(64 << 20, u8(0))), settings)
+}
+
+// Reads at each position, with a pause of 2 ms after each, and returns how many had to wait.
+pub fn waits_for(edit reader: Reader, starts: [Int], size: Size) -> Int {
+  before = reader.counts.waits
+  for at in starts {
+    read(edit reader, at, size)
+    reader.pass_time(2ms)
+  }
+
+  reader.counts.waits - before
+}
