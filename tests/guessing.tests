@@ -104,6 +104,15 @@ test "nor is one whose first two steps both skip a block" {
   expect waits_for(edit reader, run_of(3000, 6600, 100), 1) <= 4
 }
 
+test "no stride takes more than four waits to learn, wherever it starts" {
+  jump = each(1..=3 * block) * each(1, -1)
+  for offset in 0..block {
+    var reader = reader_of(200)
+    read_slowly(edit reader, run_of(100 * block + offset, jump, 30), size: 1)
+    expect reader.counts.waits <= 4
+  }
+}
+
 test "a stream that changes to a longer stride is followed without a wait" {
   jump = each(block, -block, 3 * block)
   var reader = reader_of(2000)
