@@ -5,28 +5,28 @@ import ./disk { Positive }
 import ./pattern { Jump, Pattern }
 import ./ranges { Ranges }
 import ./slot_index { SlotIndex }
-import ./span { Span }
+import ./span { Distance, Span }
 import ./tally { tally }
 
 // A tick is a read that moved to another block. Ticks are the clock by which things grow old, so
 // that a stream of tiny reads doesn't age the others any faster than one of whole blocks.
 internal type Tick = Size
 
-// A read seems to continue a pattern. So did the `steps` reads before it, though no stream took
-// them.
-internal data Sighting { pattern: Pattern, steps: Size }
+// A read seems to continue a pattern, by this jump. So did the `steps` reads before it, though no
+// stream took them.
+internal data Sighting { pattern: Pattern, steps: Size, jump: Distance }
 
 data Entry { read: Span, tick: Tick, sighting: Sighting? }
 
 // The sighting for a read that follows this entry's by the pattern.
-fn Entry.followed_by(self, pattern: Pattern) -> Sighting {
+fn Entry.followed_by(self, read: Span, pattern: Pattern) -> Sighting {
   steps = if @sighting is some(earlier) and earlier.pattern == pattern {
     tally(earlier.steps)
   } else {
     0
   }
 
-  Sighting { pattern, steps }
+  Sighting { pattern, steps, jump: read.start - @read.start }
 }
 
 // The entries and the trail are both rings. The trail goes back twice as far, with only where each
@@ -111,7 +111,7 @@ fn History.neighbor(self, read: Span) -> Sighting? {
     if entry.tick < latest { continue }
     for pattern in [Pattern.forward, Pattern.backward] {
       if pattern.fit(entry.read, read) is :next {
-        (found, latest) = (entry.followed_by(pattern), entry.tick)
+        (found, latest) = (entry.followed_by(read, pattern), entry.tick)
       }
     }
   }
@@ -138,7 +138,7 @@ fn History.stride(self, read: Span) -> Sighting? {
       if earlier == 0 or entry.read.covers(read) { continue }
       rank = (earlier, -jump.abs())
       if rank > best_rank {
-        (found, best_rank) = (entry.followed_by(:strided(jump)), rank)
+        (found, best_rank) = (entry.followed_by(read, :strided(jump)), rank)
       }
     }
   }

@@ -4,6 +4,9 @@
 internal data Span { start: Size, end: Size, first_block: Size, last_block: Size }
   where first_block <= last_block
 
+// From the start of one read to the start of another.
+internal type Distance = Int where -(1 << 56) <= it <= 1 << 56
+
 // A block has 2^shift bytes.
 internal type Shift = Int where 0 <= it <= 56
 

@@ -2,17 +2,16 @@
 import ./buffers { Buffers }
 import ./history { Sighting, Tick }
 import ./pattern { Fit, Pattern }
-import ./span { Shift, Span }
+import ./span { Distance, Shift, Span }
 import ./tally { tally }
 import ./window { Window }
 
 data Guess { block: Size, buffer: Size }
-type Distance = Int where -(1 << 56) <= it <= 1 << 56
 
 internal type Stream {
   internal readonly pattern: Pattern,
   internal readonly last: Span,
-  last_jump: Distance = 0,  // From the start of the read before the last.
+  last_jump: Distance,  // From the start of the read before the last.
   internal readonly moved_at: Tick,
   internal readonly steps: Size,  // How many reads have followed the one that first showed it.
   internal readonly window: Window,
@@ -97,9 +96,19 @@ internal fn Stream.new(
     and result.shift == shift
   claim result.has_just_moved(now) and result.last == read
 
-  Sighting { pattern, steps } = sighting
+  Sighting { pattern, steps, jump } = sighting
   next_block = pattern.block_after(read, pattern.far_block(read), shift)
-  Stream { pattern, last: read, moved_at: now, steps, judged_at: now, window, next_block, shift }
+  Stream {
+    pattern,
+    last: read,
+    last_jump: jump,
+    moved_at: now,
+    steps,
+    judged_at: now,
+    window,
+    next_block,
+    shift,
+  }
 }
 
 // How many blocks have been guessed and not reached.

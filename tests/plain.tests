@@ -25,7 +25,7 @@ fn fit_of(pattern: Pattern, last: Span, read: Span) -> Fit {
 type Stream {
   pattern: Pattern,
   last: Span,
-  last_jump: Int = 0,
+  last_jump: Int,
   moved_at: Int,
   judged_at: Int,
   steps: Int,
@@ -71,12 +71,12 @@ fn Stream.next_block(self, block_size: Int) -> Int {
   if @is_before(near, neighbor) { neighbor } else { near }
 }
 
-data Sighting { pattern: Pattern, steps: Int }
+data Sighting { pattern: Pattern, steps: Int, jump: Int }
 data Entry { read: Span, tick: Int, sighting: Sighting? }
 
-fn Entry.followed_by(self, pattern: Pattern) -> Sighting {
+fn Entry.followed_by(self, read: Span, pattern: Pattern) -> Sighting {
   steps = if @sighting is some(seen) and seen.pattern == pattern { seen.steps + 1 } else { 0 }
-  Sighting { pattern, steps }
+  Sighting { pattern, steps, jump: read.start - @read.start }
 }
 
 // An empty buffer has the block -1.
@@ -351,9 +351,18 @@ fn PlainReader.keep_guesses(edit self, index: Int, count: Int) {
 }
 
 fn PlainReader.start_stream(edit self, sighting: Sighting, read: Span) {
-  Sighting { pattern, steps } = sighting
+  Sighting { pattern, steps, jump } = sighting
   window = if steps >= 3 or @doubt < 2 { min(2, @settings.max_window) } else { 0 }
-  stream = Stream { pattern, last: read, moved_at: @tick, judged_at: @tick, steps, window }
+  stream = Stream {
+    pattern,
+    last: read,
+    last_jump: jump,
+    moved_at: @tick,
+    judged_at: @tick,
+    steps,
+    window,
+  }
+
   if @followed.size < @settings.max_streams {
     @followed.push(stream)
     return
@@ -372,7 +381,7 @@ fn PlainReader.start_stream(edit self, sighting: Sighting, read: Span) {
 fn PlainReader.neighbor(self, read: Span) -> Sighting? {
   for entry in reverse @history.last_items(@memory()) {
     for pattern in [Pattern.backward, Pattern.forward] {
-      if fit_of(pattern, entry.read, read) is :next { return entry.followed_by(pattern) }
+      if fit_of(pattern, entry.read, read) is :next { return entry.followed_by(read, pattern) }
     }
   }
 
@@ -394,7 +403,7 @@ fn PlainReader.stride(self, read: Span) -> Sighting? {
 
     rank = (count, -jump.abs(), -(number % @memory()))
     if rank > best_rank and not entry.read.covers(read) {
-      (found, best_rank) = (entry.followed_by(:strided(jump)), rank)
+      (found, best_rank) = (entry.followed_by(read, :strided(jump)), rank)
     }
   }
 
