@@ -1,6 +1,7 @@
 // How the streams share the buffers, when there are too few for every window.
-import readahead { Settings }
-import ./helpers { large_reader, run_of, waits_for }
+import random
+import readahead { DiskSettings, Settings }
+import ./helpers { block, large_reader, read_slowly, reader_of, run_of, steady, waits_for }
 
 test "a run that has ended doesn't keep the next from being fetched ahead" {
   (settings, most) =
@@ -9,5 +10,39 @@ test "a run that has ended doesn't keep the next from being fetched ahead" {
   var reader = large_reader(settings)
   for run in 0..10 {
     expect 2 <= waits_for(edit reader, run_of(run * (4 << 20), 4096, 300), 4096) <= most
+  }
+}
+
+// Runs start and stop in parts of their own, a few at a time. The one that has just been read has
+// been still for less long than any other.
+test "a moving stream never goes without while another has guesses to spare" (seed: u32) {
+  var rng = random.new(seed), runs = List<List<Int>>()
+  settings = Settings {
+    block_size: block,
+    buffers: rng.between(4, 80),
+    max_streams: rng.between(4, 12),
+    max_window: rng.between(2, 60),
+  }
+
+  var reader = reader_of(20_000, settings, DiskSettings { ..steady, depth: rng.between(1, 8) })
+  for part in 0..6 {
+    jump = (rng.choice([block, -block, 3 * block + 5, -4 * block]) else block)
+    runs.push(run_of((part * (part + 30) + 5) * 100 * block, jump, rng.between(15, 60)))
+  }
+
+  var done = List.filled(runs.size, 0)
+  at_once = rng.between(1, 3)
+  loop {
+    unfinished = run_of(0, 1, runs.size).filter(i => done[i] < runs[i].size)
+    run = rng.choice(unfinished.first_items(at_once)) else break
+    at = runs[run][done[run]]
+    read_slowly(edit reader, [at], 1)
+    done[run] += 1
+
+    streams = reader.streams()
+    expect streams.sum(stream => stream.lead) <= settings.buffers / 2
+    if done[run] >= 10 and streams.any(s => s.position == at and s.window > 0 and s.lead == 0) {
+      expect streams.all(stream => stream.lead < 2)
+    }
   }
 }
