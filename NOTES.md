@@ -6,7 +6,6 @@
 - "Fills a fixed set of buffers" is taken literally: every block is copied to its buffer when it arrives, even a guess that's never read. That copying is most of the package's running time. Reading straight from the simulated disk would give the same answers sooner, but wouldn't be read-ahead.
 - SPEC.md doesn't say what a count does when it's full. Each stops at 2^56, so that a statistic never ends a read. For bytes, that takes months of reading without a pause. The guessed, used and in-vain bytes stop together, so they still add up, and the waits avoided stop with them. Streams stop aging after 2^56 moves.
 - SPEC.md doesn't say how well a stream has to be recognized once it has been misjudged. A stride that halves, or whose reads cross another stream's, can be followed as two or three streams with a multiple of its jump. That costs waits only when the places run out, but then for as long as it lasts, so it's an exception to rule 4. It happened in about 1 in 80 generated mixes of crossing streams. The alternative is to merge such streams.
-- A stream that has stopped keeps its guesses until it's late. If stopped streams hold half of the buffers, a new one gets no guesses for about a patience. The default settings have room for every window. The alternative is to take guesses from the stream that has the most.
 - A stride is judged in bytes, so reading every tenth block at a varying offset gets no guesses. The alternative is to judge it in blocks too.
 
 ## Rules that must always hold
@@ -17,6 +16,7 @@
 5. The buffers are a fixed set, and guesses never leave my read without one.
 6. The counts are honest: each guessed byte is used, fetched in vain or still ahead of me, and a read that waited is never called a wait avoided.
 7. No call of mine panics or hangs, given settings and offsets in their ranges, and enough memory.
+8. A stopped stream never keeps several guesses while a moving one, past its trial, can get none.
 
 ## Other rules that a user would notice
 Age is measured in *moves*, which are reads that go to another block than their stream was in. The numbers in brackets are for the default settings.
@@ -28,6 +28,7 @@ Age is measured in *moves*, which are reads that go to another block than their 
 - A stream is on trial for its first three steps. After a few have stopped during their trial, new ones get no guesses until they pass it.
 - With no place free, a new stream replaces one that has been still for more than 4 × `max_streams` moves. If it has passed its trial, it can also replace one that hasn't.
 - The stream with the fewest guesses gets the next one.
+- A stream that has passed its trial, and has room in its window, isn't left with no guess for want of a buffer while one that's been still for longer has two or more. Of those, the one with the most gives up its furthest, whose block stays until its buffer is reused. If several go without, the one that moved last is served first.
 - If a block is pushed out while it's still being read, guesses give up a buffer. They get one back for every 4 guessed blocks that are used, and one every 64 moves.
 - A wait is avoided when a read doesn't wait and is the first to use a guessed block. A read that has to wait for a guess to arrive counts as a wait.
 - A guessed block counts as used in full once any of it is read. It's in vain once its buffer is reused or the reader is closed, and is pending until then.

@@ -119,7 +119,7 @@ internal fn Fetcher.run_disk_until(
     decreases @work_left(disk)
 
     _ = @receive(edit disk)
-    @feed_disk(edit disk, edit counts)
+    @feed_streams(edit disk, edit counts)
   }
 }
 
@@ -163,7 +163,7 @@ fn Fetcher.read_span(
   }
 
   proof lacks_nothing(self)
-  if missing > 0 or has_moved { @feed_disk(edit disk, edit counts) }
+  if missing > 0 or has_moved { @feed_streams(edit disk, edit counts) }
 }
 
 // Copies what's here first, since fetching the rest may reuse its buffers. It queues the blocks
@@ -337,6 +337,20 @@ inline fn Fetcher.feed_disk(edit self, edit disk: SimulatedDisk, edit counts: Co
     decreases @tracker.room()
 
     @guess_for(edit disk, edit counts, index)
+  }
+}
+
+// Feeds the disk, and then finds a buffer for each stream that's starved. That's left until no read
+// is waiting, since a read only borrows its buffers.
+inline fn Fetcher.feed_streams(edit self, edit disk: SimulatedDisk, edit counts: Counts) {
+  proved require @is_at_rest(disk, counts)
+  claim @is_at_rest(disk, counts) and @tracker.windows() == (old @tracker).windows()
+  claim @work_left(disk) <= (old self).work_left(old disk)
+
+  @feed_disk(edit disk, edit counts)
+  while disk.has_room() and @tracker.give_way(edit @buffers) is some(starved) {
+    // A guess that's given up keeps its buffer while it's loading, or if it's another stream's too.
+    if @may_guess(disk) { @guess_for(edit disk, edit counts, starved) }
   }
 }
 

@@ -114,6 +114,11 @@ internal fn Stream.new(
 // How many blocks have been guessed and not reached.
 internal fn Stream.lead(self) -> Size { @ahead.size }
 
+// Whether it has been still for longer than the other, and wouldn't be giving up its only guess.
+internal fn Stream.can_spare_for(self, other: Stream) -> Bool {
+  @moved_at < other.moved_at and @lead() >= 2
+}
+
 // A read that skips ahead belongs to the stream only if it lands among the guesses, or repeats the
 // stream's last jump. One that's inside a long step is left for other streams.
 internal fn Stream.fit(self, read: Span) -> Fit {

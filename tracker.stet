@@ -462,9 +462,42 @@ internal fn Tracker.drop_guess(edit self, edit buffers: Buffers) {
     and @windows() == (old self).windows()
 
   index = @streams.find_max_by(stream => stream.lead()) else return
+  if @streams[index].lead() > 0 { @drop_furthest(index, edit buffers) }
+}
+
+// If a stream is starved, then of those that can spare it a guess, the one with the most lets go of
+// its furthest. Returns the stream that it did that for.
+internal inline fn Tracker.give_way(edit self, edit buffers: Buffers) -> Size? {
+  proved require @is_sound(buffers)
+
+  if @streams[try @neediest()].lead() > 0 { return none }
+
+  // Any stream that would give way to another starved one would give way to this.
+  starved = try @streams.find_max_by(stream => (@is_starved(stream), stream.moved_at))
+  moved_at = @streams[starved].moved_at
+  giver = try @streams.find_max_by(stream => (stream.moved_at < moved_at, stream.lead()))
+  if not (@is_starved(@streams[starved]) and @streams[giver].can_spare_for(@streams[starved])) {
+    return none
+  }
+
+  @drop_furthest(giver, edit buffers)
+  starved
+}
+
+// Whether it has passed its trial, and wants a guess but has none.
+fn Tracker.is_starved(self, stream: Stream) -> Bool {
+  stream.lead() == 0 and stream.steps >= trial_steps and stream.wants_guess(@blocks_in_file)
+}
+
+fn Tracker.drop_furthest(edit self, index: Size, edit buffers: Buffers) {
+  proved require @is_sound(buffers) and index < @streams.size and @streams[index].lead() > 0
+  claim @is_sound(buffers)
+    and has_no_new_pins(buffers, old buffers)
+    and @windows() == (old self).windows()
+
   proof one_holds(@streams, buffers, index)
   edit stream = @streams[index]
-  if stream.lead() > 0 { stream.keep_guesses(stream.lead() - 1, edit buffers) }
+  stream.keep_guesses(stream.lead() - 1, edit buffers)
   proof one_let_go(old @streams, old buffers, index, stream, buffers)
   @reindex(index)
 }

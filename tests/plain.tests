@@ -127,7 +127,7 @@ pub fn PlainReader.pass_time(edit self, time: Duration) {
   deadline = @now + time
   while @has_arrival_by(deadline) {
     _ = @receive()
-    @feed_disk()
+    @feed_streams()
   }
 
   @now = deadline
@@ -169,7 +169,7 @@ pub fn PlainReader.read(edit self, at: Int, size: Int) -> Int {
     if @blocks_used % 4 == 0 { @shrink_reserve() }
   }
 
-  if has_to_wait or has_moved { @feed_disk() }
+  if has_to_wait or has_moved { @feed_streams() }
   end - at
 }
 
@@ -235,12 +235,34 @@ fn PlainReader.feed_disk(edit self) {
   }
 
   while @unsent.is_empty() and @can_send(@reserve) {
-    index = @followed.find_min_by(s => (not @wants_guess(s), s.ahead.size)) else return
-    if not @wants_guess(@followed[index]) { return }
-    block = @followed[index].next_block(@settings.block_size)
-    if @find(block) is none { @fetch(:guess, block) }
-    @followed[index].ahead.push(block)
+    @guess_for(@wanting().min_by(i => @followed[i].ahead.size) else return)
   }
+}
+
+fn PlainReader.feed_streams(edit self) {
+  @feed_disk()
+  while @transfers.size < @timing.depth {
+    starved = @wanting()
+        .filter(i => @followed[i].steps >= 3 and @followed[i].ahead.is_empty())
+        .max_by(i => @followed[i].moved_at)
+      else return
+    giver = @places()
+        .filter(i => @followed[i].moved_at < @followed[starved].moved_at)
+        .filter(i => @followed[i].ahead.size >= 2)
+        .max_by(i => @followed[i].ahead.size)
+      else return
+    @keep_guesses(giver, @followed[giver].ahead.size - 1)
+    if @can_send(@reserve) { @guess_for(starved) }
+  }
+}
+
+fn PlainReader.wanting(self) -> List<Int> { @places().filter(i => @wants_guess(@followed[i])) }
+fn PlainReader.places(self) -> List<Int> { List.filled_by(@followed.size, i => i) }
+
+fn PlainReader.guess_for(edit self, index: Int) {
+  block = @followed[index].next_block(@settings.block_size)
+  if @find(block) is none { @fetch(:guess, block) }
+  @followed[index].ahead.push(block)
 }
 
 fn PlainReader.wants_guess(self, stream: Stream) -> Bool {
@@ -369,11 +391,7 @@ fn PlainReader.start_stream(edit self, sighting: Sighting, read: Span) {
   }
 
   gives_way = @followed.map(s => @tick - s.moved_at > @memory() or (steps >= 3 and s.steps < 3))
-  index = List
-      .filled_by(@followed.size, i => i)
-      .filter(i => gives_way[i])
-      .min_by(i => @followed[i].moved_at)
-    else return
+  index = @places().filter(i => gives_way[i]).min_by(i => @followed[i].moved_at) else return
   @keep_guesses(index, 0)
   @followed[index] = stream
 }

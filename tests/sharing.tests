@@ -46,3 +46,19 @@ test "a moving stream never goes without while another has guesses to spare" (se
     }
   }
 }
+
+test "the stream with the most gives up its furthest guess, once the new one has passed its trial" {
+  var reader = reader_of(2000, Settings { block_size: block, buffers: 64, max_streams: 16 })
+  var leads = List<List<Int>>()
+  read_slowly(edit reader, run_of(0, block, 10) + run_of(300 * block, block, 30))
+  for at in run_of(1000 * block, block, 6) {
+    read_slowly(edit reader, [at])
+    leads.push(reader.streams().map(stream => Int(stream.lead)))
+  }
+
+  expect leads == [[10, 22], [10, 22, 0], [10, 22, 0], [10, 22, 0], [10, 21, 1], [10, 21, 1]]
+
+  // The guess that was given up is still in its buffer.
+  expect reader.counts.bytes_in_vain == 0
+  expect waits_for(edit reader, [351 * block], block) == 0
+}
