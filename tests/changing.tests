@@ -1,5 +1,7 @@
 // Streams that change their jump.
-import ./helpers { large_reader, run_of, waits_for }
+import random
+import readahead { Pattern, Reader, Settings }
+import ./helpers { block, interleaved, large_reader, reader_of, run_of, waits_for }
 
 test "a stride that shortens is followed, though seven scans have the other places" {
   (start, old_jump, new_jump) =
@@ -22,4 +24,53 @@ test "a stride that shortens is still one stream" {
   _ = waits_for(edit reader, run_of(0, 24_576, 100) + run_of(2_457_600, 8192, 2000), 64)
   open = reader.streams().filter(stream => stream.window > 0)
   expect open.map(stream => stream.pattern) == [:strided(8192)]
+}
+
+// The patterns of the streams whose latest step was one of these reads.
+fn patterns_at(reader: Reader, starts: [Int]) -> List<Pattern> {
+  reader.streams().filter(stream => starts.has(stream.position)).map(stream => stream.pattern)
+}
+
+// Each scan moves in every round, and often they leave the stream no other place. The old jump is
+// mostly a multiple of the new one, or of a half or a third of it.
+test "a steady jump ends up as one stream that doesn't wait, whatever came before" (seed: u32) {
+  var rng = random.new(seed)
+  max_streams = rng.between(1, 8)
+  scans = if rng.chance(0.6) { max_streams - 1 } else { rng.below(max_streams) }
+  direction = if rng.chance(0.5) { 1 } else { -1 }
+  unit = direction * if rng.chance(0.5) { block } else { rng.between(2 * block, 4 * block) }
+  new_jump = unit * rng.between(1, 3)
+  old_jump = if rng.chance(0.8) { unit * rng.between(2, 12) } else { rng.between(-200, 200) }
+  var starts = run_of(5000 * block + rng.below(block), old_jump, 30)
+  starts.extend(run_of(starts[29] + new_jump, new_jump, 170))
+
+  var reader = reader_of(20_000, Settings { block_size: block, max_streams })
+  places = List.filled_by(scans, i => (10_000 + i * (i + 900)) * block)
+  for round, at in starts {
+    own_waits = waits_for(edit reader, [at], 1)
+    other_waits = waits_for(edit reader, places.map(place => place + round * block), 1)
+    expect own_waits == 0 or round < 70
+    expect other_waits == 0 or round < 20
+  }
+
+  pattern: Pattern = if new_jump == block {
+    :forward
+  } else if new_jump == -block {
+    :backward
+  } else {
+    :strided(new_jump)
+  }
+
+  expect patterns_at(reader, starts[100..]) == [pattern]
+}
+
+// At first each row is read from its far end, so its columns are streams of their own.
+test "streams that fall into step become one" {
+  (columns, jump) = (each(2..=4), each(3 * block, -50))
+  runs = List.filled_by(columns, i => run_of(5000 * block + i * jump, columns * jump, 80))
+  starts = interleaved(runs.reversed())[..30 * columns] + interleaved(runs)[30 * columns..]
+  var reader = reader_of(10_000)
+  _ = waits_for(edit reader, starts[..30 * columns], 1)
+  expect waits_for(edit reader, starts[30 * columns..], 1) == 0
+  expect patterns_at(reader, starts[60 * columns..]) == [:strided(jump)]
 }
