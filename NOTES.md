@@ -5,7 +5,6 @@
 - "Ahead of a waiting real request" is taken to be about the order in which requests are sent. A guess that's already on the disk isn't called back when a real request turns up.
 - "Fills a fixed set of buffers" is taken literally: every block is copied to its buffer when it arrives, even a guess that's never read. That copying is most of the package's running time. Reading straight from the simulated disk would give the same answers sooner, but wouldn't be read-ahead.
 - SPEC.md doesn't say what a count does when it's full. Each stops at 2^56, so that a statistic never ends a read. For bytes, that takes months of reading without a pause. The guessed, used and in-vain bytes stop together, so they still add up, and the waits avoided stop with them. Streams stop aging after 2^56 moves.
-- SPEC.md doesn't say how well a stream has to be recognized once it has been misjudged. A stride that halves, or whose reads cross another stream's, can be followed as two or three streams with a multiple of its jump. That costs waits only when the places run out, but then for as long as it lasts, so it's an exception to rule 4. It happened in about 1 in 80 generated mixes of crossing streams. The alternative is to merge such streams.
 - A stride is judged in bytes, so reading every tenth block at a varying offset gets no guesses. The alternative is to judge it in blocks too.
 
 ## Rules that must always hold
@@ -17,16 +16,18 @@
 6. The counts are honest: each guessed byte is used, fetched in vain or still ahead of me, and a read that waited is never called a wait avoided.
 7. No call of mine panics or hangs, given settings and offsets in their ranges, and enough memory.
 8. A stopped stream never keeps several guesses while a moving one, past its trial, can get none.
+9. A stream that keeps to a regular jump stops waiting, even when it had another jump before.
 
 ## Other rules that a user would notice
 Age is measured in *moves*, which are reads that go to another block than their stream was in. The numbers in brackets are for the default settings.
 - A read inside a recent one isn't a move while the buffers still have its blocks. If it needs the disk it's a move, unless it's inside a stream's latest step, and that had only one or two blocks.
 - Two reads in neighboring blocks start a forward or backward stream, and three evenly spaced ones start a strided stream. A stream isn't spotted if 4 × `max_streams` [32] moves come between its reads, not counting those of streams that are well under way.
 - A read that lands further along a stream's guesses continues that stream. If it skips by the same distance as its last step, that becomes its stride, even if it lands beyond the guesses.
+- Reads that keep to one steady jump end up as one stream with that jump, and not as streams with a multiple of it. A strided stream takes a shorter jump, in its own place, when other reads lead evenly along one of its steps. If there's only one such read, that has to happen twice running. Streams that fall into step become one within about 16 steps, and the rest stop.
 - A window opens at 2 blocks, and gains one for each guess that's used. A read that skips guesses halves it for each one.
 - A stream is late, and its window is halved, each time it stays still for more than `buffers` / 2 [256] moves, or 4 × `max_streams` if that's more. That's its *patience*. A window of 0 opens again when the stream takes a step in time.
 - A stream is on trial for its first three steps. After a few have stopped during their trial, new ones get no guesses until they pass it.
-- With no place free, a new stream replaces one that has been still for more than 4 × `max_streams` moves. If it has passed its trial, it can also replace one that hasn't.
+- With no place free, a new stream replaces one that has been still for more than 4 × `max_streams` moves. If it has passed its trial, it can also replace one that hasn't. But rather than replace one whose window is open, it takes the place of a strided stream of 16 steps or more that it carries on from.
 - The stream with the fewest guesses gets the next one.
 - A stream that has passed its trial, and has room in its window, isn't left with no guess for want of a buffer while one that's been still for longer has two or more. Of those, the one with the most gives up its furthest, whose block stays until its buffer is reused. If several go without, the one that moved last is served first.
 - If a block is pushed out while it's still being read, guesses give up a buffer. They get one back for every 4 guessed blocks that are used, and one every 64 moves.

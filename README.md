@@ -44,6 +44,9 @@ Both kinds of settings are optional.
 
 `DiskSettings` has `latency` (1 ms), `jitter` (none) and its `seed`, `bytes_per_second` for each request (200 million), and `depth`, the number of requests at once (8). With `keeps_log: true`, `reader.disk.log` lists every request.
 
+## What it can't spot
+- Where the reads of different streams cross and can't be told apart, a read may be taken for the wrong stream's, and the guess that follows may be wrong. That can go on for as long as two streams read the same or neighboring blocks.
+
 ## The demo and the benchmark
 `stet build demo/main.stet -o tmp/demo && tmp/demo` makes 2,000 reads of 512 bytes in each of several ways:
 

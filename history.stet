@@ -16,6 +16,8 @@ internal type Tick = Size
 // stream took them.
 internal data Sighting { pattern: Pattern, steps: Size, jump: Distance }
 
+internal data Move { read: Span, tick: Tick }
+
 data Entry { read: Span, tick: Tick, sighting: Sighting? }
 
 // The sighting for a read that follows this entry's by the pattern.
@@ -90,6 +92,33 @@ internal fn History.is_repeat(self, read: Span, now: Tick) -> Bool {
   }
 
   found
+}
+
+// Whether it may have forgotten a read that came after this tick.
+internal fn History.has_forgotten_since(self, tick: Tick) -> Bool {
+  oldest = if @next_slot < @capacity { @next_slot } else { @next_slot - @capacity }
+  oldest < @entries.size and @entries[oldest].tick > tick
+}
+
+// The reads that came after a move, and start between it and another read, in no particular order.
+internal fn History.moves_between(self, from: Move, to: Span) -> List<Move> {
+  var moves = List<Move>()
+  var near = @blocks.overlapping(
+    min(from.read.first_block, to.first_block),
+    max(from.read.first_block, to.first_block),
+  )
+  while near.next() is some(index) {
+    invariant every slot: Size {
+      if near.has(slot) { slot < @entries.size }
+    }
+
+    decreases ((1 << 56) - near.groups_done, near.found)
+
+    Entry { read, tick, .. } = @entries[index]
+    if tick > from.tick and read.is_between(from.read, to) { moves.push(Move { read, tick }) }
+  }
+
+  moves
 }
 
 // Returns the pattern that this read would continue. A neighbor is better evidence than a stride,

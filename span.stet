@@ -32,3 +32,13 @@ internal fn Span.is_long(self) -> Bool { @last_block - @first_block >= 2 }
 internal fn Span.covers(self, other: Span) -> Bool {
   (@first_block <= other.first_block) & (other.last_block <= @last_block)
 }
+
+// Whether it starts after one of the two and before the other.
+internal fn Span.is_between(self, a: Span, b: Span) -> Bool {
+  a.start < @start < b.start or b.start < @start < a.start
+}
+
+// Whether no block lies between the two.
+internal fn Span.adjoins(self, other: Span) -> Bool {
+  @first_block <= other.last_block + 1 and other.first_block <= @last_block + 1
+}

@@ -1,6 +1,6 @@
 // One run of reads that keeps to a pattern, and the blocks that have been guessed for it.
 import ./buffers { Buffers }
-import ./history { Sighting, Tick }
+import ./history { Move, Sighting, Tick }
 import ./pattern { Fit, Pattern }
 import ./span { Distance, Shift, Span }
 import ./tally { tally }
@@ -16,6 +16,9 @@ internal type Stream {
   internal readonly steps: Size,  // How many reads have followed the one that first showed it.
   internal readonly window: Window,
   internal readonly judged_at: Tick,  // When its window was last judged.
+
+  // Whether its last step passed over a read that was halfway along it, which may have been chance.
+  internal readonly is_suspect: Bool = false,
 
   // The guesses in the order that the stream should reach them. Each holds its buffer, so that a
   // fast stream can't push out a slow one's.
@@ -111,6 +114,8 @@ internal fn Stream.new(
   }
 }
 
+internal fn Stream.last_move(self) -> Move { Move { read: @last, tick: @moved_at } }
+
 // How many blocks have been guessed and not reached.
 internal fn Stream.lead(self) -> Size { @ahead.size }
 
@@ -156,8 +161,15 @@ internal proof fn fits_only_in_reach(stream: Stream, read: Span) {
   claim stream.reach().0 <= read.last_block and read.first_block <= stream.reach().1
 }
 
-// Moves on to a read that fits as the next step or a further one.
-internal fn Stream.advance(edit self, read: Span, now: Tick, edit buffers: Buffers) {
+// Moves on to a read that fits as the next step or a further one. `run` is the shorter steps by
+// which other reads led there, if they did.
+internal fn Stream.advance(
+  edit self,
+  read: Span,
+  now: Tick,
+  edit buffers: Buffers,
+  run: Sighting? = none,
+) {
   proved require read.is_cut_by(@shift) and @holds_its_guesses(buffers)
   claim if (old self).is_skipped_by(read) {
     @window.size <= old @window.size / 2
@@ -170,11 +182,20 @@ internal fn Stream.advance(edit self, read: Span, now: Tick, edit buffers: Buffe
 
   (used, unused) = @pass_guesses(read, edit buffers)
 
-  // Skipping by the same distance twice means that the stream really has that stride.
-  jump = read.start - @last.start
-  if jump == @last_jump and @pattern.fit(@last, read) is :further {
+  var pattern = @pattern, jump = read.start - @last.start
+  if run is some(shorter) and (shorter.steps >= 2 or @is_suspect) {
+    (pattern, jump) = (shorter.pattern, shorter.jump)
+  } else if jump == @last_jump and @pattern.fit(@last, read) is :further {
+    // Skipping by the same distance twice means that the stream really has that stride.
+    pattern = :strided(jump)
+  }
+
+  // A step to the next block had no room for another move, so it doesn't clear the stream.
+  is_suspect = run is not none or (@is_suspect and @last.adjoins(read))
+  @is_suspect = is_suspect and pattern == @pattern
+  if pattern != @pattern {
     @keep_guesses(0, edit buffers)
-    @pattern = :strided(jump)
+    @pattern = pattern
   }
 
   @last = read

@@ -7,6 +7,7 @@ import ./disk { Positive }
 import ./history { History, Sighting, Tick }
 import ./pattern { Fit, Pattern }
 import ./ranges { Ranges }
+import ./runs { run_between }
 import ./span { Shift, Span }
 import ./stream { Stream, fits_only_in_reach }
 import ./tally { tally }
@@ -24,6 +25,14 @@ const trial_steps = 3
 // up, a new stream gets no guesses until it has passed.
 const wary_doubt = 2
 const max_doubt = 3
+
+// Streams that share one stride between them don't wait, so there's no hurry to find them. Each
+// looks at the others once in this many steps.
+const steps_to_compare = 16
+
+// While a table's columns are being learned, each row looks like a column that has changed its
+// jump. A stream with this many steps is past that.
+const established_steps = 16
 
 const never_due = Int.max_value()
 
@@ -301,20 +310,40 @@ fn Tracker.follow(edit self, index: Size, read: Span, edit buffers: Buffers) {
   claim @has_only_moved_to(read, old self)
   claim is_fair_step((old @streams)[index], read, @streams[index].window.size)
 
+  run = @run_from(@streams[index], read)
   proof one_holds(@streams, buffers, index)
   edit stream = @streams[index]
+  is_out_of_sight = stream.pattern is :strided(_) and @history.has_forgotten_since(stream.moved_at)
 
   // The window is shut, but a guess made at the last step would have been used in time.
   deserves_window = stream.window.size == 0 and @now - stream.moved_at <= @patience
   stream.leave_blocks(edit buffers)
-  stream.advance(read, @now, edit buffers)
+  stream.advance(read, @now, edit buffers, run)
   if deserves_window and stream.steps >= trial_steps { stream.reopen() }
   if stream.steps == trial_steps and @doubt > 0 { @doubt -= 1 }
 
   // A young stream may have been misjudged. It could be the first reads of several evenly spaced
-  // streams, or of a short stride.
-  if stream.steps < @max_streams { @history.remember(read, @now) }
+  // streams, or of a short stride. So may one whose step took too long for a run to be traced.
+  if stream.steps < @max_streams or is_out_of_sight { @history.remember(read, @now) }
   @note_step(index, edit buffers)
+}
+
+// Looks for reads that have led evenly from a strided stream's last step to this one.
+fn Tracker.run_from(self, stream: Stream, read: Span) -> Sighting? {
+  if stream.pattern is :forward | :backward { return none }
+
+  var moves = @history.moves_between(stream.last_move(), read)
+  if stream.is_suspect or stream.steps % steps_to_compare == 0 {
+    for other in @streams {
+      if other.moved_at > stream.moved_at and other.last.is_between(stream.last, read) {
+        moves.push(other.last_move())
+      }
+    }
+  }
+
+  if moves.is_empty() { return none }
+  moves.sort_by(move => move.tick)
+  run_between(stream.last, moves, read)
 }
 
 fn Tracker.note_step(edit self, index: Size, edit buffers: Buffers) {
@@ -395,6 +424,7 @@ fn Tracker.start_stream(edit self, sighting: Sighting, read: Span, edit buffers:
     @streams.push(stream)
   } else {
     index = @place_to_take(has_passed) else return false
+    if @streams[index].window.size > 0 { index = @stream_before(read, sighting.pattern) else index }
     proof one_holds(@streams, buffers, index)
     @streams[index].leave_blocks(edit buffers)
     @streams[index].keep_guesses(0, edit buffers)
@@ -420,6 +450,16 @@ fn Tracker.place_to_take(self, has_passed: Bool) -> Size? {
   }
 
   found
+}
+
+// Finds a stream that seems to have changed to this pattern, and come to this read. Its place is
+// taken before that of one that may only be slow.
+fn Tracker.stream_before(self, read: Span, pattern: Pattern) -> Size? {
+  claim if result is some(index) { index < @streams.size }
+
+  @streams.find_where(
+    stream => stream.steps >= established_steps and @run_from(stream, read)?.pattern == pattern
+  )
 }
 
 // Of the streams that want a guess, finds the one with the fewest, which will run out soonest.

@@ -74,3 +74,50 @@ test "streams that fall into step become one" {
   expect waits_for(edit reader, starts[30 * columns..], 1) == 0
   expect patterns_at(reader, starts[60 * columns..]) == [:strided(jump)]
 }
+
+test "slow scans keep their places while a stride changes" {
+  (old_jump, new_jump) = each((81_920, 8192), (16_384, 20_000), (16_384, -8192), (40_960, 4096))
+  var reader = large_reader(), scan_waits = 0
+  strided =
+    run_of(8 << 20, old_jump, 181) + run_of((8 << 20) + 180 * old_jump + new_jump, new_jump, 300)
+  for round, at in strided {
+    own_waits = waits_for(edit reader, [at], 64)
+    expect own_waits == 0 or round < 200
+    waits = waits_for(
+      edit reader,
+      run_of(0, 1, 7).map(i => ((40 + i * (i + 1) / 2) << 20) + round * 64),
+      64,
+    )
+    if round >= 180 { scan_waits += waits }
+  }
+
+  expect scan_waits == 0
+}
+
+test "a stride that shortens is found among as many stray reads as a new one would be" {
+  (parts, strays) = (each(2..=5), each(10, 20, 28))
+  var reader = large_reader(), rng = random.new(1)
+  for round, at in run_of(0, parts * 10_000, 20) + run_of(20 * parts * 10_000, 10_000, 60) {
+    expect waits_for(edit reader, [at], 1) == 0 or round < 50
+    _ = waits_for(edit reader, List.filled_by(strays, _ => rng.between(8 << 20, 63 << 20)), 1)
+  }
+}
+
+test "one stray read halfway along a step doesn't change a stream's jump" {
+  var reader = large_reader()
+  _ = waits_for(edit reader, run_of(0, 40_000, 51) + [50 * 40_000 + 20_000, 51 * 40_000], 1)
+  expect reader.streams().map(stream => (stream.pattern, stream.lead)) == [(:strided(40_000), 32)]
+}
+
+// Only every second or third of its old steps leaves a block out.
+test "a stride of under two blocks that halves becomes a scan" {
+  (jump, pattern) =
+    each((5120, Pattern.forward), (6144, Pattern.forward), (-6144, Pattern.backward))
+  var reader = large_reader(Settings { max_streams: 1 })
+  _ = waits_for(
+    edit reader,
+    run_of(8 << 20, jump, 100) + run_of((8 << 20) + 100 * jump, jump / 2, 20),
+    1,
+  )
+  expect reader.streams().map(stream => stream.pattern) == [pattern]
+}

@@ -30,6 +30,7 @@ type Stream {
   judged_at: Int,
   steps: Int,
   window: Int,
+  is_suspect: Bool = false,
   ahead: List<Int> = [],  // The blocks that have been guessed, nearest first.
 }
 
@@ -333,19 +334,26 @@ fn PlainReader.follow(edit self, index: Int, read: Span) {
   for block in reached { _ = @touch(block) }
   @followed[index].ahead.remove_range(0, reached.size)
 
-  jump = read.start - before.last.start
-  if jump == before.last_jump and before.fit(read) is :further {
-    @keep_guesses(index, 0)
-    @followed[index].pattern = :strided(jump)
+  var jump = read.start - before.last.start, pattern = before.pattern
+  if jump == before.last_jump and before.fit(read) is :further { pattern = :strided(jump) }
+  run = @run_from(before, read)
+  if run is some(found) and found.steps + Int(before.is_suspect) >= 2 {
+    (pattern, jump) = (found.pattern, found.jump)
   }
 
+  if pattern != before.pattern { @keep_guesses(index, 0) }
+
+  is_gapless = max(read.first, before.last.first) <= min(read.last, before.last.last) + 1
   steps = before.steps + 1
   @followed[index] = Stream {
     ..@followed[index],
+    pattern,
     last: read,
     last_jump: jump,
     moved_at: @tick,
     steps,
+    is_suspect: pattern == before.pattern
+      and (run is not none or (before.is_suspect and is_gapless)),
   }
 
   @judge(index, used, unused: reached.size - used)
@@ -354,7 +362,42 @@ fn PlainReader.follow(edit self, index: Int, read: Span) {
   }
 
   if steps == 3 { @doubt = max(@doubt - 1, 0) }
-  if steps < @settings.max_streams { @history.push(Entry { read, tick: @tick, sighting: none }) }
+  is_out_of_sight = before.pattern is :strided(_)
+    and @history.last_items(@memory()).count(entry => entry.tick > before.moved_at) == @memory()
+  if steps < @settings.max_streams or is_out_of_sight {
+    @history.push(Entry { read, tick: @tick, sighting: none })
+  }
+}
+
+// Tries every pattern that a read since the stream's last step could have begun.
+fn PlainReader.run_from(self, stream: Stream, read: Span) -> Sighting? {
+  if stream.pattern is :forward | :backward { return none }
+
+  var moves = @history.last_items(@memory()).map(entry => (entry.tick, entry.read))
+  if stream.is_suspect or stream.steps % 16 == 0 {
+    moves.extend(@followed.map(s => (s.moved_at, s.last)))
+  }
+
+  (low, high) = (min(stream.last.start, read.start), max(stream.last.start, read.start))
+  between = moves
+    .filter(((tick, other)) => tick > stream.moved_at and low < other.start < high)
+    .sorted_by(move => move.0)
+    .map(move => move.1)
+
+  var patterns: List<Pattern> = [:forward, :backward]
+  for other in between { patterns.push(:strided(other.start - stream.last.start)) }
+  for pattern in patterns.filter(p => fit_of(p, stream.last, read) is :further) {
+    var last = stream.last, steps = 0
+    for other in between {
+      if fit_of(pattern, last, other) is :next { (last, steps) = (other, steps + 1) }
+    }
+
+    if fit_of(pattern, last, read) is :next | :same_place {
+      return Sighting { pattern, steps, jump: read.start - last.start }
+    }
+  }
+
+  none
 }
 
 fn PlainReader.judge(edit self, index: Int, used: Int, unused: Int) {
@@ -391,7 +434,9 @@ fn PlainReader.start_stream(edit self, sighting: Sighting, read: Span) {
   }
 
   gives_way = @followed.map(s => @tick - s.moved_at > @memory() or (steps >= 3 and s.steps < 3))
-  index = @places().filter(i => gives_way[i]).min_by(i => @followed[i].moved_at) else return
+  stillest = @places().filter(i => gives_way[i]).min_by(i => @followed[i].moved_at) else return
+  before = @followed.find_where(s => s.steps >= 16 and @run_from(s, read)?.pattern == pattern)
+  index = if @followed[stillest].window == 0 { stillest } else { before else stillest }
   @keep_guesses(index, 0)
   @followed[index] = stream
 }

@@ -59,6 +59,7 @@ test "any workload gets the plain version's answers" (seed: u32) {
     edit cursor = cursors[rng.below(cursors.size)]
     cursor.at += cursor.jump * if rng.chance(0.1) { rng.below(4) } else { 1 }
     if rng.chance(0.01) { cursor.jump *= 2 }
+    if rng.chance(0.03) and cursor.jump.abs() >= 3 { cursor.jump /= rng.between(2, 3) }
     if not 0 <= cursor.at < file_size or rng.chance(0.02) {
       cursor = new_cursor(edit rng, file_size, block_size)
     }
