@@ -1,5 +1,7 @@
 // Reads that are evenly spaced in blocks, but not in bytes.
-import ./helpers { large_reader, waits_for }
+import random
+import readahead { Reader, Settings, SimulatedDisk }
+import ./helpers { block, large_reader, reader_of, run_of, waits_for }
 
 test "a record from every tenth block is fetched ahead, whatever its offset" {
   var reader = large_reader(), starts = List.filled_by(1000, i => i * 40_960 + 37 * i * i % 4000)
@@ -7,4 +9,64 @@ test "a record from every tenth block is fetched ahead, whatever its offset" {
   if jump < 0 { starts.reverse() }
   expect waits_for(edit reader, starts, 64) <= 8
   expect reader.streams().any(stream => stream.pattern == :strided(jump))
+}
+
+// Some of these look evenly spaced in bytes for a while.
+type Offsets = scattered | two_slots | rising | falling
+
+fn pages_from(edit rng: random.Rng, first: Int, jump: Int, count: Size) -> List<Int> {
+  (offsets, slope) = (Offsets.all[rng.below(4)], rng.between(1, 5))
+  List.filled_by(
+    count,
+    i => first + i * jump + match offsets {
+      :scattered => rng.below(block)
+      :two_slots => rng.below(2) * slope
+      :rising => i * slope % block
+      :falling => (-i * slope).floor_mod(block)
+    },
+  )
+}
+
+// Each scan moves in every round, and often they leave the stream no other place. Before it keeps
+// to its jump it has another, in bytes or in blocks, which is often a multiple of it.
+test "any jump in blocks stops waiting, whatever came before" (seed: u32) {
+  var rng = random.new(seed)
+  max_streams = rng.between(1, 8)
+  scans = if rng.chance(0.5) { max_streams - 1 } else { rng.below(max_streams) }
+  jump = rng.between(2, 12) * if rng.chance(0.5) { block } else { -block }
+  old_jump = if rng.chance(0.6) { jump * rng.between(1, 5) } else { rng.between(-12, 12) * block }
+  (first, count) = (5000 * block, rng.below(30))
+  var starts = if rng.chance(0.5) {
+    run_of(first, old_jump, count)
+  } else {
+    pages_from(edit rng, first, old_jump, count)
+  }
+
+  starts.extend(pages_from(edit rng, first + count * old_jump, jump, 200 - count))
+
+  var reader = reader_of(20_000, Settings { block_size: block, max_streams })
+  places = List.filled_by(scans, i => (10_000 + i * (i + 900)) * block)
+  for round, at in starts {
+    own_waits = waits_for(edit reader, [at], 1)
+    other_waits = waits_for(edit reader, places.map(place => place + round * block), 1)
+    expect own_waits == 0 or round < 100
+    expect other_waits == 0 or round < 20
+  }
+
+  found = reader.streams().filter(stream => starts[150..].has(stream.position))
+  expect found.map(stream => stream.pattern) == [:strided(jump)]
+}
+
+test "reads at random places fetch little in vain" {
+  var reader = large_reader(), rng = random.new(each(1..=3))
+  _ = waits_for(edit reader, List.filled_by(4000, _ => rng.below(16 << 20)), 64)
+  counts = reader.close()
+  expect counts.bytes_in_vain * 50 <= counts.bytes_fetched
+}
+
+test "README.md's example, whose jump is regular only in bytes, prints what it says" {
+  var reader = Reader.new(SimulatedDisk.new(List.filled_by(1 << 20, i => u8.wrap(i))))
+  _ = waits_for(edit reader, run_of(0, 10_000, 105), 512)
+  counts = reader.close()
+  expect (counts.waits, counts.waits_avoided, counts.bytes_in_vain) == (3, 102, 0)
 }
