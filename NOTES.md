@@ -5,7 +5,6 @@
 - "Ahead of a waiting real request" is taken to be about the order in which requests are sent. A guess that's already on the disk isn't called back when a real request turns up.
 - "Fills a fixed set of buffers" is taken literally: every block is copied to its buffer when it arrives, even a guess that's never read. That copying is most of the package's running time. Reading straight from the simulated disk would give the same answers sooner, but wouldn't be read-ahead.
 - SPEC.md doesn't say what a count does when it's full. Each stops at 2^56, so that a statistic never ends a read. For bytes, that takes months of reading without a pause. The guessed, used and in-vain bytes stop together, so they still add up, and the waits avoided stop with them. Streams stop aging after 2^56 moves.
-- A stride is judged in bytes, so reading every tenth block at a varying offset gets no guesses. The alternative is to judge it in blocks too.
 
 ## Rules that must always hold
 1. Every read gives me exactly the bytes in the file.
@@ -16,12 +15,14 @@
 6. The counts are honest: each guessed byte is used, fetched in vain or still ahead of me, and a read that waited is never called a wait avoided.
 7. No call of mine panics or hangs, given settings and offsets in their ranges, and enough memory.
 8. A stopped stream never keeps several guesses while a moving one, past its trial, can get none.
-9. A stream that keeps to a regular jump stops waiting, even when it had another jump before.
+9. A stream that keeps to a regular jump, in bytes or in blocks, stops waiting, even when it had another jump before.
 
 ## Other rules that a user would notice
 Age is measured in *moves*, which are reads that go to another block than their stream was in. The numbers in brackets are for the default settings.
 - A read inside a recent one isn't a move while the buffers still have its blocks. If it needs the disk it's a move, unless it's inside a stream's latest step, and that had only one or two blocks.
 - Two reads in neighboring blocks start a forward or backward stream, and three evenly spaced ones start a strided stream. A stream isn't spotted if 4 × `max_streams` [32] moves come between its reads, not counting those of streams that are well under way.
+- Reads that start in evenly spaced blocks, two or more apart, are a strided stream too, whatever their offsets. It starts with the fourth, which is the first step of its trial. If that runs over into another block, it starts with the next that doesn't, or after 2 × `max_streams` [16] steps. `streams()` gives its jump as that many blocks, in bytes, and only the block that each read starts in is guessed. Reads that run over so often that they leave few blocks out are followed as forward or backward.
+- Reads that are evenly spaced in bytes are followed in bytes. Such a stream changes to blocks when a read keeps to its jump only in blocks, unless its steps have gone different numbers of blocks. It changes back when a read keeps to its last jump only in bytes, or once it has kept to a jump in bytes for most of its life, or to one offset for five reads.
 - A read that lands further along a stream's guesses continues that stream. If it skips by the same distance as its last step, that becomes its stride, even if it lands beyond the guesses.
 - Reads that keep to one steady jump end up as one stream with that jump, and not as streams with a multiple of it. A strided stream takes a shorter jump, in its own place, when other reads lead evenly along one of its steps. If there's only one such read, that has to happen twice running. Streams that fall into step become one within about 16 steps, and the rest stop.
 - A window opens at 2 blocks, and gains one for each guess that's used. A read that skips guesses halves it for each one.

@@ -44,8 +44,11 @@ Both kinds of settings are optional.
 
 `DiskSettings` has `latency` (1 ms), `jitter` (none) and its `seed`, `bytes_per_second` for each request (200 million), and `depth`, the number of requests at once (8). With `keeps_log: true`, `reader.disk.log` lists every request.
 
-## What it can't spot
-- Where the reads of different streams cross and can't be told apart, a read may be taken for the wrong stream's, and the guess that follows may be wrong. That can go on for as long as two streams read the same or neighboring blocks.
+## What's spotted, and what isn't
+A jump may be regular in bytes, or in whole blocks, as when you read one record from every tenth page at any offset. A stream that changes its jump is followed at the new one.
+- A jump that's regular in neither bytes nor blocks isn't spotted.
+- If a jump is regular only in blocks, a read that runs over into a block that wasn't guessed may wait.
+- Where the reads of different streams cross and can't be told apart, a read may be taken for the wrong stream's, and the guess that follows may be wrong. That can go on for as long as two streams read the same or neighboring blocks. Columns of a table that are evenly spaced in blocks, even for a while, may be taken for one stream.
 
 ## The demo and the benchmark
 `stet build demo/main.stet -o tmp/demo && tmp/demo` makes 2,000 reads of 512 bytes in each of several ways:
@@ -57,7 +60,7 @@ backward             250 (255 ms)        3 (2 ms)      247          128
 strided            2000 (2042 ms)    285 (191 ms)     1715           60
 all three in turn    834 (851 ms)     107 (27 ms)      727          104
 short runs           367 (374 ms)    357 (364 ms)       10           68
-scattered          1799 (1836 ms)  1800 (1837 ms)        0           24
+scattered          1799 (1836 ms)  1800 (1837 ms)        0           32
 ```
 
 Guesses aren't free. A run that ends leaves up to a window of them unused, so runs of 5 to 32 blocks fetch about twice what they read. On a disk of depth 1, with a caller that never pauses, there's nothing to gain, and runs of 5 blocks take 40% longer.

@@ -2,19 +2,19 @@
 // needn't be next to each other here, which is how interleaved streams are told apart.
 import masks
 import ./disk { Positive }
-import ./pattern { Jump, Pattern }
+import ./pattern { Pattern, stride_in_blocks, stride_in_bytes }
 import ./ranges { Ranges }
-import ./slot_index { SlotIndex }
-import ./span { Distance, Span }
+import ./span { Gap, Span }
 import ./tally { tally }
+import ./trail { Trail }
 
 // A tick is a read that moved to another block. Ticks are the clock by which things grow old, so
 // that a stream of tiny reads doesn't age the others any faster than one of whole blocks.
 internal type Tick = Size
 
-// A read seems to continue a pattern, by this jump. So did the `steps` reads before it, though no
-// stream took them.
-internal data Sighting { pattern: Pattern, steps: Size, jump: Distance }
+// A read seems to continue a pattern, across this gap. So did the `steps` reads before it, though
+// no stream took them.
+internal data Sighting { pattern: Pattern, steps: Size, gap: Gap }
 
 internal data Move { read: Span, tick: Tick }
 
@@ -28,25 +28,19 @@ fn Entry.followed_by(self, read: Span, pattern: Pattern) -> Sighting {
     0
   }
 
-  Sighting { pattern, steps, jump: read.start - @read.start }
+  Sighting { pattern, steps, gap: @read.gap_to(read) }
 }
 
-// The entries and the trail are both rings. The trail goes back twice as far, with only where each
-// read started and when, so that a stride can be traced back.
+// The entries are a ring. The trails go back twice as far, so that a stride can be traced back.
 internal type History {
   internal readonly capacity: Positive,
   entries: List<Entry> = [],
+  next_slot: Size = 0,
   blocks: Ranges = Ranges.new(),  // Those of each entry's read.
-  trail: SlotIndex<Tick>,
-  next_slot: Size = 0,  // In the trail.
-  is_trail_full: Bool = false,
+  starts: Trail,
+  bases: Trail,
 }
-  claim @trail.size() == 2 * @capacity and @next_slot < @trail.size()
-  claim every slot in 0..@trail.size() { @trail.has(slot) == (@is_trail_full or slot < @next_slot) }
-  claim every slot in 0..@trail.size() {
-    0 <= @trail.key_of(slot) <= 1 << 56 or not @trail.has(slot)
-  }
-  claim @entries.size == if @is_trail_full { @capacity } else { min(@next_slot, @capacity) }
+  claim @next_slot < @capacity and (@entries.size == @capacity or @entries.size == @next_slot)
   claim every slot: Size {
     if @blocks.is_set(slot) { slot < @entries.size }
   }
@@ -54,25 +48,19 @@ internal type History {
 internal fn History.new(capacity: Positive) -> History {
   claim result.capacity == capacity
 
-  // Each search for a stride looks up as many absent starts as there are entries, so few of the
-  // chains may be in use.
-  History { capacity, trail: SlotIndex.new(2 * capacity, chains: 16 * capacity, _ => Tick(0)) }
+  History { capacity, starts: Trail.new(2 * capacity), bases: Trail.new(2 * capacity) }
 }
 
 internal fn History.remember(edit self, read: Span, now: Tick, sighting: Sighting? = none) {
   claim @capacity == old @capacity
 
   slot = @next_slot
-  index = if slot < @capacity { slot } else { slot - @capacity }
   entry = Entry { read, tick: now, sighting }
-  if index == @entries.size { @entries.push(entry) } else { @entries[index] = entry }
-  @blocks.set(index, read.first_block, read.last_block)
-
-  if @is_trail_full { @trail.remove(slot) }
-  @trail.add(slot, read.start)
-  @trail.at(slot) = now
-  @next_slot = slot + 1
-  if @next_slot == @trail.size() { (@next_slot, @is_trail_full) = (0, true) }
+  if slot == @entries.size { @entries.push(entry) } else { @entries[slot] = entry }
+  @blocks.set(slot, read.first_block, read.last_block)
+  @next_slot = if slot + 1 < @capacity { slot + 1 } else { 0 }
+  @starts.add(read.start, now)
+  @bases.add(read.base, now)
 }
 
 // Whether the read stays in the blocks of a recent one. An old entry doesn't count, or a second
@@ -96,8 +84,7 @@ internal fn History.is_repeat(self, read: Span, now: Tick) -> Bool {
 
 // Whether it may have forgotten a read that came after this tick.
 internal fn History.has_forgotten_since(self, tick: Tick) -> Bool {
-  oldest = if @next_slot < @capacity { @next_slot } else { @next_slot - @capacity }
-  oldest < @entries.size and @entries[oldest].tick > tick
+  @next_slot < @entries.size and @entries[@next_slot].tick > tick
 }
 
 // The reads that came after a move, and start between it and another read, in no particular order.
@@ -122,8 +109,11 @@ internal fn History.moves_between(self, from: Move, to: Span) -> List<Move> {
 }
 
 // Returns the pattern that this read would continue. A neighbor is better evidence than a stride,
-// since evenly spaced streams that take turns look like a stride too.
-internal fn History.spot(self, read: Span) -> Sighting? { @neighbor(read) else @stride(read) }
+// since evenly spaced streams that take turns look like a stride too. One in bytes says more than
+// one in blocks.
+internal fn History.spot(self, read: Span) -> Sighting? {
+  @neighbor(read) else @stride(read, in_blocks: false) else @stride(read, in_blocks: true)
+}
 
 // Looks for the latest read that this one carries on from.
 fn History.neighbor(self, read: Span) -> Sighting? {
@@ -151,10 +141,11 @@ fn History.neighbor(self, read: Span) -> Sighting? {
 // Looks for earlier reads that are evenly spaced with this one. When several streams have the same
 // jump, as a table's columns do, its rows and diagonals are evenly spaced too. But those soon reach
 // an edge, so the stride with the most reads wins, and of those the one with the shortest jump.
-fn History.stride(self, read: Span) -> Sighting? {
+inline fn History.stride(self, read: Span, in_blocks: Bool) -> Sighting? {
+  trail = if in_blocks { @bases } else { @starts }
   var found: Sighting? = none, best_rank = (0, 0)
   for first in 0..@entries.size by 64 {
-    var hopefuls = @may_have_stride(@entries[first..].first_items(64), read)
+    var hopefuls = may_have_stride(trail, @entries[first..].first_items(64), read, in_blocks)
     while hopefuls != 0 {
       invariant every k in 0..64 {
         if has_bit(hopefuls, k) { first + k < @entries.size }
@@ -162,12 +153,19 @@ fn History.stride(self, read: Span) -> Sighting? {
 
       entry = @entries[first + masks.first_set_bit(hopefuls)]
       hopefuls = masks.clear_first_set_bit(hopefuls)
-      jump = Jump.of(read.start - entry.read.start) else continue
-      earlier = @reads_before(entry, jump)
-      if earlier == 0 or entry.read.covers(read) { continue }
+      from = place_of(entry.read, in_blocks)
+      jump = place_of(read, in_blocks) - from
+      earlier = trail.reads_before(from, entry.tick, jump)
       rank = (earlier, -jump.abs())
-      if rank > best_rank {
-        (found, best_rank) = (entry.followed_by(read, :strided(jump)), rank)
+      if earlier == 0 or entry.read.covers(read) or rank <= best_rank { continue }
+      stride = if in_blocks {
+        stride_in_blocks(entry.read, read)
+      } else {
+        stride_in_bytes(entry.read, read)
+      }
+
+      if stride is some(pattern) {
+        (found, best_rank) = (entry.followed_by(read, pattern), rank)
       }
     }
   }
@@ -175,9 +173,13 @@ fn History.stride(self, read: Span) -> Sighting? {
   found
 }
 
+inline fn place_of(read: Span, in_blocks: Bool) -> Size {
+  if in_blocks { read.base } else { read.start }
+}
+
 // Returns a bit for each entry, which is clear if no read on the trail is a jump before it. That
 // rules out nearly all of them, without a branch for each.
-fn History.may_have_stride(self, entries: [Entry], read: Span) -> u64 {
+inline fn may_have_stride(trail: Trail, entries: [Entry], read: Span, in_blocks: Bool) -> u64 {
   require entries.size <= 64
   claim every k in entries.size..64 { not has_bit(result, k) }
 
@@ -185,22 +187,9 @@ fn History.may_have_stride(self, entries: [Entry], read: Span) -> u64 {
   for at, entry in reverse entries {
     invariant every k in entries.size - at..64 { not has_bit(bits, k) }
 
-    bits = (bits <<% 1) | u64(@trail.may_have(2 * entry.read.start - read.start))
+    before = 2 * place_of(entry.read, in_blocks) - place_of(read, in_blocks)
+    bits = (bits <<% 1) | u64(trail.may_have(before))
   }
 
   bits
-}
-
-// Counts the reads that led up to an entry's by steps of this jump.
-fn History.reads_before(self, entry: Entry, jump: Jump) -> Int {
-  var count = 0, start: Int = entry.read.start, tick = entry.tick
-  while @trail.find(start - jump) is some(slot) and @trail.at(slot) < tick {
-    decreases tick
-
-    count += 1
-    start -= jump
-    tick = @trail.at(slot)
-  }
-
-  count
 }

@@ -23,7 +23,8 @@ test "three evenly spaced reads show a stride, if they come in order" {
   expect history_of([100, 5000, 137, 9999]).spot(byte_at(174))?.pattern == :strided(37)
   expect history_of([174, 5000, 137, 9999]).spot(byte_at(100))?.pattern == :strided(-37)
   expect history_of([137, 100]).spot(byte_at(174)) is none
-  expect history_of([100, 137]).spot(byte_at(175)) is none
+  expect history_of([100, 137]).spot(byte_at(175))?.pattern == :paged(36)
+  expect history_of([100, 137]).spot(byte_at(176)) is none
 }
 
 test "evenly spaced streams aren't mistaken for one stride" {

@@ -1,12 +1,23 @@
 // The ways in which a stream moves through a file, and what each one predicts.
-import ./span { Shift, Span }
+import ./span { Distance, Shift, Span }
 
 // The distance in bytes from the start of one read to the start of the next.
 pub type Jump = Int where it != 0 and -(1 << 56) <= it <= 1 << 56
 
 // Forward and backward are judged in whole blocks, so their reads may differ in size, overlap or
-// leave small gaps. A stride is judged in bytes, so it needn't be a multiple of the block size.
-pub type Pattern = forward | backward | strided(Jump)
+// leave small gaps. A stride is judged in bytes, so it needn't be a multiple of the block size. A
+// paged stream is judged by the blocks that its reads start in, whatever their offsets there.
+internal type Pattern = forward | backward | strided(Jump) | paged(Jump)
+
+// The strides that lead from one read to the other, in bytes and in blocks.
+internal fn stride_in_bytes(from: Span, to: Span) -> Pattern? {
+  :strided(try Jump.of(to.start - from.start))
+}
+
+internal fn stride_in_blocks(from: Span, to: Span) -> Pattern? {
+  if (to.first_block - from.first_block).abs() < 2 { return none }
+  :paged(try Jump.of(to.base - from.base))
+}
 
 // How a read relates to the one before it in a stream. It may touch no other block, be the step
 // that the pattern predicts, or be a later step.
@@ -20,12 +31,14 @@ internal fn Pattern.fit(self, last: Span, read: Span) -> Fit {
     :forward => if read.first_block <= last.last_block + 1 { :next } else { :further }
     :backward if read.last_block > last.last_block => :unrelated
     :backward => if read.last_block >= last.first_block - 1 { :next } else { :further }
-    :strided(jump) => {
-      moved = read.start - last.start
-      if moved == jump { return :next }
-      if moved % jump == 0 and moved / jump > 1 { :further } else { :unrelated }
-    }
+    :strided(jump) => fit_of_stride(jump, moved: read.start - last.start)
+    :paged(jump) => fit_of_stride(jump, moved: read.base - last.base)
   }
+}
+
+fn fit_of_stride(jump: Jump, moved: Distance) -> Fit {
+  if moved == jump { return :next }
+  if moved % jump == 0 and moved / jump > 1 { :further } else { :unrelated }
 }
 
 // Whether the stream moves toward the end of the file.
@@ -33,7 +46,7 @@ internal fn Pattern.rises(self) -> Bool {
   match self {
     :forward => true
     :backward => false
-    :strided(jump) => jump > 0
+    :strided(jump) | :paged(jump) => jump > 0
   }
 }
 
@@ -52,6 +65,7 @@ internal fn Pattern.step_block(self, last: Span, shift: Shift) -> Int {
     :forward => last.last_block + 1
     :backward => last.first_block - 1
     :strided(jump) => (last.start + jump) >> shift
+    :paged(jump) => (last.base + jump) >> shift
   }
 }
 
@@ -61,7 +75,7 @@ internal fn Pattern.is_before(self, a: Int, b: Int) -> Bool {
 }
 
 // Returns the first block past `block` that the reads after `last` will touch, if they keep to the
-// pattern. It may be outside the file.
+// pattern. It may be outside the file. Of a paged stream's reads, only the first block is known.
 internal fn Pattern.block_after(self, last: Span, block: Size, shift: Shift) -> Int {
   proved require last.is_cut_by(shift) and block << shift <= 1 << 56
   proved require not @is_before(block, @far_block(last))
@@ -70,15 +84,21 @@ internal fn Pattern.block_after(self, last: Span, block: Size, shift: Shift) -> 
   match self {
     :forward => block + 1
     :backward => block - 1
-    :strided(jump) if jump > 0 => {
-      // It takes this many jumps for a read to end beyond the block.
-      jumps = (((block + 1) << shift) - last.end) / jump + 1
-      max(block + 1, (last.start + jumps * jump) >> shift)
-    }
-    :strided(jump) => {
-      // It takes this many for a read to start before the block.
-      jumps = (last.start - (block << shift)) / -jump + 1
-      min(block - 1, (last.end - 1 + jumps * jump) >> shift)
-    }
+    :strided(jump) => block_after_jumps(jump, last.start, last.end, block, shift)
+    :paged(jump) => block_after_jumps(jump, last.base, last.base + 1, block, shift)
+  }
+}
+
+inline fn block_after_jumps(jump: Jump, start: Size, end: Size, block: Size, shift: Shift) -> Int {
+  proved require block << shift <= 1 << 56
+
+  if jump > 0 {
+    // It takes this many jumps for a read to end beyond the block.
+    jumps = (((block + 1) << shift) - end) / jump + 1
+    max(block + 1, (start + jumps * jump) >> shift)
+  } else {
+    // It takes this many for a read to start before the block.
+    jumps = (start - (block << shift)) / -jump + 1
+    min(block - 1, (end - 1 + jumps * jump) >> shift)
   }
 }

@@ -18,8 +18,11 @@ pub type SimulatedDisk = disk.SimulatedDisk
 pub type DiskSettings = disk.DiskSettings
 pub type Request = disk.Request
 pub type Purpose = disk.Purpose
-pub type Pattern = pattern.Pattern
 pub type Jump = pattern.Jump
+
+// Forward and backward are judged in whole blocks. A stride's jump is in bytes, even if its reads
+// are evenly spaced only in blocks.
+pub type Pattern = forward | backward | strided(Jump)
 
 pub type BlockSize = Size where it.is_power_of_two()
 
@@ -180,7 +183,11 @@ pub fn Reader.streams(self) -> List<StreamInfo> {
   claim every stream in result { stream.lead <= stream.window <= @fetcher.tracker.max_window }
 
   @fetcher.tracker.streams.map(stream => StreamInfo {
-    pattern: stream.pattern,
+    pattern: match stream.pattern {
+      :forward => :forward
+      :backward => :backward
+      :strided(jump) | :paged(jump) => :strided(jump)
+    },
     position: stream.last.start,
     window: stream.window.size,
     lead: stream.lead(),

@@ -1,28 +1,40 @@
 // Where a read falls in the file, both in bytes and in blocks.
 
-// The end is just past the last byte.
-internal data Span { start: Size, end: Size, first_block: Size, last_block: Size }
+// The end is just past the last byte, and the base is where the first block starts.
+internal data Span { start: Size, end: Size, base: Size, first_block: Size, last_block: Size }
   where first_block <= last_block
 
-// From the start of one read to the start of another.
 internal type Distance = Int where -(1 << 56) <= it <= 1 << 56
+
+// How many bytes it is from one read to another, by their starts and by their bases.
+internal data Gap { starts: Distance, bases: Distance }
 
 // A block has 2^shift bytes.
 internal type Shift = Int where 0 <= it <= 56
 
 // Whether the span has some bytes, and its blocks are the ones that they fall in.
 internal spec fn Span.is_cut_by(self, shift: Shift) -> Bool {
-  @start < @end and @first_block == @start >> shift and @last_block == (@end - 1) >> shift
+  @start < @end
+    and @first_block == @start >> shift
+    and @base == @first_block << shift
+    and @last_block == (@end - 1) >> shift
 }
 
 internal fn Span.new(start: Size, end: Size, shift: Shift) -> Span {
   require start < end
   claim result.start == start and result.end == end and result.is_cut_by(shift)
 
-  Span { start, end, first_block: start >> shift, last_block: (end - 1) >> shift }
+  first_block = start >> shift
+  Span { start, end, base: first_block << shift, first_block, last_block: (end - 1) >> shift }
+}
+
+internal fn Span.gap_to(self, other: Span) -> Gap {
+  Gap { starts: other.start - @start, bases: other.base - @base }
 }
 
 internal fn Span.touches(self, block: Int) -> Bool { @first_block <= block <= @last_block }
+
+internal fn Span.runs_over(self) -> Bool { @last_block > @first_block }
 
 // A small record has at most two blocks. A longer span is a part of the file that the caller could
 // go on to scan, so being inside it isn't the same as staying in one place.

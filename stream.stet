@@ -1,17 +1,22 @@
 // One run of reads that keeps to a pattern, and the blocks that have been guessed for it.
 import ./buffers { Buffers }
 import ./history { Move, Sighting, Tick }
-import ./pattern { Fit, Pattern }
-import ./span { Distance, Shift, Span }
+import ./pattern { Fit, Pattern, stride_in_blocks, stride_in_bytes }
+import ./span { Gap, Shift, Span }
 import ./tally { tally }
 import ./window { Window }
+
+// While a table's columns are being learned, its rows look like changes of jump, and like strides
+// in blocks. A stream with this many steps is past that.
+const established_steps = 16
 
 data Guess { block: Size, buffer: Size }
 
 internal type Stream {
   internal readonly pattern: Pattern,
   internal readonly last: Span,
-  last_jump: Distance,  // From the start of the read before the last.
+  last_gap: Gap,      // From the read before the last.
+  repeats: Size = 0,  // How many steps in a row have had the same jump in bytes as the one before.
   internal readonly moved_at: Tick,
   internal readonly steps: Size,  // How many reads have followed the one that first showed it.
   internal readonly window: Window,
@@ -19,6 +24,9 @@ internal type Stream {
 
   // Whether its last step passed over a read that was halfway along it, which may have been chance.
   internal readonly is_suspect: Bool = false,
+
+  // Whether its jump in bytes has been seen not to be a steady number of blocks.
+  internal readonly drifts: Bool = false,
 
   // The guesses in the order that the stream should reach them. Each holds its buffer, so that a
   // fast stream can't push out a slow one's.
@@ -99,12 +107,12 @@ internal fn Stream.new(
     and result.shift == shift
   claim result.has_just_moved(now) and result.last == read
 
-  Sighting { pattern, steps, jump } = sighting
+  Sighting { pattern, steps, gap } = sighting
   next_block = pattern.block_after(read, pattern.far_block(read), shift)
   Stream {
     pattern,
     last: read,
-    last_jump: jump,
+    last_gap: gap,
     moved_at: now,
     steps,
     judged_at: now,
@@ -113,6 +121,8 @@ internal fn Stream.new(
     shift,
   }
 }
+
+internal fn Stream.is_established(self) -> Bool { @steps >= established_steps }
 
 internal fn Stream.last_move(self) -> Move { Move { read: @last, tick: @moved_at } }
 
@@ -124,16 +134,53 @@ internal fn Stream.can_spare_for(self, other: Stream) -> Bool {
   @moved_at < other.moved_at and @lead() >= 2
 }
 
-// A read that skips ahead belongs to the stream only if it lands among the guesses, or repeats the
-// stream's last jump. One that's inside a long step is left for other streams.
+// A read that skips ahead belongs to the stream only if it lands among the guesses, or shows a new
+// pattern. One that's inside a long step is left for other streams.
 internal fn Stream.fit(self, read: Span) -> Fit {
   fit = @pattern.fit(@last, read)
   if fit is :same_place and @last.is_long() { return :unrelated }
-  is_past_guesses = @pattern.is_before(@frontier(), @pattern.near_block(read))
-  repeats_jump = read.start == @last.start + @last_jump
-  if fit is :further and is_past_guesses and not repeats_jump { return :unrelated }
+  if fit is :same_place | :next { return fit }
+  is_among_guesses =
+    fit is :further and not @pattern.is_before(@frontier(), @pattern.near_block(read))
+  if is_among_guesses or @pattern_shown_by(read) is not none { :further } else { :unrelated }
+}
 
-  fit
+// A skip is the weakest claim on a read. A new stream's step in blocks is weaker than an exact one.
+internal fn Stream.strength_of(self, fit: Fit) -> Int {
+  if fit is :further {
+    0
+  } else if fit is :next and @pattern is :paged(_) and not @is_established() {
+    1
+  } else {
+    2
+  }
+}
+
+// A read that isn't the step that was expected, but repeats the stream's last jump, shows that the
+// stream really has that stride.
+fn Stream.pattern_shown_by(self, read: Span) -> Pattern? {
+  gap = @last.gap_to(read)
+  fit = @pattern.fit(@last, read)
+  if gap.starts == @last_gap.starts {
+    is_shown = match @pattern {
+      // Offsets that rise and then wrap are evenly spaced for a while. So unless its offset stays
+      // the same, a paged stream has to keep that up for most of its life.
+      :paged(jump) if fit is :next =>
+        @repeats >= 2 and (gap.starts == jump or @repeats > @steps / 2)
+      :paged(_) => true
+      else => fit is :further
+    }
+
+    if is_shown { return stride_in_bytes(@last, read) }
+  }
+
+  is_shown = gap.bases == @last_gap.bases and match @pattern {
+    :paged(_) => fit is :further
+    :strided(_) => fit is :unrelated and not @drifts
+    else => false
+  }
+
+  if is_shown { stride_in_blocks(@last, read) } else { none }
 }
 
 internal fn Stream.step_block(self) -> Int { @pattern.step_block(@last, @shift) }
@@ -148,11 +195,13 @@ internal fn Stream.reach(self) -> (Int, Int) {
   claim result.0 < Int.max_value()
 
   step = @step_block()
-  same_jump = (@last.start + @last_jump) >> @shift
+  by_bytes = (@last.start + @last_gap.starts) >> @shift
+  by_blocks = (@last.base + @last_gap.bases) >> @shift
+  (low, high) = (min(by_bytes, by_blocks), max(by_bytes, by_blocks))
   if @pattern.rises() {
-    (@last.first_block, max(max(@frontier(), step), same_jump))
+    (min(@last.first_block, low), max(max(@frontier(), step), high))
   } else {
-    (min(min(@frontier(), step), same_jump), @last.last_block)
+    (min(min(@frontier(), step), low), max(@last.last_block, high))
   }
 }
 
@@ -182,24 +231,23 @@ internal fn Stream.advance(
 
   (used, unused) = @pass_guesses(read, edit buffers)
 
-  var pattern = @pattern, jump = read.start - @last.start
+  var pattern = @pattern_shown_by(read) else @pattern, gap = @last.gap_to(read)
   if run is some(shorter) and (shorter.steps >= 2 or @is_suspect) {
-    (pattern, jump) = (shorter.pattern, shorter.jump)
-  } else if jump == @last_jump and @pattern.fit(@last, read) is :further {
-    // Skipping by the same distance twice means that the stream really has that stride.
-    pattern = :strided(jump)
+    (pattern, gap) = (shorter.pattern, shorter.gap)
   }
 
-  // A step to the next block had no room for another move, so it doesn't clear the stream.
-  is_suspect = run is not none or (@is_suspect and @last.adjoins(read))
-  @is_suspect = is_suspect and pattern == @pattern
-  if pattern != @pattern {
+  if pattern == @pattern {
+    // A step to the next block had no room for another move, so it doesn't clear the stream.
+    @is_suspect = run is not none or (@is_suspect and @last.adjoins(read))
+  } else {
     @keep_guesses(0, edit buffers)
-    @pattern = pattern
+    (@pattern, @is_suspect, @drifts) = (pattern, false, false)
   }
 
+  @repeats = if gap.starts == @last_gap.starts { tally(@repeats) } else { 0 }
+  if @repeats > 0 and gap.bases != @last_gap.bases { @drifts = true }
   @last = read
-  @last_jump = jump
+  @last_gap = gap
   @moved_at = now
   @steps = tally(@steps)
   @lateness = proof_only(Lateness { times: 0 })

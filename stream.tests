@@ -2,7 +2,13 @@
 fn whole(block: Size) -> Span { Span.new(4 * block, 4 * block + 4, 2) }
 
 fn stream_at(pattern: Pattern, block: Size) -> Stream {
-  Stream.new(Sighting { pattern, steps: 0, jump: 0 }, whole(block), 0, Window.new(8), 2)
+  Stream.new(
+    Sighting { pattern, steps: 0, gap: Gap { starts: 0, bases: 0 } },
+    whole(block),
+    0,
+    Window.new(8),
+    2,
+  )
 }
 
 // Makes every guess that the stream wants, and returns all that it then has.

@@ -30,10 +30,6 @@ const max_doubt = 3
 // looks at the others once in this many steps.
 const steps_to_compare = 16
 
-// While a table's columns are being learned, each row looks like a column that has changed its
-// jump. A stream with this many steps is past that.
-const established_steps = 16
-
 const never_due = Int.max_value()
 
 // What a read showed: no movement, a move that no stream took, or a stream's first or next step.
@@ -100,8 +96,8 @@ internal spec fn Tracker.gives_to(self, index: Int, read: Span) -> Bool {
 }
 
 spec fn outranks(a: Stream, b: Stream, read: Span) -> Bool {
-  is_skip = a.fit(read) is :further
-  if is_skip == (b.fit(read) is :further) { a.moved_at > b.moved_at } else { not is_skip }
+  (ours, theirs) = (a.strength_of(a.fit(read)), b.strength_of(b.fit(read)))
+  if ours == theirs { a.moved_at > b.moved_at } else { ours > theirs }
 }
 
 internal spec fn Tracker.windows(self) -> [Size] { @streams.map(stream => stream.window.size) }
@@ -313,7 +309,8 @@ fn Tracker.follow(edit self, index: Size, read: Span, edit buffers: Buffers) {
   run = @run_from(@streams[index], read)
   proof one_holds(@streams, buffers, index)
   edit stream = @streams[index]
-  is_out_of_sight = stream.pattern is :strided(_) and @history.has_forgotten_since(stream.moved_at)
+  is_out_of_sight =
+    stream.pattern is :strided(_) | :paged(_) and @history.has_forgotten_since(stream.moved_at)
 
   // The window is shut, but a guess made at the last step would have been used in time.
   deserves_window = stream.window.size == 0 and @now - stream.moved_at <= @patience
@@ -343,7 +340,13 @@ fn Tracker.run_from(self, stream: Stream, read: Span) -> Sighting? {
 
   if moves.is_empty() { return none }
   moves.sort_by(move => move.tick)
-  run_between(stream.last, moves, read)
+
+  // A stride in bytes isn't given up for one in blocks that wouldn't last, or would guess too
+  // little.
+  is_small = not (read.runs_over() or moves.any(move => move.read.runs_over()))
+  may_be_paged =
+    stream.pattern is :paged(_) or (is_small and stream.is_established() and not stream.drifts)
+  run_between(stream.last, moves, read, may_be_paged)
 }
 
 fn Tracker.note_step(edit self, index: Size, edit buffers: Buffers) {
@@ -358,9 +361,9 @@ fn Tracker.note_step(edit self, index: Size, edit buffers: Buffers) {
   @set_alarm(index)
 }
 
-// Finds a stream that the read stays in or is the next step of, or else one that it skips along.
-// Of several, the one that moved last wins. Otherwise a stream that has stopped, or one with a
-// multiple of the true stride, would take reads from the stream that they belong to.
+// Finds the stream that the read fits most strongly. Of several, the one that moved last wins.
+// Otherwise a stream that has stopped, or one with a multiple of the true stride, would take reads
+// from the stream that they belong to.
 fn Tracker.best_fit(self, read: Span) -> (Size, Fit) {
   proved require read.is_cut_by(@shift) and every index in 0..@streams.size { @is_indexed(index) }
   claim result.1 is :unrelated
@@ -377,7 +380,7 @@ fn Tracker.best_fit(self, read: Span) -> (Size, Fit) {
     fits_only_in_reach(stream, read)
   }
 
-  var best: (Size, Fit) = (0, :unrelated), best_rank = (false, -1)
+  var best: (Size, Fit) = (0, :unrelated), best_rank = (0, -1)
   var near = @reaches.overlapping(read.first_block, read.last_block)
   while near.next() is some(index) {
     invariant every slot: Size {
@@ -385,11 +388,11 @@ fn Tracker.best_fit(self, read: Span) -> (Size, Fit) {
     }
 
     invariant if best.1 is :unrelated {
-      best_rank == (false, -1)
+      best_rank == (0, -1)
     } else {
       best.0 < @streams.size
         and best.1 == @streams[best.0].fit(read)
-        and best_rank == (best.1 is not :further, Int(@streams[best.0].moved_at))
+        and best_rank == (@streams[best.0].strength_of(best.1), Int(@streams[best.0].moved_at))
     }
 
     invariant every other, rival in @streams {
@@ -402,18 +405,23 @@ fn Tracker.best_fit(self, read: Span) -> (Size, Fit) {
 
     fit = @streams[index].fit(read)
     if fit is :unrelated { continue }
-    rank = (fit is not :further, Int(@streams[index].moved_at))
+    rank = (@streams[index].strength_of(fit), Int(@streams[index].moved_at))
     if rank > best_rank { (best, best_rank) = ((index, fit), rank) }
   }
 
   best
 }
 
-// Returns false if there is no place for it.
+// Returns false if it may be chance, or there is no place for it.
 fn Tracker.start_stream(edit self, sighting: Sighting, read: Span, edit buffers: Buffers) -> Bool {
   proved require read.is_cut_by(@shift) and @is_sound_until_now(buffers)
   claim @is_sound_until_now(buffers) and has_no_new_pins(buffers, old buffers)
   claim @streams.size >= old @streams.size and @has_only_moved_to(read, old self)
+
+  // Among scattered reads, three in evenly spaced blocks are common. And guesses in blocks don't
+  // save a read that runs over from waiting, so it's given time to turn out to be a table's column.
+  steps_needed = if read.runs_over() { 2 * @max_streams } else { 1 }
+  if sighting.pattern is :paged(_) and sighting.steps < steps_needed { return false }
 
   has_passed = sighting.steps >= trial_steps
   is_trusted = has_passed or @doubt < wary_doubt
@@ -458,7 +466,7 @@ fn Tracker.stream_before(self, read: Span, pattern: Pattern) -> Size? {
   claim if result is some(index) { index < @streams.size }
 
   @streams.find_where(
-    stream => stream.steps >= established_steps and @run_from(stream, read)?.pattern == pattern
+    stream => stream.is_established() and @run_from(stream, read)?.pattern == pattern
   )
 }
 

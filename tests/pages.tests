@@ -70,3 +70,53 @@ test "README.md's example, whose jump is regular only in bytes, prints what it s
   counts = reader.close()
   expect (counts.waits, counts.waits_avoided, counts.bytes_in_vain) == (3, 102, 0)
 }
+
+test "a stream in blocks is followed in bytes again, once it keeps to a jump in bytes" {
+  (jump, size) = each((40_960, 6000), (40_961, 64), (41_500, 64), (-40_960, 6000))
+  var reader = large_reader()
+  hop = 40_960 * jump.sign()
+  _ = waits_for(edit reader, List.filled_by(50, i => (32 << 20) + i * hop + 37 * i * i % 4000), 64)
+  starts = run_of((32 << 20) + 50 * hop, jump, 200)
+  expect waits_for(edit reader, starts[..100], size) <= 6
+  expect waits_for(edit reader, starts[100..], size) == 0
+  expect reader.streams().map(stream => stream.pattern) == [:strided(jump)]
+}
+
+test "only the reads that run over wait, and they cost the stream nothing" {
+  var reader = large_reader(), rng = random.new(1)
+  jump = each(10, -3) * 4096
+  for round, page in run_of(32 << 20, jump, 300) {
+    offset = rng.below(4096)
+    waits = waits_for(edit reader, [page + offset], 1000)
+    expect round < 10 or waits == Int(offset + 1000 > 4096)
+  }
+
+  expect reader.streams().map(stream => (stream.pattern, stream.window)) == [(:strided(jump), 32)]
+}
+
+// Their blocks are evenly spaced, for a while or for good.
+test "a table's columns are still followed in bytes, where a jump in blocks would wait" {
+  (jump, offsets, size) = each(
+    (32_768, [2560, 18_176].list(), 4096),
+    (34_624, [2080, 13_024, 24_432].list(), 64),
+    (-45_784, [30_908, 15_836, 404].list(), 64),
+  )
+
+  var reader = large_reader()
+  rows = run_of(32 << 20, jump, 200).flat_map(row => offsets.map(offset => row + offset))
+  _ = waits_for(edit reader, rows[..40 * offsets.size], size)
+  expect waits_for(edit reader, rows[40 * offsets.size..], size) == 0
+}
+
+test "a stream in blocks has the same window and patience as any" {
+  var reader = reader_of(90_000, Settings { block_size: block, buffers: 64 }), rng = random.new(1)
+  var windows = List<Int>()
+  for i in 0..8 {
+    _ = waits_for(edit reader, [i * 10 * block + i * i % 13], 1)
+    windows.push(reader.streams().sum(stream => stream.window))
+  }
+
+  expect windows == [0, 0, 0, 2, 3, 4, 5, 6]
+  _ = waits_for(edit reader, List.filled_by(33, _ => rng.between(2000, 89_000) * block), 1)
+  expect reader.streams()[0].window == 3
+}

@@ -1,12 +1,18 @@
 // A plain version of the reader, which searches a list wherever the real one has an index or a
 // shortcut. It shares no code with the real one, and keeps no bytes, since those are the file's.
 import random
-import readahead { Counts, DiskSettings, Pattern, Purpose, Request, Settings, StreamInfo }
+import readahead { Counts, DiskSettings, Purpose, Request, Settings, StreamInfo }
 
+// A paged stream's jump is in blocks.
+type Pattern = forward | backward | strided(Int) | paged(Int)
 data Span { start: Int, end: Int, first: Int, last: Int }
 type Fit = same_place | next | further | unrelated
 
 fn Span.covers(self, other: Span) -> Bool { @first <= other.first and other.last <= @last }
+
+fn Span.place(self, in_blocks: Bool) -> Int {
+  if in_blocks { @first } else { @start }
+}
 
 fn fit_of(pattern: Pattern, last: Span, read: Span) -> Fit {
   if last.covers(read) { return :same_place }
@@ -19,13 +25,22 @@ fn fit_of(pattern: Pattern, last: Span, read: Span) -> Fit {
     :backward => if read.last >= last.first - 1 { :next } else { :further }
     :strided(jump) if moved == jump => :next
     :strided(jump) => if moved % jump == 0 and moved / jump > 1 { :further } else { :unrelated }
+    :paged(hop) if read.first - last.first == hop => :next
+    :paged(hop) => {
+      blocks = read.first - last.first
+      if blocks % hop == 0 and blocks / hop > 1 { :further } else { :unrelated }
+    }
   }
 }
 
 type Stream {
+  block_size: Int,
   pattern: Pattern,
   last: Span,
   last_jump: Int,
+  last_hop: Int,
+  repeats: Int = 0,
+  drifts: Bool = false,
   moved_at: Int,
   judged_at: Int,
   steps: Int,
@@ -35,7 +50,7 @@ type Stream {
 }
 
 fn Stream.rises(self) -> Bool {
-  if @pattern is :strided(jump) { jump > 0 } else { @pattern is :forward }
+  if @pattern is :strided(jump) | :paged(jump) { jump > 0 } else { @pattern is :forward }
 }
 
 fn Stream.is_before(self, a: Int, b: Int) -> Bool {
@@ -55,29 +70,61 @@ fn Stream.frontier(self) -> Int { @ahead.last() else @far(@last) }
 fn Stream.fit(self, read: Span) -> Fit {
   fit = fit_of(@pattern, @last, read)
   if fit is :same_place and @last.last > @last.first + 1 { return :unrelated }
-  if read.start - @last.start == @last_jump { return fit }
+  if fit is :further | :unrelated and @new_pattern(read) is not none { return :further }
   if fit is :further and @is_before(@frontier(), @near(read)) { :unrelated } else { fit }
 }
 
+fn Stream.new_pattern(self, read: Span) -> Pattern? {
+  (jump, hop) = (read.start - @last.start, read.first - @last.first)
+  fit = fit_of(@pattern, @last, read)
+  is_paged = @pattern is :paged(_)
+  if jump == @last_jump and jump != 0 {
+    if fit is :further or (is_paged and fit is :unrelated) { return :strided(jump) }
+    has_same_offset = jump == hop * @block_size
+    if is_paged and fit is :next and @repeats >= 2 and (has_same_offset or 2 * @repeats > @steps) {
+      return :strided(jump)
+    }
+  }
+
+  if hop != @last_hop or hop.abs() < 2 { return none }
+  if is_paged and fit is :further { return :paged(hop) }
+  if @pattern is :strided(_) and fit is :unrelated and not @drifts { :paged(hop) } else { none }
+}
+
+fn Stream.strength(self, read: Span) -> Int {
+  match @fit(read) {
+    :unrelated => 0
+    :further => 1
+    :next if @pattern is :paged(_) and @steps < 16 => 2
+    else => 3
+  }
+}
+
 // Takes one jump after another, until a read would touch a block past the frontier.
-fn Stream.next_block(self, block_size: Int) -> Int {
+fn Stream.next_block(self) -> Int {
   neighbor = @frontier() + if @rises() { 1 } else { -1 }
+  if @pattern is :paged(hop) {
+    var block = @last.first
+    while @is_before(block, neighbor) { block += hop }
+    return block
+  }
+
   :strided(jump) = @pattern else return neighbor
   var start = @last.start, end = @last.end
-  while @is_before((if jump > 0 { end - 1 } else { start }).floor_div(block_size), neighbor) {
+  while @is_before((if jump > 0 { end - 1 } else { start }).floor_div(@block_size), neighbor) {
     (start, end) = (start + jump, end + jump)
   }
 
-  near = (if jump > 0 { start } else { end - 1 }).floor_div(block_size)
+  near = (if jump > 0 { start } else { end - 1 }).floor_div(@block_size)
   if @is_before(near, neighbor) { neighbor } else { near }
 }
 
-data Sighting { pattern: Pattern, steps: Int, jump: Int }
+data Sighting { pattern: Pattern, steps: Int, jump: Int, hop: Int }
 data Entry { read: Span, tick: Int, sighting: Sighting? }
 
 fn Entry.followed_by(self, read: Span, pattern: Pattern) -> Sighting {
   steps = if @sighting is some(seen) and seen.pattern == pattern { seen.steps + 1 } else { 0 }
-  Sighting { pattern, steps, jump: read.start - @read.start }
+  Sighting { pattern, steps, jump: read.start - @read.start, hop: read.first - @read.first }
 }
 
 // An empty buffer has the block -1.
@@ -117,7 +164,12 @@ pub fn PlainReader.new(file_size: Size, settings: Settings, timing: DiskSettings
 
 pub fn PlainReader.streams(self) -> List<StreamInfo> {
   @followed.map(stream => StreamInfo {
-    pattern: stream.pattern,
+    pattern: match stream.pattern {
+      :forward => :forward
+      :backward => :backward
+      :strided(jump) => :strided(jump)
+      :paged(hop) => :strided(hop * @settings.block_size)
+    },
     position: stream.last.start,
     window: stream.window,
     lead: stream.ahead.size,
@@ -261,14 +313,13 @@ fn PlainReader.wanting(self) -> List<Int> { @places().filter(i => @wants_guess(@
 fn PlainReader.places(self) -> List<Int> { List.filled_by(@followed.size, i => i) }
 
 fn PlainReader.guess_for(edit self, index: Int) {
-  block = @followed[index].next_block(@settings.block_size)
+  block = @followed[index].next_block()
   if @find(block) is none { @fetch(:guess, block) }
   @followed[index].ahead.push(block)
 }
 
 fn PlainReader.wants_guess(self, stream: Stream) -> Bool {
-  stream.ahead.size < stream.window
-    and 0 <= stream.next_block(@settings.block_size) * @settings.block_size < @file_size
+  stream.ahead.size < stream.window and 0 <= stream.next_block() * @settings.block_size < @file_size
 }
 
 fn PlainReader.fetch(edit self, purpose: Purpose, block: Int) {
@@ -294,9 +345,7 @@ fn PlainReader.patience(self) -> Int { max(@settings.buffers.ceil_div(2), @memor
 // Returns whether the read was a move, and whether it only went back to blocks that were read
 // lately.
 fn PlainReader.observe(edit self, read: Span) -> (Bool, Bool) {
-  best = @followed.find_max_by(
-    s => (s.fit(read) is not :unrelated, s.fit(read) is not :further, s.moved_at)
-  )
+  best = @followed.find_max_by(s => (s.strength(read), s.moved_at))
 
   fit: Fit = if best is some(index) { @followed[index].fit(read) } else { :unrelated }
   is_repeat = @followed.any(stream => stream.last.covers(read))
@@ -312,7 +361,8 @@ fn PlainReader.observe(edit self, read: Span) -> (Bool, Bool) {
   if best is some(index) and fit is not :unrelated {
     @follow(index, read)
   } else {
-    sighting = @neighbor(read) else @stride(read)
+    sighting =
+      @neighbor(read) else @stride(read, in_blocks: false) else @stride(read, in_blocks: true)
     if sighting is some(seen) { @start_stream(seen, read) }
     @history.push(Entry { read, tick: @tick, sighting })
   }
@@ -334,11 +384,11 @@ fn PlainReader.follow(edit self, index: Int, read: Span) {
   for block in reached { _ = @touch(block) }
   @followed[index].ahead.remove_range(0, reached.size)
 
-  var jump = read.start - before.last.start, pattern = before.pattern
-  if jump == before.last_jump and before.fit(read) is :further { pattern = :strided(jump) }
+  var jump = read.start - before.last.start, hop = read.first - before.last.first
+  var pattern = before.new_pattern(read) else before.pattern
   run = @run_from(before, read)
   if run is some(found) and found.steps + Int(before.is_suspect) >= 2 {
-    (pattern, jump) = (found.pattern, found.jump)
+    (pattern, jump, hop) = (found.pattern, found.jump, found.hop)
   }
 
   if pattern != before.pattern { @keep_guesses(index, 0) }
@@ -350,6 +400,10 @@ fn PlainReader.follow(edit self, index: Int, read: Span) {
     pattern,
     last: read,
     last_jump: jump,
+    last_hop: hop,
+    repeats: if jump == before.last_jump { before.repeats + 1 } else { 0 },
+    drifts: (before.drifts and pattern == before.pattern)
+      or (jump == before.last_jump and hop != before.last_hop),
     moved_at: @tick,
     steps,
     is_suspect: pattern == before.pattern
@@ -362,7 +416,7 @@ fn PlainReader.follow(edit self, index: Int, read: Span) {
   }
 
   if steps == 3 { @doubt = max(@doubt - 1, 0) }
-  is_out_of_sight = before.pattern is :strided(_)
+  is_out_of_sight = before.pattern is :strided(_) | :paged(_)
     and @history.last_items(@memory()).count(entry => entry.tick > before.moved_at) == @memory()
   if steps < @settings.max_streams or is_out_of_sight {
     @history.push(Entry { read, tick: @tick, sighting: none })
@@ -386,14 +440,25 @@ fn PlainReader.run_from(self, stream: Stream, read: Span) -> Sighting? {
 
   var patterns: List<Pattern> = [:forward, :backward]
   for other in between { patterns.push(:strided(other.start - stream.last.start)) }
-  for pattern in patterns.filter(p => fit_of(p, stream.last, read) is :further) {
+  is_small = (between + [read]).all(other => other.first == other.last)
+  if stream.pattern is :paged(_) or (is_small and stream.steps >= 16 and not stream.drifts) {
+    hops = between.map(other => other.first - stream.last.first)
+    for hop in hops.filter(hop => hop.abs() >= 2) { patterns.push(:paged(hop)) }
+  }
+
+  for pattern in patterns.filter(p => fit_of(p, stream.last, read) is :next | :further) {
     var last = stream.last, steps = 0
     for other in between {
       if fit_of(pattern, last, other) is :next { (last, steps) = (other, steps + 1) }
     }
 
-    if fit_of(pattern, last, read) is :next | :same_place {
-      return Sighting { pattern, steps, jump: read.start - last.start }
+    if steps > 0 and fit_of(pattern, last, read) is :next | :same_place {
+      return Sighting {
+        pattern,
+        steps,
+        jump: read.start - last.start,
+        hop: read.first - last.first,
+      }
     }
   }
 
@@ -416,9 +481,16 @@ fn PlainReader.keep_guesses(edit self, index: Int, count: Int) {
 }
 
 fn PlainReader.start_stream(edit self, sighting: Sighting, read: Span) {
-  Sighting { pattern, steps, jump } = sighting
+  Sighting { pattern, steps, jump, hop } = sighting
+  if pattern is :paged(_)
+      and steps < (if read.last > read.first { 2 * @settings.max_streams } else { 1 }) {
+    return
+  }
+
   window = if steps >= 3 or @doubt < 2 { min(2, @settings.max_window) } else { 0 }
   stream = Stream {
+    block_size: @settings.block_size,
+    last_hop: hop,
     pattern,
     last: read,
     last_jump: jump,
@@ -452,21 +524,24 @@ fn PlainReader.neighbor(self, read: Span) -> Sighting? {
 }
 
 // A tie goes to the entry that's first in the real reader's ring.
-fn PlainReader.stride(self, read: Span) -> Sighting? {
+fn PlainReader.stride(self, read: Span, in_blocks: Bool) -> Sighting? {
   var found: Sighting? = none, best_rank = (1, Int.min_value(), 0)
   trail = @history.last_items(2 * @memory())
   for number in max(@history.size - @memory(), 0)..@history.size {
     entry = @history[number]
-    jump = read.start - entry.read.start
+    jump = read.place(in_blocks) - entry.read.place(in_blocks)
+    if in_blocks and jump.abs() < 2 { continue }
     var count = 0, later = entry
-    while trail.last_where(e => e.read.start == later.read.start - jump) is some(earlier)
+    while trail.last_where(e => e.read.place(in_blocks) == later.read.place(in_blocks) - jump)
+          is some(earlier)
         and earlier.tick < later.tick {
       (count, later) = (count + 1, earlier)
     }
 
     rank = (count, -jump.abs(), -(number % @memory()))
     if rank > best_rank and not entry.read.covers(read) {
-      (found, best_rank) = (entry.followed_by(read, :strided(jump)), rank)
+      (found, best_rank) =
+        (entry.followed_by(read, if in_blocks { :paged(jump) } else { :strided(jump) }), rank)
     }
   }
 

@@ -23,15 +23,24 @@ fn Pair.step(edit self, at: Size, size: Size, pause: Duration) {
   @requests_seen = @plain.log.size
 }
 
-data Cursor { at: Int, jump: Int, size: Size }
+data Cursor { at: Int, jump: Int, size: Size, is_paged: Bool }
 
 fn new_cursor(edit rng: random.Rng, file_size: Size, block_size: Size) -> Cursor {
   size = 1 + rng.below(if rng.chance(0.15) { 5 * block_size } else { block_size.ceil_div(2) })
-  distance = if rng.chance(0.6) { size } else { 1 + rng.below(4 * block_size) }
+  is_paged = rng.chance(0.25)
+  distance = if is_paged {
+    rng.between(2, 6) * block_size
+  } else if rng.chance(0.6) {
+    size
+  } else {
+    1 + rng.below(4 * block_size)
+  }
+
   Cursor {
     at: rng.below(file_size),
     jump: if rng.chance(0.5) { distance } else { -distance },
     size,
+    is_paged,
   }
 }
 
@@ -62,6 +71,10 @@ test "any workload gets the plain version's answers" (seed: u32) {
     if rng.chance(0.03) and cursor.jump.abs() >= 3 { cursor.jump /= rng.between(2, 3) }
     if not 0 <= cursor.at < file_size or rng.chance(0.02) {
       cursor = new_cursor(edit rng, file_size, block_size)
+    }
+
+    if cursor.is_paged and rng.chance(0.5) {
+      cursor.at = min(cursor.at - cursor.at % block_size + rng.below(block_size), file_size - 1)
     }
 
     at = if rng.chance(0.05) { rng.below(file_size) } else { cursor.at }
