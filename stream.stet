@@ -142,7 +142,7 @@ internal fn Stream.fit(self, read: Span) -> Fit {
   if fit is :same_place | :next { return fit }
   is_among_guesses =
     fit is :further and not @pattern.is_before(@frontier(), @pattern.near_block(read))
-  if is_among_guesses or @pattern_shown_by(read) is not none { :further } else { :unrelated }
+  if is_among_guesses or @pattern_shown_by(read, fit) is not none { :further } else { :unrelated }
 }
 
 // A skip is the weakest claim on a read. A new stream's step in blocks is weaker than an exact one.
@@ -158,9 +158,10 @@ internal fn Stream.strength_of(self, fit: Fit) -> Int {
 
 // A read that isn't the step that was expected, but repeats the stream's last jump, shows that the
 // stream really has that stride.
-fn Stream.pattern_shown_by(self, read: Span) -> Pattern? {
+inline fn Stream.pattern_shown_by(self, read: Span, fit: Fit) -> Pattern? {
+  if fit is :next and @pattern is not :paged(_) { return none }
+
   gap = @last.gap_to(read)
-  fit = @pattern.fit(@last, read)
   if gap.starts == @last_gap.starts {
     is_shown = match @pattern {
       // Offsets that rise and then wrap are evenly spaced for a while. So unless its offset stays
@@ -231,21 +232,23 @@ internal fn Stream.advance(
 
   (used, unused) = @pass_guesses(read, edit buffers)
 
-  var pattern = @pattern_shown_by(read) else @pattern, gap = @last.gap_to(read)
+  var shown = @pattern_shown_by(read, @pattern.fit(@last, read)), gap = @last.gap_to(read)
   if run is some(shorter) and (shorter.steps >= 2 or @is_suspect) {
-    (pattern, gap) = (shorter.pattern, shorter.gap)
+    (shown, gap) = (shorter.pattern, shorter.gap)
   }
 
-  if pattern == @pattern {
-    // A step to the next block had no room for another move, so it doesn't clear the stream.
-    @is_suspect = run is not none or (@is_suspect and @last.adjoins(read))
-  } else {
+  if shown is some(pattern) and pattern != @pattern {
     @keep_guesses(0, edit buffers)
     (@pattern, @is_suspect, @drifts) = (pattern, false, false)
+  } else {
+    // A step to the next block had no room for another move, so it doesn't clear the stream.
+    @is_suspect = run is not none or (@is_suspect and @last.adjoins(read))
   }
 
-  @repeats = if gap.starts == @last_gap.starts { tally(@repeats) } else { 0 }
-  if @repeats > 0 and gap.bases != @last_gap.bases { @drifts = true }
+  // Streams of every kind take turns here, so a branch would often be mispredicted.
+  is_repeat = gap.starts == @last_gap.starts
+  @repeats = tally(@repeats) * Int(is_repeat)
+  @drifts |= is_repeat & (gap.bases != @last_gap.bases)
   @last = read
   @last_gap = gap
   @moved_at = now

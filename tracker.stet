@@ -56,6 +56,9 @@ internal type Tracker {
   internal readonly patience: Size,
   internal readonly now: Tick = 0,
   doubt: Size = 0,
+
+  // The latest move that came within reach of a stream that didn't take it.
+  crossed_at: Tick = 0,
 }
   claim @streams.size <= @max_streams and @needs.has_slot(@max_streams - 1)
   claim (@blocks_in_file - 1) << @shift <= 1 << 56
@@ -169,20 +172,21 @@ internal fn Tracker.observe(edit self, read: Span, edit buffers: Buffers) -> Out
   claim (old self).is_fair(read, @windows()) and @has_only_moved_to(read, old self)
   claim @now == if result is :stayed { old @now } else { tally(old @now) }
 
-  (index, fit) = @best_fit(read)
+  (index, fit, in_reach) = @best_fit(read)
 
   // A repeat that needs the disk is a move, since it could be part of a second pass.
   is_repeat = fit is :unrelated and @is_repeat(read)
   if fit is :same_place or (is_repeat and buffers.has_all_of(read)) { return :stayed }
 
   @now = tally(@now)
+  if in_reach > Int(fit is not :unrelated) { @crossed_at = @now }
   var has_stepped = true
   if fit is :unrelated {
     sighting = @history.spot(read)
     has_stepped = sighting is some(seen) and @start_stream(seen, read, edit buffers)
     @history.remember(read, @now, sighting)
   } else {
-    @follow(index, read, edit buffers)
+    @follow(index, fit, read, edit buffers)
   }
 
   if @now >= @alarm { @age_streams(edit buffers) }
@@ -299,18 +303,20 @@ inline fn Tracker.rank_need(edit self, index: Size) {
   @needs.set(index, if stream.wants_guess(@blocks_in_file) { stream.lead() } else { none })
 }
 
-fn Tracker.follow(edit self, index: Size, read: Span, edit buffers: Buffers) {
+fn Tracker.follow(edit self, index: Size, fit: Fit, read: Span, edit buffers: Buffers) {
   proved require index < @streams.size and read.is_cut_by(@shift) and @is_sound_until_now(buffers)
   claim @is_sound_until_now(buffers) and has_no_new_pins(buffers, old buffers)
   claim @streams.size == old @streams.size and @streams[index].judged_at == @now
   claim @has_only_moved_to(read, old self)
   claim is_fair_step((old @streams)[index], read, @streams[index].window.size)
 
-  run = @run_from(@streams[index], read)
+  // All of the way to a stream's next step is within its reach.
+  may_have_run = fit is :further or @crossed_at > @streams[index].moved_at
+  run = if may_have_run { @run_from(@streams[index], read) } else { none }
   proof one_holds(@streams, buffers, index)
   edit stream = @streams[index]
   is_out_of_sight =
-    stream.pattern is :strided(_) | :paged(_) and @history.has_forgotten_since(stream.moved_at)
+    @history.has_forgotten_since(stream.moved_at) and stream.pattern is :strided(_) | :paged(_)
 
   // The window is shut, but a guess made at the last step would have been used in time.
   deserves_window = stream.window.size == 0 and @now - stream.moved_at <= @patience
@@ -363,8 +369,8 @@ fn Tracker.note_step(edit self, index: Size, edit buffers: Buffers) {
 
 // Finds the stream that the read fits most strongly. Of several, the one that moved last wins.
 // Otherwise a stream that has stopped, or one with a multiple of the true stride, would take reads
-// from the stream that they belong to.
-fn Tracker.best_fit(self, read: Span) -> (Size, Fit) {
+// from the stream that they belong to. It also returns how many streams have the read in reach.
+fn Tracker.best_fit(self, read: Span) -> (Size, Fit, Size) {
   proved require read.is_cut_by(@shift) and every index in 0..@streams.size { @is_indexed(index) }
   claim result.1 is :unrelated
     or (result.0 < @streams.size and result.1 == @streams[result.0].fit(read))
@@ -380,7 +386,7 @@ fn Tracker.best_fit(self, read: Span) -> (Size, Fit) {
     fits_only_in_reach(stream, read)
   }
 
-  var best: (Size, Fit) = (0, :unrelated), best_rank = (0, -1)
+  var best: (Size, Fit) = (0, :unrelated), best_rank = (0, -1), in_reach: Size = 0
   var near = @reaches.overlapping(read.first_block, read.last_block)
   while near.next() is some(index) {
     invariant every slot: Size {
@@ -403,13 +409,14 @@ fn Tracker.best_fit(self, read: Span) -> (Size, Fit) {
 
     decreases ((1 << 56) - near.groups_done, near.found)
 
+    in_reach = tally(in_reach)
     fit = @streams[index].fit(read)
     if fit is :unrelated { continue }
     rank = (@streams[index].strength_of(fit), Int(@streams[index].moved_at))
     if rank > best_rank { (best, best_rank) = ((index, fit), rank) }
   }
 
-  best
+  (best.0, best.1, in_reach)
 }
 
 // Returns false if it may be chance, or there is no place for it.
