@@ -32,6 +32,11 @@ internal spec fn Fetcher.is_at_rest(self, disk: SimulatedDisk, counts: Counts) -
   @is_sound(disk, counts) and @blocks_lacked() == 0
 }
 
+// A stream may have to go without a guess until the disk has room.
+internal spec fn Fetcher.starves_none(self, disk: SimulatedDisk) -> Bool {
+  not disk.has_room() or @tracker.starves_none()
+}
+
 // Whether the stream that took a read, if any did, now has the window that it earned by it.
 internal spec fn Fetcher.has_judged(self, before: Fetcher, at: Size, size: Size) -> Bool {
   require 0 < size and at + size <= 1 << 56
@@ -45,7 +50,7 @@ internal spec fn has_guessed() -> Bool {
 
 internal fn Fetcher.new(disk: SimulatedDisk, settings: Settings) -> Fetcher {
   proved require disk.under_way().size == 0
-  claim result.is_at_rest(disk, Counts {})
+  claim result.is_at_rest(disk, Counts {}) and result.starves_none(disk)
   claim result.tracker.max_window == settings.max_window
   claim result.tracker.patience == max(settings.buffers.ceil_div(2), 4 * settings.max_streams)
 
@@ -80,6 +85,7 @@ internal inline fn Fetcher.read(
 ) {
   proved require @is_at_rest(disk, counts) and 0 < into.size <= disk.contents.size - at
   claim @is_at_rest(disk, counts) and into == disk.contents[at..at + into.size]
+  claim if (old self).starves_none(old disk) { @starves_none(disk) }
   claim if counts.bytes_used > old counts.bytes_used or @tracker.now != old @tracker.now {
     @has_judged(old self, at, into.size)
   }
@@ -112,10 +118,12 @@ internal fn Fetcher.run_disk_until(
 ) {
   proved require @is_at_rest(disk, counts) and deadline >= disk.now
   claim @is_at_rest(disk, counts) and disk.now == deadline
+  claim if (old self).starves_none(old disk) { @starves_none(disk) }
   claim @tracker.windows() == (old @tracker).windows()
 
   while not disk.skip_to(deadline) {
     invariant @is_at_rest(disk, counts) and deadline >= disk.now
+    invariant if (old self).starves_none(old disk) { @starves_none(disk) }
     decreases @work_left(disk)
 
     _ = @receive(edit disk)
@@ -133,6 +141,7 @@ fn Fetcher.read_span(
   proved require @is_at_rest(disk, counts) and span.is_cut_by(@shift)
   proved require span.end <= disk.contents.size and into.size == span.end - span.start
   claim @is_at_rest(disk, counts) and into == disk.contents[span.start..span.end]
+  claim if (old self).starves_none(old disk) { @starves_none(disk) }
   claim (old @tracker).is_fair(span, @tracker.windows())
   claim counts.tell_of_a_read(old counts, waited: disk.now - old disk.now)
 
@@ -334,7 +343,7 @@ inline fn Fetcher.feed_disk(edit self, edit disk: SimulatedDisk, edit counts: Co
     invariant @work_left(disk) <= (old self).work_left(old disk)
     invariant @unsent.size == 0 or not disk.has_room() or @buffers.spare_count <= 0
     invariant @tracker.windows() == (old @tracker).windows()
-    decreases @tracker.room()
+    decreases @tracker.changes_left()
 
     @guess_for(edit disk, edit counts, index)
   }
@@ -345,10 +354,14 @@ inline fn Fetcher.feed_disk(edit self, edit disk: SimulatedDisk, edit counts: Co
 inline fn Fetcher.feed_streams(edit self, edit disk: SimulatedDisk, edit counts: Counts) {
   proved require @is_at_rest(disk, counts)
   claim @is_at_rest(disk, counts) and @tracker.windows() == (old @tracker).windows()
-  claim @work_left(disk) <= (old self).work_left(old disk)
+  claim @work_left(disk) <= (old self).work_left(old disk) and @starves_none(disk)
 
   @feed_disk(edit disk, edit counts)
   while disk.has_room() and @tracker.give_way(edit @buffers) is some(starved) {
+    invariant @is_at_rest(disk, counts) and @tracker.windows() == (old @tracker).windows()
+    invariant @work_left(disk) <= (old self).work_left(old disk)
+    decreases @tracker.changes_left()
+
     // A guess that's given up keeps its buffer while it's loading, or if it's another stream's too.
     if @may_guess(disk) { @guess_for(edit disk, edit counts, starved) }
   }
@@ -374,10 +387,10 @@ fn Fetcher.may_guess(self, disk: SimulatedDisk) -> Bool {
 }
 
 fn Fetcher.guess_for(edit self, edit disk: SimulatedDisk, edit counts: Counts, index: Size) {
-  proved require @may_guess(disk) and @is_sound(disk, counts) and @tracker.wants_guess(index)
+  proved require @may_guess(disk) and @is_sound(disk, counts) and @tracker.is_next(index)
   claim @is_sound(disk, counts) and @lacks_the_same_as(old self)
   claim @tracker.windows() == (old @tracker).windows()
-  claim @tracker.room() == (old @tracker).room() - 1
+  claim @tracker.changes_left() < (old @tracker).changes_left()
   claim disk.under_way().size <= (old disk).under_way().size + 1
 
   block = @tracker.streams[index].next_block

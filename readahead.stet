@@ -75,6 +75,10 @@ pub unique type Reader {
 }
   claim @fetcher.is_at_rest(@disk, @counts)
 
+  // While the disk has room, no stream that's past its trial and wants a guess has none, if one
+  // that has been still for longer has several.
+  claim @fetcher.starves_none(@disk)
+
   // Each guessed byte has been used, was fetched in vain, or is still unread in a buffer.
   claim @counts.bytes_guessed
     == @counts.bytes_used + @counts.bytes_in_vain + @fetcher.buffers.unread.sum()

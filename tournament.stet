@@ -19,6 +19,10 @@ internal spec fn Tournament.has_score(self, slot: Int) -> Bool {
   @has_slot(slot) and @keys[(1 << @levels) + slot] != no_score
 }
 
+internal spec fn Tournament.has_zero(self, slot: Int) -> Bool {
+  @has_slot(slot) and @keys[(1 << @levels) + slot] < 1 << @levels
+}
+
 internal fn Tournament.new(slots: Size) -> Tournament {
   require slots > 0
   claim slots <= 1 << 48
@@ -37,6 +41,7 @@ internal fn Tournament.set(edit self, slot: Size, score: Size?) {
     @has_slot(other) == (old self).has_slot(other)
       and @has_score(other)
         == if other == slot { score is not none } else { (old self).has_score(other) }
+      and @has_zero(other) == if other == slot { score == 0 } else { (old self).has_zero(other) }
   }
 
   var key = if score is some(number) { key_of(number, slot, @levels) } else { no_score }
@@ -56,7 +61,7 @@ internal fn Tournament.set(edit self, slot: Size, score: Size?) {
 
 internal fn Tournament.winner(self) -> Size? {
   claim if result is some(slot) {
-    @has_score(slot)
+    @has_score(slot) and (@has_zero(slot) or every other: Size { not @has_zero(other) })
   } else {
     every slot: Size { not @has_score(slot) }
   }
@@ -72,6 +77,7 @@ inline fn key_of(score: Size, slot: Size, levels: Int) -> Int {
   require 0 <= levels <= 56
   proved require slot < 1 << levels
   claim 0 <= result < no_score and result & ((1 << levels) - 1) == slot
+  claim (result < 1 << levels) == (score == 0)
 
   (min(score, (1 << (62 - levels)) - 1) << levels) | slot
 }

@@ -129,11 +129,34 @@ spec fn Tracker.has_only_moved_to(self, read: Span, before: Tracker) -> Bool {
   }
 }
 
-// How many more guesses the windows have room for.
-internal spec fn Tracker.room(self) -> Int {
+spec fn Tracker.goes_without(self, stream: Stream) -> Bool {
+  stream.lead() == 0 and stream.wants_guess(@blocks_in_file)
+}
+
+// Whether no stream that's past its trial goes without while a stiller one has several guesses.
+internal spec fn Tracker.starves_none(self) -> Bool {
+  every stream in @streams {
+    if stream.steps >= 3 and @goes_without(stream) {
+      every other in @streams { other.moved_at >= stream.moved_at or other.lead() < 2 }
+    }
+  }
+}
+
+// Whether the next guess may go to this stream. None gets a second while another has none.
+internal spec fn Tracker.is_next(self, index: Int) -> Bool {
+  @wants_guess(index) and (@streams[index].lead() == 0 or not @any_goes_without())
+}
+
+spec fn Tracker.any_goes_without(self) -> Bool {
+  any stream in @streams { @goes_without(stream) }
+}
+
+// A limit on how many more guesses can be made or given up, until a stream moves. While any goes
+// without, each of those takes a stream nearer to having one guess. After that, windows only fill.
+internal spec fn Tracker.changes_left(self) -> Int {
   claim result >= 0
 
-  @streams.sum(stream => max(stream.window.size - stream.lead(), 0))
+  if @any_goes_without() { changes_to_share(@streams) } else { room_in(@streams) }
 }
 
 internal fn Tracker.new(
@@ -171,6 +194,7 @@ internal fn Tracker.observe(edit self, read: Span, edit buffers: Buffers) -> Out
   claim @is_sound(buffers) and has_no_new_pins(buffers, old buffers)
   claim (old self).is_fair(read, @windows()) and @has_only_moved_to(read, old self)
   claim @now == if result is :stayed { old @now } else { tally(old @now) }
+  claim if result is :stayed { identical(self, old self) }
 
   (index, fit, in_reach) = @best_fit(read)
 
@@ -295,8 +319,11 @@ fn Tracker.reindex(edit self, index: Size) {
 inline fn Tracker.rank_need(edit self, index: Size) {
   proved require index < @streams.size
   claim @needs.has_score(index) == @streams[index].wants_guess(@blocks_in_file)
+  claim @needs.has_zero(index) == @goes_without(@streams[index])
   claim every other: Size {
-    other == index or @needs.has_score(other) == (old @needs).has_score(other)
+    other == index
+      or (@needs.has_score(other) == (old @needs).has_score(other)
+        and @needs.has_zero(other) == (old @needs).has_zero(other))
   }
 
   stream = @streams[index]
@@ -481,7 +508,7 @@ fn Tracker.stream_before(self, read: Span, pattern: Pattern) -> Size? {
 internal fn Tracker.neediest(self) -> Size? {
   claim if every index in 0..@streams.size { @is_indexed(index) } {
     if result is some(index) {
-      @wants_guess(index)
+      @is_next(index)
     } else {
       every index in 0..@streams.size { not @wants_guess(index) }
     }
@@ -495,12 +522,12 @@ internal spec fn Tracker.wants_guess(self, index: Int) -> Bool {
 }
 
 internal fn Tracker.add_guess(edit self, index: Size, buffer: Size, edit buffers: Buffers) {
-  proved require @is_sound(buffers) and @wants_guess(index)
+  proved require @is_sound(buffers) and @is_next(index)
   proved require buffer < buffers.views.size
     and buffers.views[buffer].has(@streams[index].next_block)
   claim @is_sound(buffers)
     and @windows() == (old self).windows()
-    and @room() == (old self).room() - 1
+    and @changes_left() < (old self).changes_left()
   claim buffers.spare_count == (old buffers).spare_count - Int((old buffers).is_spare(buffer))
 
   proof pins_are_few(@streams, buffers, buffer)
@@ -524,6 +551,14 @@ internal fn Tracker.drop_guess(edit self, edit buffers: Buffers) {
 // its furthest. Returns the stream that it did that for.
 internal inline fn Tracker.give_way(edit self, edit buffers: Buffers) -> Size? {
   proved require @is_sound(buffers)
+  claim @is_sound(buffers)
+    and has_no_new_pins(buffers, old buffers)
+    and @windows() == (old self).windows()
+  claim if result is some(starved) {
+    @is_next(starved) and @changes_left() < (old self).changes_left()
+  } else {
+    identical(self, old self) and identical(buffers, old buffers) and @starves_none()
+  }
 
   if @streams[try @neediest()].lead() > 0 { return none }
 
@@ -549,6 +584,8 @@ fn Tracker.drop_furthest(edit self, index: Size, edit buffers: Buffers) {
   claim @is_sound(buffers)
     and has_no_new_pins(buffers, old buffers)
     and @windows() == (old self).windows()
+  claim @differs_only_at(old self, index)
+  claim @streams[index].lead() == (old @streams)[index].lead() - 1
 
   proof one_holds(@streams, buffers, index)
   edit stream = @streams[index]

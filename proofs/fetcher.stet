@@ -103,7 +103,7 @@ spec fn Fetcher.has_copied(self, span: Span, into: [u8], file: [u8]) -> Bool {
 
 // No request raises this, and each arrival lowers it, so the disk can't be kept busy forever.
 spec fn Fetcher.work_left(self, disk: SimulatedDisk) -> Int {
-  @unsent.size + @tracker.room() + disk.under_way().size
+  @unsent.size + @tracker.changes_left() + disk.under_way().size
 }
 
 proof fn lacks_nothing(fetcher: Fetcher) {

@@ -8,6 +8,7 @@ spec fn Tracker.is_indexed(self, index: Int) -> Bool {
     and @reaches.low_of(index) <= @streams[index].reach().0
     and @reaches.high_of(index) >= @streams[index].reach().1
     and @needs.has_score(index) == @streams[index].wants_guess(@blocks_in_file)
+    and @needs.has_zero(index) == @goes_without(@streams[index])
 }
 
 // Whether the alarm will go off by the time that the stream is late, as it has each time so far.
@@ -99,4 +100,18 @@ internal proof fn only_spare_changed(
   claim hold_their_guesses(streams, buffers)
 
   prove every stream in streams { stream.holds_on(id) == 0 }
+}
+
+// How many more guesses the windows have room for.
+spec fn room_in(streams: [Stream]) -> Int {
+  claim result >= 0
+
+  streams.sum(stream => max(stream.window.size - stream.lead(), 0))
+}
+
+// Enough changes to leave each stream with one guess, and then to fill its window.
+spec fn changes_to_share(streams: [Stream]) -> Int {
+  claim result >= room_in(streams)
+
+  streams.sum(stream => stream.window.size + max(stream.lead() - 1, 1 - stream.lead()))
 }
