@@ -18,7 +18,7 @@ internal data Sighting { pattern: Pattern, steps: Size, gap: Gap }
 
 internal data Move { read: Span, tick: Tick }
 
-data Entry { read: Span, tick: Tick, sighting: Sighting? }
+data Entry { read: Span, tick: Tick, sighting: Sighting?, is_step: Bool }
 
 // The sighting for a read that follows this entry's by the pattern.
 fn Entry.followed_by(self, read: Span, pattern: Pattern) -> Sighting {
@@ -51,11 +51,17 @@ internal fn History.new(capacity: Positive) -> History {
   History { capacity, starts: Trail.new(2 * capacity), bases: Trail.new(2 * capacity) }
 }
 
-internal fn History.remember(edit self, read: Span, now: Tick, sighting: Sighting? = none) {
+internal fn History.remember(
+  edit self,
+  read: Span,
+  now: Tick,
+  sighting: Sighting? = none,
+  is_step: Bool = false,
+) {
   claim @capacity == old @capacity
 
   slot = @next_slot
-  entry = Entry { read, tick: now, sighting }
+  entry = Entry { read, tick: now, sighting, is_step }
   if slot == @entries.size { @entries.push(entry) } else { @entries[slot] = entry }
   @blocks.set(slot, read.first_block, read.last_block)
   @next_slot = if slot + 1 < @capacity { slot + 1 } else { 0 }
@@ -88,7 +94,8 @@ internal fn History.has_forgotten_since(self, tick: Tick) -> Bool {
 }
 
 // The reads that came after a move, and start between it and another read, in no particular order.
-internal fn History.moves_between(self, from: Move, to: Span) -> List<Move> {
+// Those that were a stream's steps may be left out.
+internal fn History.moves_between(self, from: Move, to: Span, with_steps: Bool) -> List<Move> {
   var moves = List<Move>()
   var near = @blocks.overlapping(
     min(from.read.first_block, to.first_block),
@@ -101,7 +108,8 @@ internal fn History.moves_between(self, from: Move, to: Span) -> List<Move> {
 
     decreases ((1 << 56) - near.groups_done, near.found)
 
-    Entry { read, tick, .. } = @entries[index]
+    Entry { read, tick, is_step, .. } = @entries[index]
+    if is_step and not with_steps { continue }
     if tick > from.tick and read.is_between(from.read, to) { moves.push(Move { read, tick }) }
   }
 

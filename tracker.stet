@@ -57,7 +57,7 @@ internal type Tracker {
   internal readonly now: Tick = 0,
   doubt: Size = 0,
 
-  // The latest move that came within reach of a stream that didn't take it.
+  // The latest move that no stream took, though it was within the reach of one.
   crossed_at: Tick = 0,
 }
   claim @streams.size <= @max_streams and @needs.has_slot(@max_streams - 1)
@@ -196,16 +196,16 @@ internal fn Tracker.observe(edit self, read: Span, edit buffers: Buffers) -> Out
   claim @now == if result is :stayed { old @now } else { tally(old @now) }
   claim if result is :stayed { identical(self, old self) }
 
-  (index, fit, in_reach) = @best_fit(read)
+  (index, fit) = @best_fit(read)
 
   // A repeat that needs the disk is a move, since it could be part of a second pass.
   is_repeat = fit is :unrelated and @is_repeat(read)
   if fit is :same_place or (is_repeat and buffers.has_all_of(read)) { return :stayed }
 
   @now = tally(@now)
-  if in_reach > Int(fit is not :unrelated) { @crossed_at = @now }
   var has_stepped = true
   if fit is :unrelated {
+    if @is_in_reach(read) { @crossed_at = @now }
     sighting = @history.spot(read)
     has_stepped = sighting is some(seen) and @start_stream(seen, read, edit buffers)
     @history.remember(read, @now, sighting)
@@ -220,6 +220,11 @@ internal fn Tracker.observe(edit self, read: Span, edit buffers: Buffers) -> Out
 // Whether the read is inside a recent one, or a stream's latest step.
 fn Tracker.is_repeat(self, read: Span) -> Bool {
   @history.is_repeat(read, @now) or @streams.any(stream => stream.last.covers(read))
+}
+
+fn Tracker.is_in_reach(self, read: Span) -> Bool {
+  var near = @reaches.overlapping(read.first_block, read.last_block)
+  near.next() is not none
 }
 
 fn Tracker.age_streams(edit self, edit buffers: Buffers) {
@@ -338,7 +343,8 @@ fn Tracker.follow(edit self, index: Size, fit: Fit, read: Span, edit buffers: Bu
   claim is_fair_step((old @streams)[index], read, @streams[index].window.size)
 
   // All of the way to a stream's next step is within its reach.
-  may_have_run = fit is :further or @crossed_at > @streams[index].moved_at
+  may_have_run =
+    fit is :further or @crossed_at > @streams[index].moved_at or is_time_to_compare(@streams[index])
   run = if may_have_run { @run_from(@streams[index], read) } else { none }
   proof one_holds(@streams, buffers, index)
   edit stream = @streams[index]
@@ -354,7 +360,7 @@ fn Tracker.follow(edit self, index: Size, fit: Fit, read: Span, edit buffers: Bu
 
   // A young stream may have been misjudged. It could be the first reads of several evenly spaced
   // streams, or of a short stride. So may one whose step took too long for a run to be traced.
-  if stream.steps < @max_streams or is_out_of_sight { @history.remember(read, @now) }
+  if stream.steps < @max_streams or is_out_of_sight { @history.remember(read, @now, is_step: true) }
   @note_step(index, edit buffers)
 }
 
@@ -362,8 +368,9 @@ fn Tracker.follow(edit self, index: Size, fit: Fit, read: Span, edit buffers: Bu
 fn Tracker.run_from(self, stream: Stream, read: Span) -> Sighting? {
   if stream.pattern is :forward | :backward { return none }
 
-  var moves = @history.moves_between(stream.last_move(), read)
-  if stream.is_suspect or stream.steps % steps_to_compare == 0 {
+  with_steps = is_time_to_compare(stream)
+  var moves = @history.moves_between(stream.last_move(), read, with_steps)
+  if with_steps {
     for other in @streams {
       if other.moved_at > stream.moved_at and other.last.is_between(stream.last, read) {
         moves.push(other.last_move())
@@ -382,6 +389,10 @@ fn Tracker.run_from(self, stream: Stream, read: Span) -> Sighting? {
   run_between(stream.last, moves, read, may_be_paged)
 }
 
+fn is_time_to_compare(stream: Stream) -> Bool {
+  stream.is_suspect or stream.steps % steps_to_compare == 0
+}
+
 fn Tracker.note_step(edit self, index: Size, edit buffers: Buffers) {
   proved require index < @streams.size and hold_their_guesses(@streams, buffers)
   proved require @streams[index].has_just_moved(@now)
@@ -396,8 +407,8 @@ fn Tracker.note_step(edit self, index: Size, edit buffers: Buffers) {
 
 // Finds the stream that the read fits most strongly. Of several, the one that moved last wins.
 // Otherwise a stream that has stopped, or one with a multiple of the true stride, would take reads
-// from the stream that they belong to. It also returns how many streams have the read in reach.
-fn Tracker.best_fit(self, read: Span) -> (Size, Fit, Size) {
+// from the stream that they belong to.
+fn Tracker.best_fit(self, read: Span) -> (Size, Fit) {
   proved require read.is_cut_by(@shift) and every index in 0..@streams.size { @is_indexed(index) }
   claim result.1 is :unrelated
     or (result.0 < @streams.size and result.1 == @streams[result.0].fit(read))
@@ -413,7 +424,7 @@ fn Tracker.best_fit(self, read: Span) -> (Size, Fit, Size) {
     fits_only_in_reach(stream, read)
   }
 
-  var best: (Size, Fit) = (0, :unrelated), best_rank = (0, -1), in_reach: Size = 0
+  var best: (Size, Fit) = (0, :unrelated), best_rank = (0, -1)
   var near = @reaches.overlapping(read.first_block, read.last_block)
   while near.next() is some(index) {
     invariant every slot: Size {
@@ -436,14 +447,13 @@ fn Tracker.best_fit(self, read: Span) -> (Size, Fit, Size) {
 
     decreases ((1 << 56) - near.groups_done, near.found)
 
-    in_reach = tally(in_reach)
     fit = @streams[index].fit(read)
     if fit is :unrelated { continue }
     rank = (@streams[index].strength_of(fit), Int(@streams[index].moved_at))
     if rank > best_rank { (best, best_rank) = ((index, fit), rank) }
   }
 
-  (best.0, best.1, in_reach)
+  best
 }
 
 // Returns false if it may be chance, or there is no place for it.

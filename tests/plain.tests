@@ -120,7 +120,7 @@ fn Stream.next_block(self) -> Int {
 }
 
 data Sighting { pattern: Pattern, steps: Int, jump: Int, hop: Int }
-data Entry { read: Span, tick: Int, sighting: Sighting? }
+data Entry { read: Span, tick: Int, sighting: Sighting?, is_step: Bool = false }
 
 fn Entry.followed_by(self, read: Span, pattern: Pattern) -> Sighting {
   steps = if @sighting is some(seen) and seen.pattern == pattern { seen.steps + 1 } else { 0 }
@@ -419,7 +419,7 @@ fn PlainReader.follow(edit self, index: Int, read: Span) {
   is_out_of_sight = before.pattern is :strided(_) | :paged(_)
     and @history.last_items(@memory()).count(entry => entry.tick > before.moved_at) == @memory()
   if steps < @settings.max_streams or is_out_of_sight {
-    @history.push(Entry { read, tick: @tick, sighting: none })
+    @history.push(Entry { read, tick: @tick, sighting: none, is_step: true })
   }
 }
 
@@ -427,10 +427,11 @@ fn PlainReader.follow(edit self, index: Int, read: Span) {
 fn PlainReader.run_from(self, stream: Stream, read: Span) -> Sighting? {
   if stream.pattern is :forward | :backward { return none }
 
-  var moves = @history.last_items(@memory()).map(entry => (entry.tick, entry.read))
-  if stream.is_suspect or stream.steps % 16 == 0 {
-    moves.extend(@followed.map(s => (s.moved_at, s.last)))
-  }
+  with_steps = stream.is_suspect or stream.steps % 16 == 0
+  var moves = @history.last_items(@memory())
+    .filter(entry => with_steps or not entry.is_step)
+    .map(entry => (entry.tick, entry.read))
+  if with_steps { moves.extend(@followed.map(s => (s.moved_at, s.last))) }
 
   (low, high) = (min(stream.last.start, read.start), max(stream.last.start, read.start))
   between = moves
