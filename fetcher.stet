@@ -357,6 +357,15 @@ inline fn Fetcher.feed_streams(edit self, edit disk: SimulatedDisk, edit counts:
   claim @work_left(disk) <= (old self).work_left(old disk) and @starves_none(disk)
 
   @feed_disk(edit disk, edit counts)
+  if @tracker.may_be_starving() { @feed_starved(edit disk, edit counts) }
+}
+
+fn Fetcher.feed_starved(edit self, edit disk: SimulatedDisk, edit counts: Counts) {
+  proved require @is_at_rest(disk, counts)
+  claim @is_at_rest(disk, counts) and @tracker.windows() == (old @tracker).windows()
+  claim @work_left(disk) <= (old self).work_left(old disk) and @starves_none(disk)
+  claim before SimulatedDisk.send(_, purpose) { purpose is :guess }
+
   while disk.has_room() and @tracker.give_way(edit @buffers) is some(starved) {
     invariant @is_at_rest(disk, counts) and @tracker.windows() == (old @tracker).windows()
     invariant @work_left(disk) <= (old self).work_left(old disk)

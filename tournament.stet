@@ -41,7 +41,11 @@ internal fn Tournament.set(edit self, slot: Size, score: Size?) {
     @has_slot(other) == (old self).has_slot(other)
       and @has_score(other)
         == if other == slot { score is not none } else { (old self).has_score(other) }
-      and @has_zero(other) == if other == slot { score == 0 } else { (old self).has_zero(other) }
+  }
+
+  claim @has_zero(slot) == (score == 0)
+  claim every other: Size {
+    other == slot or @has_zero(other) == (old self).has_zero(other)
   }
 
   var key = if score is some(number) { key_of(number, slot, @levels) } else { no_score }

@@ -557,9 +557,17 @@ internal fn Tracker.drop_guess(edit self, edit buffers: Buffers) {
   if @streams[index].lead() > 0 { @drop_furthest(index, edit buffers) }
 }
 
+// Whether any stream wants a guess and has none.
+internal inline fn Tracker.may_be_starving(self) -> Bool {
+  proved require every index in 0..@streams.size { @is_indexed(index) }
+  claim result or @starves_none()
+
+  @neediest() is some(index) and @streams[index].lead() == 0
+}
+
 // If a stream is starved, then of those that can spare it a guess, the one with the most lets go of
 // its furthest. Returns the stream that it did that for.
-internal inline fn Tracker.give_way(edit self, edit buffers: Buffers) -> Size? {
+internal fn Tracker.give_way(edit self, edit buffers: Buffers) -> Size? {
   proved require @is_sound(buffers)
   claim @is_sound(buffers)
     and has_no_new_pins(buffers, old buffers)
@@ -570,8 +578,6 @@ internal inline fn Tracker.give_way(edit self, edit buffers: Buffers) -> Size? {
     identical(self, old self) and identical(buffers, old buffers) and @starves_none()
   }
 
-  if @streams[try @neediest()].lead() > 0 { return none }
-
   // Any stream that would give way to another starved one would give way to this.
   starved = try @streams.find_max_by(stream => (@is_starved(stream), stream.moved_at))
   moved_at = @streams[starved].moved_at
@@ -581,6 +587,8 @@ internal inline fn Tracker.give_way(edit self, edit buffers: Buffers) -> Size? {
   }
 
   @drop_furthest(giver, edit buffers)
+  prove @goes_without(@streams[starved]) and (old self).goes_without((old @streams)[starved])
+  proof one_less_to_share(old @streams, giver, @streams[giver])
   starved
 }
 
@@ -594,8 +602,9 @@ fn Tracker.drop_furthest(edit self, index: Size, edit buffers: Buffers) {
   claim @is_sound(buffers)
     and has_no_new_pins(buffers, old buffers)
     and @windows() == (old self).windows()
-  claim @differs_only_at(old self, index)
+  claim identical(@streams, (old @streams).with_item_at(index, @streams[index]))
   claim @streams[index].lead() == (old @streams)[index].lead() - 1
+  claim @streams[index].window == (old @streams)[index].window
 
   proof one_holds(@streams, buffers, index)
   edit stream = @streams[index]

@@ -115,3 +115,9 @@ spec fn changes_to_share(streams: [Stream]) -> Int {
 
   streams.sum(stream => stream.window.size + max(stream.lead() - 1, 1 - stream.lead()))
 }
+
+proof fn one_less_to_share(streams: [Stream], index: Size, stream: Stream) {
+  require index < streams.size and stream.window == streams[index].window
+  require stream.lead() >= 1 and stream.lead() == streams[index].lead() - 1
+  claim changes_to_share(streams.with_item_at(index, stream)) < changes_to_share(streams)
+}
