@@ -1,10 +1,7 @@
 # Notes
 
 ## Open questions
-- SPEC.md speaks only of a simulated disk, so that's the only one. It holds one file, which never changes, and it never fails.
-- "Ahead of a waiting real request" is taken to be about the order in which requests are sent. A guess that's already on the disk isn't called back when a real request turns up.
-- "Fills a fixed set of buffers" is taken literally: every block is copied to its buffer when it arrives, even a guess that's never read. That copying is most of the package's running time. Reading straight from the simulated disk would give the same answers sooner, but wouldn't be read-ahead.
-- SPEC.md doesn't say what a count does when it's full. Each stops at 2^56, so that a statistic never ends a read. For bytes, that takes months of reading without a pause. The guessed, used and in-vain bytes stop together, so they still add up, and the waits avoided stop with them. Streams stop aging after 2^56 moves.
+None.
 
 ## Rules that must always hold
 1. Every read gives me exactly the bytes in the file.
@@ -37,3 +34,7 @@ Age is measured in *moves*, which are reads that go to another block than their 
 - A read that returns no bytes isn't counted.
 - A reader may be made from a copy of another's disk. It keeps that disk's clock and log, and drops the requests that were under way.
 - Transfers that end at the same instant arrive in the order they were sent.
+- The simulated disk is the only one. Its one file never changes, and it never fails.
+- Rule 2 is about the order in which requests are sent. A guess that's already on the disk isn't called back when a real request turns up.
+- Every block is copied to its buffer when it arrives, even a guess that's never read.
+- Each count stops at 2^56, so that a statistic never ends a read. The guessed, used and in-vain bytes stop together, so they still add up, and the waits avoided stop with them. Streams stop aging after 2^56 moves.
