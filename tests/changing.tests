@@ -121,3 +121,10 @@ test "a stride of under two blocks that halves becomes a scan" {
   )
   expect reader.streams().map(stream => stream.pattern) == [pattern]
 }
+
+test "long reads that overlap are one stream, once their jump has shortened" {
+  var reader = large_reader()
+  starts = run_of(0, 40_960, 40) + run_of(40 * 40_960, 1024, 400)
+  _ = waits_for(edit reader, starts, 10_000)
+  expect patterns_at(reader, starts[300..]) == [:forward]
+}
