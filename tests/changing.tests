@@ -128,3 +128,21 @@ test "long reads that overlap are one stream, once their jump has shortened" {
   _ = waits_for(edit reader, starts, 10_000)
   expect patterns_at(reader, starts[300..]) == [:forward]
 }
+
+// The jump is often so short that a read touches no block that the one before it didn't.
+test "reads of any size end up as one stream, however much they overlap" (seed: u32) {
+  var rng = random.new(seed)
+  size = rng.between(1, 8 * block)
+  new_jump = rng.between(2, 2 * block) * if rng.chance(0.5) { 1 } else { -1 }
+  old_jump = new_jump * rng.between(2, 40)
+  var starts = run_of(5000 * block + rng.below(block), old_jump, rng.between(1, 40))
+  starts.extend(run_of(starts[starts.size - 1] + new_jump, new_jump, 300))
+
+  var reader = reader_of(10_000, Settings { block_size: block, max_streams: rng.between(1, 8) })
+  _ = waits_for(edit reader, starts[..starts.size - 100], size)
+  expect waits_for(edit reader, starts.last_items(100), size) == 0
+
+  scan: Pattern = if new_jump > 0 { :forward } else { :backward }
+  patterns = patterns_at(reader, starts.last_items(100))
+  expect patterns == [scan] or patterns == [:strided(new_jump)]
+}
