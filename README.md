@@ -48,7 +48,7 @@ Both kinds of settings are optional.
 A jump may be regular in bytes, or in whole blocks, as when you read one record from every tenth page at any offset. A stream that changes its jump is followed at the new one.
 - A jump that's regular in neither bytes nor blocks isn't spotted.
 - If a jump is regular only in blocks, a read that runs over into a block that wasn't guessed may wait.
-- Where the reads of different streams cross and can't be told apart, a read may be taken for the wrong stream's, and the guess that follows may be wrong. That can go on for as long as two streams read the same or neighboring blocks. Columns of a table that are evenly spaced in blocks, even for a while, may be taken for one stream.
+- Where the reads of different streams cross and can't be told apart, a read may be taken for the wrong stream's, and the guess that follows may be wrong. That can go on for as long as two streams read the same or neighboring blocks. Long reads that overlap and differ in size look like such streams, and may be followed as several. Columns of a table that are evenly spaced in blocks, even for a while, may be taken for one stream.
 
 ## The demo and the benchmark
 `stet build demo/main.stet -o tmp/demo && tmp/demo` makes 2,000 reads of 512 bytes in each of several ways:

@@ -45,6 +45,12 @@ internal fn Span.covers(self, other: Span) -> Bool {
   (@first_block <= other.first_block) & (other.last_block <= @last_block)
 }
 
+// Whether it's as large as the other and starts somewhere else, so it's neither a piece of that nor
+// a repeat.
+internal fn Span.slides_from(self, other: Span) -> Bool {
+  @start != other.start and @end - @start == other.end - other.start
+}
+
 // Whether it starts after one of the two and before the other.
 internal fn Span.is_between(self, a: Span, b: Span) -> Bool {
   a.start < @start < b.start or b.start < @start < a.start

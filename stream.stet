@@ -135,10 +135,10 @@ internal fn Stream.can_spare_for(self, other: Stream) -> Bool {
 }
 
 // A read that skips ahead belongs to the stream only if it lands among the guesses, or shows a new
-// pattern. One that's inside a long step is left for other streams.
+// pattern. One that's inside a long step is left for other streams, unless it has only slid along.
 internal fn Stream.fit(self, read: Span) -> Fit {
   fit = @pattern.fit(@last, read)
-  if fit is :same_place and @last.is_long() { return :unrelated }
+  if fit is :same_place and @last.is_long() and not read.slides_from(@last) { return :unrelated }
   if fit is :same_place | :next { return fit }
   is_among_guesses =
     fit is :further and not @pattern.is_before(@frontier(), @pattern.near_block(read))

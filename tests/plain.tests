@@ -69,7 +69,8 @@ fn Stream.frontier(self) -> Int { @ahead.last() else @far(@last) }
 
 fn Stream.fit(self, read: Span) -> Fit {
   fit = fit_of(@pattern, @last, read)
-  if fit is :same_place and @last.last > @last.first + 1 { return :unrelated }
+  has_slid = read.start - @last.start == read.end - @last.end and read.start != @last.start
+  if fit is :same_place and @last.last > @last.first + 1 and not has_slid { return :unrelated }
   if fit is :further | :unrelated and @new_pattern(read) is not none { return :further }
   if fit is :further and @is_before(@frontier(), @near(read)) { :unrelated } else { fit }
 }
