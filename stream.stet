@@ -228,7 +228,7 @@ internal fn Stream.advance(
   }
 
   claim @is_settled() and @has_let_go(buffers, old self, old buffers)
-  claim @last == read and @has_just_moved(now)
+  claim @last == read and @has_just_moved(now) and @lead() <= (old self).lead()
 
   (used, unused) = @pass_guesses(read, edit buffers)
 
@@ -268,7 +268,7 @@ inline fn Stream.pass_guesses(edit self, read: Span, edit buffers: Buffers) -> (
   }
 
   claim every guess in @ahead { @pattern.is_before(@pattern.far_block(read), guess.block) }
-  claim @has_let_go(buffers, old self, old buffers)
+  claim @has_let_go(buffers, old self, old buffers) and @lead() <= (old self).lead()
 
   spec guesses = @ahead.items()
 
@@ -313,7 +313,7 @@ internal fn Stream.expire(edit self, now: Tick, edit buffers: Buffers) {
   proved require @holds_its_guesses(buffers)
   claim @window.size <= old @window.size / 2 and @is_settled()
   claim @judged_at == now and @lateness.times == old @lateness.times + 1
-  claim @has_let_go(buffers, old self, old buffers)
+  claim @has_let_go(buffers, old self, old buffers) and @lead() <= (old self).lead()
 
   @lateness = proof_only(Lateness { times: @lateness.times + 1 })
   @judge(used: 0, unused: 1, now, edit buffers)
@@ -328,6 +328,7 @@ fn Stream.judge(edit self, used: Size, unused: Size, now: Tick, edit buffers: Bu
   }
 
   claim @is_settled() and @judged_at == now and @has_let_go(buffers, old self, old buffers)
+  claim @lead() <= (old self).lead()
 
   @window.judge(used, unused)
   @judged_at = now

@@ -59,7 +59,11 @@ internal type Tracker {
 
   // The latest move that no stream took, though it was within the reach of one.
   crossed_at: Tick = 0,
+
+  // With too few buffers some stream is always starved, so this saves a search at every move.
+  may_have_spare_guess: Bool = false,
 }
+  claim @may_have_spare_guess or every stream in @streams { stream.lead() < 2 }
   claim @streams.size <= @max_streams and @needs.has_slot(@max_streams - 1)
   claim (@blocks_in_file - 1) << @shift <= 1 << 56
   claim every slot: Size {
@@ -541,6 +545,7 @@ internal fn Tracker.add_guess(edit self, index: Size, buffer: Size, edit buffers
   claim buffers.spare_count == (old buffers).spare_count - Int((old buffers).is_spare(buffer))
 
   proof pins_are_few(@streams, buffers, buffer)
+  @may_have_spare_guess |= @streams[index].lead() > 0
   @reaches.extend(index, to: @streams[index].next_block)
   @streams[index].add_guess(buffer, edit buffers)
   @rank_need(index)
@@ -557,12 +562,12 @@ internal fn Tracker.drop_guess(edit self, edit buffers: Buffers) {
   if @streams[index].lead() > 0 { @drop_furthest(index, edit buffers) }
 }
 
-// Whether any stream wants a guess and has none.
+// Whether any stream wants a guess and has none, while another may have one to spare.
 internal inline fn Tracker.may_be_starving(self) -> Bool {
   proved require every index in 0..@streams.size { @is_indexed(index) }
   claim result or @starves_none()
 
-  @neediest() is some(index) and @streams[index].lead() == 0
+  @may_have_spare_guess and @neediest() is some(index) and @streams[index].lead() == 0
 }
 
 // If a stream is starved, then of those that can spare it a guess, the one with the most lets go of
@@ -575,7 +580,7 @@ internal fn Tracker.give_way(edit self, edit buffers: Buffers) -> Size? {
   claim if result is some(starved) {
     @is_next(starved) and @changes_left() < (old self).changes_left()
   } else {
-    identical(self, old self) and identical(buffers, old buffers) and @starves_none()
+    identical(@streams, old @streams) and identical(buffers, old buffers) and @starves_none()
   }
 
   // Any stream that would give way to another starved one would give way to this.
@@ -583,6 +588,7 @@ internal fn Tracker.give_way(edit self, edit buffers: Buffers) -> Size? {
   moved_at = @streams[starved].moved_at
   giver = try @streams.find_max_by(stream => (stream.moved_at < moved_at, stream.lead()))
   if not (@is_starved(@streams[starved]) and @streams[giver].can_spare_for(@streams[starved])) {
+    @may_have_spare_guess = @streams.any(stream => stream.lead() >= 2)
     return none
   }
 
