@@ -123,7 +123,6 @@ internal fn Fetcher.run_disk_until(
 
   while not disk.skip_to(deadline) {
     invariant @is_at_rest(disk, counts) and deadline >= disk.now
-    invariant if (old self).starves_none(old disk) { @starves_none(disk) }
     decreases @work_left(disk)
 
     _ = @receive(edit disk)

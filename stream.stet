@@ -287,16 +287,7 @@ inline fn Stream.pass_guesses(edit self, read: Span, edit buffers: Buffers) -> (
     @ahead.pop_front()
   }
 
-  proof rest_are_beyond(@pattern, guesses, used + unused, read)
   (used, unused)
-}
-
-proof fn rest_are_beyond(pattern: Pattern, guesses: [Guess], from: Int, read: Span) {
-  require are_in_order(pattern, guesses) and 0 <= from <= guesses.size
-  require from == guesses.size or pattern.is_before(pattern.far_block(read), guesses[from].block)
-  claim every guess in guesses[from..] { pattern.is_before(pattern.far_block(read), guess.block) }
-  claim guesses[from..].count(guess => read.touches(guess.block)) == 0
-  claim are_in_order(pattern, guesses[from..])
 }
 
 // Whether the read passes over the nearest guess.

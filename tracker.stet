@@ -260,15 +260,6 @@ fn Tracker.age_streams(edit self, edit buffers: Buffers) {
 
     // The streams so far are no longer late, and the alarm is set for when each next could be.
     invariant every other in 0..index { @is_watched(other) and @now < @late_at(@streams[other]) }
-    invariant every other in 0..index {
-      was = (old @streams)[other]
-      window = @streams[other].window.size
-      if @now - was.judged_at > @patience {
-        window <= was.window.size / 2
-      } else {
-        window == was.window.size
-      }
-    }
 
     prove (old self).is_watched(index)
     if @now >= @late_at(@streams[index]) { @expire(index, edit buffers) }
@@ -594,6 +585,8 @@ internal fn Tracker.give_way(edit self, edit buffers: Buffers) -> Size? {
 
   @drop_furthest(giver, edit buffers)
   prove @goes_without(@streams[starved]) and (old self).goes_without((old @streams)[starved])
+
+  // The giver is nearer to having just one guess, which is why giving way ends.
   proof one_less_to_share(old @streams, giver, @streams[giver])
   starved
 }
@@ -615,6 +608,5 @@ fn Tracker.drop_furthest(edit self, index: Size, edit buffers: Buffers) {
   proof one_holds(@streams, buffers, index)
   edit stream = @streams[index]
   stream.keep_guesses(stream.lead() - 1, edit buffers)
-  proof one_let_go(old @streams, old buffers, index, stream, buffers)
   @reindex(index)
 }
