@@ -1,7 +1,7 @@
 # readahead
 A Stet package that reads a file on a simulated slow disk. It picks out interleaved streams that move forward, backward or by a regular jump, and fills a fixed set of buffers ahead of each. A stream's window widens when its guesses are used, and shrinks when they aren't.
 
-Add it with `stet add PATH_TO_THIS_FOLDER local/readahead`, and then:
+Add it with `stet add PATH_TO_THIS_FOLDER local/readahead`. The first `stet add` takes a minute or more, so don't take it for a hang. Then:
 
 ```stet
 import local/readahead { Reader, SimulatedDisk }
@@ -48,6 +48,7 @@ Both kinds of settings are optional.
 A jump may be regular in bytes, or in whole blocks, as when you read one record from every tenth page at any offset. A stream that changes its jump is followed at the new one.
 - A jump that's regular in neither bytes nor blocks isn't spotted.
 - If a jump is regular only in blocks, a read that runs over into a block that wasn't guessed may wait.
+- A stream that's spotted can still keep waiting, if its window or its share of the buffers is smaller than one of its reads, or if its steps come further apart than its patience (NOTES.md).
 - Where the reads of different streams cross and can't be told apart, a read may be taken for the wrong stream's, and the guess that follows may be wrong. That can go on for as long as two streams read the same or neighboring blocks. Long reads that overlap and differ in size look like such streams, and may be followed as several. Columns of a table that are evenly spaced in blocks, even for a while, may be taken for one stream.
 
 ## The demo and the benchmark
@@ -77,7 +78,7 @@ bench/load.stet is the load that the package was tuned on, with a pause of 1 to 
 | Merge of 64 runs | 4.8 million | 1 GiB | 1,390 ms | 340 ms |
 | Jumps and short runs | 17 million | 17.5 GiB | 4,060 ms | 2,790 ms |
 
-That machine's memory takes about 0.11 s for each GiB that's copied, which is most of what's left in the third and last. Besides the file, a reader needs its buffers (2 MiB by default, and less for a smaller file) and about 60 KiB.
+That machine's memory takes about 0.11 s for each GiB that's copied, which is most of what's left in the third and last. Besides the file, a reader needs its buffers (2 MiB by default, and less for a smaller file) and about 70 KiB.
 
 ## What's proved, and what's tested
 These are proved for any file, settings and series of calls. The claims are on `Reader`, in readahead.stet.
@@ -86,14 +87,15 @@ These are proved for any file, settings and series of calls. The claims are on `
 - **No panic, and no hang.** `Reader.new`, `read`, `pass_time`, `streams` and `close` never panic, unless memory runs out, and every loop ends. So a read always gets a buffer, and never waits on an idle disk. The buffers' memory is at most `buffers` × `block_size`, and its size never changes.
 - **Backing off.** Each time that a stream stays still for longer than its patience (NOTES.md), the most that its window can be is halved. A move that skips its stream's nearest guess at least halves that window. A stream never has more guesses than its window, or a window above `max_window`.
 - **Widening.** A move that skips no guess adds a block to its stream's window for each guess that it uses, up to `max_window`. Both rules on a move are about the stream that takes the read as its step. A guess that another read happens to use widens nothing.
+- **Sharing.** Between calls, while the disk has room, no stream has two or more guesses if one that has moved since has none, though it has passed its trial and has room for a guess in its window and in the file. Which stream gives up which guess, and that the starved one gets its buffer, is only tested.
 - **Counts.** The bytes guessed are exactly those used, those in vain and those still unread in a buffer, and `close` counts the last as in vain. A read during which the clock moved is counted as a wait, with its time. A read is a wait avoided just when it isn't a wait and it adds to `bytes_used`. Counts stop at 2^56.
 
 The proofs stop short of these, which are only tested:
-- **Spotting patterns:** when a stream starts, which reads are moves, whether a read fits a pattern, and which blocks are guessed. The proofs above would hold for a reader that never guessed. Tests have each pattern alone, generated mixes of up to eight streams in separate parts of the file, and scans that follow other reading of the same blocks. NOTES.md lists the cases that aren't spotted well.
+- **Spotting patterns:** when a stream starts, which reads are moves, whether a read fits a pattern, and which blocks are guessed. The proofs above would hold for a reader that never guessed. Tests have each pattern alone, generated mixes of up to eight streams in separate parts of the file, and scans that follow other reading of the same blocks. Others draw a change of jump, in bytes or in blocks, and check that the reads stop waiting and end up as one stream. "What's spotted, and what isn't", above, has the limits.
 - **The counts match the disk.** Generated workloads, with few buffers and a disk that answers out of order, work out the bytes fetched, guessed and used, and the waits, from the disk's log.
 - **The finer rules in NOTES.md,** such as trials, how many buffers the guesses give up, which stream gets the next guess and the order in which buffers are reused. On generated workloads, every request, count and stream is compared with those of a plain version, tests/plain.tests. That also shows that the shortcuts change no count.
 - **The disk's timing.** It's proved that its clock never goes back, and that of the transfers that end first, the one that was sent first arrives first. How long a request takes is only tested.
 
 The ranges of settings and offsets are checked at run time, in the caller's code. A negative offset, for example, panics there.
 
-`stet add` reports no panics or guards in the package. It does list 6 loops that may not end, since it doesn't use the claims that show that they do. To rely on those proofs, write `claim terminates` or `claim never panics` on your own function. A `must terminate` or `must not panic` line in your program is still refused.
+`stet add` reports no panics or guards in the package. It does list 7 loops that may not end, since it doesn't use the claims that show that they do. To rely on those proofs, write `claim terminates` or `claim never panics` on your own function. A `must terminate` or `must not panic` line in your program is still refused.
