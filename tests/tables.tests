@@ -1,4 +1,5 @@
 // Tables that are read row by row, on the default settings and disk.
+import random
 import readahead { Reader, SimulatedDisk }
 import ./helpers { read, run_of }
 
@@ -58,4 +59,67 @@ test "columns that are far apart stop waiting" {
   )
 
   expect expect_waits_to_stop(table) <= 3 << 20
+}
+
+// How a table's columns lie. The first four have three or more blocks between their starts.
+type Layout = scattered | on_a_grid | even_in_bytes | even_in_blocks | neighbors | whole_blocks
+
+fn any_size(edit rng: random.Rng) -> Size {
+  [1, page, rng.between(1, 200), rng.between(1, page), rng.between(1, page)][rng.below(5)]
+}
+
+// How far a jump is from a whole number of blocks. If it's only a few bytes, the reads may not
+// start or stop running over until late.
+fn any_drift(edit rng: random.Rng) -> Int {
+  [0, rng.between(-8, 8), rng.between(-8, 8), rng.below(page)][rng.below(4)]
+}
+
+// Where each column starts, and then where the first starts in the next row.
+fn any_starts(edit rng: random.Rng, layout: Layout, columns: Size) -> List<Int> {
+  (first, hop, drift) = (rng.below(page), rng.between(4, 6) * page, any_drift(edit rng))
+  var starts = match layout {
+    :scattered => run_of(0, 1, columns + 1).map(i => i * (hop + page) + rng.below(hop - 2 * page))
+    :on_a_grid => {
+      skipped = rng.between(1, columns)
+      run_of(0, 1, columns + 1).map(i => first + (i + 2 * Int(i >= skipped)) * (hop + drift))
+    }
+    :even_in_bytes => run_of(first, hop + drift, columns + 1)
+    :even_in_blocks => run_of(0, hop, columns + 1).map(at => at + rng.below(first + 1))
+    :neighbors => run_of(first, page, columns + 1)
+    :whole_blocks => run_of(0, page, columns + 1)
+  }
+
+  gap = (2 * columns + rng.below(1 + rng.below(12))) * page
+  match layout {
+    :even_in_blocks => starts[columns] = starts[0] + columns * hop + drift
+    :neighbors => starts[columns] += gap + drift.floor_mod(page)
+    :whole_blocks => starts[columns] += gap
+    else => {}
+  }
+
+  starts
+}
+
+fn any_table(edit rng: random.Rng, rows: Size) -> Table {
+  (layout, columns) = (Layout.all[rng.below(6)], rng.between(2, 8))
+  starts = any_starts(edit rng, layout, columns)
+  (size, has_one_size) = (any_size(edit rng), layout is :neighbors or rng.chance(0.4))
+  var cells = List<Cell>()
+  for offset in starts[..columns] {
+    if layout is :whole_blocks {
+      cut = rng.between(1, page - 1)
+      cells.extend([Cell { offset, size: cut }, Cell { offset: offset + cut, size: page - cut }])
+    } else {
+      cells.push(Cell { offset, size: if has_one_size { size } else { any_size(edit rng) } })
+    }
+  }
+
+  jump = starts[columns] - starts[0]
+  Table { jump: if rng.chance(0.5) { jump } else { -jump }, cells, rows }
+}
+
+// A row's gaps have at least four blocks, so fetching them would waste far more than is allowed.
+test "any table that fits the rule stops waiting, and its gaps aren't fetched" (seed: u32) {
+  var rng = random.new(seed)
+  expect expect_waits_to_stop(any_table(edit rng, rows: 300)) <= 128 * page
 }
