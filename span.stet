@@ -28,6 +28,8 @@ internal fn Span.new(start: Size, end: Size, shift: Shift) -> Span {
   Span { start, end, base: first_block << shift, first_block, last_block: (end - 1) >> shift }
 }
 
+internal fn Span.size(self) -> Distance { @end - @start }
+
 internal fn Span.gap_to(self, other: Span) -> Gap {
   Gap { starts: other.start - @start, bases: other.base - @base }
 }
@@ -48,7 +50,7 @@ internal fn Span.covers(self, other: Span) -> Bool {
 // Whether it's as large as the other and starts somewhere else, so it's neither a piece of that nor
 // a repeat.
 internal fn Span.slides_from(self, other: Span) -> Bool {
-  @start != other.start and @end - @start == other.end - other.start
+  @start != other.start and @size() == other.size()
 }
 
 // Whether it starts after one of the two and before the other.

@@ -2,6 +2,7 @@
 import ./buffers { Buffers }
 import ./history { Move, Sighting, Tick }
 import ./pattern { Fit, Pattern, stride_in_blocks, stride_in_bytes }
+import ./rows { Column }
 import ./span { Gap, Shift, Span }
 import ./tally { tally }
 import ./window { Window }
@@ -17,6 +18,7 @@ internal type Stream {
   internal readonly last: Span,
   last_gap: Gap,      // From the read before the last.
   repeats: Size = 0,  // How many steps in a row have had the same jump in bytes as the one before.
+  slides: Size = 0,   // How many have had the same size too.
   internal readonly moved_at: Tick,
   internal readonly steps: Size,  // How many reads have followed the one that first showed it.
   internal readonly window: Window,
@@ -124,6 +126,14 @@ internal fn Stream.new(
 
 internal fn Stream.is_established(self) -> Bool { @steps >= established_steps }
 
+// Whether its jump takes it through this column in every row. That may be by way of other columns,
+// once it has shown that for a whole row, as when it's read twice for each read of another stream.
+internal fn Stream.keeps_to(self, column: Column) -> Bool {
+  :strided(jump) = @pattern else return false
+  row_jump = column.sighting.gap.starts
+  jump == row_jump or (@slides >= column.count and row_jump % jump == 0)
+}
+
 internal fn Stream.last_move(self) -> Move { Move { read: @last, tick: @moved_at } }
 
 // How many blocks have been guessed and not reached.
@@ -211,8 +221,8 @@ internal proof fn fits_only_in_reach(stream: Stream, read: Span) {
   claim stream.reach().0 <= read.last_block and read.first_block <= stream.reach().1
 }
 
-// Moves on to a read that fits as the next step or a further one. `run` is the shorter steps by
-// which other reads led there, if they did.
+// Moves on to a read that fits as the next step or a further one. `run` is the steps by which
+// other reads led there, if they did.
 internal fn Stream.advance(
   edit self,
   read: Span,
@@ -233,8 +243,8 @@ internal fn Stream.advance(
   (used, unused) = @pass_guesses(read, edit buffers)
 
   var shown = @pattern_shown_by(read, @pattern.fit(@last, read)), gap = @last.gap_to(read)
-  if run is some(shorter) and (shorter.steps >= 2 or @is_suspect) {
-    (shown, gap) = (shorter.pattern, shorter.gap)
+  if run is some(better) and (better.steps >= 2 or @is_suspect) {
+    (shown, gap) = (better.pattern, better.gap)
   }
 
   if shown is some(pattern) and pattern != @pattern {
@@ -248,6 +258,7 @@ internal fn Stream.advance(
   // Streams of every kind take turns here, so a branch would often be mispredicted.
   is_repeat = gap.starts == @last_gap.starts
   @repeats = tally(@repeats) * Int(is_repeat)
+  @slides = tally(@slides) * Int(is_repeat & (read.size() == @last.size()))
   @drifts |= is_repeat & (gap.bases != @last_gap.bases)
   @last = read
   @last_gap = gap

@@ -7,6 +7,7 @@ import ./disk { Positive }
 import ./history { History, Sighting, Tick }
 import ./pattern { Fit, Pattern }
 import ./ranges { Ranges }
+import ./rows { Column, Rows }
 import ./runs { run_between }
 import ./span { Shift, Span }
 import ./stream { Stream, fits_only_in_reach }
@@ -43,6 +44,7 @@ internal type Tracker {
   internal readonly shift: Shift,
   internal readonly blocks_in_file: Size,
   history: History,
+  rows: Rows,
 
   // Two indexes of the streams, which `reindex` keeps up: the blocks where a read could fit each,
   // and the lead of each that wants a guess.
@@ -187,6 +189,7 @@ internal fn Tracker.new(
     // Every stream has to get its turn before any is called late.
     patience: max(patience, history.capacity),
     history,
+    rows: Rows.new(1 << shift, max_streams),
     needs,
   }
 }
@@ -207,14 +210,15 @@ internal fn Tracker.observe(edit self, read: Span, edit buffers: Buffers) -> Out
   if fit is :same_place or (is_repeat and buffers.has_all_of(read)) { return :stayed }
 
   @now = tally(@now)
+  column = @rows.add(read)
   var has_stepped = true
   if fit is :unrelated {
     if @is_in_reach(read) { @crossed_at = @now }
-    sighting = @history.spot(read)
+    sighting = column?.sighting else @history.spot(read)
     has_stepped = sighting is some(seen) and @start_stream(seen, read, edit buffers)
     @history.remember(read, @now, sighting)
   } else {
-    @follow(index, fit, read, edit buffers)
+    @follow(index, fit, read, column, edit buffers)
   }
 
   if @now >= @alarm { @age_streams(edit buffers) }
@@ -330,17 +334,21 @@ inline fn Tracker.rank_need(edit self, index: Size) {
   @needs.set(index, if stream.wants_guess(@blocks_in_file) { stream.lead() } else { none })
 }
 
-fn Tracker.follow(edit self, index: Size, fit: Fit, read: Span, edit buffers: Buffers) {
+fn Tracker.follow(
+  edit self,
+  index: Size,
+  fit: Fit,
+  read: Span,
+  column: Column?,
+  edit buffers: Buffers,
+) {
   proved require index < @streams.size and read.is_cut_by(@shift) and @is_sound_until_now(buffers)
   claim @is_sound_until_now(buffers) and has_no_new_pins(buffers, old buffers)
   claim @streams.size == old @streams.size and @streams[index].judged_at == @now
   claim @has_only_moved_to(read, old self)
   claim is_fair_step((old @streams)[index], read, @streams[index].window.size)
 
-  // All of the way to a stream's next step is within its reach.
-  may_have_run =
-    fit is :further or @crossed_at > @streams[index].moved_at or is_time_to_compare(@streams[index])
-  run = if may_have_run { @run_from(@streams[index], read) } else { none }
+  run = @better_steps(@streams[index], fit, read, column)
   proof one_holds(@streams, buffers, index)
   edit stream = @streams[index]
   is_out_of_sight =
@@ -357,6 +365,18 @@ fn Tracker.follow(edit self, index: Size, fit: Fit, read: Span, edit buffers: Bu
   // streams, or of a short stride. So may one whose step took too long for a run to be traced.
   if stream.steps < @max_streams or is_out_of_sight { @history.remember(read, @now, is_step: true) }
   @note_step(index, edit buffers)
+}
+
+// Looks for steps that lead to this read better than the stream's own did. Whichever stream takes a
+// table's read goes on down its column, so each column soon has one, and keeps it.
+fn Tracker.better_steps(self, stream: Stream, fit: Fit, read: Span, column: Column?) -> Sighting? {
+  if column is some(found) {
+    return if fit is :next and stream.keeps_to(found) { none } else { found.sighting }
+  }
+
+  // All of the way to a stream's next step is within its reach.
+  may_have_run = fit is :further or @crossed_at > stream.moved_at or is_time_to_compare(stream)
+  if may_have_run { @run_from(stream, read) } else { none }
 }
 
 // Looks for reads that have led evenly from a strided stream's last step to this one.

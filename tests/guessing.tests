@@ -153,11 +153,8 @@ test "each column of a table is a stream, though its rows are evenly spaced too"
   read_slowly(edit reader, rows[40 * columns..])
   expect reader.counts.waits == waits
 
-  // Six or more columns 10 blocks apart are also one stride of 10, which skips a few steps each
-  // row.
-  is_one_stride = columns >= 6 and jump == 10 * gap
   found = reader.streams().count(stream => stream.pattern == :strided(jump) and stream.window == 32)
-  expect found == if is_one_stride { 0 } else { columns }
+  expect found == columns
 }
 
 // Each stream has its own part of the file, and each round takes them in a new order.

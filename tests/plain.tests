@@ -10,6 +10,8 @@ type Fit = same_place | next | further | unrelated
 
 fn Span.covers(self, other: Span) -> Bool { @first <= other.first and other.last <= @last }
 
+fn Span.size(self) -> Int { @end - @start }
+
 fn Span.place(self, in_blocks: Bool) -> Int {
   if in_blocks { @first } else { @start }
 }
@@ -40,6 +42,7 @@ type Stream {
   last_jump: Int,
   last_hop: Int,
   repeats: Int = 0,
+  slides: Int = 0,
   drifts: Bool = false,
   moved_at: Int,
   judged_at: Int,
@@ -121,6 +124,15 @@ fn Stream.next_block(self) -> Int {
 }
 
 data Sighting { pattern: Pattern, steps: Int, jump: Int, hop: Int }
+data Column { count: Int, sighting: Sighting }
+
+fn Stream.keeps_to(self, column: Column, read: Span) -> Bool {
+  jump = read.start - @last.start
+  @pattern == :strided(jump)
+    and (jump == column.sighting.jump
+      or (column.sighting.jump % jump == 0 and @slides >= column.count))
+}
+
 data Entry { read: Span, tick: Int, sighting: Sighting?, is_step: Bool = false }
 
 fn Entry.followed_by(self, read: Span, pattern: Pattern) -> Sighting {
@@ -149,6 +161,10 @@ pub type PlainReader {
   followed: List<Stream> = [],
   history: List<Entry> = [],  // Every read that was ever remembered.
   tick: Int = 0,
+
+  // Every move, after some that stand for those before the first.
+  moves: List<Span> = List.filled(8, Span { start: 0, end: 1, first: 0, last: 0 }),
+  needs_columns: Bool = false,
   doubt: Int = 0,
 }
 
@@ -359,11 +375,14 @@ fn PlainReader.observe(edit self, read: Span) -> (Bool, Bool) {
   }
 
   @tick += 1
+  column = @column_of(read)
   if best is some(index) and fit is not :unrelated {
-    @follow(index, read)
+    @follow(index, read, column)
   } else {
-    sighting =
-      @neighbor(read) else @stride(read, in_blocks: false) else @stride(read, in_blocks: true)
+    sighting = column?.sighting
+      else @neighbor(read)
+      else @stride(read, in_blocks: false)
+      else @stride(read, in_blocks: true)
     if sighting is some(seen) { @start_stream(seen, read) }
     @history.push(Entry { read, tick: @tick, sighting })
   }
@@ -378,7 +397,48 @@ fn PlainReader.observe(edit self, read: Span) -> (Bool, Bool) {
   (true, is_repeat and not @followed.any(stream => stream.moved_at == @tick))
 }
 
-fn PlainReader.follow(edit self, index: Int, read: Span) {
+// How many moves, counting back from the latest, are as far from the one `back` before them as the
+// move before them was. In a row, the two also have to be reads of one column.
+fn PlainReader.streak(self, back: Int, in_row: Bool) -> Int {
+  page = @settings.block_size
+  for i in reverse 8..@moves.size {
+    (read, above) = (@moves[i], @moves[i - back])
+    jump = read.place(in_blocks: not in_row) - above.place(in_blocks: not in_row)
+    before = @moves[i - 1].place(not in_row) - @moves[max(i - 1 - back, 0)].place(not in_row)
+    is_alike = read.size() == above.size() or (read.start % page == 0 and above.start % page == 0)
+    if jump != before or (in_row and (read.size() > page or not is_alike)) {
+      return @moves.size - 1 - i
+    }
+  }
+
+  @moves.size - 8
+}
+
+fn PlainReader.column_of(edit self, read: Span) -> Column? {
+  @moves.push(read)
+  count = [1, 2, 3, 4, 5, 6, 7, 8].first_where(n => @streak(n, in_row: true) >= 32) else 0
+  if count < 2 or count > @settings.max_streams {
+    @needs_columns = false
+    return none
+  }
+
+  page = @settings.block_size
+  (above, previous) = (@moves[@moves.size - 1 - count], @moves[@moves.size - 2])
+  jump = read.start - above.start
+  if jump.abs() < 3 * count * page { return none }
+
+  (length, even_for) = (@streak(count, in_row: true), @streak(1, in_row: false))
+  next_block = read.first + count * (read.first - previous.first)
+  will_stay = [read.start, read.end - 1].all(byte => (byte + jump).floor_div(page) == next_block)
+  is_paged = even_for > 0 and read.first == read.last and (length < 64 * count or will_stay)
+  if not is_paged and even_for <= length + 16 { @needs_columns = true }
+  if not @needs_columns { return none }
+
+  hop = read.first - above.first
+  Column { count, sighting: Sighting { pattern: :strided(jump), steps: length / count, jump, hop } }
+}
+
+fn PlainReader.follow(edit self, index: Int, read: Span, column: Column?) {
   before = copy @followed[index]
   reached = before.ahead.filter(block => not before.is_before(before.far(read), block))
   used = reached.count(block => read.first <= block <= read.last)
@@ -387,7 +447,12 @@ fn PlainReader.follow(edit self, index: Int, read: Span) {
 
   var jump = read.start - before.last.start, hop = read.first - before.last.first
   var pattern = before.new_pattern(read) else before.pattern
-  run = @run_from(before, read)
+  run = match column {
+    some(found) if before.keeps_to(found, read) => none
+    some(found) => found.sighting
+    none => @run_from(before, read)
+  }
+
   if run is some(found) and found.steps + Int(before.is_suspect) >= 2 {
     (pattern, jump, hop) = (found.pattern, found.jump, found.hop)
   }
@@ -403,6 +468,11 @@ fn PlainReader.follow(edit self, index: Int, read: Span) {
     last_jump: jump,
     last_hop: hop,
     repeats: if jump == before.last_jump { before.repeats + 1 } else { 0 },
+    slides: if jump == before.last_jump and read.size() == before.last.size() {
+      before.slides + 1
+    } else {
+      0
+    },
     drifts: (before.drifts and pattern == before.pattern)
       or (jump == before.last_jump and hop != before.last_hop),
     moved_at: @tick,

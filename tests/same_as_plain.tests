@@ -82,6 +82,35 @@ test "any workload gets the plain version's answers" (seed: u32) {
   }
 }
 
+// The columns are often evenly spaced in blocks, or neighbors. Now and then a read strays, or the
+// offsets wrap.
+test "so does any table" (seed: u32) {
+  var rng = random.new(seed)
+  block_size = 1 << rng.between(2, 8)
+  settings = Settings {
+    block_size,
+    buffers: rng.between(1, 64),
+    max_streams: rng.between(2, 10),
+    max_window: rng.between(1, 8),
+  }
+
+  (columns, hop, spread) = (rng.between(2, 1 + rng.between(1, 8)), rng.between(1, 4), rng.below(4))
+  starts =
+    List.filled_by(columns, i => i * hop * block_size + rng.below(1 + spread * block_size / 2))
+  sizes = List.filled_by(columns, _ => rng.between(1, 1 + (block_size >> rng.below(6))))
+  blocks = columns * hop + rng.below(2) * rng.below(4 * columns)
+  (drift, wraps_at) = (rng.below(3), rng.between(1, 4 * block_size))
+  var rows = List.filled_by(400 / columns, i => i * blocks * block_size + i * drift % wraps_at)
+  file_size = rows[rows.size - 1] + (blocks + 8) * block_size
+  if rng.chance(0.3) { rows.reverse() }
+
+  var pair = Pair.new(file_size, settings, DiskSettings {})
+  for row in rows {
+    for i, start in starts { pair.step(row + start, sizes[i], rng.below(3000) * 1us) }
+    if rng.chance(0.005) { pair.step(rng.below(file_size), 1, 1ms) }
+  }
+}
+
 test "so does a merge of more runs than fit in one word of bits" {
   settings = Settings { block_size: 16, buffers: 200, max_streams: 70 }
   var pair = Pair.new(70 * 1000, settings, DiskSettings {}), rng = random.new(1)

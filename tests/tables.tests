@@ -1,7 +1,7 @@
 // Tables that are read row by row, on the default settings and disk.
 import random
-import readahead { Reader, SimulatedDisk }
-import ./helpers { read, run_of }
+import readahead { Pattern, Reader, SimulatedDisk }
+import ./helpers { interleaved, large_reader, read, run_of, waits_for }
 
 const page = 4096
 
@@ -13,6 +13,12 @@ data Table { jump: Int, cells: List<Cell>, rows: Size = 400 }
 
 fn table_of(jump: Int, offsets: [Int], size: Size) -> Table {
   Table { jump, cells: offsets.map(offset => Cell { offset, size }) }
+}
+
+// Its columns are evenly spaced, from one row to the next too.
+fn steady_table(first: Int, gap: Int, sizes: [Size]) -> Table {
+  cells = List.filled_by(sizes.size, i => Cell { offset: first + i * gap, size: sizes[i] })
+  Table { jump: sizes.size * gap, cells }
 }
 
 fn reader_for(table: Table) -> Reader {
@@ -122,4 +128,60 @@ fn any_table(edit rng: random.Rng, rows: Size) -> Table {
 test "any table that fits the rule stops waiting, and its gaps aren't fetched" (seed: u32) {
   var rng = random.new(seed)
   expect expect_waits_to_stop(any_table(edit rng, rows: 300)) <= 128 * page
+}
+
+test "so does one that follows another in the same file" (seed: u32) {
+  var rng = random.new(seed)
+  (first, table) = (any_table(edit rng, rows: 150), any_table(edit rng, rows: 150))
+  var reader = reader_for(if first.jump.abs() > table.jump.abs() { first } else { table })
+  _ = read_rows(edit reader, first, 0, rng.below(first.rows))
+  _ = read_rows(edit reader, table, 0, 100)
+  expect read_rows(edit reader, table, 100, table.rows) == 0
+}
+
+// Each of these is one stride in blocks or in bytes until a read runs over, or starts in a new
+// block.
+test "a table doesn't start waiting again when its offsets have drifted" {
+  table = each(
+    table_of(10 * page + 1, [3500, 5 * page + 3000], 300),
+    table_of(10 * page - 1, [350, 5 * page + 3000], 1),
+    table_of(-(12 * page + 2), [3500, 4 * page + 700, 8 * page + 900], 64),
+    steady_table(354, 12_289, sizes: [717, 9, 1, 35, 512, 1025, 1025, 882]),
+  )
+
+  expect expect_waits_to_stop(table) <= 128 * page
+}
+
+test "a column that's a whole block may be cut differently in each row" {
+  var reader = large_reader(), rng = random.new(1), waits = 0
+  for row in 0..200 {
+    if row == 100 { waits = reader.counts.waits }
+    for start in run_of(row * 25 * page, page, 8) {
+      cut = rng.between(1, page - 1)
+      _ = waits_for(edit reader, [start], cut) + waits_for(edit reader, [start + cut], page - cut)
+    }
+  }
+
+  expect reader.counts.waits == waits
+}
+
+fn moving_patterns(reader: Reader) -> List<Pattern> {
+  reader.streams().filter(stream => stream.window == 32).map(stream => stream.pattern)
+}
+
+// Each looks like a table of four columns, until the offset of one wraps.
+test "a jump in blocks whose offsets rise and wrap is still one stream" {
+  slope = each(1025, 1026, 1030, 1050, 1022, 1000)
+  starts = List.filled_by(3000, i => i * 3 * page + i * slope % page)
+  var reader = large_reader()
+  expect waits_for(edit reader, starts[..1500], 1) <= 8
+  expect waits_for(edit reader, starts[1500..], 1) == 0
+  expect moving_patterns(reader) == [:strided(3 * page)]
+}
+
+test "a stream that's read twice for each read of another isn't split into columns" {
+  (even, odd) = (run_of(0, 40_000, 200), run_of(20_000, 40_000, 200))
+  var reader = large_reader()
+  _ = waits_for(edit reader, interleaved([even, odd, run_of(30 << 20, 40_000, 200)]), 64)
+  expect moving_patterns(reader) == [:strided(20_000), :strided(40_000)]
 }
