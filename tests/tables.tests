@@ -67,6 +67,13 @@ test "columns that are far apart stop waiting" {
   expect expect_waits_to_stop(table) <= 3 << 20
 }
 
+// In some rows, the first column runs over into the block that has all of the second.
+test "a narrow column one block after a wide one stops waiting" {
+  (jump, first) = each((100_000, 0), (-100_000, 0), (25 * page + 5, 3000))
+  cells: List<Cell> = [Cell { offset: first, size: 2000 }, Cell { offset: first + page, size: 64 }]
+  expect expect_waits_to_stop(Table { jump, cells }) <= 128 * page
+}
+
 // How a table's columns lie. The first four have three or more blocks between their starts.
 type Layout = scattered | on_a_grid | even_in_bytes | even_in_blocks | neighbors | whole_blocks
 
