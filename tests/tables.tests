@@ -116,7 +116,7 @@ fn any_starts(edit rng: random.Rng, layout: Layout, columns: Size) -> List<Int> 
 fn any_table(edit rng: random.Rng, rows: Size) -> Table {
   (layout, columns) = (Layout.all[rng.below(6)], rng.between(2, 8))
   starts = any_starts(edit rng, layout, columns)
-  (size, has_one_size) = (any_size(edit rng), layout is :neighbors or rng.chance(0.4))
+  (size, has_one_size) = (any_size(edit rng), rng.chance(0.4))
   var cells = List<Cell>()
   for offset in starts[..columns] {
     if layout is :whole_blocks {
