@@ -25,6 +25,7 @@ Age is measured in *moves*, which are reads that go to another block than their 
 - A read that lands further along a stream's guesses continues that stream. If it skips by the same distance as its last step, that becomes its stride, even if it lands beyond the guesses.
 - Reads that keep to one steady jump end up as one stream with that jump, and not as streams with a multiple of it. A strided stream takes a shorter jump, in its own place, when other reads lead evenly along one of its steps. If there's only one such read, that has to happen twice running. Streams that fall into step become one within about 16 steps, and the rest stop.
 - Moves are a table once 32 in a row are each the same jump from the one that was 2 to 8 moves before, and as large, or both at the start of a block. The fewest columns that fit are taken, and a steady jump with reads of one size is no table. There may be at most `max_streams` [8] columns, no read may be larger than a block, and the jump has to be at least three blocks for each column. Any other move starts the count again.
+- A read that starts exactly one block after the latest move counts toward a table, even if it stays in a block that the move ran over into. If it's another stream's exact step, or a table's column, it's a move itself.
 - Each column of a table becomes a stream that's strided by the table's jump, whatever the rules above would make of its reads. But a stream that has kept to a fraction of that jump for a whole row, with reads of one size, goes on taking several columns.
 - A table whose reads start in evenly spaced blocks is left to those rules until one of its reads doesn't, or runs over. From about its 64th row, it's split a row before that would happen. It isn't split if its reads were evenly spaced in blocks for over 16 moves before they were a table, so offsets that rise and wrap are mistaken for a table at most once.
 - A window opens at 2 blocks, and gains one for each guess that's used. A read that skips guesses halves it for each one.

@@ -42,11 +42,16 @@ internal type Rows {
 
   // Whether the table has shown that a stride in blocks wouldn't do for it.
   needs_columns: Bool = false,
+  neighbor_at: Int = -1,  // One block after the start of the latest move.
 }
 
 internal fn Rows.new(block_size: Size, max_streams: Size) -> Rows {
   Rows { block_size, max_streams }
 }
+
+// Whether a read that starts here could be the column after the latest move's. It has to be noted
+// even if that move ran over into its block, since in a later row it may not.
+internal fn Rows.may_be_neighbor(self, start: Size) -> Bool { start == @neighbor_at }
 
 inline fn Rows.move_before(self, count: Size) -> Span {
   @moves[(@next_slot - count) & (max_columns - 1)]
@@ -54,6 +59,7 @@ inline fn Rows.move_before(self, count: Size) -> Span {
 
 // Notes a move. Returns its column, if it's in a table whose columns should each have a stream.
 internal fn Rows.add(edit self, read: Span) -> Column? {
+  @neighbor_at = read.start + @block_size
   @hops.add(read.base - @move_before(1).base)
 
   // A table also repeats itself every two or three rows, so the fewest columns win.

@@ -156,9 +156,12 @@ internal fn Stream.fit(self, read: Span) -> Fit {
 }
 
 // A skip is the weakest claim on a read. A new stream's step in blocks is weaker than an exact one.
-internal fn Stream.strength_of(self, fit: Fit) -> Int {
+// So is staying in place, if the read may be the next column of a table.
+internal fn Stream.strength_of(self, fit: Fit, may_be_neighbor: Bool) -> Int {
   if fit is :further {
     0
+  } else if fit is :same_place and may_be_neighbor {
+    1
   } else if fit is :next and @pattern is :paged(_) and not @is_established() {
     1
   } else {

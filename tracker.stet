@@ -44,7 +44,7 @@ internal type Tracker {
   internal readonly shift: Shift,
   internal readonly blocks_in_file: Size,
   history: History,
-  rows: Rows,
+  internal readonly rows: Rows,
 
   // Two indexes of the streams, which `reindex` keeps up: the blocks where a read could fit each,
   // and the lead of each that wants a guess.
@@ -100,12 +100,14 @@ internal spec fn Tracker.gives_to(self, index: Int, read: Span) -> Bool {
   0 <= index < @streams.size
     and @streams[index].fit(read) is :next | :further
     and every other, rival in @streams {
-      other == index or rival.fit(read) is :unrelated or outranks(@streams[index], rival, read)
+      other == index or rival.fit(read) is :unrelated or @outranks(@streams[index], rival, read)
     }
 }
 
-spec fn outranks(a: Stream, b: Stream, read: Span) -> Bool {
-  (ours, theirs) = (a.strength_of(a.fit(read)), b.strength_of(b.fit(read)))
+spec fn Tracker.outranks(self, a: Stream, b: Stream, read: Span) -> Bool {
+  may_be_neighbor = @rows.may_be_neighbor(read.start)
+  ours = a.strength_of(a.fit(read), may_be_neighbor)
+  theirs = b.strength_of(b.fit(read), may_be_neighbor)
   if ours == theirs { a.moved_at > b.moved_at } else { ours > theirs }
 }
 
@@ -194,25 +196,27 @@ internal fn Tracker.new(
   }
 }
 
-// If the read stayed, nothing has changed. If it stepped and isn't long, any read inside one of its
-// blocks will stay, until the tracker ends that block's quiet.
+// If the read stayed, no stream has changed. If it stepped and isn't long, any read inside one of
+// its blocks will stay, until the tracker ends that block's quiet, unless it may be a neighbor.
 internal fn Tracker.observe(edit self, read: Span, edit buffers: Buffers) -> Outcome {
   proved require @is_sound(buffers) and read.is_cut_by(@shift)
   claim @is_sound(buffers) and has_no_new_pins(buffers, old buffers)
   claim (old self).is_fair(read, @windows()) and @has_only_moved_to(read, old self)
   claim @now == if result is :stayed { old @now } else { tally(old @now) }
-  claim if result is :stayed { identical(self, old self) }
+  claim if result is :stayed { identical(@streams, old @streams) }
 
   (index, fit) = @best_fit(read)
 
   // A repeat that needs the disk is a move, since it could be part of a second pass.
   is_repeat = fit is :unrelated and @is_repeat(read)
-  if fit is :same_place or (is_repeat and buffers.has_all_of(read)) { return :stayed }
+  would_stay = fit is :same_place or (is_repeat and buffers.has_all_of(read))
+  if would_stay and not @rows.may_be_neighbor(read.start) { return :stayed }
+  column = @rows.add(read)
+  if would_stay and column is none { return :stayed }
 
   @now = tally(@now)
-  column = @rows.add(read)
   var has_stepped = true
-  if fit is :unrelated {
+  if fit is :unrelated | :same_place {
     if @is_in_reach(read) { @crossed_at = @now }
     sighting = column?.sighting else @history.spot(read)
     has_stepped = sighting is some(seen) and @start_stream(seen, read, edit buffers)
@@ -439,6 +443,7 @@ fn Tracker.best_fit(self, read: Span) -> (Size, Fit) {
     fits_only_in_reach(stream, read)
   }
 
+  may_be_neighbor = @rows.may_be_neighbor(read.start)
   var best: (Size, Fit) = (0, :unrelated), best_rank = (0, -1)
   var near = @reaches.overlapping(read.first_block, read.last_block)
   while near.next() is some(index) {
@@ -451,20 +456,21 @@ fn Tracker.best_fit(self, read: Span) -> (Size, Fit) {
     } else {
       best.0 < @streams.size
         and best.1 == @streams[best.0].fit(read)
-        and best_rank == (@streams[best.0].strength_of(best.1), Int(@streams[best.0].moved_at))
+        and best_rank
+          == (@streams[best.0].strength_of(best.1, may_be_neighbor), Int(@streams[best.0].moved_at))
     }
 
     invariant every other, rival in @streams {
       near.has(other)
         or rival.fit(read) is :unrelated
-        or (best.1 is not :unrelated and not outranks(rival, @streams[best.0], read))
+        or (best.1 is not :unrelated and not @outranks(rival, @streams[best.0], read))
     }
 
     decreases ((1 << 56) - near.groups_done, near.found)
 
     fit = @streams[index].fit(read)
     if fit is :unrelated { continue }
-    rank = (@streams[index].strength_of(fit), Int(@streams[index].moved_at))
+    rank = (@streams[index].strength_of(fit, may_be_neighbor), Int(@streams[index].moved_at))
     if rank > best_rank { (best, best_rank) = ((index, fit), rank) }
   }
 

@@ -95,10 +95,11 @@ fn Stream.new_pattern(self, read: Span) -> Pattern? {
   if @pattern is :strided(_) and fit is :unrelated and not @drifts { :paged(hop) } else { none }
 }
 
-fn Stream.strength(self, read: Span) -> Int {
+fn Stream.strength(self, read: Span, is_beside: Bool) -> Int {
   match @fit(read) {
     :unrelated => 0
     :further => 1
+    :same_place if is_beside => 2
     :next if @pattern is :paged(_) and @steps < 16 => 2
     else => 3
   }
@@ -212,6 +213,7 @@ pub fn PlainReader.read(edit self, at: Int, size: Int) -> Int {
   block_size = @settings.block_size
   span = Span { start: at, end, first: at / block_size, last: (end - 1) / block_size }
   is_reread = span.first == span.last
+    and not @is_beside(span)
     and @buffers.any(buffer => buffer.block == span.first and buffer.read_at == @tick)
   (has_moved, is_back) = if is_reread { (false, true) } else { @observe(span) }
   used_before = @counts.bytes_used
@@ -362,7 +364,7 @@ fn PlainReader.patience(self) -> Int { max(@settings.buffers.ceil_div(2), @memor
 // Returns whether the read was a move, and whether it only went back to blocks that were read
 // lately.
 fn PlainReader.observe(edit self, read: Span) -> (Bool, Bool) {
-  best = @followed.find_max_by(s => (s.strength(read), s.moved_at))
+  best = @followed.find_max_by(s => (s.strength(read, @is_beside(read)), s.moved_at))
 
   fit: Fit = if best is some(index) { @followed[index].fit(read) } else { :unrelated }
   is_repeat = @followed.any(stream => stream.last.covers(read))
@@ -370,13 +372,12 @@ fn PlainReader.observe(edit self, read: Span) -> (Bool, Bool) {
       .any(entry => entry.read.covers(read) and @tick - entry.tick <= @memory())
   is_buffered =
     @buffers.count(buffer => read.first <= buffer.block <= read.last) == read.last - read.first + 1
-  if fit is :same_place or (fit is :unrelated and is_repeat and is_buffered) {
-    return (false, true)
-  }
+  stays = fit is :same_place or (fit is :unrelated and is_repeat and is_buffered)
+  column = if not stays or @is_beside(read) { @column_of(read) } else { none }
+  if stays and column is none { return (false, true) }
 
   @tick += 1
-  column = @column_of(read)
-  if best is some(index) and fit is not :unrelated {
+  if best is some(index) and fit is :next | :further {
     @follow(index, read, column)
   } else {
     sighting = column?.sighting
@@ -394,7 +395,7 @@ fn PlainReader.observe(edit self, read: Span) -> (Bool, Bool) {
     }
   }
 
-  (true, is_repeat and not @followed.any(stream => stream.moved_at == @tick))
+  (true, fit is :unrelated and is_repeat and not @followed.any(stream => stream.moved_at == @tick))
 }
 
 // How many moves, counting back from the latest, are as far from the one `back` before them as the
@@ -412,6 +413,10 @@ fn PlainReader.streak(self, back: Int, in_row: Bool) -> Int {
   }
 
   @moves.size - 8
+}
+
+fn PlainReader.is_beside(self, read: Span) -> Bool {
+  @moves.size > 8 and read.start == @moves[@moves.size - 1].start + @settings.block_size
 }
 
 fn PlainReader.column_of(edit self, read: Span) -> Column? {
