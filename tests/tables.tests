@@ -159,6 +159,16 @@ test "a table doesn't start waiting again when its offsets have drifted" {
   expect expect_waits_to_stop(table) <= 128 * page
 }
 
+// The table is one stream until row 296, when it's split into columns.
+test "a table doesn't start waiting again where an old stream stopped" {
+  table = table_of(24 * page + 1, run_of(3500, 3 * page, 8), 300)
+  stop = each(200, 296, 297) * table.jump + table.cells[each(0..8)].offset
+  var reader = reader_for(table)
+  _ = waits_for(edit reader, run_of(stop + 500_000, -100_000, 6), 1)
+  _ = read_rows(edit reader, table, 0, 100)
+  expect read_rows(edit reader, table, 100, table.rows) == 0
+}
+
 test "a column that's a whole block may be cut differently in each row" {
   var reader = large_reader(), rng = random.new(1), waits = 0
   for row in 0..200 {
