@@ -169,6 +169,27 @@ test "a table doesn't start waiting again where an old stream stopped" {
   expect read_rows(edit reader, table, 100, table.rows) == 0
 }
 
+// Its columns are evenly spaced in blocks, and one starts to run over in a late row. Old streams
+// have stopped in the rows around that one.
+test "nor does any that's split late" (seed: u32) {
+  var rng = random.new(seed)
+  (columns, hop, drift) = (rng.between(2, 8), rng.between(4, 6) * page, rng.between(1, 8))
+  (late_row, size) = (rng.between(110, 150), rng.between(1, 1000))
+  highest = page - size - late_row * drift
+  var offsets = run_of(0, hop, columns).map(at => at + highest - rng.below(2) * rng.below(highest))
+  offsets[0] = highest
+  table = Table { ..table_of(columns * hop + drift, offsets, size), rows: 200 }
+
+  var reader = reader_for(table)
+  for _ in 0..rng.below(4) {
+    stop = (late_row + rng.between(-3, 3)) * table.jump + offsets[rng.below(columns)]
+    _ = waits_for(edit reader, run_of(stop + 500_000, -100_000, 6), 1)
+  }
+
+  _ = read_rows(edit reader, table, 0, 100)
+  expect read_rows(edit reader, table, 100, table.rows) == 0
+}
+
 test "a column that's a whole block may be cut differently in each row" {
   var reader = large_reader(), rng = random.new(1), waits = 0
   for row in 0..200 {
