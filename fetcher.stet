@@ -98,7 +98,7 @@ internal inline fn Fetcher.read(
   // the last move. Those tell the tracker nothing, so they go straight to the buffer.
   from = at & (@block_size - 1)
   if from + size <= @block_size
-      and not @tracker.rows.may_be_neighbor(at)
+      and not @tracker.rows.may_be_column(at)
       and @buffers.touch_if_quiet(at >> @shift, @tracker.now) is some(id) {
     prove at == (at >> @shift) * @block_size + from
     prove is_block(@buffers.stored[id], disk.contents, at >> @shift, @block_size)

@@ -16,7 +16,10 @@ const blocks_per_column = 3
 
 // Offsets that rise and then wrap look like a table's for a while, so until this row it's only what
 // has happened that counts against a stride in blocks.
-const rows_to_foresee = 64
+const first_row_to_look_ahead = 64
+
+// An old stream may be the one to take a column, and need this many steps to open its window.
+const rows_ahead = 3
 
 // A read is in a table with this many columns. The sighting leads to it from the row before.
 internal data Column { count: Size, sighting: Sighting }
@@ -42,16 +45,18 @@ internal type Rows {
 
   // Whether the table has shown that a stride in blocks wouldn't do for it.
   needs_columns: Bool = false,
-  neighbor_at: Int = -1,  // One block after the start of the latest move.
+
+  // Where the table's next read starts. Until there is one, it's a block after the latest move.
+  column_at: Int = -1,
 }
 
 internal fn Rows.new(block_size: Size, max_streams: Size) -> Rows {
   Rows { block_size, max_streams }
 }
 
-// Whether a read that starts here could be the column after the latest move's. It has to be noted
-// even if that move ran over into its block, since in a later row it may not.
-internal fn Rows.may_be_neighbor(self, start: Size) -> Bool { start == @neighbor_at }
+// Whether a read that starts here could be a table's next. It has to be noted even if a stream is
+// in its block already, as when the column before has run over, since in another row none will be.
+internal fn Rows.may_be_column(self, start: Size) -> Bool { start == @column_at }
 
 inline fn Rows.move_before(self, count: Size) -> Span {
   @moves[(@next_slot - count) & (max_columns - 1)]
@@ -59,7 +64,7 @@ inline fn Rows.move_before(self, count: Size) -> Span {
 
 // Notes a move. Returns its column, if it's in a table whose columns should each have a stream.
 internal fn Rows.add(edit self, read: Span) -> Column? {
-  @neighbor_at = read.start + @block_size
+  @column_at = read.start + @block_size
   @hops.add(read.base - @move_before(1).base)
 
   // A table also repeats itself every two or three rows, so the fewest columns win.
@@ -82,6 +87,8 @@ internal fn Rows.add(edit self, read: Span) -> Column? {
   Streak { jump, length } = @streaks[count - 1]
   if jump.abs() < blocks_per_column * count * @block_size { return none }
 
+  @column_at = @move_before(count).start + jump
+
   // Reads that were evenly spaced in blocks well before they were a table are only passing for one.
   is_passing = @hops.length > length + 2 * max_columns
   @needs_columns |= not (is_passing or @may_be_paged(read, count, jump, rows: length / count))
@@ -97,9 +104,9 @@ inline fn is_as_wide(a: Span, b: Span) -> Bool {
 }
 
 // Whether a stride in blocks would have guessed all of this read. Late in a table, that has to hold
-// for the next row's too, so that the columns have their streams before any read waits.
+// for the next few rows too, so that the columns have their streams before any read waits.
 fn Rows.may_be_paged(self, read: Span, count: Size, jump: Distance, rows: Size) -> Bool {
-  drift = if rows < rows_to_foresee { 0 } else { jump - count * @hops.jump }
-  offset = read.start - read.base + drift
+  drift = if rows < first_row_to_look_ahead { 0 } else { jump - count * @hops.jump }
+  offset = read.start - read.base + rows_ahead * drift
   @hops.length > 0 and not read.runs_over() and 0 <= offset <= @block_size - read.size()
 }

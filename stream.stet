@@ -155,17 +155,17 @@ internal fn Stream.fit(self, read: Span) -> Fit {
   if is_among_guesses or @pattern_shown_by(read, fit) is not none { :further } else { :unrelated }
 }
 
-// A skip is the weakest claim on a read. A new stream's step in blocks is weaker than an exact one.
-// So is staying in place, if the read may be the next column of a table.
-internal fn Stream.strength_of(self, fit: Fit, may_be_neighbor: Bool) -> Int {
-  if fit is :further {
+// A skip is a weak claim on a read, and staying is weaker still if the read may be a table's next.
+// A new stream's step in blocks is weaker than an exact one.
+internal fn Stream.strength_of(self, fit: Fit, may_be_column: Bool) -> Int {
+  if fit is :same_place and may_be_column {
     0
-  } else if fit is :same_place and may_be_neighbor {
+  } else if fit is :further {
     1
   } else if fit is :next and @pattern is :paged(_) and not @is_established() {
-    1
-  } else {
     2
+  } else {
+    3
   }
 }
 

@@ -105,9 +105,9 @@ internal spec fn Tracker.gives_to(self, index: Int, read: Span) -> Bool {
 }
 
 spec fn Tracker.outranks(self, a: Stream, b: Stream, read: Span) -> Bool {
-  may_be_neighbor = @rows.may_be_neighbor(read.start)
-  ours = a.strength_of(a.fit(read), may_be_neighbor)
-  theirs = b.strength_of(b.fit(read), may_be_neighbor)
+  may_be_column = @rows.may_be_column(read.start)
+  ours = a.strength_of(a.fit(read), may_be_column)
+  theirs = b.strength_of(b.fit(read), may_be_column)
   if ours == theirs { a.moved_at > b.moved_at } else { ours > theirs }
 }
 
@@ -197,7 +197,7 @@ internal fn Tracker.new(
 }
 
 // If the read stayed, no stream has changed. If it stepped and isn't long, any read inside one of
-// its blocks will stay, until the tracker ends that block's quiet, unless it may be a neighbor.
+// its blocks will stay, until the tracker ends that block's quiet, unless it may be a column.
 internal fn Tracker.observe(edit self, read: Span, edit buffers: Buffers) -> Outcome {
   proved require @is_sound(buffers) and read.is_cut_by(@shift)
   claim @is_sound(buffers) and has_no_new_pins(buffers, old buffers)
@@ -210,7 +210,7 @@ internal fn Tracker.observe(edit self, read: Span, edit buffers: Buffers) -> Out
   // A repeat that needs the disk is a move, since it could be part of a second pass.
   is_repeat = fit is :unrelated and @is_repeat(read)
   would_stay = fit is :same_place or (is_repeat and buffers.has_all_of(read))
-  if would_stay and not @rows.may_be_neighbor(read.start) { return :stayed }
+  if would_stay and not @rows.may_be_column(read.start) { return :stayed }
   column = @rows.add(read)
   if would_stay and column is none { return :stayed }
 
@@ -443,7 +443,7 @@ fn Tracker.best_fit(self, read: Span) -> (Size, Fit) {
     fits_only_in_reach(stream, read)
   }
 
-  may_be_neighbor = @rows.may_be_neighbor(read.start)
+  may_be_column = @rows.may_be_column(read.start)
   var best: (Size, Fit) = (0, :unrelated), best_rank = (0, -1)
   var near = @reaches.overlapping(read.first_block, read.last_block)
   while near.next() is some(index) {
@@ -457,7 +457,7 @@ fn Tracker.best_fit(self, read: Span) -> (Size, Fit) {
       best.0 < @streams.size
         and best.1 == @streams[best.0].fit(read)
         and best_rank
-          == (@streams[best.0].strength_of(best.1, may_be_neighbor), Int(@streams[best.0].moved_at))
+          == (@streams[best.0].strength_of(best.1, may_be_column), Int(@streams[best.0].moved_at))
     }
 
     invariant every other, rival in @streams {
@@ -470,7 +470,7 @@ fn Tracker.best_fit(self, read: Span) -> (Size, Fit) {
 
     fit = @streams[index].fit(read)
     if fit is :unrelated { continue }
-    rank = (@streams[index].strength_of(fit, may_be_neighbor), Int(@streams[index].moved_at))
+    rank = (@streams[index].strength_of(fit, may_be_column), Int(@streams[index].moved_at))
     if rank > best_rank { (best, best_rank) = ((index, fit), rank) }
   }
 

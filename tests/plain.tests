@@ -95,13 +95,13 @@ fn Stream.new_pattern(self, read: Span) -> Pattern? {
   if @pattern is :strided(_) and fit is :unrelated and not @drifts { :paged(hop) } else { none }
 }
 
-fn Stream.strength(self, read: Span, is_beside: Bool) -> Int {
+fn Stream.strength(self, read: Span, is_expected: Bool) -> Int {
   match @fit(read) {
     :unrelated => 0
-    :further => 1
-    :same_place if is_beside => 2
-    :next if @pattern is :paged(_) and @steps < 16 => 2
-    else => 3
+    :same_place if is_expected => 1
+    :further => 2
+    :next if @pattern is :paged(_) and @steps < 16 => 3
+    else => 4
   }
 }
 
@@ -166,6 +166,7 @@ pub type PlainReader {
   // Every move, after some that stand for those before the first.
   moves: List<Span> = List.filled(8, Span { start: 0, end: 1, first: 0, last: 0 }),
   needs_columns: Bool = false,
+  expected: Int = -1,
   doubt: Int = 0,
 }
 
@@ -213,7 +214,7 @@ pub fn PlainReader.read(edit self, at: Int, size: Int) -> Int {
   block_size = @settings.block_size
   span = Span { start: at, end, first: at / block_size, last: (end - 1) / block_size }
   is_reread = span.first == span.last
-    and not @is_beside(span)
+    and at != @expected
     and @buffers.any(buffer => buffer.block == span.first and buffer.read_at == @tick)
   (has_moved, is_back) = if is_reread { (false, true) } else { @observe(span) }
   used_before = @counts.bytes_used
@@ -364,7 +365,7 @@ fn PlainReader.patience(self) -> Int { max(@settings.buffers.ceil_div(2), @memor
 // Returns whether the read was a move, and whether it only went back to blocks that were read
 // lately.
 fn PlainReader.observe(edit self, read: Span) -> (Bool, Bool) {
-  best = @followed.find_max_by(s => (s.strength(read, @is_beside(read)), s.moved_at))
+  best = @followed.find_max_by(s => (s.strength(read, read.start == @expected), s.moved_at))
 
   fit: Fit = if best is some(index) { @followed[index].fit(read) } else { :unrelated }
   is_repeat = @followed.any(stream => stream.last.covers(read))
@@ -373,7 +374,7 @@ fn PlainReader.observe(edit self, read: Span) -> (Bool, Bool) {
   is_buffered =
     @buffers.count(buffer => read.first <= buffer.block <= read.last) == read.last - read.first + 1
   stays = fit is :same_place or (fit is :unrelated and is_repeat and is_buffered)
-  column = if not stays or @is_beside(read) { @column_of(read) } else { none }
+  column = if not stays or read.start == @expected { @column_of(read) } else { none }
   if stays and column is none { return (false, true) }
 
   @tick += 1
@@ -415,12 +416,9 @@ fn PlainReader.streak(self, back: Int, in_row: Bool) -> Int {
   @moves.size - 8
 }
 
-fn PlainReader.is_beside(self, read: Span) -> Bool {
-  @moves.size > 8 and read.start == @moves[@moves.size - 1].start + @settings.block_size
-}
-
 fn PlainReader.column_of(edit self, read: Span) -> Column? {
   @moves.push(read)
+  @expected = read.start + @settings.block_size
   count = [1, 2, 3, 4, 5, 6, 7, 8].first_where(n => @streak(n, in_row: true) >= 32) else 0
   if count < 2 or count > @settings.max_streams {
     @needs_columns = false
@@ -432,9 +430,11 @@ fn PlainReader.column_of(edit self, read: Span) -> Column? {
   jump = read.start - above.start
   if jump.abs() < 3 * count * page { return none }
 
+  @expected = @moves[@moves.size - count].start + jump
   (length, even_for) = (@streak(count, in_row: true), @streak(1, in_row: false))
-  next_block = read.first + count * (read.first - previous.first)
-  will_stay = [read.start, read.end - 1].all(byte => (byte + jump).floor_div(page) == next_block)
+  next_block = read.first + 3 * count * (read.first - previous.first)
+  will_stay =
+    [read.start, read.end - 1].all(byte => (byte + 3 * jump).floor_div(page) == next_block)
   is_paged = even_for > 0 and read.first == read.last and (length < 64 * count or will_stay)
   if not is_paged and even_for <= length + 16 { @needs_columns = true }
   if not @needs_columns { return none }

@@ -159,12 +159,22 @@ test "a table doesn't start waiting again when its offsets have drifted" {
   expect expect_waits_to_stop(table) <= 128 * page
 }
 
-// The table is one stream until row 296, when it's split into columns.
+// The table is one stream until row 294, when it's split into columns.
 test "a table doesn't start waiting again where an old stream stopped" {
   table = table_of(24 * page + 1, run_of(3500, 3 * page, 8), 300)
-  stop = each(200, 296, 297) * table.jump + table.cells[each(0..8)].offset
+  stop = each(200, 294, 295, 296, 297) * table.jump + table.cells[each(0..8)].offset
   var reader = reader_for(table)
   _ = waits_for(edit reader, run_of(stop + 500_000, -100_000, 6), 1)
+  _ = read_rows(edit reader, table, 0, 100)
+  expect read_rows(edit reader, table, 100, table.rows) == 0
+}
+
+// The scan is on trial, and its window has shut by the time that it takes a read of the table.
+test "nor where an old scan takes over a column" {
+  table = table_of(122_888, [2308, 25_890, 50_865, 76_036, 100_612], 732)
+  var reader = reader_for(table)
+  stop = each(130..=132) * table.jump + 100_612 + page
+  _ = waits_for(edit reader, [stop + page, stop], 1)
   _ = read_rows(edit reader, table, 0, 100)
   expect read_rows(edit reader, table, 100, table.rows) == 0
 }
@@ -182,7 +192,7 @@ test "nor does any that's split late" (seed: u32) {
 
   var reader = reader_for(table)
   for _ in 0..rng.below(4) {
-    stop = (late_row + rng.between(-3, 3)) * table.jump + offsets[rng.below(columns)]
+    stop = (late_row + rng.between(-5, 3)) * table.jump + offsets[rng.below(columns)]
     _ = waits_for(edit reader, run_of(stop + 500_000, -100_000, 6), 1)
   }
 
