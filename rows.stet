@@ -10,6 +10,10 @@ const max_columns = 8
 
 // It takes a few of the widest rows, so that a pattern inside one row isn't taken for the table's.
 const moves_to_confirm = 4 * max_columns
+const moves_kept = 2 * moves_to_confirm
+
+// Most reading isn't of a table, so it's only searched for once in this many moves.
+const moves_to_search = 16
 
 // Scans that take turns have rows too, but their jump is shorter than this.
 const blocks_per_column = 3
@@ -21,27 +25,24 @@ const first_row_to_look_ahead = 64
 // An old stream may be the one to take a column, and need this many steps to open its window.
 const rows_ahead = 3
 
+type ColumnCount = Size where it <= max_columns
+
 // A read is in a table with this many columns. The sighting leads to it from the row before.
 internal data Column { count: Size, sighting: Sighting }
-
-// The latest of some jumps, and how many in a row have been the same as the one before.
-data Streak { jump: Distance = 0, length: Size = 0 }
-
-// Moves of every kind come here, so a branch would often be mispredicted.
-inline fn Streak.add(edit self, jump: Distance, counts: Bool = true) {
-  @length = tally(@length) * Int(counts & (jump == @jump))
-  @jump = jump
-}
 
 internal type Rows {
   block_size: Size,
   max_streams: Size,
-  moves: [Span; max_columns] = [Span.new(0, 1, 0); max_columns],  // A ring.
-  next_slot: Size = 0,
+  moves: [Span; moves_kept] = [Span.new(0, 1, 0); moves_kept],  // A ring.
+  latest: Size = 0,
 
-  // Item i has the jumps that a table of i + 1 columns would have.
-  streaks: [Streak; max_columns] = [Streak {}; max_columns],
-  hops: Streak = Streak {},  // From each move's base to the next's.
+  // How many moves there are in a row, or 0 if they don't repeat, and how many have repeated.
+  count: ColumnCount = 0,
+  repeats: Size = 0,
+
+  // From the base of the move before the latest to its own, and how many have repeated that.
+  hop: Distance = 0,
+  even_hops: Size = 0,
 
   // Whether the table has shown that a stride in blocks wouldn't do for it.
   needs_columns: Bool = false,
@@ -58,55 +59,75 @@ internal fn Rows.new(block_size: Size, max_streams: Size) -> Rows {
 // in its block already, as when the column before has run over, since in another row none will be.
 internal fn Rows.may_be_column(self, start: Size) -> Bool { start == @column_at }
 
-inline fn Rows.move_before(self, count: Size) -> Span {
-  @moves[(@next_slot - count) & (max_columns - 1)]
-}
-
 // Notes a move. Returns its column, if it's in a table whose columns should each have a stream.
-internal fn Rows.add(edit self, read: Span) -> Column? {
+internal inline fn Rows.add(edit self, read: Span) -> Column? {
+  hop = read.base - @move(0).base
+  @even_hops = tally(@even_hops) * Int(hop == @hop)
+  @hop = hop
   @column_at = read.start + @block_size
-  @hops.add(read.base - @move_before(1).base)
+  @latest = (@latest + 1) % moves_kept
+  @moves[@latest] = read
 
-  // A table also repeats itself every two or three rows, so the fewest columns win.
-  var count: Size = 0
-  for i in reverse 0..max_columns {
-    earlier = @move_before(i + 1)
-    is_alike = (read.size() <= @block_size) & is_as_wide(read, earlier)
-    @streaks[i].add(read.start - earlier.start, counts: is_alike)
-    if @streaks[i].length >= moves_to_confirm { count = i + 1 }
+  if @count > 0 and @is_repeat(0, @count) {
+    @repeats = tally(@repeats)
+  } else {
+    @count = if @latest % moves_to_search == 0 { @fewest_columns() } else { 0 }
+    (@repeats, @needs_columns) = (moves_to_confirm, false)
   }
 
-  above = @move_before(count)
-  @moves[@next_slot & (max_columns - 1)] = read
-  @next_slot = (@next_slot + 1) % max_columns
-  if not 2 <= count <= @max_streams {
-    @needs_columns = false
+  if @count >= 2 { @latest_column() } else { none }
+}
+
+// The move that came this many before the latest.
+inline fn Rows.move(self, age: Int) -> Span { @moves[(@latest -% age) & (moves_kept - 1)] }
+
+// Whether a move is like the one a row before, and as far from it as the move before was from its.
+fn Rows.is_repeat(self, age: Size, count: Size) -> Bool {
+  (read, above) = (@move(age), @move(age + count))
+  if read.start - above.start != @move(age + 1).start - @move(age + 1 + count).start {
+    return false
+  }
+
+  // A column that's a whole block may be read in pieces of any size, and the first is the move.
+  read.size() <= @block_size
+    and (read.size() == above.size() or (read.start == read.base and above.start == above.base))
+}
+
+// A table also repeats itself every two or three rows, so it's the fewest that count.
+fn Rows.fewest_columns(self) -> ColumnCount {
+  for count in 1..=max_columns {
+    var age = 0
+    while age < moves_to_confirm and @is_repeat(age, count) { age += 1 }
+    if age == moves_to_confirm { return count }
+  }
+
+  0
+}
+
+fn Rows.latest_column(edit self) -> Column? {
+  proved require @count >= 2
+
+  (read, above) = (@move(0), @move(@count))
+  gap = above.gap_to(read)
+  if @count > @max_streams or gap.starts.abs() < blocks_per_column * @count * @block_size {
     return none
   }
 
-  Streak { jump, length } = @streaks[count - 1]
-  if jump.abs() < blocks_per_column * count * @block_size { return none }
-
-  @column_at = @move_before(count).start + jump
+  @column_at = @move(@count - 1).start + gap.starts
 
   // Reads that were evenly spaced in blocks well before they were a table are only passing for one.
-  is_passing = @hops.length > length + 2 * max_columns
-  @needs_columns |= not (is_passing or @may_be_paged(read, count, jump, rows: length / count))
+  is_passing = @even_hops > @repeats + moves_to_confirm
+  @needs_columns |= not (is_passing or @may_be_paged(read, gap.starts))
   if not @needs_columns { return none }
 
   pattern = try stride_in_bytes(above, read)
-  Column { count, sighting: Sighting { pattern, steps: length / count, gap: above.gap_to(read) } }
-}
-
-// A column that's a whole block may be read in pieces of any size, of which the first is the move.
-inline fn is_as_wide(a: Span, b: Span) -> Bool {
-  (a.size() == b.size()) | ((a.start == a.base) & (b.start == b.base))
+  Column { count: @count, sighting: Sighting { pattern, steps: @repeats / @count, gap } }
 }
 
 // Whether a stride in blocks would have guessed all of this read. Late in a table, that has to hold
 // for the next few rows too, so that the columns have their streams before any read waits.
-fn Rows.may_be_paged(self, read: Span, count: Size, jump: Distance, rows: Size) -> Bool {
-  drift = if rows < first_row_to_look_ahead { 0 } else { jump - count * @hops.jump }
+fn Rows.may_be_paged(self, read: Span, jump: Distance) -> Bool {
+  drift = if @repeats < first_row_to_look_ahead * @count { 0 } else { jump - @count * @hop }
   offset = read.start - read.base + rows_ahead * drift
-  @hops.length > 0 and not read.runs_over() and 0 <= offset <= @block_size - read.size()
+  @even_hops > 0 and not read.runs_over() and 0 <= offset <= @block_size - read.size()
 }

@@ -373,7 +373,13 @@ fn Tracker.follow(
 
 // Looks for steps that lead to this read better than the stream's own did. Whichever stream takes a
 // table's read goes on down its column, so each column soon has one, and keeps it.
-fn Tracker.better_steps(self, stream: Stream, fit: Fit, read: Span, column: Column?) -> Sighting? {
+inline fn Tracker.better_steps(
+  self,
+  stream: Stream,
+  fit: Fit,
+  read: Span,
+  column: Column?,
+) -> Sighting? {
   if column is some(found) {
     return if fit is :next and stream.keeps_to(found) { none } else { found.sighting }
   }

@@ -420,7 +420,11 @@ fn PlainReader.column_of(edit self, read: Span) -> Column? {
   @moves.push(read)
   @expected = read.start + @settings.block_size
   count = [1, 2, 3, 4, 5, 6, 7, 8].first_where(n => @streak(n, in_row: true) >= 32) else 0
-  if count < 2 or count > @settings.max_streams {
+
+  // A table is found by the first search since its 32nd repeat, and its rows count from there.
+  number = @moves.size - 8
+  found_at = (number - @streak(count, in_row: true) + 32).round_up(16)
+  if count < 2 or count > @settings.max_streams or number < found_at {
     @needs_columns = false
     return none
   }
@@ -431,12 +435,12 @@ fn PlainReader.column_of(edit self, read: Span) -> Column? {
   if jump.abs() < 3 * count * page { return none }
 
   @expected = @moves[@moves.size - count].start + jump
-  (length, even_for) = (@streak(count, in_row: true), @streak(1, in_row: false))
+  (length, even_for) = (32 + number - found_at, @streak(1, in_row: false))
   next_block = read.first + 3 * count * (read.first - previous.first)
   will_stay =
     [read.start, read.end - 1].all(byte => (byte + 3 * jump).floor_div(page) == next_block)
   is_paged = even_for > 0 and read.first == read.last and (length < 64 * count or will_stay)
-  if not is_paged and even_for <= length + 16 { @needs_columns = true }
+  if not is_paged and even_for <= length + 32 { @needs_columns = true }
   if not @needs_columns { return none }
 
   hop = read.first - above.first
