@@ -223,8 +223,10 @@ test "a jump in blocks whose offsets rise and wrap is still one stream" {
   starts = List.filled_by(3000, i => i * 3 * page + i * slope % page)
   var reader = large_reader()
   expect waits_for(edit reader, starts[..1500], 1) <= 8
-  expect waits_for(edit reader, starts[1500..], 1) == 0
-  expect moving_patterns(reader) == [:strided(3 * page)]
+  for at in starts[1500..] {
+    expect waits_for(edit reader, [at], 1) == 0
+    expect moving_patterns(reader) == [:strided(3 * page)]
+  }
 }
 
 test "a stream that's read twice for each read of another isn't split into columns" {
