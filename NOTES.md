@@ -2,7 +2,7 @@
 
 ## Open questions
 - Does the rule on tables cover a column whose width changes from row to row? I took it that it doesn't, unless the column is a whole block that's read in pieces. Only a guess of a whole block's width for every read could keep such a column from waiting, and for short reads that would fetch the gaps.
-- Does it cover a table with other reads among its rows? I took it that it doesn't. Such a table is followed as it was before, so some keep waiting.
+- Does it cover a table with other reads among its rows? I took it that it doesn't. Other moves hide the rows, so its columns are only spotted one by one, and some such tables keep waiting.
 
 ## Rules that must always hold
 1. Every read gives me exactly the bytes in the file.
@@ -18,7 +18,7 @@
 
 ## Other rules that a user would notice
 Age is measured in *moves*, which are reads that go to another block than their stream was in. The numbers in brackets are for the default settings.
-- A read inside a recent one isn't a move while the buffers still have its blocks. If it needs the disk it's a move, unless it's inside a stream's latest step, and that had only one or two blocks, or was the same size and started elsewhere. No other stream takes such a read, unless it has moved since.
+- Unless it's a table's (below), a read inside a recent one isn't a move while the buffers still have its blocks. If it needs the disk it's a move, unless it's inside a stream's latest step, and that had only one or two blocks, or was the same size and started elsewhere. No other stream takes such a read, unless it has moved since.
 - Two reads in neighboring blocks start a forward or backward stream, and three evenly spaced ones start a strided stream. A stream isn't spotted if 4 × `max_streams` [32] moves come between its reads, not counting those of streams that are well under way.
 - Reads that start in evenly spaced blocks, two or more apart, are a strided stream too, whatever their offsets. It starts with the fourth, which is the first step of its trial. If that runs over into another block, it starts with the next that doesn't, or after 2 × `max_streams` [16] steps. `streams()` gives its jump as that many blocks, in bytes, and only the block that each read starts in is guessed. Reads that run over so often that they leave few blocks out are followed as forward or backward.
 - Reads that are evenly spaced in bytes are followed in bytes. Such a stream changes to blocks when a read keeps to its jump only in blocks, unless its steps have gone different numbers of blocks. It changes back when a read keeps to its last jump only in bytes, or once it has kept to a jump in bytes for most of its life, or to one offset for five reads.

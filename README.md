@@ -47,9 +47,18 @@ Both kinds of settings are optional.
 ## What's spotted, and what isn't
 A jump may be regular in bytes, or in whole blocks, as when you read one record from every tenth page at any offset. A stream that changes its jump is followed at the new one.
 - A jump that's regular in neither bytes nor blocks isn't spotted.
-- If a jump is regular only in blocks, a read that runs over into a block that wasn't guessed may wait.
+- If a jump is regular only in blocks, a read that runs over into a block that wasn't guessed may wait, unless it's in a table (below).
 - A stream that's spotted can still keep waiting, if its window or its share of the buffers is smaller than one of its reads, or if its steps come further apart than its patience (NOTES.md).
-- Where the reads of different streams cross and can't be told apart, a read may be taken for the wrong stream's, and the guess that follows may be wrong. That can go on for as long as two streams read the same or neighboring blocks. Long reads that overlap and differ in size look like such streams, and may be followed as several. Columns of a table that are evenly spaced in blocks, even for a while, may be taken for one stream.
+- Where the reads of different streams cross and can't be told apart, a read may be taken for the wrong stream's, and the guess that follows may be wrong. Long reads that overlap and differ in size look like such streams, and may be followed as several.
+
+### Tables
+Say that a table has two to eight columns, which all have the same jump in bytes, forward or backward. You read it row by row and left to right, with one read of at most a block for each column. With the default settings and disk, and a pause of 2 ms after each read, no read waits after the first 100 rows if either of these is true:
+- Each column starts three or more blocks after the one before. That includes the gap from a row's last column to the first of the row after it in the file.
+- Each column starts exactly one block after the one before, and the jump is at least three blocks for each column. It's the same if each column is a whole block of the file, and you read it in several pieces.
+
+That holds even where the reads also start in evenly spaced blocks, and run over into the next. The gaps between the columns aren't fetched, apart from a few wrong guesses while the table is being learned. `streams()` may give a stream for each column, or one for several.
+
+Wider or tighter tables may keep waiting. So may a table that has other reads among its rows, or a column whose width changes from row to row.
 
 ## The demo and the benchmark
 `stet build demo/main.stet -o tmp/demo && tmp/demo` makes 2,000 reads of 512 bytes in each of several ways:
@@ -92,6 +101,7 @@ These are proved for any file, settings and series of calls. The claims are on `
 
 The proofs stop short of these, which are only tested:
 - **Spotting patterns:** when a stream starts, which reads are moves, whether a read fits a pattern, and which blocks are guessed. The proofs above would hold for a reader that never guessed. Tests have each pattern alone, generated mixes of up to eight streams in separate parts of the file, and scans that follow other reading of the same blocks. Others draw a change of jump, in bytes or in blocks, and check that the reads stop waiting and end up as one stream. "What's spotted, and what isn't", above, has the limits.
+- **Tables.** Tests draw tables that fit the rule above, alone, after another table and among streams that have stopped. They check that no read waits after 100 rows, and for a table alone, that little is fetched in vain.
 - **The counts match the disk.** Generated workloads, with few buffers and a disk that answers out of order, work out the bytes fetched, guessed and used, and the waits, from the disk's log.
 - **The finer rules in NOTES.md,** such as trials, how many buffers the guesses give up, which stream gets the next guess and the order in which buffers are reused. On generated workloads, every request, count and stream is compared with those of a plain version, tests/plain.tests. That also shows that the shortcuts change no count.
 - **The disk's timing.** It's proved that its clock never goes back, and that of the transfers that end first, the one that was sent first arrives first. How long a request takes is only tested.
