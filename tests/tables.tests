@@ -229,6 +229,27 @@ test "a jump in blocks whose offsets rise and wrap is still one stream" {
   }
 }
 
+// Between one wrap and the next, they're the columns of a table.
+test "several jumps in blocks whose offsets rise alike stop waiting" (seed: u32) {
+  var rng = random.new(seed)
+  (streams, slope) =
+    (rng.between(2, 4), rng.between(30, 200) * if rng.chance(0.5) { 1 } else { -1 })
+  (jump, phase) = (rng.between(12, 16) * page, rng.below(2) * rng.below(page))
+  starts = interleaved(
+    List.filled_by(
+      streams,
+      k => List.filled_by(
+        600,
+        i => k * (k + 3) * 301 * page + i * jump + (k * phase + i * slope).floor_mod(page),
+      ),
+    )
+  )
+
+  var reader = large_reader()
+  _ = waits_for(edit reader, starts[..300 * streams], 1)
+  expect waits_for(edit reader, starts[300 * streams..], 1) == 0
+}
+
 test "a stream that's read twice for each read of another isn't split into columns" {
   (even, odd) = (run_of(0, 40_000, 200), run_of(20_000, 40_000, 200))
   var reader = large_reader()
