@@ -126,12 +126,17 @@ internal fn Stream.new(
 
 internal fn Stream.is_established(self) -> Bool { @steps >= established_steps }
 
-// Whether its jump takes it through this column in every row. That may be by way of other columns,
-// once it has shown that for a whole row, as when it's read twice for each read of another stream.
+// Whether its jump takes it through this column in every row.
 internal fn Stream.keeps_to(self, column: Column) -> Bool {
-  :strided(jump) = @pattern else return false
-  row_jump = column.sighting.gap.starts
-  jump == row_jump or (@slides >= column.count and row_jump % jump == 0)
+  Sighting { steps: rows, gap, .. } = column.sighting
+  match @pattern {
+    // That may be by way of other columns, as when it's read twice for each read of another stream.
+    :strided(jump) => jump == gap.starts or (@slides >= column.count and gap.starts % jump == 0)
+
+    // If it's much older than the table, its offsets only pass for a column's until they wrap.
+    :paged(jump) => jump == gap.bases and @steps > rows + established_steps
+    else => false
+  }
 }
 
 internal fn Stream.last_move(self) -> Move { Move { read: @last, tick: @moved_at } }

@@ -128,6 +128,11 @@ data Sighting { pattern: Pattern, steps: Int, jump: Int, hop: Int }
 data Column { count: Int, sighting: Sighting }
 
 fn Stream.keeps_to(self, column: Column, read: Span) -> Bool {
+  hop = read.first - @last.first
+  if @pattern == :paged(hop) {
+    return hop == column.sighting.hop and @steps > column.sighting.steps + 16
+  }
+
   jump = read.start - @last.start
   @pattern == :strided(jump)
     and (jump == column.sighting.jump
