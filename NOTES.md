@@ -1,10 +1,11 @@
 # Notes
 
 ## Open questions
-- Does the rule on tables cover a column whose width changes from row to row? I took it that it doesn't, unless the column is a whole block that's read in pieces. Only a guess of a whole block's width for every read could keep such a column from waiting, and for short reads that would fetch the gaps.
-- Does it cover a table with other reads among its rows? I took it that it doesn't. Other moves hide the rows, so its columns are only spotted one by one, and some such tables keep waiting.
+- Does the rule on a scan's average request cover reads of over half of `max_window`? I took it that rule 9 comes first. With a window of 32 and `max_request` 16, reads of 25 blocks either take two requests each, which average 12.5, or keep waiting. So a stream never holds back a guess that its next read needs.
+- Does it cover reads that outrun their guesses? I took it that it can't. With `max_request` 4, a disk of depth 1 and no pauses, each read of 5 blocks finds only one guess on its way. It needs a real request for the fifth block, which may neither wait nor have a guess added.
 
 ## Rules that must always hold
+Each holds for any `max_request`.
 1. Every read gives me exactly the bytes in the file.
 2. A guess never goes to the disk while my read still has a request to send.
 3. A stream whose guesses keep going unused has its window reduced, and one whose guesses pay off has it widened.
@@ -14,7 +15,9 @@
 7. No call of mine panics or hangs, given settings and offsets in their ranges, and enough memory.
 8. A stopped stream never keeps several guesses while a moving one, past its trial, can get none.
 9. A stream that keeps to a regular jump, in bytes or in blocks, stops waiting, even when it had another jump before.
-10. A table that fits the rule in README.md stops waiting within 100 rows, and never starts again.
+10. A table that fits the rule in README.md stops waiting within 100 rows, and never starts again. That rule covers neither other reads among the rows nor a column whose width changes.
+11. No request covers more than `max_request` blocks, mixes real blocks with guesses, or fetches a block that's already in a buffer or on its way.
+12. A stream never holds guesses back while over half of its window is empty.
 
 ## Other rules that a user would notice
 Age is measured in *moves*, which are reads that go to another block than their stream was in. The numbers in brackets are for the default settings.
@@ -32,14 +35,16 @@ Age is measured in *moves*, which are reads that go to another block than their 
 - A stream is late, and its window is halved, each time it stays still for more than `buffers` / 2 [256] moves, or 4 × `max_streams` if that's more. That's its *patience*. A window of 0 opens again when the stream takes a step in time.
 - A stream is on trial for its first three steps. After a few have stopped during their trial, new ones get no guesses until they pass it.
 - With no place free, a new stream replaces one that has been still for more than 4 × `max_streams` moves. If it has passed its trial, it can also replace one that hasn't. But rather than replace one whose window is open, it takes the place of a strided stream of 16 steps or more that it carries on from.
-- The stream with the fewest guesses gets the next one.
+- The stream with the fewest guesses gets the next request, unless it's holding back. The request stops short of a block that would leave too few buffers to bring every other stream to within one guess of it, or to fill that stream's window. That keeps the share of a stream that's holding back too.
+- A stream holds back if its window or its share would cut its next request short, to less than half of its window. But it has to have guessed all of its next read, which is taken to be as large as its last and as far on. It looks again when it moves, is late or gives up a guess.
+- A guess whose block is already in a buffer needs no request, so it's never held back. It ends the request before it.
 - A stream that has passed its trial, and has room in its window, isn't left with no guess for want of a buffer while one that's been still for longer has two or more. Of those, the one with the most gives up its furthest, whose block stays until its buffer is reused. If several go without, the one that moved last is served first.
 - If a block is pushed out while it's still being read, guesses give up a buffer. They get one back for every 4 guessed blocks that are used, and one every 64 moves.
 - A wait is avoided when a read doesn't wait and is the first to use a guessed block. A read that has to wait for a guess to arrive counts as a wait.
 - A guessed block counts as used in full once any of it is read. It's in vain once its buffer is reused or the reader is closed, and is pending until then.
 - A read that returns no bytes isn't counted.
 - A reader may be made from a copy of another's disk. It keeps that disk's clock and log, and drops the requests that were under way.
-- Transfers that end at the same instant arrive in the order they were sent.
+- Transfers that end at the same instant arrive in the order they were sent. A request's blocks take their buffers, and are stored, lowest first.
 - The simulated disk is the only one. Its one file never changes, and it never fails.
 - Rule 2 is about the order in which requests are sent. A guess that's already on the disk isn't called back when a real request turns up.
 - Every block is copied to its buffer when it arrives, even a guess that's never read.
