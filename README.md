@@ -29,7 +29,7 @@ This prints `3 waits, 102 avoided, 0 bytes in vain`.
 | `Reader.new(disk, settings)` | Takes the disk, and allocates the buffers. |
 | `read(at, edit into)` | Fills `into` and returns the number of bytes, which is short only at the end of the file. |
 | `pass_time(time)` | Stands for the caller's own work, during which the disk fetches guesses. |
-| `counts` | Waits, waits avoided, time waited, and the bytes that were fetched, guessed, used and in vain so far. |
+| `counts` | Waits, waits avoided, time waited, requests sent, and the bytes that were fetched, guessed, used and in vain so far. |
 | `streams()` | Each stream's pattern, position and window. |
 | `close()` | Returns the final counts, in which guesses that were never read are all in vain. |
 

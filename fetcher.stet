@@ -436,6 +436,7 @@ inline fn Fetcher.fetch(
   id = @buffers.start_loading(block)
   proof only_spare_changed(@tracker.streams, old @buffers, @buffers, id)
   disk.send(purpose, offset, size, tag: id)
+  counts.requests = tally(counts.requests)
   @prefetcher.add(from: offset, to: id << @shift)
 
   // Once the count of guessed bytes is full, the counts of what became of them stop too.

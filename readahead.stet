@@ -45,6 +45,7 @@ pub data Counts {
   bytes_guessed: Size = 0,
   bytes_used: Size = 0,     // Of those guessed. A block counts in full once any of it is read.
   bytes_in_vain: Size = 0,  // Of those guessed. Their buffer was reused before any was read.
+  requests: Size = 0,       // All that were sent to the disk, real or guess.
 }
 
 // The guessed bytes that haven't been read, but still could be.
@@ -170,6 +171,7 @@ pub fn Reader.pass_time(edit self, time: Delay) {
     bytes_fetched: @counts.bytes_fetched,
     bytes_guessed: @counts.bytes_guessed,
     bytes_in_vain: @counts.bytes_in_vain,
+    requests: @counts.requests,
   }
 
   // No real request is ever left waiting between reads.

@@ -9,6 +9,7 @@ test "a reader whose counts are full goes on reading, and its counts still add u
     bytes_fetched: nearly,
     bytes_guessed: nearly,
     bytes_used: nearly,
+    requests: nearly,
   }
 
   for at in 0..400 by 4 {
@@ -19,6 +20,7 @@ test "a reader whose counts are full goes on reading, and its counts still add u
 
   // It still guesses, so only the first two reads waited.
   expect reader.counts.time_waited == 2 * 1001us
+  expect reader.counts.requests == full_count
   Counts { reads, bytes_read, waits, bytes_fetched, bytes_guessed, bytes_used, .. } = reader.close()
   expect [reads, bytes_read, waits, bytes_fetched, bytes_guessed, bytes_used] == [full_count; 6]
 }

@@ -14,6 +14,7 @@ type Audit {
 
 fn Audit.note(edit self, request: Request) {
   @requests_seen += 1
+  @counts.requests += 1
   @counts.bytes_fetched += request.size
   _ = @unread.swap_remove(request.offset)
   if request.purpose is :guess {

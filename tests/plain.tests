@@ -352,6 +352,7 @@ fn PlainReader.fetch(edit self, purpose: Purpose, block: Int) {
   size = min(@settings.block_size, @file_size - offset)
   guessed = if purpose is :guess { size } else { 0 }
   index = @buffers.find_where(buffer => @is_spare(buffer)) else panic("no buffer is spare")
+  @counts.requests += 1
   @counts.bytes_fetched += size
   @counts.bytes_guessed += guessed
   @counts.bytes_in_vain += @buffers[index].unread
