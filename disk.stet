@@ -1,6 +1,7 @@
 // A slow disk that holds one file. Its time is simulated, so nothing ever sleeps, and a run repeats
 // exactly.
 import random
+import ./span { Blocks }
 import ./tally { full_count, tally }
 
 pub type Positive = Size where it >= 1
@@ -27,9 +28,9 @@ pub data Request {
   done_at: Duration,
 }
 
-// A request that's under way. Its tag is the sender's own name for it, and its number is how many
-// were sent before it.
-internal data Transfer { tag: Size, offset: Size, size: Size, done_at: Duration, number: Size }
+// A request that's under way. Its blocks are the sender's own name for its bytes, and its number is
+// how many were sent before it.
+internal data Transfer { blocks: Blocks, offset: Size, size: Size, done_at: Duration, number: Size }
 
 pub type SimulatedDisk {
   pub readonly contents: List<u8>,
@@ -44,7 +45,7 @@ pub type SimulatedDisk {
   sent_count: Size = 0,
   rng: random.Rng,
 
-  // What the last request took without its jitter. Nearly all of them have the same size.
+  // What the last request took without its jitter. Most have the same size as the one before.
   last_size: Size = 0,
   steady_time: Delay,
 }
@@ -56,9 +57,9 @@ pub type SimulatedDisk {
 
 internal spec fn SimulatedDisk.under_way(self) -> [Transfer] { @transfers.items() }
 
-// How many of the transfers under way have this tag.
-internal spec fn SimulatedDisk.bound_for(self, tag: Int) -> Int {
-  @under_way().count(transfer => transfer.tag == tag)
+// How many of the transfers under way have this block.
+internal spec fn SimulatedDisk.bringing(self, block: Int) -> Int {
+  @under_way().count(transfer => transfer.blocks.has(block))
 }
 
 pub fn SimulatedDisk.new(
@@ -83,16 +84,22 @@ internal fn SimulatedDisk.cancel_all(edit self) {
 // The disk has no queue of its own, so the sender decides what goes next.
 internal fn SimulatedDisk.has_room(self) -> Bool { @transfers.size < @settings.depth }
 
-internal fn SimulatedDisk.send(edit self, purpose: Purpose, offset: Size, size: Size, tag: Size) {
+internal fn SimulatedDisk.send(
+  edit self,
+  purpose: Purpose,
+  offset: Size,
+  size: Size,
+  blocks: Blocks,
+) {
   proved require @has_room() and offset + size <= @contents.size
   claim @under_way().size == (old self).under_way().size + 1
-  claim every other: Size {
-    @bound_for(other) == (old self).bound_for(other) + Int(other == tag)
+  claim every block: Size {
+    @bringing(block) == (old self).bringing(block) + Int(blocks.has(block))
   }
 
   claim every transfer in @under_way() {
     (old self).under_way().has(transfer)
-      or (transfer.tag == tag
+      or (transfer.blocks == blocks
         and transfer.offset == offset
         and transfer.size == size
         and transfer.number == old @sent_count)
@@ -101,7 +108,7 @@ internal fn SimulatedDisk.send(edit self, purpose: Purpose, offset: Size, size: 
   claim @sent_count == min(old @sent_count + 1, full_count)
 
   done_at = @now + @service_time(size)
-  @transfers.push(Transfer { tag, offset, size, done_at, number: @sent_count }, ends_first)
+  @transfers.push(Transfer { blocks, offset, size, done_at, number: @sent_count }, ends_first)
   @sent_count = tally(@sent_count)
   if @settings.keeps_log {
     @log.push(Request { purpose, offset, size, sent_at: @now, done_at })
@@ -127,8 +134,8 @@ internal fn SimulatedDisk.wait(edit self) -> Transfer {
   proved require @under_way().size > 0
   claim result == (old self).under_way()[0] and old @now <= @now == result.done_at
   claim @under_way().size == (old self).under_way().size - 1
-  claim every tag: Size {
-    @bound_for(tag) == (old self).bound_for(tag) - Int(tag == result.tag)
+  claim every block: Size {
+    @bringing(block) == (old self).bringing(block) - Int(result.blocks.has(block))
   }
 
   claim every transfer in @under_way() { (old self).under_way().has(transfer) }

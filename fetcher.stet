@@ -9,7 +9,7 @@ import ./disk { Purpose, SimulatedDisk, Transfer }
 import ./prefetcher { Prefetcher, line_size }
 import ./readahead { BlockSize, Counts, Settings }
 import ./reserve { Reserve }
-import ./span { Shift, Span }
+import ./span { Blocks, Shift, Span }
 import ./tally { full_count, tally }
 import ./tracker { Tracker, only_spare_changed }
 
@@ -126,7 +126,7 @@ internal fn Fetcher.run_disk_until(
     invariant @is_at_rest(disk, counts) and deadline >= disk.now
     decreases @work_left(disk)
 
-    _ = @receive(edit disk)
+    @receive(edit disk)
     @feed_streams(edit disk, edit counts)
   }
 }
@@ -264,10 +264,7 @@ fn Fetcher.wait_for(
     decreases @work_left(disk)
 
     @feed_disk(edit disk, edit counts)
-    if @receive(edit disk) is some(id) {
-      @deliver(disk, edit counts, id, span, quiet_until, edit into)
-      left -= 1
-    }
+    left -= @receive_for(edit disk, edit counts, span, quiet_until, edit into)
   }
 
   // Others may have ended at the same instant, and the next read needn't wait for those.
@@ -275,12 +272,44 @@ fn Fetcher.wait_for(
     invariant @is_at_rest(disk, counts)
     decreases disk.under_way().size
 
-    _ = @receive(edit disk)
+    @receive(edit disk)
   }
 
   proof lacks_nothing(self)
   counts.waits = tally(counts.waits)
   counts.time_waited += disk.now - began
+}
+
+// Waits for the next transfer, and stores and copies out all of it before anything else is sent.
+// Returns how many of its blocks the read was waiting for.
+fn Fetcher.receive_for(
+  edit self,
+  edit disk: SimulatedDisk,
+  edit counts: Counts,
+  span: Span,
+  quiet_until: Int,
+  edit into: [u8],
+) -> Size {
+  proved require @is_sound(disk, counts) and @has_copied(span, into, disk.contents)
+  proved require disk.under_way().size > 0
+  claim @is_sound(disk, counts) and @has_copied(span, into, disk.contents)
+  claim @blocks_lacked() == (old self).blocks_lacked() - result
+  claim disk.under_way().size == (old disk).under_way().size - 1
+
+  transfer = disk.wait()
+  var delivered = 0
+  for block in transfer.blocks.first..transfer.blocks.end {
+    invariant @agrees_apart_from(disk, Blocks { first: block, end: transfer.blocks.end })
+    invariant @adds_up(counts) and @has_copied(span, into, disk.contents)
+    invariant @blocks_lacked() == (old self).blocks_lacked() - delivered and 0 <= delivered <= block
+
+    if @store(disk, transfer, block) is some(id) {
+      @deliver(disk, edit counts, id, span, quiet_until, edit into)
+      delivered += 1
+    }
+  }
+
+  delivered
 }
 
 // Copies the part of a read that's in one buffer to its place in `into`.
@@ -295,10 +324,12 @@ fn Fetcher.deliver(
 ) {
   spec block = (old @buffers).views[id].block
 
-  proved require @is_sound(disk, counts) and @buffers.is_at(id, :ready) and span.is_cut_by(@shift)
+  proved require @keeps_the_file(disk.contents) and @adds_up(counts)
+  proved require @buffers.is_at(id, :ready) and span.is_cut_by(@shift)
   proved require span.end <= disk.contents.size and into.size == span.end - span.start
   proved require span.touches(block)
-  claim @is_sound(disk, counts) and counts.bytes_used >= old counts.bytes_used
+  claim @keeps_the_file(disk.contents) and @adds_up(counts)
+  claim counts.bytes_used >= old counts.bytes_used
   claim every i in 0..into.size {
     into[i]
       == if (span.start + i) >> @shift == block {
@@ -382,12 +413,12 @@ fn Fetcher.send_real_requests(edit self, edit disk: SimulatedDisk, edit counts: 
   claim @work_left(disk) == (old self).work_left(old disk)
   claim @unsent.size == 0 or not disk.has_room() or @buffers.spare_count <= 0
 
-  while disk.has_room() and @buffers.spare_count > 0 and @unsent.pop_front() is some(block) {
+  while disk.has_room() and @buffers.spare_count > 0 and @unsent.first() is some(block) {
     invariant @is_sound(disk, counts) and @lacks_the_same_as(old self)
     invariant @work_left(disk) == (old self).work_left(old disk)
     decreases @unsent.size
 
-    @buffers.mark_awaited(@fetch(edit disk, edit counts, :real, block))
+    @fetch(edit disk, edit counts, :real, Blocks { first: block, end: block + 1 })
   }
 }
 
@@ -403,70 +434,145 @@ fn Fetcher.guess_for(edit self, edit disk: SimulatedDisk, edit counts: Counts, i
   claim disk.under_way().size <= (old disk).under_way().size + 1
 
   block = @tracker.streams[index].next_block
-  id = @buffers.find(block) else @fetch(edit disk, edit counts, :guess, block)
+  if @buffers.find(block) is none {
+    @fetch(edit disk, edit counts, :guess, Blocks { first: block, end: block + 1 })
+  }
+
+  id = @buffers.find(block) else never
   prove @buffers.views[id].has(block) and @is_sound(disk, counts)
   @tracker.add_guess(index, id, edit @buffers)
   proof counts_spare(@buffers)
   @prefetch(disk)
 }
 
-// Sends a request for a block that no buffer has, and returns the buffer that it will go to.
+// Sends one request, and gives each of its blocks a buffer.
 inline fn Fetcher.fetch(
   edit self,
   edit disk: SimulatedDisk,
   edit counts: Counts,
   purpose: Purpose,
-  block: Size,
-) -> Size {
-  // Every request goes through here. A guess never passes a real one, or takes a reserved buffer.
-  proved require if purpose is :guess {
-    @unsent.is_empty() and @buffers.spare_count > @reserve.size
+  blocks: Blocks,
+) {
+  // Every request goes through here. It has no block that's in a buffer or on its way.
+  proved require blocks.size() > 0 and blocks.end <= @buffers.block_limit
+  proved require every block in blocks.first..blocks.end { not @buffers.has_block(block) }
+
+  // A real one is all of blocks that the read lacks. A guess never passes one of those, or takes a
+  // reserved buffer.
+  proved require if purpose is :real {
+    starts_with_all(@unsent.items(), blocks) and blocks.size() <= @buffers.spare_count
+  } else {
+    @unsent.is_empty() and blocks.size() <= @buffers.spare_count - @reserve.size
   }
 
-  proved require @is_sound(disk, counts) and disk.has_room() and @buffers.spare_count > 0
-  proved require block < @buffers.block_limit and not @buffers.has_block(block)
-  proved require not @unsent.items().has(block)
+  proved require @is_sound(disk, counts) and disk.has_room()
   claim @is_sound(disk, counts) and @lacks_the_same_as(old self)
-  claim (old @buffers).is_spare(result) and @buffers.spare_count == old @buffers.spare_count - 1
-  claim @buffers.views == (old @buffers).views.with_item_at(result, View { stage: :loading, block })
+  claim @buffers.spare_count == old @buffers.spare_count - blocks.size()
+  claim @unsent.size == if purpose is :real { old @unsent.size - blocks.size() } else { 0 }
+  claim every block in blocks.first..blocks.end { is_loading(@buffers.views, block) }
   claim disk.under_way().size == (old disk).under_way().size + 1
 
-  offset = block << @shift
-  size = min(@block_size, disk.contents.size - offset)
+  for block in blocks.first..blocks.end {
+    invariant @agrees_apart_from(disk, Blocks { first: blocks.first, end: block })
+      and @adds_up(counts)
+    invariant @lacks_the_same_as(old self)
+    invariant @buffers.spare_count == old @buffers.spare_count - (block - blocks.first)
+    invariant every later in block..blocks.end { not @buffers.has_block(later) }
+    invariant @unsent.items()
+      == (old @unsent).items()[if purpose is :real { block - blocks.first } else { 0 }..]
+
+    @give_buffer(disk, edit counts, purpose, block)
+  }
+
+  offset = blocks.first << @shift
+  size = min(blocks.end << @shift, disk.contents.size) - offset
+  disk.send(purpose, offset, size, blocks)
+  counts.requests = tally(counts.requests)
+  counts.bytes_fetched = tally(counts.bytes_fetched, size)
+}
+
+// Gives a buffer to one block of a request. Each guessed block is counted on its own.
+inline fn Fetcher.give_buffer(
+  edit self,
+  disk: SimulatedDisk,
+  edit counts: Counts,
+  purpose: Purpose,
+  block: Size,
+) {
+  proved require @keeps_the_file(disk.contents) and @adds_up(counts) and @buffers.spare_count > 0
+  proved require block < @buffers.block_limit and not @buffers.has_block(block)
+  proved require if purpose is :real { @unsent.first() == block } else { @unsent.is_empty() }
+  claim @keeps_the_file(disk.contents) and @adds_up(counts) and @lacks_the_same_as(old self)
+  claim @buffers.spare_count == old @buffers.spare_count - 1
+  claim @unsent.items() == (old @unsent).items()[Int(purpose is :real)..]
+  claim every other: Size {
+    is_loading(@buffers.views, other) == (other == block or is_loading(old @buffers.views, other))
+  }
+
+  claim every other: Size {
+    if @buffers.has_block(other) { other == block or (old @buffers).has_block(other) }
+  }
+
   id = @buffers.start_loading(block)
   proof only_spare_changed(@tracker.streams, old @buffers, @buffers, id)
-  disk.send(purpose, offset, size, tag: id)
-  counts.requests = tally(counts.requests)
+  offset = block << @shift
   @prefetcher.add(from: offset, to: id << @shift)
 
   // Once the count of guessed bytes is full, the counts of what became of them stop too.
+  size = min(@block_size, disk.contents.size - offset)
   guessed = if purpose is :guess { min(size, full_count - counts.bytes_guessed) } else { 0 }
-  counts.bytes_fetched = tally(counts.bytes_fetched, size)
   counts.bytes_guessed += guessed
   counts.bytes_in_vain += @buffers.replace_unread(id, guessed)
-  id
+  if purpose is :real {
+    @unsent.pop_front()
+    @buffers.mark_awaited(id)
+  }
 }
 
-// Waits for the next transfer and stores it. Returns its buffer, if the read was waiting for that.
-fn Fetcher.receive(edit self, edit disk: SimulatedDisk) -> Size? {
-  proved require @agrees_with(disk) and disk.under_way().size > 0
-  claim @agrees_with(disk) and old disk.now <= disk.now == (old disk).under_way()[0].done_at
+// Waits for the next transfer and stores it, while no read is waiting.
+fn Fetcher.receive(edit self, edit disk: SimulatedDisk) {
+  proved require @agrees_with(disk) and @blocks_lacked() == 0 and disk.under_way().size > 0
+  claim @agrees_with(disk) and @blocks_lacked() == 0
+  claim old disk.now <= disk.now == (old disk).under_way()[0].done_at
   claim disk.under_way().size == (old disk).under_way().size - 1
-  claim @blocks_lacked() == (old self).blocks_lacked() - Int(result is not none)
-  claim if result is some(id) { @buffers.is_at(id, :ready) }
-  claim every block: Size {
-    (old self).lacks(block)
-      == (@lacks(block) or (result is some(id) and @buffers.views[id].block == block))
-  }
 
   transfer = disk.wait()
+  for block in transfer.blocks.first..transfer.blocks.end {
+    invariant @agrees_apart_from(disk, Blocks { first: block, end: transfer.blocks.end })
+    invariant @blocks_lacked() == 0
+
+    _ = @store(disk, transfer, block)
+  }
+}
+
+// Stores one block of a transfer. Returns its buffer, if the read was waiting for that.
+fn Fetcher.store(edit self, disk: SimulatedDisk, transfer: Transfer, block: Size) -> Size? {
+  proved require @keeps_the_file(disk.contents) and is_loading(@buffers.views, block)
+  proved require is_for_its_blocks(transfer, disk.contents.size, @block_size)
+  proved require transfer.blocks.has(block)
+  claim @keeps_the_file(disk.contents)
+  claim every other: Size {
+    is_loading(@buffers.views, other) == (other != block and is_loading(old @buffers.views, other))
+  }
+
+  claim @blocks_lacked() == (old self).blocks_lacked() - Int(result is not none)
+  claim if result is some(id) {
+    @buffers.is_at(id, :ready) and @buffers.views[id].block == block
+  }
+
+  claim every other: Size {
+    (old self).lacks(other) == (@lacks(other) or (result is not none and other == block))
+  }
+
+  id = @buffers.find(block) else never
 
   // Being inside the span isn't enough, since a block that's already copied may be guessed again.
-  is_awaited = @buffers.is_awaited(transfer.tag)
-  @buffers.finish_loading(transfer.tag, disk.bytes_of(transfer))
+  is_awaited = @buffers.is_awaited(id)
+  from = (block << @shift) - transfer.offset
+  @buffers.finish_loading(id, disk.bytes_of(transfer)[from..].first_items(@block_size))
   @prefetcher.end_one()
   @prefetch(disk)
-  if is_awaited { transfer.tag } else { none }
+  if is_awaited { id } else { none }
 }
 
 // Called between all the pieces of work, so that memory is kept busy during each.

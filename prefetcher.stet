@@ -5,7 +5,7 @@
 internal const line_size = 64
 const piece_size = 8 * line_size
 
-// Any older transfers are forgotten.
+// There is a job for each block, and any older ones are forgotten.
 const max_jobs = 16
 
 data Job { from: Size = 0, to: Size = 0 }
@@ -30,7 +30,7 @@ internal fn Prefetcher.add(edit self, from: Size, to: Size) {
   @added +%= 1
 }
 
-// Transfers mostly end in the order they were sent, so this gives up on the oldest.
+// Blocks mostly arrive in the order they were sent, so this gives up on the oldest.
 internal fn Prefetcher.end_one(edit self) {
   if @ended == @added { return }
   if @current == @ended { (@current, @position) = (@current +% 1, 0) }

@@ -4,6 +4,13 @@
 internal data Span { start: Size, end: Size, base: Size, first_block: Size, last_block: Size }
   where first_block <= last_block
 
+// Consecutive blocks of the file. The end is just past the last.
+internal data Blocks { first: Size, end: Size }
+
+internal spec fn Blocks.has(self, block: Int) -> Bool { @first <= block < @end }
+
+internal fn Blocks.size(self) -> Int { @end - @first }
+
 internal type Distance = Int where -(1 << 56) <= it <= 1 << 56
 
 // How many bytes it is from one read to another, by their starts and by their bases.

@@ -3,16 +3,28 @@
 part of fetcher
 
 spec fn Fetcher.is_sound(self, disk: SimulatedDisk, counts: Counts) -> Bool {
-  @agrees_with(disk)
-    and counts.bytes_guessed == counts.bytes_used + counts.bytes_in_vain + @buffers.unread.sum()
+  @agrees_with(disk) and @adds_up(counts)
+}
+
+spec fn Fetcher.adds_up(self, counts: Counts) -> Bool {
+  counts.bytes_guessed == counts.bytes_used + counts.bytes_in_vain + @buffers.unread.sum()
 }
 
 spec fn Fetcher.agrees_with(self, disk: SimulatedDisk) -> Bool {
-  @is_for(disk.contents.size)
+  @agrees_apart_from(disk, Blocks { first: 0, end: 0 })
+}
+
+// The blocks in hand are those of a request that's about to be sent, or has just arrived. Their
+// buffers are loading, though the disk doesn't have them.
+spec fn Fetcher.agrees_apart_from(self, disk: SimulatedDisk, in_hand: Blocks) -> Bool {
+  @keeps_the_file(disk.contents) and are_loaded_by(@buffers.views, disk, @block_size, in_hand)
+}
+
+spec fn Fetcher.keeps_the_file(self, file: [u8]) -> Bool {
+  @is_for(file.size)
     and @tracker.is_sound(@buffers)
     and has_unpinned(@buffers.pins)
-    and has_the_file(@buffers.views, @buffers.stored, disk.contents, @block_size)
-    and are_loaded_by(@buffers.views, disk, @block_size)
+    and has_the_file(@buffers.views, @buffers.stored, file, @block_size)
     and are_absent(@unsent.items(), @buffers.views, @buffers.block_limit)
 }
 
@@ -39,25 +51,34 @@ spec fn has_the_file(views: [View], stored: [List<u8>], file: [u8], block_size: 
   }
 }
 
-// Whether each buffer that's loading has one transfer, of its own block, and no other has any.
-spec fn are_loaded_by(views: [View], disk: SimulatedDisk, block_size: Int) -> Bool {
-  (every id, view in views { disk.bound_for(id) == Int(view.is_loading()) })
+// Whether each block that's loading is in one transfer or in hand, and no other is in any.
+spec fn are_loaded_by(
+  views: [View],
+  disk: SimulatedDisk,
+  block_size: Int,
+  in_hand: Blocks,
+) -> Bool {
+  (every block: Size {
+    disk.bringing(block) + Int(in_hand.has(block)) == Int(is_loading(views, block))
+  })
     and every transfer in disk.under_way() {
-      is_for_its_buffer(transfer, views, disk.contents.size, block_size)
+      is_for_its_blocks(transfer, disk.contents.size, block_size)
     }
 }
 
-spec fn is_for_its_buffer(
-  transfer: Transfer,
-  views: [View],
-  file_size: Int,
-  block_size: Int,
-) -> Bool {
-  transfer.tag < views.size
-    and views[transfer.tag].is_loading()
-    and transfer.offset == views[transfer.tag].block * block_size
-    and transfer.offset < file_size
-    and transfer.size == min(block_size, file_size - transfer.offset)
+spec fn is_loading(views: [View], block: Int) -> Bool {
+  any view in views { view.is_loading() and view.block == block }
+}
+
+// Whether it has the bytes of its blocks, and is short only at the end of the file.
+spec fn is_for_its_blocks(transfer: Transfer, file_size: Int, block_size: Int) -> Bool {
+  transfer.blocks.first < transfer.blocks.end
+    and transfer.offset == transfer.blocks.first * block_size
+    and transfer.offset + transfer.size == min(transfer.blocks.end * block_size, file_size)
+}
+
+spec fn starts_with_all(list: [Size], blocks: Blocks) -> Bool {
+  blocks.size() <= list.size and every i in 0..blocks.size() { list[i] == blocks.first + i }
 }
 
 // Whether these are different blocks of the file, which no buffer has.
