@@ -5,7 +5,7 @@ part proofs/fetcher
 
 import ./buffers { Buffers, View, counts_spare }
 import ./copying { copy_record }
-import ./disk { Purpose, SimulatedDisk, Transfer }
+import ./disk { Positive, Purpose, SimulatedDisk, Transfer }
 import ./prefetcher { Prefetcher, line_size }
 import ./readahead { BlockSize, Counts, Settings }
 import ./reserve { Reserve }
@@ -16,6 +16,7 @@ import ./tracker { Tracker, only_spare_changed }
 internal type Fetcher {
   block_size: BlockSize,
   shift: Shift,
+  internal readonly max_request: Positive,
   internal readonly buffers: Buffers,
   internal readonly tracker: Tracker,
   reserve: Reserve,
@@ -60,6 +61,7 @@ internal fn Fetcher.new(disk: SimulatedDisk, settings: Settings) -> Fetcher {
   Fetcher {
     block_size: settings.block_size,
     shift,
+    max_request: settings.max_request,
     buffers: Buffers.new(settings.buffers, settings.block_size, blocks),
 
     // A guess is kept for as long as a block that has been read would be.
@@ -413,13 +415,36 @@ fn Fetcher.send_real_requests(edit self, edit disk: SimulatedDisk, edit counts: 
   claim @work_left(disk) == (old self).work_left(old disk)
   claim @unsent.size == 0 or not disk.has_room() or @buffers.spare_count <= 0
 
-  while disk.has_room() and @buffers.spare_count > 0 and @unsent.first() is some(block) {
+  while disk.has_room() and @buffers.spare_count > 0 and not @unsent.is_empty() {
     invariant @is_sound(disk, counts) and @lacks_the_same_as(old self)
     invariant @work_left(disk) == (old self).work_left(old disk)
     decreases @unsent.size
 
-    @fetch(edit disk, edit counts, :real, Blocks { first: block, end: block + 1 })
+    @fetch(edit disk, edit counts, :real, @next_real_request())
   }
+}
+
+// The lowest run of blocks that haven't been sent for, as far as the setting and the buffers allow.
+fn Fetcher.next_real_request(self) -> Blocks {
+  proved require @unsent.size > 0 and @buffers.spare_count > 0
+  proved require every block in @unsent { block < 1 << 56 }
+  claim starts_with_all(@unsent.items(), result)
+  claim 0 < result.size() <= min(@max_request, @buffers.spare_count)
+
+  // It's never any smaller than it has to be.
+  claim result.size() == min(@max_request, @buffers.spare_count)
+    or @unsent.get(result.size()) != result.end
+
+  first = @unsent[0]
+  most = min(min(@max_request, @buffers.spare_count), @unsent.size)
+  var count = 1
+  while count < most and @unsent[count] == first + count {
+    invariant 0 < count <= most and every i in 0..count { @unsent[i] == first + i }
+
+    count += 1
+  }
+
+  Blocks { first, end: first + count }
 }
 
 fn Fetcher.may_guess(self, disk: SimulatedDisk) -> Bool {
@@ -454,7 +479,7 @@ inline fn Fetcher.fetch(
   blocks: Blocks,
 ) {
   // Every request goes through here. It has no block that's in a buffer or on its way.
-  proved require blocks.size() > 0 and blocks.end <= @buffers.block_limit
+  proved require 0 < blocks.size() <= @max_request and blocks.end <= @buffers.block_limit
   proved require every block in blocks.first..blocks.end { not @buffers.has_block(block) }
 
   // A real one is all of blocks that the read lacks. A guess never passes one of those, or takes a

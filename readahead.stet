@@ -27,10 +27,11 @@ pub type Pattern = forward | backward | strided(Jump)
 pub type BlockSize = Size where it.is_power_of_two()
 
 pub data Settings {
-  block_size: BlockSize = 4096,  // The size of a buffer, and of a request to the disk.
+  block_size: BlockSize = 4096,  // The size of a buffer.
   buffers: Positive = 512,       // Guesses may hold up to half of them.
   max_streams: Positive = 8,
-  max_window: Size = 32,  // In blocks, for each stream. With 0, nothing is guessed.
+  max_window: Size = 32,      // In blocks, for each stream. With 0, nothing is guessed.
+  max_request: Positive = 1,  // The most blocks that one request to the disk may cover.
 }
 
 pub data Counts {

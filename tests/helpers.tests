@@ -1,5 +1,5 @@
 import random
-import readahead { DiskSettings, Reader, Settings, SimulatedDisk }
+import readahead { DiskSettings, Positive, Reader, Settings, SimulatedDisk }
 
 // Small blocks keep the files small.
 pub const block = 16
@@ -58,3 +58,6 @@ pub fn waits_for(edit reader: Reader, starts: [Int], size: Size) -> Int {
 
   reader.counts.waits - before
 }
+
+// The values of max_request that a rule is tried with. The last is larger than any window.
+pub const request_limits: List<Positive> = [1, 2, 5, 16, 1000]

@@ -1,25 +1,37 @@
 // Runs generated workloads, and checks each read against a plain version that knows only the file
 // and the disk's log.
 import random
-import readahead { Counts, DiskSettings, Reader, Request, Settings, SimulatedDisk }
-import ./helpers { file_of }
+import readahead { Counts, DiskSettings, Positive, Reader, Request, Settings, SimulatedDisk }
+import ./helpers { file_of, request_limits }
 
 // Works out the counts that the reads and the log imply.
 type Audit {
   block_size: Size,
+  max_request: Size,
   counts: Counts = Counts {},
   requests_seen: Size = 0,
-  unread: Map<Int, Int> = Map(),  // The size of each block that was guessed and not yet read.
+  unread: Map<Int, Int> = Map(),        // The size of each block that was guessed and not yet read.
+  done_at: Map<Int, Duration> = Map(),  // When each block's latest request ends.
 }
 
-fn Audit.note(edit self, request: Request) {
+fn Audit.note(edit self, request: Request, file_size: Size) {
+  end = request.offset + request.size
+  expect 0 < request.size <= @max_request * @block_size
+  expect request.offset % @block_size == 0 and (end % @block_size == 0 or end == file_size)
+
   @requests_seen += 1
   @counts.requests += 1
   @counts.bytes_fetched += request.size
-  _ = @unread.swap_remove(request.offset)
-  if request.purpose is :guess {
-    @counts.bytes_guessed += request.size
-    @unread[request.offset] = request.size
+  for offset in request.offset..end by @block_size {
+    // The block isn't on its way already.
+    expect (@done_at.get(offset) else 0s) <= request.sent_at
+    @done_at[offset] = request.done_at
+    _ = @unread.swap_remove(offset)
+    if request.purpose is :guess {
+      size = min(@block_size, end - offset)
+      @counts.bytes_guessed += size
+      @unread[offset] = size
+    }
   }
 }
 
@@ -39,8 +51,9 @@ fn Audit.read(edit self, edit reader: Reader, at: Size, size: Size) {
   real = sent.count(request => request.purpose is :real)
   for request in sent[..real] {
     expect request.purpose is :real and request.done_at <= reader.disk.now
-    expect request.offset < at + size and at < request.offset + request.size
-    @note(request)
+    expect at - @block_size < request.offset
+    expect request.offset + request.size < at + size + @block_size
+    @note(request, file.size)
   }
 
   var used = 0
@@ -48,7 +61,7 @@ fn Audit.read(edit self, edit reader: Reader, at: Size, size: Size) {
     used += @unread.swap_remove(byte - byte % @block_size) else 0
   }
 
-  for request in sent[real..] { @note(request) }
+  for request in sent[real..] { @note(request, file.size) }
 
   waited = reader.disk.now - began
   @counts.reads += 1
@@ -64,7 +77,7 @@ fn Audit.pass_time(edit self, edit reader: Reader, time: Duration) {
   expect reader.disk.now == began + time
   for request in reader.disk.log[@requests_seen..] {
     expect request.purpose is :guess
-    @note(request)
+    @note(request, reader.size())
   }
 }
 
@@ -81,13 +94,14 @@ fn new_cursor(edit rng: random.Rng, file_size: Size, block_size: Size) -> Cursor
 }
 
 // A few cursors take turns at random. Now and then one skips some steps, or starts again elsewhere.
-fn run_workload(seed: Int) -> Counts {
+fn run_workload(seed: Int, max_request: Positive) -> Counts {
   var rng = random.new(seed)
   settings = Settings {
     block_size: 1 << rng.below(4),
     buffers: 1 + rng.below(if rng.chance(0.5) { 8 } else { 60 }),
     max_streams: 1 + rng.below(4),
     max_window: rng.below(12),
+    max_request,
   }
 
   timing = DiskSettings {
@@ -99,7 +113,7 @@ fn run_workload(seed: Int) -> Counts {
 
   file = file_of(rng.below(120 * settings.block_size))
   var reader = Reader.new(SimulatedDisk.new(file, timing), settings)
-  var audit = Audit { block_size: settings.block_size }
+  var audit = Audit { block_size: settings.block_size, max_request }
   var cursors =
     List.filled_by(1 + rng.below(5), _ => new_cursor(edit rng, file.size, settings.block_size))
   for _ in 0..120 {
@@ -127,11 +141,12 @@ fn run_workload(seed: Int) -> Counts {
 }
 
 test "the bytes, the order of requests and the counts are right in any workload" (seed: u32) {
-  _ = run_workload(seed)
+  _ = run_workload(seed, each(request_limits))
 }
 
 test "the workloads have waits, waits avoided and guesses in vain" {
-  runs = List.filled_by(40, seed => run_workload(seed))
+  max_request = each(1, 5)
+  runs = List.filled_by(40, seed => run_workload(seed, max_request))
   expect runs.count(
     counts => counts.waits > 0 and counts.waits_avoided > 0 and counts.bytes_in_vain > 0
   ) >= 20

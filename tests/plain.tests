@@ -148,7 +148,7 @@ fn Entry.followed_by(self, read: Span, pattern: Pattern) -> Sighting {
 
 // An empty buffer has the block -1.
 data Buffer { block: Int = -1, is_ready: Bool = false, unread: Int = 0, read_at: Int = -1 }
-data Transfer { block: Int, done_at: Duration }
+data Transfer { blocks: List<Int>, done_at: Duration }
 
 pub type PlainReader {
   pub readonly counts: Counts = Counts {},
@@ -203,7 +203,7 @@ pub fn PlainReader.streams(self) -> List<StreamInfo> {
 pub fn PlainReader.pass_time(edit self, time: Duration) {
   deadline = @now + time
   while @has_arrival_by(deadline) {
-    _ = @receive()
+    @receive()
     @feed_streams()
   }
 
@@ -259,11 +259,10 @@ fn PlainReader.wait(edit self) {
   began = @now
   while @awaited.size + @unsent.size > 0 {
     @feed_disk()
-    block = @receive()
-    if @awaited.find(block) is some(index) { @deliver(@awaited.remove(index)) }
+    @receive()
   }
 
-  while @has_arrival_by(@now) { _ = @receive() }
+  while @has_arrival_by(@now) { @receive() }
   @counts.waits += 1
   @counts.time_waited += @now - began
 }
@@ -272,12 +271,14 @@ fn PlainReader.has_arrival_by(self, time: Duration) -> Bool {
   @transfers.any(transfer => transfer.done_at <= time)
 }
 
-fn PlainReader.receive(edit self) -> Int {
+fn PlainReader.receive(edit self) {
   first = @transfers.find_min_by(transfer => transfer.done_at) else panic("the disk is idle")
   transfer = @transfers.remove(first)
   @now = transfer.done_at
-  @touch(transfer.block).is_ready = true
-  transfer.block
+  for block in transfer.blocks {
+    @touch(block).is_ready = true
+    if @awaited.find(block) is some(index) { @deliver(@awaited.remove(index)) }
+  }
 }
 
 fn PlainReader.deliver(edit self, block: Int) {
@@ -301,15 +302,22 @@ fn PlainReader.is_spare(self, buffer: Buffer) -> Bool {
   buffer.block < 0 or (buffer.is_ready and not @followed.any(s => s.ahead.has(buffer.block)))
 }
 
+fn PlainReader.spare(self) -> Int { @buffers.count(buffer => @is_spare(buffer)) }
+
 fn PlainReader.can_send(self, reserved: Int) -> Bool {
-  @transfers.size < @timing.depth and @buffers.count(buffer => @is_spare(buffer)) > reserved
+  @transfers.size < @timing.depth and @spare() > reserved
 }
 
 fn PlainReader.feed_disk(edit self) {
   while not @unsent.is_empty() and @can_send(0) {
-    block = @unsent.remove(0)
-    @fetch(:real, block)
-    @awaited.push(block)
+    var blocks: List<Int> = [@unsent.remove(0)]
+    while blocks.size < min(@settings.max_request, @spare())
+        and @unsent.first() == blocks[0] + blocks.size {
+      blocks.push(@unsent.remove(0))
+    }
+
+    @fetch(:real, blocks)
+    @awaited.extend(blocks)
   }
 
   while @unsent.is_empty() and @can_send(@reserve) {
@@ -339,7 +347,7 @@ fn PlainReader.places(self) -> List<Int> { List.filled_by(@followed.size, i => i
 
 fn PlainReader.guess_for(edit self, index: Int) {
   block = @followed[index].next_block()
-  if @find(block) is none { @fetch(:guess, block) }
+  if @find(block) is none { @fetch(:guess, [block]) }
   @followed[index].ahead.push(block)
 }
 
@@ -347,21 +355,25 @@ fn PlainReader.wants_guess(self, stream: Stream) -> Bool {
   stream.ahead.size < stream.window and 0 <= stream.next_block() * @settings.block_size < @file_size
 }
 
-fn PlainReader.fetch(edit self, purpose: Purpose, block: Int) {
-  offset = block * @settings.block_size
-  size = min(@settings.block_size, @file_size - offset)
-  guessed = if purpose is :guess { size } else { 0 }
-  index = @buffers.find_where(buffer => @is_spare(buffer)) else panic("no buffer is spare")
+fn PlainReader.fetch(edit self, purpose: Purpose, blocks: [Int]) {
+  offset = blocks[0] * @settings.block_size
+  var size = 0
+  for block in blocks {
+    bytes = min(@settings.block_size, @file_size - block * @settings.block_size)
+    guessed = if purpose is :guess { bytes } else { 0 }
+    index = @buffers.find_where(buffer => @is_spare(buffer)) else panic("no buffer is spare")
+    @counts.bytes_guessed += guessed
+    @counts.bytes_in_vain += @buffers[index].unread
+    @buffers[index] = Buffer { block, unread: guessed }
+    size += bytes
+  }
+
   @counts.requests += 1
   @counts.bytes_fetched += size
-  @counts.bytes_guessed += guessed
-  @counts.bytes_in_vain += @buffers[index].unread
-  @buffers[index] = Buffer { block, unread: guessed }
-
   jitter = if @timing.jitter == 0s { 0 } else { @rng.below(@timing.jitter.micros() + 1) }
   moving = (size * 1_000_000).ceil_div(@timing.bytes_per_second)
   done_at = @now + @timing.latency + (moving + jitter) * 1us
-  @transfers.push(Transfer { block, done_at })
+  @transfers.push(Transfer { blocks: copy blocks, done_at })
   @log.push(Request { purpose, offset, size, sent_at: @now, done_at })
 }
 

@@ -3,7 +3,12 @@ import ./helpers { block, file_of, read, read_slowly, reader_of, run_of, steady 
 
 test "every read of a small file gives its bytes, and leaves the rest of the caller's alone" {
   file = file_of(each(0, 1, 8, 11))
-  settings = Settings { block_size: each(1, 4, 16), buffers: each(1, 2, 20) }
+  settings = Settings {
+    block_size: each(1, 4, 16),
+    buffers: each(1, 2, 20),
+    max_request: each(1, 3),
+  }
+
   var reader = Reader.new(SimulatedDisk.new(file), settings)
   for at in 0..14 {
     for size in 0..14 {
@@ -37,7 +42,7 @@ test "a read's blocks are fetched side by side" {
 }
 
 test "a read larger than the buffers fetches each block once, in whatever order they arrive" {
-  settings = Settings { block_size: block, buffers: 3 }
+  settings = Settings { block_size: block, buffers: 3, max_request: each(1, 2, 9) }
   var reader = reader_of(40, settings, DiskSettings { ..steady, jitter: 5ms })
   read(edit reader, 39 * block)
   read(edit reader, 5, 40 * block - 6)
@@ -85,7 +90,12 @@ test "the bytes are right at the ends of the settings' ranges, and of the clock'
     DiskSettings { jitter: forever, depth: 1 },
   )
 
-  settings = Settings { block_size: each(1, block, 1 << 20), max_window: 1 << 56 }
+  settings = Settings {
+    block_size: each(1, block, 1 << 20),
+    max_window: 1 << 56,
+    max_request: each(1, 1 << 56),
+  }
+
   var reader = reader_of(100, settings, disk)
   for pause in [0s, forever] {
     for at in run_of(0, block, 50) + run_of(99 * block, -7 * block, 14) {

@@ -52,6 +52,7 @@ test "any workload gets the plain version's answers" (seed: u32) {
     buffers: 1 + rng.below(if rng.chance(0.3) { 8 } else { 48 }),
     max_streams: 1 + rng.below(if rng.chance(0.7) { 4 } else { 20 }),
     max_window: rng.below(12),
+    max_request: each(1, rng.between(2, 14)),
   }
 
   timing = DiskSettings { jitter: rng.below(2) * 3ms, depth: 1 + rng.below(10), seed }
@@ -92,6 +93,7 @@ test "so does any table" (seed: u32) {
     buffers: rng.between(1, 64),
     max_streams: rng.between(2, 10),
     max_window: rng.between(1, 8),
+    max_request: each(1, rng.between(2, 10)),
   }
 
   (columns, hop, spread) = (rng.between(2, 1 + rng.between(1, 8)), rng.between(1, 4), rng.below(4))
@@ -112,7 +114,7 @@ test "so does any table" (seed: u32) {
 }
 
 test "so does a merge of more runs than fit in one word of bits" {
-  settings = Settings { block_size: 16, buffers: 200, max_streams: 70 }
+  settings = Settings { block_size: 16, buffers: 200, max_streams: 70, max_request: each(1, 4) }
   var pair = Pair.new(70 * 1000, settings, DiskSettings {}), rng = random.new(1)
   var places = List.filled_by(70, run => run * 1000)
   for _ in 0..800 {
@@ -125,8 +127,9 @@ test "so does a merge of more runs than fit in one word of bits" {
   expect pair.reader.streams().size > 64
 }
 
-test "so do short runs and lookups, with the default settings" {
-  var pair = Pair.new(16 << 20, Settings {}, DiskSettings {}), rng = random.new(1)
+test "so do short runs and lookups, with the default buffers and windows" {
+  settings = Settings { max_request: each(1, 16) }
+  var pair = Pair.new(16 << 20, settings, DiskSettings {}), rng = random.new(1)
   for _ in 0..80 {
     start = rng.below(15 << 20)
     length = if rng.chance(0.5) { 1 } else { rng.between(2, 32) * 4096 }
