@@ -6,7 +6,7 @@ part ring
 import ./history { Tick }
 import ./prefetcher { line_size }
 import ./slot_index { SlotIndex }
-import ./span { Span }
+import ./span { Blocks, Span }
 
 // A buffer is awaited if it's loading, and the current read needs its block.
 internal type Stage = empty | loading | awaited | ready
@@ -33,6 +33,10 @@ internal spec data View { stage: Stage, block: Int }
 internal spec fn View.has(self, block: Int) -> Bool { @stage is not :empty and @block == block }
 
 internal spec fn View.is_loading(self) -> Bool { @stage is :loading | :awaited }
+
+internal spec fn is_loading(views: [View], block: Int) -> Bool {
+  any view in views { view.is_loading() and view.block == block }
+}
 
 internal type Buffers {
   internal readonly block_size: Size,
@@ -161,6 +165,29 @@ internal fn Buffers.has_all_of(self, read: Span) -> Bool {
   }
 
   true
+}
+
+// The part of a run that can be reached from one of its blocks, without coming to any that a buffer
+// has or is loading.
+internal fn Buffers.absent_around(self, block: Size, run: Blocks) -> Blocks {
+  proved require run.has(block) and not @has_block(block)
+  claim run.first <= result.first <= block < result.end <= run.end
+  claim every other in result.first..result.end { not @has_block(other) }
+
+  var first = block, end = block + 1
+  while first > run.first and @find(first - 1) is none {
+    invariant run.first <= first <= block and every other in first..end { not @has_block(other) }
+
+    first -= 1
+  }
+
+  while end < run.end and @find(end) is none {
+    invariant block < end <= run.end and every other in first..end { not @has_block(other) }
+
+    end += 1
+  }
+
+  Blocks { first, end }
 }
 
 internal fn Buffers.block_in(self, id: Size) -> Size {

@@ -3,7 +3,7 @@
 
 part proofs/fetcher
 
-import ./buffers { Buffers, View, counts_spare }
+import ./buffers { Buffers, View, counts_spare, is_loading }
 import ./copying { copy_record }
 import ./disk { Positive, Purpose, SimulatedDisk, Transfer }
 import ./prefetcher { Prefetcher, line_size }
@@ -458,14 +458,17 @@ fn Fetcher.guess_for(edit self, edit disk: SimulatedDisk, edit counts: Counts, i
   claim @tracker.changes_left() < (old @tracker).changes_left()
   claim disk.under_way().size <= (old disk).under_way().size + 1
 
-  block = @tracker.streams[index].next_block
-  if @buffers.find(block) is none {
-    @fetch(edit disk, edit counts, :guess, Blocks { first: block, end: block + 1 })
+  stream = @tracker.streams[index]
+  block = stream.next_block
+  if @buffers.find(block) is some(id) {
+    @tracker.add_guess(index, id, edit @buffers)
+  } else {
+    share = @tracker.share_of(index, @max_request, free: @buffers.spare_count - @reserve.size)
+    blocks = @buffers.absent_around(block, stream.next_run(share, @tracker.blocks_in_file))
+    @fetch(edit disk, edit counts, :guess, blocks)
+    @tracker.add_guesses(index, blocks, edit @buffers)
   }
 
-  id = @buffers.find(block) else never
-  prove @buffers.views[id].has(block) and @is_sound(disk, counts)
-  @tracker.add_guess(index, id, edit @buffers)
   proof counts_spare(@buffers)
   @prefetch(disk)
 }

@@ -74,6 +74,15 @@ internal fn Pattern.is_before(self, a: Int, b: Int) -> Bool {
   if @rises() { a < b } else { a > b }
 }
 
+// Whether the reads after `last` are too close together to leave any block out.
+internal fn Pattern.is_gapless(self, last: Span, shift: Shift) -> Bool {
+  match self {
+    :forward | :backward => true
+    :strided(jump) => jump.abs() - last.size() < 1 << shift
+    :paged(_) => false
+  }
+}
+
 // Returns the first block past `block` that the reads after `last` will touch, if they keep to the
 // pattern. It may be outside the file. Of a paged stream's reads, only the first block is known.
 internal fn Pattern.block_after(self, last: Span, block: Size, shift: Shift) -> Int {

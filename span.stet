@@ -7,7 +7,7 @@ internal data Span { start: Size, end: Size, base: Size, first_block: Size, last
 // Consecutive blocks of the file. The end is just past the last.
 internal data Blocks { first: Size, end: Size }
 
-internal spec fn Blocks.has(self, block: Int) -> Bool { @first <= block < @end }
+internal fn Blocks.has(self, block: Int) -> Bool { @first <= block < @end }
 
 internal fn Blocks.size(self) -> Int { @end - @first }
 

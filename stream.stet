@@ -1,9 +1,10 @@
 // One run of reads that keeps to a pattern, and the blocks that have been guessed for it.
 import ./buffers { Buffers }
+import ./disk { Positive }
 import ./history { Move, Sighting, Tick }
 import ./pattern { Fit, Pattern, stride_in_blocks, stride_in_bytes }
 import ./rows { Column }
-import ./span { Gap, Shift, Span }
+import ./span { Blocks, Gap, Shift, Span }
 import ./tally { tally }
 import ./window { Window }
 
@@ -349,6 +350,27 @@ internal fn Stream.reopen(edit self) { @window.reopen() }
 
 internal fn Stream.wants_guess(self, blocks_in_file: Size) -> Bool {
   @ahead.size < @window.size and 0 <= @next_block < blocks_in_file
+}
+
+// The next guesses, for as long as they're neighbors and inside the file. It takes no account of
+// the window.
+internal fn Stream.next_run(self, most: Positive, blocks_in_file: Size) -> Blocks {
+  proved require @is_settled() and 0 <= @next_block < blocks_in_file
+  proved require (blocks_in_file - 1) << @shift <= 1 << 56
+  claim result.has(@next_block) and result.size() <= most and result.end <= blocks_in_file
+  claim if @pattern.rises() { result.first == @next_block } else { result.end == @next_block + 1 }
+
+  step = if @pattern.rises() { 1 } else { -1 }
+  limit = (@next_block + step * (most - 1)).clamp(0, blocks_in_file - 1)
+  var block = if @pattern.is_gapless(@last, @shift) { limit } else { @next_block }
+  while block != limit and @pattern.block_after(@last, block, @shift) == block + step {
+    invariant min(@next_block, limit) <= block <= max(@next_block, limit)
+    decreases (limit - block).abs()
+
+    block += step
+  }
+
+  Blocks { first: min(@next_block, block), end: max(@next_block, block) + 1 }
 }
 
 // Records that a buffer has next_block, or is loading it.

@@ -2,14 +2,14 @@
 
 part proofs/tracker
 
-import ./buffers { Buffers, has_no_new_pins }
+import ./buffers { Buffers, has_no_new_pins, is_loading }
 import ./disk { Positive }
 import ./history { History, Sighting, Tick }
 import ./pattern { Fit, Pattern }
 import ./ranges { Ranges }
 import ./rows { Column, Rows }
 import ./runs { run_between }
-import ./span { Shift, Span }
+import ./span { Blocks, Shift, Span }
 import ./stream { Stream, fits_only_in_reach }
 import ./tally { tally }
 import ./tournament { Tournament }
@@ -150,7 +150,7 @@ internal spec fn Tracker.starves_none(self) -> Bool {
   }
 }
 
-// Whether the next guess may go to this stream. None gets a second while another has none.
+// Whether the next request may be this stream's. None gets a second while another has no guess.
 internal spec fn Tracker.is_next(self, index: Int) -> Bool {
   @wants_guess(index) and (@streams[index].lead() == 0 or not @any_goes_without())
 }
@@ -160,7 +160,8 @@ spec fn Tracker.any_goes_without(self) -> Bool {
 }
 
 // A limit on how many more guesses can be made or given up, until a stream moves. While any goes
-// without, each of those takes a stream nearer to having one guess. After that, windows only fill.
+// without, a stream either gets its first guesses or gives up a spare. After that, windows only
+// fill.
 internal spec fn Tracker.changes_left(self) -> Int {
   claim result >= 0
 
@@ -558,13 +559,72 @@ internal spec fn Tracker.wants_guess(self, index: Int) -> Bool {
   0 <= index < @streams.size and @streams[index].wants_guess(@blocks_in_file)
 }
 
+// How many more guesses a stream may have now, up to `most`. They have to fit its window, and be
+// among those that it would get if the free buffers went one by one to the stream with the fewest.
+internal fn Tracker.share_of(self, index: Size, most: Size, free: Size) -> Size {
+  proved require @wants_guess(index)
+  claim result <= min(most, free)
+  claim @streams[index].lead() + result <= @streams[index].window.size
+
+  var low = 0, high = min(min(most, free), @streams[index].window.size - @streams[index].lead())
+  if @leaves_enough(index, high, free) { return high }
+  while high - low > 1 {
+    middle = low + (high - low) / 2
+    if @leaves_enough(index, middle, free) { low = middle } else { high = middle }
+  }
+
+  low
+}
+
+// Whether a stream could take this many buffers, and leave enough for each of the others to come
+// within one guess of it, or to fill its window.
+fn Tracker.leaves_enough(self, index: Size, count: Size, free: Size) -> Bool {
+  proved require index < @streams.size
+
+  level = @streams[index].lead() + count - 1
+  var left = free - count
+  for other, stream in @streams {
+    if other == index or not stream.wants_guess(@blocks_in_file) { continue }
+    left -= max(min(level, stream.window.size) - stream.lead(), 0)
+    if left < 0 { return false }
+  }
+
+  true
+}
+
+// Gives a stream the blocks of a request that has just been sent for it, nearest first.
+internal fn Tracker.add_guesses(edit self, index: Size, blocks: Blocks, edit buffers: Buffers) {
+  proved require @is_sound(buffers) and @is_next(index) and blocks.has(@streams[index].next_block)
+  proved require @streams[index].lead() + blocks.size() <= @streams[index].window.size
+  proved require every block in blocks.first..blocks.end { is_loading(buffers.views, block) }
+  claim @is_sound(buffers) and @windows() == (old self).windows()
+  claim @changes_left() < (old self).changes_left()
+  claim buffers.spare_count == (old buffers).spare_count
+
+  while @streams[index].wants_guess(@blocks_in_file) and blocks.has(@streams[index].next_block) {
+    invariant @is_sound(buffers) and @has_only_guessed_for(index, old self)
+    invariant buffers.spare_count == (old buffers).spare_count
+    invariant identical(@streams, old @streams)
+      or @streams[index].lead() > (old @streams)[index].lead()
+    decreases @streams[index].window.size - @streams[index].lead()
+
+    @add_guess(index, buffers.find(@streams[index].next_block) else never, edit buffers)
+  }
+
+  proof guessing_ends(old self, self, index)
+}
+
 internal fn Tracker.add_guess(edit self, index: Size, buffer: Size, edit buffers: Buffers) {
-  proved require @is_sound(buffers) and @is_next(index)
+  proved require @is_sound(buffers) and @wants_guess(index)
   proved require buffer < buffers.views.size
     and buffers.views[buffer].has(@streams[index].next_block)
-  claim @is_sound(buffers)
-    and @windows() == (old self).windows()
-    and @changes_left() < (old self).changes_left()
+  claim @is_sound(buffers) and @windows() == (old self).windows()
+  claim @has_only_guessed_for(index, old self)
+  claim @streams[index].lead() == (old @streams)[index].lead() + 1
+  claim if (old self).is_next(index) { @changes_left() < (old self).changes_left() } by {
+    guessing_ends(old self, self, index)
+  }
+
   claim buffers.spare_count == (old buffers).spare_count - Int((old buffers).is_spare(buffer))
 
   proof pins_are_few(@streams, buffers, buffer)

@@ -66,10 +66,6 @@ spec fn are_loaded_by(
     }
 }
 
-spec fn is_loading(views: [View], block: Int) -> Bool {
-  any view in views { view.is_loading() and view.block == block }
-}
-
 // Whether it has the bytes of its blocks, and is short only at the end of the file.
 spec fn is_for_its_blocks(transfer: Transfer, file_size: Int, block_size: Int) -> Bool {
   transfer.blocks.first < transfer.blocks.end

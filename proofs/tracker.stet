@@ -109,11 +109,31 @@ spec fn room_in(streams: [Stream]) -> Int {
   streams.sum(stream => max(stream.window.size - stream.lead(), 0))
 }
 
-// Enough changes to leave each stream with one guess, and then to fill its window.
+// Enough changes for each stream to get its first guesses, give up all but one, and fill its
+// window.
 spec fn changes_to_share(streams: [Stream]) -> Int {
   claim result >= room_in(streams)
 
-  streams.sum(stream => stream.window.size + max(stream.lead() - 1, 1 - stream.lead()))
+  streams.sum(
+    stream => stream.window.size
+      + if stream.lead() > 0 { stream.lead() } else { stream.window.size + 1 }
+  )
+}
+
+// Whether the streams are as they were, except that this one may have more guesses.
+spec fn Tracker.has_only_guessed_for(self, index: Int, before: Tracker) -> Bool {
+  0 <= index < @streams.size
+    and @streams.size == before.streams.size
+    and @blocks_in_file == before.blocks_in_file
+    and identical(@streams, before.streams.with_item_at(index, @streams[index]))
+    and @streams[index].window == before.streams[index].window
+    and before.streams[index].lead() <= @streams[index].lead() <= @streams[index].window.size
+}
+
+proof fn guessing_ends(before: Tracker, tracker: Tracker, index: Size) {
+  require before.is_next(index) and tracker.has_only_guessed_for(index, before)
+  require tracker.streams[index].lead() > before.streams[index].lead()
+  claim tracker.changes_left() < before.changes_left()
 }
 
 proof fn one_less_to_share(streams: [Stream], index: Size, stream: Stream) {

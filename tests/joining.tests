@@ -1,6 +1,6 @@
 // Requests that cover several blocks.
 import readahead { DiskSettings, Reader, Settings, SimulatedDisk }
-import ./helpers { file_of, read }
+import ./helpers { block, file_of, read, read_slowly, reader_of, run_of, steady }
 
 const file_size = 16 << 20
 const unguessed = Settings { max_request: 16, max_window: 0 }
@@ -47,4 +47,51 @@ test "the buffers that one arrival frees all go to the next request" {
   log = reader.disk.log
   expect log[1].sent_at == log[0].done_at and log[2].sent_at == log[1].done_at
   expect reader.counts.time_waited == 3191us
+}
+
+// The first and last block of each guess that has been sent.
+fn guesses(reader: Reader) -> List<(Int, Int)> {
+  reader.disk.log
+    .filter(request => request.purpose is :guess)
+    .map(request => (request.offset / block, (request.offset + request.size - 1) / block))
+}
+
+const joined = Settings { block_size: block, max_request: 16 }
+
+test "a stream's guesses go in one request where they're neighbors" {
+  (jump, size, expected) = each(
+    (2, 2, [(54, 55), (56, 59), (60, 63)].list()),
+    (-2, 2, [(46, 47), (42, 45), (38, 41)].list()),
+    (10, 2, [(80, 81), (90, 91), (100, 101)].list()),
+    (-10, 2, [(20, 21), (10, 11), (0, 1)].list()),
+  )
+
+  var reader = reader_of(200, joined)
+  read_slowly(edit reader, run_of(50 * block, jump * block, 4), size * block)
+  expect guesses(reader) == expected
+}
+
+test "a guess stops at a block that's in a buffer, and at the end of the file" {
+  var reader = Reader.new(SimulatedDisk.new(file_of(58 * block + 5), steady), joined)
+  read_slowly(edit reader, [57 * block], 1)
+  read_slowly(edit reader, run_of(50 * block, 2 * block, 3), 2 * block)
+  expect guesses(reader) == [(54, 55), (56, 56), (58, 58)]
+  expect reader.counts.bytes_guessed == 3 * block + 5
+}
+
+test "a read waits for the whole of a guess, but uses only its own blocks" {
+  var reader = logging_reader(Settings { max_request: 16 })
+  for at in [0, 4096, 8192] { read(edit reader, at, 1) }
+  request = reader.disk.log[2]
+  expect (request.offset, request.size) == (8192, 8192) and reader.disk.now == request.done_at
+  expect reader.counts.bytes_used == 4096
+}
+
+// The scans read so much at a time that either could use all of the buffers.
+test "a request leaves the other streams their share of the buffers" {
+  var reader = reader_of(2000, Settings { ..joined, buffers: 24 })
+  for round in 0..20 {
+    read_slowly(edit reader, [round * 8 * block, (1000 + round * 8) * block], 8 * block)
+    expect round < 5 or reader.streams().map(stream => stream.lead) == [6, 6]
+  }
 }

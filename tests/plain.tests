@@ -347,8 +347,41 @@ fn PlainReader.places(self) -> List<Int> { List.filled_by(@followed.size, i => i
 
 fn PlainReader.guess_for(edit self, index: Int) {
   block = @followed[index].next_block()
-  if @find(block) is none { @fetch(:guess, [block]) }
-  @followed[index].ahead.push(block)
+  if @find(block) is not none {
+    @followed[index].ahead.push(block)
+    return
+  }
+
+  var blocks = @neighbors(index, @share_of(index))
+  if blocks.find_where(other => @find(other) is not none) is some(at) { blocks.truncate(at) }
+  @fetch(:guess, blocks.sorted())
+  @followed[index].ahead.extend(blocks)
+}
+
+// Deals out the free buffers, each to the stream with the fewest. This one wins a tie.
+fn PlainReader.share_of(self, index: Int) -> Int {
+  var leads = @followed.map(stream => Int(stream.ahead.size))
+  wanting = @wanting()
+  for _ in @reserve..@spare() {
+    next = wanting.filter(i => leads[i] < @followed[i].window).min_by(i => (leads[i], i != index))
+    leads[next else break] += 1
+  }
+
+  leads[index] - @followed[index].ahead.size
+}
+
+// A stream's next guesses, nearest first, for as long as they could go in one request.
+fn PlainReader.neighbors(self, index: Int, most: Int) -> List<Int> {
+  var stream = copy @followed[index], blocks = List<Int>()
+  while blocks.size < min(most, @settings.max_request) {
+    block = stream.next_block()
+    if not 0 <= block * @settings.block_size < @file_size { break }
+    if blocks.last() is some(last) and (block - last).abs() > 1 { break }
+    blocks.push(block)
+    stream.ahead.push(block)
+  }
+
+  blocks
 }
 
 fn PlainReader.wants_guess(self, stream: Stream) -> Bool {
