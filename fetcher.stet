@@ -378,7 +378,10 @@ inline fn Fetcher.feed_disk(edit self, edit disk: SimulatedDisk, edit counts: Co
     invariant @tracker.windows() == (old @tracker).windows()
     decreases @tracker.changes_left()
 
-    @guess_for(edit disk, edit counts, index)
+    // If the free buffers are kept for a stream that's holding back, no other may have them either.
+    share = @share_of(index)
+    if share == 0 { break }
+    @guess_for(edit disk, edit counts, index, share)
   }
 }
 
@@ -405,7 +408,9 @@ fn Fetcher.feed_starved(edit self, edit disk: SimulatedDisk, edit counts: Counts
     decreases @tracker.changes_left()
 
     // A guess that's given up keeps its buffer while it's loading, or if it's another stream's too.
-    if @may_guess(disk) { @guess_for(edit disk, edit counts, starved) }
+    if @may_guess(disk) {
+      @guess_for(edit disk, edit counts, starved, @share_of(starved))
+    }
   }
 }
 
@@ -451,8 +456,26 @@ fn Fetcher.may_guess(self, disk: SimulatedDisk) -> Bool {
   @unsent.is_empty() and disk.has_room() and @buffers.spare_count > @reserve.size
 }
 
-fn Fetcher.guess_for(edit self, edit disk: SimulatedDisk, edit counts: Counts, index: Size) {
+// The most blocks that a stream's next request may have.
+inline fn Fetcher.share_of(self, index: Size) -> Size {
+  proved require @buffers.spare_count > @reserve.size and @tracker.is_next(index)
+  claim @has_room_for(index, result) and (result > 0 or @tracker.streams[index].lead() > 0)
+
+  // With nothing to join, no stream holds back, so the next buffer is always the neediest's.
+  if @max_request == 1 { return 1 }
+  @tracker.share_of(index, @max_request, free: @buffers.spare_count - @reserve.size)
+}
+
+// Takes a stream's next guess from a buffer, sends a request for it, or has the stream hold back.
+fn Fetcher.guess_for(
+  edit self,
+  edit disk: SimulatedDisk,
+  edit counts: Counts,
+  index: Size,
+  share: Positive,
+) {
   proved require @may_guess(disk) and @is_sound(disk, counts) and @tracker.is_next(index)
+  proved require @has_room_for(index, share)
   claim @is_sound(disk, counts) and @lacks_the_same_as(old self)
   claim @tracker.windows() == (old @tracker).windows()
   claim @tracker.changes_left() < (old @tracker).changes_left()
@@ -462,8 +485,9 @@ fn Fetcher.guess_for(edit self, edit disk: SimulatedDisk, edit counts: Counts, i
   block = stream.next_block
   if @buffers.find(block) is some(id) {
     @tracker.add_guess(index, id, edit @buffers)
+  } else if share < @max_request and stream.should_hold_back(share, @tracker.blocks_in_file) {
+    @tracker.hold_back(index, @buffers)
   } else {
-    share = @tracker.share_of(index, @max_request, free: @buffers.spare_count - @reserve.size)
     blocks = @buffers.absent_around(block, stream.next_run(share, @tracker.blocks_in_file))
     @fetch(edit disk, edit counts, :guess, blocks)
     @tracker.add_guesses(index, blocks, edit @buffers)

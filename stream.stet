@@ -39,6 +39,9 @@ internal type Stream {
   internal readonly next_block: Int,
   internal readonly shift: Shift,
 
+  // Whether it's going without more guesses until it next changes, so as to make a larger request.
+  internal readonly is_holding_back: Bool = false,
+
   // For proofs, how often it has been late since it last moved.
   internal readonly lateness: ProofOnly<Lateness> = proof_only(Lateness { times: 0 }),
 }
@@ -47,6 +50,9 @@ internal type Stream {
     @pattern.is_before(@pattern.far_block(@last), guess.block) and guess.block << @shift <= 1 << 56
   }
   claim are_in_order(@pattern, @ahead.items())
+
+  // It never holds back while over half of its window is empty.
+  claim if @is_holding_back { 0 < @window.size <= 2 * @ahead.size }
 
 spec fn are_in_order(pattern: Pattern, guesses: [Guess]) -> Bool {
   every j in 0..guesses.size {
@@ -292,6 +298,7 @@ inline fn Stream.pass_guesses(edit self, read: Span, edit buffers: Buffers) -> (
 
   spec guesses = @ahead.items()
 
+  @is_holding_back = false
   far_block = @pattern.far_block(read)
   var used = 0, unused = 0
   while @ahead.first() is some(guess) and not @pattern.is_before(far_block, guess.block) {
@@ -341,6 +348,7 @@ fn Stream.judge(edit self, used: Size, unused: Size, now: Tick, edit buffers: Bu
   claim @is_settled() and @judged_at == now and @has_let_go(buffers, old self, old buffers)
   claim @lead() <= (old self).lead()
 
+  @is_holding_back = false
   @window.judge(used, unused)
   @judged_at = now
   @keep_guesses(@window.size, edit buffers)
@@ -350,6 +358,30 @@ internal fn Stream.reopen(edit self) { @window.reopen() }
 
 internal fn Stream.wants_guess(self, blocks_in_file: Size) -> Bool {
   @ahead.size < @window.size and 0 <= @next_block < blocks_in_file
+}
+
+// Whether it's worth going without a request of this many blocks, for the sake of a larger one.
+// One of half the window is large enough, and leaves the other half to cover its time on the disk.
+internal fn Stream.should_hold_back(self, count: Size, blocks_in_file: Size) -> Bool {
+  proved require @is_settled() and @wants_guess(blocks_in_file)
+  proved require (blocks_in_file - 1) << @shift <= 1 << 56
+  claim if result { @window.size <= 2 * @lead() }
+
+  2 * count < @window.size <= 2 * @lead()
+    and @has_guessed_next_read()
+    and @next_run(count + 1, blocks_in_file).size() > count
+}
+
+// Takes the next read to be as large as the last, and as far on from it.
+fn Stream.has_guessed_next_read(self) -> Bool {
+  far_byte = if @pattern.rises() { @last.end - 1 } else { @last.start }
+  @pattern.is_before((far_byte + @last_gap.starts) >> @shift, @next_block)
+}
+
+internal fn Stream.hold_back(edit self) {
+  proved require 0 < @window.size <= 2 * @lead()
+
+  @is_holding_back = true
 }
 
 // The next guesses, for as long as they're neighbors and inside the file. It takes no account of
@@ -396,6 +428,7 @@ internal fn Stream.keep_guesses(edit self, count: Size, edit buffers: Buffers) {
   claim @lead() == min((old self).lead(), count) and @pattern.is_before(@frontier(), @next_block)
   claim @has_let_go(buffers, old self, old buffers)
 
+  @is_holding_back = false
   while @ahead.size > count and @ahead.pop_back() is some(guess) {
     invariant @ahead.items() == (old @ahead).items()[..@ahead.size]
     invariant @has_let_go(buffers, old self, old buffers)

@@ -47,7 +47,7 @@ internal type Tracker {
   internal readonly rows: Rows,
 
   // Two indexes of the streams, which `reindex` keeps up: the blocks where a read could fit each,
-  // and the lead of each that wants a guess.
+  // and the lead of each that wants a guess and isn't holding back.
   reaches: Ranges = Ranges.new(),
   needs: Tournament,
 
@@ -152,16 +152,16 @@ internal spec fn Tracker.starves_none(self) -> Bool {
 
 // Whether the next request may be this stream's. None gets a second while another has no guess.
 internal spec fn Tracker.is_next(self, index: Int) -> Bool {
-  @wants_guess(index) and (@streams[index].lead() == 0 or not @any_goes_without())
+  @asks_for_guess(index) and (@streams[index].lead() == 0 or not @any_goes_without())
 }
 
 spec fn Tracker.any_goes_without(self) -> Bool {
   any stream in @streams { @goes_without(stream) }
 }
 
-// A limit on how many more guesses can be made or given up, until a stream moves. While any goes
-// without, a stream either gets its first guesses or gives up a spare. After that, windows only
-// fill.
+// A limit on how many more guesses can be made, held back or given up, until a stream moves. While
+// any goes without, a stream either gets its first guesses or gives up a spare. After that, windows
+// only fill.
 internal spec fn Tracker.changes_left(self) -> Int {
   claim result >= 0
 
@@ -327,7 +327,7 @@ fn Tracker.reindex(edit self, index: Size) {
 
 inline fn Tracker.rank_need(edit self, index: Size) {
   proved require index < @streams.size
-  claim @needs.has_score(index) == @streams[index].wants_guess(@blocks_in_file)
+  claim @needs.has_score(index) == @asks_for_guess(index)
   claim @needs.has_zero(index) == @goes_without(@streams[index])
   claim every other: Size {
     other == index
@@ -336,7 +336,8 @@ inline fn Tracker.rank_need(edit self, index: Size) {
   }
 
   stream = @streams[index]
-  @needs.set(index, if stream.wants_guess(@blocks_in_file) { stream.lead() } else { none })
+  is_asking = stream.wants_guess(@blocks_in_file) and not stream.is_holding_back
+  @needs.set(index, if is_asking { stream.lead() } else { none })
 }
 
 fn Tracker.follow(
@@ -542,13 +543,13 @@ fn Tracker.stream_before(self, read: Span, pattern: Pattern) -> Size? {
   )
 }
 
-// Of the streams that want a guess, finds the one with the fewest, which will run out soonest.
+// Of the streams that ask for a guess, finds the one with the fewest, which will run out soonest.
 internal fn Tracker.neediest(self) -> Size? {
   claim if every index in 0..@streams.size { @is_indexed(index) } {
     if result is some(index) {
       @is_next(index)
     } else {
-      every index in 0..@streams.size { not @wants_guess(index) }
+      every index in 0..@streams.size { not @asks_for_guess(index) }
     }
   }
 
@@ -559,11 +560,28 @@ internal spec fn Tracker.wants_guess(self, index: Int) -> Bool {
   0 <= index < @streams.size and @streams[index].wants_guess(@blocks_in_file)
 }
 
+spec fn Tracker.asks_for_guess(self, index: Int) -> Bool {
+  @wants_guess(index) and not @streams[index].is_holding_back
+}
+
+// The stream gets no more guesses until it moves, is late or gives one up. Its share is kept for
+// it.
+internal fn Tracker.hold_back(edit self, index: Size, _buffers: Buffers) {
+  proved require @is_sound(_buffers) and @is_next(index)
+  proved require @streams[index].window.size <= 2 * @streams[index].lead()
+  claim @is_sound(_buffers) and @windows() == (old self).windows()
+  claim @changes_left() < (old self).changes_left()
+
+  @streams[index].hold_back()
+  @rank_need(index)
+}
+
 // How many more guesses a stream may have now, up to `most`. They have to fit its window, and be
 // among those that it would get if the free buffers went one by one to the stream with the fewest.
 internal fn Tracker.share_of(self, index: Size, most: Size, free: Size) -> Size {
   proved require @wants_guess(index)
   claim result <= min(most, free)
+  claim if @streams[index].lead() == 0 and most > 0 and free > 0 { result > 0 }
   claim @streams[index].lead() + result <= @streams[index].window.size
 
   var low = 0, high = min(min(most, free), @streams[index].window.size - @streams[index].lead())
@@ -580,6 +598,7 @@ internal fn Tracker.share_of(self, index: Size, most: Size, free: Size) -> Size 
 // within one guess of it, or to fill its window.
 fn Tracker.leaves_enough(self, index: Size, count: Size, free: Size) -> Bool {
   proved require index < @streams.size
+  claim if @streams[index].lead() == 0 and count <= min(1, free) { result }
 
   level = @streams[index].lead() + count - 1
   var left = free - count

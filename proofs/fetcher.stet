@@ -118,6 +118,13 @@ spec fn Fetcher.has_copied(self, span: Span, into: [u8], file: [u8]) -> Bool {
     }
 }
 
+// Whether a stream's guess of this many blocks fits the setting, its window and the free buffers.
+spec fn Fetcher.has_room_for(self, index: Int, count: Int) -> Bool {
+  0 <= index < @tracker.streams.size
+    and count <= min(@max_request, @buffers.spare_count - @reserve.size)
+    and @tracker.streams[index].lead() + count <= @tracker.streams[index].window.size
+}
+
 // No request raises this, and each arrival lowers it, so the disk can't be kept busy forever.
 spec fn Fetcher.work_left(self, disk: SimulatedDisk) -> Int {
   @unsent.size + @tracker.changes_left() + disk.under_way().size

@@ -2,12 +2,12 @@
 
 part of tracker
 
-// Whether the two indexes say where a read could fit the stream, and whether it wants a guess.
+// Whether the two indexes say where a read could fit the stream, and whether it asks for a guess.
 spec fn Tracker.is_indexed(self, index: Int) -> Bool {
   0 <= index < @streams.size
     and @reaches.low_of(index) <= @streams[index].reach().0
     and @reaches.high_of(index) >= @streams[index].reach().1
-    and @needs.has_score(index) == @streams[index].wants_guess(@blocks_in_file)
+    and @needs.has_score(index) == @asks_for_guess(index)
     and @needs.has_zero(index) == @goes_without(@streams[index])
 }
 
@@ -102,11 +102,13 @@ internal proof fn only_spare_changed(
   prove every stream in streams { stream.holds_on(id) == 0 }
 }
 
-// How many more guesses the windows have room for.
+// How many more guesses the windows have room for, and how many streams could yet hold back.
 spec fn room_in(streams: [Stream]) -> Int {
   claim result >= 0
 
-  streams.sum(stream => max(stream.window.size - stream.lead(), 0))
+  streams.sum(
+    stream => max(stream.window.size - stream.lead(), 0) + Int(not stream.is_holding_back)
+  )
 }
 
 // Enough changes for each stream to get its first guesses, give up all but one, and fill its
@@ -116,7 +118,7 @@ spec fn changes_to_share(streams: [Stream]) -> Int {
 
   streams.sum(
     stream => stream.window.size
-      + if stream.lead() > 0 { stream.lead() } else { stream.window.size + 1 }
+      + if stream.lead() > 0 { stream.lead() } else { stream.window.size + 2 }
   )
 }
 
@@ -127,6 +129,7 @@ spec fn Tracker.has_only_guessed_for(self, index: Int, before: Tracker) -> Bool 
     and @blocks_in_file == before.blocks_in_file
     and identical(@streams, before.streams.with_item_at(index, @streams[index]))
     and @streams[index].window == before.streams[index].window
+    and @streams[index].is_holding_back == before.streams[index].is_holding_back
     and before.streams[index].lead() <= @streams[index].lead() <= @streams[index].window.size
 }
 

@@ -1,6 +1,6 @@
 // Requests that cover several blocks.
 import readahead { DiskSettings, Reader, Settings, SimulatedDisk }
-import ./helpers { block, file_of, read, read_slowly, reader_of, run_of, steady }
+import ./helpers { block, file_of, read, read_slowly, reader_of, run_of, steady, waits_for }
 
 const file_size = 16 << 20
 const unguessed = Settings { max_request: 16, max_window: 0 }
@@ -93,5 +93,81 @@ test "a request leaves the other streams their share of the buffers" {
   for round in 0..20 {
     read_slowly(edit reader, [round * 8 * block, (1000 + round * 8) * block], 8 * block)
     expect round < 5 or reader.streams().map(stream => stream.lead) == [6, 6]
+  }
+}
+
+// Pauses after each read, and returns how many had to wait.
+fn waits_at_pace(edit reader: Reader, starts: [Int], size: Size, pause: Duration) -> Int {
+  before = reader.counts.waits
+  for at in starts {
+    read(edit reader, at, size)
+    reader.pass_time(pause)
+  }
+
+  expect reader.counts.requests == reader.disk.log.size
+  reader.counts.waits - before
+}
+
+fn whole_file(piece: Size) -> List<Int> { run_of(0, piece, file_size / piece) }
+
+test "a scan that never pauses waits a tenth as long, on a disk of depth 1" {
+  var reader = logging_reader(Settings { max_request: 16 }, depth: 1)
+  _ = waits_at_pace(edit reader, each(whole_file(512), whole_file(512).reversed()), 512, 0s)
+  expect reader.counts.requests <= 284 and reader.counts.time_waited <= 400ms
+  expect reader.counts.bytes_fetched == file_size
+}
+
+test "a slow scan doesn't fall back to a block at a time" {
+  var reader = logging_reader(Settings { max_request: 8 })
+  expect waits_at_pace(edit reader, whole_file(512), 512, 2ms) <= 4
+  expect reader.counts.requests <= 568
+}
+
+test "a fast scan stops waiting" {
+  var reader = logging_reader(Settings { max_request: 8 })
+  _ = waits_at_pace(edit reader, whole_file(512)[..1000], 512, 10us)
+  expect waits_at_pace(edit reader, whole_file(512)[1000..], 512, 10us) == 0
+  expect reader.counts.requests <= 568
+}
+
+test "so does one in large pieces" {
+  var reader = logging_reader(Settings { max_request: each(16, 64) })
+  _ = waits_at_pace(edit reader, whole_file(65_536)[..16], 65_536, 1ms)
+  expect waits_at_pace(edit reader, whole_file(65_536)[16..], 65_536, 1ms) == 0
+}
+
+test "a strided stream takes one request for each step" {
+  var reader = logging_reader(Settings { max_request: 16 })
+  starts = run_of(0, 40_960, 400)
+  _ = waits_at_pace(edit reader, starts[..16], 20_480, 2ms)
+  expect waits_at_pace(edit reader, starts[16..], 20_480, 2ms) == 0
+  expect reader.counts.requests <= 440 and reader.close().bytes_in_vain <= 256 << 10
+}
+
+test "scans that share few buffers still stop waiting" {
+  var reader = logging_reader(Settings { max_request: 16, buffers: 64 })
+  for round in 0..400 {
+    for at in run_of(round * 4096, 2_097_152, 8) {
+      expect waits_at_pace(edit reader, [at], 4096, 2ms) == 0 or round < 50
+      expect reader.streams().sum(stream => stream.lead) <= 32
+    }
+  }
+}
+
+// It would otherwise be left with 18 guesses, in the hope of a second request of 16.
+test "a stream doesn't hold back a guess that its next read needs" {
+  var reader = reader_of(4000, joined)
+  starts = run_of(2000 * block, each(30, -30) * block, 50)
+  _ = waits_for(edit reader, starts[..10], 30 * block)
+  expect waits_for(edit reader, starts[10..], 30 * block) == 0
+}
+
+// The scan needs 20 or 21 of its 24 buffers, and the stride would take any that it was allowed.
+test "a stream that's holding back keeps its share of the buffers" {
+  var reader = reader_of(9000, Settings { ..joined, buffers: 96 })
+  for round in 0..200 {
+    waits = waits_for(edit reader, [round * (20 * block + 5)], 20 * block + 5)
+      + waits_for(edit reader, run_of((5000 + round * 12) * block, 3 * block, 4), 1)
+    expect waits == 0 or round < 20
   }
 }

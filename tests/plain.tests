@@ -49,6 +49,7 @@ type Stream {
   steps: Int,
   window: Int,
   is_suspect: Bool = false,
+  is_holding_back: Bool = false,
   ahead: List<Int> = [],  // The blocks that have been guessed, nearest first.
 }
 
@@ -122,6 +123,13 @@ fn Stream.next_block(self) -> Int {
 
   near = (if jump > 0 { start } else { end - 1 }).floor_div(@block_size)
   if @is_before(near, neighbor) { neighbor } else { near }
+}
+
+// Whether at most half of its window is empty, and a read like the last would need no other block.
+fn Stream.can_wait(self) -> Bool {
+  ends = [@last.start, @last.end - 1].map(byte => (byte + @last_jump).floor_div(@block_size))
+  2 * (@window - @ahead.size) <= @window
+    and @is_before(if @rises() { ends[1] } else { ends[0] }, @next_block())
 }
 
 data Sighting { pattern: Pattern, steps: Int, jump: Int, hop: Int }
@@ -321,7 +329,10 @@ fn PlainReader.feed_disk(edit self) {
   }
 
   while @unsent.is_empty() and @can_send(@reserve) {
-    @guess_for(@wanting().min_by(i => @followed[i].ahead.size) else return)
+    asking = @wanting().filter(i => not @followed[i].is_holding_back)
+    index = asking.min_by(i => @followed[i].ahead.size) else return
+    if @share_of(index) == 0 { return }
+    @guess_for(index)
   }
 }
 
@@ -353,6 +364,12 @@ fn PlainReader.guess_for(edit self, index: Int) {
   }
 
   var blocks = @neighbors(index, @share_of(index))
+  is_cut_short = @neighbors(index, blocks.size + 1).size > blocks.size
+  if is_cut_short and 2 * blocks.size < @followed[index].window and @followed[index].can_wait() {
+    @followed[index].is_holding_back = true
+    return
+  }
+
   if blocks.find_where(other => @find(other) is not none) is some(at) { blocks.truncate(at) }
   @fetch(:guess, blocks.sorted())
   @followed[index].ahead.extend(blocks)
@@ -607,6 +624,7 @@ fn PlainReader.judge(edit self, index: Int, used: Int, unused: Int) {
 }
 
 fn PlainReader.keep_guesses(edit self, index: Int, count: Int) {
+  @followed[index].is_holding_back = false
   while @followed[index].ahead.size > count and @followed[index].ahead.pop() is some(block) {
     _ = @touch(block)
   }
