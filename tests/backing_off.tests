@@ -1,6 +1,6 @@
 import random
 import readahead { Reader, Settings }
-import ./helpers { block, interleaved, read_slowly, reader_of, run_of }
+import ./helpers { block, interleaved, read_slowly, reader_of, request_limit, run_of }
 
 // A stream that's still for more than 32 reads is late.
 const settings = Settings { block_size: block, buffers: 64, max_streams: 2 }
@@ -132,7 +132,8 @@ test "a scan whose guesses pay off isn't made to wait for slower readers" (seed:
   var rng = random.new(seed)
   (others, size) = (rng.between(1, 3), rng.between(1, 2) * block)
   (buffers, burst) = (rng.between(16, 32), rng.between(8 * others, 60))
-  var reader = reader_of(5000, Settings { block_size: block, buffers })
+  var reader =
+    reader_of(5000, Settings { block_size: block, buffers, max_request: request_limit(seed) })
   if rng.chance(0.5) { read_slowly(edit reader, bytes_in_turn(32, 3), 1) }
 
   var scan_waits = 0

@@ -1,7 +1,7 @@
 // Streams that change their jump.
 import random
 import readahead { Pattern, Reader, Settings }
-import ./helpers { block, interleaved, large_reader, reader_of, run_of, waits_for }
+import ./helpers { block, interleaved, large_reader, reader_of, request_limit, run_of, waits_for }
 
 test "a stride that shortens is followed, though seven scans have the other places" {
   (start, old_jump, new_jump) =
@@ -44,7 +44,8 @@ test "a steady jump ends up as one stream that doesn't wait, whatever came befor
   var starts = run_of(5000 * block + rng.below(block), old_jump, 30)
   starts.extend(run_of(starts[29] + new_jump, new_jump, 170))
 
-  var reader = reader_of(20_000, Settings { block_size: block, max_streams })
+  var reader =
+    reader_of(20_000, Settings { block_size: block, max_streams, max_request: request_limit(seed) })
   places = List.filled_by(scans, i => (10_000 + i * (i + 900)) * block)
   for round, at in starts {
     own_waits = waits_for(edit reader, [at], 1)
@@ -138,7 +139,8 @@ test "reads of any size end up as one stream, however much they overlap" (seed: 
   var starts = run_of(5000 * block + rng.below(block), old_jump, rng.between(1, 40))
   starts.extend(run_of(starts[starts.size - 1] + new_jump, new_jump, 300))
 
-  var reader = reader_of(10_000, Settings { block_size: block, max_streams: rng.between(1, 8) })
+  (max_streams, max_request) = (rng.between(1, 8), request_limit(seed))
+  var reader = reader_of(10_000, Settings { block_size: block, max_streams, max_request })
   _ = waits_for(edit reader, starts[..starts.size - 100], size)
   expect waits_for(edit reader, starts.last_items(100), size) == 0
 

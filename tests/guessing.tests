@@ -1,7 +1,8 @@
 import random
 import readahead { DiskSettings, Pattern, Settings }
 import ./helpers {
-  block, interleaved, large_reader, read, read_slowly, reader_of, run_of, steady, waits_for,
+  block, interleaved, large_reader, read, read_slowly, reader_of, request_limit, run_of, steady,
+  waits_for,
 }
 
 test "a stream waits only until it's recognized" {
@@ -169,7 +170,8 @@ test "any mix of streams is recognized, and then never waits" (seed: u32) {
     )
   }
 
-  var reader = reader_of(1000 * runs.size), waits_to_learn = 0
+  settings = Settings { block_size: block, max_request: request_limit(seed) }
+  var reader = reader_of(1000 * runs.size, settings), waits_to_learn = 0
   for round in 0..40 {
     var starts = runs.map(run => run[round])
     rng.shuffle(edit starts)
@@ -197,8 +199,8 @@ test "a file that was read in large pieces is still fetched ahead on the next pa
 test "a scan stops waiting, whatever was read before it" (seed: u32) {
   var rng = random.new(seed)
   max_streams = rng.between(4, 8)
-  var reader =
-    reader_of(1200, Settings { block_size: block, buffers: rng.between(8, 64), max_streams })
+  (buffers, max_request) = (rng.between(8, 64), request_limit(seed))
+  var reader = reader_of(1200, Settings { block_size: block, buffers, max_streams, max_request })
   jump = if rng.chance(0.5) { block } else { rng.between(block, 4 * block) }
   var scan = run_of(rng.below(block), jump, 300)
   if rng.chance(0.5) { scan.reverse() }
@@ -251,6 +253,7 @@ test "any stride stops waiting, however few guesses the settings allow" (seed: u
     buffers: rng.between(2, 8),
     max_streams: rng.between(1, 8),
     max_window: rng.between(1, 4),
+    max_request: request_limit(seed),
   }
 
   jump = rng.between(1, 3 * block) * if rng.chance(0.5) { 1 } else { -1 }

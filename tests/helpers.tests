@@ -61,3 +61,6 @@ pub fn waits_for(edit reader: Reader, starts: [Int], size: Size) -> Int {
 
 // The values of max_request that a rule is tried with. The last is larger than any window.
 pub const request_limits: List<Positive> = [1, 2, 5, 16, 1000]
+
+// A drawn test is run both without joined requests and with them.
+pub fn request_limit(seed: u32) -> Positive { each(1, request_limits[1 + seed % 4]) }

@@ -1,7 +1,7 @@
 // Reads that are evenly spaced in blocks, but not in bytes.
 import random
 import readahead { Reader, Settings, SimulatedDisk }
-import ./helpers { block, large_reader, reader_of, run_of, waits_for }
+import ./helpers { block, large_reader, reader_of, request_limit, run_of, waits_for }
 
 test "a record from every tenth block is fetched ahead, whatever its offset" {
   var reader = large_reader(), starts = List.filled_by(1000, i => i * 40_960 + 37 * i * i % 4000)
@@ -44,7 +44,8 @@ test "any jump in blocks stops waiting, whatever came before" (seed: u32) {
 
   starts.extend(pages_from(edit rng, first + count * old_jump, jump, 200 - count))
 
-  var reader = reader_of(20_000, Settings { block_size: block, max_streams })
+  var reader =
+    reader_of(20_000, Settings { block_size: block, max_streams, max_request: request_limit(seed) })
   places = List.filled_by(scans, i => (10_000 + i * (i + 900)) * block)
   for round, at in starts {
     own_waits = waits_for(edit reader, [at], 1)

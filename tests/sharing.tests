@@ -1,7 +1,9 @@
 // How the streams share the buffers, when there are too few for every window.
 import random
 import readahead { DiskSettings, Settings }
-import ./helpers { block, large_reader, read_slowly, reader_of, run_of, steady, waits_for }
+import ./helpers {
+  block, large_reader, read_slowly, reader_of, request_limit, run_of, steady, waits_for,
+}
 
 test "a run that has ended doesn't keep the next from being fetched ahead" {
   (settings, most) =
@@ -22,6 +24,7 @@ test "a moving stream never goes without while another has guesses to spare" (se
     buffers: rng.between(4, 80),
     max_streams: rng.between(4, 12),
     max_window: rng.between(2, 60),
+    max_request: request_limit(seed),
   }
 
   var reader = reader_of(20_000, settings, DiskSettings { ..steady, depth: rng.between(1, 8) })

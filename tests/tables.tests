@@ -1,7 +1,8 @@
-// Tables that are read row by row, on the default settings and disk.
+// Tables that are read row by row, on the default disk, and the default settings apart from
+// max_request.
 import random
-import readahead { Pattern, Reader, SimulatedDisk }
-import ./helpers { interleaved, large_reader, read, run_of, waits_for }
+import readahead { Pattern, Positive, Reader, Settings, SimulatedDisk }
+import ./helpers { interleaved, large_reader, read, request_limit, run_of, waits_for }
 
 const page = 4096
 
@@ -21,8 +22,9 @@ fn steady_table(first: Int, gap: Int, sizes: [Size]) -> Table {
   Table { jump: sizes.size * gap, cells }
 }
 
-fn reader_for(table: Table) -> Reader {
-  Reader.new(SimulatedDisk.new(List.filled((table.rows + 1) * table.jump.abs(), u8(0))))
+fn reader_for(table: Table, max_request: Positive) -> Reader {
+  file = List.filled((table.rows + 1) * table.jump.abs(), u8(0))
+  Reader.new(SimulatedDisk.new(file), Settings { max_request })
 }
 
 // Pauses for 2 ms after each read, and returns how many had to wait.
@@ -40,8 +42,8 @@ fn read_rows(edit reader: Reader, table: Table, from: Size, to: Size) -> Int {
 }
 
 // Returns the bytes that were fetched in vain.
-fn expect_waits_to_stop(table: Table) -> Int {
-  var reader = reader_for(table)
+fn expect_waits_to_stop(table: Table, max_request: Positive) -> Int {
+  var reader = reader_for(table, max_request)
   _ = read_rows(edit reader, table, 0, 100)
   expect read_rows(edit reader, table, 100, table.rows) == 0
   reader.close().bytes_in_vain
@@ -54,7 +56,7 @@ test "a window of a wide image stops waiting" {
     table_of(-107_680, run_of(2080, 4096, 8), 1568),
   )
 
-  expect expect_waits_to_stop(table) <= 3 << 20
+  expect expect_waits_to_stop(table, each(1, 16)) <= 3 << 20
 }
 
 test "columns that are far apart stop waiting" {
@@ -64,14 +66,14 @@ test "columns that are far apart stop waiting" {
     table_of(155_520, [0, 27_424, 42_400, 69_280, 86_304, 104_928], 128),
   )
 
-  expect expect_waits_to_stop(table) <= 3 << 20
+  expect expect_waits_to_stop(table, each(1, 16)) <= 3 << 20
 }
 
 // In some rows, the first column runs over into the block that has all of the second.
 test "a narrow column one block after a wide one stops waiting" {
   (jump, first) = each((100_000, 0), (-100_000, 0), (25 * page + 5, 3000))
   cells: List<Cell> = [Cell { offset: first, size: 2000 }, Cell { offset: first + page, size: 64 }]
-  expect expect_waits_to_stop(Table { jump, cells }) <= 128 * page
+  expect expect_waits_to_stop(Table { jump, cells }, each(1, 16)) <= 128 * page
 }
 
 // How a table's columns lie. The first four have three or more blocks between their starts.
@@ -134,13 +136,14 @@ fn any_table(edit rng: random.Rng, rows: Size) -> Table {
 // A row's gaps have at least four blocks, so fetching them would waste far more than is allowed.
 test "any table that fits the rule stops waiting, and its gaps aren't fetched" (seed: u32) {
   var rng = random.new(seed)
-  expect expect_waits_to_stop(any_table(edit rng, rows: 300)) <= 128 * page
+  expect expect_waits_to_stop(any_table(edit rng, rows: 300), request_limit(seed)) <= 128 * page
 }
 
 test "so does one that follows another in the same file" (seed: u32) {
   var rng = random.new(seed)
   (first, table) = (any_table(edit rng, rows: 150), any_table(edit rng, rows: 150))
-  var reader = reader_for(if first.jump.abs() > table.jump.abs() { first } else { table })
+  var reader =
+    reader_for(if first.jump.abs() > table.jump.abs() { first } else { table }, request_limit(seed))
   _ = read_rows(edit reader, first, 0, rng.below(first.rows))
   _ = read_rows(edit reader, table, 0, 100)
   expect read_rows(edit reader, table, 100, table.rows) == 0
@@ -156,14 +159,14 @@ test "a table doesn't start waiting again when its offsets have drifted" {
     steady_table(354, 12_289, sizes: [717, 9, 1, 35, 512, 1025, 1025, 882]),
   )
 
-  expect expect_waits_to_stop(table) <= 128 * page
+  expect expect_waits_to_stop(table, each(1, 16)) <= 128 * page
 }
 
 // The table is one stream until row 294, when it's split into columns.
 test "a table doesn't start waiting again where an old stream stopped" {
   table = table_of(24 * page + 1, run_of(3500, 3 * page, 8), 300)
   stop = each(200, 294, 295, 296, 297) * table.jump + table.cells[each(0..8)].offset
-  var reader = reader_for(table)
+  var reader = reader_for(table, each(1, 16))
   _ = waits_for(edit reader, run_of(stop + 500_000, -100_000, 6), 1)
   _ = read_rows(edit reader, table, 0, 100)
   expect read_rows(edit reader, table, 100, table.rows) == 0
@@ -172,7 +175,7 @@ test "a table doesn't start waiting again where an old stream stopped" {
 // The scan is on trial, and its window has shut by the time that it takes a read of the table.
 test "nor where an old scan takes over a column" {
   table = table_of(122_888, [2308, 25_890, 50_865, 76_036, 100_612], 732)
-  var reader = reader_for(table)
+  var reader = reader_for(table, each(1, 16))
   stop = each(130..=132) * table.jump + 100_612 + page
   _ = waits_for(edit reader, [stop + page, stop], 1)
   _ = read_rows(edit reader, table, 0, 100)
@@ -190,7 +193,7 @@ test "nor does any that's split late" (seed: u32) {
   offsets[0] = highest
   table = Table { ..table_of(columns * hop + drift, offsets, size), rows: 200 }
 
-  var reader = reader_for(table)
+  var reader = reader_for(table, request_limit(seed))
   for _ in 0..rng.below(4) {
     stop = (late_row + rng.between(-5, 3)) * table.jump + offsets[rng.below(columns)]
     _ = waits_for(edit reader, run_of(stop + 500_000, -100_000, 6), 1)
@@ -245,7 +248,7 @@ test "several jumps in blocks whose offsets rise alike stop waiting" (seed: u32)
     )
   )
 
-  var reader = large_reader()
+  var reader = large_reader(Settings { max_request: request_limit(seed) })
   _ = waits_for(edit reader, starts[..300 * streams], 1)
   expect waits_for(edit reader, starts[300 * streams..], 1) == 0
 }
