@@ -595,16 +595,19 @@ internal fn Tracker.share_of(self, index: Size, most: Size, free: Size) -> Size 
 }
 
 // Whether a stream could take this many buffers, and leave enough for each of the others to come
-// within one guess of it, or to fill its window.
+// within one guess of it, or to fill its window. A tie goes to the first, as it does in `neediest`,
+// but a stream with no guess may always have one.
 fn Tracker.leaves_enough(self, index: Size, count: Size, free: Size) -> Bool {
   proved require index < @streams.size
-  claim if @streams[index].lead() == 0 and count <= min(1, free) { result }
+  claim if @streams[index].lead() + count <= 1 { result }
 
-  level = @streams[index].lead() + count - 1
+  lead = @streams[index].lead() + count
+  if lead <= 1 { return true }
+
   var left = free - count
   for other, stream in @streams {
     if other == index or not stream.wants_guess(@blocks_in_file) { continue }
-    left -= max(min(level, stream.window.size) - stream.lead(), 0)
+    left -= max(min(lead - Int(other > index), stream.window.size) - stream.lead(), 0)
     if left < 0 { return false }
   }
 

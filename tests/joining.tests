@@ -171,3 +171,14 @@ test "a stream that's holding back keeps its share of the buffers" {
     expect waits == 0 or round < 20
   }
 }
+
+// Of the 17 buffers for guesses, the first stream needs 9 in some rounds, and the second only 6.
+test "the odd buffer goes to the stream that it would without joined requests" {
+  settings = Settings { ..joined, buffers: 34, max_window: 9, max_request: each(1, 2) }
+  var reader = reader_of(50_000, settings)
+  for round in 0..200 {
+    waits = waits_for(edit reader, [249_657 + round * 214], 118)
+      + waits_for(edit reader, [746_579 - round * 236], 69)
+    expect waits == 0 or round < 100
+  }
+}

@@ -375,16 +375,17 @@ fn PlainReader.guess_for(edit self, index: Int) {
   @followed[index].ahead.extend(blocks)
 }
 
-// Deals out the free buffers, each to the stream with the fewest. This one wins a tie.
+// Deals out the free buffers, each to the stream with the fewest. One with none may always have
+// one.
 fn PlainReader.share_of(self, index: Int) -> Int {
   var leads = @followed.map(stream => Int(stream.ahead.size))
   wanting = @wanting()
   for _ in @reserve..@spare() {
-    next = wanting.filter(i => leads[i] < @followed[i].window).min_by(i => (leads[i], i != index))
+    next = wanting.filter(i => leads[i] < @followed[i].window).min_by(i => leads[i])
     leads[next else break] += 1
   }
 
-  leads[index] - @followed[index].ahead.size
+  max(leads[index], 1) - @followed[index].ahead.size
 }
 
 // A stream's next guesses, nearest first, for as long as they could go in one request.
