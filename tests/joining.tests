@@ -1,4 +1,5 @@
 // Requests that cover several blocks.
+import random
 import readahead { DiskSettings, Reader, Settings, SimulatedDisk }
 import ./helpers { block, file_of, read, read_slowly, reader_of, run_of, steady, waits_for }
 
@@ -180,5 +181,68 @@ test "the odd buffer goes to the stream that it would without joined requests" {
     waits = waits_for(edit reader, [249_657 + round * 214], 118)
       + waits_for(edit reader, [746_579 - round * 236], 69)
     expect waits == 0 or round < 100
+  }
+}
+
+// Its reads are at most half of a window, and no more than the disk can have under way at once. It
+// has the buffers for a whole window beside the blocks that it's waiting for.
+test "a scan's requests are large at any pace, and half of its window is kept full" (seed: u32) {
+  var rng = random.new(seed)
+  (max_window, max_request) = (rng.between(2, 40), rng.between(2, 4 << rng.below(4)))
+  depth = 1 << rng.below(5)
+  most = min(max_window / 2, max_request * depth)
+  size =
+    [rng.between(1, most) * block, rng.between(block / 2, max(most - 1, 1) * block)][rng.below(2)]
+  buffers = (max_window + most) << rng.between(1, 3)
+  timing = DiskSettings { ..steady, depth, jitter: rng.below(2) * 2ms, seed }
+  var reader = reader_of(3000, Settings { ..joined, buffers, max_window, max_request }, timing)
+  var starts = run_of(0, size, 3000 * block / size)
+  if rng.chance(0.5) { starts.reverse() }
+
+  pause = rng.below(2) * rng.below(2000) * 1us
+  for at in starts {
+    read(edit reader, at, size)
+    reader.pass_time(pause)
+    under_way = reader.disk.log.last_items(100).count(request => request.done_at > reader.disk.now)
+    if under_way < depth and 100 * block < at < 2900 * block {
+      expect reader.streams().all(stream => 2 * stream.lead >= stream.window)
+    }
+  }
+
+  blocks = reader.counts.bytes_fetched / block
+  expect 20 * blocks >= 9 * min(2 * max_request, max_window) * reader.counts.requests
+}
+
+data Mover { start: Int, jump: Int, size: Size }
+
+// The streams take turns, and this counts the waits in the last of their rounds.
+fn late_waits(movers: [Mover], settings: Settings) -> Int {
+  file = List.filled(movers.size * 300_000, u8(0))
+  var reader = Reader.new(SimulatedDisk.new(file), settings), waits = 0
+  for round in 0..200 {
+    if round == 150 { waits = reader.counts.waits }
+    for mover in movers {
+      read_slowly(edit reader, [mover.start + round * mover.jump], mover.size)
+    }
+  }
+
+  reader.counts.waits - waits
+}
+
+// Their reads are often nearly as large as a window, or as their share of the buffers.
+test "jumps that stop waiting without joined requests also do with them" (seed: u32) {
+  var rng = random.new(seed)
+  (count, max_window) = (rng.between(1, 4), rng.between(1, 32))
+  movers = List.filled_by(count, i => {
+    size = rng.between(1, block * if rng.chance(0.5) { 2 } else { max_window })
+    distance = [size, rng.between(1, size + block), size + rng.below(200)][rng.below(3)]
+    jump = if rng.chance(0.5) { distance } else { -distance }
+    Mover { start: i * 300_000 + 145_000 + rng.below(5000), jump, size }
+  })
+
+  buffers = rng.between(2, 3 * count * max_window)
+  settings = Settings { block_size: block, buffers, max_window }
+  if late_waits(movers, settings) == 0 {
+    expect late_waits(movers, Settings { ..settings, max_request: rng.between(2, 40) }) == 0
   }
 }
