@@ -3,6 +3,7 @@
 
 part proofs/fetcher
 
+import hint
 import ./buffers { Buffers, View, counts_spare, is_loading }
 import ./copying { copy_record }
 import ./disk { Positive, Purpose, SimulatedDisk, Transfer }
@@ -425,7 +426,7 @@ fn Fetcher.send_real_requests(edit self, edit disk: SimulatedDisk, edit counts: 
     invariant @work_left(disk) == (old self).work_left(old disk)
     decreases @unsent.size
 
-    @fetch(edit disk, edit counts, :real, @next_real_request())
+    _ = @fetch(edit disk, edit counts, :real, @next_real_request())
   }
 }
 
@@ -466,7 +467,8 @@ inline fn Fetcher.share_of(self, index: Size) -> Size {
   @tracker.share_of(index, @max_request, free: @buffers.spare_count - @reserve.size)
 }
 
-// Takes a stream's next guess from a buffer, sends a request for it, or has the stream hold back.
+// A guess whose block is already in a buffer needs no request. By default, none needs a search for
+// its neighbors either.
 fn Fetcher.guess_for(
   edit self,
   edit disk: SimulatedDisk,
@@ -481,30 +483,57 @@ fn Fetcher.guess_for(
   claim @tracker.changes_left() < (old @tracker).changes_left()
   claim disk.under_way().size <= (old disk).under_way().size + 1
 
-  stream = @tracker.streams[index]
-  block = stream.next_block
-  if @buffers.find(block) is some(id) {
-    @tracker.add_guess(index, id, edit @buffers)
-  } else if share < @max_request and stream.should_hold_back(share, @tracker.blocks_in_file) {
-    @tracker.hold_back(index, @buffers)
+  block = @tracker.streams[index].next_block
+  found = @buffers.find(block)
+  if found is none and @max_request > 1 {
+    @join_guesses(edit disk, edit counts, index, share)
   } else {
-    blocks = @buffers.absent_around(block, stream.next_run(share, @tracker.blocks_in_file))
-    @fetch(edit disk, edit counts, :guess, blocks)
-    @tracker.add_guesses(index, blocks, edit @buffers)
+    id = found else @fetch(edit disk, edit counts, :guess, Blocks { first: block, end: block + 1 })
+    @tracker.add_guess(index, id, edit @buffers)
   }
 
   proof counts_spare(@buffers)
   @prefetch(disk)
 }
 
-// Sends one request, and gives each of its blocks a buffer.
+// Sends a stream's next guesses in one request, or has it hold them back for a larger one.
+fn Fetcher.join_guesses(
+  edit self,
+  edit disk: SimulatedDisk,
+  edit counts: Counts,
+  index: Size,
+  share: Positive,
+) {
+  proved require @may_guess(disk) and @is_sound(disk, counts) and @tracker.is_next(index)
+  proved require @has_room_for(index, share)
+  proved require not @buffers.has_block(@tracker.streams[index].next_block)
+  claim @is_sound(disk, counts) and @lacks_the_same_as(old self)
+  claim @tracker.windows() == (old @tracker).windows()
+  claim @tracker.changes_left() < (old @tracker).changes_left()
+  claim disk.under_way().size <= (old disk).under_way().size + 1
+
+  hint.no_inline()
+  stream = @tracker.streams[index]
+  if share < @max_request and stream.should_hold_back(share, @tracker.blocks_in_file) {
+    @tracker.hold_back(index, @buffers)
+    return
+  }
+
+  run = stream.next_run(share, @tracker.blocks_in_file)
+  blocks = @buffers.absent_around(stream.next_block, run)
+  _ = @fetch(edit disk, edit counts, :guess, blocks)
+  @tracker.add_guesses(index, blocks, edit @buffers)
+  proof counts_spare(@buffers)
+}
+
+// Sends one request, and gives each of its blocks a buffer. Returns the last of those.
 inline fn Fetcher.fetch(
   edit self,
   edit disk: SimulatedDisk,
   edit counts: Counts,
   purpose: Purpose,
   blocks: Blocks,
-) {
+) -> Size {
   // Every request goes through here. It has no block that's in a buffer or on its way.
   proved require 0 < blocks.size() <= @max_request and blocks.end <= @buffers.block_limit
   proved require every block in blocks.first..blocks.end { not @buffers.has_block(block) }
@@ -523,17 +552,20 @@ inline fn Fetcher.fetch(
   claim @unsent.size == if purpose is :real { old @unsent.size - blocks.size() } else { 0 }
   claim every block in blocks.first..blocks.end { is_loading(@buffers.views, block) }
   claim disk.under_way().size == (old disk).under_way().size + 1
+  claim is_loading_into(@buffers.views, result, blocks.end - 1)
 
+  var id: Size = 0
   for block in blocks.first..blocks.end {
     invariant @agrees_apart_from(disk, Blocks { first: blocks.first, end: block })
       and @adds_up(counts)
     invariant @lacks_the_same_as(old self)
+    invariant block == blocks.first or is_loading_into(@buffers.views, id, block - 1)
     invariant @buffers.spare_count == old @buffers.spare_count - (block - blocks.first)
     invariant every later in block..blocks.end { not @buffers.has_block(later) }
     invariant @unsent.items()
       == (old @unsent).items()[if purpose is :real { block - blocks.first } else { 0 }..]
 
-    @give_buffer(disk, edit counts, purpose, block)
+    id = @give_buffer(disk, edit counts, purpose, block)
   }
 
   offset = blocks.first << @shift
@@ -541,6 +573,7 @@ inline fn Fetcher.fetch(
   disk.send(purpose, offset, size, blocks)
   counts.requests = tally(counts.requests)
   counts.bytes_fetched = tally(counts.bytes_fetched, size)
+  id
 }
 
 // Gives a buffer to one block of a request. Each guessed block is counted on its own.
@@ -550,12 +583,13 @@ inline fn Fetcher.give_buffer(
   edit counts: Counts,
   purpose: Purpose,
   block: Size,
-) {
+) -> Size {
   proved require @keeps_the_file(disk.contents) and @adds_up(counts) and @buffers.spare_count > 0
   proved require block < @buffers.block_limit and not @buffers.has_block(block)
   proved require if purpose is :real { @unsent.first() == block } else { @unsent.is_empty() }
   claim @keeps_the_file(disk.contents) and @adds_up(counts) and @lacks_the_same_as(old self)
   claim @buffers.spare_count == old @buffers.spare_count - 1
+  claim is_loading_into(@buffers.views, result, block)
   claim @unsent.items() == (old @unsent).items()[Int(purpose is :real)..]
   claim every other: Size {
     is_loading(@buffers.views, other) == (other == block or is_loading(old @buffers.views, other))
@@ -579,6 +613,8 @@ inline fn Fetcher.give_buffer(
     @unsent.pop_front()
     @buffers.mark_awaited(id)
   }
+
+  id
 }
 
 // Waits for the next transfer and stores it, while no read is waiting.
@@ -598,7 +634,7 @@ fn Fetcher.receive(edit self, edit disk: SimulatedDisk) {
 }
 
 // Stores one block of a transfer. Returns its buffer, if the read was waiting for that.
-fn Fetcher.store(edit self, disk: SimulatedDisk, transfer: Transfer, block: Size) -> Size? {
+inline fn Fetcher.store(edit self, disk: SimulatedDisk, transfer: Transfer, block: Size) -> Size? {
   proved require @keeps_the_file(disk.contents) and is_loading(@buffers.views, block)
   proved require is_for_its_blocks(transfer, disk.contents.size, @block_size)
   proved require transfer.blocks.has(block)

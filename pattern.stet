@@ -78,7 +78,7 @@ internal fn Pattern.is_before(self, a: Int, b: Int) -> Bool {
 internal fn Pattern.is_gapless(self, last: Span, shift: Shift) -> Bool {
   match self {
     :forward | :backward => true
-    :strided(jump) => jump.abs() - last.size() < 1 << shift
+    :strided(jump) => max(jump, -jump) - last.size() < 1 << shift
     :paged(_) => false
   }
 }

@@ -393,11 +393,16 @@ internal fn Stream.next_run(self, most: Positive, blocks_in_file: Size) -> Block
   claim if @pattern.rises() { result.first == @next_block } else { result.end == @next_block + 1 }
 
   step = if @pattern.rises() { 1 } else { -1 }
-  limit = (@next_block + step * (most - 1)).clamp(0, blocks_in_file - 1)
+  limit = if step > 0 {
+    min(@next_block + most, blocks_in_file) - 1
+  } else {
+    max(@next_block + 1 - most, 0)
+  }
+
   var block = if @pattern.is_gapless(@last, @shift) { limit } else { @next_block }
   while block != limit and @pattern.block_after(@last, block, @shift) == block + step {
     invariant min(@next_block, limit) <= block <= max(@next_block, limit)
-    decreases (limit - block).abs()
+    decreases max(limit - block, block - limit)
 
     block += step
   }

@@ -66,6 +66,10 @@ spec fn are_loaded_by(
     }
 }
 
+spec fn is_loading_into(views: [View], id: Int, block: Int) -> Bool {
+  0 <= id < views.size and views[id].is_loading() and views[id].block == block
+}
+
 // Whether it has the bytes of its blocks, and is short only at the end of the file.
 spec fn is_for_its_blocks(transfer: Transfer, file_size: Int, block_size: Int) -> Bool {
   transfer.blocks.first < transfer.blocks.end
