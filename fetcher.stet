@@ -17,7 +17,7 @@ import ./tracker { Tracker, only_spare_changed }
 internal type Fetcher {
   block_size: BlockSize,
   shift: Shift,
-  internal readonly max_request: Positive,
+  max_request: Positive,
   internal readonly buffers: Buffers,
   internal readonly tracker: Tracker,
   reserve: Reserve,
@@ -46,6 +46,9 @@ internal spec fn Fetcher.has_judged(self, before: Fetcher, at: Size, size: Size)
   before.tracker.is_fair(Span.new(at, at + size, @shift), @tracker.windows())
 }
 
+// In bytes.
+internal spec fn Fetcher.largest_request(self) -> Int { @max_request * @block_size }
+
 internal spec fn has_guessed() -> Bool {
   any SimulatedDisk.send(_, purpose) returned _ { purpose is :guess }
 }
@@ -54,6 +57,7 @@ internal fn Fetcher.new(disk: SimulatedDisk, settings: Settings) -> Fetcher {
   proved require disk.under_way().size == 0
   claim result.is_at_rest(disk, Counts {}) and result.starves_none(disk)
   claim result.tracker.max_window == settings.max_window
+  claim result.largest_request() == settings.max_request * settings.block_size
   claim result.tracker.patience == max(settings.buffers.ceil_div(2), 4 * settings.max_streams)
 
   shift = settings.block_size.trailing_zeros()
@@ -126,7 +130,7 @@ internal fn Fetcher.run_disk_until(
   claim @tracker.windows() == (old @tracker).windows()
 
   while not disk.skip_to(deadline) {
-    invariant @is_at_rest(disk, counts) and deadline >= disk.now
+    invariant @is_at_rest(disk, counts) and deadline >= disk.now and @unsent.size == 0
     decreases @work_left(disk)
 
     @receive(edit disk)
@@ -256,13 +260,15 @@ fn Fetcher.wait_for(
   claim @is_at_rest(disk, counts) and @has_copied(span, into, disk.contents)
   claim @tracker.windows() == (old @tracker).windows()
   claim counts.waits == tally(old counts.waits)
+  claim before SimulatedDisk.send(_, purpose) { purpose is :guess or not has_guessed() }
+  claim before SimulatedDisk.send(size: sent) { sent <= (old self).largest_request() }
   claim counts.time_waited == old counts.time_waited + (disk.now - old disk.now)
 
   began = disk.now
   var left = missing
   while left > 0 {
     invariant @is_sound(disk, counts) and @has_copied(span, into, disk.contents)
-    invariant left == @blocks_lacked()
+    invariant left == @blocks_lacked() and (@unsent.size == 0 or not has_guessed())
     invariant @tracker.windows() == (old @tracker).windows()
     decreases @work_left(disk)
 
@@ -364,7 +370,8 @@ inline fn Fetcher.feed_disk(edit self, edit disk: SimulatedDisk, edit counts: Co
   proved require @is_sound(disk, counts)
   claim @is_sound(disk, counts) and @lacks_the_same_as(old self)
   claim @tracker.windows() == (old @tracker).windows()
-  claim @work_left(disk) <= (old self).work_left(old disk)
+  claim @work_left(disk) <= (old self).work_left(old disk) and @unsent.size <= old @unsent.size
+  claim @unsent.size == 0 or not has_guessed()
 
   // The guesses never keep a read from getting a buffer, so it never waits on an idle disk.
   claim @blocks_lacked() == 0 or disk.under_way().size > 0 by {
@@ -376,6 +383,7 @@ inline fn Fetcher.feed_disk(edit self, edit disk: SimulatedDisk, edit counts: Co
     invariant @is_sound(disk, counts) and @lacks_the_same_as(old self)
     invariant @work_left(disk) <= (old self).work_left(old disk)
     invariant @unsent.size == 0 or not disk.has_room() or @buffers.spare_count <= 0
+    invariant @unsent.size <= old @unsent.size and (@unsent.size == 0 or not has_guessed())
     invariant @tracker.windows() == (old @tracker).windows()
     decreases @tracker.changes_left()
 
@@ -402,6 +410,7 @@ fn Fetcher.feed_starved(edit self, edit disk: SimulatedDisk, edit counts: Counts
   claim @is_at_rest(disk, counts) and @tracker.windows() == (old @tracker).windows()
   claim @work_left(disk) <= (old self).work_left(old disk) and @starves_none(disk)
   claim before SimulatedDisk.send(_, purpose) { purpose is :guess }
+  claim before SimulatedDisk.send(size: sent) { sent <= (old self).largest_request() }
 
   while disk.has_room() and @tracker.give_way(edit @buffers) is some(starved) {
     invariant @is_at_rest(disk, counts) and @tracker.windows() == (old @tracker).windows()
@@ -418,12 +427,15 @@ fn Fetcher.feed_starved(edit self, edit disk: SimulatedDisk, edit counts: Counts
 fn Fetcher.send_real_requests(edit self, edit disk: SimulatedDisk, edit counts: Counts) {
   proved require @is_sound(disk, counts)
   claim @is_sound(disk, counts) and @lacks_the_same_as(old self)
-  claim @work_left(disk) == (old self).work_left(old disk)
+  claim @work_left(disk) <= (old self).work_left(old disk)
   claim @unsent.size == 0 or not disk.has_room() or @buffers.spare_count <= 0
+  claim not has_guessed() and @unsent.size <= old @unsent.size
+  claim before SimulatedDisk.send(_, purpose) { purpose is :real and not has_guessed() }
+  claim before SimulatedDisk.send(size: sent) { sent <= (old self).largest_request() }
 
   while disk.has_room() and @buffers.spare_count > 0 and not @unsent.is_empty() {
     invariant @is_sound(disk, counts) and @lacks_the_same_as(old self)
-    invariant @work_left(disk) == (old self).work_left(old disk)
+    invariant @work_left(disk) <= (old self).work_left(old disk)
     decreases @unsent.size
 
     _ = @fetch(edit disk, edit counts, :real, @next_real_request())
@@ -481,7 +493,9 @@ fn Fetcher.guess_for(
   claim @is_sound(disk, counts) and @lacks_the_same_as(old self)
   claim @tracker.windows() == (old @tracker).windows()
   claim @tracker.changes_left() < (old @tracker).changes_left()
-  claim disk.under_way().size <= (old disk).under_way().size + 1
+  claim disk.under_way().size <= (old disk).under_way().size + 1 and @unsent.size == 0
+  claim before SimulatedDisk.send(_, purpose) { purpose is :guess }
+  claim before SimulatedDisk.send(size: sent) { sent <= (old self).largest_request() }
 
   block = @tracker.streams[index].next_block
   found = @buffers.find(block)
@@ -510,7 +524,9 @@ fn Fetcher.join_guesses(
   claim @is_sound(disk, counts) and @lacks_the_same_as(old self)
   claim @tracker.windows() == (old @tracker).windows()
   claim @tracker.changes_left() < (old @tracker).changes_left()
-  claim disk.under_way().size <= (old disk).under_way().size + 1
+  claim disk.under_way().size <= (old disk).under_way().size + 1 and @unsent.size == 0
+  claim before SimulatedDisk.send(_, purpose) { purpose is :guess }
+  claim before SimulatedDisk.send(size: sent) { sent <= (old self).largest_request() }
 
   hint.no_inline()
   stream = @tracker.streams[index]
@@ -570,6 +586,7 @@ inline fn Fetcher.fetch(
 
   offset = blocks.first << @shift
   size = min(blocks.end << @shift, disk.contents.size) - offset
+  prove size <= blocks.size() * @block_size <= @largest_request()
   disk.send(purpose, offset, size, blocks)
   counts.requests = tally(counts.requests)
   counts.bytes_fetched = tally(counts.bytes_fetched, size)

@@ -85,12 +85,13 @@ pub unique type Reader {
   claim @counts.bytes_guessed
     == @counts.bytes_used + @counts.bytes_in_vain + @fetcher.buffers.unread.sum()
 
-  // The file and the limits on windows never change, and the buffers are a fixed set.
+  // The file and the limits on windows and requests never change, and the buffers are a fixed set.
   claim every method {
     @disk.contents == old @disk.contents
       and @fetcher.buffers.memory.size == old @fetcher.buffers.memory.size
       and @fetcher.tracker.max_window == old @fetcher.tracker.max_window
       and @fetcher.tracker.patience == old @fetcher.tracker.patience
+      and @fetcher.largest_request() == (old @fetcher).largest_request()
   }
 
 // How many reads have gone to another block than their stream was in.
@@ -116,6 +117,7 @@ pub fn Reader.new(take disk: SimulatedDisk, settings: Settings = Settings {}) ->
   claim result.fetcher.tracker.max_window == settings.max_window
   claim result.fetcher.tracker.patience
     == max(settings.buffers.ceil_div(2), 4 * settings.max_streams)
+  claim result.fetcher.largest_request() == settings.max_request * settings.block_size
   claim result.disk.contents == disk.contents and result.counts == Counts {}
   claim result.fetcher.buffers.memory.size <= settings.buffers * settings.block_size
 
@@ -149,6 +151,7 @@ pub fn Reader.read(edit self, at: Size, edit into: [u8]) -> Size {
 
   // Once it has sent a guess, it never turns out to have a real request left to send.
   claim before SimulatedDisk.send(_, purpose) { purpose is :guess or not has_guessed() }
+  claim before SimulatedDisk.send(size: sent) { sent <= (old @fetcher).largest_request() }
 
   if at >= @size() or into.is_empty() { return 0 }
   size = min(into.size, @size() - at)
@@ -177,6 +180,7 @@ pub fn Reader.pass_time(edit self, time: Delay) {
 
   // No real request is ever left waiting between reads.
   claim before SimulatedDisk.send(_, purpose) { purpose is :guess }
+  claim before SimulatedDisk.send(size: sent) { sent <= (old @fetcher).largest_request() }
 
   deadline = @disk.now + time
   if not @disk.skip_to(deadline) { @fetcher.run_disk_until(edit @disk, edit @counts, deadline) }

@@ -683,7 +683,9 @@ internal fn Tracker.give_way(edit self, edit buffers: Buffers) -> Size? {
     and has_no_new_pins(buffers, old buffers)
     and @windows() == (old self).windows()
   claim if result is some(starved) {
-    @is_next(starved) and @changes_left() < (old self).changes_left()
+    @is_next(starved)
+      and @streams[starved].lead() == 0
+      and @changes_left() < (old self).changes_left()
   } else {
     identical(@streams, old @streams) and identical(buffers, old buffers) and @starves_none()
   }
