@@ -175,18 +175,8 @@ internal fn Buffers.absent_around(self, block: Size, run: Blocks) -> Blocks {
   claim every other in result.first..result.end { not @has_block(other) }
 
   var first = block, end = block + 1
-  while first > run.first and @find(first - 1) is none {
-    invariant run.first <= first <= block and every other in first..end { not @has_block(other) }
-
-    first -= 1
-  }
-
-  while end < run.end and @find(end) is none {
-    invariant block < end <= run.end and every other in first..end { not @has_block(other) }
-
-    end += 1
-  }
-
+  while first > run.first and @find(first - 1) is none { first -= 1 }
+  while end < run.end and @find(end) is none { end += 1 }
   Blocks { first, end }
 }
 

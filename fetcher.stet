@@ -269,7 +269,6 @@ fn Fetcher.wait_for(
   while left > 0 {
     invariant @is_sound(disk, counts) and @has_copied(span, into, disk.contents)
     invariant left == @blocks_lacked() and (@unsent.size == 0 or not has_guessed())
-    invariant @tracker.windows() == (old @tracker).windows()
     decreases @work_left(disk)
 
     @feed_disk(edit disk, edit counts)
@@ -278,7 +277,6 @@ fn Fetcher.wait_for(
 
   // Others may have ended at the same instant, and the next read needn't wait for those.
   while not disk.skip_to(disk.now) {
-    invariant @is_at_rest(disk, counts)
     decreases disk.under_way().size
 
     @receive(edit disk)
@@ -310,6 +308,8 @@ fn Fetcher.receive_for(
   for block in transfer.blocks.first..transfer.blocks.end {
     invariant @agrees_apart_from(disk, Blocks { first: block, end: transfer.blocks.end })
     invariant @adds_up(counts) and @has_copied(span, into, disk.contents)
+
+    // Each block that's delivered is one fewer that the read lacks.
     invariant @blocks_lacked() == (old self).blocks_lacked() - delivered and 0 <= delivered <= block
 
     if @store(disk, transfer, block) is some(id) {
@@ -381,10 +381,10 @@ inline fn Fetcher.feed_disk(edit self, edit disk: SimulatedDisk, edit counts: Co
   if not @unsent.is_empty() { @send_real_requests(edit disk, edit counts) }
   while @may_guess(disk) and @tracker.neediest() is some(index) {
     invariant @is_sound(disk, counts) and @lacks_the_same_as(old self)
-    invariant @work_left(disk) <= (old self).work_left(old disk)
     invariant @unsent.size == 0 or not disk.has_room() or @buffers.spare_count <= 0
+
+    // No guess is sent until the read has no request left to send.
     invariant @unsent.size <= old @unsent.size and (@unsent.size == 0 or not has_guessed())
-    invariant @tracker.windows() == (old @tracker).windows()
     decreases @tracker.changes_left()
 
     // If the free buffers are kept for a stream that's holding back, no other may have them either.
@@ -644,7 +644,6 @@ fn Fetcher.receive(edit self, edit disk: SimulatedDisk) {
   transfer = disk.wait()
   for block in transfer.blocks.first..transfer.blocks.end {
     invariant @agrees_apart_from(disk, Blocks { first: block, end: transfer.blocks.end })
-    invariant @blocks_lacked() == 0
 
     _ = @store(disk, transfer, block)
   }

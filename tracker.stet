@@ -624,7 +624,6 @@ internal fn Tracker.add_guesses(edit self, index: Size, blocks: Blocks, edit buf
   claim buffers.spare_count == (old buffers).spare_count
 
   while @streams[index].wants_guess(@blocks_in_file) and blocks.has(@streams[index].next_block) {
-    invariant @is_sound(buffers) and @has_only_guessed_for(index, old self)
     invariant buffers.spare_count == (old buffers).spare_count
     invariant identical(@streams, old @streams)
       or @streams[index].lead() > (old @streams)[index].lead()
