@@ -1,6 +1,6 @@
 // Reads a slow disk in several ways, with read-ahead and without, and prints what it saved.
 import random
-import readahead { Counts, Pattern, Reader, Settings, SimulatedDisk }
+import readahead { Counts, DiskSettings, Pattern, Positive, Reader, Settings, SimulatedDisk }
 import unicode
 
 const file_size = 16 << 20
@@ -44,6 +44,15 @@ fn run(workload: Workload, file: [u8], settings: Settings) -> Reader {
   reader
 }
 
+// Reads the whole file forward with no pauses, from a disk that takes one request at a time.
+fn scan(file: [u8], max_request: Positive) -> Counts {
+  disk = SimulatedDisk.new(copy file, DiskSettings { depth: 1 })
+  var reader = Reader.new(disk, Settings { max_request })
+  var record = [u8(0); record_size]
+  for at in 0..file.size by record_size { _ = reader.read(at, edit record) }
+  reader.close()
+}
+
 fn waiting(counts: Counts) -> Text { "{counts.waits} ({counts.time_waited.ms()} ms)" }
 
 fn describe(pattern: Pattern) -> Text {
@@ -52,6 +61,17 @@ fn describe(pattern: Pattern) -> Text {
     :backward => "backward"
     :strided(jump) => "by jumps of {jump} bytes"
   }
+}
+
+fn show_joining(file: [u8]) {
+  var rows: List<List<Text>> = [["max_request", "requests", "waits"]]
+  for max_request in [1, 4, 16] {
+    counts = scan(file, max_request)
+    rows.push(["{max_request}", "{counts.requests}", waiting(counts)])
+  }
+
+  Console.print("\nA scan of {file.size >> 20} MiB with no pauses, on a disk of depth 1:\n")
+  Console.print(unicode.format_table(rows, [:right, :right, :right]))
 }
 
 fn main() {
@@ -78,4 +98,6 @@ fn main() {
       "  {describe(stream.pattern)}, at {stream.position}, with a window of {stream.window} blocks"
     )
   }
+
+  show_joining(file)
 }

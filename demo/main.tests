@@ -11,3 +11,10 @@ test "read-ahead saves most of the waiting on a pattern, and costs little withou
     expect counts.bytes_in_vain <= 32 * 4096
   }
 }
+
+test "joined requests save most of the waiting on a disk of depth 1" {
+  file = List.filled(file_size, u8(0))
+  (single, joined) = (scan(file, 1), scan(file, 16))
+  expect single.requests == 4096 and single.time_waited.ms() == 4182
+  expect joined.requests <= 284 and joined.time_waited <= 400ms
+}
