@@ -1,21 +1,23 @@
 // Times the reader's own work on a large file. The disk's delays are simulated, so they take no
 // real time, but its copying does. It exits with 1 if a workload's bytes are wrong.
 import random
-import readahead { Reader, SimulatedDisk }
+import readahead { Positive, Reader, Settings, SimulatedDisk }
 import unicode
 
 const file_size = 1 << 30
 
 // Each stream reads its own part of the file. With no streams, the reads are at random.
-table Workload     | streams: Int | size: Int | jump: Int {
-  forward_tiny     | 1            | 16        | 16
-  backward_tiny    | 1            | 16        | -16
-  forward_blocks   | 1            | 4096      | 4096
-  forward_huge     | 1            | 8 << 20   | 8 << 20
-  eight_tiny       | 8            | 16        | 16
-  eight_strided    | 8            | 64        | 10_000
-  too_many_streams | 64           | 512       | 512
-  scattered        | 0            | 64        | 4096
+table Workload     | streams: Int | size: Int | jump: Int | max_request: Positive {
+  forward_tiny     | 1            | 16        | 16        | 1
+  backward_tiny    | 1            | 16        | -16       | 1
+  forward_blocks   | 1            | 4096      | 4096      | 1
+  forward_huge     | 1            | 8 << 20   | 8 << 20   | 1
+  eight_tiny       | 8            | 16        | 16        | 1
+  eight_strided    | 8            | 64        | 10_000    | 1
+  too_many_streams | 64           | 512       | 512       | 1
+  scattered        | 0            | 64        | 4096      | 1
+  eight_joined     | 8            | 512       | -512      | 16
+  huge_joined      | 1            | 8 << 20   | 8 << 20   | 1 << 56
 }
 
 fn Workload.each_position(self, visit: fn(Int)) {
@@ -44,7 +46,8 @@ fn main() -> u8 {
   ]
   for workload in Workload.all {
     var into = List.filled(workload.size, u8(0)), expected: u64 = 0, sum: u64 = 0
-    var reader = Reader.new(SimulatedDisk.new(copy file))
+    settings = Settings { max_request: workload.max_request }
+    var reader = Reader.new(SimulatedDisk.new(copy file), settings)
     start = Clock.monotonic()
     workload.each_position(at => {
       into.copy_from(file[at..at + into.size])
