@@ -3,6 +3,7 @@
 ## Open questions
 - Does the rule on a scan's average request cover reads of over half of `max_window`? I took it that rule 9 comes first. With a window of 32 and `max_request` 16, reads of 25 blocks either take two requests each, which average 12.5, or keep waiting. So a stream never holds back a guess that its next read needs.
 - Does it cover reads that outrun their guesses? I took it that it can't. With `max_request` 4, a disk of depth 1 and no pauses, each read of 5 blocks finds only one guess on its way. It needs a real request for the fifth block, which may neither wait nor have a guess added.
+- How many buffers are "enough to fill its window"? I took it to be twice the window and a read's blocks together, since a read that waits takes its own out of the guesses' half. With exactly twice the window, a few scans in reads of several blocks average only about 0.8 of the goal, because rule 12 makes them send what fits.
 
 ## Rules that must always hold
 Each holds for any `max_request`.
@@ -35,9 +36,9 @@ Age is measured in *moves*, which are reads that go to another block than their 
 - A stream is late, and its window is halved, each time it stays still for more than `buffers` / 2 [256] moves, or 4 × `max_streams` if that's more. That's its *patience*. A window of 0 opens again when the stream takes a step in time.
 - A stream is on trial for its first three steps. After a few have stopped during their trial, new ones get no guesses until they pass it.
 - With no place free, a new stream replaces one that has been still for more than 4 × `max_streams` moves. If it has passed its trial, it can also replace one that hasn't. But rather than replace one whose window is open, it takes the place of a strided stream of 16 steps or more that it carries on from.
-- The stream with the fewest guesses gets the next request, unless it's holding back. The request stops short of a block that would leave too few buffers to bring every other stream to within one guess of it, or to fill that stream's window. That keeps the share of a stream that's holding back too.
+- The stream with the fewest guesses gets the next request, unless it's holding back. The request may have only its *share* of the free buffers, which is what it would get if they went one by one to the stream with the fewest. A share is kept for a stream that's holding back, and one with no guess may always have one.
 - A stream holds back if its window or its share would cut its next request short, to less than half of its window. But it has to have guessed all of its next read, which is taken to be as large as its last and as far on. It looks again when it moves, is late or gives up a guess.
-- A guess whose block is already in a buffer needs no request, so it's never held back. It ends the request before it.
+- A guess whose block is already in a buffer needs no request, and ends the request before it. A stream doesn't start holding back at such a guess.
 - A stream that has passed its trial, and has room in its window, isn't left with no guess for want of a buffer while one that's been still for longer has two or more. Of those, the one with the most gives up its furthest, whose block stays until its buffer is reused. If several go without, the one that moved last is served first.
 - If a block is pushed out while it's still being read, guesses give up a buffer. They get one back for every 4 guessed blocks that are used, and one every 64 moves.
 - A wait is avoided when a read doesn't wait and is the first to use a guessed block. A read that has to wait for a guess to arrive counts as a wait.

@@ -37,12 +37,29 @@ Both kinds of settings are optional.
 
 | `Settings` | Default | |
 |-|-|-|
-| `block_size` | 4096 | The size of a buffer and of a request. It has to be a power of two. |
+| `block_size` | 4096 | The size of a buffer. It has to be a power of two. |
 | `buffers` | 512 | Guesses may hold up to half. Allow at least two for each stream that you interleave. |
 | `max_streams` | 8 | Any others are read without guesses. If over four times as many take turns, none is spotted. |
 | `max_window` | 32 | In blocks, for each stream. 0 turns guessing off. |
+| `max_request` | 1 | The most blocks that one request may cover. It may be larger than the window or the buffers. |
 
 `DiskSettings` has `latency` (1 ms), `jitter` (none) and its `seed`, `bytes_per_second` for each request (200 million), and `depth`, the number of requests at once (8). With `keeps_log: true`, `reader.disk.log` lists every request.
+
+## Choosing `max_request`
+A request pays the disk's latency once, and takes one place in its depth, however many blocks it covers. The blocks that a read lacks are joined where they're neighbors, and so are a stream's next guesses.
+
+Raise the setting if you scan or make reads of several blocks, and the disk's latency or depth is what keeps you waiting. Half of `max_window` is a good start, which is 16 by default. A scan in small pieces gains nothing from more, unless you widen its window too. Reads of single blocks that aren't neighbors gain nothing at all.
+
+A stream may hold guesses back to make a larger request, but never while over half of its window is empty, or if its next read needs them. So at any pace, the requests of a long scan that runs alone average at least nine tenths of `max_request` or of half of `max_window`, whichever is less. That takes:
+- reads of at most half of `max_window`, and at most `max_request` × the disk's `depth` blocks
+- `buffers` of twice `max_window` and a read's blocks together, since a read that waits takes its own out of the guesses' half
+
+A stream whose share of the buffers is half of its window or less can't hold back, and may go a block at a time.
+
+It has costs:
+- **A real request can wait longer behind a large guess,** which isn't called back. A read that needs one block of a request also waits for all of it.
+- **On a deep disk, a few large requests can take longer than many small ones,** since each moves its bytes at `bytes_per_second`. At depth 64, a scan of 16 MiB with no pauses waits 130 ms with `max_request` 1, and 175 ms with 16.
+- **A stream that's holding back may be only half a window ahead.** If it only just kept up before, widen `max_window`.
 
 ## What's spotted, and what isn't
 A jump may be regular in bytes, or in whole blocks, as when you read one record from every tenth page at any offset. A stream that changes its jump is followed at the new one.
@@ -52,7 +69,7 @@ A jump may be regular in bytes, or in whole blocks, as when you read one record 
 - Where the reads of different streams cross and can't be told apart, a read may be taken for the wrong stream's, and the guess that follows may be wrong. Long reads that overlap and differ in size look like such streams, and may be followed as several.
 
 ### Tables
-Say that a table has two to eight columns, which all have the same jump in bytes, forward or backward. You read it row by row and left to right, with one read of at most a block for each column. With the default settings and disk, and a pause of 2 ms after each read, no read waits after the first 100 rows if either of these is true:
+Say that a table has two to eight columns, which all have the same jump in bytes, forward or backward. You read it row by row and left to right, with one read of at most a block for each column. With the default disk, the default settings apart from `max_request`, and a pause of 2 ms after each read, no read waits after the first 100 rows if either of these is true:
 - Each column starts three or more blocks after the one before. That includes the gap from a row's last column to the first of the row after it in the file.
 - Each column starts exactly one block after the one before, and the jump is at least three blocks for each column. It's the same if each column is a whole block of the file, and you read it in several pieces.
 
@@ -73,7 +90,16 @@ short runs           367 (374 ms)    357 (364 ms)       10           68
 scattered          1799 (1836 ms)  1800 (1837 ms)        0           32
 ```
 
-Guesses aren't free. A run that ends leaves up to a window of them unused, so runs of 5 to 32 blocks fetch about twice what they read. On a disk of depth 1, with a caller that never pauses, there's nothing to gain, and runs of 5 blocks take 40% longer.
+It then scans 16 MiB with no pauses, on a disk of depth 1:
+
+```text
+max_request  requests           waits
+          1      4096  4096 (4182 ms)
+          4      1027  1027 (1110 ms)
+         16       263    263 (346 ms)
+```
+
+Guesses aren't free. A run that ends leaves up to a window of them unused, so runs of 5 to 32 blocks fetch about twice what they read. On a disk of depth 1, with a caller that never pauses, there's nothing to gain unless requests are joined, and runs of 5 blocks take 40% longer.
 
 bench/main.stet is built the same way, and times the package's own work on a file of 1 GiB. On one machine, a buffered read of 16 bytes took about 10 ns, and a read that needed a new block of 4 KiB took 0.6 to 0.9 µs, with the simulated disk's copying.
 
@@ -90,9 +116,11 @@ bench/load.stet is the load that the package was tuned on, with a pause of 1 to 
 That machine's memory takes about 0.11 s for each GiB that's copied, which is most of what's left in the third and last. Besides the file, a reader needs its buffers (2 MiB by default, and less for a smaller file) and about 70 KiB.
 
 ## What's proved, and what's tested
-These are proved for any file, settings and series of calls. The claims are on `Reader`, in readahead.stet.
+These are proved for any file, settings and series of calls. The claims are on `Reader`, in readahead.stet, apart from those on what a request covers (`Fetcher.fetch`) and on holding back (`Stream`).
 - **Bytes.** A read gives exactly the file's bytes, as many as were asked for or as the file has left, and leaves the rest of `into` alone. That covers the shortcut to a buffer that was just read, the copying in rows, and the buffers that get no memory when the file is small.
-- **Real requests go first.** Once a read has sent a guess, it sends no real request, and `pass_time` sends only guesses. A guess is sent only while more buffers are spare than are reserved for real requests.
+- **Real requests go first.** Once a read has sent a guess, it sends no real request, and `pass_time` sends only guesses. A guess is sent only if all of its blocks fit in the spare buffers that aren't reserved for real requests.
+- **Requests.** No request covers more than `max_request` blocks, or a block that's in a buffer or on its way. It's short only at the end of the file. A real request has only blocks that the read lacks, and a guess has none of those.
+- **Holding back.** A stream is never in the state of holding back while over half of its window is empty. That it then gets its guesses is only tested.
 - **No panic, and no hang.** `Reader.new`, `read`, `pass_time`, `streams` and `close` never panic, unless memory runs out, and every loop ends. So a read always gets a buffer, and never waits on an idle disk. The buffers' memory is at most `buffers` × `block_size`, and its size never changes.
 - **Backing off.** Each time that a stream stays still for longer than its patience (NOTES.md), the most that its window can be is halved. A move that skips its stream's nearest guess at least halves that window. A stream never has more guesses than its window, or a window above `max_window`.
 - **Widening.** A move that skips no guess adds a block to its stream's window for each guess that it uses, up to `max_window`. Both rules on a move are about the stream that takes the read as its step. A guess that another read happens to use widens nothing.
@@ -102,10 +130,11 @@ These are proved for any file, settings and series of calls. The claims are on `
 The proofs stop short of these, which are only tested:
 - **Spotting patterns:** when a stream starts, which reads are moves, whether a read fits a pattern, and which blocks are guessed. The proofs above would hold for a reader that never guessed. Tests have each pattern alone, generated mixes of up to eight streams in separate parts of the file, and scans that follow other reading of the same blocks. Others draw a change of jump, in bytes or in blocks, and check that the reads stop waiting and end up as one stream. "What's spotted, and what isn't", above, has the limits.
 - **Tables.** Tests draw tables that fit the rule above, alone, after another table and among streams that have stopped. They check that no read waits after 100 rows, and for a table alone, that little is fetched in vain.
-- **The counts match the disk.** Generated workloads, with few buffers and a disk that answers out of order, work out the bytes fetched, guessed and used, and the waits, from the disk's log.
+- **Joining.** The proofs would hold for a reader that never joined its guesses. Tests draw scans, paces and disks, and check the average request. The drawn tests of jumps, tables and sharing run with joined requests and without, and another checks that jumps that stop waiting without them also do with them.
+- **The counts match the disk.** Generated workloads, with few buffers and a disk that answers out of order, work out the requests, the bytes fetched, guessed and used, and the waits, from the disk's log.
 - **The finer rules in NOTES.md,** such as trials, how many buffers the guesses give up, which stream gets the next guess and the order in which buffers are reused. On generated workloads, every request, count and stream is compared with those of a plain version, tests/plain.tests. That also shows that the shortcuts change no count.
 - **The disk's timing.** It's proved that its clock never goes back, and that of the transfers that end first, the one that was sent first arrives first. How long a request takes is only tested.
 
 The ranges of settings and offsets are checked at run time, in the caller's code. A negative offset, for example, panics there.
 
-`stet add` reports no panics or guards in the package. It does list 7 loops that may not end, since it doesn't use the claims that show that they do. To rely on those proofs, write `claim terminates` or `claim never panics` on your own function. A `must terminate` or `must not panic` line in your program is still refused.
+`stet add` reports no panics or guards in the package. It does list 9 loops that may not end, since it doesn't use the claims that show that they do. To rely on those proofs, write `claim terminates` or `claim never panics` on your own function. A `must terminate` or `must not panic` line in your program is still refused.
