@@ -3,7 +3,6 @@
 
 part proofs/fetcher
 
-import hint
 import ./buffers { Buffers, View, counts_spare, is_loading }
 import ./copying { copy_record }
 import ./disk { Positive, Purpose, SimulatedDisk, Transfer }
@@ -528,7 +527,6 @@ fn Fetcher.join_guesses(
   claim before SimulatedDisk.send(_, purpose) { purpose is :guess }
   claim before SimulatedDisk.send(size: sent) { sent <= (old self).largest_request() }
 
-  hint.no_inline()
   stream = @tracker.streams[index]
   if share < @max_request and stream.should_hold_back(share, @tracker.blocks_in_file) {
     @tracker.hold_back(index, @buffers)
