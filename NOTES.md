@@ -1,9 +1,8 @@
 # Notes
 
 ## Open questions
-- Does the rule on a scan's average request cover reads of over half of `max_window`? I took it that rule 9 comes first. With a window of 32 and `max_request` 16, reads of 25 blocks either take two requests each, which average 12.5, or keep waiting. So a stream never holds back a guess that its next read needs.
-- Does it cover reads that outrun their guesses? I took it that it can't. With `max_request` 4, a disk of depth 1 and no pauses, each read of 5 blocks finds only one guess on its way. It needs a real request for the fifth block, which may neither wait nor have a guess added.
-- How many buffers are "enough to fill its window"? I took it to be twice the window and a read's blocks together, since a read that waits takes its own out of the guesses' half. With exactly twice the window, a few scans in reads of several blocks average only about 0.8 of the goal, because rule 12 makes them send what fits.
+- Should `will_read` keep its blocks until they're read? I took it that it shouldn't, since a range that's never read would then take buffers from the streams for good. Once a block has arrived, it's reused in its turn like any other. So a caller that gets more than the spare buffers ahead of its reads pushes out what it asked for first.
+- May `will_read` take a buffer from a stream? I took it that it may not, since it's to leave the streams alone. So it sends nothing while they hold all of the guesses' half, as eight full windows do by default, even if they've stopped and aren't late yet.
 
 ## Rules that must always hold
 Each holds for any `max_request`.
@@ -19,6 +18,9 @@ Each holds for any `max_request`.
 10. A table that fits the rule in README.md stops waiting within 100 rows, and never starts again. That rule covers neither other reads among the rows nor a column whose width changes.
 11. No request covers more than `max_request` blocks, mixes real blocks with guesses, or fetches a block that's already in a buffer or on its way.
 12. A stream never holds guesses back while over half of its window is empty.
+13. `will_read` never waits: the clock is the same after it as before.
+14. Every byte that `will_read` says is in a buffer or on its way is so when it returns.
+15. A program that never calls `will_read` gets the same requests, counts and streams as if there were no such call.
 
 ## Other rules that a user would notice
 Age is measured in *moves*, which are reads that go to another block than their stream was in. The numbers in brackets are for the default settings.
@@ -40,6 +42,9 @@ Age is measured in *moves*, which are reads that go to another block than their 
 - A stream holds back if its window or its share would cut its next request short, to less than half of its window. But it has to have guessed all of its next read, which is taken to be as large as its last and as far on. It looks again when it moves, is late or gives up a guess.
 - A guess whose block is already in a buffer needs no request, and ends the request before it. A stream doesn't start holding back at such a guess.
 - A stream that has passed its trial, and has room in its window, isn't left with no guess for want of a buffer while one that's been still for longer has two or more. Of those, the one with the most gives up its furthest, whose block stays until its buffer is reused. If several go without, the one that moved last is served first.
+- `will_read` can't send for a block if the disk has no room, if the guesses have no free buffer, or if it would push out an earlier block of its own range. A request is cut short to what fits. It may use the share that's kept for a stream that's holding back, but only until its blocks arrive.
+- The blocks that `will_read` finds in buffers count as just used, so they're the last to be reused. It looks as far as it could send if each request were of `max_request` blocks, and never pushes out a block in that part of its range unless the buffers can't hold them all.
+- In deciding what's a move, a block that `will_read` fetched still needs the disk until it has been read, as it would have without the call.
 - If a block is pushed out while it's still being read, guesses give up a buffer. They get one back for every 4 guessed blocks that are used, and one every 64 moves.
 - A wait is avoided when a read doesn't wait and is the first to use a guessed block. A read that has to wait for a guess to arrive counts as a wait.
 - A guessed block counts as used in full once any of it is read. It's in vain once its buffer is reused or the reader is closed, and is pending until then.
