@@ -167,6 +167,13 @@ internal fn Buffers.has_all_of(self, read: Span) -> Bool {
   true
 }
 
+// The first block of a run that no buffer has or is loading, or else the run's end.
+internal fn Buffers.first_absent(self, run: Blocks) -> Size {
+  var block = run.first
+  while block < run.end and @find(block) is not none { block += 1 }
+  block
+}
+
 // The part of a run that can be reached from one of its blocks, without coming to any that a buffer
 // has or is loading.
 internal fn Buffers.absent_around(self, block: Size, run: Blocks) -> Blocks {

@@ -117,6 +117,36 @@ internal inline fn Fetcher.read(
   @prefetch(disk)
 }
 
+// Sends guesses for a part of the file that has at least one byte. Returns how many of its bytes
+// come before the first block that's still missing.
+internal fn Fetcher.will_read(
+  edit self,
+  edit disk: SimulatedDisk,
+  edit counts: Counts,
+  at: Size,
+  end: Size,
+) -> Size {
+  span = Span.new(at, end, @shift)
+  range = Blocks { first: span.first_block, end: span.last_block + 1 }
+  @guess_missing(edit disk, edit counts, range)
+  (@buffers.first_absent(range) << @shift).clamp(at, end) - at
+}
+
+// Sends for the blocks that no buffer has, lowest first, for as long as a guess may be sent. No
+// stream holds them, so their buffers are spare again once they arrive.
+fn Fetcher.guess_missing(edit self, edit disk: SimulatedDisk, edit counts: Counts, range: Blocks) {
+  var next = range.first
+  while @may_guess(disk) {
+    first = @buffers.first_absent(Blocks { first: next, end: range.end })
+    if first == range.end { break }
+
+    most = min(@max_request, @buffers.spare_count - @reserve.size)
+    blocks = @buffers.absent_around(first, Blocks { first, end: min(first + most, range.end) })
+    _ = @fetch(edit disk, edit counts, :guess, blocks)
+    next = blocks.end
+  }
+}
+
 internal fn Fetcher.run_disk_until(
   edit self,
   edit disk: SimulatedDisk,

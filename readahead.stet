@@ -30,7 +30,7 @@ pub data Settings {
   block_size: BlockSize = 4096,  // The size of a buffer.
   buffers: Positive = 512,       // Guesses may hold up to half of them.
   max_streams: Positive = 8,
-  max_window: Size = 32,      // In blocks, for each stream. With 0, nothing is guessed.
+  max_window: Size = 32,      // In blocks, for each stream. With 0, no stream gets a guess.
   max_request: Positive = 1,  // The most blocks that one request to the disk may cover.
 }
 
@@ -159,6 +159,14 @@ pub fn Reader.read(edit self, at: Size, edit into: [u8]) -> Size {
   @counts.bytes_read = tally(@counts.bytes_read, size)
   @fetcher.read(edit @disk, edit @counts, at, edit into[..size])
   size
+}
+
+// Starts fetching a range that's about to be read, lowest block first, and stops at the first that
+// it can't send for now. Returns how many bytes, from `at` on without a break, are in a buffer or
+// on their way. It never waits, and the streams learn nothing from it.
+pub fn Reader.will_read(edit self, at: Size, size: Size) -> Size {
+  if at >= @size() or size == 0 { return 0 }
+  @fetcher.will_read(edit @disk, edit @counts, at, end: min(at + size, @size()))
 }
 
 // Lets simulated time go by, as it would while the caller works on what it has read. The disk

@@ -1,0 +1,101 @@
+// Ranges that the caller announces with will_read.
+import readahead { DiskSettings, Reader, Settings, SimulatedDisk }
+import ./helpers { block, file_of, read, read_slowly, reader_of, run_of, steady }
+
+fn logging_reader(
+  settings: Settings = Settings {},
+  depth: Size = 8,
+  size: Size = 16 << 20,
+) -> Reader {
+  Reader.new(SimulatedDisk.new(file_of(size), DiskSettings { depth, keeps_log: true }), settings)
+}
+
+// The size and offset of each guess so far.
+fn guesses(reader: Reader) -> List<(Int, Int)> {
+  reader.disk.log
+    .filter(request => request.purpose is :guess)
+    .map(request => (Int(request.size), Int(request.offset)))
+}
+
+test "a range that has had time to arrive is a wait avoided" {
+  var reader = logging_reader()
+  expect reader.will_read(40_960, 100) == 100
+  expect reader.disk.now == 0s and reader.counts.reads == 0
+  expect reader.disk.log.size == 1 and guesses(reader) == [(4096, 40_960)]
+
+  reader.pass_time(2ms)
+  read(edit reader, 40_960, 100)
+  counts = reader.counts
+  expect counts.waits == 0 and counts.waits_avoided == 1 and counts.requests == 1
+  expect counts.bytes_guessed == 4096 and counts.bytes_used == 4096
+}
+
+test "a read that comes too soon waits for the rest of the time, and sends no real request" {
+  var reader = logging_reader()
+  expect reader.will_read(4000, 200) == 200 and guesses(reader) == [(4096, 0), (4096, 4096)]
+
+  reader.pass_time(400us)
+  read(edit reader, 4000, 200)
+  expect reader.disk.log.all(request => request.purpose is :guess)
+  counts = reader.counts
+  expect counts.waits == 1 and counts.time_waited == 621us and counts.waits_avoided == 0
+  expect counts.bytes_used == 8192
+}
+
+test "the missing blocks are joined, and sent for once, even with no window" {
+  var reader = logging_reader(Settings { max_window: 0, max_request: 4 })
+  read(edit reader, 8192, 1)
+  for _ in 0..2 {
+    expect reader.will_read(0, 40_960) == 40_960 and reader.disk.log.size == 4
+    expect guesses(reader) == [(8192, 0), (16_384, 12_288), (12_288, 28_672)]
+  }
+
+  expect reader.close().bytes_in_vain == 36_864
+}
+
+test "it stops when the disk has no room, and queues nothing" {
+  var reader = logging_reader(depth: 2)
+  expect reader.will_read(100, 20_000) == 8092
+  reader.pass_time(5ms)
+  expect reader.disk.log.size == 2 and guesses(reader) == [(4096, 0), (4096, 4096)]
+  expect reader.will_read(100, 20_000) == 16_284
+  expect guesses(reader)[2..] == [(4096, 8192), (4096, 12_288)]
+}
+
+test "what's past the end of the file is ignored, and so is an empty range" {
+  var reader = logging_reader(size: 10_000)
+  expect reader.will_read(9000, 5000) == 1000
+  for (at, size) in [(10_000, 1), (50_000, 1), (100, 0), (1 << 56, 1 << 56)] {
+    expect reader.will_read(at, size) == 0
+  }
+
+  expect reader.disk.log.size == 1 and guesses(reader) == [(1808, 8192)]
+}
+
+test "neighboring ranges start no stream" {
+  var reader = logging_reader()
+  for i in 0..10 {
+    expect reader.will_read(4096 * i, 4096) == 4096
+    reader.pass_time(2ms)
+  }
+
+  expect reader.counts.requests == 10 and reader.streams().is_empty()
+}
+
+test "a range of any size leaves half of the buffers for a read" {
+  (buffers, max_request) = (each(1, 2, 9), each(1, 3, 1 << 56))
+  settings = Settings { block_size: block, buffers, max_request }
+  var reader = reader_of(100, settings, DiskSettings { ..steady, depth: 1 << 56 })
+  expect reader.will_read(0, 1 << 56) == buffers / 2 * block
+  read(edit reader, 50 * block, buffers.ceil_div(2) * block)
+  expect reader.counts.time_waited == 1ms
+}
+
+test "it takes no buffer from a stream, though it counts the blocks that the stream holds" {
+  var reader = reader_of(100, Settings { block_size: block, buffers: 8 })
+  read_slowly(edit reader, run_of(0, block, 10))
+  (streams, counts) = (reader.streams(), reader.counts)
+  expect reader.will_read(50 * block, 1) == 0
+  expect reader.will_read(10 * block, 20 * block) == 4 * block
+  expect reader.streams() == streams and reader.counts == counts
+}
