@@ -187,6 +187,23 @@ internal fn Buffers.absent_around(self, block: Size, run: Blocks) -> Blocks {
   Blocks { first, end }
 }
 
+// Returns as much of a run as the buffers can have at once, with up to `most` blocks that they
+// lack. Those that they have become the last to be reused, so loading the rest can't push them out.
+internal fn Buffers.make_room_for(edit self, run: Blocks, most: Int) -> Blocks {
+  var taken = 0, absent = 0
+  for block in run.first..run.end {
+    found = @find(block)
+    if found is some(id) and @by_block.at(id).holds > 0 { continue }
+
+    taken += 1
+    absent += Int(found is none)
+    if taken > @spare_count or absent > most { return Blocks { first: run.first, end: block } }
+    if found is some(id) { @touch(id) }
+  }
+
+  run
+}
+
 internal fn Buffers.block_in(self, id: Size) -> Size {
   proved require @is_at(id, :ready)
   claim result == @views[id].block

@@ -84,6 +84,9 @@ internal fn SimulatedDisk.cancel_all(edit self) {
 // The disk has no queue of its own, so the sender decides what goes next.
 internal fn SimulatedDisk.has_room(self) -> Bool { @transfers.size < @settings.depth }
 
+// How many more requests it could take now.
+internal fn SimulatedDisk.room(self) -> Int { @settings.depth - @transfers.size }
+
 internal fn SimulatedDisk.send(
   edit self,
   purpose: Purpose,

@@ -128,7 +128,11 @@ internal fn Fetcher.will_read(
 ) -> Size {
   span = Span.new(at, end, @shift)
   range = Blocks { first: span.first_block, end: span.last_block + 1 }
-  @guess_missing(edit disk, edit counts, range)
+
+  // A range may be far larger than the buffers, so only what could be sent now is looked at.
+  free = max(@buffers.spare_count - @reserve.size, 0)
+  most = min(disk.room().saturating_mul(@max_request), free)
+  @guess_missing(edit disk, edit counts, @buffers.make_room_for(range, most))
   (@buffers.first_absent(range) << @shift).clamp(at, end) - at
 }
 

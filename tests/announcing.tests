@@ -99,3 +99,52 @@ test "it takes no buffer from a stream, though it counts the blocks that the str
   expect reader.will_read(10 * block, 20 * block) == 4 * block
   expect reader.streams() == streams and reader.counts == counts
 }
+
+// Its eight buffers are full, and would be reused in the order of these blocks.
+fn reader_with(blocks: [Int; 8]) -> Reader {
+  var reader = reader_of(100, Settings { block_size: block, buffers: 8, max_window: 0 })
+  read_slowly(edit reader, blocks.map(number => number * block))
+  reader
+}
+
+test "it pushes out no block of its own range, before the missing ones or after them" {
+  var reader = reader_with([10, 12, 14, 50, 60, 70, 80, 90])
+  expect reader.will_read(10 * block, 5 * block) == 5 * block
+  expect guesses(reader) == [(block, 11 * block), (block, 13 * block)]
+
+  reader.pass_time(1ms)
+  read(edit reader, 10 * block, 5 * block)
+  expect reader.counts.waits == 8 and reader.counts.waits_avoided == 1
+}
+
+test "a block that's already here is kept as if it had just been fetched" {
+  var reader = reader_with([10, 20, 30, 50, 60, 70, 80, 90])
+  expect reader.will_read(10 * block, 1) == 1 and reader.will_read(40 * block, 1) == 1
+  read(edit reader, 10 * block)
+  expect reader.counts.waits == 8
+}
+
+test "a range that's larger than the buffers keeps its start, however often it's asked for" {
+  var reader = reader_with([1, 2, 3, 4, 5, 6, 7, 8])
+  for _ in 0..3 {
+    expect reader.will_read(0, 1 << 56) == 8 * block
+    reader.pass_time(1s)
+  }
+
+  expect guesses(reader) == [(block, 0)]
+}
+
+test "a caller can go through a whole file by asking again for the rest" {
+  settings = Settings { block_size: block, buffers: 8, max_window: 0, max_request: each(1, 3) }
+  var reader = reader_of(100, settings, DiskSettings { ..steady, depth: each(1, 8) }), at = 0
+  while at < reader.size() {
+    size = reader.will_read(at, 1 << 56)
+    expect size > 0
+    reader.pass_time(1ms)
+    read(edit reader, at, size)
+    at += size
+  }
+
+  expect reader.counts.waits == 0 and reader.counts.bytes_used == 100 * block
+  expect reader.close().bytes_in_vain == 0
+}
