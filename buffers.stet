@@ -16,6 +16,7 @@ const not_quiet = -1
 // With its block and its link in the index, this fills one cache line.
 data Buffer {
   stage: Stage = :empty,
+  is_announced: Bool = false,  // Whether will_read fetched its block, and it hasn't been read.
   holds: Int = 0,
   unread: Size = 0,  // The block's size, if it was guessed and hasn't been read.
 
@@ -158,10 +159,12 @@ internal fn Buffers.find(self, block: Size) -> Size? {
   @by_block.find(block)
 }
 
-// Whether the read can be served without a request of its own.
+// Whether the read can be served without a request of its own. One that will_read sent ahead of it
+// is still its own, so that the streams learn the same from the read either way.
 internal fn Buffers.has_all_of(self, read: Span) -> Bool {
   for block in read.first_block..=read.last_block {
-    if @find(block) is none { return false }
+    id = @find(block) else return false
+    if @by_block.at(id).is_announced { return false }
   }
 
   true
@@ -234,6 +237,12 @@ internal fn Buffers.mark_awaited(edit self, id: Size) {
   @views = proof_only(@views.with_item_at(id, View { stage: :awaited, block: @views[id].block }))
 }
 
+internal fn Buffers.mark_announced(edit self, blocks: Blocks) {
+  for block in blocks.first..blocks.end {
+    @by_block.at(@find(block) else never).is_announced = true
+  }
+}
+
 // If the block is quiet, this notes that its buffer was just used, and returns it. Only a buffer
 // that has been read can be quiet.
 internal inline fn Buffers.touch_if_quiet(edit self, block: Size, now: Tick) -> Size? {
@@ -263,6 +272,7 @@ internal fn Buffers.mark_read(edit self, id: Size, quiet_until: Int) -> Size {
   @touch(id)
   @unread = proof_only(@unread.with_item_at(id, 0))
   edit buffer = @by_block.at(id)
+  buffer.is_announced = false
   buffer.quiet_until = max(buffer.quiet_until, quiet_until)
   replace(edit buffer.unread, 0)
 }
@@ -321,6 +331,7 @@ internal fn Buffers.start_loading(edit self, block: Size) -> Size {
   @spare_count -= 1
   edit buffer = @by_block.at(id)
   buffer.holds = 1
+  buffer.is_announced = false
   buffer.quiet_until = not_quiet
   if replace(edit buffer.stage, :loading) is not :empty { @by_block.remove(id) }
   @by_block.add(id, block)

@@ -147,6 +147,7 @@ fn Fetcher.guess_missing(edit self, edit disk: SimulatedDisk, edit counts: Count
     most = min(@max_request, @buffers.spare_count - @reserve.size)
     blocks = @buffers.absent_around(first, Blocks { first, end: min(first + most, range.end) })
     _ = @fetch(edit disk, edit counts, :guess, blocks)
+    @buffers.mark_announced(blocks)
     next = blocks.end
   }
 }

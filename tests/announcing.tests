@@ -148,3 +148,21 @@ test "a caller can go through a whole file by asking again for the rest" {
   expect reader.counts.waits == 0 and reader.counts.bytes_used == 100 * block
   expect reader.close().bytes_in_vain == 0
 }
+
+// Reads inside a recent one are moves only if they need the disk, which these would have.
+test "a second pass teaches the streams the same, whether or not it's announced" {
+  jump = each(block, -block, 3 * block)
+  settings = Settings { block_size: block, buffers: 16, max_window: each(0, 4) }
+  var reader = reader_of(200, settings), unannounced = reader_of(200, settings)
+  read(edit reader, 0, 200 * block)
+  read(edit unannounced, 0, 200 * block)
+  for at in run_of(50 * block, jump, 20) {
+    expect reader.will_read(at, block) == block
+    reader.pass_time(1s)
+    read_slowly(edit reader, [at])
+    read_slowly(edit unannounced, [at])
+    expect reader.streams() == unannounced.streams()
+  }
+
+  expect reader.streams().size == 1 and reader.counts.waits == 1
+}
