@@ -1,6 +1,7 @@
 // Ranges that the caller announces with will_read.
+import random
 import readahead { DiskSettings, Reader, Settings, SimulatedDisk }
-import ./helpers { block, file_of, read, read_slowly, reader_of, run_of, steady }
+import ./helpers { block, file_of, read, read_slowly, reader_of, request_limit, run_of, steady }
 
 fn logging_reader(
   settings: Settings = Settings {},
@@ -165,4 +166,23 @@ test "a second pass teaches the streams the same, whether or not it's announced"
   }
 
   expect reader.streams().size == 1 and reader.counts.waits == 1
+}
+
+test "ranges that are never read don't keep a regular jump waiting" (seed: u32) {
+  var rng = random.new(seed)
+  settings = Settings {
+    block_size: block,
+    buffers: rng.between(4, 80),
+    max_request: request_limit(seed),
+  }
+
+  var reader = reader_of(2000, settings, DiskSettings { ..steady, depth: rng.between(1, 8) })
+  jump = rng.choice([block, -block, 3 * block, -4 * block]) else block
+  for step, at in run_of(500 * block, jump, 100) {
+    waits = reader.counts.waits
+    read(edit reader, at)
+    expect step < 10 or reader.counts.waits == waits
+    _ = reader.will_read(rng.between(1000, 1999) * block, rng.below(100 * block))
+    reader.pass_time(3ms)
+  }
 }

@@ -81,6 +81,36 @@ fn Audit.pass_time(edit self, edit reader: Reader, time: Duration) {
   }
 }
 
+// Returns what the reader says is in a buffer or on its way.
+fn Audit.will_read(edit self, edit reader: Reader, at: Size, size: Size) -> Size {
+  (began, streams) = (reader.disk.now, reader.streams())
+  covered = reader.will_read(at, size)
+  expect reader.disk.now == began and reader.streams() == streams
+  expect covered <= max(min(size, reader.size() - at), 0)
+
+  // Its requests are guesses, lowest first, and are all for the bytes that it vouches for.
+  var from = at - at % @block_size
+  for request in reader.disk.log[@requests_seen..] {
+    expect request.purpose is :guess and from <= request.offset and covered > 0
+    from = request.offset + request.size
+    expect from < at + covered + @block_size
+    @note(request, reader.size())
+  }
+
+  covered
+}
+
+// Announces a range. Half of the time, it shows that a read of it then needs no real request.
+fn Audit.announce(edit self, edit reader: Reader, edit rng: random.Rng, at: Size) {
+  size = if rng.chance(0.1) { 1 << 56 } else { rng.below(12 * @block_size) }
+  covered = @will_read(edit reader, at, size)
+  if rng.chance(0.5) {
+    seen = @requests_seen
+    @read(edit reader, at, covered)
+    expect reader.disk.log[seen..].all(request => request.purpose is :guess)
+  }
+}
+
 data Cursor { at: Int, jump: Int, size: Size }
 
 fn new_cursor(edit rng: random.Rng, file_size: Size, block_size: Size) -> Cursor {
@@ -94,7 +124,7 @@ fn new_cursor(edit rng: random.Rng, file_size: Size, block_size: Size) -> Cursor
 }
 
 // A few cursors take turns at random. Now and then one skips some steps, or starts again elsewhere.
-fn run_workload(seed: Int, max_request: Positive) -> Counts {
+fn run_workload(seed: Int, max_request: Positive, announces: Bool) -> Counts {
   var rng = random.new(seed)
   settings = Settings {
     block_size: 1 << rng.below(4),
@@ -123,6 +153,11 @@ fn run_workload(seed: Int, max_request: Positive) -> Counts {
       cursor = new_cursor(edit rng, file.size, settings.block_size)
     }
 
+    while announces and rng.chance(0.3) {
+      at = if rng.chance(0.5) { cursor.at } else { rng.below(file.size + 4) }
+      audit.announce(edit reader, edit rng, at)
+    }
+
     audit.read(edit reader, cursor.at, cursor.size)
     if rng.chance(0.4) { audit.pass_time(edit reader, rng.below(5000) * 1us) }
 
@@ -141,12 +176,12 @@ fn run_workload(seed: Int, max_request: Positive) -> Counts {
 }
 
 test "the bytes, the order of requests and the counts are right in any workload" (seed: u32) {
-  _ = run_workload(seed, each(request_limits))
+  _ = run_workload(seed, each(request_limits), announces: each(false, true))
 }
 
 test "the workloads have waits, waits avoided and guesses in vain" {
-  max_request = each(1, 5)
-  runs = List.filled_by(40, seed => run_workload(seed, max_request))
+  (max_request, announces) = (each(1, 5), each(false, true))
+  runs = List.filled_by(40, seed => run_workload(seed, max_request, announces))
   expect runs.count(
     counts => counts.waits > 0 and counts.waits_avoided > 0 and counts.bytes_in_vain > 0
   ) >= 20

@@ -155,7 +155,14 @@ fn Entry.followed_by(self, read: Span, pattern: Pattern) -> Sighting {
 }
 
 // An empty buffer has the block -1.
-data Buffer { block: Int = -1, is_ready: Bool = false, unread: Int = 0, read_at: Int = -1 }
+data Buffer {
+  block: Int = -1,
+  is_ready: Bool = false,
+  unread: Int = 0,
+  read_at: Int = -1,
+  is_announced: Bool = false,
+}
+
 data Transfer { blocks: List<Int>, done_at: Duration }
 
 pub type PlainReader {
@@ -259,6 +266,37 @@ pub fn PlainReader.read(edit self, at: Int, size: Int) -> Int {
   end - at
 }
 
+pub fn PlainReader.will_read(edit self, at: Int, size: Int) -> Int {
+  end = min(at + size, @file_size)
+  if end <= at { return 0 }
+
+  block_size = @settings.block_size
+  var range = List.filled_by((end - 1) / block_size - at / block_size + 1, i => at / block_size + i)
+  held = @buffers.filter(buffer => not @is_spare(buffer)).map(buffer => buffer.block)
+  most = min((@timing.depth - @transfers.size) * @settings.max_request, @spare() - @reserve)
+
+  // It looks at as much as the spare buffers could have at once, and as could be sent for.
+  var wanted = range.filter(block => not held.has(block)).first_items(@spare()).list()
+  if wanted.filter(block => @find(block) is none).get(max(most, 0)) is some(too_far) {
+    wanted.retain(block => block < too_far)
+  }
+
+  var missing = wanted.filter(block => @find(block) is none)
+  for block in wanted.filter(block => not missing.has(block)) { _ = @touch(block) }
+  while not missing.is_empty() and @can_send(@reserve) {
+    var blocks: List<Int> = [missing.remove(0)]
+    while blocks.size < @settings.max_request and missing.first() == blocks[0] + blocks.size {
+      blocks.push(missing.remove(0))
+    }
+
+    @fetch(:guess, blocks)
+    for edit buffer in @buffers { buffer.is_announced |= blocks.has(buffer.block) }
+  }
+
+  gap = range.first_where(block => @find(block) is none) else return end - at
+  max(gap * block_size - at, 0)
+}
+
 fn PlainReader.shrink_reserve(edit self) {
   @reserve = max(@reserve - 1, @settings.buffers.ceil_div(2))
 }
@@ -293,6 +331,7 @@ fn PlainReader.deliver(edit self, block: Int) {
   tick = @tick
   edit buffer = @touch(block)
   buffer.read_at = tick
+  buffer.is_announced = false
   unread = replace(edit buffer.unread, 0)
   @counts.bytes_used += unread
 }
@@ -440,8 +479,8 @@ fn PlainReader.observe(edit self, read: Span) -> (Bool, Bool) {
   is_repeat = @followed.any(stream => stream.last.covers(read))
     or @history.last_items(@memory())
       .any(entry => entry.read.covers(read) and @tick - entry.tick <= @memory())
-  is_buffered =
-    @buffers.count(buffer => read.first <= buffer.block <= read.last) == read.last - read.first + 1
+  is_buffered = @buffers.count(b => read.first <= b.block <= read.last and not b.is_announced)
+    == read.last - read.first + 1
   stays = fit is :same_place or (fit is :unrelated and is_repeat and is_buffered)
   column = if not stays or read.start == @expected { @column_of(read) } else { none }
   if stays and column is none { return (false, true) }

@@ -17,6 +17,15 @@ fn Pair.step(edit self, at: Size, size: Size, pause: Duration) {
   read(edit @reader, at, got)
   @reader.pass_time(pause)
   @plain.pass_time(pause)
+  @compare()
+}
+
+fn Pair.will_read(edit self, at: Size, size: Size) {
+  expect @reader.will_read(at, size) == @plain.will_read(at, size)
+  @compare()
+}
+
+fn Pair.compare(edit self) {
   expect @reader.disk.log[@requests_seen..] == @plain.log[@requests_seen..]
   expect @reader.disk.now == @plain.now and @reader.counts == @plain.counts
   expect @reader.streams() == @plain.streams()
@@ -64,6 +73,7 @@ test "any workload gets the plain version's answers" (seed: u32) {
     _ => new_cursor(edit rng, file_size, block_size),
   )
 
+  announces = each(false, true)
   longest_pause = 1 + rng.below(if rng.chance(0.5) { 200 } else { 4000 })
   for _ in 0..200 {
     edit cursor = cursors[rng.below(cursors.size)]
@@ -76,6 +86,13 @@ test "any workload gets the plain version's answers" (seed: u32) {
 
     if cursor.is_paged and rng.chance(0.5) {
       cursor.at = min(cursor.at - cursor.at % block_size + rng.below(block_size), file_size - 1)
+    }
+
+    // A range is either a few steps ahead of a cursor, or anywhere.
+    while announces and rng.chance(0.3) {
+      ahead = max(cursor.at + rng.below(4) * cursor.jump, 0)
+      size = if rng.chance(0.7) { cursor.size } else { rng.below(60 * block_size) }
+      pair.will_read(if rng.chance(0.7) { ahead } else { rng.below(file_size + 4) }, size)
     }
 
     at = if rng.chance(0.05) { rng.below(file_size) } else { cursor.at }
