@@ -6,6 +6,7 @@ import unicode
 const file_size = 16 << 20
 const record_size = 512
 const reads = 2000
+const lookups_ahead = 6
 
 table Workload | title: Str {
   forward      | "forward"
@@ -53,6 +54,28 @@ fn scan(file: [u8], max_request: Positive) -> Counts {
   reader.close()
 }
 
+// Reads records that follow no pattern, at places that an index gives in advance. It may announce
+// each one a few reads early.
+fn look_up(file: [u8], announces: Bool) -> Counts {
+  places = List.filled_by(reads, n => 4096 * ((100 + n).pow(3) % 4091))
+  var reader = Reader.new(SimulatedDisk.new(copy file))
+  var record = [u8(0); 64]
+  if announces {
+    for at in places[..lookups_ahead] { _ = reader.will_read(at, record.size) }
+  }
+
+  for n, at in places {
+    if announces and places.get(n + lookups_ahead) is some(later) {
+      _ = reader.will_read(later, record.size)
+    }
+
+    _ = reader.read(at, edit record)
+    reader.pass_time(200us)
+  }
+
+  reader.close()
+}
+
 fn waiting(counts: Counts) -> Text { "{counts.waits} ({counts.time_waited.ms()} ms)" }
 
 fn describe(pattern: Pattern) -> Text {
@@ -72,6 +95,21 @@ fn show_joining(file: [u8]) {
 
   Console.print("\nA scan of {file.size >> 20} MiB with no pauses, on a disk of depth 1:\n")
   Console.print(unicode.format_table(rows, [:right, :right, :right]))
+}
+
+fn show_lookups(file: [u8]) {
+  var rows: List<List<Text>> = [["will_read", "waits", "avoided"]]
+  for announces in [false, true] {
+    counts = look_up(file, announces)
+    rows.push([
+      if announces { "with" } else { "without" },
+      waiting(counts),
+      "{counts.waits_avoided}",
+    ])
+  }
+
+  Console.print("{reads} lookups that follow no pattern, each known {lookups_ahead} reads early:\n")
+  Console.print(unicode.format_table(rows, [:left, :right, :right]))
 }
 
 fn main() {
@@ -100,4 +138,5 @@ fn main() {
   }
 
   show_joining(file)
+  show_lookups(file)
 }

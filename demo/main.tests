@@ -18,3 +18,9 @@ test "joined requests save most of the waiting on a disk of depth 1" {
   expect single.requests == 4096 and single.time_waited.ms() == 4182
   expect joined.requests <= 284 and joined.time_waited <= 400ms
 }
+
+test "will_read saves nearly all of the waiting for lookups" {
+  file = List.filled(file_size, u8(0))
+  expect look_up(file, announces: false).waits == 1999
+    and look_up(file, announces: true).waits <= 10
+}

@@ -73,6 +73,23 @@ test "what's past the end of the file is ignored, and so is an empty range" {
   expect reader.disk.log.size == 1 and guesses(reader) == [(1808, 8192)]
 }
 
+test "lookups that follow no pattern hardly wait if each is announced six reads early" {
+  announces = each(false, true)
+  records = run_of(100, 1, 2000).map(i => 4096 * (i * i * i % 4091))
+  var reader = logging_reader()
+  for at in records[..6] {
+    if announces { expect reader.will_read(at, 64) == 64 }
+  }
+
+  for n, at in records {
+    if announces and records.get(n + 6) is some(later) { _ = reader.will_read(later, 64) }
+    read(edit reader, at, 64)
+    reader.pass_time(200us)
+  }
+
+  expect if announces { reader.counts.waits <= 10 } else { reader.counts.waits == 1999 }
+}
+
 test "neighboring ranges start no stream" {
   var reader = logging_reader()
   for i in 0..10 {
