@@ -6,18 +6,22 @@ import unicode
 
 const file_size = 1 << 30
 
-// Each stream reads its own part of the file. With no streams, the reads are at random.
-table Workload     | streams: Int | size: Int | jump: Int | max_request: Positive {
-  forward_tiny     | 1            | 16        | 16        | 1
-  backward_tiny    | 1            | 16        | -16       | 1
-  forward_blocks   | 1            | 4096      | 4096      | 1
-  forward_huge     | 1            | 8 << 20   | 8 << 20   | 1
-  eight_tiny       | 8            | 16        | 16        | 1
-  eight_strided    | 8            | 64        | 10_000    | 1
-  too_many_streams | 64           | 512       | 512       | 1
-  scattered        | 0            | 64        | 4096      | 1
-  eight_joined     | 8            | 512       | -512      | 16
-  huge_joined      | 1            | 8 << 20   | 8 << 20   | 1 << 56
+// Each stream reads its own part of the file. With no streams, the reads are at random. Some
+// workloads call will_read just before each read, for a number of bytes from its start.
+table Workload        | streams: Int | size: Int | jump: Int | max_request: Positive | announced: Size {
+  forward_tiny        | 1            | 16        | 16        | 1                     | 0
+  backward_tiny       | 1            | 16        | -16       | 1                     | 0
+  forward_blocks      | 1            | 4096      | 4096      | 1                     | 0
+  forward_huge        | 1            | 8 << 20   | 8 << 20   | 1                     | 0
+  eight_tiny          | 8            | 16        | 16        | 1                     | 0
+  eight_strided       | 8            | 64        | 10_000    | 1                     | 0
+  too_many_streams    | 64           | 512       | 512       | 1                     | 0
+  scattered           | 0            | 64        | 4096      | 1                     | 0
+  eight_joined        | 8            | 512       | -512      | 16                    | 0
+  huge_joined         | 1            | 8 << 20   | 8 << 20   | 1 << 56               | 0
+  blocks_announced    | 1            | 4096      | 4096      | 1                     | 1 << 56
+  huge_announced      | 1            | 8 << 20   | 8 << 20   | 1 << 56               | 1 << 56
+  scattered_announced | 0            | 64        | 4096      | 1                     | 64
 }
 
 fn Workload.each_position(self, visit: fn(Int)) {
@@ -56,6 +60,7 @@ fn main() -> u8 {
 
     copied = Clock.monotonic()
     workload.each_position(at => {
+      if workload.announced > 0 { _ = reader.will_read(at, workload.announced) }
       _ = reader.read(at, edit into)
       sum = mix(sum, into)
     })
