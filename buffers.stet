@@ -172,6 +172,10 @@ internal fn Buffers.has_all_of(self, read: Span) -> Bool {
 
 // The first block of a run that no buffer has or is loading, or else the run's end.
 internal fn Buffers.first_absent(self, run: Blocks) -> Size {
+  proved require run.first <= run.end
+  claim run.first <= result <= run.end and (result == run.end or not @has_block(result))
+  claim every block in run.first..result { @has_block(block) }
+
   var block = run.first
   while block < run.end and @find(block) is not none { block += 1 }
   block
@@ -193,6 +197,9 @@ internal fn Buffers.absent_around(self, block: Size, run: Blocks) -> Blocks {
 // Returns as much of a run as the buffers can have at once, with up to `most` blocks that they
 // lack. Those that they have become the last to be reused, so loading the rest can't push them out.
 internal fn Buffers.make_room_for(edit self, run: Blocks, most: Int) -> Blocks {
+  proved require run.first <= run.end
+  claim run.first == result.first <= result.end <= run.end
+
   var taken = 0, absent = 0
   for block in run.first..run.end {
     found = @find(block)
@@ -238,6 +245,8 @@ internal fn Buffers.mark_awaited(edit self, id: Size) {
 }
 
 internal fn Buffers.mark_announced(edit self, blocks: Blocks) {
+  proved require every block in blocks.first..blocks.end { is_loading(@views, block) }
+
   for block in blocks.first..blocks.end {
     @by_block.at(@find(block) else never).is_announced = true
   }

@@ -48,6 +48,14 @@ internal spec fn Fetcher.has_judged(self, before: Fetcher, at: Size, size: Size)
 // In bytes.
 internal spec fn Fetcher.largest_request(self) -> Int { @max_request * @block_size }
 
+// Whether this byte of the file is in a buffer, or on its way to one.
+internal spec fn Fetcher.has_byte(self, at: Int) -> Bool { @buffers.has_block(at >> @shift) }
+
+// Whether each of the blocks has some of the bytes from `at` up to `end`.
+internal spec fn Fetcher.is_within(self, blocks: Blocks, at: Int, end: Int) -> Bool {
+  at >> @shift <= blocks.first and blocks.end - 1 <= (end - 1) >> @shift
+}
+
 internal spec fn has_guessed() -> Bool {
   any SimulatedDisk.send(_, purpose) returned _ { purpose is :guess }
 }
@@ -126,6 +134,11 @@ internal fn Fetcher.will_read(
   at: Size,
   end: Size,
 ) -> Size {
+  proved require @is_at_rest(disk, counts) and at < end <= disk.contents.size
+  claim @is_at_rest(disk, counts) and disk.under_way().size >= (old disk).under_way().size
+  claim result <= end - at and every byte in at..at + result { @has_byte(byte) }
+  claim result == end - at or not @has_byte(at + result)
+
   span = Span.new(at, end, @shift)
   range = Blocks { first: span.first_block, end: span.last_block + 1 }
 
@@ -139,8 +152,19 @@ internal fn Fetcher.will_read(
 // Sends for the blocks that no buffer has, lowest first, for as long as a guess may be sent. No
 // stream holds them, so their buffers are spare again once they arrive.
 fn Fetcher.guess_missing(edit self, edit disk: SimulatedDisk, edit counts: Counts, range: Blocks) {
+  proved require @is_at_rest(disk, counts) and range.first <= range.end <= @buffers.block_limit
+  claim @is_at_rest(disk, counts) and disk.under_way().size >= (old disk).under_way().size
+  claim before SimulatedDisk.send(_, purpose) { purpose is :guess }
+  claim before SimulatedDisk.send(size: sent) { sent <= (old self).largest_request() }
+  claim before SimulatedDisk.send(blocks: sent) {
+    range.first <= sent.first and sent.end <= range.end
+  }
+
   var next = range.first
   while @may_guess(disk) {
+    invariant @is_at_rest(disk, counts) and range.first <= next <= range.end
+    decreases range.end - next
+
     first = @buffers.first_absent(Blocks { first: next, end: range.end })
     if first == range.end { break }
 

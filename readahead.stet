@@ -63,6 +63,17 @@ internal spec fn Counts.tell_of_a_read(self, before: Counts, waited: Duration) -
   (is_a_wait or is_no_wait) and @time_waited == before.time_waited + waited
 }
 
+// Whether they differ only in what has been sent, and what was pushed out for that.
+spec fn Counts.only_add_guesses_to(self, before: Counts) -> Bool {
+  self == Counts {
+    ..before,
+    bytes_fetched: @bytes_fetched,
+    bytes_guessed: @bytes_guessed,
+    bytes_in_vain: @bytes_in_vain,
+    requests: @requests,
+  }
+}
+
 pub data StreamInfo {
   pattern: Pattern,
   position: Size,  // Where its latest step started.
@@ -165,6 +176,25 @@ pub fn Reader.read(edit self, at: Size, edit into: [u8]) -> Size {
 // it can't send for now. Returns how many bytes, from `at` on without a break, are in a buffer or
 // on their way. It never waits, and the streams learn nothing from it.
 pub fn Reader.will_read(edit self, at: Size, size: Size) -> Size {
+  spec wanted = max(0, min(size, old @disk.contents.size - at))
+
+  claim terminates
+  claim never panics
+  claim @disk.now == old @disk.now
+
+  // The answer is neither too large nor too small.
+  claim result <= wanted and every byte in at..at + result { @fetcher.has_byte(byte) }
+  claim result == wanted or not @fetcher.has_byte(at + result)
+
+  // It isn't a read, and only counts toward what's guessed, and what's pushed out for that.
+  claim identical(@fetcher.tracker, old @fetcher.tracker)
+  claim @counts.only_add_guesses_to(old @counts)
+
+  // It sends only guesses, for blocks that the range has bytes in.
+  claim before SimulatedDisk.send(_, purpose) { purpose is :guess and wanted > 0 }
+  claim before SimulatedDisk.send(size: sent) { sent <= (old @fetcher).largest_request() }
+  claim before SimulatedDisk.send(blocks: sent) { (old @fetcher).is_within(sent, at, at + wanted) }
+
   if at >= @size() or size == 0 { return 0 }
   @fetcher.will_read(edit @disk, edit @counts, at, end: min(at + size, @size()))
 }
@@ -178,13 +208,7 @@ pub fn Reader.pass_time(edit self, time: Delay) {
   claim @fetcher.tracker.windows() == (old @fetcher.tracker).windows()
 
   // The caller's own time only counts toward what's guessed, and what's pushed out for that.
-  claim @counts == Counts {
-    ..old @counts,
-    bytes_fetched: @counts.bytes_fetched,
-    bytes_guessed: @counts.bytes_guessed,
-    bytes_in_vain: @counts.bytes_in_vain,
-    requests: @counts.requests,
-  }
+  claim @counts.only_add_guesses_to(old @counts)
 
   // No real request is ever left waiting between reads.
   claim before SimulatedDisk.send(_, purpose) { purpose is :guess }
