@@ -194,9 +194,10 @@ internal fn Buffers.absent_around(self, block: Size, run: Blocks) -> Blocks {
   Blocks { first, end }
 }
 
-// Returns as much of a run as the buffers can have at once, with up to `most` blocks that they
-// lack. Those that they have become the last to be reused, so loading the rest can't push them out.
-internal fn Buffers.make_room_for(edit self, run: Blocks, most: Int) -> Blocks {
+// Returns as much of a run as the buffers can have at once, with up to `most` blocks that they lack
+// and `leaving` some spare ones alone. The blocks that they have become the last to be reused, so
+// loading the rest can't push them out.
+internal fn Buffers.make_room_for(edit self, run: Blocks, most: Int, leaving: Size) -> Blocks {
   proved require run.first <= run.end
   claim run.first == result.first <= result.end <= run.end
 
@@ -207,7 +208,10 @@ internal fn Buffers.make_room_for(edit self, run: Blocks, most: Int) -> Blocks {
 
     taken += 1
     absent += Int(found is none)
-    if taken > @spare_count or absent > most { return Blocks { first: run.first, end: block } }
+    if taken + leaving > @spare_count or absent > most {
+      return Blocks { first: run.first, end: block }
+    }
+
     if found is some(id) { @touch(id) }
   }
 

@@ -145,7 +145,11 @@ internal fn Fetcher.will_read(
   // A range may be far larger than the buffers, so only what could be sent now is looked at.
   free = max(@buffers.spare_count - @reserve.size, 0)
   most = min(disk.room().saturating_mul(@max_request), free)
-  @guess_missing(edit disk, edit counts, @buffers.make_room_for(range, most))
+
+  // The caller may be partway through each open stream's block, so the range can't have its buffer.
+  reach = @buffers.make_room_for(range, most, leaving: @tracker.open_count())
+  @tracker.touch_places(edit @buffers)
+  @guess_missing(edit disk, edit counts, reach)
   (@buffers.first_absent(range) << @shift).clamp(at, end) - at
 }
 

@@ -209,6 +209,9 @@ inline fn Stream.pattern_shown_by(self, read: Span, fit: Fit) -> Pattern? {
   if is_shown { stride_in_blocks(@last, read) } else { none }
 }
 
+// The block that its latest step ended in.
+internal fn Stream.place(self) -> Size { @pattern.far_block(@last) }
+
 internal fn Stream.step_block(self) -> Int { @pattern.step_block(@last, @shift) }
 
 // Called before the stream moves on or is replaced, after which a read of its blocks may be news.

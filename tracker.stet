@@ -655,6 +655,20 @@ internal fn Tracker.add_guess(edit self, index: Size, buffer: Size, edit buffers
   @rank_need(index)
 }
 
+// How many streams have a window that's open.
+internal fn Tracker.open_count(self) -> Size { @streams.count(stream => stream.window.size > 0) }
+
+// Makes the block that each of those is in the last to be reused.
+internal fn Tracker.touch_places(self, edit buffers: Buffers) {
+  for stream in @streams {
+    if stream.window.size > 0
+        and buffers.find(stream.place()) is some(id)
+        and buffers.is_ready(id) {
+      buffers.touch(id)
+    }
+  }
+}
+
 // Frees a buffer, by letting go of the furthest guess of the stream that has the most.
 internal fn Tracker.drop_guess(edit self, edit buffers: Buffers) {
   proved require @is_sound(buffers)

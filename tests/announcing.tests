@@ -203,3 +203,21 @@ test "ranges that are never read don't keep a regular jump waiting" (seed: u32) 
     reader.pass_time(3ms)
   }
 }
+
+test "no number of calls pushes out the block that a scan is partway through" {
+  jump = each(block / 4, -block / 4)
+  var reader = reader_of(200, Settings { block_size: block, buffers: 8, max_window: 1 })
+  starts = run_of(50 * block, jump, 40)
+
+  // Until it's spotted, its block has no more claim to a buffer than any other.
+  read_slowly(edit reader, starts[..5], block / 4)
+  for at in starts[5..] {
+    read(edit reader, at, block / 4)
+    for elsewhere in [100, 100, 100, 120, 140, 160] {
+      reader.pass_time(1s)
+      expect reader.will_read(elsewhere * block, 1 << 56) > 0
+    }
+  }
+
+  expect reader.counts.waits == 2
+}

@@ -275,14 +275,20 @@ pub fn PlainReader.will_read(edit self, at: Int, size: Int) -> Int {
   held = @buffers.filter(buffer => not @is_spare(buffer)).map(buffer => buffer.block)
   most = min((@timing.depth - @transfers.size) * @settings.max_request, @spare() - @reserve)
 
-  // It looks at as much as the spare buffers could have at once, and as could be sent for.
-  var wanted = range.filter(block => not held.has(block)).first_items(@spare()).list()
+  // It looks at as much as could be sent for, and as fits beside a block for each open stream.
+  open = @followed.filter(stream => stream.window > 0)
+  var wanted =
+    range.filter(block => not held.has(block)).first_items(max(@spare() - open.size, 0)).list()
   if wanted.filter(block => @find(block) is none).get(max(most, 0)) is some(too_far) {
     wanted.retain(block => block < too_far)
   }
 
   var missing = wanted.filter(block => @find(block) is none)
   for block in wanted.filter(block => not missing.has(block)) { _ = @touch(block) }
+  for block in open.map(stream => stream.far(stream.last)) {
+    if @find(block) is not none and not held.has(block) { _ = @touch(block) }
+  }
+
   while not missing.is_empty() and @can_send(@reserve) {
     var blocks: List<Int> = [missing.remove(0)]
     while blocks.size < @settings.max_request and missing.first() == blocks[0] + blocks.size {

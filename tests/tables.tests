@@ -151,6 +151,35 @@ test "so does one that follows another in the same file" (seed: u32) {
 
 // Each of these is one stride in blocks or in bytes until a read runs over, or starts in a new
 // block.
+// The ranges are either the table's own, two rows on, or anywhere.
+fn expect_waits_to_stop_with_will_read(seed: u32) {
+  var rng = random.new(seed)
+  table = any_table(edit rng, rows: 150)
+  var reader = reader_for(table, request_limit(seed))
+  top = if table.jump > 0 { 0 } else { (1 - table.rows) * table.jump }
+  strays = rng.chance(0.5)
+  for row in 0..table.rows - 2 {
+    for cell in table.cells {
+      if strays {
+        _ = reader.will_read(rng.below(reader.size()), rng.below(300 * page))
+      } else {
+        _ = reader.will_read(top + (row + 2) * table.jump + cell.offset, cell.size)
+      }
+
+      waits = waits_for(edit reader, [top + row * table.jump + cell.offset], cell.size)
+      expect waits == 0 or row < 100
+    }
+  }
+}
+
+test "so does one with calls of will_read among its rows" (seed: u32) {
+  expect_waits_to_stop_with_will_read(seed)
+}
+
+test "even where a large range comes between two pieces of one block" {
+  expect_waits_to_stop_with_will_read(644_893_679)
+}
+
 test "a table doesn't start waiting again when its offsets have drifted" {
   table = each(
     table_of(10 * page + 1, [3500, 5 * page + 3000], 300),
