@@ -28,6 +28,7 @@ This prints `3 waits, 102 avoided, 0 bytes in vain`.
 | `SimulatedDisk.new(contents, settings)` | Makes a disk that holds one file. Its time is simulated, so nothing sleeps. |
 | `Reader.new(disk, settings)` | Takes the disk, and allocates the buffers. |
 | `read(at, edit into)` | Fills `into` and returns the number of bytes, which is short only at the end of the file. |
+| `will_read(at, size)` | Starts fetching a range, and returns how many of its bytes are in a buffer or on their way. It never waits. |
 | `pass_time(time)` | Stands for the caller's own work, during which the disk fetches guesses. |
 | `counts` | Waits, waits avoided, time waited, requests sent, and the bytes that were fetched, guessed, used and in vain so far. |
 | `streams()` | Each stream's pattern, position and window. |
@@ -40,10 +41,32 @@ Both kinds of settings are optional.
 | `block_size` | 4096 | The size of a buffer. It has to be a power of two. |
 | `buffers` | 512 | Guesses may hold up to half. Allow at least two for each stream that you interleave. |
 | `max_streams` | 8 | Any others are read without guesses. If over four times as many take turns, none is spotted. |
-| `max_window` | 32 | In blocks, for each stream. 0 turns guessing off. |
+| `max_window` | 32 | In blocks, for each stream. 0 turns off the streams' guesses, but not `will_read`. |
 | `max_request` | 1 | The most blocks that one request may cover. It may be larger than the window or the buffers. |
 
 `DiskSettings` has `latency` (1 ms), `jitter` (none) and its `seed`, `bytes_per_second` for each request (200 million), and `depth`, the number of requests at once (8). With `keeps_log: true`, `reader.disk.log` lists every request.
+
+## Saying what you're about to read
+If you know where your next reads are, as when an index tells you, they needn't follow a pattern. Call `will_read` a few reads early:
+
+```stet
+for n, at in places {
+  if places.get(n + 6) is some(later) { _ = reader.will_read(later, record.size) }
+  _ = reader.read(at, edit record)
+  reader.pass_time(200us)
+}
+```
+
+- It sends for the range's missing blocks, lowest first, and joins neighbors as far as `max_request` allows. The range may have any size, and what's past the end of the file is ignored.
+- It stops at the first block that it can't send for now, and queues nothing. That's when the disk has no room, the guesses have no free buffer, or the buffers can't hold any more of the range at once.
+- It returns how many bytes, from `at` on without a break, are now in a buffer or on their way. Ask again later for the rest. An empty range gives 0.
+- Its requests are guesses, in the log and in the counts. The first read to use one of its blocks without waiting is a wait avoided.
+- It isn't a read. It starts or moves no stream and changes no window, and your reads teach the streams as they do without it.
+
+It has limits:
+- **Its blocks aren't kept for you.** Once they arrive, their buffers are reused in turn like any others. So stay less than half of `buffers` ahead of your reads.
+- **It shares the guesses' half of the buffers with the streams,** and takes none from them. Eight full windows fill that half by default, even for a while after their streams have stopped. If you mix the two, allow more `buffers`.
+- **A real request can wait behind its guesses,** and so can a stream's, since they aren't called back.
 
 ## Choosing `max_request`
 A request pays the disk's latency once, and takes one place in its depth, however many blocks it covers. The blocks that a read lacks are joined where they're neighbors, and so are a stream's next guesses.
@@ -99,6 +122,14 @@ max_request  requests           waits
          16       263    263 (346 ms)
 ```
 
+Last, it looks up 2,000 records of 64 bytes that follow no pattern, with a pause of 200 µs after each. With `will_read`, each is announced six reads early:
+
+```text
+will_read           waits  avoided
+without    1999 (2040 ms)        1
+with             3 (3 ms)     1997
+```
+
 Guesses aren't free. A run that ends leaves up to a window of them unused, so runs of 5 to 32 blocks fetch about twice what they read. On a disk of depth 1, with a caller that never pauses, there's nothing to gain unless requests are joined, and runs of 5 blocks take 40% longer.
 
 bench/main.stet is built the same way, and times the package's own work on a file of 1 GiB. On one machine, a buffered read of 16 bytes took about 10 ns, and a read that needed a new block of 4 KiB took 0.6 to 0.9 µs, with the simulated disk's copying.
@@ -118,10 +149,11 @@ That machine's memory takes about 0.11 s for each GiB that's copied, which is mo
 ## What's proved, and what's tested
 These are proved for any file, settings and series of calls. The claims are on `Reader`, in readahead.stet, apart from those on what a request covers (`Fetcher.fetch`) and on holding back (`Stream`).
 - **Bytes.** A read gives exactly the file's bytes, as many as were asked for or as the file has left, and leaves the rest of `into` alone. That covers the shortcut to a buffer that was just read, the copying in rows, and the buffers that get no memory when the file is small.
-- **Real requests go first.** Once a read has sent a guess, it sends no real request, and `pass_time` sends only guesses. A guess is sent only if all of its blocks fit in the spare buffers that aren't reserved for real requests.
+- **Real requests go first.** Once a read has sent a guess, it sends no real request, and `pass_time` and `will_read` send only guesses. A guess is sent only if all of its blocks fit in the spare buffers that aren't reserved for real requests.
 - **Requests.** No request covers more than `max_request` blocks, or a block that's in a buffer or on its way. It's short only at the end of the file. A real request has only blocks that the read lacks, and a guess has none of those.
+- **`will_read`.** It leaves the clock and the streams as they were, and adds only to the requests and to the bytes fetched, guessed and in vain. It sends only for blocks of its range. Every byte that its answer covers is in a buffer or on its way, and the range's next byte isn't. How far it gets is only tested.
 - **Holding back.** A stream is never in the state of holding back while over half of its window is empty. That it then gets its guesses is only tested.
-- **No panic, and no hang.** `Reader.new`, `read`, `pass_time`, `streams` and `close` never panic, unless memory runs out, and every loop ends. So a read always gets a buffer, and never waits on an idle disk. The buffers' memory is at most `buffers` × `block_size`, and its size never changes.
+- **No panic, and no hang.** `Reader.new`, `read`, `will_read`, `pass_time`, `streams` and `close` never panic, unless memory runs out, and every loop ends. So a read always gets a buffer, and never waits on an idle disk. The buffers' memory is at most `buffers` × `block_size`, and its size never changes.
 - **Backing off.** Each time that a stream stays still for longer than its patience (NOTES.md), the most that its window can be is halved. A move that skips its stream's nearest guess at least halves that window. A stream never has more guesses than its window, or a window above `max_window`.
 - **Widening.** A move that skips no guess adds a block to its stream's window for each guess that it uses, up to `max_window`. Both rules on a move are about the stream that takes the read as its step. A guess that another read happens to use widens nothing.
 - **Sharing.** Between calls, while the disk has room, no stream has two or more guesses if one that has moved since has none, though it has passed its trial and has room for a guess in its window and in the file. Which stream gives up which guess, and that the starved one gets its buffer, is only tested.
@@ -131,10 +163,12 @@ The proofs stop short of these, which are only tested:
 - **Spotting patterns:** when a stream starts, which reads are moves, whether a read fits a pattern, and which blocks are guessed. The proofs above would hold for a reader that never guessed. Tests have each pattern alone, generated mixes of up to eight streams in separate parts of the file, and scans that follow other reading of the same blocks. Others draw a change of jump, in bytes or in blocks, and check that the reads stop waiting and end up as one stream. "What's spotted, and what isn't", above, has the limits.
 - **Tables.** Tests draw tables that fit the rule above, alone, after another table and among streams that have stopped. They check that no read waits after 100 rows, and for a table alone, that little is fetched in vain.
 - **Joining.** The proofs would hold for a reader that never joined its guesses. Tests draw scans, paces and disks, and check the average request. The drawn tests of jumps, tables and sharing run with joined requests and without, and another checks that jumps that stop waiting without them also do with them.
+- **How far `will_read` gets.** The proofs would hold for one that never sent anything. Tests check that it goes lowest first, joins neighbors, stops only where it has to, and pushes out neither the blocks that it answers for nor one that a stream is partway through. Others check that a second pass teaches the streams the same with it as without, and that drawn jumps and tables still stop waiting. The generated workloads below run with it and without.
+- **A program that never calls `will_read`** is unaffected by it. The load in bench/ has to give the same bytes and counts as it did before there was such a call.
 - **The counts match the disk.** Generated workloads, with few buffers and a disk that answers out of order, work out the requests, the bytes fetched, guessed and used, and the waits, from the disk's log.
 - **The finer rules in NOTES.md,** such as trials, how many buffers the guesses give up, which stream gets the next guess and the order in which buffers are reused. On generated workloads, every request, count and stream is compared with those of a plain version, tests/plain.tests. That also shows that the shortcuts change no count.
 - **The disk's timing.** It's proved that its clock never goes back, and that of the transfers that end first, the one that was sent first arrives first. How long a request takes is only tested.
 
 The ranges of settings and offsets are checked at run time, in the caller's code. A negative offset, for example, panics there.
 
-`stet add` reports no panics or guards in the package. It does list 9 loops that may not end, since it doesn't use the claims that show that they do. To rely on those proofs, write `claim terminates` or `claim never panics` on your own function. A `must terminate` or `must not panic` line in your program is still refused.
+`stet add` reports no panics or guards in the package. It does list 10 loops that may not end, since it doesn't use the claims that show that they do. To rely on those proofs, write `claim terminates` or `claim never panics` on your own function. A `must terminate` or `must not panic` line in your program is still refused.
