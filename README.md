@@ -64,7 +64,7 @@ for n, at in places {
 - It isn't a read. It starts or moves no stream and changes no window, and your reads teach the streams as they do without it.
 
 It has limits:
-- **Its blocks aren't kept for you.** Once they arrive, their buffers are reused in turn like any others. So stay less than half of `buffers` ahead of your reads.
+- **Its blocks aren't kept for you.** Once they arrive, their buffers are reused in turn like any others. So read a range before half of `buffers` have gone to other blocks.
 - **It shares the guesses' half of the buffers with the streams,** and takes none from them. Eight full windows fill that half by default, even for a while after their streams have stopped. If you mix the two, allow more `buffers`.
 - **A real request can wait behind its guesses,** and so can a stream's, since they aren't called back.
 
