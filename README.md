@@ -147,19 +147,21 @@ bench/load.stet is the load that the package was tuned on, with a pause of 1 to 
 That machine's memory takes about 0.11 s for each GiB that's copied, which is most of what's left in the third and last. Besides the file, a reader needs its buffers (2 MiB by default, and less for a smaller file) and about 70 KiB.
 
 ## What's proved, and what's tested
-These are proved for any file, settings and series of calls. The claims are on `Reader`, in readahead.stet, apart from those on what a request covers (`Fetcher.fetch`) and on holding back (`Stream`).
-- **Bytes.** A read gives exactly the file's bytes, as many as were asked for or as the file has left, and leaves the rest of `into` alone. That covers the shortcut to a buffer that was just read, the copying in rows, and the buffers that get no memory when the file is small.
-- **Real requests go first.** Once a read has sent a guess, it sends no real request, and `pass_time` and `will_read` send only guesses. A guess is sent only if all of its blocks fit in the spare buffers that aren't reserved for real requests.
-- **Requests.** No request covers more than `max_request` blocks, or a block that's in a buffer or on its way. It's short only at the end of the file. A real request has only blocks that the read lacks, and a guess has none of those.
-- **`will_read`.** It leaves the clock and the streams as they were, and adds only to the requests and to the bytes fetched, guessed and in vain. It sends only for blocks of its range. Every byte that its answer covers is in a buffer or on its way, and the range's next byte isn't. How far it gets is only tested.
+These are proved for any file, settings and series of calls. None of them says that a pattern is spotted, or that your reads stop waiting. The claims are on `Reader`, in readahead.stet, apart from those on what a request covers (`Fetcher.fetch`) and on holding back (`Stream`).
+
+A stream *moves* when it takes a read as its next step, or as a later one. Its age is counted in reads that go to another block, and not in time, so a pause never ages it.
+- **Bytes.** A read gives exactly the file's bytes, as many as were asked for or as the file has left, and leaves the rest of `into` alone.
+- **Real requests go first.** Once a read has sent a guess, it sends no real request, and `pass_time` and `will_read` send only guesses. A guess never takes a buffer that's reserved for real requests. But a read can still wait behind a guess that was sent before it began.
+- **Requests.** No request covers more than `max_request` blocks, or a block that's in a buffer or on its way. It covers whole blocks, except at the end of the file. A real request has only blocks that the read lacks, and a guess has none of those.
+- **`will_read`.** It leaves the clock and the streams as they were, and changes no count but the requests and the bytes fetched, guessed and in vain. It sends only for blocks of its range. When it returns, every byte that its answer covers is in a buffer or on its way, and the range's next byte isn't. Those bytes may be pushed out before you read them, and they may push out others that you need.
 - **Holding back.** A stream is never in the state of holding back while over half of its window is empty. That it then gets its guesses is only tested.
 - **No panic, and no hang.** `Reader.new`, `read`, `will_read`, `pass_time`, `streams` and `close` never panic, unless memory runs out, and every loop ends. So a read always gets a buffer, and never waits on an idle disk. The buffers' memory is at most `buffers` × `block_size`, and its size never changes.
-- **Backing off.** Each time that a stream stays still for longer than its patience (NOTES.md), the most that its window can be is halved. A move that skips its stream's nearest guess at least halves that window. A stream never has more guesses than its window, or a window above `max_window`.
-- **Widening.** A move that skips no guess adds a block to its stream's window for each guess that it uses, up to `max_window`. Both rules on a move are about the stream that takes the read as its step. A guess that another read happens to use widens nothing.
-- **Sharing.** Between calls, while the disk has room, no stream has two or more guesses if one that has moved since has none, though it has passed its trial and has room for a guess in its window and in the file. Which stream gives up which guess, and that the starved one gets its buffer, is only tested.
+- **Backing off.** Each time that a stream stays still for longer than its patience (over 256 reads of other blocks, by default), the most that its window can be is halved. A stream that moves past its nearest guess without reading it has its window at least halved. A stream never has more guesses than its window, or a window above `max_window`.
+- **Widening.** When a stream moves and skips no guess, its window gains at least a block for each guess that the read uses, up to `max_window`. When else a window widens is only tested.
+- **Sharing.** A stream is *starved* if it has no guess, though it has taken three steps and has room for one in its window and in the file. Between calls, while the disk has room, no stream that has been still for longer than a starved one has more than one guess. Which guess is given up, and that the starved stream gets its buffer, is only tested.
 - **Counts.** The bytes guessed are exactly those used, those in vain and those still unread in a buffer, and `close` counts the last as in vain. A read during which the clock moved is counted as a wait, with its time. A read is a wait avoided just when it isn't a wait and it adds to `bytes_used`. Counts stop at 2^56.
 
-The proofs stop short of these, which are only tested:
+The proofs stop short of these, which are only tested. REVIEWS.md has cases that the tests miss, in which tables and scans keep waiting.
 - **Spotting patterns:** when a stream starts, which reads are moves, whether a read fits a pattern, and which blocks are guessed. The proofs above would hold for a reader that never guessed. Tests have each pattern alone, generated mixes of up to eight streams in separate parts of the file, and scans that follow other reading of the same blocks. Others draw a change of jump, in bytes or in blocks, and check that the reads stop waiting and end up as one stream. "What's spotted, and what isn't", above, has the limits.
 - **Tables.** Tests draw tables that fit the rule above, alone, after another table and among streams that have stopped. They check that no read waits after 100 rows, and for a table alone, that little is fetched in vain.
 - **Joining.** The proofs would hold for a reader that never joined its guesses. Tests draw scans, paces and disks, and check the average request. The drawn tests of jumps, tables and sharing run with joined requests and without, and another checks that jumps that stop waiting without them also do with them.
@@ -169,6 +171,6 @@ The proofs stop short of these, which are only tested:
 - **The finer rules in NOTES.md,** such as trials, how many buffers the guesses give up, which stream gets the next guess and the order in which buffers are reused. On generated workloads, every request, count and stream is compared with those of a plain version, tests/plain.tests. That also shows that the shortcuts change no count.
 - **The disk's timing.** It's proved that its clock never goes back, and that of the transfers that end first, the one that was sent first arrives first. How long a request takes is only tested.
 
-The ranges of settings and offsets are checked at run time, in the caller's code. A negative offset, for example, panics there.
+The ranges of settings, offsets and sizes are checked at run time, in the caller's code. A negative offset panics there, and so does a size over 2^56, such as `Int.max_value()`.
 
 `stet add` reports no panics or guards in the package. It does list 10 loops that may not end, since it doesn't use the claims that show that they do. To rely on those proofs, write `claim terminates` or `claim never panics` on your own function. A `must terminate` or `must not panic` line in your program is still refused.
