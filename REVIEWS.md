@@ -46,3 +46,53 @@ README.md or NOTES.md names each of these gaps, but they could hurt a user.
 - **The advice to read a range "before half of `buffers` have gone to other blocks" doesn't hold for a large range.** Once `will_read(0, 2 MiB)` has returned 2 MiB, one read of 1 byte elsewhere pushes out the range's first block.
 - **Waiting for `will_read` to succeed may never end.** After eight scans of 100 blocks each have stopped, `will_read` of 100 bytes elsewhere returns 0, and still does after an hour of `pass_time`. Only reads age the streams, so a caller that follows "ask again later" in a loop is stuck. One that goes on reading soon recovers: the ticket's case 6 then has 24 waits.
 - **"Any size" stops at 2^56.** A size of `Int.max_value()`, meant as "to the end of the file", panics in the caller.
+
+## 2027-01-07, second review, of 40416b0
+I found four more bugs, numbered on from those above. Again all are about waits or time: no read that I checked gave a wrong byte, and no call panicked.
+
+### What I tried
+I looked where the first review didn't: at reads of changing size, streams in the same part of the file, the fewest buffers that README.md allows, and more than eight streams. I used a caller of my own, in a project that took the package by `stet add`. The inputs below, apart from bug 8's, ran on a file of random bytes, with every read checked.
+- 54,000 drawn workloads, with blocks of 64 bytes: streams that cross, follow each other, go at different rates, change their jump, keep to a jump only in blocks, or have stray reads among them, and single streams of large reads on various disks. In 58, a stream still waited late in the run, 18 times at most. I didn't look into those.
+- A search through 42,000 repeating series of jumps, for one that gets around backing off. The worst fetched about 1.4 blocks in vain for each that it read.
+- By hand: records read in two pieces, logs read backward, nested loops, hot blocks among a scan, merges of up to 500 runs, `will_read` for sorted and clustered lookups, and times with up to 4,096 streams or an unlimited window. The demo's numbers are those in README.md.
+
+### Bugs, worst first
+The file has 128 MiB, the settings and the disk are the defaults, and there's a pause of 2 ms after each read, unless it says otherwise. x(n) is 48,271^(n + 1) mod (2^31 − 1).
+
+**5. A stride never stops waiting if you read each record's header and then the whole record.** For n from 0 to 999, read 16 bytes at n × the jump, and then the whole record, from the same place.
+
+| Jump | Bytes in a record | Waits | In the last 500 records | Waits without the header reads |
+|-|-|-|-|-|
+| 100,000 | 16,000 | 999 | 500 | 5 |
+| 65,536 | 8,000 | 506 | 250 | 3 |
+| 10,000 | 500 | 84 | 37 | 3 |
+
+- Right answer: it stops waiting, by rule 9, since the jump and both sizes never change. The first two do, after 19 and 17 waits, if the second read starts after the header. The third keeps waiting either way.
+- The first ends as two streams with the right jump, and windows of 1 and 2, though it reads the same blocks of every record. README.md says that long reads that overlap "may be followed as several", but not that they keep waiting, and the other two have no long read.
+- It's about the same with `max_request` 16, and the first is the same with pauses of 1 s.
+
+**6. Scans that have the two buffers each that README.md asks for keep waiting.** The file has 16 MiB in the first two.
+- One scan, with `buffers` 2: for n from 1 to 20,000, read 100 bytes at 2 MiB − 100 × n. It waited 481 times in 489 blocks. The same scan forward waits twice, and so does this one with 3 buffers.
+- Eight scans, with `buffers` 16: for n from 0 to 9,999, and k from 0 to 7, read 100 bytes at k MiB + 100 × n. They waited 1,733 times, against 1,960 with no guesses at all. With 24 buffers they waited 772 times, with 28, 481, and with 32, 19.
+- A merge, with `max_streams` 256 and the default 512 buffers: run k starts at k × 512 KiB. For n from 0 to 199,999, read the next 512 bytes of run x(n) mod 256. It waited 12,397 times, and 5,972 of those were in the second half. With 1,024 buffers, 8 were.
+- Right answer: they stop waiting, by rule 9 and "Allow at least two for each stream that you interleave". README.md excuses a share of the buffers that's smaller than one read, but these reads are far smaller than a buffer, and none in the merge runs over.
+
+**7. A stride in bytes never stops waiting if its records differ in length.** For n from 0 to 1,999, read 1 + (x(n) mod the limit) bytes at n × the jump. The backward one starts at 1,999 × 65,536.
+
+| Jump | Limit | Waits | In the last 1,000 reads | Waits if each read is of the limit |
+|-|-|-|-|-|
+| −65,536 | 16,000 | 1,175 | 595 | 4 |
+| 65,536 | 16,000 | 880 | 436 | 4 |
+| 10,000 | 4,000 | 262 | 126 | 5 |
+
+- Right answer: it stops waiting, by rule 9. README.md makes an exception for reads that run over only where the jump is regular "only in blocks", and for a width that changes only in a table, which has two or more columns. So reading fewer bytes shouldn't take over 200 times the waits. If that's meant, rule 9 and README.md have to say so.
+- The sizes needn't be random. With a jump of 65,536, and reads of 100 and 5,000 bytes in turn, 603 of 2,000 waited.
+
+**8. With a large `max_streams`, short strides take minutes.** The file has 256 MiB, `buffers` is 32,768, and the pause is 200 µs. For n from 0 to 2,499, and i from 0 to 19, read 64 bytes at 4,096 × (x(2n) mod 51,200 + i × (2 + x(2n + 1) mod 39)).
+- Right answer: seconds at most, for 50,000 reads. It takes 0.2 s with `max_streams` 8, and README.md names no cost or limit for that setting. A merge of 4,096 runs, which needs such a setting, takes 0.4 s.
+- What it did: it took 127 s with `max_streams` 4,096, 12 s with 1,024 and 0.9 s with 256. The 127 s are eight times what it waited for the simulated disk.
+
+### For the owner to decide
+- **A loop that fits in the buffers can be far slower with guesses than without.** With no pauses, for c from 0 to 199, and n from 0 to 499, read 8 bytes at 40,960 × n + 8 × c. That waits 13,946 times (14.2 s), and with `max_window` 0, 500 times (0.5 s). It never backs off, since nearly all of its guesses are used. A loop of 480 blocks is unharmed, and README.md's "Guesses aren't free" doesn't name this cost.
+- **Raising `max_streams` can stop `will_read` from working,** even where there's no real stream. The ticket's case 6 has 983 waits with `max_streams` 256, and 3 with the default. README.md's warning on sharing the buffers speaks only of mixing the call with streams.
+- **Raising it can also keep one plain stride waiting for most of each pass.** For c from 0 to 11, and n from 0 to 299, read 4,096 bytes at 65,536 × n + 4,096 × c. With `max_streams` 64, each of the last five passes waits 194 times. With the default, no pass waits more than 27 times.
