@@ -76,6 +76,16 @@ test "a narrow column one block after a wide one stops waiting" {
   expect expect_waits_to_stop(Table { jump, cells }, each(1, 16)) <= 128 * page
 }
 
+test "columns that are almost evenly spaced stop waiting" {
+  table = each(
+    table_of(102_410, [4032, 24_514, 44_996, 65_479, 85_961], 16),
+    table_of(81_940, [4034, 20_422, 36_809, 53_196, 69_586], 67),
+    table_of(65_568, [4032, 20_425, 36_816, 53_208], 67),
+  )
+
+  expect expect_waits_to_stop(Table { ..table, rows: 600 }, each(1, 16)) <= 128 * page
+}
+
 // How a table's columns lie. The first four have three or more blocks between their starts.
 type Layout = scattered | on_a_grid | even_in_bytes | even_in_blocks | neighbors | whole_blocks
 
@@ -149,8 +159,6 @@ test "so does one that follows another in the same file" (seed: u32) {
   expect read_rows(edit reader, table, 100, table.rows) == 0
 }
 
-// Each of these is one stride in blocks or in bytes until a read runs over, or starts in a new
-// block.
 // The ranges are either the table's own, two rows on, or anywhere.
 fn expect_waits_to_stop_with_will_read(seed: u32) {
   var rng = random.new(seed)
@@ -180,6 +188,8 @@ test "even where a large range comes between two pieces of one block" {
   expect_waits_to_stop_with_will_read(644_893_679)
 }
 
+// Each of these is one stride in blocks or in bytes until a read runs over, or starts in a new
+// block.
 test "a table doesn't start waiting again when its offsets have drifted" {
   table = each(
     table_of(10 * page + 1, [3500, 5 * page + 3000], 300),
