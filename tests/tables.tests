@@ -149,6 +149,23 @@ test "any table that fits the rule stops waiting, and its gaps aren't fetched" (
   expect expect_waits_to_stop(any_table(edit rng, rows: 300), request_limit(seed)) <= 128 * page
 }
 
+// Parts of a row look like a stride in bytes, and the whole table like one in blocks, except where
+// its offsets drift over the edge of a block. That happens while it's being learned, or long after.
+fn any_almost_even_table(edit rng: random.Rng) -> Table {
+  (columns, drift) = (rng.between(2, 8), rng.between(1, 8) * if rng.chance(0.5) { 1 } else { -1 })
+  (gap, edge) = (rng.between(4, 6) * page + drift, if rng.chance(0.8) { 32 } else { 400 })
+  offsets = run_of(page - drift * rng.below(edge), gap, columns)
+    .map(at => at + if rng.chance(0.4) { rng.between(-3, 3) } else { 0 })
+  Table { ..table_of(columns * gap, offsets, rng.between(1, 100)), rows: 200 }
+}
+
+test "so does one whose columns are within a few bytes of evenly spaced" (seed: u32) {
+  var rng = random.new(seed)
+  for _ in 0..3 {
+    expect expect_waits_to_stop(any_almost_even_table(edit rng), request_limit(seed)) <= 128 * page
+  }
+}
+
 test "so does one that follows another in the same file" (seed: u32) {
   var rng = random.new(seed)
   (first, table) = (any_table(edit rng, rows: 150), any_table(edit rng, rows: 150))
