@@ -33,7 +33,7 @@ Age is measured in *moves*, which are reads that go to another block than their 
 - Moves are a table once 32 in a row are each the same jump from the one that was 2 to 8 moves before, and as large, or both at the start of a block. That's looked for every 16 moves. The fewest columns that fit are taken, and a steady jump with reads of one size is no table. There may be at most `max_streams` [8] columns, no read may be larger than a block, and the jump has to be at least three blocks for each column. Any other move starts the count again.
 - A read counts toward a table, even though a stream is already in its blocks, if it starts where the table's next is due. With no table, that's exactly one block after the latest move. Such a read is a move only if it's another stream's step, or a column that's to have its own.
 - Each column of a table becomes a stream that's strided by the table's jump, whatever the rules above would make of its reads. But a stream that has kept to a fraction of that jump for a whole row, with reads of one size, goes on taking several columns. And one in blocks that has taken over 16 more steps than the table has had rows is left to those rules.
-- A table whose reads start in evenly spaced blocks is left to those rules until one of its reads doesn't, or runs over. From about its 64th row, it's split three rows before that would happen. It isn't split if its reads were evenly spaced in blocks for over 64 moves when the table was found, so offsets that rise and wrap are mistaken for a table at most once.
+- A table whose reads start in evenly spaced blocks is left to those rules until one of its reads doesn't, runs over, or isn't taken by the stream that took the one before. From about its 64th row, it's split three rows before either of the first two would happen. It isn't split if its reads were evenly spaced in blocks for over 64 moves when the table was found, so offsets that rise and wrap are mistaken for a table at most once.
 - A window opens at 2 blocks, and gains one for each guess that's used. A read that skips guesses halves it for each one.
 - A stream is late, and its window is halved, each time it stays still for more than `buffers` / 2 [256] moves, or 4 × `max_streams` if that's more. That's its *patience*. A window of 0 opens again when the stream takes a step in time.
 - A stream is on trial for its first three steps. After a few have stopped during their trial, new ones get no guesses until they pass it.

@@ -59,8 +59,9 @@ internal fn Rows.new(block_size: Size, max_streams: Size) -> Rows {
 // in its block already, as when the column before has run over, since in another row none will be.
 internal fn Rows.may_be_column(self, start: Size) -> Bool { start == @column_at }
 
-// Notes a move. Returns its column, if it's in a table whose columns should each have a stream.
-internal inline fn Rows.add(edit self, read: Span) -> Column? {
+// Notes a move, and whether one stream has taken both that and the move before. Returns its column,
+// if it's in a table whose columns should each have a stream.
+internal inline fn Rows.add(edit self, read: Span, has_one_stream: Bool) -> Column? {
   hop = read.base - @move(0).base
   @even_hops = tally(@even_hops) * Int(hop == @hop)
   @hop = hop
@@ -75,7 +76,7 @@ internal inline fn Rows.add(edit self, read: Span) -> Column? {
     (@repeats, @needs_columns) = (moves_to_confirm, false)
   }
 
-  if @count >= 2 { @latest_column() } else { none }
+  if @count >= 2 { @latest_column(has_one_stream) } else { none }
 }
 
 // The move that came this many before the latest.
@@ -104,7 +105,7 @@ fn Rows.fewest_columns(self) -> ColumnCount {
   0
 }
 
-fn Rows.latest_column(edit self) -> Column? {
+fn Rows.latest_column(edit self, has_one_stream: Bool) -> Column? {
   proved require @count >= 2
 
   (read, above) = (@move(0), @move(@count))
@@ -117,7 +118,10 @@ fn Rows.latest_column(edit self) -> Column? {
 
   // Reads that were evenly spaced in blocks well before they were a table are only passing for one.
   is_passing = @even_hops > @repeats + moves_to_confirm
-  @needs_columns |= not (is_passing or @may_be_paged(read, gap.starts))
+
+  // Streams that share a row between them may skip their guesses in every row, and never get ahead.
+  is_paged = has_one_stream and @may_be_paged(read, gap.starts)
+  @needs_columns |= not (is_passing or is_paged)
   if not @needs_columns { return none }
 
   pattern = try stride_in_bytes(above, read)

@@ -212,7 +212,8 @@ internal fn Tracker.observe(edit self, read: Span, edit buffers: Buffers) -> Out
   is_repeat = fit is :unrelated and @is_repeat(read)
   would_stay = fit is :same_place or (is_repeat and buffers.has_all_of(read))
   if would_stay and not @rows.may_be_column(read.start) { return :stayed }
-  column = @rows.add(read)
+  has_one_stream = fit is :next | :further and @streams[index].moved_at == @now
+  column = @rows.add(read, has_one_stream)
   if would_stay and column is none { return :stayed }
 
   @now = tally(@now)

@@ -488,7 +488,8 @@ fn PlainReader.observe(edit self, read: Span) -> (Bool, Bool) {
   is_buffered = @buffers.count(b => read.first <= b.block <= read.last and not b.is_announced)
     == read.last - read.first + 1
   stays = fit is :same_place or (fit is :unrelated and is_repeat and is_buffered)
-  column = if not stays or read.start == @expected { @column_of(read) } else { none }
+  goes_on = best is some(index) and fit is :next | :further and @followed[index].moved_at == @tick
+  column = if not stays or read.start == @expected { @column_of(read, goes_on) } else { none }
   if stays and column is none { return (false, true) }
 
   @tick += 1
@@ -530,7 +531,8 @@ fn PlainReader.streak(self, back: Int, in_row: Bool) -> Int {
   @moves.size - 8
 }
 
-fn PlainReader.column_of(edit self, read: Span) -> Column? {
+// `goes_on` is whether the stream that took the move before takes this one too.
+fn PlainReader.column_of(edit self, read: Span, goes_on: Bool) -> Column? {
   @moves.push(read)
   @expected = read.start + @settings.block_size
   count = [1, 2, 3, 4, 5, 6, 7, 8].first_where(n => @streak(n, in_row: true) >= 32) else 0
@@ -554,7 +556,7 @@ fn PlainReader.column_of(edit self, read: Span) -> Column? {
   will_stay =
     [read.start, read.end - 1].all(byte => (byte + 3 * jump).floor_div(page) == next_block)
   is_paged = even_for > 0 and read.first == read.last and (length < 64 * count or will_stay)
-  if not is_paged and even_for <= length + 32 { @needs_columns = true }
+  if not (is_paged and goes_on) and even_for <= length + 32 { @needs_columns = true }
   if not @needs_columns { return none }
 
   hop = read.first - above.first
