@@ -1,6 +1,9 @@
 import random
-import readahead { Reader, Settings }
-import ./helpers { block, interleaved, read_slowly, reader_of, request_limit, run_of }
+import readahead { Positive, Reader, Settings }
+import ./helpers {
+  block, interleaved, large_reader, read_slowly, reader_of, request_limit, run_of, scattered,
+  waits_for,
+}
 
 // A stream that's still for more than 32 reads is late.
 const settings = Settings { block_size: block, buffers: 64, max_streams: 2 }
@@ -149,4 +152,32 @@ test "a scan whose guesses pay off isn't made to wait for slower readers" (seed:
   }
 
   expect scan_waits == 0
+}
+
+fn reader_after_large_reads(max_request: Positive) -> Reader {
+  var reader = large_reader(Settings { max_request }, size: 256 << 20)
+  _ = waits_for(edit reader, [0, 64 << 20], 64 << 20)
+  reader
+}
+
+// They're all inside the second of the large reads.
+fn lookups(count: Size) -> List<Int> {
+  scattered(count).map(x => (64 << 20) + 64 * (x % (1 << 20)))
+}
+
+test "lookups in a part that was read in one large piece don't keep a scan waiting" {
+  var reader = reader_after_large_reads(each(1, 16)), scan_waits = 0
+  for n, at in lookups(4000) {
+    scan_waits += waits_for(edit reader, [(200 << 20) + 4096 * n], 4096)
+    _ = waits_for(edit reader, [at], 64)
+  }
+
+  expect scan_waits <= 10
+}
+
+test "nor do they keep will_read from sending" {
+  var reader = reader_after_large_reads(each(1, 16))
+  _ = waits_for(edit reader, lookups(300), 64)
+  reader.pass_time(1s)
+  expect reader.will_read(200 << 20, 100) == 100
 }

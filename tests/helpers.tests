@@ -43,9 +43,9 @@ pub fn interleaved(runs: [List<Int>]) -> List<Int> {
   run_of(0, 1, rounds).flat_map(round => runs.filter_map(run => run.get(round)))
 }
 
-// A reader of 64 MiB on the default disk. It's for tests of waits, so every byte is 0.
-pub fn large_reader(settings: Settings = Settings {}) -> Reader {
-  Reader.new(SimulatedDisk.new(List.filled(64 << 20, u8(0))), settings)
+// A reader on the default disk. It's for tests of waits, so every byte is 0.
+pub fn large_reader(settings: Settings = Settings {}, size: Size = 64 << 20) -> Reader {
+  Reader.new(SimulatedDisk.new(List.filled(size, u8(0))), settings)
 }
 
 // Reads at each position, with a pause of 2 ms after each, and returns how many had to wait.
@@ -64,3 +64,14 @@ pub const request_limits: List<Positive> = [1, 2, 5, 16, 1000]
 
 // A drawn test is run both without joined requests and with them.
 pub fn request_limit(seed: u32) -> Positive { each(1, request_limits[1 + seed % 4]) }
+
+// The first numbers of the series 48,271^(n + 1) mod (2^31 - 1), which have no pattern.
+pub fn scattered(count: Size) -> List<Int> {
+  var numbers = List<Int>(), x = 1
+  for _ in 0..count {
+    x = x * 48_271 % 2_147_483_647
+    numbers.push(x)
+  }
+
+  numbers
+}
