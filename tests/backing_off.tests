@@ -1,5 +1,5 @@
 import random
-import readahead { Positive, Reader, Settings }
+import readahead { DiskSettings, Positive, Reader, Settings }
 import ./helpers {
   block, interleaved, large_reader, read_slowly, reader_of, request_limit, run_of, scattered,
   waits_for,
@@ -180,4 +180,31 @@ test "nor do they keep will_read from sending" {
   _ = waits_for(edit reader, lookups(300), 64)
   reader.pass_time(1s)
   expect reader.will_read(200 << 20, 100) == 100
+}
+
+// The lookups have any size, and no two share a block. So none finds that a block has been pushed
+// out while it was being read, and they give the guesses no reason to make room.
+test "the guesses keep their half of the buffers while no block is read in pieces" (seed: u32) {
+  var rng = random.new(seed)
+  buffers = rng.between(2, 64)
+  no_window = Settings {
+    block_size: block,
+    buffers,
+    max_window: 0,
+    max_request: request_limit(seed),
+  }
+
+  var reader = reader_of(4000, no_window, DiskSettings { depth: 64 })
+  size = rng.between(100, 1000)
+  var pieces = run_of(0, size * rng.between(1, 2), rng.between(1, 2))
+  if rng.chance(0.5) { pieces.reverse() }
+  read_slowly(edit reader, pieces.map(first => first * block), size * block)
+
+  var places = pieces.flat_map(first => run_of(first + 1, 4, size / 4 - 1))
+  rng.shuffle(edit places)
+  for first in places.first_items(100) {
+    read_slowly(edit reader, [first * block + rng.below(block)], rng.between(1, 3 * block))
+  }
+
+  expect reader.will_read(3500 * block, 1 << 56) == buffers / 2 * block
 }
