@@ -45,7 +45,7 @@ Age is measured in *moves*, which are reads that go to another block than their 
 - `will_read` can't send for a block if the disk has no room, if the guesses have no free buffer, or if the range up to that block wouldn't fit in the spare buffers, less one for each stream whose window is open. A request is cut short to what fits. It may use the share that's kept for a stream that's holding back, but only until its blocks arrive.
 - The blocks that `will_read` finds in buffers count as just used, so they're the last to be reused. So does the block that each stream with an open window is in, for the sake of rules 9 and 10. It looks as far along its range as it could send if each request were of `max_request` blocks.
 - In deciding what's a move, a block that `will_read` fetched still needs the disk until it has been read, as it would have without the call.
-- If a block is pushed out while it's still being read, guesses give up a buffer. They get one back for every 4 guessed blocks that are used, and one every 64 moves.
+- If a block is pushed out while it's still being read, guesses give up a buffer. They get one back for every 4 guessed blocks that are used, and one every 64 moves. A block in the middle of an earlier read isn't still being read, since that read had all of it.
 - A wait is avoided when a read doesn't wait and is the first to use a guessed block. A read that has to wait for a guess to arrive counts as a wait.
 - A guessed block counts as used in full once any of it is read. It's in vain once its buffer is reused or the reader is closed, and is pending until then.
 - A read that returns no bytes isn't counted.

@@ -69,9 +69,9 @@ internal fn History.remember(
   @bases.add(read.base, now)
 }
 
-// Whether the read stays in the blocks of a recent one. An old entry doesn't count, or a second
-// pass over blocks that are still buffered would go unnoticed.
-internal fn History.is_repeat(self, read: Span, now: Tick) -> Bool {
+// Whether any recent read that shares a block with this one passes the test. An old entry doesn't
+// count, or a second pass over blocks that are still buffered would go unnoticed.
+internal fn History.any_near(self, read: Span, now: Tick, test: pure fn(Span) -> Bool) -> Bool {
   var found = false
   var near = @blocks.overlapping(read.first_block, read.last_block)
   while near.next() is some(index) {
@@ -82,7 +82,7 @@ internal fn History.is_repeat(self, read: Span, now: Tick) -> Bool {
     decreases ((1 << 56) - near.groups_done, near.found)
 
     entry = @entries[index]
-    if entry.read.covers(read) and now - entry.tick <= @capacity { found = true }
+    if test(entry.read) and now - entry.tick <= @capacity { found = true }
   }
 
   found

@@ -54,6 +54,12 @@ internal fn Span.covers(self, other: Span) -> Bool {
   (@first_block <= other.first_block) & (other.last_block <= @last_block)
 }
 
+// Whether the other read is inside this one, and has its first or last block. Those are the only
+// ones that the caller can have been partway through.
+internal fn Span.has_at_an_end(self, other: Span) -> Bool {
+  @covers(other) and (other.first_block == @first_block or other.last_block == @last_block)
+}
+
 // Whether it's as large as the other and starts somewhere else, so it's neither a piece of that nor
 // a repeat.
 internal fn Span.slides_from(self, other: Span) -> Bool {

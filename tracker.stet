@@ -34,7 +34,7 @@ const steps_to_compare = 16
 const never_due = Int.max_value()
 
 // What a read showed: no movement, a move that no stream took, or a stream's first or next step.
-// If no stream took it, it either came back to blocks that were read lately, or strayed.
+// If no stream took it, it either came back to an end of a recent read, or strayed.
 internal type Outcome = stayed | came_back | strayed | stepped
 
 internal type Tracker {
@@ -209,13 +209,14 @@ internal fn Tracker.observe(edit self, read: Span, edit buffers: Buffers) -> Out
   (index, fit) = @best_fit(read)
 
   // A repeat that needs the disk is a move, since it could be part of a second pass.
-  is_repeat = fit is :unrelated and @is_repeat(read)
+  is_repeat = fit is :unrelated and @any_recent(read, earlier => earlier.covers(read))
   would_stay = fit is :same_place or (is_repeat and buffers.has_all_of(read))
   if would_stay and not @rows.may_be_column(read.start) { return :stayed }
   has_one_stream = fit is :next | :further and @streams[index].moved_at == @now
   column = @rows.add(read, has_one_stream)
   if would_stay and column is none { return :stayed }
 
+  comes_back = is_repeat and @any_recent(read, earlier => earlier.has_at_an_end(read))
   @now = tally(@now)
   var has_stepped = true
   if fit is :unrelated | :same_place {
@@ -228,12 +229,12 @@ internal fn Tracker.observe(edit self, read: Span, edit buffers: Buffers) -> Out
   }
 
   if @now >= @alarm { @age_streams(edit buffers) }
-  if has_stepped { :stepped } else if is_repeat { :came_back } else { :strayed }
+  if has_stepped { :stepped } else if comes_back { :came_back } else { :strayed }
 }
 
-// Whether the read is inside a recent one, or a stream's latest step.
-fn Tracker.is_repeat(self, read: Span) -> Bool {
-  @history.is_repeat(read, @now) or @streams.any(stream => stream.last.covers(read))
+// Whether a recent read near this one, or a stream's latest step, passes the test.
+fn Tracker.any_recent(self, read: Span, test: pure fn(Span) -> Bool) -> Bool {
+  @history.any_near(read, @now, test) or @streams.any(stream => test(stream.last))
 }
 
 fn Tracker.is_in_reach(self, read: Span) -> Bool {

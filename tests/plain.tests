@@ -476,15 +476,17 @@ fn PlainReader.fetch(edit self, purpose: Purpose, blocks: [Int]) {
 fn PlainReader.memory(self) -> Int { 4 * @settings.max_streams }
 fn PlainReader.patience(self) -> Int { max(@settings.buffers.ceil_div(2), @memory()) }
 
-// Returns whether the read was a move, and whether it only went back to blocks that were read
-// lately.
+// Returns whether the read was a move, and whether it only went back to a block that it may have
+// been partway through.
 fn PlainReader.observe(edit self, read: Span) -> (Bool, Bool) {
   best = @followed.find_max_by(s => (s.strength(read, read.start == @expected), s.moved_at))
 
   fit: Fit = if best is some(index) { @followed[index].fit(read) } else { :unrelated }
-  is_repeat = @followed.any(stream => stream.last.covers(read))
-    or @history.last_items(@memory())
-      .any(entry => entry.read.covers(read) and @tick - entry.tick <= @memory())
+  recent = @history.last_items(@memory()).filter(entry => @tick - entry.tick <= @memory())
+  around =
+    (@followed.map(s => s.last) + recent.map(e => e.read)).filter(other => other.covers(read))
+  is_repeat = not around.is_empty()
+  is_at_an_end = around.any(other => other.first == read.first or other.last == read.last)
   is_buffered = @buffers.count(b => read.first <= b.block <= read.last and not b.is_announced)
     == read.last - read.first + 1
   stays = fit is :same_place or (fit is :unrelated and is_repeat and is_buffered)
@@ -511,7 +513,10 @@ fn PlainReader.observe(edit self, read: Span) -> (Bool, Bool) {
     }
   }
 
-  (true, fit is :unrelated and is_repeat and not @followed.any(stream => stream.moved_at == @tick))
+  (
+    true,
+    fit is :unrelated and is_at_an_end and not @followed.any(stream => stream.moved_at == @tick),
+  )
 }
 
 // How many moves, counting back from the latest, are as far from the one `back` before them as the
