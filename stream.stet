@@ -255,6 +255,11 @@ internal fn Stream.advance(
     @window.size == min(old @window.size + (old self).guesses_used_by(read), @window.limit)
   }
 
+  // A read that keeps to the jump in bytes never costs the window anything, whatever its length.
+  claim if old @pattern is :strided(jump) and read.start - old @last.start == jump {
+    @window.size >= old @window.size
+  }
+
   claim @is_settled() and @has_let_go(buffers, old self, old buffers)
   claim @last == read and @has_just_moved(now) and @lead() <= (old self).lead()
 

@@ -1,6 +1,7 @@
 // Records at a jump that's regular in bytes, whose lengths differ.
+import random
 import readahead { Positive, Reader, Settings }
-import ./helpers { large_reader, run_of, scattered, waits_for }
+import ./helpers { block, large_reader, reader_of, request_limit, run_of, scattered, waits_for }
 
 data Record { at: Int, size: Size }
 
@@ -49,4 +50,57 @@ test "long records that are rare wait, and the others aren't guessed to be as lo
   expect read_records(edit reader, records_of(65_536, sizes)) <= 200
   counts = reader.close()
   expect counts.bytes_in_vain <= counts.bytes_used
+}
+
+// A series of up to 16 lengths that repeats. Each pair adds up to more than the longest.
+fn any_lengths(edit rng: random.Rng, longest: Size, count: Size) -> List<Size> {
+  var series = List<Size>()
+  for _ in 0..[1, 2, 4, 8][rng.below(4)] {
+    size = if series.is_empty() { longest } else { rng.between(1, longest) }
+    series.extend([size, rng.between(longest + 1 - size, longest)])
+  }
+
+  rng.shuffle(edit series)
+  List.filled_by(count, n => series[n % series.size])
+}
+
+// The records may fill their slots, so that the next often starts in the block where one ends.
+fn any_jump(edit rng: random.Rng, longest: Size) -> Int {
+  gap = rng.below(if rng.chance(0.5) { 2 * block } else { 10 * block })
+  (longest + gap) * if rng.chance(0.5) { 1 } else { -1 }
+}
+
+fn small_reader(seed: u32) -> Reader {
+  reader_of(6000, Settings { block_size: block, max_request: request_limit(seed) })
+}
+
+test "any stride stops waiting, if its lengths repeat and fill half of the longest" (seed: u32) {
+  var rng = random.new(seed), reader = small_reader(seed)
+  longest = rng.between(1, 8 * block)
+  records = records_of(any_jump(edit rng, longest), any_lengths(edit rng, longest, 200))
+  _ = read_records(edit reader, records[..100])
+  expect read_records(edit reader, records[100..]) == 0
+}
+
+// The series has any lengths, and its longest may be far larger than a window.
+test "no series of lengths has most of its guesses go unused" (seed: u32) {
+  var rng = random.new(seed), reader = small_reader(seed)
+  longest = rng.between(1, block << rng.below(7))
+  series = List.filled_by(16, _ => Size(rng.between(1, 1 + (longest >> rng.below(6)))))
+  jump = (longest / block + 3) * if rng.chance(0.5) { block } else { -block }
+  _ = read_records(edit reader, records_of(jump, List.filled_by(80, n => series[n % 16])))
+  counts = reader.close()
+  expect counts.bytes_in_vain <= counts.bytes_used + 64 * block
+}
+
+test "a short record costs the window nothing, but skipping one still halves it" {
+  (jump, skipped) = (each(10, -10) * block, each(50, 51))
+  records = records_of(jump, List.filled_by(100, n => Size(1 + n % 2 * block)))
+  var reader = small_reader(0)
+  _ = read_records(edit reader, records[..skipped])
+  expect reader.streams().map(stream => stream.window) == [32]
+
+  // Two blocks were guessed for it.
+  expect read_records(edit reader, [records[skipped + 1]]) == 0
+  expect reader.streams().map(stream => stream.window) == [8]
 }
