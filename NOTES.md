@@ -14,7 +14,7 @@ Each holds for any `max_request`.
 6. The counts are honest: each guessed byte is used, fetched in vain or still ahead of me, and a read that waited is never called a wait avoided.
 7. No call of mine panics or hangs, given settings and offsets in their ranges, and enough memory.
 8. A stopped stream never keeps several guesses while a moving one, past its trial, can get none.
-9. A stream that keeps to a regular jump, in bytes or in blocks, stops waiting, even when it had another jump before.
+9. A stream that keeps to a regular jump, in bytes or in blocks, stops waiting, even when it had another jump before. But a record that's longer than its guess may wait (README.md).
 10. A table that fits the rule in README.md stops waiting within 100 rows, and never starts again. That rule covers neither other reads among the rows nor a column whose width changes.
 11. No request covers more than `max_request` blocks, mixes real blocks with guesses, or fetches a block that's already in a buffer or on its way.
 12. A stream never holds guesses back while over half of its window is empty.
@@ -28,18 +28,20 @@ Age is measured in *moves*, which are reads that go to another block than their 
 - Two reads in neighboring blocks start a forward or backward stream, and three evenly spaced ones start a strided stream. A stream isn't spotted if 4 × `max_streams` [32] moves come between its reads, not counting those of streams that are well under way.
 - Reads that start in evenly spaced blocks, two or more apart, are a strided stream too, whatever their offsets. It starts with the fourth, which is the first step of its trial. If that runs over into another block, it starts with the next that doesn't, or after 2 × `max_streams` [16] steps. `streams()` gives its jump as that many blocks, in bytes, and only the block that each read starts in is guessed. Reads that run over so often that they leave few blocks out are followed as forward or backward.
 - Reads that are evenly spaced in bytes are followed in bytes. Such a stream changes to blocks when a read keeps to its jump only in blocks, unless its steps have gone different numbers of blocks. It changes back when a read keeps to its last jump only in bytes, or once it has kept to a jump in bytes for most of its life, or to one offset for five reads.
+- A stream forgets its records' lengths when its jump changes. Whether most blocks would go unread is judged as if each had started at the latest one's offset in a block. Going backward, unless the guess is the latest one's length, no more of a record is guessed than fits in the window along with its start.
+- A shorter read in the later blocks of a stream's latest step is a move after all, if it's a jump further on, or a whole fraction of the jump that's at least a block. For a forward stream, the jump is that of its latest step, which has to be as large as a block.
 - A read that lands further along a stream's guesses continues that stream. If it skips by the same distance as its last step, that becomes its stride, even if it lands beyond the guesses.
 - Reads that keep to one steady jump end up as one stream with that jump, and not as streams with a multiple of it. A strided stream takes a shorter jump, in its own place, when other reads lead evenly along one of its steps. If there's only one such read, that has to happen twice running. Streams that fall into step become one within about 16 steps, and the rest stop.
 - Moves are a table once 32 in a row are each the same jump from the one that was 2 to 8 moves before, and as large, or both at the start of a block. That's looked for every 16 moves. The fewest columns that fit are taken, and a steady jump with reads of one size is no table. There may be at most `max_streams` [8] columns, no read may be larger than a block, and the jump has to be at least three blocks for each column. Any other move starts the count again.
 - A read counts toward a table, even though a stream is already in its blocks, if it starts where the table's next is due. With no table, that's exactly one block after the latest move. Such a read is a move only if it's another stream's step, or a column that's to have its own.
 - Each column of a table becomes a stream that's strided by the table's jump, whatever the rules above would make of its reads. But a stream that has kept to a fraction of that jump for a whole row, with reads of one size, goes on taking several columns. And one in blocks that has taken over 16 more steps than the table has had rows is left to those rules.
 - A table whose reads start in evenly spaced blocks is left to those rules until one of its reads doesn't, runs over, or isn't taken by the stream that took the one before. From about its 64th row, it's split three rows before either of the first two would happen. It isn't split if its reads were evenly spaced in blocks for over 64 moves when the table was found, so offsets that rise and wrap are mistaken for a table at most once.
-- A window opens at 2 blocks, and gains one for each guess that's used. A read that skips guesses halves it for each one.
+- A window opens at 2 blocks, and gains one for each guess that's used. A read that skips guesses halves it for each one. Guesses for the unread end of a record are let go when it's read, and are neither used nor skipped.
 - A stream is late, and its window is halved, each time it stays still for more than `buffers` / 2 [256] moves, or 4 × `max_streams` if that's more. That's its *patience*. A window of 0 opens again when the stream takes a step in time.
 - A stream is on trial for its first three steps. After a few have stopped during their trial, new ones get no guesses until they pass it.
 - With no place free, a new stream replaces one that has been still for more than 4 × `max_streams` moves. If it has passed its trial, it can also replace one that hasn't. But rather than replace one whose window is open, it takes the place of a strided stream of 16 steps or more that it carries on from.
 - The stream with the fewest guesses gets the next request, unless it's holding back. The request may have only its *share* of the free buffers, which is what it would get if they went one by one to the stream with the fewest. A share is kept for a stream that's holding back, and one with no guess may always have one.
-- A stream holds back if its window or its share would cut its next request short, to less than half of its window. But it has to have guessed all of its next read, which is taken to be as large as its last and as far on. It looks again when it moves, is late or gives up a guess.
+- A stream holds back if its window or its share would cut its next request short, to less than half of its window. But it has to have guessed all of its next read, which is taken to be as far on as its last was, and as large as that or as its records are guessed to be. It looks again when it moves, is late or gives up a guess.
 - A guess whose block is already in a buffer needs no request, and ends the request before it. A stream doesn't start holding back at such a guess.
 - A stream that has passed its trial, and has room in its window, isn't left with no guess for want of a buffer while one that's been still for longer has two or more. Of those, the one with the most gives up its furthest, whose block stays until its buffer is reused. If several go without, the one that moved last is served first.
 - `will_read` can't send for a block if the disk has no room, if the guesses have no free buffer, or if the range up to that block wouldn't fit in the spare buffers, less one for each stream whose window is open. A request is cut short to what fits. It may use the share that's kept for a stream that's holding back, but only until its blocks arrive.

@@ -91,6 +91,12 @@ A jump may be regular in bytes, or in whole blocks, as when you read one record 
 - A stream that's spotted can still keep waiting, if its window or its share of the buffers is smaller than one of its reads, or if its steps come further apart than its patience (NOTES.md).
 - Where the reads of different streams cross and can't be told apart, a read may be taken for the wrong stream's, and the guess that follows may be wrong. Long reads that overlap and differ in size look like such streams, and may be followed as several.
 
+### Records
+If a jump is regular in bytes, the records may differ in length. Each is guessed to be as long as the longest of the stream's last 16.
+- **The limit.** A length is passed over, for the next longest, if those 16 would have left more than half of its blocks unread. So rare long records wait, and the short ones aren't fetched at their length. With a steady mix of lengths, about half of what's guessed is used, or more.
+- **A record that's longer than its guess may wait.** With lengths that are spread evenly, that's about 1 in 100 if they go up to 16,000 bytes, and 1 in 10 if they go up to 60,000. If the records get longer for good, it takes up to 8 of them to change the guess, and the guesses that have been made by then stay short.
+- **The unread end of a shorter one is fetched in vain,** which can double the disk's work. It doesn't narrow the window, as skipping a record does.
+
 ### Tables
 Say that a table has two to eight columns, which all have the same jump in bytes, forward or backward. You read it row by row and left to right, with one read of at most a block for each column. With the default disk, the default settings apart from `max_request`, and a pause of 2 ms after each read, no read waits after the first 100 rows if either of these is true:
 - Each column starts three or more blocks after the one before. That includes the gap from a row's last column to the first of the row after it in the file.

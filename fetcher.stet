@@ -112,7 +112,7 @@ internal inline fn Fetcher.read(
   // the last move. Those tell the tracker nothing, so they go straight to the buffer.
   from = at & (@block_size - 1)
   if from + size <= @block_size
-      and not @tracker.rows.may_be_column(at)
+      and not @tracker.watches_for(at, at + size)
       and @buffers.touch_if_quiet(at >> @shift, @tracker.now) is some(id) {
     prove at == (at >> @shift) * @block_size + from
     prove is_block(@buffers.stored[id], disk.contents, at >> @shift, @block_size)
@@ -218,8 +218,7 @@ fn Fetcher.read_span(
   outcome = @tracker.observe(span, edit @buffers)
   @prefetch(disk)
   has_moved = outcome is not :stayed
-  is_resting_place = outcome is :stepped and not span.is_long()
-  quiet_until = if is_resting_place { Int.max_value() } else { @tracker.now }
+  quiet_until = @tracker.quiet_until(span, outcome)
   used_before = counts.bytes_used
 
   missing = @gather(disk, edit counts, span, quiet_until, edit into)

@@ -24,7 +24,11 @@ internal fn stride_in_blocks(from: Span, to: Span) -> Pattern? {
 internal type Fit = same_place | next | further | unrelated
 
 internal fn Pattern.fit(self, last: Span, read: Span) -> Fit {
-  if last.covers(read) { return :same_place }
+  if last.covers(read) {
+    // A short record may lie in the block where a long one ended.
+    is_step = self is :strided(jump) and read.start - last.start == jump and read.trails(last)
+    return if is_step { :next } else { :same_place }
+  }
 
   match self {
     :forward if read.first_block < last.first_block => :unrelated
@@ -69,23 +73,32 @@ internal fn Pattern.step_block(self, last: Span, shift: Shift) -> Int {
   }
 }
 
+// Whether a read is a step of a stride in bytes, and the block lies between it and the next record
+// in the file. A guess there was only too long, and is no sign that a record was skipped.
+internal fn Pattern.is_unread_end(self, last: Span, read: Span, block: Size, shift: Shift) -> Bool {
+  :strided(jump) = self else return false
+  read.last_block < block < (read.start + max(jump, -jump)) >> shift
+    and fit_of_stride(jump, moved: read.start - last.start) is not :unrelated
+}
+
 // Whether the stream comes to block a before block b.
 internal fn Pattern.is_before(self, a: Int, b: Int) -> Bool {
   if @rises() { a < b } else { a > b }
 }
 
-// Whether the reads after `last` are too close together to leave any block out.
-internal fn Pattern.is_gapless(self, last: Span, shift: Shift) -> Bool {
+// Whether reads of this length are too close together to leave any block out.
+internal fn Pattern.is_gapless(self, length: Size, shift: Shift) -> Bool {
   match self {
     :forward | :backward => true
-    :strided(jump) => max(jump, -jump) - last.size() < 1 << shift
+    :strided(jump) => max(jump, -jump) - length < 1 << shift
     :paged(_) => false
   }
 }
 
 // Returns the first block past `block` that the reads after `last` will touch, if they keep to the
-// pattern. It may be outside the file. Of a paged stream's reads, only the first block is known.
-internal fn Pattern.block_after(self, last: Span, block: Size, shift: Shift) -> Int {
+// pattern and have this length. It may be outside the file. Of a paged stream's reads, only the
+// first block is known.
+internal fn Pattern.block_after(self, last: Span, length: Size, block: Size, shift: Shift) -> Int {
   proved require last.is_cut_by(shift) and block << shift <= 1 << 56
   proved require not @is_before(block, @far_block(last))
   claim @is_before(block, result)
@@ -93,17 +106,24 @@ internal fn Pattern.block_after(self, last: Span, block: Size, shift: Shift) -> 
   match self {
     :forward => block + 1
     :backward => block - 1
-    :strided(jump) => block_after_jumps(jump, last.start, last.end, block, shift)
-    :paged(jump) => block_after_jumps(jump, last.base, last.base + 1, block, shift)
+    :strided(jump) => block_after_jumps(jump, last.start, length, block, shift)
+    :paged(jump) => block_after_jumps(jump, last.base, 1, block, shift)
   }
 }
 
-inline fn block_after_jumps(jump: Jump, start: Size, end: Size, block: Size, shift: Shift) -> Int {
+inline fn block_after_jumps(
+  jump: Jump,
+  start: Size,
+  length: Size,
+  block: Size,
+  shift: Shift,
+) -> Int {
   proved require block << shift <= 1 << 56
 
+  end = start + length
   if jump > 0 {
     // It takes this many jumps for a read to end beyond the block.
-    jumps = (((block + 1) << shift) - end) / jump + 1
+    jumps = max(((block + 1) << shift) - end, 0) / jump + 1
     max(block + 1, (start + jumps * jump) >> shift)
   } else {
     // It takes this many for a read to start before the block.

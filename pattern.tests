@@ -45,7 +45,7 @@ test "a stride predicts just the blocks that its later reads touch" {
         pattern = Pattern.strided(jump)
         from = touched.find(pattern.far_block(last)) else panic("the last read is among them")
         for i in from..touched.size - 1 {
-          expect pattern.block_after(last, touched[i], 2) == touched[i + 1]
+          expect pattern.block_after(last, size, touched[i], 2) == touched[i + 1]
         }
       }
     }

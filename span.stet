@@ -66,6 +66,11 @@ internal fn Span.slides_from(self, other: Span) -> Bool {
   @start != other.start and @size() == other.size()
 }
 
+// Whether it's shorter than the other, and lies in the other's blocks, apart from the first.
+internal fn Span.trails(self, other: Span) -> Bool {
+  other.first_block < @first_block and @last_block <= other.last_block and @size() < other.size()
+}
+
 // Whether it starts after one of the two and before the other.
 internal fn Span.is_between(self, a: Span, b: Span) -> Bool {
   a.start < @start < b.start or b.start < @start < a.start

@@ -2,6 +2,7 @@
 import ./buffers { Buffers }
 import ./disk { Positive }
 import ./history { Move, Sighting, Tick }
+import ./lengths { Lengths }
 import ./pattern { Fit, Pattern, stride_in_blocks, stride_in_bytes }
 import ./rows { Column }
 import ./span { Blocks, Gap, Shift, Span }
@@ -17,9 +18,10 @@ data Guess { block: Size, buffer: Size }
 internal type Stream {
   internal readonly pattern: Pattern,
   internal readonly last: Span,
-  last_gap: Gap,      // From the read before the last.
+  last_gap: Gap,  // From the read before the last.
   repeats: Size = 0,  // How many steps in a row have had the same jump in bytes as the one before.
-  slides: Size = 0,   // How many have had the same size too.
+  slides: Size = 0,  // How many have had the same size too.
+  lengths: Lengths = Lengths.new(),  // Those since it took its jump, if that's in bytes.
   internal readonly moved_at: Tick,
   internal readonly steps: Size,  // How many reads have followed the one that first showed it.
   internal readonly window: Window,
@@ -117,8 +119,7 @@ internal fn Stream.new(
   claim result.has_just_moved(now) and result.last == read
 
   Sighting { pattern, steps, gap } = sighting
-  next_block = pattern.block_after(read, pattern.far_block(read), shift)
-  Stream {
+  var stream = Stream {
     pattern,
     last: read,
     last_gap: gap,
@@ -126,9 +127,43 @@ internal fn Stream.new(
     steps,
     judged_at: now,
     window,
-    next_block,
+    next_block: 0,
     shift,
   }
+
+  stream.note_length()
+  stream.aim()
+  stream
+}
+
+fn Stream.note_length(edit self) {
+  if @pattern is :strided(_) { @lengths.add(@last, @shift) }
+}
+
+// How long it takes its next reads to be.
+fn Stream.length(self) -> Size {
+  :strided(jump) = @pattern else return @last.size()
+
+  // Going backward, a record's end is guessed first, and a short one may use none of that. So no
+  // more of it is guessed than fits in the window along with its start.
+  is_cut = jump < 0
+    and @lengths.guess != @last.size()
+    and 0 < @window.size <= (@lengths.guess + (1 << @shift) - 1) >> @shift
+  if is_cut { ((@window.size - 1) << @shift) + 1 } else { @lengths.guess }
+}
+
+fn Stream.block_after(self, block: Size) -> Int {
+  proved require block << @shift <= 1 << 56 and not @pattern.is_before(block, @place())
+  claim @pattern.is_before(block, result)
+
+  @pattern.block_after(@last, @length(), block, @shift)
+}
+
+// Has to follow every change to its last read, its window or its furthest guess.
+fn Stream.aim(edit self) {
+  claim @pattern.is_before(@frontier(), @next_block)
+
+  @next_block = @block_after(@frontier())
 }
 
 internal fn Stream.is_established(self) -> Bool { @steps >= established_steps }
@@ -160,11 +195,29 @@ internal fn Stream.can_spare_for(self, other: Stream) -> Bool {
 // pattern. One that's inside a long step is left for other streams, unless it has only slid along.
 internal fn Stream.fit(self, read: Span) -> Fit {
   fit = @pattern.fit(@last, read)
+  if fit is :same_place and @hides_record(read) {
+    return if @pattern is :forward { :next } else { :unrelated }
+  }
+
   if fit is :same_place and @last.is_long() and not read.slides_from(@last) { return :unrelated }
   if fit is :same_place | :next { return fit }
   is_among_guesses =
     fit is :further and not @pattern.is_before(@frontier(), @pattern.near_block(read))
   if is_among_guesses or @pattern_shown_by(read, fit) is not none { :further } else { :unrelated }
+}
+
+// Whether a read inside its last one's blocks could be news. A scan in large reads may be of
+// records too, which only shows when it leaves a block out.
+internal fn Stream.may_have_records(self) -> Bool {
+  @pattern is :strided(_) or (@pattern is :forward and @last.size() >= 1 << @shift)
+}
+
+// Whether a read that needs no other block looks like a short record of its own. That's a fraction
+// of the jump on if the stream has only seen the long ones.
+internal fn Stream.hides_record(self, read: Span) -> Bool {
+  jump = if @pattern is :strided(bytes) { bytes } else { @last_gap.starts }
+  moved = read.start - @last.start
+  @may_have_records() and read.trails(@last) and 1 << @shift <= moved <= jump and jump % moved == 0
 }
 
 // A skip is a weak claim on a read, and staying is weaker still if the read may be a table's next.
@@ -214,8 +267,8 @@ internal fn Stream.place(self) -> Size { @pattern.far_block(@last) }
 
 internal fn Stream.step_block(self) -> Int { @pattern.step_block(@last, @shift) }
 
-// Called before the stream moves on or is replaced, after which a read of its blocks may be news.
-internal fn Stream.leave_blocks(self, edit buffers: Buffers) {
+// Called when a read of its blocks may be news, as it is once the stream moves on or is replaced.
+internal fn Stream.end_quiet(self, edit buffers: Buffers) {
   for block in @last.first_block..=@last.last_block { buffers.end_quiet(block) }
 }
 
@@ -272,7 +325,7 @@ internal fn Stream.advance(
 
   if shown is some(pattern) and pattern != @pattern {
     @keep_guesses(0, edit buffers)
-    (@pattern, @is_suspect, @drifts) = (pattern, false, false)
+    (@pattern, @is_suspect, @drifts, @lengths) = (pattern, false, false, Lengths.new())
   } else {
     // A step to the next block had no room for another move, so it doesn't clear the stream.
     @is_suspect = run is not none or (@is_suspect and @last.adjoins(read))
@@ -285,6 +338,7 @@ internal fn Stream.advance(
   @drifts |= is_repeat & (gap.bases != @last_gap.bases)
   @last = read
   @last_gap = gap
+  @note_length()
   @moved_at = now
   @steps = tally(@steps)
   @lateness = proof_only(Lateness { times: 0 })
@@ -292,7 +346,7 @@ internal fn Stream.advance(
 }
 
 // Lets go of the guesses that a read reaches, and counts those that it uses and those that it
-// skips.
+// skips. Those for the unread end of its record go too, and count as neither.
 inline fn Stream.pass_guesses(edit self, read: Span, edit buffers: Buffers) -> (Size, Size) {
   proved require @holds_its_guesses(buffers)
   claim if (old self).is_skipped_by(read) {
@@ -309,15 +363,23 @@ inline fn Stream.pass_guesses(edit self, read: Span, edit buffers: Buffers) -> (
   @is_holding_back = false
   far_block = @pattern.far_block(read)
   var used = 0, unused = 0
-  while @ahead.first() is some(guess) and not @pattern.is_before(far_block, guess.block) {
-    invariant @ahead.items() == guesses[used + unused..]
+  spec var passed = 0
+  while @ahead.first() is some(guess) {
+    invariant @ahead.items() == guesses[passed..] and 0 <= used + unused <= passed
     invariant @has_let_go(buffers, old self, old buffers)
-    invariant if (old self).is_skipped_by(read) { used == 0 or unused > 0 } else { unused == 0 }
+    invariant (old self).is_skipped_by(read) == (unused > 0 or @is_skipped_by(read))
     invariant used + @guesses_used_by(read) == (old self).guesses_used_by(read)
     decreases @ahead.size
 
-    prove guess == guesses[used + unused]
-    if read.touches(guess.block) { used += 1 } else { unused += 1 }
+    prove guess == guesses[passed]
+    if read.touches(guess.block) {
+      used += 1
+    } else if not @pattern.is_unread_end(@last, read, guess.block, @shift) {
+      if @pattern.is_before(far_block, guess.block) { break }
+      unused += 1
+    }
+
+    spec passed += 1
     buffers.release(guess.buffer)
     @ahead.pop_front()
   }
@@ -325,9 +387,12 @@ inline fn Stream.pass_guesses(edit self, read: Span, edit buffers: Buffers) -> (
   (used, unused)
 }
 
-// Whether the read passes over the nearest guess.
+// Whether the read passes over a guess, other than in the unread end of a record.
 internal spec fn Stream.is_skipped_by(self, read: Span) -> Bool {
-  @ahead.size > 0 and @pattern.is_before(@ahead[0].block, @pattern.near_block(read))
+  any guess in @ahead {
+    @pattern.is_before(guess.block, @pattern.near_block(read))
+      and not @pattern.is_unread_end(@last, read, guess.block, @shift)
+  }
 }
 
 internal spec fn Stream.guesses_used_by(self, read: Span) -> Int {
@@ -362,7 +427,10 @@ fn Stream.judge(edit self, used: Size, unused: Size, now: Tick, edit buffers: Bu
   @keep_guesses(@window.size, edit buffers)
 }
 
-internal fn Stream.reopen(edit self) { @window.reopen() }
+internal fn Stream.reopen(edit self) {
+  @window.reopen()
+  @aim()
+}
 
 internal fn Stream.wants_guess(self, blocks_in_file: Size) -> Bool {
   @ahead.size < @window.size and 0 <= @next_block < blocks_in_file
@@ -380,9 +448,9 @@ internal fn Stream.should_hold_back(self, count: Size, blocks_in_file: Size) -> 
     and @next_run(count + 1, blocks_in_file).size() > count
 }
 
-// Takes the next read to be as large as the last, and as far on from it.
+// Takes the next read to be as far on as the last was.
 fn Stream.has_guessed_next_read(self) -> Bool {
-  far_byte = if @pattern.rises() { @last.end - 1 } else { @last.start }
+  far_byte = if @pattern.rises() { @last.start + @length() - 1 } else { @last.start }
   @pattern.is_before((far_byte + @last_gap.starts) >> @shift, @next_block)
 }
 
@@ -407,8 +475,8 @@ internal fn Stream.next_run(self, most: Positive, blocks_in_file: Size) -> Block
     max(@next_block + 1 - most, 0)
   }
 
-  var block = if @pattern.is_gapless(@last, @shift) { limit } else { @next_block }
-  while block != limit and @pattern.block_after(@last, block, @shift) == block + step {
+  var block = if @pattern.is_gapless(@length(), @shift) { limit } else { @next_block }
+  while block != limit and @block_after(block) == block + step {
     invariant min(@next_block, limit) <= block <= max(@next_block, limit)
     decreases max(limit - block, block - limit)
 
@@ -432,7 +500,7 @@ internal fn Stream.add_guess(edit self, buffer: Size, edit buffers: Buffers) {
 
   buffers.hold(buffer)
   @ahead.push_back(Guess { block: @next_block, buffer })
-  @next_block = @pattern.block_after(@last, @next_block, @shift)
+  @next_block = @block_after(@next_block)
 }
 
 // Lets go of all but the nearest guesses. Their blocks stay until the buffers are reused.
@@ -450,7 +518,7 @@ internal fn Stream.keep_guesses(edit self, count: Size, edit buffers: Buffers) {
     buffers.release(guess.buffer)
   }
 
-  @next_block = @pattern.block_after(@last, @frontier(), @shift)
+  @aim()
 }
 
 // The furthest block that has been read or guessed.

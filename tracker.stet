@@ -44,7 +44,7 @@ internal type Tracker {
   internal readonly shift: Shift,
   internal readonly blocks_in_file: Size,
   history: History,
-  internal readonly rows: Rows,
+  rows: Rows,
 
   // Two indexes of the streams, which `reindex` keeps up: the blocks where a read could fit each,
   // and the lead of each that wants a guess and isn't holding back.
@@ -62,10 +62,14 @@ internal type Tracker {
   // The latest move that no stream took, though it was within the reach of one.
   crossed_at: Tick = 0,
 
+  // The stream that took the latest move, if a read inside that one's blocks could be news to it.
+  watched: Size? = none,
+
   // With too few buffers some stream is always starved, so this saves a search at every move.
   may_have_spare_guess: Bool = false,
 }
   claim @may_have_spare_guess or every stream in @streams { stream.lead() < 2 }
+  claim if @watched is some(index) { index < @streams.size }
   claim @streams.size <= @max_streams and @needs.has_slot(@max_streams - 1)
   claim (@blocks_in_file - 1) << @shift <= 1 << 56
   claim every slot: Size {
@@ -197,8 +201,22 @@ internal fn Tracker.new(
   }
 }
 
-// If the read stayed, no stream has changed. If it stepped and isn't long, any read inside one of
-// its blocks will stay, until the tracker ends that block's quiet, unless it may be a column.
+// Whether it has to see this read, even in a block that's quiet.
+internal inline fn Tracker.watches_for(self, start: Size, end: Size) -> Bool {
+  proved require start < end
+
+  @rows.may_be_column(start)
+    or (@watched is some(index) and @streams[index].hides_record(Span.new(start, end, @shift)))
+}
+
+// The last tick at which a read inside one of this one's blocks will stay, unless the tracker ends
+// that block's quiet, or watches for the read.
+internal fn Tracker.quiet_until(self, read: Span, outcome: Outcome) -> Int {
+  is_resting_place = outcome is :stepped and not read.is_long() and @watched is none
+  if is_resting_place { Int.max_value() } else { @now }
+}
+
+// If the read stayed, no stream has changed.
 internal fn Tracker.observe(edit self, read: Span, edit buffers: Buffers) -> Outcome {
   proved require @is_sound(buffers) and read.is_cut_by(@shift)
   claim @is_sound(buffers) and has_no_new_pins(buffers, old buffers)
@@ -209,7 +227,9 @@ internal fn Tracker.observe(edit self, read: Span, edit buffers: Buffers) -> Out
   (index, fit) = @best_fit(read)
 
   // A repeat that needs the disk is a move, since it could be part of a second pass.
-  is_repeat = fit is :unrelated and @any_recent(read, earlier => earlier.covers(read))
+  is_repeat = fit is :unrelated
+    and @any_recent(read, earlier => earlier.covers(read))
+    and not @streams.any(stream => stream.hides_record(read))
   would_stay = fit is :same_place or (is_repeat and buffers.has_all_of(read))
   if would_stay and not @rows.may_be_column(read.start) { return :stayed }
   has_one_stream = fit is :next | :further and @streams[index].moved_at == @now
@@ -218,6 +238,7 @@ internal fn Tracker.observe(edit self, read: Span, edit buffers: Buffers) -> Out
 
   comes_back = is_repeat and @any_recent(read, earlier => earlier.has_at_an_end(read))
   @now = tally(@now)
+  @watched = none
   var has_stepped = true
   if fit is :unrelated | :same_place {
     if @is_in_reach(read) { @crossed_at = @now }
@@ -364,7 +385,7 @@ fn Tracker.follow(
 
   // The window is shut, but a guess made at the last step would have been used in time.
   deserves_window = stream.window.size == 0 and @now - stream.moved_at <= @patience
-  stream.leave_blocks(edit buffers)
+  stream.end_quiet(edit buffers)
   stream.advance(read, @now, edit buffers, run)
   if deserves_window and stream.steps >= trial_steps { stream.reopen() }
   if stream.steps == trial_steps and @doubt > 0 { @doubt -= 1 }
@@ -430,6 +451,11 @@ fn Tracker.note_step(edit self, index: Size, edit buffers: Buffers) {
 
   // This stream moved last, so it would win a read there from a stream that's staying in the block.
   buffers.end_quiet(@streams[index].step_block())
+  if @streams[index].may_have_records() {
+    @watched = index
+    @streams[index].end_quiet(edit buffers)
+  }
+
   @reindex(index)
   @set_alarm(index)
 }
@@ -509,7 +535,7 @@ fn Tracker.start_stream(edit self, sighting: Sighting, read: Span, edit buffers:
     index = @place_to_take(has_passed) else return false
     if @streams[index].window.size > 0 { index = @stream_before(read, sighting.pattern) else index }
     proof one_holds(@streams, buffers, index)
-    @streams[index].leave_blocks(edit buffers)
+    @streams[index].end_quiet(edit buffers)
     @streams[index].keep_guesses(0, edit buffers)
     proof one_let_go(old @streams, old buffers, index, stream, buffers)
     @streams[index] = stream

@@ -17,9 +17,10 @@ fn Span.place(self, in_blocks: Bool) -> Int {
 }
 
 fn fit_of(pattern: Pattern, last: Span, read: Span) -> Fit {
-  if last.covers(read) { return :same_place }
-
   moved = read.start - last.start
+  is_record = pattern == :strided(moved) and read.first > last.first and read.size() < last.size()
+  if last.covers(read) and not is_record { return :same_place }
+
   match pattern {
     :forward if read.first < last.first => :unrelated
     :forward => if read.first <= last.last + 1 { :next } else { :further }
@@ -44,6 +45,7 @@ type Stream {
   repeats: Int = 0,
   slides: Int = 0,
   drifts: Bool = false,
+  sizes: List<Int>,  // Of every record since it took its pattern.
   moved_at: Int,
   judged_at: Int,
   steps: Int,
@@ -73,6 +75,10 @@ fn Stream.frontier(self) -> Int { @ahead.last() else @far(@last) }
 
 fn Stream.fit(self, read: Span) -> Fit {
   fit = fit_of(@pattern, @last, read)
+  if @hides(read) {
+    return if @pattern is :forward or fit is :next { :next } else { :unrelated }
+  }
+
   has_slid = read.start - @last.start == read.end - @last.end and read.start != @last.start
   if fit is :same_place and @last.last > @last.first + 1 and not has_slid { return :unrelated }
   if fit is :further | :unrelated and @new_pattern(read) is not none { return :further }
@@ -106,6 +112,45 @@ fn Stream.strength(self, read: Span, is_expected: Bool) -> Int {
   }
 }
 
+// How many blocks its last read would have had at this size.
+fn Stream.blocks_for(self, size: Int) -> Int {
+  (@last.start + size - 1) / @block_size - @last.first + 1
+}
+
+// The longest recent record, of those that wouldn't leave most guesses unused.
+fn Stream.length(self) -> Int {
+  :strided(jump) = @pattern else return @last.size()
+  recent = @sizes.last_items(16)
+  lengths = recent.filter(length => {
+    used = recent.sum(size => @blocks_for(min(size, length)))
+    recent.size * @blocks_for(length) - used <= used
+  })
+
+  longest = lengths.max() else panic("the shortest leaves none unused")
+  if jump > 0 or @window == 0 or longest == @last.size() { return longest }
+  min(longest, (@window - 1) * @block_size + 1)
+}
+
+// The guesses that would have been used if this record had been longer.
+fn Stream.unread_end(self, read: Span) -> List<Int> {
+  :strided(jump) = @pattern else return []
+  if (read.start - @last.start) % jump != 0 or (read.start - @last.start) / jump < 1 { return [] }
+  @ahead.filter(block => read.last < block < (read.start + jump.abs()) / @block_size)
+}
+
+// Whether a shorter read in its later blocks is a block or more on, by its jump or a fraction of
+// it.
+fn Stream.hides(self, read: Span) -> Bool {
+  is_large_scan = @pattern is :forward and @last.size() >= @block_size
+  jump = if @pattern is :strided(bytes) { bytes } else if is_large_scan { @last_jump } else { 0 }
+  moved = read.start - @last.start
+  @last.covers(read)
+    and read.size() < @last.size()
+    and moved >= @block_size
+    and jump > 0
+    and jump % moved == 0
+}
+
 // Takes one jump after another, until a read would touch a block past the frontier.
 fn Stream.next_block(self) -> Int {
   neighbor = @frontier() + if @rises() { 1 } else { -1 }
@@ -116,7 +161,7 @@ fn Stream.next_block(self) -> Int {
   }
 
   :strided(jump) = @pattern else return neighbor
-  var start = @last.start, end = @last.end
+  var start = @last.start + jump, end = @last.start + jump + @length()
   while @is_before((if jump > 0 { end - 1 } else { start }).floor_div(@block_size), neighbor) {
     (start, end) = (start + jump, end + jump)
   }
@@ -127,7 +172,9 @@ fn Stream.next_block(self) -> Int {
 
 // Whether at most half of its window is empty, and a read like the last would need no other block.
 fn Stream.can_wait(self) -> Bool {
-  ends = [@last.start, @last.end - 1].map(byte => (byte + @last_jump).floor_div(@block_size))
+  ends = [@last.start, @last.start + @length() - 1].map(
+    byte => (byte + @last_jump).floor_div(@block_size)
+  )
   2 * (@window - @ahead.size) <= @window
     and @is_before(if @rises() { ends[1] } else { ends[0] }, @next_block())
 }
@@ -235,6 +282,7 @@ pub fn PlainReader.read(edit self, at: Int, size: Int) -> Int {
   span = Span { start: at, end, first: at / block_size, last: (end - 1) / block_size }
   is_reread = span.first == span.last
     and at != @expected
+    and not @followed.any(stream => stream.moved_at == @tick and stream.hides(span))
     and @buffers.any(buffer => buffer.block == span.first and buffer.read_at == @tick)
   (has_moved, is_back) = if is_reread { (false, true) } else { @observe(span) }
   used_before = @counts.bytes_used
@@ -485,7 +533,7 @@ fn PlainReader.observe(edit self, read: Span) -> (Bool, Bool) {
   recent = @history.last_items(@memory()).filter(entry => @tick - entry.tick <= @memory())
   around =
     (@followed.map(s => s.last) + recent.map(e => e.read)).filter(other => other.covers(read))
-  is_repeat = not around.is_empty()
+  is_repeat = not around.is_empty() and not @followed.any(stream => stream.hides(read))
   is_at_an_end = around.any(other => other.first == read.first or other.last == read.last)
   is_buffered = @buffers.count(b => read.first <= b.block <= read.last and not b.is_announced)
     == read.last - read.first + 1
@@ -515,7 +563,10 @@ fn PlainReader.observe(edit self, read: Span) -> (Bool, Bool) {
 
   (
     true,
-    fit is :unrelated and is_at_an_end and not @followed.any(stream => stream.moved_at == @tick),
+    fit is :unrelated
+      and is_repeat
+      and is_at_an_end
+      and not @followed.any(stream => stream.moved_at == @tick),
   )
 }
 
@@ -570,7 +621,10 @@ fn PlainReader.column_of(edit self, read: Span, goes_on: Bool) -> Column? {
 
 fn PlainReader.follow(edit self, index: Int, read: Span, column: Column?) {
   before = copy @followed[index]
-  reached = before.ahead.filter(block => not before.is_before(before.far(read), block))
+  unread_end = before.unread_end(read)
+  reached = before.ahead.filter(
+    block => unread_end.has(block) or not before.is_before(before.far(read), block)
+  )
   used = reached.count(block => read.first <= block <= read.last)
   for block in reached { _ = @touch(block) }
   @followed[index].ahead.remove_range(0, reached.size)
@@ -595,6 +649,7 @@ fn PlainReader.follow(edit self, index: Int, read: Span, column: Column?) {
     ..@followed[index],
     pattern,
     last: read,
+    sizes: if pattern == before.pattern { before.sizes + [read.size()] } else { [read.size()] },
     last_jump: jump,
     last_hop: hop,
     repeats: if jump == before.last_jump { before.repeats + 1 } else { 0 },
@@ -611,7 +666,7 @@ fn PlainReader.follow(edit self, index: Int, read: Span, column: Column?) {
       and (run is not none or (before.is_suspect and is_gapless)),
   }
 
-  @judge(index, used, unused: reached.size - used)
+  @judge(index, used, unused: reached.size - used - unread_end.size)
   if before.window == 0 and @tick - before.moved_at <= @patience() and steps >= 3 {
     @followed[index].window = min(2, @settings.max_window)
   }
@@ -696,6 +751,7 @@ fn PlainReader.start_stream(edit self, sighting: Sighting, read: Span) {
     last_hop: hop,
     pattern,
     last: read,
+    sizes: [read.size()],
     last_jump: jump,
     moved_at: @tick,
     judged_at: @tick,

@@ -52,6 +52,21 @@ test "long records that are rare wait, and the others aren't guessed to be as lo
   expect counts.bytes_in_vain <= counts.bytes_used
 }
 
+// At first they look like a scan that skips, or like a stride with twice the jump.
+test "a short record in the block where a long one ended is still a step" {
+  (jump, first, series) = each(
+    (12_288, 2624, [12_288, 1216, 7744, 12_288].list()),
+    (5248, 0, [704, 5248].list()),
+    (48_896, 1600, [48_896, 64].list()),
+  )
+
+  sizes = List.filled_by(300, n => Size(series[n % series.size]))
+  records = records_of(jump, sizes).map(record => Record { ..record, at: first + record.at })
+  var reader = reader_with(each(1, 16))
+  _ = read_records(edit reader, records[..100])
+  expect read_records(edit reader, records[100..]) == 0
+}
+
 // A series of up to 16 lengths that repeats. Each pair adds up to more than the longest.
 fn any_lengths(edit rng: random.Rng, longest: Size, count: Size) -> List<Size> {
   var series = List<Size>()

@@ -32,7 +32,7 @@ fn Pair.compare(edit self) {
   @requests_seen = @plain.log.size
 }
 
-data Cursor { at: Int, jump: Int, size: Size, is_paged: Bool }
+data Cursor { at: Int, jump: Int, size: Size, is_paged: Bool, varies: Bool }
 
 fn new_cursor(edit rng: random.Rng, file_size: Size, block_size: Size) -> Cursor {
   size = 1 + rng.below(if rng.chance(0.15) { 5 * block_size } else { block_size.ceil_div(2) })
@@ -50,6 +50,7 @@ fn new_cursor(edit rng: random.Rng, file_size: Size, block_size: Size) -> Cursor
     jump: if rng.chance(0.5) { distance } else { -distance },
     size,
     is_paged,
+    varies: rng.chance(0.3),
   }
 }
 
@@ -96,7 +97,13 @@ test "any workload gets the plain version's answers" (seed: u32) {
     }
 
     at = if rng.chance(0.05) { rng.below(file_size) } else { cursor.at }
-    pair.step(at, cursor.size, rng.below(longest_pause) * 1us)
+    size = if cursor.varies {
+      rng.between(1, 1 + (cursor.size >> rng.below(3)))
+    } else {
+      cursor.size
+    }
+
+    pair.step(at, size, rng.below(longest_pause) * 1us)
   }
 }
 
