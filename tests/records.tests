@@ -1,4 +1,4 @@
-// Records at a jump that's regular in bytes, whose lengths differ.
+// Records at a jump that's regular in bytes, whose lengths differ or whose headers are read first.
 import random
 import readahead { Positive, Reader, Settings }
 import ./helpers { block, large_reader, reader_of, request_limit, run_of, scattered, waits_for }
@@ -15,19 +15,47 @@ fn reader_with(max_request: Positive) -> Reader {
   large_reader(Settings { max_request }, size: 128 << 20)
 }
 
+// After a header of some bytes, the caller reads either the whole record or only the rest.
+type Way = at_once | then_whole(Size) | then_rest(Size)
+
+fn Way.reads_of(self, record: Record) -> List<Record> {
+  Record { at, size } = record
+  match self {
+    :at_once => [record]
+    :then_whole(header) => [Record { at, size: header }, record]
+    :then_rest(header) => [
+      Record { at, size: header },
+      Record { at: at + header, size: max(size - header, 0) },
+    ]
+  }
+}
+
 // Pauses for 2 ms after each read, and returns how many had to wait.
-fn read_records(edit reader: Reader, records: [Record]) -> Int {
+fn read_records(edit reader: Reader, records: [Record], way: Way = :at_once) -> Int {
   var waits = 0
-  for Record { at, size } in records { waits += waits_for(edit reader, [at], size) }
+  for Record { at, size } in records.flat_map(record => way.reads_of(record)) {
+    waits += waits_for(edit reader, [at], size)
+  }
+
   waits
+}
+
+test "a stride stops waiting if each record's header is read first" {
+  (jump, size) = each((100_000, 16_000), (65_536, 8000), (10_000, 500))
+  records = records_of(jump * each(1, -1), List.filled(1000, Size(size)))
+  way = each(Way.then_whole(16), Way.then_rest(16))
+  var reader = reader_with(each(1, 16))
+  _ = read_records(edit reader, records[..100], way)
+  expect read_records(edit reader, records[100..], way) == 0
 }
 
 test "records that differ in length seldom wait" {
   (jump, limit) = each((65_536, 16_000), (10_000, 4000), (-65_536, 16_000))
   records = records_of(jump, scattered(2000).map(x => Size(1 + x % limit)))
+  way = each(Way.at_once, Way.then_whole(16), Way.then_rest(16))
   var reader = reader_with(each(1, 16))
-  _ = read_records(edit reader, records[..1000])
-  expect read_records(edit reader, records[1000..]) <= 50
+  _ = read_records(edit reader, records[..1000], way)
+  expect read_records(edit reader, records[1000..], way) <= 50
 }
 
 test "records of two lengths in turn stop waiting" {
