@@ -147,3 +147,41 @@ test "a short record costs the window nothing, but skipping one still halves it"
   expect read_records(edit reader, [records[skipped + 1]]) == 0
   expect reader.streams().map(stream => stream.window) == [8]
 }
+
+// The header may have any size, up to nearly all of the record.
+fn any_way(edit rng: random.Rng, size: Size) -> Way {
+  header = min([1, block, rng.between(1, block), rng.between(1, size)][rng.below(4)], size - 1)
+  if rng.chance(0.5) { :then_whole(header) } else { :then_rest(header) }
+}
+
+// The strides have parts of their own. Their records may overlap, adjoin or leave any gap, and the
+// other strides' reads may come between a header and its record.
+test "any strides that stop waiting also do if their headers are read first" (seed: u32) {
+  var rng = random.new(seed), strides = List<List<Record>>(), ways = List<Way>()
+  for part in 0..if rng.chance(0.5) { 1 } else { rng.between(2, 8) } {
+    size = rng.between(2, (8 * block) >> rng.below(5))
+    jump = any_jump(edit rng, if rng.chance(0.2) { rng.between(1, size) } else { size })
+    first = part * (part + 4000) * block + rng.below(2) * rng.below(block)
+    records = records_of(jump, List.filled(150, size))
+    strides.push(records.map(record => Record { ..record, at: first + record.at }))
+    ways.push(any_way(edit rng, size))
+  }
+
+  settings = Settings { block_size: block, max_request: request_limit(seed) }
+  var at_once = reader_of(33_000, settings), in_two = reader_of(33_000, settings)
+  (has_headers_together, parts) = (rng.chance(0.3), run_of(0, 1, strides.size))
+  var late_waits = (0, 0)
+  for n in 0..150 {
+    pairs = parts.map(part => ways[part].reads_of(strides[part][n]))
+    reads = if has_headers_together {
+      pairs.map(pair => pair[0]) + pairs.map(pair => pair[1])
+    } else {
+      pairs.flat_map(pair => pair)
+    }
+
+    late_waits.0 += read_records(edit at_once, strides.map(records => records[n])) * Int(n >= 100)
+    late_waits.1 += read_records(edit in_two, reads) * Int(n >= 100)
+  }
+
+  expect late_waits.1 == 0 or late_waits.0 > 0
+}
