@@ -21,6 +21,7 @@ Each holds for any `max_request`.
 13. `will_read` never waits: the clock is the same after it as before.
 14. Every byte that `will_read` says is in a buffer or on its way is so when it returns.
 15. A program that never calls `will_read` gets the same requests, counts and streams as if there were no such call.
+16. A stride that stops waiting when I read each record at once also does when I read its header first, within the limits in README.md.
 
 ## Other rules that a user would notice
 Age is measured in *moves*, which are reads that go to another block than their stream was in. The numbers in brackets are for the default settings.
@@ -28,8 +29,12 @@ Age is measured in *moves*, which are reads that go to another block than their 
 - Two reads in neighboring blocks start a forward or backward stream, and three evenly spaced ones start a strided stream. A stream isn't spotted if 4 × `max_streams` [32] moves come between its reads, not counting those of streams that are well under way.
 - Reads that start in evenly spaced blocks, two or more apart, are a strided stream too, whatever their offsets. It starts with the fourth, which is the first step of its trial. If that runs over into another block, it starts with the next that doesn't, or after 2 × `max_streams` [16] steps. `streams()` gives its jump as that many blocks, in bytes, and only the block that each read starts in is guessed. Reads that run over so often that they leave few blocks out are followed as forward or backward.
 - Reads that are evenly spaced in bytes are followed in bytes. Such a stream changes to blocks when a read keeps to its jump only in blocks, unless its steps have gone different numbers of blocks. It changes back when a read keeps to its last jump only in bytes, or once it has kept to a jump in bytes for most of its life, or to one offset for five reads.
-- A stream forgets its records' lengths when its jump changes. Whether most blocks would go unread is judged as if each had started at the latest one's offset in a block. Going backward, unless the guess is the latest one's length, no more of a record is guessed than fits in the window along with its start.
-- A shorter read in the later blocks of a stream's latest step is a move after all, if it's a jump further on, or a whole fraction of the jump that's at least a block. For a forward stream, the jump is that of its latest step, which has to be as large as a block.
+- A stream forgets its records' lengths when its jump changes. Whether most blocks would go unread is judged as if each had started at the newest one's offset in a block. Going backward, unless the guess is the latest one's length, no more of a record is guessed than fits in the window along with its start.
+- A shorter read in the later blocks of a stream's latest step is a move after all, if it's a jump further on, or a whole fraction of the jump that's at least a block. For a forward stream that has ever skipped a guess, it's any such read beyond the end of a step that's as large as a block.
+- Once a stream has passed its trial, a read that starts where its latest step did or ended, and goes further, is the *rest* of that record. It's no move and no step, but the stream counts as having just moved, and gains the guesses that it uses. A backward stream also wins back what the header cost it by skipping them.
+- A stride in bytes takes another rest after that, if the record is no longer than its guess so far, and its blocks are at most half of `max_window`. It doesn't take one that ends at the next record and is a whole fraction of the jump, since that's a scan.
+- A forward stream takes a header and its rest as two steps. If it skips to a record that's as far on as its last was, that becomes its stride.
+- The rest of a read that showed a backward or strided stream, and found no place for it, starts no stream.
 - A read that lands further along a stream's guesses continues that stream. If it skips by the same distance as its last step, that becomes its stride, even if it lands beyond the guesses.
 - Reads that keep to one steady jump end up as one stream with that jump, and not as streams with a multiple of it. A strided stream takes a shorter jump, in its own place, when other reads lead evenly along one of its steps. If there's only one such read, that has to happen twice running. Streams that fall into step become one within about 16 steps, and the rest stop.
 - Moves are a table once 32 in a row are each the same jump from the one that was 2 to 8 moves before, and as large, or both at the start of a block. That's looked for every 16 moves. The fewest columns that fit are taken, and a steady jump with reads of one size is no table. There may be at most `max_streams` [8] columns, no read may be larger than a block, and the jump has to be at least three blocks for each column. Any other move starts the count again.

@@ -92,10 +92,13 @@ A jump may be regular in bytes, or in whole blocks, as when you read one record 
 - Where the reads of different streams cross and can't be told apart, a read may be taken for the wrong stream's, and the guess that follows may be wrong. Long reads that overlap and differ in size look like such streams, and may be followed as several.
 
 ### Records
-If a jump is regular in bytes, the records may differ in length. Each is guessed to be as long as the longest of the stream's last 16.
+You may read a record's header first, and then either the whole record or only the bytes after the header. The two count as one read, so a stride that stops waiting if you read each record at once also does that way, forward or backward. It takes a few more records to learn. Allow `buffers` of four times a record's blocks for each stream, since the record has to stay in its buffers between the two.
+
+If a jump is regular in bytes, the records may differ in length. Each is guessed to be as long as the longest of the 16 before the stream's latest.
 - **The limit.** A length is passed over, for the next longest, if those 16 would have left more than half of its blocks unread. So rare long records wait, and the short ones aren't fetched at their length. With a steady mix of lengths, about half of what's guessed is used, or more.
 - **A record that's longer than its guess may wait.** With lengths that are spread evenly, that's about 1 in 100 if they go up to 16,000 bytes, and 1 in 10 if they go up to 60,000. If the records get longer for good, it takes up to 8 of them to change the guess, and the guesses that have been made by then stay short.
 - **The unread end of a shorter one is fetched in vain,** which can double the disk's work. It doesn't narrow the window, as skipping a record does.
+- **Going forward, a header can be missed** if it lies in the block where the record before it ended. Where lengths differ too, that can keep a stride waiting, as it did in about 1 of 6,000 drawn ones.
 
 ### Tables
 Say that a table has two to eight columns, which all have the same jump in bytes, forward or backward. You read it row by row and left to right, with one read of at most a block for each column. With the default disk, the default settings apart from `max_request`, and a pause of 2 ms after each read, no read waits after the first 100 rows if either of these is true:

@@ -217,7 +217,7 @@ fn Fetcher.read_span(
   @prefetch(disk)
   outcome = @tracker.observe(span, edit @buffers)
   @prefetch(disk)
-  has_moved = outcome is not :stayed
+  has_moved = outcome is not :stayed | :finished
   quiet_until = @tracker.quiet_until(span, outcome)
   used_before = counts.bytes_used
 
@@ -240,7 +240,7 @@ fn Fetcher.read_span(
   }
 
   proof lacks_nothing(self)
-  if missing > 0 or has_moved { @feed_streams(edit disk, edit counts) }
+  if missing > 0 or outcome is not :stayed { @feed_streams(edit disk, edit counts) }
 }
 
 // Copies what's here first, since fetching the rest may reuse its buffers. It queues the blocks

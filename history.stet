@@ -18,7 +18,7 @@ internal data Sighting { pattern: Pattern, steps: Size, gap: Gap }
 
 internal data Move { read: Span, tick: Tick }
 
-data Entry { read: Span, tick: Tick, sighting: Sighting?, is_step: Bool }
+data Entry { read: Span, tick: Tick, sighting: Sighting?, is_step: Bool, has_stream: Bool }
 
 // The sighting for a read that follows this entry's by the pattern.
 fn Entry.followed_by(self, read: Span, pattern: Pattern) -> Sighting {
@@ -29,6 +29,11 @@ fn Entry.followed_by(self, read: Span, pattern: Pattern) -> Sighting {
   }
 
   Sighting { pattern, steps, gap: @read.gap_to(read) }
+}
+
+// Whether it showed a pattern that could be of records, but there was no place for its stream.
+fn Entry.lacks_stream(self) -> Bool {
+  not @has_stream and @sighting?.pattern is some(:backward | :strided(_))
 }
 
 // The entries are a ring. The trails go back twice as far, so that a stride can be traced back.
@@ -57,11 +62,12 @@ internal fn History.remember(
   now: Tick,
   sighting: Sighting? = none,
   is_step: Bool = false,
+  has_stream: Bool = false,
 ) {
   claim @capacity == old @capacity
 
   slot = @next_slot
-  entry = Entry { read, tick: now, sighting, is_step }
+  entry = Entry { read, tick: now, sighting, is_step, has_stream }
   if slot == @entries.size { @entries.push(entry) } else { @entries[slot] = entry }
   @blocks.set(slot, read.first_block, read.last_block)
   @next_slot = if slot + 1 < @capacity { slot + 1 } else { 0 }
@@ -120,11 +126,14 @@ internal fn History.moves_between(self, from: Move, to: Span, with_steps: Bool) 
 // since evenly spaced streams that take turns look like a stride too. One in bytes says more than
 // one in blocks.
 internal fn History.spot(self, read: Span) -> Sighting? {
-  @neighbor(read) else @stride(read, in_blocks: false) else @stride(read, in_blocks: true)
+  (neighbor, is_rest) = @neighbor(read)
+  if is_rest { return none }
+  neighbor else @stride(read, in_blocks: false) else @stride(read, in_blocks: true)
 }
 
-// Looks for the latest read that this one carries on from.
-fn History.neighbor(self, read: Span) -> Sighting? {
+// Looks for the latest read that this one carries on from. It also says whether this is the rest of
+// a record whose header went without a stream, since a new one could take the next free place.
+fn History.neighbor(self, read: Span) -> (Sighting?, Bool) {
   var found: Sighting? = none, latest = -1
   var near = @blocks.overlapping(read.first_block - 1, read.last_block + 1)
   while near.next() is some(index) {
@@ -135,6 +144,7 @@ fn History.neighbor(self, read: Span) -> Sighting? {
     decreases ((1 << 56) - near.groups_done, near.found)
 
     entry = @entries[index]
+    if entry.lacks_stream() and read.goes_on_from(entry.read) { return (none, true) }
     if entry.tick < latest { continue }
     for pattern in [Pattern.forward, Pattern.backward] {
       if pattern.fit(entry.read, read) is :next {
@@ -143,7 +153,7 @@ fn History.neighbor(self, read: Span) -> Sighting? {
     }
   }
 
-  found
+  (found, false)
 }
 
 // Looks for earlier reads that are evenly spaced with this one. When several streams have the same

@@ -19,9 +19,9 @@ internal fn stride_in_blocks(from: Span, to: Span) -> Pattern? {
   :paged(try Jump.of(to.base - from.base))
 }
 
-// How a read relates to the one before it in a stream. It may touch no other block, be the step
-// that the pattern predicts, or be a later step.
-internal type Fit = same_place | next | further | unrelated
+// How a read relates to the one before it in a stream. It may touch no other block, be the rest of
+// a record whose header that was, be the step that the pattern predicts, or be a later step.
+internal type Fit = same_place | rest | next | further | unrelated
 
 internal fn Pattern.fit(self, last: Span, read: Span) -> Fit {
   if last.covers(read) {

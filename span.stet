@@ -71,6 +71,11 @@ internal fn Span.trails(self, other: Span) -> Bool {
   other.first_block < @first_block and @last_block <= other.last_block and @size() < other.size()
 }
 
+// Whether it's the other again with more, or only the bytes after it.
+internal fn Span.goes_on_from(self, other: Span) -> Bool {
+  (@start == other.start or @start == other.end) and @end > other.end
+}
+
 // Whether it starts after one of the two and before the other.
 internal fn Span.is_between(self, a: Span, b: Span) -> Bool {
   a.start < @start < b.start or b.start < @start < a.start

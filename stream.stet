@@ -3,11 +3,14 @@ import ./buffers { Buffers }
 import ./disk { Positive }
 import ./history { Move, Sighting, Tick }
 import ./lengths { Lengths }
-import ./pattern { Fit, Pattern, stride_in_blocks, stride_in_bytes }
+import ./pattern { Fit, Jump, Pattern, stride_in_blocks, stride_in_bytes }
 import ./rows { Column }
-import ./span { Blocks, Gap, Shift, Span }
+import ./span { Blocks, Distance, Gap, Shift, Span }
 import ./tally { tally }
 import ./window { Window }
+
+// A stream that stops before this many steps was a false start.
+internal const trial_steps = 3
 
 // While a table's columns are being learned, its rows look like changes of jump, and like strides
 // in blocks. A stream with this many steps is past that.
@@ -15,13 +18,16 @@ const established_steps = 16
 
 data Guess { block: Size, buffer: Size }
 
+// A step may be only a record's header. The rest could then yet use the guesses that it passed, and
+// win back what they cost the window.
+data Header { passed: Size = 0, cost: Size = 0 }
+
 internal type Stream {
   internal readonly pattern: Pattern,
   internal readonly last: Span,
-  last_gap: Gap,  // From the read before the last.
+  last_gap: Gap,      // From the read before the last.
   repeats: Size = 0,  // How many steps in a row have had the same jump in bytes as the one before.
-  slides: Size = 0,  // How many have had the same size too.
-  lengths: Lengths = Lengths.new(),  // Those since it took its jump, if that's in bytes.
+  slides: Size = 0,   // How many have had the same size too.
   internal readonly moved_at: Tick,
   internal readonly steps: Size,  // How many reads have followed the one that first showed it.
   internal readonly window: Window,
@@ -29,6 +35,16 @@ internal type Stream {
 
   // Whether its last step passed over a read that was halfway along it, which may have been chance.
   internal readonly is_suspect: Bool = false,
+
+  // The lengths of the records before its last, since it took its jump in bytes.
+  lengths: Lengths = Lengths.new(),
+  header: Header? = Header {},  // It's none once no read can be the rest of its last.
+
+  // A forward stream takes a header and its rest as two steps. In case it turns out to be a stride,
+  // it notes where its latest record began, and how far that was from the one before.
+  record_start: Size,
+  record_jump: Distance = 0,
+  has_skipped: Bool = false,
 
   // Whether its jump in bytes has been seen not to be a steady number of blocks.
   internal readonly drifts: Bool = false,
@@ -127,22 +143,19 @@ internal fn Stream.new(
     steps,
     judged_at: now,
     window,
+    record_start: read.start,
     next_block: 0,
     shift,
   }
 
-  stream.note_length()
   stream.aim()
   stream
-}
-
-fn Stream.note_length(edit self) {
-  if @pattern is :strided(_) { @lengths.add(@last, @shift) }
 }
 
 // How long it takes its next reads to be.
 fn Stream.length(self) -> Size {
   :strided(jump) = @pattern else return @last.size()
+  if @lengths.guess == 0 { return @last.size() }
 
   // Going backward, a record's end is guessed first, and a short one may use none of that. So no
   // more of it is guessed than fits in the window along with its start.
@@ -195,8 +208,9 @@ internal fn Stream.can_spare_for(self, other: Stream) -> Bool {
 // pattern. One that's inside a long step is left for other streams, unless it has only slid along.
 internal fn Stream.fit(self, read: Span) -> Fit {
   fit = @pattern.fit(@last, read)
+  if fit is not :next and @is_rest(read) { return :rest }
   if fit is :same_place and @hides_record(read) {
-    return if @pattern is :forward { :next } else { :unrelated }
+    return if @pattern is :strided(_) { :unrelated } else { :next }
   }
 
   if fit is :same_place and @last.is_long() and not read.slides_from(@last) { return :unrelated }
@@ -206,24 +220,48 @@ internal fn Stream.fit(self, read: Span) -> Fit {
   if is_among_guesses or @pattern_shown_by(read, fit) is not none { :further } else { :unrelated }
 }
 
-// Whether a read inside its last one's blocks could be news. A scan in large reads may be of
-// records too, which only shows when it leaves a block out.
-internal fn Stream.may_have_records(self) -> Bool {
-  @pattern is :strided(_) or (@pattern is :forward and @last.size() >= 1 << @shift)
+// A stream on trial may be chance, and mustn't take the second read of a scan.
+fn Stream.is_rest(self, read: Span) -> Bool {
+  @header is not none and @steps >= trial_steps and read.goes_on_from(@last) and match @pattern {
+    :forward => false
+
+    // These have no use for a record's length, so they needn't see a rest that stays in place.
+    :backward | :paged(_) => not @last.covers(read)
+
+    // Even pieces that fill the whole jump are a scan.
+    :strided(jump) =>
+      not (read.start == @last.end and read.end - @last.start == jump and jump % read.size() == 0)
+  }
 }
+
+// Whether a read inside its last one's blocks could be news to it.
+internal fn Stream.is_watchful(self) -> Bool {
+  match @pattern {
+    :strided(_) | :paged(_) => true
+
+    // A scan in large reads that has left a block out may be of records too.
+    :forward => @has_skipped and @last.size() >= 1 << @shift
+    :backward => false
+  }
+}
+
+internal fn Stream.watches_for(self, read: Span) -> Bool { @is_rest(read) or @hides_record(read) }
 
 // Whether a read that needs no other block looks like a short record of its own. That's a fraction
 // of the jump on if the stream has only seen the long ones.
 internal fn Stream.hides_record(self, read: Span) -> Bool {
-  jump = if @pattern is :strided(bytes) { bytes } else { @last_gap.starts }
   moved = read.start - @last.start
-  @may_have_records() and read.trails(@last) and 1 << @shift <= moved <= jump and jump % moved == 0
+  read.trails(@last) and match @pattern {
+    :strided(jump) => 1 << @shift <= moved <= jump and jump % moved == 0
+    :paged(jump) => moved == jump
+    else => @is_watchful() and read.start >= @last.end
+  }
 }
 
 // A skip is a weak claim on a read, and staying is weaker still if the read may be a table's next.
 // A new stream's step in blocks is weaker than an exact one.
 internal fn Stream.strength_of(self, fit: Fit, may_be_column: Bool) -> Int {
-  if fit is :same_place and may_be_column {
+  if fit is :same_place | :rest and may_be_column {
     0
   } else if fit is :further {
     1
@@ -253,6 +291,10 @@ inline fn Stream.pattern_shown_by(self, read: Span, fit: Fit) -> Pattern? {
     if is_shown { return stride_in_bytes(@last, read) }
   }
 
+  if @pattern is :forward and fit is :further and read.start - @record_start == @record_jump {
+    return :strided(try Jump.of(@record_jump))
+  }
+
   is_shown = gap.bases == @last_gap.bases and match @pattern {
     :paged(_) => fit is :further
     :strided(_) => fit is :unrelated and not @drifts
@@ -269,7 +311,7 @@ internal fn Stream.step_block(self) -> Int { @pattern.step_block(@last, @shift) 
 
 // Called when a read of its blocks may be news, as it is once the stream moves on or is replaced.
 internal fn Stream.end_quiet(self, edit buffers: Buffers) {
-  for block in @last.first_block..=@last.last_block { buffers.end_quiet(block) }
+  for block in @last.first_block..=@last.end >> @shift { buffers.end_quiet(block) }
 }
 
 // The lowest and highest of a range of blocks, outside which no read fits.
@@ -278,8 +320,10 @@ internal fn Stream.reach(self) -> (Int, Int) {
 
   step = @step_block()
   by_bytes = (@last.start + @last_gap.starts) >> @shift
+  by_records = (@record_start + @record_jump) >> @shift
   by_blocks = (@last.base + @last_gap.bases) >> @shift
-  (low, high) = (min(by_bytes, by_blocks), max(by_bytes, by_blocks))
+  (low, high) =
+    (min(by_bytes, by_blocks), max(max(by_bytes, by_blocks), max(by_records, @last.end >> @shift)))
   if @pattern.rises() {
     (min(@last.first_block, low), max(max(@frontier(), step), high))
   } else {
@@ -316,7 +360,13 @@ internal fn Stream.advance(
   claim @is_settled() and @has_let_go(buffers, old self, old buffers)
   claim @last == read and @has_just_moved(now) and @lead() <= (old self).lead()
 
+  (lead, window) = (@lead(), @window.size)
   (used, unused) = @pass_guesses(read, edit buffers)
+  passed = lead - @lead() - used
+
+  // It's only in a backward scan that a header seems to skip the rest of its record.
+  may_regain = unused == 0 or @pattern is :backward
+  @has_skipped |= unused > 0
 
   var shown = @pattern_shown_by(read, @pattern.fit(@last, read)), gap = @last.gap_to(read)
   if run is some(better) and (better.steps >= 2 or @is_suspect) {
@@ -329,6 +379,7 @@ internal fn Stream.advance(
   } else {
     // A step to the next block had no room for another move, so it doesn't clear the stream.
     @is_suspect = run is not none or (@is_suspect and @last.adjoins(read))
+    if @pattern is :strided(_) { @lengths.add(@last, @shift) }
   }
 
   // Streams of every kind take turns here, so a branch would often be mispredicted.
@@ -336,13 +387,53 @@ internal fn Stream.advance(
   @repeats = tally(@repeats) * Int(is_repeat)
   @slides = tally(@slides) * Int(is_repeat & (read.size() == @last.size()))
   @drifts |= is_repeat & (gap.bases != @last_gap.bases)
+  @note_record(read)
   @last = read
   @last_gap = gap
-  @note_length()
   @moved_at = now
   @steps = tally(@steps)
   @lateness = proof_only(Lateness { times: 0 })
   @judge(used, unused, now, edit buffers)
+  @header = if may_regain {
+    Header { passed, cost: max(window - @window.size, 0) }
+  } else {
+    Header {}
+  }
+}
+
+// Called before it steps to this read.
+inline fn Stream.note_record(edit self, read: Span) {
+  if read.goes_on_from(@last) and @last.start == @record_start { return }
+
+  // In a scan of equal pieces, every second one would pass for a header.
+  is_piece = read.start == @last.end and read.size() == @last.size()
+  @record_jump = if is_piece { 0 } else { read.start - @record_start }
+  @record_start = read.start
+}
+
+// Takes a read as the rest of its last step, which was only a header. That's no step of its own, so
+// the stream ends up much as if the record had been read at once.
+internal fn Stream.finish_record(edit self, read: Span, now: Tick, edit buffers: Buffers) {
+  proved require read.is_cut_by(@shift) and @holds_its_guesses(buffers) and @fit(read) is :rest
+  claim @is_settled() and @has_let_go(buffers, old self, old buffers)
+  claim @window.size >= min(old @window.size + (old self).guesses_used_by(read), @window.limit)
+
+  Header { passed, cost } = @header.take() else never
+  record = Span.new(@last.start, read.end, @shift)
+  reached = record.last_block - @last.last_block
+  earned = if reached >= passed { passed + cost } else { reached }
+  (used, _) = @pass_guesses(record, edit buffers)
+  @last = record
+  @moved_at = now
+  @lateness = proof_only(Lateness { times: 0 })
+  @judge(used + earned, unused: 0, now, edit buffers)
+
+  // A record in more pieces may have one more each time. A scan from here goes to another stream
+  // after that, and so does the far end of a record that's too long to guess.
+  if record.size() <= @lengths.guess
+      and 2 * (record.last_block - record.first_block) < @window.limit {
+    @header = Header { passed: max(passed - reached, 0) }
+  }
 }
 
 // Lets go of the guesses that a read reaches, and counts those that it uses and those that it

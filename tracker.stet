@@ -10,16 +10,13 @@ import ./ranges { Ranges }
 import ./rows { Column, Rows }
 import ./runs { run_between }
 import ./span { Blocks, Shift, Span }
-import ./stream { Stream, fits_only_in_reach }
+import ./stream { Stream, fits_only_in_reach, trial_steps }
 import ./tally { tally }
 import ./tournament { Tournament }
 import ./window { Window }
 
 // Spotting a stream takes its previous read, so this leaves room for reads that belong to none.
 const history_per_stream = 4
-
-// A stream that stops before this many steps was a false start.
-const trial_steps = 3
 
 // A short stream is over before its own window can shrink, so the tracker learns from them as a
 // group. False starts raise its doubt, and streams that pass their trial lower it. From wary_doubt
@@ -33,9 +30,10 @@ const steps_to_compare = 16
 
 const never_due = Int.max_value()
 
-// What a read showed: no movement, a move that no stream took, or a stream's first or next step.
-// If no stream took it, it either came back to an end of a recent read, or strayed.
-internal type Outcome = stayed | came_back | strayed | stepped
+// What a read showed: no movement, the rest of a record, a move that no stream took, or a stream's
+// first or next step. If no stream took it, it either came back to an end of a recent read, or
+// strayed.
+internal type Outcome = stayed | finished | came_back | strayed | stepped
 
 internal type Tracker {
   internal readonly streams: List<Stream> = [],
@@ -206,7 +204,7 @@ internal inline fn Tracker.watches_for(self, start: Size, end: Size) -> Bool {
   proved require start < end
 
   @rows.may_be_column(start)
-    or (@watched is some(index) and @streams[index].hides_record(Span.new(start, end, @shift)))
+    or (@watched is some(index) and @streams[index].watches_for(Span.new(start, end, @shift)))
 }
 
 // The last tick at which a read inside one of this one's blocks will stay, unless the tracker ends
@@ -221,7 +219,7 @@ internal fn Tracker.observe(edit self, read: Span, edit buffers: Buffers) -> Out
   proved require @is_sound(buffers) and read.is_cut_by(@shift)
   claim @is_sound(buffers) and has_no_new_pins(buffers, old buffers)
   claim (old self).is_fair(read, @windows()) and @has_only_moved_to(read, old self)
-  claim @now == if result is :stayed { old @now } else { tally(old @now) }
+  claim @now == if result is :stayed | :finished { old @now } else { tally(old @now) }
   claim if result is :stayed { identical(@streams, old @streams) }
 
   (index, fit) = @best_fit(read)
@@ -230,21 +228,29 @@ internal fn Tracker.observe(edit self, read: Span, edit buffers: Buffers) -> Out
   is_repeat = fit is :unrelated
     and @any_recent(read, earlier => earlier.covers(read))
     and not @streams.any(stream => stream.hides_record(read))
-  would_stay = fit is :same_place or (is_repeat and buffers.has_all_of(read))
-  if would_stay and not @rows.may_be_column(read.start) { return :stayed }
+  would_stay = fit is :same_place | :rest or (is_repeat and buffers.has_all_of(read))
   has_one_stream = fit is :next | :further and @streams[index].moved_at == @now
-  column = @rows.add(read, has_one_stream)
-  if would_stay and column is none { return :stayed }
+  column = if not would_stay or @rows.may_be_column(read.start) {
+    @rows.add(read, has_one_stream)
+  } else {
+    none
+  }
+
+  if would_stay and column is none {
+    if fit is not :rest { return :stayed }
+    @finish_record(index, read, edit buffers)
+    return :finished
+  }
 
   comes_back = is_repeat and @any_recent(read, earlier => earlier.has_at_an_end(read))
   @now = tally(@now)
   @watched = none
   var has_stepped = true
-  if fit is :unrelated | :same_place {
+  if fit is :unrelated | :same_place | :rest {
     if @is_in_reach(read) { @crossed_at = @now }
     sighting = column?.sighting else @history.spot(read)
     has_stepped = sighting is some(seen) and @start_stream(seen, read, edit buffers)
-    @history.remember(read, @now, sighting)
+    @history.remember(read, @now, sighting, has_stream: has_stepped)
   } else {
     @follow(index, fit, read, column, edit buffers)
   }
@@ -392,7 +398,20 @@ fn Tracker.follow(
 
   // A young stream may have been misjudged. It could be the first reads of several evenly spaced
   // streams, or of a short stride. So may one whose step took too long for a run to be traced.
-  if stream.steps < @max_streams or is_out_of_sight { @history.remember(read, @now, is_step: true) }
+  if stream.steps < @max_streams or is_out_of_sight {
+    @history.remember(read, @now, is_step: true, has_stream: true)
+  }
+
+  @note_step(index, edit buffers)
+}
+
+fn Tracker.finish_record(edit self, index: Size, read: Span, edit buffers: Buffers) {
+  proved require index < @streams.size and read.is_cut_by(@shift) and @is_sound(buffers)
+  proved require @streams[index].fit(read) is :rest
+  claim @is_sound(buffers) and has_no_new_pins(buffers, old buffers)
+
+  proof one_holds(@streams, buffers, index)
+  @streams[index].finish_record(read, @now, edit buffers)
   @note_step(index, edit buffers)
 }
 
@@ -451,11 +470,9 @@ fn Tracker.note_step(edit self, index: Size, edit buffers: Buffers) {
 
   // This stream moved last, so it would win a read there from a stream that's staying in the block.
   buffers.end_quiet(@streams[index].step_block())
-  if @streams[index].may_have_records() {
-    @watched = index
-    @streams[index].end_quiet(edit buffers)
-  }
-
+  is_watchful = @streams[index].is_watchful()
+  if is_watchful or @streams[index].pattern is :backward { @streams[index].end_quiet(edit buffers) }
+  if is_watchful and @watched is none { @watched = index }
   @reindex(index)
   @set_alarm(index)
 }

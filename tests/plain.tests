@@ -6,11 +6,15 @@ import readahead { Counts, DiskSettings, Purpose, Request, Settings, StreamInfo 
 // A paged stream's jump is in blocks.
 type Pattern = forward | backward | strided(Int) | paged(Int)
 data Span { start: Int, end: Int, first: Int, last: Int }
-type Fit = same_place | next | further | unrelated
+type Fit = same_place | rest | next | further | unrelated
 
 fn Span.covers(self, other: Span) -> Bool { @first <= other.first and other.last <= @last }
 
 fn Span.size(self) -> Int { @end - @start }
+
+fn Span.is_rest_of(self, header: Span) -> Bool {
+  [header.start, header.end].has(@start) and @end > header.end
+}
 
 fn Span.place(self, in_blocks: Bool) -> Int {
   if in_blocks { @first } else { @start }
@@ -45,7 +49,19 @@ type Stream {
   repeats: Int = 0,
   slides: Int = 0,
   drifts: Bool = false,
-  sizes: List<Int>,  // Of every record since it took its pattern.
+
+  // Every record before its last, since it took its pattern.
+  records: List<Span> = [],
+
+  // The guesses that its last step passed and could win back, and what they cost its window.
+  awaits_rest: Bool = true,
+  passed: Int = 0,
+  cost: Int = 0,
+
+  // For a forward stream, the first read of its latest record, and the jump to that.
+  record_start: Int,
+  record_jump: Int = 0,
+  has_skipped: Bool = false,
   moved_at: Int,
   judged_at: Int,
   steps: Int,
@@ -75,8 +91,9 @@ fn Stream.frontier(self) -> Int { @ahead.last() else @far(@last) }
 
 fn Stream.fit(self, read: Span) -> Fit {
   fit = fit_of(@pattern, @last, read)
-  if @hides(read) {
-    return if @pattern is :forward or fit is :next { :next } else { :unrelated }
+  if fit is not :next and @takes_as_rest(read) { return :rest }
+  if fit is :same_place and @hides(read) {
+    return if @pattern is :strided(_) { :unrelated } else { :next }
   }
 
   has_slid = read.start - @last.start == read.end - @last.end and read.start != @last.start
@@ -90,11 +107,15 @@ fn Stream.new_pattern(self, read: Span) -> Pattern? {
   fit = fit_of(@pattern, @last, read)
   is_paged = @pattern is :paged(_)
   if jump == @last_jump and jump != 0 {
-    if fit is :further or (is_paged and fit is :unrelated) { return :strided(jump) }
+    if fit is :further or (is_paged and fit is not :next) { return :strided(jump) }
     has_same_offset = jump == hop * @block_size
     if is_paged and fit is :next and @repeats >= 2 and (has_same_offset or 2 * @repeats > @steps) {
       return :strided(jump)
     }
+  }
+
+  if @pattern is :forward and fit is :further and read.start == @record_start + @record_jump {
+    return :strided(@record_jump)
   }
 
   if hop != @last_hop or hop.abs() < 2 { return none }
@@ -105,28 +126,29 @@ fn Stream.new_pattern(self, read: Span) -> Pattern? {
 fn Stream.strength(self, read: Span, is_expected: Bool) -> Int {
   match @fit(read) {
     :unrelated => 0
-    :same_place if is_expected => 1
+    :same_place | :rest if is_expected => 1
     :further => 2
     :next if @pattern is :paged(_) and @steps < 16 => 3
     else => 4
   }
 }
 
-// How many blocks its last read would have had at this size.
-fn Stream.blocks_for(self, size: Int) -> Int {
-  (@last.start + size - 1) / @block_size - @last.first + 1
-}
-
 // The longest recent record, of those that wouldn't leave most guesses unused.
-fn Stream.length(self) -> Int {
-  :strided(jump) = @pattern else return @last.size()
-  recent = @sizes.last_items(16)
-  lengths = recent.filter(length => {
-    used = recent.sum(size => @blocks_for(min(size, length)))
-    recent.size * @blocks_for(length) - used <= used
+fn Stream.longest_record(self) -> Int? {
+  offset = (try @records.last()).start % @block_size
+  sizes = @records.last_items(16).map(record => record.size())
+  lengths = sizes.filter(length => {
+    guessed = sizes.size * (offset + length).ceil_div(@block_size)
+    used = sizes.sum(size => (offset + min(size, length)).ceil_div(@block_size))
+    guessed - used <= used
   })
 
-  longest = lengths.max() else panic("the shortest leaves none unused")
+  lengths.max()
+}
+
+fn Stream.length(self) -> Int {
+  :strided(jump) = @pattern else return @last.size()
+  longest = @longest_record() else @last.size()
   if jump > 0 or @window == 0 or longest == @last.size() { return longest }
   min(longest, (@window - 1) * @block_size + 1)
 }
@@ -138,17 +160,36 @@ fn Stream.unread_end(self, read: Span) -> List<Int> {
   @ahead.filter(block => read.last < block < (read.start + jump.abs()) / @block_size)
 }
 
-// Whether a shorter read in its later blocks is a block or more on, by its jump or a fraction of
-// it.
+// In bytes. A scan has none.
+fn Stream.jump(self) -> Int {
+  match @pattern {
+    :strided(bytes) => bytes
+    :paged(hop) => hop * @block_size
+    else => 0
+  }
+}
+
+fn Stream.may_be_of_records(self) -> Bool {
+  @pattern is :forward and @has_skipped and @last.size() >= @block_size
+}
+
+// Whether a shorter read in its later blocks is taken for another record.
 fn Stream.hides(self, read: Span) -> Bool {
-  is_large_scan = @pattern is :forward and @last.size() >= @block_size
-  jump = if @pattern is :strided(bytes) { bytes } else if is_large_scan { @last_jump } else { 0 }
+  if not @last.covers(read) or read.first == @last.first or read.size() >= @last.size() {
+    return false
+  }
+
+  if @pattern is :forward { return @may_be_of_records() and read.start >= @last.end }
+
   moved = read.start - @last.start
-  @last.covers(read)
-    and read.size() < @last.size()
-    and moved >= @block_size
-    and jump > 0
-    and jump % moved == 0
+  if @pattern is :paged(_) { return moved == @jump() }
+  moved >= @block_size and @jump() > 0 and @jump() % moved == 0
+}
+
+fn Stream.takes_as_rest(self, read: Span) -> Bool {
+  if not @awaits_rest or @steps < 3 or not read.is_rest_of(@last) { return false }
+  if @pattern is not :strided(_) { return @pattern is not :forward and read.last > @last.last }
+  read.start == @last.start or read.end != @last.start + @jump() or @jump() % read.size() != 0
 }
 
 // Takes one jump after another, until a read would touch a block past the frontier.
@@ -194,7 +235,13 @@ fn Stream.keeps_to(self, column: Column, read: Span) -> Bool {
       or (column.sighting.jump % jump == 0 and @slides >= column.count))
 }
 
-data Entry { read: Span, tick: Int, sighting: Sighting?, is_step: Bool = false }
+data Entry {
+  read: Span,
+  tick: Int,
+  sighting: Sighting?,
+  is_step: Bool = false,
+  has_stream: Bool = true,
+}
 
 fn Entry.followed_by(self, read: Span, pattern: Pattern) -> Sighting {
   steps = if @sighting is some(seen) and seen.pattern == pattern { seen.steps + 1 } else { 0 }
@@ -235,6 +282,9 @@ pub type PlainReader {
   needs_columns: Bool = false,
   expected: Int = -1,
   doubt: Int = 0,
+
+  // The first stream since the latest move to take a read whose blocks could hide another.
+  watched: Int? = none,
 }
 
 pub fn PlainReader.new(file_size: Size, settings: Settings, timing: DiskSettings) -> PlainReader {
@@ -282,9 +332,10 @@ pub fn PlainReader.read(edit self, at: Int, size: Int) -> Int {
   span = Span { start: at, end, first: at / block_size, last: (end - 1) / block_size }
   is_reread = span.first == span.last
     and at != @expected
-    and not @followed.any(stream => stream.moved_at == @tick and stream.hides(span))
+    and not (@watched is some(i) and (@followed[i].hides(span) or @followed[i].takes_as_rest(span)))
     and @buffers.any(buffer => buffer.block == span.first and buffer.read_at == @tick)
-  (has_moved, is_back) = if is_reread { (false, true) } else { @observe(span) }
+  tick = @tick
+  (is_news, is_back) = if is_reread { (false, true) } else { @observe(span) }
   used_before = @counts.bytes_used
   for block in span.first..=span.last {
     match @find(block) {
@@ -294,7 +345,7 @@ pub fn PlainReader.read(edit self, at: Int, size: Int) -> Int {
     }
   }
 
-  if has_moved and @tick % 64 == 0 { @shrink_reserve() }
+  if @tick > tick and @tick % 64 == 0 { @shrink_reserve() }
   if is_back and not @unsent.is_empty() {
     @reserve = min(@reserve + 1, @settings.buffers)
     if @followed.find_max_by(stream => stream.ahead.size) is some(index) {
@@ -310,7 +361,7 @@ pub fn PlainReader.read(edit self, at: Int, size: Int) -> Int {
     if @blocks_used % 4 == 0 { @shrink_reserve() }
   }
 
-  if has_to_wait or has_moved { @feed_streams() }
+  if has_to_wait or is_news { @feed_streams() }
   end - at
 }
 
@@ -524,8 +575,8 @@ fn PlainReader.fetch(edit self, purpose: Purpose, blocks: [Int]) {
 fn PlainReader.memory(self) -> Int { 4 * @settings.max_streams }
 fn PlainReader.patience(self) -> Int { max(@settings.buffers.ceil_div(2), @memory()) }
 
-// Returns whether the read was a move, and whether it only went back to a block that it may have
-// been partway through.
+// Returns whether the read was a move or the rest of one, and whether it only went back to a block
+// that it may have been partway through.
 fn PlainReader.observe(edit self, read: Span) -> (Bool, Bool) {
   best = @followed.find_max_by(s => (s.strength(read, read.start == @expected), s.moved_at))
 
@@ -537,21 +588,24 @@ fn PlainReader.observe(edit self, read: Span) -> (Bool, Bool) {
   is_at_an_end = around.any(other => other.first == read.first or other.last == read.last)
   is_buffered = @buffers.count(b => read.first <= b.block <= read.last and not b.is_announced)
     == read.last - read.first + 1
-  stays = fit is :same_place or (fit is :unrelated and is_repeat and is_buffered)
+  stays = fit is :same_place | :rest or (fit is :unrelated and is_repeat and is_buffered)
   goes_on = best is some(index) and fit is :next | :further and @followed[index].moved_at == @tick
   column = if not stays or read.start == @expected { @column_of(read, goes_on) } else { none }
+  if column is none and fit is :rest and best is some(index) {
+    @finish_record(index, read)
+    return (true, false)
+  }
+
   if stays and column is none { return (false, true) }
 
   @tick += 1
+  @watched = none
   if best is some(index) and fit is :next | :further {
     @follow(index, read, column)
   } else {
-    sighting = column?.sighting
-      else @neighbor(read)
-      else @stride(read, in_blocks: false)
-      else @stride(read, in_blocks: true)
-    if sighting is some(seen) { @start_stream(seen, read) }
-    @history.push(Entry { read, tick: @tick, sighting })
+    sighting = column?.sighting else @spot(read)
+    has_stream = sighting is some(seen) and @start_stream(seen, read)
+    @history.push(Entry { read, tick: @tick, sighting, has_stream })
   }
 
   for index in 0..@followed.size {
@@ -626,6 +680,7 @@ fn PlainReader.follow(edit self, index: Int, read: Span, column: Column?) {
     block => unread_end.has(block) or not before.is_before(before.far(read), block)
   )
   used = reached.count(block => read.first <= block <= read.last)
+  unused = reached.size - used - unread_end.size
   for block in reached { _ = @touch(block) }
   @followed[index].ahead.remove_range(0, reached.size)
 
@@ -649,7 +704,13 @@ fn PlainReader.follow(edit self, index: Int, read: Span, column: Column?) {
     ..@followed[index],
     pattern,
     last: read,
-    sizes: if pattern == before.pattern { before.sizes + [read.size()] } else { [read.size()] },
+    records: if pattern == before.pattern and pattern is :strided(_) {
+      before.records + [before.last]
+    } else {
+      []
+    },
+    awaits_rest: true,
+    has_skipped: before.has_skipped or unused > 0,
     last_jump: jump,
     last_hop: hop,
     repeats: if jump == before.last_jump { before.repeats + 1 } else { 0 },
@@ -666,7 +727,23 @@ fn PlainReader.follow(edit self, index: Int, read: Span, column: Column?) {
       and (run is not none or (before.is_suspect and is_gapless)),
   }
 
-  @judge(index, used, unused: reached.size - used - unread_end.size)
+  @judge(index, used, unused)
+  edit stream = @followed[index]
+  (stream.passed, stream.cost) = if unused == 0 {
+    (unread_end.size, 0)
+  } else if before.pattern is :backward {
+    (unused, before.window - stream.window)
+  } else {
+    (0, 0)
+  }
+
+  if before.record_start != before.last.start or not read.is_rest_of(before.last) {
+    is_even = read.start == before.last.end and read.size() == before.last.size()
+    stream.record_jump = if is_even { 0 } else { read.start - before.record_start }
+    stream.record_start = read.start
+  }
+
+  @watch(index)
   if before.window == 0 and @tick - before.moved_at <= @patience() and steps >= 3 {
     @followed[index].window = min(2, @settings.max_window)
   }
@@ -676,6 +753,43 @@ fn PlainReader.follow(edit self, index: Int, read: Span, column: Column?) {
     and @history.last_items(@memory()).count(entry => entry.tick > before.moved_at) == @memory()
   if steps < @settings.max_streams or is_out_of_sight {
     @history.push(Entry { read, tick: @tick, sighting: none, is_step: true })
+  }
+}
+
+fn PlainReader.watch(edit self, index: Int) {
+  stream = @followed[index]
+  if stream.jump() != 0 or stream.may_be_of_records() { @watched = @watched else index }
+}
+
+fn PlainReader.finish_record(edit self, index: Int, read: Span) {
+  before = copy @followed[index]
+  record = Span { ..before.last, end: read.end, last: read.last }
+  used = before.ahead.filter(block => record.first <= block <= record.last)
+  for block in used { _ = @touch(block) }
+
+  grown = record.last - before.last.last
+  edit stream = @followed[index]
+  stream.ahead.remove_range(0, used.size)
+  (stream.last, stream.moved_at) = (record, @tick)
+  (stream.passed, stream.cost) = (max(before.passed - grown, 0), 0)
+  stream.awaits_rest = record.size() <= (before.longest_record() else 0)
+    and 2 * (record.last - record.first) < @settings.max_window
+  regained = min(before.passed, grown) + if grown >= before.passed { before.cost } else { 0 }
+  @judge(index, used: used.size + regained, unused: 0)
+  @watch(index)
+
+  // A read of its blocks, or of the next that it comes to, has to be looked at again.
+  page = @settings.block_size
+  next = if before.pattern is :backward {
+    record.first - 1
+  } else {
+    (record.start + before.jump()).floor_div(page)
+  }
+
+  for edit buffer in @buffers {
+    if buffer.block == next or record.first <= buffer.block <= record.end / page {
+      buffer.read_at = -1
+    }
   }
 }
 
@@ -738,11 +852,11 @@ fn PlainReader.keep_guesses(edit self, index: Int, count: Int) {
   }
 }
 
-fn PlainReader.start_stream(edit self, sighting: Sighting, read: Span) {
+fn PlainReader.start_stream(edit self, sighting: Sighting, read: Span) -> Bool {
   Sighting { pattern, steps, jump, hop } = sighting
   if pattern is :paged(_)
       and steps < (if read.last > read.first { 2 * @settings.max_streams } else { 1 }) {
-    return
+    return false
   }
 
   window = if steps >= 3 or @doubt < 2 { min(2, @settings.max_window) } else { 0 }
@@ -751,7 +865,7 @@ fn PlainReader.start_stream(edit self, sighting: Sighting, read: Span) {
     last_hop: hop,
     pattern,
     last: read,
-    sizes: [read.size()],
+    record_start: read.start,
     last_jump: jump,
     moved_at: @tick,
     judged_at: @tick,
@@ -761,15 +875,28 @@ fn PlainReader.start_stream(edit self, sighting: Sighting, read: Span) {
 
   if @followed.size < @settings.max_streams {
     @followed.push(stream)
-    return
+    @watch(@followed.size - 1)
+    return true
   }
 
   gives_way = @followed.map(s => @tick - s.moved_at > @memory() or (steps >= 3 and s.steps < 3))
-  stillest = @places().filter(i => gives_way[i]).min_by(i => @followed[i].moved_at) else return
+  stillest =
+    @places().filter(i => gives_way[i]).min_by(i => @followed[i].moved_at) else return false
   before = @followed.find_where(s => s.steps >= 16 and @run_from(s, read)?.pattern == pattern)
   index = if @followed[stillest].window == 0 { stillest } else { before else stillest }
   @keep_guesses(index, 0)
   @followed[index] = stream
+  @watch(index)
+  true
+}
+
+fn PlainReader.spot(self, read: Span) -> Sighting? {
+  for entry in @history.last_items(@memory()) {
+    lacks_stream = not entry.has_stream and entry.sighting?.pattern is some(:backward | :strided(_))
+    if lacks_stream and read.is_rest_of(entry.read) { return none }
+  }
+
+  @neighbor(read) else @stride(read, in_blocks: false) else @stride(read, in_blocks: true)
 }
 
 fn PlainReader.neighbor(self, read: Span) -> Sighting? {

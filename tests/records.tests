@@ -114,7 +114,7 @@ fn any_jump(edit rng: random.Rng, longest: Size) -> Int {
 }
 
 fn small_reader(seed: u32) -> Reader {
-  reader_of(6000, Settings { block_size: block, max_request: request_limit(seed) })
+  reader_of(10_000, Settings { block_size: block, max_request: request_limit(seed) })
 }
 
 test "any stride stops waiting, if its lengths repeat and fill half of the longest" (seed: u32) {
@@ -125,15 +125,25 @@ test "any stride stops waiting, if its lengths repeat and fill half of the longe
   expect read_records(edit reader, records[100..]) == 0
 }
 
-// The series has any lengths, and its longest may be far larger than a window.
+// The series has any lengths, and its longest may be far larger than a window. Until the stream has
+// seen all of them, the first few may mislead it.
 test "no series of lengths has most of its guesses go unused" (seed: u32) {
   var rng = random.new(seed), reader = small_reader(seed)
   longest = rng.between(1, block << rng.below(7))
   series = List.filled_by(16, _ => Size(rng.between(1, 1 + (longest >> rng.below(6)))))
   jump = (longest / block + 3) * if rng.chance(0.5) { block } else { -block }
-  _ = read_records(edit reader, records_of(jump, List.filled_by(80, n => series[n % 16])))
-  counts = reader.close()
-  expect counts.bytes_in_vain <= counts.bytes_used + 64 * block
+  records = records_of(jump, List.filled_by(144, n => series[n % 16]))
+  _ = read_records(edit reader, records[..48])
+  learned = reader.counts
+  _ = read_records(edit reader, records[48..])
+
+  // It may have a window more under way than it had.
+  guessed = reader.counts.bytes_guessed - learned.bytes_guessed - 32 * block
+  expect guessed <= 2 * (reader.counts.bytes_used - learned.bytes_used)
+}
+
+fn window_at(reader: Reader, record: Record) -> Int {
+  reader.streams().filter(stream => stream.position == record.at).sum(stream => stream.window)
 }
 
 test "a short record costs the window nothing, but skipping one still halves it" {
@@ -141,11 +151,40 @@ test "a short record costs the window nothing, but skipping one still halves it"
   records = records_of(jump, List.filled_by(100, n => Size(1 + n % 2 * block)))
   var reader = small_reader(0)
   _ = read_records(edit reader, records[..skipped])
-  expect reader.streams().map(stream => stream.window) == [32]
+  expect window_at(reader, records[skipped - 1]) == 32
 
   // Two blocks were guessed for it.
   expect read_records(edit reader, [records[skipped + 1]]) == 0
-  expect reader.streams().map(stream => stream.window) == [8]
+  expect window_at(reader, records[skipped + 1]) == 8
+}
+
+// The last jump is followed as backward, since it leaves no block out.
+test "headers cost the window nothing, but skipping a record still halves it" {
+  (jump, size) = each((10 * block, 2 * block), (-10 * block, 2 * block), (-block, block))
+  records = records_of(jump, List.filled(100, Size(size)))
+  way = each(Way.then_whole(1), Way.then_rest(1))
+  var reader = small_reader(0)
+  _ = read_records(edit reader, records[..50], way)
+  expect window_at(reader, records[49]) == 32
+  expect read_records(edit reader, [records[51]], way) == 0
+  expect window_at(reader, records[51]) == 32 >> (size / block)
+}
+
+test "a stride stops waiting if its records are read in more pieces" {
+  (jump, pieces, size) = each((-383, 3, 16), (400, 5, 11), (-315, 4, 13))
+  starts = run_of(3000 * block, jump, 100).flat_map(at => run_of(at, size, pieces))
+  var reader = small_reader(0)
+  _ = waits_for(edit reader, starts[..50 * pieces], size)
+  expect waits_for(edit reader, starts[50 * pieces..], size) == 0
+}
+
+test "a scan that goes on from a stride's last read is soon followed as forward" {
+  jump = each(2, 3, 10, -10) * block
+  var reader = small_reader(0)
+  _ = waits_for(edit reader, run_of(3000 * block - 40 * jump, jump, 40), block)
+  scan = run_of(3000 * block, block, 100)
+  expect waits_for(edit reader, scan, block) <= 4
+  expect reader.streams().any(stream => stream.position == scan[99] and stream.pattern is :forward)
 }
 
 // The header may have any size, up to nearly all of the record.

@@ -32,7 +32,7 @@ fn Pair.compare(edit self) {
   @requests_seen = @plain.log.size
 }
 
-data Cursor { at: Int, jump: Int, size: Size, is_paged: Bool, varies: Bool }
+data Cursor { at: Int, jump: Int, size: Size, is_paged: Bool, varies: Bool, header: Size }
 
 fn new_cursor(edit rng: random.Rng, file_size: Size, block_size: Size) -> Cursor {
   size = 1 + rng.below(if rng.chance(0.15) { 5 * block_size } else { block_size.ceil_div(2) })
@@ -51,7 +51,16 @@ fn new_cursor(edit rng: random.Rng, file_size: Size, block_size: Size) -> Cursor
     size,
     is_paged,
     varies: rng.chance(0.3),
+    header: if rng.chance(0.3) { rng.between(1, size) } else { 0 },
   }
+}
+
+// The start and size of each read that a record takes.
+fn pieces_of(edit rng: random.Rng, at: Int, size: Int, header: Int) -> List<(Int, Int)> {
+  if header == 0 { return [(at, size)] }
+  if size <= header or size % 2 == 0 { return [(at, header), (at, size)] }
+  if size <= 2 * header or rng.chance(0.5) { return [(at, header), (at + header, size - header)] }
+  [(at, header), (at + header, header), (at + 2 * header, size - 2 * header)]
 }
 
 // Cursors take turns at random. In a small file they often cross, and share blocks.
@@ -74,6 +83,7 @@ test "any workload gets the plain version's answers" (seed: u32) {
     _ => new_cursor(edit rng, file_size, block_size),
   )
 
+  var unread = List<(Int, Int)>()
   announces = each(false, true)
   longest_pause = 1 + rng.below(if rng.chance(0.5) { 200 } else { 4000 })
   for _ in 0..200 {
@@ -103,7 +113,15 @@ test "any workload gets the plain version's answers" (seed: u32) {
       cursor.size
     }
 
-    pair.step(at, size, rng.below(longest_pause) * 1us)
+    // Now and then another cursor's read comes between a header and its rest.
+    pieces = pieces_of(edit rng, at, size, cursor.header)
+    unread.insert(0, pieces[0])
+    unread.extend(pieces[1..])
+    left = Int(pieces.size > 1 and rng.chance(0.2))
+    while unread.size > left {
+      (start, length) = unread.remove(0)
+      if start < file_size { pair.step(start, length, rng.below(longest_pause) * 1us) }
+    }
   }
 }
 
