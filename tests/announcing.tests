@@ -1,7 +1,9 @@
 // Ranges that the caller announces with will_read.
 import random
 import readahead { DiskSettings, Reader, Settings, SimulatedDisk }
-import ./helpers { block, file_of, read, read_slowly, reader_of, request_limit, run_of, steady }
+import ./helpers {
+  block, file_of, large_reader, read, read_slowly, reader_of, request_limit, run_of, steady,
+}
 
 fn logging_reader(
   settings: Settings = Settings {},
@@ -220,4 +222,19 @@ test "no number of calls pushes out the block that a scan is partway through" {
   }
 
   expect reader.counts.waits == 2
+}
+
+test "nor the blocks that a scan's overlapping reads still need" {
+  (size, is_backward) = (each(12_288, 32_768), each(false, true))
+  var reader = large_reader(Settings { max_request: each(32, 16) })
+  for n in 0..1000 {
+    read(edit reader, 4096 * if is_backward { 999 - n } else { n }, size)
+    reader.pass_time(5ms)
+    for k in 3 * n..3 * n + 3 {
+      _ = reader.will_read((16 + k % 40) << 20, 1 << 20)
+      reader.pass_time(5ms)
+    }
+  }
+
+  expect reader.counts.waits <= 10
 }
