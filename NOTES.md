@@ -49,8 +49,9 @@ Age is measured in *moves*, which are reads that go to another block than their 
 - A stream holds back if its window or its share would cut its next request short, to less than half of its window. But it has to have guessed all of its next read, which is taken to be as far on as its last was, and as large as that or as its records are guessed to be. It looks again when it moves, is late or gives up a guess.
 - A guess whose block is already in a buffer needs no request, and ends the request before it. A stream doesn't start holding back at such a guess.
 - A stream that has passed its trial, and has room in its window, isn't left with no guess for want of a buffer while one that's been still for longer has two or more. Of those, the one with the most gives up its furthest, whose block stays until its buffer is reused. If several go without, the one that moved last is served first.
-- `will_read` can't send for a block if the disk has no room, if the guesses have no free buffer, or if the range up to that block wouldn't fit in the spare buffers, less one for each stream whose window is open. A request is cut short to what fits. It may use the share that's kept for a stream that's holding back, but only until its blocks arrive.
-- The blocks that `will_read` finds in buffers count as just used, so they're the last to be reused. So does the block that each stream with an open window is in, for the sake of rules 9 and 10. It looks as far along its range as it could send if each request were of `max_request` blocks.
+- `will_read` can't send for a block if the disk has no room, if the guesses have no free buffer, or if the range up to that block wouldn't fit in the spare buffers, less one for each block that's kept for a stream (below). A request is cut short to what fits. It may use the share that's kept for a stream that's holding back, but only until its blocks arrive.
+- The blocks that `will_read` finds in buffers count as just used, so they're the last to be reused. So do the blocks that each stream with an open window may be partway through, for the sake of rules 9 and 10. It looks as far along its range as it could send if each request were of `max_request` blocks.
+- Those are the blocks of the last `block_size` bytes that the stream came to. If it has ever had steps that overlap, or a record in pieces, they're those of its latest record, at the length of the longest recent one, and a block more. But it's only the block that the stream is in, if they'd take all of the spare buffers that are left by the streams that have moved since.
 - In deciding what's a move, a block that `will_read` fetched still needs the disk until it has been read, as it would have without the call.
 - If a block is pushed out while it's still being read, guesses give up a buffer. They get one back for every 4 guessed blocks that are used, and one every 64 moves. A block in the middle of an earlier read isn't still being read, since that read had all of it.
 - A wait is avoided when a read doesn't wait and is the first to use a guessed block. A read that has to wait for a guess to arrive counts as a wait.

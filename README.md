@@ -66,6 +66,7 @@ for n, at in places {
 It has limits:
 - **Its blocks aren't kept for you.** Once they arrive, their buffers are reused in turn like any others. So read a range before half of `buffers` have gone to other blocks.
 - **It shares the guesses' half of the buffers with the streams,** and takes none from them. Eight full windows fill that half by default, even for a while after their streams have stopped. If you mix the two, allow more `buffers`.
+- **It pushes out no block that a stream is partway through,** which for reads that overlap is all of the latest. So those leave it fewer buffers. Only one block is kept for a stream whose reads are too large for the spare buffers.
 - **A real request can wait behind its guesses,** and so can a stream's, since they aren't called back.
 
 ## Choosing `max_request`

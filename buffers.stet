@@ -195,9 +195,9 @@ internal fn Buffers.absent_around(self, block: Size, run: Blocks) -> Blocks {
 }
 
 // Returns as much of a run as the buffers can have at once, with up to `most` blocks that they lack
-// and `leaving` some spare ones alone. The blocks that they have become the last to be reused, so
+// and in `room` of the spare ones. The blocks that they have become the last to be reused, so
 // loading the rest can't push them out.
-internal fn Buffers.make_room_for(edit self, run: Blocks, most: Int, leaving: Size) -> Blocks {
+internal fn Buffers.make_room_for(edit self, run: Blocks, most: Int, room: Size) -> Blocks {
   proved require run.first <= run.end
   claim run.first == result.first <= result.end <= run.end
 
@@ -208,9 +208,7 @@ internal fn Buffers.make_room_for(edit self, run: Blocks, most: Int, leaving: Si
 
     taken += 1
     absent += Int(found is none)
-    if taken + leaving > @spare_count or absent > most {
-      return Blocks { first: run.first, end: block }
-    }
+    if taken > room or absent > most { return Blocks { first: run.first, end: block } }
 
     if found is some(id) { @touch(id) }
   }
@@ -432,8 +430,15 @@ inline fn drop_hold(
   }
 }
 
+// Makes those of the blocks that are here the last to be reused.
+internal fn Buffers.touch_all(edit self, run: Blocks) {
+  for block in run.first..run.end {
+    if @find(block) is some(id) and @is_ready(id) { @touch(id) }
+  }
+}
+
 // Notes that a buffer was just used, so that it's the last to be reused.
-internal fn Buffers.touch(edit self, id: Size) {
+fn Buffers.touch(edit self, id: Size) {
   proved require @is_at(id, :ready)
 
   if @by_block.at(id).holds > 0 { return }

@@ -146,9 +146,10 @@ internal fn Fetcher.will_read(
   free = max(@buffers.spare_count - @reserve.size, 0)
   most = min(disk.room().saturating_mul(@max_request), free)
 
-  // The caller may be partway through each open stream's block, so the range can't have its buffer.
-  reach = @buffers.make_room_for(range, most, leaving: @tracker.open_count())
-  @tracker.touch_places(edit @buffers)
+  // The range can't have the buffers of the blocks that a stream is partway through.
+  (in_use, room) = @tracker.blocks_in_use(@buffers.spare_count)
+  reach = @buffers.make_room_for(range, most, room)
+  for run in reverse in_use { @buffers.touch_all(run) }
   @guess_missing(edit disk, edit counts, reach)
   (@buffers.first_absent(range) << @shift).clamp(at, end) - at
 }

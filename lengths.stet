@@ -1,4 +1,4 @@
-// The lengths of a stride's recent records, and how long to guess that the next will be.
+// The lengths of a stream's recent records, and how long to guess that the next will be.
 import ./span { Shift, Span }
 
 const records_kept = 16
@@ -22,6 +22,8 @@ internal fn Lengths.add(edit self, record: Span, shift: Shift) {
     if size > @guess and @pays_off(size, record.start - record.base, shift) { @guess = size }
   }
 }
+
+internal fn Lengths.longest(self) -> Size { @sizes.max() else never }
 
 // Whether the recent records would have used at least half of the blocks guessed at this length,
 // had they all started at this offset in a block.

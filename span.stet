@@ -43,6 +43,8 @@ internal fn Span.gap_to(self, other: Span) -> Gap {
 
 internal fn Span.touches(self, block: Int) -> Bool { @first_block <= block <= @last_block }
 
+internal fn Span.overlaps(self, other: Span) -> Bool { (@start < other.end) & (other.start < @end) }
+
 internal fn Span.runs_over(self) -> Bool { @last_block > @first_block }
 
 // A small record has at most two blocks. A longer span is a part of the file that the caller could

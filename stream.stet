@@ -36,7 +36,8 @@ internal type Stream {
   // Whether its last step passed over a read that was halfway along it, which may have been chance.
   internal readonly is_suspect: Bool = false,
 
-  // The lengths of the records before its last, since it took its jump in bytes.
+  // The lengths of the records before its last, since it took its pattern. They're only kept for a
+  // stride in bytes, or a stream that comes back.
   lengths: Lengths = Lengths.new(),
   header: Header? = Header {},  // It's none once no read can be the rest of its last.
 
@@ -45,6 +46,9 @@ internal type Stream {
   record_start: Size,
   record_jump: Distance = 0,
   has_skipped: Bool = false,
+
+  // Whether it has ever had steps that overlap, or a record in pieces.
+  comes_back: Bool = false,
 
   // Whether its jump in bytes has been seen not to be a steady number of blocks.
   internal readonly drifts: Bool = false,
@@ -144,6 +148,7 @@ internal fn Stream.new(
     judged_at: now,
     window,
     record_start: read.start,
+    comes_back: gap.starts.abs() < read.size(),
     next_block: 0,
     shift,
   }
@@ -166,7 +171,8 @@ fn Stream.length(self) -> Size {
 }
 
 fn Stream.block_after(self, block: Size) -> Int {
-  proved require block << @shift <= 1 << 56 and not @pattern.is_before(block, @place())
+  proved require block << @shift <= 1 << 56
+    and not @pattern.is_before(block, @pattern.far_block(@last))
   claim @pattern.is_before(block, result)
 
   @pattern.block_after(@last, @length(), block, @shift)
@@ -305,7 +311,26 @@ inline fn Stream.pattern_shown_by(self, read: Span, fit: Fit) -> Pattern? {
 }
 
 // The block that its latest step ended in.
-internal fn Stream.place(self) -> Size { @pattern.far_block(@last) }
+internal fn Stream.place(self) -> Blocks {
+  block = @pattern.far_block(@last)
+  Blocks { first: block, end: block + 1 }
+}
+
+// The blocks that the caller may be partway through. If it comes back, that's all of its last
+// record, which may yet be as long as any recent one, and a block more for the reads that weren't
+// steps. Otherwise it's the last block's worth of its last read.
+internal fn Stream.blocks_in_use(self, blocks_in_file: Size) -> Blocks {
+  size = min(@last.size(), 1 << @shift)
+  (start, end) = if @comes_back {
+    (@last.start, @last.start + max(@last.size(), @lengths.longest()) + (1 << @shift))
+  } else if @pattern.rises() {
+    (@last.end - size, @last.end)
+  } else {
+    (@last.start, @last.start + size)
+  }
+
+  Blocks { first: start >> @shift, end: min(((end - 1) >> @shift) + 1, blocks_in_file) }
+}
 
 internal fn Stream.step_block(self) -> Int { @pattern.step_block(@last, @shift) }
 
@@ -379,7 +404,7 @@ internal fn Stream.advance(
   } else {
     // A step to the next block had no room for another move, so it doesn't clear the stream.
     @is_suspect = run is not none or (@is_suspect and @last.adjoins(read))
-    if @pattern is :strided(_) { @lengths.add(@last, @shift) }
+    if @pattern is :strided(_) or @comes_back { @lengths.add(@last, @shift) }
   }
 
   // Streams of every kind take turns here, so a branch would often be mispredicted.
@@ -387,6 +412,7 @@ internal fn Stream.advance(
   @repeats = tally(@repeats) * Int(is_repeat)
   @slides = tally(@slides) * Int(is_repeat & (read.size() == @last.size()))
   @drifts |= is_repeat & (gap.bases != @last_gap.bases)
+  @comes_back |= read.overlaps(@last)
   @note_record(read)
   @last = read
   @last_gap = gap
@@ -424,13 +450,15 @@ internal fn Stream.finish_record(edit self, read: Span, now: Tick, edit buffers:
   earned = if reached >= passed { passed + cost } else { reached }
   (used, _) = @pass_guesses(record, edit buffers)
   @last = record
+  @comes_back = true
   @moved_at = now
   @lateness = proof_only(Lateness { times: 0 })
   @judge(used + earned, unused: 0, now, edit buffers)
 
   // A record in more pieces may have one more each time. A scan from here goes to another stream
   // after that, and so does the far end of a record that's too long to guess.
-  if record.size() <= @lengths.guess
+  if @pattern is :strided(_)
+      and record.size() <= @lengths.guess
       and 2 * (record.last_block - record.first_block) < @window.limit {
     @header = Header { passed: max(passed - reached, 0) }
   }

@@ -700,18 +700,25 @@ internal fn Tracker.add_guess(edit self, index: Size, buffer: Size, edit buffers
   @rank_need(index)
 }
 
-// How many streams have a window that's open.
-internal fn Tracker.open_count(self) -> Size { @streams.count(stream => stream.window.size > 0) }
-
-// Makes the block that each of those is in the last to be reused.
-internal fn Tracker.touch_places(self, edit buffers: Buffers) {
+// For each stream whose window is open, latest first, the blocks that the caller may be partway
+// through. If they'd take all of the spare buffers, it's only the one where its last step ended.
+// It also returns how many buffers that leaves.
+internal fn Tracker.blocks_in_use(self, spare: Size) -> (List<Blocks>, Size) {
+  var open = List<(Tick, Blocks, Blocks)>()
   for stream in @streams {
-    if stream.window.size > 0
-        and buffers.find(stream.place()) is some(id)
-        and buffers.is_ready(id) {
-      buffers.touch(id)
-    }
+    if stream.window.size == 0 { continue }
+    open.push((stream.moved_at, stream.blocks_in_use(@blocks_in_file), stream.place()))
   }
+
+  open.sort_by(entry => -entry.0)
+  var runs = List<Blocks>(), left = spare
+  for (_, all, place) in open {
+    run = if all.size() < left { all } else { place }
+    runs.push(run)
+    left = max(left - run.size(), 0)
+  }
+
+  (runs, left)
 }
 
 // Frees a buffer, by letting go of the furthest guess of the stream that has the most.

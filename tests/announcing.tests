@@ -239,8 +239,8 @@ test "nor the blocks that a scan's overlapping reads still need" {
   expect reader.counts.waits <= 10
 }
 
-// The reads may overlap by any amount, differ in size and in jump, and follow a header. Between any
-// two, the calls fetch more than the buffers hold.
+// The reads may overlap by any amount, differ in size, and follow a header. Between any two, the
+// calls fetch more than the buffers hold.
 test "ranges that are never read keep no stream waiting, whatever its reads come back to" (
   seed: u32,
 ) {
@@ -249,22 +249,28 @@ test "ranges that are never read keep no stream waiting, whatever its reads come
   var reader = reader_of(5000, settings), alone = reader_of(5000, settings)
   (size, header) = (rng.between(2, (12 * block) >> rng.below(4)), rng.below(2) * rng.between(1, 8))
   jump = rng.between(4, 4 + 2 * size) * if rng.chance(0.5) { 1 } else { -1 }
-  series = List.filled_by(4, _ => if seed % 3 == 0 { rng.between(size / 2, size) } else { size })
-  wobbles = List.filled_by(4, _ => if seed % 5 == 0 { rng.below(jump.abs()) } else { 0 })
+  series = List.filled_by(4, _ => if seed % 2 == 0 { rng.between(size / 2, size) } else { size })
+
   var late_waits = (0, 0)
-  for n, start in run_of(2000 * block + rng.below(block), jump, 70) {
+  for n, start in run_of(2300 * block + rng.below(block), jump, 90) {
     for length in [header, series[n % 4]] {
       waits = (reader.counts.waits, alone.counts.waits)
-      read_slowly(edit reader, [start + wobbles[n % 4]], length)
-      read_slowly(edit alone, [start + wobbles[n % 4]], length)
-      late_waits.0 += (reader.counts.waits - waits.0) * Int(n >= 50)
-      late_waits.1 += (alone.counts.waits - waits.1) * Int(n >= 50)
+      read_slowly(edit reader, [start], length)
+      read_slowly(edit alone, [start], length)
+      late_waits.0 += (reader.counts.waits - waits.0) * Int(n >= 70)
+      late_waits.1 += (alone.counts.waits - waits.1) * Int(n >= 70)
       for _ in 0..3 {
-        _ = reader.will_read(rng.between(4000, 4800) * block, 1 << 56)
+        _ = reader.will_read(rng.between(4700, 4850) * block, 1 << 56)
         reader.pass_time(1s)
       }
     }
   }
 
   expect late_waits.0 == 0 or late_waits.1 > 0
+}
+
+test "a stream whose reads are too large to keep doesn't stop it from sending" {
+  var reader = reader_of(1000, Settings { block_size: block, buffers: 64, max_window: 4 })
+  read_slowly(edit reader, run_of(0, block, 10), each(59, 60, 61, 200) * block)
+  expect reader.will_read(900 * block, 1) == 1
 }

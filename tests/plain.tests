@@ -62,6 +62,7 @@ type Stream {
   record_start: Int,
   record_jump: Int = 0,
   has_skipped: Bool = false,
+  comes_back: Bool = false,
   moved_at: Int,
   judged_at: Int,
   steps: Int,
@@ -190,6 +191,20 @@ fn Stream.takes_as_rest(self, read: Span) -> Bool {
   if not @awaits_rest or @steps < 3 or not read.is_rest_of(@last) { return false }
   if @pattern is not :strided(_) { return @pattern is not :forward and read.last > @last.last }
   read.start == @last.start or read.end != @last.start + @jump() or @jump() % read.size() != 0
+}
+
+fn Stream.blocks_in_use(self) -> List<Int> {
+  var first = @last.start, last = @last.end - 1
+  if @comes_back {
+    for record in @records.last_items(16) { last = max(last, first + record.size() - 1) }
+    last += @block_size
+  } else if @rises() {
+    first = max(first, @last.end - @block_size)
+  } else {
+    last = min(last, first + @block_size - 1)
+  }
+
+  List.filled_by(last / @block_size - first / @block_size + 1, i => first / @block_size + i)
 }
 
 // Takes one jump after another, until a read would touch a block past the frontier.
@@ -374,17 +389,25 @@ pub fn PlainReader.will_read(edit self, at: Int, size: Int) -> Int {
   held = @buffers.filter(buffer => not @is_spare(buffer)).map(buffer => buffer.block)
   most = min((@timing.depth - @transfers.size) * @settings.max_request, @spare() - @reserve)
 
-  // It looks at as much as could be sent for, and as fits beside a block for each open stream.
-  open = @followed.filter(stream => stream.window > 0)
+  var in_use = List<Int>()
+  for stream in @followed
+      .filter(stream => stream.window > 0)
+      .sorted_by(stream => -stream.moved_at) {
+    blocks = stream.blocks_in_use().filter(block => block * block_size < @file_size)
+    fits = in_use.size + blocks.size < @spare()
+    in_use = (if fits { blocks } else { [stream.far(stream.last)].list() }) + in_use
+  }
+
+  // It looks at as much as could be sent for, and as fits beside those.
   var wanted =
-    range.filter(block => not held.has(block)).first_items(max(@spare() - open.size, 0)).list()
+    range.filter(block => not held.has(block)).first_items(max(@spare() - in_use.size, 0)).list()
   if wanted.filter(block => @find(block) is none).get(max(most, 0)) is some(too_far) {
     wanted.retain(block => block < too_far)
   }
 
   var missing = wanted.filter(block => @find(block) is none)
   for block in wanted.filter(block => not missing.has(block)) { _ = @touch(block) }
-  for block in open.map(stream => stream.far(stream.last)) {
+  for block in in_use {
     if @find(block) is not none and not held.has(block) { _ = @touch(block) }
   }
 
@@ -704,12 +727,14 @@ fn PlainReader.follow(edit self, index: Int, read: Span, column: Column?) {
     ..@followed[index],
     pattern,
     last: read,
-    records: if pattern == before.pattern and pattern is :strided(_) {
+    records: if pattern == before.pattern and (pattern is :strided(_) or before.comes_back) {
       before.records + [before.last]
     } else {
       []
     },
     awaits_rest: true,
+    comes_back: before.comes_back
+      or max(read.start, before.last.start) < min(read.end, before.last.end),
     has_skipped: before.has_skipped or unused > 0,
     last_jump: jump,
     last_hop: hop,
@@ -771,8 +796,10 @@ fn PlainReader.finish_record(edit self, index: Int, read: Span) {
   edit stream = @followed[index]
   stream.ahead.remove_range(0, used.size)
   (stream.last, stream.moved_at) = (record, @tick)
+  stream.comes_back = true
   (stream.passed, stream.cost) = (max(before.passed - grown, 0), 0)
-  stream.awaits_rest = record.size() <= (before.longest_record() else 0)
+  stream.awaits_rest = before.pattern is :strided(_)
+    and record.size() <= (before.longest_record() else 0)
     and 2 * (record.last - record.first) < @settings.max_window
   regained = min(before.passed, grown) + if grown >= before.passed { before.cost } else { 0 }
   @judge(index, used: used.size + regained, unused: 0)
@@ -866,6 +893,7 @@ fn PlainReader.start_stream(edit self, sighting: Sighting, read: Span) -> Bool {
     pattern,
     last: read,
     record_start: read.start,
+    comes_back: jump.abs() < read.size(),
     last_jump: jump,
     moved_at: @tick,
     judged_at: @tick,
