@@ -30,7 +30,9 @@ internal fn Lengths.longest(self) -> Size { @sizes.max() else never }
 fn Lengths.pays_off(self, length: Size, offset: Size, shift: Shift) -> Bool {
   guessed = ((offset + length - 1) >> shift) + 1
   var balance = 0
-  for size in @sizes {
+  for age, size in @sizes {
+    invariant -(age << 58) <= balance <= age << 58
+
     used = ((offset + min(size, length) - 1) >> shift) + 1
     if size > 0 { balance += 2 * used - guessed }
   }

@@ -73,11 +73,14 @@ internal fn Pattern.step_block(self, last: Span, shift: Shift) -> Int {
   }
 }
 
-// Whether a read is a step of a stride in bytes, and the block lies between it and the next record
-// in the file. A guess there was only too long, and is no sign that a record was skipped.
+// Whether a read is a step of a stride in bytes, and the block lies between it or the last and the
+// next record in the file. A guess there was only too long, and no record was skipped.
 internal fn Pattern.is_unread_end(self, last: Span, read: Span, block: Size, shift: Shift) -> Bool {
   :strided(jump) = self else return false
-  read.last_block < block < (read.start + max(jump, -jump)) >> shift
+  slot = max(jump, -jump)
+  is_after_read = read.last_block < block < (read.start + slot) >> shift
+  is_after_last = last.last_block < block < (last.start + slot) >> shift
+  (is_after_read or is_after_last)
     and fit_of_stride(jump, moved: read.start - last.start) is not :unrelated
 }
 

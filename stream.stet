@@ -443,6 +443,7 @@ internal fn Stream.finish_record(edit self, read: Span, now: Tick, edit buffers:
   proved require read.is_cut_by(@shift) and @holds_its_guesses(buffers) and @fit(read) is :rest
   claim @is_settled() and @has_let_go(buffers, old self, old buffers)
   claim @window.size >= min(old @window.size + (old self).guesses_used_by(read), @window.limit)
+  claim @has_finished(old self, read) and @has_just_moved(now) and @lead() <= (old self).lead()
 
   Header { passed, cost } = @header.take() else never
   record = Span.new(@last.start, read.end, @shift)
@@ -453,7 +454,7 @@ internal fn Stream.finish_record(edit self, read: Span, now: Tick, edit buffers:
   @comes_back = true
   @moved_at = now
   @lateness = proof_only(Lateness { times: 0 })
-  @judge(used + earned, unused: 0, now, edit buffers)
+  @judge(min(used + earned, @window.limit), unused: 0, now, edit buffers)
 
   // A record in more pieces may have one more each time. A scan from here goes to another stream
   // after that, and so does the far end of a record that's too long to guess.
@@ -462,6 +463,11 @@ internal fn Stream.finish_record(edit self, read: Span, now: Tick, edit buffers:
       and 2 * (record.last_block - record.first_block) < @window.limit {
     @header = Header { passed: max(passed - reached, 0) }
   }
+}
+
+// Whether its last step is the one that it was at, with this read as the rest.
+internal spec fn Stream.has_finished(self, was: Stream, read: Span) -> Bool {
+  read.goes_on_from(was.last) and @last.start == was.last.start and @last.end == read.end
 }
 
 // Lets go of the guesses that a read reaches, and counts those that it uses and those that it
@@ -475,7 +481,7 @@ inline fn Stream.pass_guesses(edit self, read: Span, edit buffers: Buffers) -> (
   }
 
   claim every guess in @ahead { @pattern.is_before(@pattern.far_block(read), guess.block) }
-  claim @has_let_go(buffers, old self, old buffers) and @lead() <= (old self).lead()
+  claim @has_let_go(buffers, old self, old buffers) and @lead() + result.0 <= (old self).lead()
 
   spec guesses = @ahead.items()
 

@@ -97,13 +97,18 @@ internal proof fn still_streams_shrink(
   claim tracker.streams[index].window.size << times <= tracker.max_window
 }
 
-// Whether a read is a step of this stream, which has a better claim to it than any other has.
+// Whether a read is a step of this stream, or the rest of one, and it has a better claim to it than
+// any other has.
 internal spec fn Tracker.gives_to(self, index: Int, read: Span) -> Bool {
   0 <= index < @streams.size
-    and @streams[index].fit(read) is :next | :further
+    and @is_step(@streams[index].fit(read), read)
     and every other, rival in @streams {
       other == index or rival.fit(read) is :unrelated or @outranks(@streams[index], rival, read)
     }
+}
+
+spec fn Tracker.is_step(self, fit: Fit, read: Span) -> Bool {
+  fit is :next | :further or (fit is :rest and not @rows.may_be_column(read.start))
 }
 
 spec fn Tracker.outranks(self, a: Stream, b: Stream, read: Span) -> Bool {
@@ -131,11 +136,13 @@ spec fn is_fair_step(stream: Stream, read: Span, window: Int) -> Bool {
   }
 }
 
-// Whether each stream is now at the read, or has been still for as long as it had before.
+// Whether each stream is now at the read, or a record that it finishes, or has been still for as
+// long as it had before.
 spec fn Tracker.has_only_moved_to(self, read: Span, before: Tracker) -> Bool {
   every index, stream in @streams {
     stream.last == read
       or (index < before.streams.size and stream.moved_at == before.streams[index].moved_at)
+      or (index < before.streams.size and stream.has_finished(before.streams[index], read))
   }
 }
 
@@ -409,6 +416,8 @@ fn Tracker.finish_record(edit self, index: Size, read: Span, edit buffers: Buffe
   proved require index < @streams.size and read.is_cut_by(@shift) and @is_sound(buffers)
   proved require @streams[index].fit(read) is :rest
   claim @is_sound(buffers) and has_no_new_pins(buffers, old buffers)
+  claim @streams.size == old @streams.size and @has_only_moved_to(read, old self)
+  claim is_fair_step((old @streams)[index], read, @streams[index].window.size)
 
   proof one_holds(@streams, buffers, index)
   @streams[index].finish_record(read, @now, edit buffers)
@@ -485,7 +494,7 @@ fn Tracker.best_fit(self, read: Span) -> (Size, Fit) {
   claim result.1 is :unrelated
     or (result.0 < @streams.size and result.1 == @streams[result.0].fit(read))
   claim every index in 0..@streams.size {
-    if @gives_to(index, read) { result.0 == index and result.1 is :next | :further }
+    if @gives_to(index, read) { result.0 == index and @is_step(result.1, read) }
   }
 
   prove every index, stream in @streams {
@@ -704,16 +713,16 @@ internal fn Tracker.add_guess(edit self, index: Size, buffer: Size, edit buffers
 // through. If they'd take all of the spare buffers, it's only the one where its last step ended.
 // It also returns how many buffers that leaves.
 internal fn Tracker.blocks_in_use(self, spare: Size) -> (List<Blocks>, Size) {
-  var open = List<(Tick, Blocks, Blocks)>()
-  for stream in @streams {
-    if stream.window.size == 0 { continue }
-    open.push((stream.moved_at, stream.blocks_in_use(@blocks_in_file), stream.place()))
+  var open = List<(Int, Size)>()
+  for index, stream in @streams {
+    if stream.window.size > 0 { open.push((@now - stream.moved_at, index)) }
   }
 
-  open.sort_by(entry => -entry.0)
+  open.sort()
   var runs = List<Blocks>(), left = spare
-  for (_, all, place) in open {
-    run = if all.size() < left { all } else { place }
+  for (_, index) in open {
+    all = @streams[index].blocks_in_use(@blocks_in_file)
+    run = if 0 < all.size() < left { all } else { @streams[index].place() }
     runs.push(run)
     left = max(left - run.size(), 0)
   }

@@ -154,11 +154,15 @@ fn Stream.length(self) -> Int {
   min(longest, (@window - 1) * @block_size + 1)
 }
 
-// The guesses that would have been used if this record had been longer.
+// The guesses that would have been used if this record or the last had been longer.
 fn Stream.unread_end(self, read: Span) -> List<Int> {
   :strided(jump) = @pattern else return []
   if (read.start - @last.start) % jump != 0 or (read.start - @last.start) / jump < 1 { return [] }
-  @ahead.filter(block => read.last < block < (read.start + jump.abs()) / @block_size)
+  @ahead.filter(
+    block => [@last, read].any(
+      record => record.last < block < (record.start + jump.abs()) / @block_size
+    )
+  )
 }
 
 // In bytes. A scan has none.
