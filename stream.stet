@@ -382,6 +382,11 @@ internal fn Stream.advance(
     @window.size >= old @window.size
   }
 
+  // But one that leaves out the next record halves it, if that record's start had been guessed.
+  claim if (old self).leaves_out_record(read) { @window.size <= old @window.size / 2 } by {
+    prove (old self).is_skipped_by(read)
+  }
+
   claim @is_settled() and @has_let_go(buffers, old self, old buffers)
   claim @last == read and @has_just_moved(now) and @lead() <= (old self).lead()
 
@@ -518,6 +523,15 @@ internal spec fn Stream.is_skipped_by(self, read: Span) -> Bool {
     @pattern.is_before(guess.block, @pattern.near_block(read))
       and not @pattern.is_unread_end(@last, read, guess.block, @shift)
   }
+}
+
+spec fn Stream.leaves_out_record(self, read: Span) -> Bool {
+  moved = read.start - @last.start
+  @pattern is :strided(jump)
+    and (if jump > 0 { moved >= 2 * jump } else { moved <= 2 * jump })
+    and any guess in @ahead {
+      guess.block == (@last.start + jump) >> @shift and not read.touches(guess.block)
+    }
 }
 
 internal spec fn Stream.guesses_used_by(self, read: Span) -> Int {
