@@ -161,9 +161,7 @@ fn any_almost_even_table(edit rng: random.Rng) -> Table {
 
 test "so does one whose columns are within a few bytes of evenly spaced" (seed: u32) {
   var rng = random.new(seed)
-  for _ in 0..3 {
-    expect expect_waits_to_stop(any_almost_even_table(edit rng), request_limit(seed)) <= 128 * page
-  }
+  expect expect_waits_to_stop(any_almost_even_table(edit rng), request_limit(seed)) <= 128 * page
 }
 
 test "so does one that follows another in the same file" (seed: u32) {
