@@ -1,8 +1,8 @@
 # Notes
 
 ## Open questions
-- Should `will_read` keep its blocks until they're read? I took it that it shouldn't, since a range that's never read would then take buffers from the streams for good. Once a block has arrived, it's reused in its turn like any other. So a caller that gets more than the spare buffers ahead of its reads pushes out what it asked for first.
-- May `will_read` take a buffer from a stream? I took it that it may not, since it's to leave the streams alone. So it sends nothing while they hold all of the guesses' half, as eight full windows do by default, even if they've stopped and aren't late yet.
+- How many records are "recent", and what's guessed when most of the longest would go unused? I took the last 16, and then the longest of those lengths that would be at least half used. More would mean fewer waits for rare long records, but a slower change when they get shorter.
+- Should rule 16 hold when a record has more blocks than `max_window`, or than a quarter of a stream's part of `buffers`? I took it that it needn't. A record has to stay in its buffers between its two reads, and README.md already says that a read larger than the window can keep waiting.
 
 ## Rules that must always hold
 Each holds for any `max_request`.

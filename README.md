@@ -93,7 +93,7 @@ A jump may be regular in bytes, or in whole blocks, as when you read one record 
 - Where the reads of different streams cross and can't be told apart, a read may be taken for the wrong stream's, and the guess that follows may be wrong. Long reads that overlap and differ in size look like such streams, and may be followed as several.
 
 ### Records
-You may read a record's header first, and then either the whole record or only the bytes after the header. The two count as one read, so a stride that stops waiting if you read each record at once also does that way, forward or backward. It takes a few more records to learn. Allow `buffers` of four times a record's blocks for each stream, since the record has to stay in its buffers between the two.
+You may read a record's header first, and then either the whole record or only the bytes after the header. The two count as one read, so a stride that stops waiting if you read each record at once also does that way, forward or backward. It takes a few more records to learn. Allow `buffers` of four times a record's blocks for each stream, since the record has to stay in its buffers between the two, and a `max_window` of at least a record's blocks.
 
 If a jump is regular in bytes, the records may differ in length. Each is guessed to be as long as the longest of the 16 before the stream's latest.
 - **The limit.** A length is passed over, for the next longest, if those 16 would have left more than half of its blocks unread. So rare long records wait, and the short ones aren't fetched at their length. With a steady mix of lengths, about half of what's guessed is used, or more.
@@ -157,25 +157,26 @@ bench/load.stet is the load that the package was tuned on, with a pause of 1 to 
 That machine's memory takes about 0.11 s for each GiB that's copied, which is most of what's left in the third and last. Besides the file, a reader needs its buffers (2 MiB by default, and less for a smaller file) and about 70 KiB.
 
 ## What's proved, and what's tested
-These are proved for any file, settings and series of calls. None of them says that a pattern is spotted, or that your reads stop waiting. The claims are on `Reader`, in readahead.stet, apart from those on what a request covers (`Fetcher.fetch`) and on holding back (`Stream`).
+These are proved for any file, settings and series of calls. None of them says that a pattern is spotted, or that your reads stop waiting. The claims are on `Reader`, in readahead.stet, apart from those on what a request covers (`Fetcher.fetch`) and on holding back and strides in bytes (`Stream`).
 
-A stream *moves* when it takes a read as its next step, or as a later one. Its age is counted in reads that go to another block, and not in time, so a pause never ages it.
+A stream *moves* when it takes a read as its next step, as a later one, or as the rest of a record whose header was its latest step. Its age is counted in reads that go to another block, and not in time, so a pause never ages it.
 - **Bytes.** A read gives exactly the file's bytes, as many as were asked for or as the file has left, and leaves the rest of `into` alone.
 - **Real requests go first.** Once a read has sent a guess, it sends no real request, and `pass_time` and `will_read` send only guesses. A guess never takes a buffer that's reserved for real requests. But a read can still wait behind a guess that was sent before it began.
 - **Requests.** No request covers more than `max_request` blocks, or a block that's in a buffer or on its way. It covers whole blocks, except at the end of the file. A real request has only blocks that the read lacks, and a guess has none of those.
 - **`will_read`.** It leaves the clock and the streams as they were, and changes no count but the requests and the bytes fetched, guessed and in vain. It sends only for blocks of its range. When it returns, every byte that its answer covers is in a buffer or on its way, and the range's next byte isn't. Those bytes may be pushed out before you read them, and they may push out others that you need.
 - **Holding back.** A stream is never in the state of holding back while over half of its window is empty. That it then gets its guesses is only tested.
 - **No panic, and no hang.** `Reader.new`, `read`, `will_read`, `pass_time`, `streams` and `close` never panic, unless memory runs out, and every loop ends. So a read always gets a buffer, and never waits on an idle disk. The buffers' memory is at most `buffers` × `block_size`, and its size never changes.
-- **Backing off.** Each time that a stream stays still for longer than its patience (over 256 reads of other blocks, by default), the most that its window can be is halved. A stream that moves past its nearest guess without reading it has its window at least halved. A stream never has more guesses than its window, or a window above `max_window`.
+- **Backing off.** Each time that a stream stays still for longer than its patience (over 256 reads of other blocks, by default), the most that its window can be is halved. A stream that moves past a guess without reading it has its window at least halved, unless the guess was for the unread end of a record. For a stride in bytes, a step that keeps to the jump never narrows the window, whatever its length, and one that leaves out the next record halves it, if the block where that starts was guessed and isn't read. Which guesses are an unread end is otherwise only tested, as is a backward scan's winning back what a header cost it. A stream never has more guesses than its window, or a window above `max_window`.
 - **Widening.** When a stream moves and skips no guess, its window gains at least a block for each guess that the read uses, up to `max_window`. When else a window widens is only tested.
 - **Sharing.** A stream is *starved* if it has no guess, though it has taken three steps and has room for one in its window and in the file. Between calls, while the disk has room, no stream that has been still for longer than a starved one has more than one guess. Which guess is given up, and that the starved stream gets its buffer, is only tested.
 - **Counts.** The bytes guessed are exactly those used, those in vain and those still unread in a buffer, and `close` counts the last as in vain. A read during which the clock moved is counted as a wait, with its time. A read is a wait avoided just when it isn't a wait and it adds to `bytes_used`. Counts stop at 2^56.
 
-The proofs stop short of these, which are only tested. REVIEWS.md has cases that the tests miss, in which tables and scans keep waiting.
+The proofs stop short of these, which are only tested. REVIEWS.md has cases that the tests miss, in which scans with few buffers keep waiting.
 - **Spotting patterns:** when a stream starts, which reads are moves, whether a read fits a pattern, and which blocks are guessed. The proofs above would hold for a reader that never guessed. Tests have each pattern alone, generated mixes of up to eight streams in separate parts of the file, and scans that follow other reading of the same blocks. Others draw a change of jump, in bytes or in blocks, and check that the reads stop waiting and end up as one stream. "What's spotted, and what isn't", above, has the limits.
-- **Tables.** Tests draw tables that fit the rule above, alone, after another table and among streams that have stopped. They check that no read waits after 100 rows, and for a table alone, that little is fetched in vain.
+- **Records.** Tests draw up to eight strides, and check that those that stop waiting also do with their headers read first. Others draw series of lengths, and check that the reads stop waiting if they fill half of the longest, and that in any case about half of what's guessed is used, or more.
+- **Tables.** Tests draw tables that fit the rule above, alone, after another table, among streams that have stopped and with columns that are almost evenly spaced. They check that no read waits after 100 rows, and for a table alone, that little is fetched in vain.
 - **Joining.** The proofs would hold for a reader that never joined its guesses. Tests draw scans, paces and disks, and check the average request. The drawn tests of jumps, tables and sharing run with joined requests and without, and another checks that jumps that stop waiting without them also do with them.
-- **How far `will_read` gets.** The proofs would hold for one that never sent anything. Tests check that it goes lowest first, joins neighbors, stops only where it has to, and pushes out neither the blocks that it answers for nor one that a stream is partway through. Others check that a second pass teaches the streams the same with it as without, and that drawn jumps and tables still stop waiting. The generated workloads below run with it and without.
+- **How far `will_read` gets.** The proofs would hold for one that never sent anything. Tests check that it goes lowest first, joins neighbors, stops only where it has to, and pushes out neither the blocks that it answers for nor one that a stream is partway through. Others check that a second pass teaches the streams the same with it as without, and that drawn jumps, tables and scans of overlapping reads still stop waiting. The generated workloads below run with it and without.
 - **A program that never calls `will_read`** is unaffected by it. The load in bench/ has to give the same bytes and counts as it did before there was such a call.
 - **The counts match the disk.** Generated workloads, with few buffers and a disk that answers out of order, work out the requests, the bytes fetched, guessed and used, and the waits, from the disk's log.
 - **The finer rules in NOTES.md,** such as trials, how many buffers the guesses give up, which stream gets the next guess and the order in which buffers are reused. On generated workloads, every request, count and stream is compared with those of a plain version, tests/plain.tests. That also shows that the shortcuts change no count.

@@ -1,4 +1,5 @@
 # Reviews
+Bugs 1, 2, 3, 5 and 7 have been mended since these were written. Bugs 4, 6 and 8 are still there.
 
 ## 2027-01-07, of e64be3d
 I found four bugs. All are about waits or time: no read gave a wrong byte, and no call panicked or hung on input in its range.
