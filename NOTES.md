@@ -1,9 +1,5 @@
 # Notes
 
-## Open questions
-- How many records are "recent", and what's guessed when most of the longest would go unused? I took the last 16, and then the longest of those lengths that would be at least half used. More would mean fewer waits for rare long records, but a slower change when they get shorter.
-- Should rule 16 hold when a record has more blocks than `max_window`, or than a quarter of a stream's part of `buffers`? I took it that it needn't. A record has to stay in its buffers between its two reads, and README.md already says that a read larger than the window can keep waiting.
-
 ## Rules that must always hold
 Each holds for any `max_request`.
 1. Every read gives me exactly the bytes in the file.
@@ -20,8 +16,7 @@ Each holds for any `max_request`.
 12. A stream never holds guesses back while over half of its window is empty.
 13. `will_read` never waits: the clock is the same after it as before.
 14. Every byte that `will_read` says is in a buffer or on its way is so when it returns.
-15. A program that never calls `will_read` gets the same requests, counts and streams as if there were no such call.
-16. A stride that stops waiting when I read each record at once also does when I read its header first, within the limits in README.md.
+15. A stride that stops waiting when I read each record at once also does when I read its header first, within the limits in README.md.
 
 ## Other rules that a user would notice
 Age is measured in *moves*, which are reads that go to another block than their stream was in. The numbers in brackets are for the default settings.
