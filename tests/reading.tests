@@ -1,4 +1,4 @@
-import readahead { DiskSettings, Reader, Settings, SimulatedDisk }
+import readahead { Counts, DiskSettings, Reader, Settings, SimulatedDisk }
 import ./helpers { block, file_of, read, read_slowly, reader_of, run_of, steady }
 
 test "every read of a small file gives its bytes, and leaves the rest of the caller's alone" {
@@ -80,6 +80,22 @@ test "a reader can be made from another's disk while guesses are under way" {
   var second = Reader.new(first.disk, settings)
   for number in [50, 2, 70, 3] { read(edit second, number * block, 4 * block) }
   read(edit first, 3 * block)
+}
+
+test "a reader made from a copy of a disk has its clock and log, and nothing else" {
+  var first = Reader.new(SimulatedDisk.new(file_of(128 << 20), DiskSettings { keeps_log: true }))
+  for at in [0, 4096] { read(edit first, at, 1) }
+  log = copy first.disk.log
+  expect first.disk.now == 2042us and log.size == 4
+
+  var second = Reader.new(first.disk)
+  expect second.disk.now == 2042us and second.disk.log == log
+  expect second.streams().is_empty() and second.counts == Counts {}
+
+  read(edit second, 8192, 1)
+  expect second.counts.time_waited == 1021us and second.counts.requests == 1
+  expect second.disk.log.size == 5 and second.disk.log[4].purpose is :real
+  expect first.disk.now == 2042us and first.disk.log == log
 }
 
 test "the bytes are right at the ends of the settings' ranges, and of the clock's" {

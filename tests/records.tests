@@ -80,6 +80,20 @@ test "long records that are rare wait, and the others aren't guessed to be as lo
   expect counts.bytes_in_vain <= counts.bytes_used
 }
 
+test "the guess follows records that get longer for a while, and the window stays full" {
+  sizes = List.filled_by(300, n => Size(if 100 <= n < 200 { 16_000 } else { 100 }))
+  var reader = reader_with(each(1, 16)), guessed_by_250 = 0
+  for n, record in records_of(65_536, sizes) {
+    if n == 250 { guessed_by_250 = reader.counts.bytes_guessed }
+    waits = read_records(edit reader, [record])
+    if n == 100 { expect waits == 1 }
+    if n >= 140 { expect waits == 0 }
+    if n >= 99 { expect reader.streams().map(stream => stream.window) == [32] }
+  }
+
+  expect reader.counts.bytes_guessed - guessed_by_250 == 50 * 4096
+}
+
 // At first they look like a scan that skips, or like a stride with twice the jump.
 test "a short record in the block where a long one ended is still a step" {
   (jump, first, series) = each(
