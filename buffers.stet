@@ -3,7 +3,7 @@
 
 part ring
 
-import ./history { Tick }
+import ./moves { Tick }
 import ./prefetcher { line_size }
 import ./slot_index { SlotIndex }
 import ./span { Blocks, Span }
@@ -118,10 +118,10 @@ internal proof fn counts_spare(buffers: Buffers) {
 
 // Empty buffers are taken in order, and no block has two. So a file with fewer blocks than there
 // are buffers never uses the rest, and they get no memory.
-internal fn Buffers.new(count: Size, block_size: Size, blocks_in_file: Size? = none) -> Buffers {
-  proved require min(count, blocks_in_file else count) * block_size <= 1 << 62
+internal fn Buffers.new(count: Size, block_size: Size, blocks_in_file: Size) -> Buffers {
+  proved require min(count, blocks_in_file) * block_size <= 1 << 62
   claim result.views.size == count and result.block_size == block_size
-  claim if blocks_in_file is some(blocks) { result.block_limit == blocks }
+  claim result.block_limit == blocks_in_file
   claim every id in 0..count {
     result.is_at(id, :empty) and result.pins[id] == 0 and result.unread[id] == 0
   }
@@ -135,7 +135,7 @@ internal fn Buffers.new(count: Size, block_size: Size, blocks_in_file: Size? = n
   spec ids = range_list(0, count)
   Buffers {
     block_size,
-    memory: List.filled(min(count, blocks_in_file else count) * block_size, u8(0)),
+    memory: List.filled(min(count, blocks_in_file) * block_size, u8(0)),
     by_block,
     ring_end: count,
     spare_count: count,
@@ -143,7 +143,7 @@ internal fn Buffers.new(count: Size, block_size: Size, blocks_in_file: Size? = n
     stored: proof_only(ids.map(_ => repeated_byte(0, 0))),
     unread: proof_only(ids.map(_ => Size(0))),
     pins: proof_only(ids.map(_ => Size(0))),
-    block_limit: proof_only(blocks_in_file else Size(count)),
+    block_limit: proof_only(blocks_in_file),
     order: proof_only(Order { used_at: ids.map(id => id + 1) + [0], latest: count }),
   }
 }

@@ -1,5 +1,5 @@
 test "a block can be found while it loads, and read once it has" {
-  var buffers = Buffers.new(2, 4)
+  var buffers = Buffers.new(2, 4, blocks_in_file: 10)
   id = buffers.start_loading(9)
   expect buffers.find(9) == id and buffers.find(0) is none and not buffers.is_ready(id)
   buffers.finish_loading(id, [1, 2, 3])
@@ -10,7 +10,8 @@ type Id = Int where 0 <= it < 4
 type Step = load | hold(Id) | release(Id) | touch(Id)
 
 test "the spare buffer that was used longest ago is the one reused" (steps: List<Step>) {
-  var buffers = Buffers.new(4, 1), oldest_first: List<Int> = [0, 1, 2, 3], holds = [0; 4]
+  var buffers = Buffers.new(4, 1, blocks_in_file: steps.size)
+  var oldest_first: List<Int> = [0, 1, 2, 3], holds = [0; 4]
   var blocks = [-1; 4]
   for number, step in steps {
     match step {
@@ -56,7 +57,7 @@ test "a small file gets only the memory that it can fill" {
 }
 
 test "a block is quiet from when it's read, until its time is up or its quiet is ended" {
-  var buffers = Buffers.new(2, 4)
+  var buffers = Buffers.new(2, 4, blocks_in_file: 10)
   for block in [7, 8] { buffers.finish_loading(buffers.start_loading(block), []) }
   expect buffers.touch_if_quiet(7, now: 0) is none
   _ = buffers.mark_read(0, quiet_until: 5)

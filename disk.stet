@@ -1,10 +1,9 @@
 // A slow disk that holds one file. Its time is simulated, so nothing ever sleeps, and a run repeats
 // exactly.
 import random
+import ./numbers { Positive, full_count, tally }
 import ./span { Blocks }
-import ./tally { full_count, tally }
 
-pub type Positive = Size where it >= 1
 pub type Delay = Duration where it >= 0s
 
 // A request takes the latency, plus a random part of the jitter, plus the time to move its bytes.

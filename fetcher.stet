@@ -5,12 +5,12 @@ part proofs/fetcher
 
 import ./buffers { Buffers, View, counts_spare, is_loading }
 import ./copying { copy_record }
-import ./disk { Positive, Purpose, SimulatedDisk, Transfer }
+import ./disk { Purpose, SimulatedDisk, Transfer }
+import ./numbers { Positive, full_count, tally }
 import ./prefetcher { Prefetcher, line_size }
 import ./readahead { BlockSize, Counts, Settings }
 import ./reserve { Reserve }
 import ./span { Blocks, Shift, Span }
-import ./tally { full_count, tally }
 import ./tracker { Tracker, only_spare_changed }
 
 internal type Fetcher {

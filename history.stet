@@ -1,22 +1,12 @@
 // Remembers recent reads, and looks among them for the start of a stream. The reads of a stream
 // needn't be next to each other here, which is how interleaved streams are told apart.
 import masks
-import ./disk { Positive }
-import ./pattern { Pattern, stride_in_blocks, stride_in_bytes }
+import ./moves { Move, Tick }
+import ./numbers { Positive, tally }
+import ./pattern { Pattern, Sighting, stride_in_blocks, stride_in_bytes }
 import ./ranges { Ranges }
-import ./span { Gap, Span }
-import ./tally { tally }
+import ./span { Span }
 import ./trail { Trail }
-
-// A tick is a read that moved to another block. Ticks are the clock by which things grow old, so
-// that a stream of tiny reads doesn't age the others any faster than one of whole blocks.
-internal type Tick = Size
-
-// A read seems to continue a pattern, across this gap. So did the `steps` reads before it, though
-// no stream took them.
-internal data Sighting { pattern: Pattern, steps: Size, gap: Gap }
-
-internal data Move { read: Span, tick: Tick }
 
 data Entry { read: Span, tick: Tick, sighting: Sighting?, is_step: Bool, has_stream: Bool }
 

@@ -1,5 +1,5 @@
 // The ways in which a stream moves through a file, and what each one predicts.
-import ./span { Distance, Shift, Span }
+import ./span { Distance, Gap, Shift, Span }
 
 // The distance in bytes from the start of one read to the start of the next.
 pub type Jump = Int where it != 0 and -(1 << 56) <= it <= 1 << 56
@@ -8,6 +8,10 @@ pub type Jump = Int where it != 0 and -(1 << 56) <= it <= 1 << 56
 // leave small gaps. A stride is judged in bytes, so it needn't be a multiple of the block size. A
 // paged stream is judged by the blocks that its reads start in, whatever their offsets there.
 internal type Pattern = forward | backward | strided(Jump) | paged(Jump)
+
+// A read seems to continue a pattern, across this gap. So did the `steps` reads before it, though
+// no stream took them.
+internal data Sighting { pattern: Pattern, steps: Size, gap: Gap }
 
 // The strides that lead from one read to the other, in bytes and in blocks.
 internal fn stride_in_bytes(from: Span, to: Span) -> Pattern? {

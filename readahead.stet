@@ -8,12 +8,12 @@ must terminate
 
 import ./disk
 import ./fetcher { Fetcher, has_guessed }
+import ./numbers { full_count, tally }
 import ./pattern
-import ./tally { full_count, tally }
 import ./tracker { still_streams_shrink }
 
 pub type Delay = disk.Delay
-pub type Positive = disk.Positive
+pub type Positive = numbers.Positive
 pub type SimulatedDisk = disk.SimulatedDisk
 pub type DiskSettings = disk.DiskSettings
 pub type Request = disk.Request

@@ -1,7 +1,7 @@
 // How many buffers the guesses have to leave spare, for real requests and for the blocks that the
 // caller is partway through. That's half of them, unless half turns out to be too few.
-import ./disk { Positive }
-import ./history { Tick }
+import ./moves { Tick }
+import ./numbers { Positive }
 
 // A reserve that has grown gives up a buffer this often, in case the need has passed.
 const ticks_to_shrink = 64

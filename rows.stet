@@ -1,10 +1,9 @@
 // Finds out whether the latest moves are the rows of a table. No stream can tell that alone, since
 // a row may look like a short scan, and its columns like a stride in bytes or in blocks. A stream
 // that goes by those looks keeps guessing wrong, and keeps the columns from getting their own.
-import ./history { Sighting }
-import ./pattern { stride_in_bytes }
+import ./numbers { tally }
+import ./pattern { Sighting, stride_in_bytes }
 import ./span { Distance, Span }
-import ./tally { tally }
 
 const max_columns = 8
 

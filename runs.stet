@@ -1,7 +1,7 @@
 // Finds out whether the reads that came between two others lead evenly from one to the other. If
 // those two were a stream's steps, its jump is only a multiple of the true one.
-import ./history { Move, Sighting }
-import ./pattern { Pattern, stride_in_blocks, stride_in_bytes }
+import ./moves { Move }
+import ./pattern { Pattern, Sighting, stride_in_blocks, stride_in_bytes }
 import ./span { Span }
 
 // The moves are in the order they were made, and may include some that have nothing to do with it.

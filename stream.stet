@@ -1,12 +1,11 @@
 // One run of reads that keeps to a pattern, and the blocks that have been guessed for it.
 import ./buffers { Buffers }
-import ./disk { Positive }
-import ./history { Move, Sighting, Tick }
 import ./lengths { Lengths }
-import ./pattern { Fit, Jump, Pattern, stride_in_blocks, stride_in_bytes }
+import ./moves { Move, Tick }
+import ./numbers { Positive, tally }
+import ./pattern { Fit, Jump, Pattern, Sighting, stride_in_blocks, stride_in_bytes }
 import ./rows { Column }
 import ./span { Blocks, Distance, Gap, Shift, Span }
-import ./tally { tally }
 import ./window { Window }
 
 // A stream that stops before this many steps was a false start.

@@ -31,12 +31,14 @@ test "a stream guesses along its pattern, and stays inside the file" {
     (Pattern.forward, 98, [99].list()),
   )
 
-  var buffers = Buffers.new(20, 4), stream = stream_at(pattern, from)
+  var buffers = Buffers.new(20, 4, blocks_in_file: 100), stream = stream_at(pattern, from)
   expect fill(edit stream, edit buffers).map(block => Int(block)) == expected
 }
 
 test "each guess that's used widens the window, up to its limit" {
-  var buffers = Buffers.new(20, 4), stream = stream_at(:forward, 0), sizes = List<Int>()
+  var buffers = Buffers.new(20, 4, blocks_in_file: 100)
+  var stream = stream_at(:forward, 0)
+  var sizes = List<Int>()
   for block in 1..=8 {
     _ = fill(edit stream, edit buffers)
     stream.advance(whole(block), block, edit buffers)
@@ -47,14 +49,14 @@ test "each guess that's used widens the window, up to its limit" {
 }
 
 test "a skip belongs to the stream only as far as it has guessed" {
-  var buffers = Buffers.new(20, 4), stream = stream_at(:forward, 0)
+  var buffers = Buffers.new(20, 4, blocks_in_file: 100), stream = stream_at(:forward, 0)
   expect stream.fit(whole(2)) == :unrelated
   _ = fill(edit stream, edit buffers)
   expect stream.fit(whole(2)) == :further and stream.fit(whole(3)) == :unrelated
 }
 
 test "a guess holds its buffer until it's reached or let go" {
-  var buffers = Buffers.new(20, 4), stream = stream_at(:forward, 0)
+  var buffers = Buffers.new(20, 4, blocks_in_file: 100), stream = stream_at(:forward, 0)
   _ = fill(edit stream, edit buffers)
   expect buffers.spare_count == 18
   stream.advance(whole(1), 1, edit buffers)

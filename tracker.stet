@@ -3,15 +3,15 @@
 part proofs/tracker
 
 import ./buffers { Buffers, has_no_new_pins, is_loading }
-import ./disk { Positive }
-import ./history { History, Sighting, Tick }
-import ./pattern { Fit, Pattern }
+import ./history { History }
+import ./moves { Tick }
+import ./numbers { Positive, tally }
+import ./pattern { Fit, Pattern, Sighting }
 import ./ranges { Ranges }
 import ./rows { Column, Rows }
 import ./runs { run_between }
 import ./span { Blocks, Shift, Span }
 import ./stream { Stream, fits_only_in_reach, trial_steps }
-import ./tally { tally }
 import ./tournament { Tournament }
 import ./window { Window }
 

@@ -2,7 +2,7 @@
 fn after_reading(starts: [Int], max_streams: Positive = 8) -> Tracker {
   var tracker =
     Tracker.new(max_streams, max_window: 8, patience: 100, shift: 2, blocks_in_file: 10_000)
-  var buffers = Buffers.new(starts.size, 4)
+  var buffers = Buffers.new(starts.size, 4, blocks_in_file: 10_000)
   for start in starts {
     _ = tracker.observe(Span.new(start, start + 1, 2), edit buffers)
     if buffers.find(start / 4) is none { _ = buffers.start_loading(start / 4) }
@@ -51,8 +51,8 @@ test "a stream that has stopped gives up its place" {
 }
 
 test "the stream with the fewest guesses gets the next" {
-  var tracker = after_reading(in_turn([(1000, 4), (9001, -4)], 2)), buffers = Buffers.new(8, 4)
-  var turns = List<Size>()
+  var tracker = after_reading(in_turn([(1000, 4), (9001, -4)], 2))
+  var buffers = Buffers.new(8, 4, blocks_in_file: 10_000), turns = List<Size>()
   while tracker.neediest() is some(index) {
     tracker.add_guess(index, buffers.start_loading(tracker.streams[index].next_block), edit buffers)
     turns.push(index)

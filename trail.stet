@@ -1,5 +1,5 @@
 // A ring of the places where recent reads were, and when, which can be searched by place.
-import ./history { Tick }
+import ./moves { Tick }
 import ./slot_index { SlotIndex }
 import ./span { Distance }
 
