@@ -11,13 +11,11 @@ internal fn Window.new(limit: Size) -> Window { Window { size: min(opening_size,
 internal fn Window.shut(limit: Size) -> Window { Window { size: 0, limit } }
 
 // Resizes the window by what became of some guesses. Each one that was used earns one more, so the
-// window doubles each time it's used up. But each one that went unused halves it.
+// window doubles each time it's used up. But each one that went unused halves it, however many
+// others were used.
 internal fn Window.judge(edit self, used: Size, unused: Size) {
   claim @limit == old @limit
   claim if unused == 0 { @size == min(old @size + used, @limit) } else { @size <= old @size / 2 }
-
-  // However many others were used, waste always costs an open window something.
-  claim if unused > 0 and old @size > 0 { @size < old @size }
 
   if unused == 0 { @size = min(@size + used, @limit) }
   for _ in 0..unused { @size /= 2 }
