@@ -21,6 +21,15 @@ fn Entry.followed_by(self, read: Span, pattern: Pattern) -> Sighting {
   Sighting { pattern, steps, gap: @read.gap_to(read) }
 }
 
+// The sighting for a read that carries on from this entry's, forward or backward.
+inline fn Entry.scan_to(self, read: Span) -> Sighting? {
+  for pattern in [Pattern.backward, Pattern.forward] {
+    if pattern.fit(@read, read) is :next { return @followed_by(read, pattern) }
+  }
+
+  none
+}
+
 // Whether it showed a pattern that could be of records, but there was no place for its stream.
 fn Entry.lacks_stream(self) -> Bool {
   not @has_stream and @sighting?.pattern is some(:backward | :strided(_))
@@ -65,21 +74,28 @@ internal fn History.remember(
   @bases.add(read.base, now)
 }
 
+// Visits the entries that have any of the blocks from `low` to `high`, in no particular order.
+inline fn History.each_touching(self, low: Int, high: Int, visit: fn(Entry)) {
+  proved require high < Int.max_value()
+
+  for index in @blocks.overlapping(low, high) {
+    invariant every slot: Size {
+      if _rest.has(slot) { slot < @entries.size }
+    }
+
+    decreases _rest.work_left()
+
+    visit(@entries[index])
+  }
+}
+
 // Whether any recent read that shares a block with this one passes the test. An old entry doesn't
 // count, or a second pass over blocks that are still buffered would go unnoticed.
 internal fn History.any_near(self, read: Span, now: Tick, test: pure fn(Span) -> Bool) -> Bool {
   var found = false
-  var near = @blocks.overlapping(read.first_block, read.last_block)
-  while near.next() is some(index) {
-    invariant every slot: Size {
-      if near.has(slot) { slot < @entries.size }
-    }
-
-    decreases ((1 << 56) - near.groups_done, near.found)
-
-    entry = @entries[index]
+  @each_touching(read.first_block, read.last_block, entry => {
     if test(entry.read) and now - entry.tick <= @capacity { found = true }
-  }
+  })
 
   found
 }
@@ -92,58 +108,34 @@ internal fn History.has_forgotten_since(self, tick: Tick) -> Bool {
 // The reads that came after a move, and start between it and another read, in no particular order.
 // Those that were a stream's steps may be left out.
 internal fn History.moves_between(self, from: Move, to: Span, with_steps: Bool) -> List<Move> {
+  (a, b) = (from.read.first_block, to.first_block)
   var moves = List<Move>()
-  var near = @blocks.overlapping(
-    min(from.read.first_block, to.first_block),
-    max(from.read.first_block, to.first_block),
-  )
-  while near.next() is some(index) {
-    invariant every slot: Size {
-      if near.has(slot) { slot < @entries.size }
-    }
-
-    decreases ((1 << 56) - near.groups_done, near.found)
-
-    Entry { read, tick, is_step, .. } = @entries[index]
-    if is_step and not with_steps { continue }
+  @each_touching(min(a, b), max(a, b), entry => {
+    Entry { read, tick, is_step, .. } = entry
+    if is_step and not with_steps { return }
     if tick > from.tick and read.is_between(from.read, to) { moves.push(Move { read, tick }) }
-  }
+  })
 
   moves
 }
 
-// Returns the pattern that this read would continue. A neighbor is better evidence than a stride,
-// since evenly spaced streams that take turns look like a stride too. One in bytes says more than
-// one in blocks.
+// Returns the pattern that this read would continue. The latest neighbor is better evidence than a
+// stride, since evenly spaced streams that take turns look like a stride too. One in bytes says
+// more than one in blocks.
 internal fn History.spot(self, read: Span) -> Sighting? {
-  (neighbor, is_rest) = @neighbor(read)
+  // Searching is much of the cost of a stray read, so one search serves both questions.
+  var is_rest = false, neighbor: Sighting? = none, latest = -1
+  @each_touching(read.first_block - 1, read.last_block + 1, entry => {
+    if entry.lacks_stream() and read.goes_on_from(entry.read) { is_rest = true }
+    if entry.tick >= latest and entry.scan_to(read) is some(scan) {
+      (neighbor, latest) = (scan, entry.tick)
+    }
+  })
+
+  // A header that went without a stream and its rest look like a scan, and a stream for that could
+  // take the next free place.
   if is_rest { return none }
   neighbor else @stride(read, in_blocks: false) else @stride(read, in_blocks: true)
-}
-
-// Looks for the latest read that this one carries on from. It also says whether this is the rest of
-// a record whose header went without a stream, since a new one could take the next free place.
-fn History.neighbor(self, read: Span) -> (Sighting?, Bool) {
-  var found: Sighting? = none, latest = -1
-  var near = @blocks.overlapping(read.first_block - 1, read.last_block + 1)
-  while near.next() is some(index) {
-    invariant every slot: Size {
-      if near.has(slot) { slot < @entries.size }
-    }
-
-    decreases ((1 << 56) - near.groups_done, near.found)
-
-    entry = @entries[index]
-    if entry.lacks_stream() and read.goes_on_from(entry.read) { return (none, true) }
-    if entry.tick < latest { continue }
-    for pattern in [Pattern.forward, Pattern.backward] {
-      if pattern.fit(entry.read, read) is :next {
-        (found, latest) = (entry.followed_by(read, pattern), entry.tick)
-      }
-    }
-  }
-
-  (found, false)
 }
 
 // Looks for earlier reads that are evenly spaced with this one. When several streams have the same

@@ -81,10 +81,10 @@ internal type Overlaps {
   ranges: read Ranges,
   low: Int,
   high: Int,
-  internal readonly groups_done: Size = 0,
+  groups_done: Size = 0,
 
   // A bit for each slot of the last of those groups that's still to come.
-  internal readonly found: u64 = 0,
+  found: u64 = 0,
 }
   claim @high < Int.max_value() and @groups_done <= @ranges.groups.size
   claim @found < 1 << group_size and (@found == 0 or @groups_done > 0)
@@ -98,10 +98,14 @@ internal spec fn Overlaps.has(self, slot: Int) -> Bool {
   }
 }
 
+// Each slot that's yielded lowers this, which is why a loop over them ends.
+internal spec fn Overlaps.work_left(self) -> Int {
+  (@ranges.groups.size - @groups_done) * (1 << group_size) + @found
+}
+
 pub Overlaps is Iterator {
   inline fn next(edit self) -> Size? {
-    claim @groups_done >= old @groups_done
-    claim result is none or @groups_done > old @groups_done or @found < old @found
+    claim result is none or 0 <= @work_left() < (old self).work_left()
     claim if result is some(slot) { (old self).has(slot) }
     claim every slot: Size { (old self).has(slot) == (@has(slot) or result == slot) }
     claim if result is none {

@@ -507,10 +507,9 @@ fn Tracker.best_fit(self, read: Span) -> (Size, Fit) {
 
   may_be_column = @rows.may_be_column(read.start)
   var best: (Size, Fit) = (0, :unrelated), best_rank = (0, -1)
-  var near = @reaches.overlapping(read.first_block, read.last_block)
-  while near.next() is some(index) {
+  for index in @reaches.overlapping(read.first_block, read.last_block) {
     invariant every slot: Size {
-      if near.has(slot) { slot < @streams.size }
+      if _rest.has(slot) { slot < @streams.size }
     }
 
     invariant if best.1 is :unrelated {
@@ -523,12 +522,12 @@ fn Tracker.best_fit(self, read: Span) -> (Size, Fit) {
     }
 
     invariant every other, rival in @streams {
-      near.has(other)
+      _rest.has(other)
         or rival.fit(read) is :unrelated
         or (best.1 is not :unrelated and not @outranks(rival, @streams[best.0], read))
     }
 
-    decreases ((1 << 56) - near.groups_done, near.found)
+    decreases _rest.work_left()
 
     fit = @streams[index].fit(read)
     if fit is :unrelated { continue }
