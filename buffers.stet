@@ -3,8 +3,8 @@
 
 part ring
 
+import ./cache_hints { line_size }
 import ./moves { Tick }
-import ./prefetcher { line_size }
 import ./slot_index { SlotIndex }
 import ./span { Blocks, Span }
 
@@ -323,7 +323,7 @@ internal fn Buffers.bytes(self, id: Size, from: Size, to: Size) -> [u8] {
 
 // When many streams take turns, a block has often left the processor's cache since it was stored.
 // This asks for the lines that a stream going forward will read next.
-internal fn Buffers.prefetch_after(self, id: Size, position: Size) {
+internal fn Buffers.hint_to_cache_after(self, id: Size, position: Size) {
   at = id *% @block_size +% position
   for line in 1..=4 { @memory.prefetch(at +% line *% line_size) }
 }

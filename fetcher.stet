@@ -4,10 +4,10 @@
 part proofs/fetcher
 
 import ./buffers { Buffers, View, counts_spare, is_loading }
+import ./cache_hints { CacheHints, line_size }
 import ./copying { copy_record }
 import ./disk { Purpose, SimulatedDisk, Transfer }
 import ./numbers { Positive, full_count, tally }
-import ./prefetcher { Prefetcher, line_size }
 import ./readahead { BlockSize, Counts, Settings }
 import ./reserve { Reserve }
 import ./span { Blocks, Shift, Span }
@@ -20,7 +20,7 @@ internal type Fetcher {
   internal readonly buffers: Buffers,
   internal readonly tracker: Tracker,
   reserve: Reserve,
-  prefetcher: Prefetcher,
+  cache_hints: CacheHints,
 
   // The blocks that the current read needs, and that haven't been sent to the disk yet.
   unsent: Deque<Size> = Deque(),
@@ -85,7 +85,7 @@ internal fn Fetcher.new(disk: SimulatedDisk, settings: Settings) -> Fetcher {
       blocks,
     ),
     reserve,
-    prefetcher: Prefetcher.new(settings.block_size),
+    cache_hints: CacheHints.new(settings.block_size),
   }
 }
 
@@ -117,12 +117,12 @@ internal inline fn Fetcher.read(
     prove at == (at >> @shift) * @block_size + from
     prove is_block(@buffers.stored[id], disk.contents, at >> @shift, @block_size)
     copy_record(edit into, @buffers.bytes(id, from, from + size))
-    if size >= line_size { @buffers.prefetch_after(id, from + size) }
+    if size >= line_size { @buffers.hint_to_cache_after(id, from + size) }
   } else {
     @read_span(edit disk, edit counts, Span.new(at, at + size, @shift), edit into)
   }
 
-  @prefetch(disk)
+  @hint_to_cache(disk)
 }
 
 // Sends guesses for a part of the file that has at least one byte. Returns how many of its bytes
@@ -215,9 +215,9 @@ fn Fetcher.read_span(
   claim (old @tracker).is_fair(span, @tracker.windows())
   claim counts.tell_of_a_read(old counts, waited: disk.now - old disk.now)
 
-  @prefetch(disk)
+  @hint_to_cache(disk)
   outcome = @tracker.observe(span, edit @buffers)
-  @prefetch(disk)
+  @hint_to_cache(disk)
   has_moved = outcome is not :stayed | :finished
   quiet_until = @tracker.quiet_until(span, outcome)
   used_before = counts.bytes_used
@@ -423,7 +423,7 @@ fn Fetcher.deliver(
     @buffers.bytes(id, from - base, to - base),
   )
   counts.bytes_used += @buffers.mark_read(id, quiet_until)
-  @prefetch(disk)
+  @hint_to_cache(disk)
 }
 
 // Guesses are never queued. Each is chosen when the disk has room for it, so none can be stale, or
@@ -569,7 +569,7 @@ fn Fetcher.guess_for(
   }
 
   proof counts_spare(@buffers)
-  @prefetch(disk)
+  @hint_to_cache(disk)
 }
 
 // Sends a stream's next guesses in one request, or has it hold them back for a larger one.
@@ -680,7 +680,7 @@ inline fn Fetcher.give_buffer(
   id = @buffers.start_loading(block)
   proof only_spare_changed(@tracker.streams, old @buffers, @buffers, id)
   offset = block << @shift
-  @prefetcher.add(from: offset, to: id << @shift)
+  @cache_hints.add(from: offset, to: id << @shift)
 
   // Once the count of guessed bytes is full, the counts of what became of them stop too.
   size = min(@block_size, disk.contents.size - offset)
@@ -735,12 +735,12 @@ inline fn Fetcher.store(edit self, disk: SimulatedDisk, transfer: Transfer, bloc
   is_awaited = @buffers.is_awaited(id)
   from = (block << @shift) - transfer.offset
   @buffers.finish_loading(id, disk.bytes_of(transfer)[from..].first_items(@block_size))
-  @prefetcher.end_one()
-  @prefetch(disk)
+  @cache_hints.end_one()
+  @hint_to_cache(disk)
   if is_awaited { id } else { none }
 }
 
 // Called between all the pieces of work, so that memory is kept busy during each.
-inline fn Fetcher.prefetch(edit self, disk: SimulatedDisk) {
-  @prefetcher.step(disk.contents, @buffers.memory)
+inline fn Fetcher.hint_to_cache(edit self, disk: SimulatedDisk) {
+  @cache_hints.step(disk.contents, @buffers.memory)
 }

@@ -1,6 +1,8 @@
+// Hints for the processor's cache, which have nothing to do with the guesses or the disk.
+//
 // Copying a block from the file to its buffer mostly waits for memory. So while a transfer is under
 // way, this asks the processor to load both ends, a few lines at a time between other work.
-// It only gives hints, which can't change a result.
+// A hint can't change a result.
 
 internal const line_size = 64
 const piece_size = 8 * line_size
@@ -10,7 +12,7 @@ const max_jobs = 16
 
 data Job { from: Size = 0, to: Size = 0 }
 
-internal type Prefetcher {
+internal type CacheHints {
   block_size: Size,
   jobs: [Job; max_jobs] = [Job {}; max_jobs],  // A ring, in the order they were sent.
 
@@ -21,9 +23,9 @@ internal type Prefetcher {
   position: Size = 0,  // Inside the current job's block.
 }
 
-internal fn Prefetcher.new(block_size: Size) -> Prefetcher { Prefetcher { block_size } }
+internal fn CacheHints.new(block_size: Size) -> CacheHints { CacheHints { block_size } }
 
-internal fn Prefetcher.add(edit self, from: Size, to: Size) {
+internal fn CacheHints.add(edit self, from: Size, to: Size) {
   // Most of the hints for a smaller block would be for lines that it doesn't use.
   if @block_size < piece_size { return }
   @jobs[@added & (max_jobs - 1)] = Job { from, to }
@@ -31,14 +33,14 @@ internal fn Prefetcher.add(edit self, from: Size, to: Size) {
 }
 
 // Blocks mostly arrive in the order they were sent, so this gives up on the oldest.
-internal fn Prefetcher.end_one(edit self) {
+internal fn CacheHints.end_one(edit self) {
   if @ended == @added { return }
   if @current == @ended { (@current, @position) = (@current +% 1, 0) }
   @ended +%= 1
 }
 
 // Asking for much more at once would stall the processor until the first lines had arrived.
-internal inline fn Prefetcher.step(edit self, file: [u8], memory: [u8]) {
+internal inline fn CacheHints.step(edit self, file: [u8], memory: [u8]) {
   if @current == @added { return }
   job = @jobs[@current & (max_jobs - 1)]
   from = job.from + @position
