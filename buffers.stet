@@ -4,7 +4,7 @@
 part ring
 
 import ./cache_hints { line_size }
-import ./moves { Tick }
+import ./moves { MoveCount }
 import ./slot_index { SlotIndex }
 import ./span { Blocks, Span }
 
@@ -20,7 +20,7 @@ data Buffer {
   holds: Int = 0,
   unread: Size = 0,  // The block's size, if it was guessed and hasn't been read.
 
-  // Up to this tick, a read that stays inside the block would tell the tracker nothing.
+  // Up to this move, a read that stays inside the block would tell the tracker nothing.
   quiet_until: Int = not_quiet,
 
   // The spare buffers are linked in a ring.
@@ -256,7 +256,7 @@ internal fn Buffers.mark_announced(edit self, blocks: Blocks) {
 
 // If the block is quiet, this notes that its buffer was just used, and returns it. Only a buffer
 // that has been read can be quiet.
-internal inline fn Buffers.touch_if_quiet(edit self, block: Size, now: Tick) -> Size? {
+internal inline fn Buffers.touch_if_quiet(edit self, block: Size, now: MoveCount) -> Size? {
   claim if result is some(id) {
     @is_at(id, :ready) and @views[id].block == block and @unread[id] == 0
   }

@@ -1,14 +1,14 @@
 // Remembers recent reads, and looks among them for the start of a stream. The reads of a stream
 // needn't be next to each other here, which is how interleaved streams are told apart.
 import masks
-import ./moves { Move, Tick }
+import ./moves { Move, MoveCount }
 import ./numbers { Positive, tally }
 import ./pattern { Pattern, Sighting, stride_in_blocks, stride_in_bytes }
 import ./ranges { Ranges }
 import ./span { Span }
 import ./trail { Trail }
 
-data Entry { read: Span, tick: Tick, sighting: Sighting?, is_step: Bool, has_stream: Bool }
+data Entry { read: Span, made_at: MoveCount, sighting: Sighting?, is_step: Bool, has_stream: Bool }
 
 // The sighting for a read that follows this entry's by the pattern.
 fn Entry.followed_by(self, read: Span, pattern: Pattern) -> Sighting {
@@ -58,7 +58,7 @@ internal fn History.new(capacity: Positive) -> History {
 internal fn History.remember(
   edit self,
   read: Span,
-  now: Tick,
+  now: MoveCount,
   sighting: Sighting? = none,
   is_step: Bool = false,
   has_stream: Bool = false,
@@ -66,7 +66,7 @@ internal fn History.remember(
   claim @capacity == old @capacity
 
   slot = @next_slot
-  entry = Entry { read, tick: now, sighting, is_step, has_stream }
+  entry = Entry { read, made_at: now, sighting, is_step, has_stream }
   if slot == @entries.size { @entries.push(entry) } else { @entries[slot] = entry }
   @blocks.set(slot, read.first_block, read.last_block)
   @next_slot = if slot + 1 < @capacity { slot + 1 } else { 0 }
@@ -91,18 +91,23 @@ inline fn History.each_touching(self, low: Int, high: Int, visit: fn(Entry)) {
 
 // Whether any recent read that shares a block with this one passes the test. An old entry doesn't
 // count, or a second pass over blocks that are still buffered would go unnoticed.
-internal fn History.any_near(self, read: Span, now: Tick, test: pure fn(Span) -> Bool) -> Bool {
+internal fn History.any_near(
+  self,
+  read: Span,
+  now: MoveCount,
+  test: pure fn(Span) -> Bool,
+) -> Bool {
   var found = false
   @each_touching(read.first_block, read.last_block, entry => {
-    if test(entry.read) and now - entry.tick <= @capacity { found = true }
+    if test(entry.read) and now - entry.made_at <= @capacity { found = true }
   })
 
   found
 }
 
-// Whether it may have forgotten a read that came after this tick.
-internal fn History.has_forgotten_since(self, tick: Tick) -> Bool {
-  @next_slot < @entries.size and @entries[@next_slot].tick > tick
+// Whether it may have forgotten a read that came after this move.
+internal fn History.has_forgotten_since(self, move: MoveCount) -> Bool {
+  @next_slot < @entries.size and @entries[@next_slot].made_at > move
 }
 
 // The reads that came after a move, and start between it and another read, in no particular order.
@@ -111,9 +116,11 @@ internal fn History.moves_between(self, from: Move, to: Span, with_steps: Bool) 
   (a, b) = (from.read.first_block, to.first_block)
   var moves = List<Move>()
   @each_touching(min(a, b), max(a, b), entry => {
-    Entry { read, tick, is_step, .. } = entry
+    Entry { read, made_at, is_step, .. } = entry
     if is_step and not with_steps { return }
-    if tick > from.tick and read.is_between(from.read, to) { moves.push(Move { read, tick }) }
+    if made_at > from.made_at and read.is_between(from.read, to) {
+      moves.push(Move { read, made_at })
+    }
   })
 
   moves
@@ -127,8 +134,8 @@ internal fn History.spot(self, read: Span) -> Sighting? {
   var is_rest = false, neighbor: Sighting? = none, latest = -1
   @each_touching(read.first_block - 1, read.last_block + 1, entry => {
     if entry.lacks_stream() and read.goes_on_from(entry.read) { is_rest = true }
-    if entry.tick >= latest and entry.scan_to(read) is some(scan) {
-      (neighbor, latest) = (scan, entry.tick)
+    if entry.made_at >= latest and entry.scan_to(read) is some(scan) {
+      (neighbor, latest) = (scan, entry.made_at)
     }
   })
 
@@ -155,7 +162,7 @@ inline fn History.stride(self, read: Span, in_blocks: Bool) -> Sighting? {
       hopefuls = masks.clear_first_set_bit(hopefuls)
       from = place_of(entry.read, in_blocks)
       jump = place_of(read, in_blocks) - from
-      earlier = trail.reads_before(from, entry.tick, jump)
+      earlier = trail.reads_before(from, entry.made_at, jump)
       rank = (earlier, -jump.abs())
       if earlier == 0 or entry.read.covers(read) or rank <= best_rank { continue }
       stride = if in_blocks {

@@ -3,7 +3,7 @@ fn byte_at(start: Size) -> Span { Span.new(start, start + 1, 2) }
 
 fn history_of(starts: [Size], capacity: Positive = 8) -> History {
   var history = History.new(capacity)
-  for tick, start in starts { history.remember(byte_at(start), tick) }
+  for made_at, start in starts { history.remember(byte_at(start), made_at) }
   history
 }
 
@@ -50,7 +50,7 @@ test "the oldest reads are forgotten, but stay on the trail for twice as long" {
   expect (history.spot(byte_at(174)) is not none) == is_spotted
 }
 
-fn is_repeat(history: History, start: Size, now: Tick) -> Bool {
+fn is_repeat(history: History, start: Size, now: MoveCount) -> Bool {
   history.any_near(byte_at(start), now, earlier => earlier.covers(byte_at(start)))
 }
 
@@ -62,10 +62,10 @@ test "a read of the same block is a repeat only for a while" {
 
 test "sightings of one pattern add up" {
   var history = History.new(8), steps = List<Size>()
-  for tick, start in [100, 104, 108, 112, 200, 196, 192] {
+  for made_at, start in [100, 104, 108, 112, 200, 196, 192] {
     sighting = history.spot(byte_at(start))
     if sighting is some(seen) { steps.push(seen.steps) }
-    history.remember(byte_at(start), tick, sighting)
+    history.remember(byte_at(start), made_at, sighting)
   }
 
   expect steps == [0, 1, 2, 0, 1]

@@ -1,4 +1,4 @@
-// The ways in which a stream moves through a file, and what each one predicts.
+// The ways in which a stream goes through a file, and what each one predicts.
 import ./span { Distance, Gap, Shift, Span }
 
 // The distance in bytes from the start of one read to the start of the next.
@@ -39,17 +39,17 @@ internal fn Pattern.fit(self, last: Span, read: Span) -> Fit {
     :forward => if read.first_block <= last.last_block + 1 { :next } else { :further }
     :backward if read.last_block > last.last_block => :unrelated
     :backward => if read.last_block >= last.first_block - 1 { :next } else { :further }
-    :strided(jump) => fit_of_stride(jump, moved: read.start - last.start)
-    :paged(jump) => fit_of_stride(jump, moved: read.base - last.base)
+    :strided(jump) => fit_of_stride(jump, distance: read.start - last.start)
+    :paged(jump) => fit_of_stride(jump, distance: read.base - last.base)
   }
 }
 
-fn fit_of_stride(jump: Jump, moved: Distance) -> Fit {
-  if moved == jump { return :next }
-  if moved % jump == 0 and moved / jump > 1 { :further } else { :unrelated }
+fn fit_of_stride(jump: Jump, distance: Distance) -> Fit {
+  if distance == jump { return :next }
+  if distance % jump == 0 and distance / jump > 1 { :further } else { :unrelated }
 }
 
-// Whether the stream moves toward the end of the file.
+// Whether the stream goes toward the end of the file.
 internal fn Pattern.rises(self) -> Bool {
   match self {
     :forward => true
@@ -85,7 +85,7 @@ internal fn Pattern.is_unread_end(self, last: Span, read: Span, block: Size, shi
   is_after_read = read.last_block < block < (read.start + slot) >> shift
   is_after_last = last.last_block < block < (last.start + slot) >> shift
   (is_after_read or is_after_last)
-    and fit_of_stride(jump, moved: read.start - last.start) is not :unrelated
+    and fit_of_stride(jump, distance: read.start - last.start) is not :unrelated
 }
 
 // Whether the stream comes to block a before block b.

@@ -1,5 +1,5 @@
 // Reads a file on a simulated disk through a fixed set of buffers. It picks out the streams that
-// move forward, backward or by a regular jump, and fetches ahead of each one.
+// go forward, backward or by a regular jump, and fetches ahead of each one.
 
 pub module
 
@@ -105,7 +105,7 @@ pub unique type Reader {
       and @fetcher.largest_request() == (old @fetcher).largest_request()
   }
 
-// How many reads have gone to another block than their stream was in.
+// How many reads have been moves, as moves.stet defines them.
 spec fn Reader.moves(self) -> Int { @fetcher.tracker.now }
 
 // A stream can't sit on its guesses. Each time that it stays still for longer than the patience,
@@ -114,7 +114,7 @@ pub proof fn still_streams_back_off(reader: Reader, index: Size, times: Size) {
   spec tracker = reader.fetcher.tracker
 
   require index < tracker.streams.size
-  require reader.moves() - tracker.streams[index].moved_at >= times * (tracker.patience + 1)
+  require reader.moves() - tracker.streams[index].advanced_at >= times * (tracker.patience + 1)
 
   claim tracker.streams[index].lead() <= tracker.streams[index].window.size
   claim tracker.streams[index].window.size << times <= tracker.max_window

@@ -1,10 +1,10 @@
 // How many buffers the guesses have to leave spare, for real requests and for the blocks that the
 // caller is partway through. That's half of them, unless half turns out to be too few.
-import ./moves { Tick }
+import ./moves { MoveCount }
 import ./numbers { Positive }
 
 // A reserve that has grown gives up a buffer this often, in case the need has passed.
-const ticks_to_shrink = 64
+const moves_to_shrink = 64
 
 // It also gives one up for this many guesses that are used, in case growing hasn't helped. With
 // fewer, guesses would keep pushing out the blocks of streams that really need the room.
@@ -33,7 +33,7 @@ internal fn Reserve.note_used_guesses(edit self, count: Size) {
   @uses = uses % uses_to_shrink
 }
 
-// Runs once in every tick.
-internal fn Reserve.age(edit self, now: Tick) {
-  if now % ticks_to_shrink == 0 and @size > @least { @size -= 1 }
+// Called once for every move.
+internal fn Reserve.age(edit self, now: MoveCount) {
+  if now % moves_to_shrink == 0 and @size > @least { @size -= 1 }
 }

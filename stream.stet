@@ -1,7 +1,7 @@
 // One run of reads that keeps to a pattern, and the blocks that have been guessed for it.
 import ./buffers { Buffers }
 import ./lengths { Lengths }
-import ./moves { Move, Tick }
+import ./moves { Move, MoveCount }
 import ./numbers { Positive, tally }
 import ./pattern { Fit, Jump, Pattern, Sighting, stride_in_blocks, stride_in_bytes }
 import ./rows { Column }
@@ -27,10 +27,10 @@ internal type Stream {
   last_gap: Gap,      // From the read before the last.
   repeats: Size = 0,  // How many steps in a row have had the same jump in bytes as the one before.
   slides: Size = 0,   // How many have had the same size too.
-  internal readonly moved_at: Tick,
+  internal readonly advanced_at: MoveCount,
   internal readonly steps: Size,  // How many reads have followed the one that first showed it.
   internal readonly window: Window,
-  internal readonly judged_at: Tick,  // When its window was last judged.
+  internal readonly judged_at: MoveCount,  // When its window was last judged.
 
   // Whether its last step passed over a read that was halfway along it, which may have been chance.
   internal readonly is_suspect: Bool = false,
@@ -63,7 +63,7 @@ internal type Stream {
   // Whether it's going without more guesses until it next changes, so as to make a larger request.
   internal readonly is_holding_back: Bool = false,
 
-  // For proofs, how often it has been late since it last moved.
+  // For proofs, how often it has been late since it last advanced.
   internal readonly lateness: ProofOnly<Lateness> = proof_only(Lateness { times: 0 }),
 }
   claim @last.is_cut_by(@shift)
@@ -105,8 +105,8 @@ internal spec fn Stream.is_settled(self) -> Bool {
   @ahead.size <= @window.size and @pattern.is_before(@frontier(), @next_block)
 }
 
-internal spec fn Stream.has_just_moved(self, now: Int) -> Bool {
-  @moved_at == now and @judged_at == now and @lateness.times == 0
+internal spec fn Stream.has_just_advanced(self, now: Int) -> Bool {
+  @advanced_at == now and @judged_at == now and @lateness.times == 0
 }
 
 // Whether the buffers have lost just the holds that this stream has let go of.
@@ -126,7 +126,7 @@ internal spec fn Stream.has_let_go(
 internal fn Stream.new(
   sighting: Sighting,
   read: Span,
-  now: Tick,
+  now: MoveCount,
   window: Window,
   shift: Shift,
 ) -> Stream {
@@ -135,14 +135,14 @@ internal fn Stream.new(
     and result.lead() == 0
     and result.window == window
     and result.shift == shift
-  claim result.has_just_moved(now) and result.last == read
+  claim result.has_just_advanced(now) and result.last == read
 
   Sighting { pattern, steps, gap } = sighting
   var stream = Stream {
     pattern,
     last: read,
     last_gap: gap,
-    moved_at: now,
+    advanced_at: now,
     steps,
     judged_at: now,
     window,
@@ -199,14 +199,14 @@ internal fn Stream.keeps_to(self, column: Column) -> Bool {
   }
 }
 
-internal fn Stream.last_move(self) -> Move { Move { read: @last, tick: @moved_at } }
+internal fn Stream.last_move(self) -> Move { Move { read: @last, made_at: @advanced_at } }
 
 // How many blocks have been guessed and not reached.
 internal fn Stream.lead(self) -> Size { @ahead.size }
 
 // Whether it has been still for longer than the other, and wouldn't be giving up its only guess.
 internal fn Stream.can_spare_for(self, other: Stream) -> Bool {
-  @moved_at < other.moved_at and @lead() >= 2
+  @advanced_at < other.advanced_at and @lead() >= 2
 }
 
 // A read that skips ahead belongs to the stream only if it lands among the guesses, or shows a new
@@ -255,10 +255,10 @@ internal fn Stream.watches_for(self, read: Span) -> Bool { @is_rest(read) or @hi
 // Whether a read that needs no other block looks like a short record of its own. That's a fraction
 // of the jump on if the stream has only seen the long ones.
 internal fn Stream.hides_record(self, read: Span) -> Bool {
-  moved = read.start - @last.start
+  distance = read.start - @last.start
   read.trails(@last) and match @pattern {
-    :strided(jump) => 1 << @shift <= moved <= jump and jump % moved == 0
-    :paged(jump) => moved == jump
+    :strided(jump) => 1 << @shift <= distance <= jump and jump % distance == 0
+    :paged(jump) => distance == jump
     else => @is_watchful() and read.start >= @last.end
   }
 }
@@ -333,7 +333,7 @@ internal fn Stream.blocks_in_use(self, blocks_in_file: Size) -> Blocks {
 
 internal fn Stream.step_block(self) -> Int { @pattern.step_block(@last, @shift) }
 
-// Called when a read of its blocks may be news, as it is once the stream moves on or is replaced.
+// Called when a read of its blocks may be news, as it is once the stream advances or is replaced.
 internal fn Stream.end_quiet(self, edit buffers: Buffers) {
   for block in @last.first_block..=@last.end >> @shift { buffers.end_quiet(block) }
 }
@@ -360,12 +360,12 @@ internal proof fn fits_only_in_reach(stream: Stream, read: Span) {
   claim stream.reach().0 <= read.last_block and read.first_block <= stream.reach().1
 }
 
-// Moves on to a read that fits as the next step or a further one. `run` is the steps by which
+// Goes on to a read that fits as the next step or a further one. `run` is the steps by which
 // other reads led there, if they did.
 internal fn Stream.advance(
   edit self,
   read: Span,
-  now: Tick,
+  now: MoveCount,
   edit buffers: Buffers,
   run: Sighting? = none,
 ) {
@@ -387,7 +387,7 @@ internal fn Stream.advance(
   }
 
   claim @is_settled() and @has_let_go(buffers, old self, old buffers)
-  claim @last == read and @has_just_moved(now) and @lead() <= (old self).lead()
+  claim @last == read and @has_just_advanced(now) and @lead() <= (old self).lead()
 
   (lead, window) = (@lead(), @window.size)
   (used, unused) = @pass_guesses(read, edit buffers)
@@ -420,7 +420,7 @@ internal fn Stream.advance(
   @note_record(read)
   @last = read
   @last_gap = gap
-  @moved_at = now
+  @advanced_at = now
   @steps = tally(@steps)
   @lateness = proof_only(Lateness { times: 0 })
   @judge(used, unused, now, edit buffers)
@@ -443,11 +443,11 @@ inline fn Stream.note_record(edit self, read: Span) {
 
 // Takes a read as the rest of its last step, which was only a header. That's no step of its own, so
 // the stream ends up much as if the record had been read at once.
-internal fn Stream.finish_record(edit self, read: Span, now: Tick, edit buffers: Buffers) {
+internal fn Stream.finish_record(edit self, read: Span, now: MoveCount, edit buffers: Buffers) {
   proved require read.is_cut_by(@shift) and @holds_its_guesses(buffers) and @fit(read) is :rest
   claim @is_settled() and @has_let_go(buffers, old self, old buffers)
   claim @window.size >= min(old @window.size + (old self).guesses_used_by(read), @window.limit)
-  claim @has_finished(old self, read) and @has_just_moved(now) and @lead() <= (old self).lead()
+  claim @has_finished(old self, read) and @has_just_advanced(now) and @lead() <= (old self).lead()
 
   Header { passed, cost } = @header.take() else never
   record = Span.new(@last.start, read.end, @shift)
@@ -456,7 +456,7 @@ internal fn Stream.finish_record(edit self, read: Span, now: Tick, edit buffers:
   (used, _) = @pass_guesses(record, edit buffers)
   @last = record
   @comes_back = true
-  @moved_at = now
+  @advanced_at = now
   @lateness = proof_only(Lateness { times: 0 })
   @judge(min(used + earned, @window.limit), unused: 0, now, edit buffers)
 
@@ -525,9 +525,9 @@ internal spec fn Stream.is_skipped_by(self, read: Span) -> Bool {
 }
 
 spec fn Stream.leaves_out_record(self, read: Span) -> Bool {
-  moved = read.start - @last.start
+  distance = read.start - @last.start
   @pattern is :strided(jump)
-    and (if jump > 0 { moved >= 2 * jump } else { moved <= 2 * jump })
+    and (if jump > 0 { distance >= 2 * jump } else { distance <= 2 * jump })
     and any guess in @ahead {
       guess.block == (@last.start + jump) >> @shift and not read.touches(guess.block)
     }
@@ -538,7 +538,7 @@ internal spec fn Stream.guesses_used_by(self, read: Span) -> Int {
 }
 
 // Called when the stream has left its guesses unused for too long.
-internal fn Stream.expire(edit self, now: Tick, edit buffers: Buffers) {
+internal fn Stream.expire(edit self, now: MoveCount, edit buffers: Buffers) {
   proved require @holds_its_guesses(buffers)
   claim @window.size <= old @window.size / 2 and @is_settled()
   claim @judged_at == now and @lateness.times == old @lateness.times + 1
@@ -548,7 +548,7 @@ internal fn Stream.expire(edit self, now: Tick, edit buffers: Buffers) {
   @judge(used: 0, unused: 1, now, edit buffers)
 }
 
-fn Stream.judge(edit self, used: Size, unused: Size, now: Tick, edit buffers: Buffers) {
+fn Stream.judge(edit self, used: Size, unused: Size, now: MoveCount, edit buffers: Buffers) {
   proved require @holds_its_guesses(buffers)
   claim if unused > 0 {
     @window.size <= old @window.size / 2

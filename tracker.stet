@@ -4,7 +4,7 @@ part proofs/tracker
 
 import ./buffers { Buffers, has_no_new_pins, is_loading }
 import ./history { History }
-import ./moves { Tick }
+import ./moves { MoveCount }
 import ./numbers { Positive, tally }
 import ./pattern { Fit, Pattern, Sighting }
 import ./ranges { Ranges }
@@ -49,16 +49,16 @@ internal type Tracker {
   reaches: Ranges = Ranges.new(),
   needs: Tournament,
 
-  // No stream is late, or turns out to be a false start, before this tick.
+  // No stream is late, or turns out to be a false start, before this move.
   alarm: Int = never_due,
 
-  // How many ticks a stream may leave its guesses unused before its window is halved.
+  // How many moves a stream may leave its guesses unused before its window is halved.
   internal readonly patience: Size,
-  internal readonly now: Tick = 0,
+  internal readonly now: MoveCount = 0,
   doubt: Size = 0,
 
   // The latest move that no stream took, though it was within the reach of one.
-  crossed_at: Tick = 0,
+  crossed_at: MoveCount = 0,
 
   // The stream that took the latest move, if a read inside that one's blocks could be news to it.
   watched: Size? = none,
@@ -93,7 +93,7 @@ internal proof fn still_streams_shrink(
   times: Size,
 ) {
   require tracker.is_sound(buffers) and index < tracker.streams.size
-  require tracker.now - tracker.streams[index].moved_at >= times * (tracker.patience + 1)
+  require tracker.now - tracker.streams[index].advanced_at >= times * (tracker.patience + 1)
   claim tracker.streams[index].window.size << times <= tracker.max_window
 }
 
@@ -115,7 +115,7 @@ spec fn Tracker.outranks(self, a: Stream, b: Stream, read: Span) -> Bool {
   may_be_column = @rows.may_be_column(read.start)
   ours = a.strength_of(a.fit(read), may_be_column)
   theirs = b.strength_of(b.fit(read), may_be_column)
-  if ours == theirs { a.moved_at > b.moved_at } else { ours > theirs }
+  if ours == theirs { a.advanced_at > b.advanced_at } else { ours > theirs }
 }
 
 internal spec fn Tracker.windows(self) -> [Size] { @streams.map(stream => stream.window.size) }
@@ -138,10 +138,10 @@ spec fn is_fair_step(stream: Stream, read: Span, window: Int) -> Bool {
 
 // Whether each stream is now at the read, or a record that it finishes, or has been still for as
 // long as it had before.
-spec fn Tracker.has_only_moved_to(self, read: Span, before: Tracker) -> Bool {
+spec fn Tracker.has_only_advanced_to(self, read: Span, before: Tracker) -> Bool {
   every index, stream in @streams {
     stream.last == read
-      or (index < before.streams.size and stream.moved_at == before.streams[index].moved_at)
+      or (index < before.streams.size and stream.advanced_at == before.streams[index].advanced_at)
       or (index < before.streams.size and stream.has_finished(before.streams[index], read))
   }
 }
@@ -154,7 +154,7 @@ spec fn Tracker.goes_without(self, stream: Stream) -> Bool {
 internal spec fn Tracker.starves_none(self) -> Bool {
   every stream in @streams {
     if stream.steps >= 3 and @goes_without(stream) {
-      every other in @streams { other.moved_at >= stream.moved_at or other.lead() < 2 }
+      every other in @streams { other.advanced_at >= stream.advanced_at or other.lead() < 2 }
     }
   }
 }
@@ -168,9 +168,9 @@ spec fn Tracker.any_goes_without(self) -> Bool {
   any stream in @streams { @goes_without(stream) }
 }
 
-// A limit on how many more guesses can be made, held back or given up, until a stream moves. While
-// any goes without, a stream either gets its first guesses or gives up a spare. After that, windows
-// only fill.
+// A limit on how many more guesses can be made, held back or given up, until a stream advances.
+// While any goes without, a stream either gets its first guesses or gives up a spare. After that,
+// windows only fill.
 internal spec fn Tracker.changes_left(self) -> Int {
   claim result >= 0
 
@@ -214,7 +214,7 @@ internal inline fn Tracker.watches_for(self, start: Size, end: Size) -> Bool {
     or (@watched is some(index) and @streams[index].watches_for(Span.new(start, end, @shift)))
 }
 
-// The last tick at which a read inside one of this one's blocks will stay, unless the tracker ends
+// The last move at which a read inside one of this one's blocks will stay, unless the tracker ends
 // that block's quiet, or watches for the read.
 internal fn Tracker.quiet_until(self, read: Span, outcome: Outcome) -> Int {
   is_resting_place = outcome is :stepped and not read.is_long() and @watched is none
@@ -225,7 +225,7 @@ internal fn Tracker.quiet_until(self, read: Span, outcome: Outcome) -> Int {
 internal fn Tracker.observe(edit self, read: Span, edit buffers: Buffers) -> Outcome {
   proved require @is_sound(buffers) and read.is_cut_by(@shift)
   claim @is_sound(buffers) and has_no_new_pins(buffers, old buffers)
-  claim (old self).is_fair(read, @windows()) and @has_only_moved_to(read, old self)
+  claim (old self).is_fair(read, @windows()) and @has_only_advanced_to(read, old self)
   claim @now == if result is :stayed | :finished { old @now } else { tally(old @now) }
   claim if result is :stayed { identical(@streams, old @streams) }
 
@@ -236,7 +236,7 @@ internal fn Tracker.observe(edit self, read: Span, edit buffers: Buffers) -> Out
     and @any_recent(read, earlier => earlier.covers(read))
     and not @streams.any(stream => stream.hides_record(read))
   would_stay = fit is :same_place | :rest or (is_repeat and buffers.has_all_of(read))
-  has_one_stream = fit is :next | :further and @streams[index].moved_at == @now
+  has_one_stream = fit is :next | :further and @streams[index].advanced_at == @now
   column = if not would_stay or @rows.may_be_column(read.start) {
     @rows.add(read, has_one_stream)
   } else {
@@ -283,7 +283,7 @@ fn Tracker.age_streams(edit self, edit buffers: Buffers) {
     and @streams.size == old @streams.size
 
   claim every index, was in old @streams {
-    @streams[index].last == was.last and @streams[index].moved_at == was.moved_at
+    @streams[index].last == was.last and @streams[index].advanced_at == was.advanced_at
   }
 
   // Each stream that's late is halved, and no other.
@@ -319,7 +319,7 @@ inline fn Tracker.expire(edit self, index: Size, edit buffers: Buffers) {
   claim @differs_only_at(old self, index) and @is_indexed(index) and @has_shrunk(@streams[index])
   claim hold_their_guesses(@streams, buffers) and has_no_new_pins(buffers, old buffers)
   claim @streams[index].judged_at == @now and @streams[index].last == (old @streams)[index].last
-  claim @streams[index].moved_at == (old @streams)[index].moved_at
+  claim @streams[index].advanced_at == (old @streams)[index].advanced_at
   claim @streams[index].window.size <= (old @streams)[index].window.size / 2
 
   @streams[index].expire(@now, edit buffers)
@@ -338,7 +338,7 @@ fn Tracker.late_at(self, stream: Stream) -> Int {
 
 // When a stream that stays still is taken to have stopped during its trial.
 fn Tracker.false_start_at(self, stream: Stream) -> Int {
-  if stream.steps < trial_steps { stream.moved_at + @history.capacity } else { never_due }
+  if stream.steps < trial_steps { stream.advanced_at + @history.capacity } else { never_due }
 }
 
 // This only brings the alarm forward. One that goes off early costs just a look at each stream.
@@ -387,17 +387,17 @@ fn Tracker.follow(
   proved require index < @streams.size and read.is_cut_by(@shift) and @is_sound_until_now(buffers)
   claim @is_sound_until_now(buffers) and has_no_new_pins(buffers, old buffers)
   claim @streams.size == old @streams.size and @streams[index].judged_at == @now
-  claim @has_only_moved_to(read, old self)
+  claim @has_only_advanced_to(read, old self)
   claim is_fair_step((old @streams)[index], read, @streams[index].window.size)
 
   run = @better_steps(@streams[index], fit, read, column)
   proof one_holds(@streams, buffers, index)
   edit stream = @streams[index]
   is_out_of_sight =
-    @history.has_forgotten_since(stream.moved_at) and stream.pattern is :strided(_) | :paged(_)
+    @history.has_forgotten_since(stream.advanced_at) and stream.pattern is :strided(_) | :paged(_)
 
   // The window is shut, but a guess made at the last step would have been used in time.
-  deserves_window = stream.window.size == 0 and @now - stream.moved_at <= @patience
+  deserves_window = stream.window.size == 0 and @now - stream.advanced_at <= @patience
   stream.end_quiet(edit buffers)
   stream.advance(read, @now, edit buffers, run)
   if deserves_window and stream.steps >= trial_steps { stream.reopen() }
@@ -416,7 +416,7 @@ fn Tracker.finish_record(edit self, index: Size, read: Span, edit buffers: Buffe
   proved require index < @streams.size and read.is_cut_by(@shift) and @is_sound(buffers)
   proved require @streams[index].fit(read) is :rest
   claim @is_sound(buffers) and has_no_new_pins(buffers, old buffers)
-  claim @streams.size == old @streams.size and @has_only_moved_to(read, old self)
+  claim @streams.size == old @streams.size and @has_only_advanced_to(read, old self)
   claim is_fair_step((old @streams)[index], read, @streams[index].window.size)
 
   proof one_holds(@streams, buffers, index)
@@ -438,7 +438,7 @@ inline fn Tracker.better_steps(
   }
 
   // All of the way to a stream's next step is within its reach.
-  may_have_run = fit is :further or @crossed_at > stream.moved_at or is_time_to_compare(stream)
+  may_have_run = fit is :further or @crossed_at > stream.advanced_at or is_time_to_compare(stream)
   if may_have_run { @run_from(stream, read) } else { none }
 }
 
@@ -450,14 +450,14 @@ fn Tracker.run_from(self, stream: Stream, read: Span) -> Sighting? {
   var moves = @history.moves_between(stream.last_move(), read, with_steps)
   if with_steps {
     for other in @streams {
-      if other.moved_at > stream.moved_at and other.last.is_between(stream.last, read) {
+      if other.advanced_at > stream.advanced_at and other.last.is_between(stream.last, read) {
         moves.push(other.last_move())
       }
     }
   }
 
   if moves.is_empty() { return none }
-  moves.sort_by(move => move.tick)
+  moves.sort_by(move => move.made_at)
 
   // A stride in bytes isn't given up for one in blocks that wouldn't last, or would guess too
   // little.
@@ -473,11 +473,12 @@ fn is_time_to_compare(stream: Stream) -> Bool {
 
 fn Tracker.note_step(edit self, index: Size, edit buffers: Buffers) {
   proved require index < @streams.size and hold_their_guesses(@streams, buffers)
-  proved require @streams[index].has_just_moved(@now)
+  proved require @streams[index].has_just_advanced(@now)
   proved require every other in 0..@streams.size { other == index or @is_up_to_date(other) }
   claim @is_sound_until_now(buffers)
 
-  // This stream moved last, so it would win a read there from a stream that's staying in the block.
+  // This stream advanced last, so it would win a read there from a stream that's staying in the
+  // block.
   buffers.end_quiet(@streams[index].step_block())
   is_watchful = @streams[index].is_watchful()
   if is_watchful or @streams[index].pattern is :backward { @streams[index].end_quiet(edit buffers) }
@@ -486,7 +487,7 @@ fn Tracker.note_step(edit self, index: Size, edit buffers: Buffers) {
   @set_alarm(index)
 }
 
-// Finds the stream that the read fits most strongly. Of several, the one that moved last wins.
+// Finds the stream that the read fits most strongly. Of several, the one that advanced last wins.
 // Otherwise a stream that has stopped, or one with a multiple of the true stride, would take reads
 // from the stream that they belong to.
 fn Tracker.best_fit(self, read: Span) -> (Size, Fit) {
@@ -518,7 +519,10 @@ fn Tracker.best_fit(self, read: Span) -> (Size, Fit) {
       best.0 < @streams.size
         and best.1 == @streams[best.0].fit(read)
         and best_rank
-          == (@streams[best.0].strength_of(best.1, may_be_column), Int(@streams[best.0].moved_at))
+          == (
+            @streams[best.0].strength_of(best.1, may_be_column),
+            Int(@streams[best.0].advanced_at),
+          )
     }
 
     invariant every other, rival in @streams {
@@ -531,7 +535,7 @@ fn Tracker.best_fit(self, read: Span) -> (Size, Fit) {
 
     fit = @streams[index].fit(read)
     if fit is :unrelated { continue }
-    rank = (@streams[index].strength_of(fit, may_be_column), Int(@streams[index].moved_at))
+    rank = (@streams[index].strength_of(fit, may_be_column), Int(@streams[index].advanced_at))
     if rank > best_rank { (best, best_rank) = ((index, fit), rank) }
   }
 
@@ -542,7 +546,7 @@ fn Tracker.best_fit(self, read: Span) -> (Size, Fit) {
 fn Tracker.start_stream(edit self, sighting: Sighting, read: Span, edit buffers: Buffers) -> Bool {
   proved require read.is_cut_by(@shift) and @is_sound_until_now(buffers)
   claim @is_sound_until_now(buffers) and has_no_new_pins(buffers, old buffers)
-  claim @streams.size >= old @streams.size and @has_only_moved_to(read, old self)
+  claim @streams.size >= old @streams.size and @has_only_advanced_to(read, old self)
 
   // Among scattered reads, three in evenly spaced blocks are common. And guesses in blocks don't
   // save a read that runs over from waiting, so it's given time to turn out to be a table's column.
@@ -571,14 +575,14 @@ fn Tracker.start_stream(edit self, sighting: Sighting, read: Span, edit buffers:
 }
 
 // Finds the stream that has been still the longest, among those that a new one may replace. One
-// that's moving keeps its place, or too many streams would push each other out before any paid off.
-// But if it's still on trial, it gives way to one that has passed.
+// that's advancing keeps its place, or too many streams would push each other out before any paid
+// off. But if it's still on trial, it gives way to one that has passed.
 fn Tracker.place_to_take(self, has_passed: Bool) -> Size? {
   claim if result is some(index) { index < @streams.size }
 
   var found: Size? = none, longest = -1
   for index, stream in @streams {
-    still_for = @now - stream.moved_at
+    still_for = @now - stream.advanced_at
     gives_way = still_for > @history.capacity or (has_passed and stream.steps < trial_steps)
     if gives_way and still_for > longest { (found, longest) = (index, still_for) }
   }
@@ -617,7 +621,7 @@ spec fn Tracker.asks_for_guess(self, index: Int) -> Bool {
   @wants_guess(index) and not @streams[index].is_holding_back
 }
 
-// The stream gets no more guesses until it moves, is late or gives one up. Its share is kept for
+// The stream gets no more guesses until it advances, is late or gives one up. Its share is kept for
 // it.
 internal fn Tracker.hold_back(edit self, index: Size, _buffers: Buffers) {
   proved require @is_sound(_buffers) and @is_next(index)
@@ -714,7 +718,7 @@ internal fn Tracker.add_guess(edit self, index: Size, buffer: Size, edit buffers
 internal fn Tracker.blocks_in_use(self, spare: Size) -> (List<Blocks>, Size) {
   var open = List<(Int, Size)>()
   for index, stream in @streams {
-    if stream.window.size > 0 { open.push((@now - stream.moved_at, index)) }
+    if stream.window.size > 0 { open.push((@now - stream.advanced_at, index)) }
   }
 
   open.sort()
@@ -764,9 +768,9 @@ internal fn Tracker.give_way(edit self, edit buffers: Buffers) -> Size? {
   }
 
   // Any stream that would give way to another starved one would give way to this.
-  starved = try @streams.find_max_by(stream => (@is_starved(stream), stream.moved_at))
-  moved_at = @streams[starved].moved_at
-  giver = try @streams.find_max_by(stream => (stream.moved_at < moved_at, stream.lead()))
+  starved = try @streams.find_max_by(stream => (@is_starved(stream), stream.advanced_at))
+  advanced_at = @streams[starved].advanced_at
+  giver = try @streams.find_max_by(stream => (stream.advanced_at < advanced_at, stream.lead()))
   if not (@is_starved(@streams[starved]) and @streams[giver].can_spare_for(@streams[starved])) {
     @may_have_spare_guess = @streams.any(stream => stream.lead() >= 2)
     return none

@@ -16,26 +16,26 @@ fn in_turn(streams: [(Int, Int)], rounds: Size) -> List<Int> {
   List.filled_by(rounds, round => round).flat_map(round => streams.map(s => s.0 + round * s.1))
 }
 
-// The patterns of the streams that have taken a step in the last few ticks.
-fn moving(tracker: Tracker, ticks: Size) -> List<Pattern> {
+// The patterns of the streams that have taken a step in the last few moves.
+fn advancing(tracker: Tracker, moves: Size) -> List<Pattern> {
   tracker.streams
-    .filter(stream => stream.steps > 0 and tracker.now - stream.moved_at < ticks)
+    .filter(stream => stream.steps > 0 and tracker.now - stream.advanced_at < moves)
     .map(stream => stream.pattern)
 }
 
 test "interleaved streams are told apart" {
   tracker = after_reading(in_turn([(1000, 4), (9001, -4), (20_000, 37), (77_777, -101)], 4))
-  expect moving(tracker, 4) == [:forward, :backward, :strided(37), :strided(-101)]
+  expect advancing(tracker, 4) == [:forward, :backward, :strided(37), :strided(-101)]
 }
 
 test "evenly spaced streams each get their own pattern" {
   (jump, pattern) = each((4, Pattern.forward), (-4, Pattern.backward), (40, Pattern.strided(40)))
   count = each(2..=8)
   tracker = after_reading(in_turn(List.filled_by(count, i => (10_000 * (i + 1), jump)), 10))
-  expect moving(tracker, count) == List.filled(count, pattern)
+  expect advancing(tracker, count) == List.filled(count, pattern)
 }
 
-test "reads that stay in a block are one tick, and no stream" {
+test "reads that stay in a block are one move, and no stream" {
   tracker = after_reading([100, 101, 102, 103, 100])
   expect tracker.now == 1 and tracker.streams.is_empty()
 }
@@ -47,7 +47,7 @@ test "with too many streams, those that have a place keep it" {
 
 test "a stream that has stopped gives up its place" {
   tracker = after_reading(in_turn([(1000, 4)], 10) + in_turn([(9000, -4)], 10), max_streams: 1)
-  expect moving(tracker, 1) == [:backward]
+  expect advancing(tracker, 1) == [:backward]
 }
 
 test "the stream with the fewest guesses gets the next" {

@@ -1,43 +1,48 @@
 // A ring of the places where recent reads were, and when, which can be searched by place.
-import ./moves { Tick }
+import ./moves { MoveCount }
 import ./slot_index { SlotIndex }
 import ./span { Distance }
 
-internal type Trail { ticks: SlotIndex<Tick>, next_slot: Size = 0, is_full: Bool = false }
-  claim @next_slot < @ticks.size()
-  claim every slot in 0..@ticks.size() { @ticks.has(slot) == (@is_full or slot < @next_slot) }
-  claim every slot in 0..@ticks.size() {
-    0 <= @ticks.key_of(slot) <= 1 << 56 or not @ticks.has(slot)
+internal type Trail { moves: SlotIndex<MoveCount>, next_slot: Size = 0, is_full: Bool = false }
+  claim @next_slot < @moves.size()
+  claim every slot in 0..@moves.size() { @moves.has(slot) == (@is_full or slot < @next_slot) }
+  claim every slot in 0..@moves.size() {
+    0 <= @moves.key_of(slot) <= 1 << 56 or not @moves.has(slot)
   }
 
 internal fn Trail.new(length: Int) -> Trail {
   proved require 0 < length <= 1 << 57
 
   // Each search for a stride looks up many absent places, so few of the chains may be in use.
-  Trail { ticks: SlotIndex.new(length, chains: 8 * length, _ => Tick(0)) }
+  Trail { moves: SlotIndex.new(length, chains: 8 * length, _ => MoveCount(0)) }
 }
 
-internal fn Trail.add(edit self, place: Size, now: Tick) {
+internal fn Trail.add(edit self, place: Size, now: MoveCount) {
   slot = @next_slot
-  if @is_full { @ticks.remove(slot) }
-  @ticks.add(slot, place)
-  @ticks.at(slot) = now
+  if @is_full { @moves.remove(slot) }
+  @moves.add(slot, place)
+  @moves.at(slot) = now
   @next_slot = slot + 1
-  if @next_slot == @ticks.size() { (@next_slot, @is_full) = (0, true) }
+  if @next_slot == @moves.size() { (@next_slot, @is_full) = (0, true) }
 }
 
 // If this is false, no read was there.
-internal fn Trail.may_have(self, place: Int) -> Bool { @ticks.may_have(place) }
+internal fn Trail.may_have(self, place: Int) -> Bool { @moves.may_have(place) }
 
 // Counts the reads that led up to one by steps of this jump.
-internal fn Trail.reads_before(self, last_place: Size, last_tick: Tick, jump: Distance) -> Int {
-  var count = 0, place: Int = last_place, tick = last_tick
-  while @ticks.find(place - jump) is some(slot) and @ticks.at(slot) < tick {
-    decreases tick
+internal fn Trail.reads_before(
+  self,
+  last_place: Size,
+  last_made_at: MoveCount,
+  jump: Distance,
+) -> Int {
+  var count = 0, place: Int = last_place, made_at = last_made_at
+  while @moves.find(place - jump) is some(slot) and @moves.at(slot) < made_at {
+    decreases made_at
 
     count += 1
     place -= jump
-    tick = @ticks.at(slot)
+    made_at = @moves.at(slot)
   }
 
   count

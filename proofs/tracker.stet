@@ -22,7 +22,7 @@ spec fn Tracker.has_shrunk(self, stream: Stream) -> Bool {
   times = stream.lateness.times
   stream.window.size == 0
     or (times >= 0
-      and stream.judged_at - stream.moved_at <= times * (@patience + 1)
+      and stream.judged_at - stream.advanced_at <= times * (@patience + 1)
       and stream.window.size << times <= @max_window)
 }
 
@@ -30,7 +30,7 @@ spec fn Tracker.is_up_to_date(self, index: Int) -> Bool {
   @is_indexed(index) and @is_watched(index) and @now <= @late_at(@streams[index])
 }
 
-// Like is_sound, except that a stream may have become late in this very tick.
+// Like is_sound, except that a stream may have become late at this very move.
 spec fn Tracker.is_sound_until_now(self, buffers: Buffers) -> Bool {
   hold_their_guesses(@streams, buffers)
     and every index in 0..@streams.size { @is_up_to_date(index) }

@@ -21,8 +21,9 @@ fn Span.place(self, in_blocks: Bool) -> Int {
 }
 
 fn fit_of(pattern: Pattern, last: Span, read: Span) -> Fit {
-  moved = read.start - last.start
-  is_record = pattern == :strided(moved) and read.first > last.first and read.size() < last.size()
+  distance = read.start - last.start
+  is_record =
+    pattern == :strided(distance) and read.first > last.first and read.size() < last.size()
   if last.covers(read) and not is_record { return :same_place }
 
   match pattern {
@@ -30,8 +31,12 @@ fn fit_of(pattern: Pattern, last: Span, read: Span) -> Fit {
     :forward => if read.first <= last.last + 1 { :next } else { :further }
     :backward if read.last > last.last => :unrelated
     :backward => if read.last >= last.first - 1 { :next } else { :further }
-    :strided(jump) if moved == jump => :next
-    :strided(jump) => if moved % jump == 0 and moved / jump > 1 { :further } else { :unrelated }
+    :strided(jump) if distance == jump => :next
+    :strided(jump) => if distance % jump == 0 and distance / jump > 1 {
+      :further
+    } else {
+      :unrelated
+    }
     :paged(hop) if read.first - last.first == hop => :next
     :paged(hop) => {
       blocks = read.first - last.first
@@ -63,7 +68,7 @@ type Stream {
   record_jump: Int = 0,
   has_skipped: Bool = false,
   comes_back: Bool = false,
-  moved_at: Int,
+  advanced_at: Int,
   judged_at: Int,
   steps: Int,
   window: Int,
@@ -186,9 +191,9 @@ fn Stream.hides(self, read: Span) -> Bool {
 
   if @pattern is :forward { return @may_be_of_records() and read.start >= @last.end }
 
-  moved = read.start - @last.start
-  if @pattern is :paged(_) { return moved == @jump() }
-  moved >= @block_size and @jump() > 0 and @jump() % moved == 0
+  distance = read.start - @last.start
+  if @pattern is :paged(_) { return distance == @jump() }
+  distance >= @block_size and @jump() > 0 and @jump() % distance == 0
 }
 
 fn Stream.takes_as_rest(self, read: Span) -> Bool {
@@ -256,7 +261,7 @@ fn Stream.keeps_to(self, column: Column, read: Span) -> Bool {
 
 data Entry {
   read: Span,
-  tick: Int,
+  made_at: Int,
   sighting: Sighting?,
   is_step: Bool = false,
   has_stream: Bool = true,
@@ -294,7 +299,7 @@ pub type PlainReader {
   awaited: List<Int> = [],
   followed: List<Stream> = [],
   history: List<Entry> = [],  // Every read that was ever remembered.
-  tick: Int = 0,
+  move_count: Int = 0,
 
   // Every move, after some that stand for those before the first.
   moves: List<Span> = List.filled(8, Span { start: 0, end: 1, first: 0, last: 0 }),
@@ -352,8 +357,8 @@ pub fn PlainReader.read(edit self, at: Int, size: Int) -> Int {
   is_reread = span.first == span.last
     and at != @expected
     and not (@watched is some(i) and (@followed[i].hides(span) or @followed[i].takes_as_rest(span)))
-    and @buffers.any(buffer => buffer.block == span.first and buffer.read_at == @tick)
-  tick = @tick
+    and @buffers.any(buffer => buffer.block == span.first and buffer.read_at == @move_count)
+  move_count = @move_count
   (is_news, is_back) = if is_reread { (false, true) } else { @observe(span) }
   used_before = @counts.bytes_used
   for block in span.first..=span.last {
@@ -364,7 +369,7 @@ pub fn PlainReader.read(edit self, at: Int, size: Int) -> Int {
     }
   }
 
-  if @tick > tick and @tick % 64 == 0 { @shrink_reserve() }
+  if @move_count > move_count and @move_count % 64 == 0 { @shrink_reserve() }
   if is_back and not @unsent.is_empty() {
     @reserve = min(@reserve + 1, @settings.buffers)
     if @followed.find_max_by(stream => stream.ahead.size) is some(index) {
@@ -396,7 +401,7 @@ pub fn PlainReader.will_read(edit self, at: Int, size: Int) -> Int {
   var in_use = List<Int>()
   for stream in @followed
       .filter(stream => stream.window > 0)
-      .sorted_by(stream => -stream.moved_at) {
+      .sorted_by(stream => -stream.advanced_at) {
     blocks = stream.blocks_in_use().filter(block => block * block_size < @file_size)
     fits = in_use.size + blocks.size < @spare()
     in_use = (if fits { blocks } else { [stream.far(stream.last)].list() }) + in_use
@@ -460,9 +465,9 @@ fn PlainReader.receive(edit self) {
 }
 
 fn PlainReader.deliver(edit self, block: Int) {
-  tick = @tick
+  move_count = @move_count
   edit buffer = @touch(block)
-  buffer.read_at = tick
+  buffer.read_at = move_count
   buffer.is_announced = false
   unread = replace(edit buffer.unread, 0)
   @counts.bytes_used += unread
@@ -512,10 +517,10 @@ fn PlainReader.feed_streams(edit self) {
   while @transfers.size < @timing.depth {
     starved = @wanting()
         .filter(i => @followed[i].steps >= 3 and @followed[i].ahead.is_empty())
-        .max_by(i => @followed[i].moved_at)
+        .max_by(i => @followed[i].advanced_at)
       else return
     giver = @places()
-        .filter(i => @followed[i].moved_at < @followed[starved].moved_at)
+        .filter(i => @followed[i].advanced_at < @followed[starved].advanced_at)
         .filter(i => @followed[i].ahead.size >= 2)
         .max_by(i => @followed[i].ahead.size)
       else return
@@ -605,10 +610,10 @@ fn PlainReader.patience(self) -> Int { max(@settings.buffers.ceil_div(2), @memor
 // Returns whether the read was a move or the rest of one, and whether it only went back to a block
 // that it may have been partway through.
 fn PlainReader.observe(edit self, read: Span) -> (Bool, Bool) {
-  best = @followed.find_max_by(s => (s.strength(read, read.start == @expected), s.moved_at))
+  best = @followed.find_max_by(s => (s.strength(read, read.start == @expected), s.advanced_at))
 
   fit: Fit = if best is some(index) { @followed[index].fit(read) } else { :unrelated }
-  recent = @history.last_items(@memory()).filter(entry => @tick - entry.tick <= @memory())
+  recent = @history.last_items(@memory()).filter(entry => @move_count - entry.made_at <= @memory())
   around =
     (@followed.map(s => s.last) + recent.map(e => e.read)).filter(other => other.covers(read))
   is_repeat = not around.is_empty() and not @followed.any(stream => stream.hides(read))
@@ -616,7 +621,8 @@ fn PlainReader.observe(edit self, read: Span) -> (Bool, Bool) {
   is_buffered = @buffers.count(b => read.first <= b.block <= read.last and not b.is_announced)
     == read.last - read.first + 1
   stays = fit is :same_place | :rest or (fit is :unrelated and is_repeat and is_buffered)
-  goes_on = best is some(index) and fit is :next | :further and @followed[index].moved_at == @tick
+  goes_on =
+    best is some(index) and fit is :next | :further and @followed[index].advanced_at == @move_count
   column = if not stays or read.start == @expected { @column_of(read, goes_on) } else { none }
   if column is none and fit is :rest and best is some(index) {
     @finish_record(index, read)
@@ -625,19 +631,19 @@ fn PlainReader.observe(edit self, read: Span) -> (Bool, Bool) {
 
   if stays and column is none { return (false, true) }
 
-  @tick += 1
+  @move_count += 1
   @watched = none
   if best is some(index) and fit is :next | :further {
     @follow(index, read, column)
   } else {
     sighting = column?.sighting else @spot(read)
     has_stream = sighting is some(seen) and @start_stream(seen, read)
-    @history.push(Entry { read, tick: @tick, sighting, has_stream })
+    @history.push(Entry { read, made_at: @move_count, sighting, has_stream })
   }
 
   for index in 0..@followed.size {
-    if @tick - @followed[index].judged_at > @patience() { @judge(index, used: 0, unused: 1) }
-    if @tick - @followed[index].moved_at == @memory() and @followed[index].steps < 3 {
+    if @move_count - @followed[index].judged_at > @patience() { @judge(index, used: 0, unused: 1) }
+    if @move_count - @followed[index].advanced_at == @memory() and @followed[index].steps < 3 {
       @doubt = min(@doubt + 1, 3)
     }
   }
@@ -647,7 +653,7 @@ fn PlainReader.observe(edit self, read: Span) -> (Bool, Bool) {
     fit is :unrelated
       and is_repeat
       and is_at_an_end
-      and not @followed.any(stream => stream.moved_at == @tick),
+      and not @followed.any(stream => stream.advanced_at == @move_count),
   )
 }
 
@@ -750,7 +756,7 @@ fn PlainReader.follow(edit self, index: Int, read: Span, column: Column?) {
     },
     drifts: (before.drifts and pattern == before.pattern)
       or (jump == before.last_jump and hop != before.last_hop),
-    moved_at: @tick,
+    advanced_at: @move_count,
     steps,
     is_suspect: pattern == before.pattern
       and (run is not none or (before.is_suspect and is_gapless)),
@@ -773,15 +779,16 @@ fn PlainReader.follow(edit self, index: Int, read: Span, column: Column?) {
   }
 
   @watch(index)
-  if before.window == 0 and @tick - before.moved_at <= @patience() and steps >= 3 {
+  if before.window == 0 and @move_count - before.advanced_at <= @patience() and steps >= 3 {
     @followed[index].window = min(2, @settings.max_window)
   }
 
   if steps == 3 { @doubt = max(@doubt - 1, 0) }
   is_out_of_sight = before.pattern is :strided(_) | :paged(_)
-    and @history.last_items(@memory()).count(entry => entry.tick > before.moved_at) == @memory()
+    and @history.last_items(@memory()).count(entry => entry.made_at > before.advanced_at)
+      == @memory()
   if steps < @settings.max_streams or is_out_of_sight {
-    @history.push(Entry { read, tick: @tick, sighting: none, is_step: true })
+    @history.push(Entry { read, made_at: @move_count, sighting: none, is_step: true })
   }
 }
 
@@ -799,7 +806,7 @@ fn PlainReader.finish_record(edit self, index: Int, read: Span) {
   grown = record.last - before.last.last
   edit stream = @followed[index]
   stream.ahead.remove_range(0, used.size)
-  (stream.last, stream.moved_at) = (record, @tick)
+  (stream.last, stream.advanced_at) = (record, @move_count)
   stream.comes_back = true
   (stream.passed, stream.cost) = (max(before.passed - grown, 0), 0)
   stream.awaits_rest = before.pattern is :strided(_)
@@ -831,12 +838,12 @@ fn PlainReader.run_from(self, stream: Stream, read: Span) -> Sighting? {
   with_steps = stream.is_suspect or stream.steps % 16 == 0
   var moves = @history.last_items(@memory())
     .filter(entry => with_steps or not entry.is_step)
-    .map(entry => (entry.tick, entry.read))
-  if with_steps { moves.extend(@followed.map(s => (s.moved_at, s.last))) }
+    .map(entry => (entry.made_at, entry.read))
+  if with_steps { moves.extend(@followed.map(s => (s.advanced_at, s.last))) }
 
   (low, high) = (min(stream.last.start, read.start), max(stream.last.start, read.start))
   between = moves
-    .filter(((tick, other)) => tick > stream.moved_at and low < other.start < high)
+    .filter(((made_at, other)) => made_at > stream.advanced_at and low < other.start < high)
     .sorted_by(move => move.0)
     .map(move => move.1)
 
@@ -872,7 +879,7 @@ fn PlainReader.judge(edit self, index: Int, used: Int, unused: Int) {
   if unused == 0 { window = min(window + used, @settings.max_window) }
   for _ in 0..unused { window /= 2 }
   @followed[index].window = window
-  @followed[index].judged_at = @tick
+  @followed[index].judged_at = @move_count
   @keep_guesses(index, window)
 }
 
@@ -899,8 +906,8 @@ fn PlainReader.start_stream(edit self, sighting: Sighting, read: Span) -> Bool {
     record_start: read.start,
     comes_back: jump.abs() < read.size(),
     last_jump: jump,
-    moved_at: @tick,
-    judged_at: @tick,
+    advanced_at: @move_count,
+    judged_at: @move_count,
     steps,
     window,
   }
@@ -911,9 +918,10 @@ fn PlainReader.start_stream(edit self, sighting: Sighting, read: Span) -> Bool {
     return true
   }
 
-  gives_way = @followed.map(s => @tick - s.moved_at > @memory() or (steps >= 3 and s.steps < 3))
+  gives_way =
+    @followed.map(s => @move_count - s.advanced_at > @memory() or (steps >= 3 and s.steps < 3))
   stillest =
-    @places().filter(i => gives_way[i]).min_by(i => @followed[i].moved_at) else return false
+    @places().filter(i => gives_way[i]).min_by(i => @followed[i].advanced_at) else return false
   before = @followed.find_where(s => s.steps >= 16 and @run_from(s, read)?.pattern == pattern)
   index = if @followed[stillest].window == 0 { stillest } else { before else stillest }
   @keep_guesses(index, 0)
@@ -952,7 +960,7 @@ fn PlainReader.stride(self, read: Span, in_blocks: Bool) -> Sighting? {
     var count = 0, later = entry
     while trail.last_where(e => e.read.place(in_blocks) == later.read.place(in_blocks) - jump)
           is some(earlier)
-        and earlier.tick < later.tick {
+        and earlier.made_at < later.made_at {
       (count, later) = (count + 1, earlier)
     }
 
