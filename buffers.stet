@@ -170,50 +170,50 @@ internal fn Buffers.has_all_of(self, read: Span) -> Bool {
   true
 }
 
-// The first block of a run that no buffer has or is loading, or else the run's end.
-internal fn Buffers.first_absent(self, run: Blocks) -> Size {
-  proved require run.first <= run.end
-  claim run.first <= result <= run.end and (result == run.end or not @has_block(result))
-  claim every block in run.first..result { @has_block(block) }
+// The first block of a range that no buffer has or is loading, or else the range's end.
+internal fn Buffers.first_absent(self, range: Blocks) -> Size {
+  proved require range.first <= range.end
+  claim range.first <= result <= range.end and (result == range.end or not @has_block(result))
+  claim every block in range.first..result { @has_block(block) }
 
-  var block = run.first
-  while block < run.end and @find(block) is not none { block += 1 }
+  var block = range.first
+  while block < range.end and @find(block) is not none { block += 1 }
   block
 }
 
-// The part of a run that can be reached from one of its blocks, without coming to any that a buffer
-// has or is loading.
-internal fn Buffers.absent_around(self, block: Size, run: Blocks) -> Blocks {
-  proved require run.has(block) and not @has_block(block)
-  claim run.first <= result.first <= block < result.end <= run.end
+// The part of a range that can be reached from one of its blocks, without coming to any that a
+// buffer has or is loading.
+internal fn Buffers.absent_around(self, block: Size, range: Blocks) -> Blocks {
+  proved require range.has(block) and not @has_block(block)
+  claim range.first <= result.first <= block < result.end <= range.end
   claim every other in result.first..result.end { not @has_block(other) }
 
   var first = block, end = block + 1
-  while first > run.first and @find(first - 1) is none { first -= 1 }
-  while end < run.end and @find(end) is none { end += 1 }
+  while first > range.first and @find(first - 1) is none { first -= 1 }
+  while end < range.end and @find(end) is none { end += 1 }
   Blocks { first, end }
 }
 
-// Returns as much of a run as the buffers can have at once, with up to `most` blocks that they lack
-// and in `room` of the spare ones. The blocks that they have become the last to be reused, so
+// Returns as much of a range as the buffers can have at once, with up to `most` blocks that they
+// lack and in `room` of the spare ones. The blocks that they have become the last to be reused, so
 // loading the rest can't push them out.
-internal fn Buffers.make_room_for(edit self, run: Blocks, most: Int, room: Size) -> Blocks {
-  proved require run.first <= run.end
-  claim run.first == result.first <= result.end <= run.end
+internal fn Buffers.make_room_for(edit self, range: Blocks, most: Int, room: Size) -> Blocks {
+  proved require range.first <= range.end
+  claim range.first == result.first <= result.end <= range.end
 
   var taken = 0, absent = 0
-  for block in run.first..run.end {
+  for block in range.first..range.end {
     found = @find(block)
     if found is some(id) and @by_block.at(id).holds > 0 { continue }
 
     taken += 1
     absent += Int(found is none)
-    if taken > room or absent > most { return Blocks { first: run.first, end: block } }
+    if taken > room or absent > most { return Blocks { first: range.first, end: block } }
 
     if found is some(id) { @touch(id) }
   }
 
-  run
+  range
 }
 
 internal fn Buffers.block_in(self, id: Size) -> Size {
@@ -431,8 +431,8 @@ inline fn drop_hold(
 }
 
 // Makes those of the blocks that are here the last to be reused.
-internal fn Buffers.touch_all(edit self, run: Blocks) {
-  for block in run.first..run.end {
+internal fn Buffers.touch_all(edit self, range: Blocks) {
+  for block in range.first..range.end {
     if @find(block) is some(id) and @is_ready(id) { @touch(id) }
   }
 }

@@ -149,7 +149,7 @@ internal fn Fetcher.will_read(
   // The range can't have the buffers of the blocks that a stream is partway through.
   (in_use, room) = @tracker.blocks_in_use(@buffers.spare_count)
   reach = @buffers.make_room_for(range, most, room)
-  for run in reverse in_use { @buffers.touch_all(run) }
+  for blocks in reverse in_use { @buffers.touch_all(blocks) }
   @guess_missing(edit disk, edit counts, reach)
   (@buffers.first_absent(range) << @shift).clamp(at, end) - at
 }
@@ -383,7 +383,7 @@ fn Fetcher.receive_for(
   delivered
 }
 
-// Copies the part of a read that's in one buffer to its place in `into`.
+// Copies the part of a read that's in one buffer to where it belongs in `into`.
 fn Fetcher.deliver(
   edit self,
   disk: SimulatedDisk,
@@ -504,7 +504,8 @@ fn Fetcher.send_real_requests(edit self, edit disk: SimulatedDisk, edit counts: 
   }
 }
 
-// The lowest run of blocks that haven't been sent for, as far as the setting and the buffers allow.
+// The lowest neighboring blocks that haven't been sent for, as far as the setting and the buffers
+// allow.
 fn Fetcher.next_real_request(self) -> Blocks {
   proved require @unsent.size > 0 and @buffers.spare_count > 0
   proved require every block in @unsent { block < 1 << 56 }
@@ -596,8 +597,8 @@ fn Fetcher.join_guesses(
     return
   }
 
-  run = stream.next_run(share, @tracker.blocks_in_file)
-  blocks = @buffers.absent_around(stream.next_block, run)
+  neighbors = stream.next_neighbors(share, @tracker.blocks_in_file)
+  blocks = @buffers.absent_around(stream.next_block, neighbors)
   _ = @fetch(edit disk, edit counts, :guess, blocks)
   @tracker.add_guesses(index, blocks, edit @buffers)
   proof counts_spare(@buffers)

@@ -160,8 +160,8 @@ inline fn History.stride(self, read: Span, in_blocks: Bool) -> Sighting? {
 
       entry = @entries[first + masks.first_set_bit(hopefuls)]
       hopefuls = masks.clear_first_set_bit(hopefuls)
-      from = place_of(entry.read, in_blocks)
-      jump = place_of(read, in_blocks) - from
+      from = position_of(entry.read, in_blocks)
+      jump = position_of(read, in_blocks) - from
       earlier = trail.reads_before(from, entry.made_at, jump)
       rank = (earlier, -jump.abs())
       if earlier == 0 or entry.read.covers(read) or rank <= best_rank { continue }
@@ -180,7 +180,7 @@ inline fn History.stride(self, read: Span, in_blocks: Bool) -> Sighting? {
   found
 }
 
-inline fn place_of(read: Span, in_blocks: Bool) -> Size {
+inline fn position_of(read: Span, in_blocks: Bool) -> Size {
   if in_blocks { read.base } else { read.start }
 }
 
@@ -194,7 +194,7 @@ inline fn may_have_stride(trail: Trail, entries: [Entry], read: Span, in_blocks:
   for at, entry in reverse entries {
     invariant every k in entries.size - at..64 { not has_bit(bits, k) }
 
-    before = 2 * place_of(entry.read, in_blocks) - place_of(read, in_blocks)
+    before = 2 * position_of(entry.read, in_blocks) - position_of(read, in_blocks)
     bits = (bits <<% 1) | u64(trail.may_have(before))
   }
 

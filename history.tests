@@ -50,14 +50,14 @@ test "the oldest reads are forgotten, but stay on the trail for twice as long" {
   expect (history.spot(byte_at(174)) is not none) == is_spotted
 }
 
-fn is_repeat(history: History, start: Size, now: MoveCount) -> Bool {
+fn is_reread(history: History, start: Size, now: MoveCount) -> Bool {
   history.any_near(byte_at(start), now, earlier => earlier.covers(byte_at(start)))
 }
 
-test "a read of the same block is a repeat only for a while" {
+test "a read of the same block is a reread only for a while" {
   history = history_of([100])
-  expect is_repeat(history, 103, now: 8) and not is_repeat(history, 104, now: 8)
-  expect not is_repeat(history, 103, now: 9) and history.spot(byte_at(100)) is none
+  expect is_reread(history, 103, now: 8) and not is_reread(history, 104, now: 8)
+  expect not is_reread(history, 103, now: 9) and history.spot(byte_at(100)) is none
 }
 
 test "sightings of one pattern add up" {

@@ -25,13 +25,13 @@ internal fn stride_in_blocks(from: Span, to: Span) -> Pattern? {
 
 // How a read relates to the one before it in a stream. It may touch no other block, be the rest of
 // a record whose header that was, be the step that the pattern predicts, or be a later step.
-internal type Fit = same_place | rest | next | further | unrelated
+internal type Fit = same_blocks | rest | next | further | unrelated
 
 internal fn Pattern.fit(self, last: Span, read: Span) -> Fit {
   if last.covers(read) {
     // A short record may lie in the block where a long one ended.
     is_step = self is :strided(jump) and read.start - last.start == jump and read.trails(last)
-    return if is_step { :next } else { :same_place }
+    return if is_step { :next } else { :same_blocks }
   }
 
   match self {

@@ -3,7 +3,7 @@ fn span(start: Size, end: Size) -> Span { Span.new(start, end, 2) }
 
 test "a forward stream takes any read that leaves no block out" {
   last = span(8, 14)
-  expect Pattern.forward.fit(last, span(14, 16)) == :same_place
+  expect Pattern.forward.fit(last, span(14, 16)) == :same_blocks
   for next in [span(14, 17), span(9, 30), span(19, 20)] {
     expect Pattern.forward.fit(last, next) == :next
   }
@@ -14,7 +14,7 @@ test "a forward stream takes any read that leaves no block out" {
 
 test "so does a backward stream" {
   last = span(10, 16)
-  expect Pattern.backward.fit(last, span(8, 10)) == :same_place
+  expect Pattern.backward.fit(last, span(8, 10)) == :same_blocks
   for next in [span(7, 10), span(0, 15), span(4, 5)] {
     expect Pattern.backward.fit(last, next) == :next
   }

@@ -35,9 +35,9 @@ internal type Rows {
   moves: [Span; moves_kept] = [Span.new(0, 1, 0); moves_kept],  // A ring.
   latest: Size = 0,
 
-  // How many moves there are in a row, or 0 if they don't repeat, and how many have repeated.
+  // How many moves there are in a row, or 0 if they're no table, and how many match the row above.
   count: ColumnCount = 0,
-  repeats: Size = 0,
+  matches: Size = 0,
 
   // From the base of the move before the latest to its own, and how many have repeated that.
   hop: Distance = 0,
@@ -68,11 +68,11 @@ internal inline fn Rows.add(edit self, read: Span, has_one_stream: Bool) -> Colu
   @latest = (@latest + 1) % moves_kept
   @moves[@latest] = read
 
-  if @count > 0 and @is_repeat(0, @count) {
-    @repeats = tally(@repeats)
+  if @count > 0 and @matches_above(0, @count) {
+    @matches = tally(@matches)
   } else {
     @count = if @latest % moves_to_search == 0 { @fewest_columns() } else { 0 }
-    (@repeats, @needs_columns) = (moves_to_confirm, false)
+    (@matches, @needs_columns) = (moves_to_confirm, false)
   }
 
   if @count >= 2 { @latest_column(has_one_stream) } else { none }
@@ -82,7 +82,7 @@ internal inline fn Rows.add(edit self, read: Span, has_one_stream: Bool) -> Colu
 inline fn Rows.move(self, age: Int) -> Span { @moves[(@latest -% age) & (moves_kept - 1)] }
 
 // Whether a move is like the one a row before, and as far from it as the move before was from its.
-fn Rows.is_repeat(self, age: Size, count: Size) -> Bool {
+fn Rows.matches_above(self, age: Size, count: Size) -> Bool {
   (read, above) = (@move(age), @move(age + count))
   if read.start - above.start != @move(age + 1).start - @move(age + 1 + count).start {
     return false
@@ -97,7 +97,7 @@ fn Rows.is_repeat(self, age: Size, count: Size) -> Bool {
 fn Rows.fewest_columns(self) -> ColumnCount {
   for count in 1..=max_columns {
     var age = 0
-    while age < moves_to_confirm and @is_repeat(age, count) { age += 1 }
+    while age < moves_to_confirm and @matches_above(age, count) { age += 1 }
     if age == moves_to_confirm { return count }
   }
 
@@ -116,7 +116,7 @@ fn Rows.latest_column(edit self, has_one_stream: Bool) -> Column? {
   @column_at = @move(@count - 1).start + gap.starts
 
   // Reads that were evenly spaced in blocks well before they were a table are only passing for one.
-  is_passing = @even_hops > @repeats + moves_to_confirm
+  is_passing = @even_hops > @matches + moves_to_confirm
 
   // Streams that share a row between them may skip their guesses in every row, and never get ahead.
   is_paged = has_one_stream and @may_be_paged(read, gap.starts)
@@ -124,13 +124,13 @@ fn Rows.latest_column(edit self, has_one_stream: Bool) -> Column? {
   if not @needs_columns { return none }
 
   pattern = try stride_in_bytes(above, read)
-  Column { count: @count, sighting: Sighting { pattern, steps: @repeats / @count, gap } }
+  Column { count: @count, sighting: Sighting { pattern, steps: @matches / @count, gap } }
 }
 
 // Whether a stride in blocks would have guessed all of this read. Late in a table, that has to hold
 // for the next few rows too, so that the columns have their streams before any read waits.
 fn Rows.may_be_paged(self, read: Span, jump: Distance) -> Bool {
-  drift = if @repeats < first_row_to_look_ahead * @count { 0 } else { jump - @count * @hop }
+  drift = if @matches < first_row_to_look_ahead * @count { 0 } else { jump - @count * @hop }
   offset = read.start - read.base + rows_ahead * drift
   @even_hops > 0 and not read.runs_over() and 0 <= offset <= @block_size - read.size()
 }

@@ -48,7 +48,7 @@ internal fn Span.overlaps(self, other: Span) -> Bool { (@start < other.end) & (o
 internal fn Span.runs_over(self) -> Bool { @last_block > @first_block }
 
 // A small record has at most two blocks. A longer span is a part of the file that the caller could
-// go on to scan, so being inside it isn't the same as staying in one place.
+// go on to scan, so being inside it isn't the same as staying put.
 internal fn Span.is_long(self) -> Bool { @last_block - @first_block >= 2 }
 
 // Whether the other read touches no block that this one doesn't.

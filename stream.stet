@@ -1,4 +1,4 @@
-// One run of reads that keeps to a pattern, and the blocks that have been guessed for it.
+// A series of reads that keeps to a pattern, and the blocks that have been guessed for it.
 import ./buffers { Buffers }
 import ./lengths { Lengths }
 import ./moves { Move, MoveCount }
@@ -24,9 +24,10 @@ data Header { passed: Size = 0, cost: Size = 0 }
 internal type Stream {
   internal readonly pattern: Pattern,
   internal readonly last: Span,
-  last_gap: Gap,      // From the read before the last.
-  repeats: Size = 0,  // How many steps in a row have had the same jump in bytes as the one before.
-  slides: Size = 0,   // How many have had the same size too.
+  last_gap: Gap,  // From the read before the last.
+  // How many steps in a row have had the same jump in bytes as the one before.
+  even_steps: Size = 0,
+  slides: Size = 0,  // How many have had the same size too.
   internal readonly advanced_at: MoveCount,
   internal readonly steps: Size,  // How many reads have followed the one that first showed it.
   internal readonly window: Window,
@@ -36,7 +37,7 @@ internal type Stream {
   internal readonly is_suspect: Bool = false,
 
   // The lengths of the records before its last, since it took its pattern. They're only kept for a
-  // stride in bytes, or a stream that comes back.
+  // stride in bytes, or a stream that revisits its blocks.
   lengths: Lengths = Lengths.new(),
   header: Header? = Header {},  // It's none once no read can be the rest of its last.
 
@@ -47,7 +48,7 @@ internal type Stream {
   has_skipped: Bool = false,
 
   // Whether it has ever had steps that overlap, or a record in pieces.
-  comes_back: Bool = false,
+  revisits: Bool = false,
 
   // Whether its jump in bytes has been seen not to be a steady number of blocks.
   internal readonly drifts: Bool = false,
@@ -147,7 +148,7 @@ internal fn Stream.new(
     judged_at: now,
     window,
     record_start: read.start,
-    comes_back: gap.starts.abs() < read.size(),
+    revisits: gap.starts.abs() < read.size(),
     next_block: 0,
     shift,
   }
@@ -214,12 +215,12 @@ internal fn Stream.can_spare_for(self, other: Stream) -> Bool {
 internal fn Stream.fit(self, read: Span) -> Fit {
   fit = @pattern.fit(@last, read)
   if fit is not :next and @is_rest(read) { return :rest }
-  if fit is :same_place and @hides_record(read) {
+  if fit is :same_blocks and @hides_record(read) {
     return if @pattern is :strided(_) { :unrelated } else { :next }
   }
 
-  if fit is :same_place and @last.is_long() and not read.slides_from(@last) { return :unrelated }
-  if fit is :same_place | :next { return fit }
+  if fit is :same_blocks and @last.is_long() and not read.slides_from(@last) { return :unrelated }
+  if fit is :same_blocks | :next { return fit }
   is_among_guesses =
     fit is :further and not @pattern.is_before(@frontier(), @pattern.near_block(read))
   if is_among_guesses or @pattern_shown_by(read, fit) is not none { :further } else { :unrelated }
@@ -230,7 +231,8 @@ fn Stream.is_rest(self, read: Span) -> Bool {
   @header is not none and @steps >= trial_steps and read.goes_on_from(@last) and match @pattern {
     :forward => false
 
-    // These have no use for a record's length, so they needn't see a rest that stays in place.
+    // These have no use for a record's length, so they needn't see a rest that needs no other
+    // block.
     :backward | :paged(_) => not @last.covers(read)
 
     // Even pieces that fill the whole jump are a scan.
@@ -266,7 +268,7 @@ internal fn Stream.hides_record(self, read: Span) -> Bool {
 // A skip is a weak claim on a read, and staying is weaker still if the read may be a table's next.
 // A new stream's step in blocks is weaker than an exact one.
 internal fn Stream.strength_of(self, fit: Fit, may_be_column: Bool) -> Int {
-  if fit is :same_place | :rest and may_be_column {
+  if fit is :same_blocks | :rest and may_be_column {
     0
   } else if fit is :further {
     1
@@ -288,7 +290,7 @@ inline fn Stream.pattern_shown_by(self, read: Span, fit: Fit) -> Pattern? {
       // Offsets that rise and then wrap are evenly spaced for a while. So unless its offset stays
       // the same, a paged stream has to keep that up for most of its life.
       :paged(jump) if fit is :next =>
-        @repeats >= 2 and (gap.starts == jump or @repeats > @steps / 2)
+        @even_steps >= 2 and (gap.starts == jump or @even_steps > @steps / 2)
       :paged(_) => true
       else => fit is :further
     }
@@ -310,17 +312,17 @@ inline fn Stream.pattern_shown_by(self, read: Span, fit: Fit) -> Pattern? {
 }
 
 // The block that its latest step ended in.
-internal fn Stream.place(self) -> Blocks {
+internal fn Stream.current_block(self) -> Blocks {
   block = @pattern.far_block(@last)
   Blocks { first: block, end: block + 1 }
 }
 
-// The blocks that the caller may be partway through. If it comes back, that's all of its last
+// The blocks that the caller may be partway through. If it revisits them, that's all of its last
 // record, which may yet be as long as any recent one, and a block more for the reads that weren't
 // steps. Otherwise it's the last block's worth of its last read.
 internal fn Stream.blocks_in_use(self, blocks_in_file: Size) -> Blocks {
   size = min(@last.size(), 1 << @shift)
-  (start, end) = if @comes_back {
+  (start, end) = if @revisits {
     (@last.start, @last.start + max(@last.size(), @lengths.longest()) + (1 << @shift))
   } else if @pattern.rises() {
     (@last.end - size, @last.end)
@@ -360,14 +362,14 @@ internal proof fn fits_only_in_reach(stream: Stream, read: Span) {
   claim stream.reach().0 <= read.last_block and read.first_block <= stream.reach().1
 }
 
-// Goes on to a read that fits as the next step or a further one. `run` is the steps by which
+// Goes on to a read that fits as the next step or a further one. `better` is the steps by which
 // other reads led there, if they did.
 internal fn Stream.advance(
   edit self,
   read: Span,
   now: MoveCount,
   edit buffers: Buffers,
-  run: Sighting? = none,
+  better: Sighting? = none,
 ) {
   proved require read.is_cut_by(@shift) and @holds_its_guesses(buffers)
   claim if (old self).is_skipped_by(read) {
@@ -398,8 +400,8 @@ internal fn Stream.advance(
   @has_skipped |= unused > 0
 
   var shown = @pattern_shown_by(read, @pattern.fit(@last, read)), gap = @last.gap_to(read)
-  if run is some(better) and (better.steps >= 2 or @is_suspect) {
-    (shown, gap) = (better.pattern, better.gap)
+  if better is some(seen) and (seen.steps >= 2 or @is_suspect) {
+    (shown, gap) = (seen.pattern, seen.gap)
   }
 
   if shown is some(pattern) and pattern != @pattern {
@@ -407,16 +409,16 @@ internal fn Stream.advance(
     (@pattern, @is_suspect, @drifts, @lengths) = (pattern, false, false, Lengths.new())
   } else {
     // A step to the next block had no room for another move, so it doesn't clear the stream.
-    @is_suspect = run is not none or (@is_suspect and @last.adjoins(read))
-    if @pattern is :strided(_) or @comes_back { @lengths.add(@last, @shift) }
+    @is_suspect = better is not none or (@is_suspect and @last.adjoins(read))
+    if @pattern is :strided(_) or @revisits { @lengths.add(@last, @shift) }
   }
 
   // Streams of every kind take turns here, so a branch would often be mispredicted.
-  is_repeat = gap.starts == @last_gap.starts
-  @repeats = tally(@repeats) * Int(is_repeat)
-  @slides = tally(@slides) * Int(is_repeat & (read.size() == @last.size()))
-  @drifts |= is_repeat & (gap.bases != @last_gap.bases)
-  @comes_back |= read.overlaps(@last)
+  has_same_jump = gap.starts == @last_gap.starts
+  @even_steps = tally(@even_steps) * Int(has_same_jump)
+  @slides = tally(@slides) * Int(has_same_jump & (read.size() == @last.size()))
+  @drifts |= has_same_jump & (gap.bases != @last_gap.bases)
+  @revisits |= read.overlaps(@last)
   @note_record(read)
   @last = read
   @last_gap = gap
@@ -455,7 +457,7 @@ internal fn Stream.finish_record(edit self, read: Span, now: MoveCount, edit buf
   earned = if reached >= passed { passed + cost } else { reached }
   (used, _) = @pass_guesses(record, edit buffers)
   @last = record
-  @comes_back = true
+  @revisits = true
   @advanced_at = now
   @lateness = proof_only(Lateness { times: 0 })
   @judge(min(used + earned, @window.limit), unused: 0, now, edit buffers)
@@ -583,7 +585,7 @@ internal fn Stream.should_hold_back(self, count: Size, blocks_in_file: Size) -> 
 
   2 * count < @window.size <= 2 * @lead()
     and @has_guessed_next_read()
-    and @next_run(count + 1, blocks_in_file).size() > count
+    and @next_neighbors(count + 1, blocks_in_file).size() > count
 }
 
 // Takes the next read to be as far on as the last was.
@@ -600,7 +602,7 @@ internal fn Stream.hold_back(edit self) {
 
 // The next guesses, for as long as they're neighbors and inside the file. It takes no account of
 // the window.
-internal fn Stream.next_run(self, most: Positive, blocks_in_file: Size) -> Blocks {
+internal fn Stream.next_neighbors(self, most: Positive, blocks_in_file: Size) -> Blocks {
   proved require @is_settled() and 0 <= @next_block < blocks_in_file
   proved require (blocks_in_file - 1) << @shift <= 1 << 56
   claim result.has(@next_block) and result.size() <= most and result.end <= blocks_in_file

@@ -9,7 +9,7 @@ import ./numbers { Positive, tally }
 import ./pattern { Fit, Pattern, Sighting }
 import ./ranges { Ranges }
 import ./rows { Column, Rows }
-import ./runs { run_between }
+import ./shorter_steps { shorter_steps_between }
 import ./span { Blocks, Shift, Span }
 import ./stream { Stream, fits_only_in_reach, trial_steps }
 import ./tournament { Tournament }
@@ -80,7 +80,7 @@ internal type Tracker {
 // What's true between reads. No stream is overdue, since the alarm goes off for each that's late.
 internal spec fn Tracker.is_sound(self, buffers: Buffers) -> Bool {
   hold_their_guesses(@streams, buffers)
-    and (every index in 0..@streams.size { @is_indexed(index) and @is_watched(index) })
+    and (every index in 0..@streams.size { @is_indexed(index) and @is_timed(index) })
     and every stream in @streams { @now < @late_at(stream) }
 }
 
@@ -217,8 +217,8 @@ internal inline fn Tracker.watches_for(self, start: Size, end: Size) -> Bool {
 // The last move at which a read inside one of this one's blocks will stay, unless the tracker ends
 // that block's quiet, or watches for the read.
 internal fn Tracker.quiet_until(self, read: Span, outcome: Outcome) -> Int {
-  is_resting_place = outcome is :stepped and not read.is_long() and @watched is none
-  if is_resting_place { Int.max_value() } else { @now }
+  is_settled_there = outcome is :stepped and not read.is_long() and @watched is none
+  if is_settled_there { Int.max_value() } else { @now }
 }
 
 // If the read stayed, no stream has changed.
@@ -231,11 +231,11 @@ internal fn Tracker.observe(edit self, read: Span, edit buffers: Buffers) -> Out
 
   (index, fit) = @best_fit(read)
 
-  // A repeat that needs the disk is a move, since it could be part of a second pass.
-  is_repeat = fit is :unrelated
+  // A reread that needs the disk is a move, since it could be part of a second pass.
+  is_reread = fit is :unrelated
     and @any_recent(read, earlier => earlier.covers(read))
     and not @streams.any(stream => stream.hides_record(read))
-  would_stay = fit is :same_place | :rest or (is_repeat and buffers.has_all_of(read))
+  would_stay = fit is :same_blocks | :rest or (is_reread and buffers.has_all_of(read))
   has_one_stream = fit is :next | :further and @streams[index].advanced_at == @now
   column = if not would_stay or @rows.may_be_column(read.start) {
     @rows.add(read, has_one_stream)
@@ -249,11 +249,11 @@ internal fn Tracker.observe(edit self, read: Span, edit buffers: Buffers) -> Out
     return :finished
   }
 
-  comes_back = is_repeat and @any_recent(read, earlier => earlier.has_at_an_end(read))
+  comes_back = is_reread and @any_recent(read, earlier => earlier.has_at_an_end(read))
   @now = tally(@now)
   @watched = none
   var has_stepped = true
-  if fit is :unrelated | :same_place | :rest {
+  if fit is :unrelated | :same_blocks | :rest {
     if @is_in_reach(read) { @crossed_at = @now }
     sighting = column?.sighting else @history.spot(read)
     has_stepped = sighting is some(seen) and @start_stream(seen, read, edit buffers)
@@ -304,9 +304,9 @@ fn Tracker.age_streams(edit self, edit buffers: Buffers) {
     }
 
     // The streams so far are no longer late, and the alarm is set for when each next could be.
-    invariant every other in 0..index { @is_watched(other) and @now < @late_at(@streams[other]) }
+    invariant every other in 0..index { @is_timed(other) and @now < @late_at(@streams[other]) }
 
-    prove (old self).is_watched(index)
+    prove (old self).is_timed(index)
     if @now >= @late_at(@streams[index]) { @expire(index, edit buffers) }
     if @now == @false_start_at(@streams[index]) and @doubt < max_doubt { @doubt += 1 }
     @set_alarm(index)
@@ -390,7 +390,7 @@ fn Tracker.follow(
   claim @has_only_advanced_to(read, old self)
   claim is_fair_step((old @streams)[index], read, @streams[index].window.size)
 
-  run = @better_steps(@streams[index], fit, read, column)
+  better = @better_steps(@streams[index], fit, read, column)
   proof one_holds(@streams, buffers, index)
   edit stream = @streams[index]
   is_out_of_sight =
@@ -399,12 +399,13 @@ fn Tracker.follow(
   // The window is shut, but a guess made at the last step would have been used in time.
   deserves_window = stream.window.size == 0 and @now - stream.advanced_at <= @patience
   stream.end_quiet(edit buffers)
-  stream.advance(read, @now, edit buffers, run)
+  stream.advance(read, @now, edit buffers, better)
   if deserves_window and stream.steps >= trial_steps { stream.reopen() }
   if stream.steps == trial_steps and @doubt > 0 { @doubt -= 1 }
 
   // A young stream may have been misjudged. It could be the first reads of several evenly spaced
-  // streams, or of a short stride. So may one whose step took too long for a run to be traced.
+  // streams, or of a short stride. So may one whose step took too long for shorter ones to be
+  // traced.
   if stream.steps < @max_streams or is_out_of_sight {
     @history.remember(read, @now, is_step: true, has_stream: true)
   }
@@ -438,12 +439,13 @@ inline fn Tracker.better_steps(
   }
 
   // All of the way to a stream's next step is within its reach.
-  may_have_run = fit is :further or @crossed_at > stream.advanced_at or is_time_to_compare(stream)
-  if may_have_run { @run_from(stream, read) } else { none }
+  may_have_shorter =
+    fit is :further or @crossed_at > stream.advanced_at or is_time_to_compare(stream)
+  if may_have_shorter { @shorter_steps_from(stream, read) } else { none }
 }
 
 // Looks for reads that have led evenly from a strided stream's last step to this one.
-fn Tracker.run_from(self, stream: Stream, read: Span) -> Sighting? {
+fn Tracker.shorter_steps_from(self, stream: Stream, read: Span) -> Sighting? {
   if stream.pattern is :forward | :backward { return none }
 
   with_steps = is_time_to_compare(stream)
@@ -464,7 +466,7 @@ fn Tracker.run_from(self, stream: Stream, read: Span) -> Sighting? {
   is_small = not (read.runs_over() or moves.any(move => move.read.runs_over()))
   may_be_paged =
     stream.pattern is :paged(_) or (is_small and stream.is_established() and not stream.drifts)
-  run_between(stream.last, moves, read, may_be_paged)
+  shorter_steps_between(stream.last, moves, read, may_be_paged)
 }
 
 fn is_time_to_compare(stream: Stream) -> Bool {
@@ -596,7 +598,7 @@ fn Tracker.stream_before(self, read: Span, pattern: Pattern) -> Size? {
   claim if result is some(index) { index < @streams.size }
 
   @streams.find_where(
-    stream => stream.is_established() and @run_from(stream, read)?.pattern == pattern
+    stream => stream.is_established() and @shorter_steps_from(stream, read)?.pattern == pattern
   )
 }
 
@@ -722,15 +724,15 @@ internal fn Tracker.blocks_in_use(self, spare: Size) -> (List<Blocks>, Size) {
   }
 
   open.sort()
-  var runs = List<Blocks>(), left = spare
+  var in_use = List<Blocks>(), left = spare
   for (_, index) in open {
     all = @streams[index].blocks_in_use(@blocks_in_file)
-    run = if 0 < all.size() < left { all } else { @streams[index].place() }
-    runs.push(run)
-    left = max(left - run.size(), 0)
+    kept = if 0 < all.size() < left { all } else { @streams[index].current_block() }
+    in_use.push(kept)
+    left = max(left - kept.size(), 0)
   }
 
-  (runs, left)
+  (in_use, left)
 }
 
 // Frees a buffer, by letting go of the furthest guess of the stream that has the most.

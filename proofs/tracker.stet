@@ -12,7 +12,7 @@ spec fn Tracker.is_indexed(self, index: Int) -> Bool {
 }
 
 // Whether the alarm will go off by the time that the stream is late, as it has each time so far.
-spec fn Tracker.is_watched(self, index: Int) -> Bool {
+spec fn Tracker.is_timed(self, index: Int) -> Bool {
   0 <= index < @streams.size
     and @alarm <= @late_at(@streams[index])
     and @has_shrunk(@streams[index])
@@ -27,7 +27,7 @@ spec fn Tracker.has_shrunk(self, stream: Stream) -> Bool {
 }
 
 spec fn Tracker.is_up_to_date(self, index: Int) -> Bool {
-  @is_indexed(index) and @is_watched(index) and @now <= @late_at(@streams[index])
+  @is_indexed(index) and @is_timed(index) and @now <= @late_at(@streams[index])
 }
 
 // Like is_sound, except that a stream may have become late at this very move.

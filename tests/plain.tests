@@ -6,7 +6,7 @@ import readahead { Counts, DiskSettings, Purpose, Request, Settings, StreamInfo 
 // A paged stream's jump is in blocks.
 type Pattern = forward | backward | strided(Int) | paged(Int)
 data Span { start: Int, end: Int, first: Int, last: Int }
-type Fit = same_place | rest | next | further | unrelated
+type Fit = same_blocks | rest | next | further | unrelated
 
 fn Span.covers(self, other: Span) -> Bool { @first <= other.first and other.last <= @last }
 
@@ -16,7 +16,7 @@ fn Span.is_rest_of(self, header: Span) -> Bool {
   [header.start, header.end].has(@start) and @end > header.end
 }
 
-fn Span.place(self, in_blocks: Bool) -> Int {
+fn Span.position(self, in_blocks: Bool) -> Int {
   if in_blocks { @first } else { @start }
 }
 
@@ -24,7 +24,7 @@ fn fit_of(pattern: Pattern, last: Span, read: Span) -> Fit {
   distance = read.start - last.start
   is_record =
     pattern == :strided(distance) and read.first > last.first and read.size() < last.size()
-  if last.covers(read) and not is_record { return :same_place }
+  if last.covers(read) and not is_record { return :same_blocks }
 
   match pattern {
     :forward if read.first < last.first => :unrelated
@@ -51,7 +51,7 @@ type Stream {
   last: Span,
   last_jump: Int,
   last_hop: Int,
-  repeats: Int = 0,
+  even_steps: Int = 0,
   slides: Int = 0,
   drifts: Bool = false,
 
@@ -67,7 +67,7 @@ type Stream {
   record_start: Int,
   record_jump: Int = 0,
   has_skipped: Bool = false,
-  comes_back: Bool = false,
+  revisits: Bool = false,
   advanced_at: Int,
   judged_at: Int,
   steps: Int,
@@ -98,12 +98,12 @@ fn Stream.frontier(self) -> Int { @ahead.last() else @far(@last) }
 fn Stream.fit(self, read: Span) -> Fit {
   fit = fit_of(@pattern, @last, read)
   if fit is not :next and @takes_as_rest(read) { return :rest }
-  if fit is :same_place and @hides(read) {
+  if fit is :same_blocks and @hides(read) {
     return if @pattern is :strided(_) { :unrelated } else { :next }
   }
 
   has_slid = read.start - @last.start == read.end - @last.end and read.start != @last.start
-  if fit is :same_place and @last.last > @last.first + 1 and not has_slid { return :unrelated }
+  if fit is :same_blocks and @last.last > @last.first + 1 and not has_slid { return :unrelated }
   if fit is :further | :unrelated and @new_pattern(read) is not none { return :further }
   if fit is :further and @is_before(@frontier(), @near(read)) { :unrelated } else { fit }
 }
@@ -115,7 +115,10 @@ fn Stream.new_pattern(self, read: Span) -> Pattern? {
   if jump == @last_jump and jump != 0 {
     if fit is :further or (is_paged and fit is not :next) { return :strided(jump) }
     has_same_offset = jump == hop * @block_size
-    if is_paged and fit is :next and @repeats >= 2 and (has_same_offset or 2 * @repeats > @steps) {
+    if is_paged
+        and fit is :next
+        and @even_steps >= 2
+        and (has_same_offset or 2 * @even_steps > @steps) {
       return :strided(jump)
     }
   }
@@ -132,7 +135,7 @@ fn Stream.new_pattern(self, read: Span) -> Pattern? {
 fn Stream.strength(self, read: Span, is_expected: Bool) -> Int {
   match @fit(read) {
     :unrelated => 0
-    :same_place | :rest if is_expected => 1
+    :same_blocks | :rest if is_expected => 1
     :further => 2
     :next if @pattern is :paged(_) and @steps < 16 => 3
     else => 4
@@ -204,7 +207,7 @@ fn Stream.takes_as_rest(self, read: Span) -> Bool {
 
 fn Stream.blocks_in_use(self) -> List<Int> {
   var first = @last.start, last = @last.end - 1
-  if @comes_back {
+  if @revisits {
     for record in @records.last_items(16) { last = max(last, first + record.size() - 1) }
     last += @block_size
   } else if @rises() {
@@ -354,12 +357,12 @@ pub fn PlainReader.read(edit self, at: Int, size: Int) -> Int {
   @counts.bytes_read += end - at
   block_size = @settings.block_size
   span = Span { start: at, end, first: at / block_size, last: (end - 1) / block_size }
-  is_reread = span.first == span.last
+  is_quiet = span.first == span.last
     and at != @expected
     and not (@watched is some(i) and (@followed[i].hides(span) or @followed[i].takes_as_rest(span)))
     and @buffers.any(buffer => buffer.block == span.first and buffer.read_at == @move_count)
   move_count = @move_count
-  (is_news, is_back) = if is_reread { (false, true) } else { @observe(span) }
+  (is_news, is_back) = if is_quiet { (false, true) } else { @observe(span) }
   used_before = @counts.bytes_used
   for block in span.first..=span.last {
     match @find(block) {
@@ -616,11 +619,11 @@ fn PlainReader.observe(edit self, read: Span) -> (Bool, Bool) {
   recent = @history.last_items(@memory()).filter(entry => @move_count - entry.made_at <= @memory())
   around =
     (@followed.map(s => s.last) + recent.map(e => e.read)).filter(other => other.covers(read))
-  is_repeat = not around.is_empty() and not @followed.any(stream => stream.hides(read))
+  is_inside_recent = not around.is_empty() and not @followed.any(stream => stream.hides(read))
   is_at_an_end = around.any(other => other.first == read.first or other.last == read.last)
   is_buffered = @buffers.count(b => read.first <= b.block <= read.last and not b.is_announced)
     == read.last - read.first + 1
-  stays = fit is :same_place | :rest or (fit is :unrelated and is_repeat and is_buffered)
+  stays = fit is :same_blocks | :rest or (fit is :unrelated and is_inside_recent and is_buffered)
   goes_on =
     best is some(index) and fit is :next | :further and @followed[index].advanced_at == @move_count
   column = if not stays or read.start == @expected { @column_of(read, goes_on) } else { none }
@@ -651,7 +654,7 @@ fn PlainReader.observe(edit self, read: Span) -> (Bool, Bool) {
   (
     true,
     fit is :unrelated
-      and is_repeat
+      and is_inside_recent
       and is_at_an_end
       and not @followed.any(stream => stream.advanced_at == @move_count),
   )
@@ -663,8 +666,8 @@ fn PlainReader.streak(self, back: Int, in_row: Bool) -> Int {
   page = @settings.block_size
   for i in reverse 8..@moves.size {
     (read, above) = (@moves[i], @moves[i - back])
-    jump = read.place(in_blocks: not in_row) - above.place(in_blocks: not in_row)
-    before = @moves[i - 1].place(not in_row) - @moves[max(i - 1 - back, 0)].place(not in_row)
+    jump = read.position(in_blocks: not in_row) - above.position(in_blocks: not in_row)
+    before = @moves[i - 1].position(not in_row) - @moves[max(i - 1 - back, 0)].position(not in_row)
     is_alike = read.size() == above.size() or (read.start % page == 0 and above.start % page == 0)
     if jump != before or (in_row and (read.size() > page or not is_alike)) {
       return @moves.size - 1 - i
@@ -719,13 +722,13 @@ fn PlainReader.follow(edit self, index: Int, read: Span, column: Column?) {
 
   var jump = read.start - before.last.start, hop = read.first - before.last.first
   var pattern = before.new_pattern(read) else before.pattern
-  run = match column {
+  better = match column {
     some(found) if before.keeps_to(found, read) => none
     some(found) => found.sighting
-    none => @run_from(before, read)
+    none => @shorter_steps_from(before, read)
   }
 
-  if run is some(found) and found.steps + Int(before.is_suspect) >= 2 {
+  if better is some(found) and found.steps + Int(before.is_suspect) >= 2 {
     (pattern, jump, hop) = (found.pattern, found.jump, found.hop)
   }
 
@@ -737,18 +740,18 @@ fn PlainReader.follow(edit self, index: Int, read: Span, column: Column?) {
     ..@followed[index],
     pattern,
     last: read,
-    records: if pattern == before.pattern and (pattern is :strided(_) or before.comes_back) {
+    records: if pattern == before.pattern and (pattern is :strided(_) or before.revisits) {
       before.records + [before.last]
     } else {
       []
     },
     awaits_rest: true,
-    comes_back: before.comes_back
+    revisits: before.revisits
       or max(read.start, before.last.start) < min(read.end, before.last.end),
     has_skipped: before.has_skipped or unused > 0,
     last_jump: jump,
     last_hop: hop,
-    repeats: if jump == before.last_jump { before.repeats + 1 } else { 0 },
+    even_steps: if jump == before.last_jump { before.even_steps + 1 } else { 0 },
     slides: if jump == before.last_jump and read.size() == before.last.size() {
       before.slides + 1
     } else {
@@ -759,7 +762,7 @@ fn PlainReader.follow(edit self, index: Int, read: Span, column: Column?) {
     advanced_at: @move_count,
     steps,
     is_suspect: pattern == before.pattern
-      and (run is not none or (before.is_suspect and is_gapless)),
+      and (better is not none or (before.is_suspect and is_gapless)),
   }
 
   @judge(index, used, unused)
@@ -807,7 +810,7 @@ fn PlainReader.finish_record(edit self, index: Int, read: Span) {
   edit stream = @followed[index]
   stream.ahead.remove_range(0, used.size)
   (stream.last, stream.advanced_at) = (record, @move_count)
-  stream.comes_back = true
+  stream.revisits = true
   (stream.passed, stream.cost) = (max(before.passed - grown, 0), 0)
   stream.awaits_rest = before.pattern is :strided(_)
     and record.size() <= (before.longest_record() else 0)
@@ -832,7 +835,7 @@ fn PlainReader.finish_record(edit self, index: Int, read: Span) {
 }
 
 // Tries every pattern that a read since the stream's last step could have begun.
-fn PlainReader.run_from(self, stream: Stream, read: Span) -> Sighting? {
+fn PlainReader.shorter_steps_from(self, stream: Stream, read: Span) -> Sighting? {
   if stream.pattern is :forward | :backward { return none }
 
   with_steps = stream.is_suspect or stream.steps % 16 == 0
@@ -861,7 +864,7 @@ fn PlainReader.run_from(self, stream: Stream, read: Span) -> Sighting? {
       if fit_of(pattern, last, other) is :next { (last, steps) = (other, steps + 1) }
     }
 
-    if steps > 0 and fit_of(pattern, last, read) is :next | :same_place {
+    if steps > 0 and fit_of(pattern, last, read) is :next | :same_blocks {
       return Sighting {
         pattern,
         steps,
@@ -904,7 +907,7 @@ fn PlainReader.start_stream(edit self, sighting: Sighting, read: Span) -> Bool {
     pattern,
     last: read,
     record_start: read.start,
-    comes_back: jump.abs() < read.size(),
+    revisits: jump.abs() < read.size(),
     last_jump: jump,
     advanced_at: @move_count,
     judged_at: @move_count,
@@ -922,7 +925,8 @@ fn PlainReader.start_stream(edit self, sighting: Sighting, read: Span) -> Bool {
     @followed.map(s => @move_count - s.advanced_at > @memory() or (steps >= 3 and s.steps < 3))
   stillest =
     @places().filter(i => gives_way[i]).min_by(i => @followed[i].advanced_at) else return false
-  before = @followed.find_where(s => s.steps >= 16 and @run_from(s, read)?.pattern == pattern)
+  before =
+    @followed.find_where(s => s.steps >= 16 and @shorter_steps_from(s, read)?.pattern == pattern)
   index = if @followed[stillest].window == 0 { stillest } else { before else stillest }
   @keep_guesses(index, 0)
   @followed[index] = stream
@@ -955,10 +959,10 @@ fn PlainReader.stride(self, read: Span, in_blocks: Bool) -> Sighting? {
   trail = @history.last_items(2 * @memory())
   for number in max(@history.size - @memory(), 0)..@history.size {
     entry = @history[number]
-    jump = read.place(in_blocks) - entry.read.place(in_blocks)
+    jump = read.position(in_blocks) - entry.read.position(in_blocks)
     if in_blocks and jump.abs() < 2 { continue }
     var count = 0, later = entry
-    while trail.last_where(e => e.read.place(in_blocks) == later.read.place(in_blocks) - jump)
+    while trail.last_where(e => e.read.position(in_blocks) == later.read.position(in_blocks) - jump)
           is some(earlier)
         and earlier.made_at < later.made_at {
       (count, later) = (count + 1, earlier)

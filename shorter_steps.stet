@@ -6,26 +6,31 @@ import ./span { Span }
 
 // The moves are in the order they were made, and may include some that have nothing to do with it.
 // The sighting's steps are how many were on the way.
-internal fn run_between(from: Span, moves: [Move], to: Span, may_be_paged: Bool) -> Sighting? {
+internal fn shorter_steps_between(
+  from: Span,
+  moves: [Move],
+  to: Span,
+  may_be_paged: Bool,
+) -> Sighting? {
   scan: Pattern = if to.start > from.start { :forward } else { :backward }
-  if run_by(scan, from, moves, to) is some(run) { return run }
+  if steps_by(scan, from, moves, to) is some(sighting) { return sighting }
 
   for move in moves {
     pattern = stride_in_bytes(from, move.read) else continue
-    if run_by(pattern, from, moves, to) is some(run) { return run }
+    if steps_by(pattern, from, moves, to) is some(sighting) { return sighting }
   }
 
   if not may_be_paged { return none }
   for move in moves {
     pattern = stride_in_blocks(from, move.read) else continue
-    if run_by(pattern, from, moves, to) is some(run) { return run }
+    if steps_by(pattern, from, moves, to) is some(sighting) { return sighting }
   }
 
   none
 }
 
-fn run_by(pattern: Pattern, from: Span, moves: [Move], to: Span) -> Sighting? {
-  if pattern.fit(from, to) is :same_place | :unrelated { return none }
+fn steps_by(pattern: Pattern, from: Span, moves: [Move], to: Span) -> Sighting? {
+  if pattern.fit(from, to) is :same_blocks | :unrelated { return none }
 
   var last = from, steps: Size = 0
   for move in moves {
