@@ -226,12 +226,12 @@ pub fn Reader.streams(self) -> List<StreamInfo> {
   claim every stream in result { stream.lead <= stream.window <= @fetcher.tracker.max_window }
 
   @fetcher.tracker.streams.map(stream => StreamInfo {
-    pattern: match stream.pattern {
+    pattern: match stream.course.pattern {
       :forward => :forward
       :backward => :backward
       :strided(jump) | :paged(jump) => :strided(jump)
     },
-    position: stream.last.start,
+    position: stream.course.last.start,
     window: stream.window.size,
     lead: stream.lead(),
   })

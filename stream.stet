@@ -1,19 +1,12 @@
 // A series of reads that keeps to a pattern, and the blocks that have been guessed for it.
 import ./buffers { Buffers }
+import ./course { Course }
 import ./lengths { Lengths }
 import ./moves { Move, MoveCount }
-import ./numbers { Positive, tally }
-import ./pattern { Fit, Jump, Pattern, Sighting, stride_in_blocks, stride_in_bytes }
-import ./rows { Column }
-import ./span { Blocks, Distance, Gap, Shift, Span }
+import ./numbers { Positive }
+import ./pattern { Fit, Jump, Pattern, Sighting }
+import ./span { Blocks, Distance, Shift, Span }
 import ./window { Window }
-
-// A stream that stops before this many steps was a false start.
-internal const trial_steps = 3
-
-// While a table's columns are being learned, its rows look like changes of jump, and like strides
-// in blocks. A stream with this many steps is past that.
-const established_steps = 16
 
 data Guess { block: Size, buffer: Size }
 
@@ -22,19 +15,10 @@ data Guess { block: Size, buffer: Size }
 data Header { passed: Size = 0, cost: Size = 0 }
 
 internal type Stream {
-  internal readonly pattern: Pattern,
-  internal readonly last: Span,
-  last_gap: Gap,  // From the read before the last.
-  // How many steps in a row have had the same jump in bytes as the one before.
-  even_steps: Size = 0,
-  slides: Size = 0,  // How many have had the same size too.
+  internal readonly course: Course,
   internal readonly advanced_at: MoveCount,
-  internal readonly steps: Size,  // How many reads have followed the one that first showed it.
   internal readonly window: Window,
   internal readonly judged_at: MoveCount,  // When its window was last judged.
-
-  // Whether its last step passed over a read that was halfway along it, which may have been chance.
-  internal readonly is_suspect: Bool = false,
 
   // The lengths of the records before its last, since it took its pattern. They're only kept for a
   // stride in bytes, or a stream that revisits its blocks.
@@ -50,16 +34,12 @@ internal type Stream {
   // Whether it has ever had steps that overlap, or a record in pieces.
   revisits: Bool = false,
 
-  // Whether its jump in bytes has been seen not to be a steady number of blocks.
-  internal readonly drifts: Bool = false,
-
   // The guesses in the order that the stream should reach them. Each holds its buffer, so that a
   // fast stream can't push out a slow one's.
   ahead: Deque<Guess> = Deque(),
 
   // The block to guess next, which may be outside the file.
   internal readonly next_block: Int,
-  internal readonly shift: Shift,
 
   // Whether it's going without more guesses until it next changes, so as to make a larger request.
   internal readonly is_holding_back: Bool = false,
@@ -67,11 +47,11 @@ internal type Stream {
   // For proofs, how often it has been late since it last advanced.
   internal readonly lateness: ProofOnly<Lateness> = proof_only(Lateness { times: 0 }),
 }
-  claim @last.is_cut_by(@shift)
   claim every guess in @ahead {
-    @pattern.is_before(@pattern.far_block(@last), guess.block) and guess.block << @shift <= 1 << 56
+    @course.pattern.is_before(@course.far_block(), guess.block)
+      and guess.block << @course.shift <= 1 << 56
   }
-  claim are_in_order(@pattern, @ahead.items())
+  claim are_in_order(@course.pattern, @ahead.items())
 
   // It never holds back while over half of its window is empty.
   claim if @is_holding_back { 0 < @window.size <= 2 * @ahead.size }
@@ -103,7 +83,7 @@ internal spec fn Stream.holds_its_guesses(self, buffers: Buffers) -> Bool {
 
 // Whether it keeps no more guesses than fit its window, and the next would be beyond them.
 internal spec fn Stream.is_settled(self) -> Bool {
-  @ahead.size <= @window.size and @pattern.is_before(@frontier(), @next_block)
+  @ahead.size <= @window.size and @course.pattern.is_before(@frontier(), @next_block)
 }
 
 internal spec fn Stream.has_just_advanced(self, now: Int) -> Bool {
@@ -135,22 +115,17 @@ internal fn Stream.new(
   claim result.is_settled()
     and result.lead() == 0
     and result.window == window
-    and result.shift == shift
-  claim result.has_just_advanced(now) and result.last == read
+    and result.course.shift == shift
+  claim result.has_just_advanced(now) and result.course.last == read
 
-  Sighting { pattern, steps, gap } = sighting
   var stream = Stream {
-    pattern,
-    last: read,
-    last_gap: gap,
+    course: Course.new(sighting, read, shift),
     advanced_at: now,
-    steps,
     judged_at: now,
     window,
     record_start: read.start,
-    revisits: gap.starts.abs() < read.size(),
+    revisits: sighting.gap.starts.abs() < read.size(),
     next_block: 0,
-    shift,
   }
 
   stream.aim()
@@ -159,48 +134,33 @@ internal fn Stream.new(
 
 // How long it takes its next reads to be.
 fn Stream.length(self) -> Size {
-  :strided(jump) = @pattern else return @last.size()
-  if @lengths.guess == 0 { return @last.size() }
+  :strided(jump) = @course.pattern else return @course.last.size()
+  if @lengths.guess == 0 { return @course.last.size() }
 
   // Going backward, a record's end is guessed first, and a short one may use none of that. So no
   // more of it is guessed than fits in the window along with its start.
   is_cut = jump < 0
-    and @lengths.guess != @last.size()
-    and 0 < @window.size <= (@lengths.guess + (1 << @shift) - 1) >> @shift
-  if is_cut { ((@window.size - 1) << @shift) + 1 } else { @lengths.guess }
+    and @lengths.guess != @course.last.size()
+    and 0 < @window.size <= (@lengths.guess + (1 << @course.shift) - 1) >> @course.shift
+  if is_cut { ((@window.size - 1) << @course.shift) + 1 } else { @lengths.guess }
 }
 
 fn Stream.block_after(self, block: Size) -> Int {
-  proved require block << @shift <= 1 << 56
-    and not @pattern.is_before(block, @pattern.far_block(@last))
-  claim @pattern.is_before(block, result)
+  proved require block << @course.shift <= 1 << 56
+    and not @course.pattern.is_before(block, @course.far_block())
+  claim @course.pattern.is_before(block, result)
 
-  @pattern.block_after(@last, @length(), block, @shift)
+  @course.pattern.block_after(@course.last, @length(), block, @course.shift)
 }
 
 // Has to follow every change to its last read, its window or its furthest guess.
 fn Stream.aim(edit self) {
-  claim @pattern.is_before(@frontier(), @next_block)
+  claim @course.pattern.is_before(@frontier(), @next_block)
 
   @next_block = @block_after(@frontier())
 }
 
-internal fn Stream.is_established(self) -> Bool { @steps >= established_steps }
-
-// Whether its jump takes it through this column in every row.
-internal fn Stream.keeps_to(self, column: Column) -> Bool {
-  Sighting { steps: rows, gap, .. } = column.sighting
-  match @pattern {
-    // That may be by way of other columns, as when it's read twice for each read of another stream.
-    :strided(jump) => jump == gap.starts or (@slides >= column.count and gap.starts % jump == 0)
-
-    // If it's much older than the table, its offsets only pass for a column's until they wrap.
-    :paged(jump) => jump == gap.bases and @steps > rows + established_steps
-    else => false
-  }
-}
-
-internal fn Stream.last_move(self) -> Move { Move { read: @last, made_at: @advanced_at } }
+internal fn Stream.last_move(self) -> Move { Move { read: @course.last, made_at: @advanced_at } }
 
 // How many blocks have been guessed and not reached.
 internal fn Stream.lead(self) -> Size { @ahead.size }
@@ -213,41 +173,48 @@ internal fn Stream.can_spare_for(self, other: Stream) -> Bool {
 // A read that skips ahead belongs to the stream only if it lands among the guesses, or shows a new
 // pattern. One that's inside a long step is left for other streams, unless it has only slid along.
 internal fn Stream.fit(self, read: Span) -> Fit {
-  fit = @pattern.fit(@last, read)
+  fit = @course.pattern.fit(@course.last, read)
   if fit is not :next and @is_rest(read) { return :rest }
   if fit is :same_blocks and @hides_record(read) {
-    return if @pattern is :strided(_) { :unrelated } else { :next }
+    return if @course.pattern is :strided(_) { :unrelated } else { :next }
   }
 
-  if fit is :same_blocks and @last.is_long() and not read.slides_from(@last) { return :unrelated }
+  if fit is :same_blocks and @course.last.is_long() and not read.slides_from(@course.last) {
+    return :unrelated
+  }
+
   if fit is :same_blocks | :next { return fit }
   is_among_guesses =
-    fit is :further and not @pattern.is_before(@frontier(), @pattern.near_block(read))
+    fit is :further and not @course.pattern.is_before(@frontier(), @course.pattern.near_block(read))
   if is_among_guesses or @pattern_shown_by(read, fit) is not none { :further } else { :unrelated }
 }
 
 // A stream on trial may be chance, and mustn't take the second read of a scan.
 fn Stream.is_rest(self, read: Span) -> Bool {
-  @header is not none and @steps >= trial_steps and read.goes_on_from(@last) and match @pattern {
-    :forward => false
+  @header is not none
+    and not @course.is_on_trial()
+    and read.goes_on_from(@course.last)
+    and match @course.pattern {
+      :forward => false
 
-    // These have no use for a record's length, so they needn't see a rest that needs no other
-    // block.
-    :backward | :paged(_) => not @last.covers(read)
+      // These have no use for a record's length, so they needn't see a rest that needs no other
+      // block.
+      :backward | :paged(_) => not @course.last.covers(read)
 
-    // Even pieces that fill the whole jump are a scan.
-    :strided(jump) =>
-      not (read.start == @last.end and read.end - @last.start == jump and jump % read.size() == 0)
-  }
+      // Even pieces that fill the whole jump are a scan.
+      :strided(jump) => not (read.start == @course.last.end
+        and read.end - @course.last.start == jump
+        and jump % read.size() == 0)
+    }
 }
 
 // Whether a read inside its last one's blocks could be news to it.
 internal fn Stream.is_watchful(self) -> Bool {
-  match @pattern {
+  match @course.pattern {
     :strided(_) | :paged(_) => true
 
     // A scan in large reads that has left a block out may be of records too.
-    :forward => @has_skipped and @last.size() >= 1 << @shift
+    :forward => @has_skipped and @course.last.size() >= 1 << @course.shift
     :backward => false
   }
 }
@@ -257,63 +224,29 @@ internal fn Stream.watches_for(self, read: Span) -> Bool { @is_rest(read) or @hi
 // Whether a read that needs no other block looks like a short record of its own. That's a fraction
 // of the jump on if the stream has only seen the long ones.
 internal fn Stream.hides_record(self, read: Span) -> Bool {
-  distance = read.start - @last.start
-  read.trails(@last) and match @pattern {
-    :strided(jump) => 1 << @shift <= distance <= jump and jump % distance == 0
+  distance = read.start - @course.last.start
+  read.trails(@course.last) and match @course.pattern {
+    :strided(jump) => 1 << @course.shift <= distance <= jump and jump % distance == 0
     :paged(jump) => distance == jump
-    else => @is_watchful() and read.start >= @last.end
+    else => @is_watchful() and read.start >= @course.last.end
   }
 }
 
-// A skip is a weak claim on a read, and staying is weaker still if the read may be a table's next.
-// A new stream's step in blocks is weaker than an exact one.
-internal fn Stream.strength_of(self, fit: Fit, may_be_column: Bool) -> Int {
-  if fit is :same_blocks | :rest and may_be_column {
-    0
-  } else if fit is :further {
-    1
-  } else if fit is :next and @pattern is :paged(_) and not @is_established() {
-    2
-  } else {
-    3
-  }
-}
-
-// A read that isn't the step that was expected, but repeats the stream's last jump, shows that the
-// stream really has that stride.
+// The stride that a stream turns out to have, if a read that isn't the expected step shows one.
 inline fn Stream.pattern_shown_by(self, read: Span, fit: Fit) -> Pattern? {
-  if fit is :next and @pattern is not :paged(_) { return none }
-
-  gap = @last.gap_to(read)
-  if gap.starts == @last_gap.starts {
-    is_shown = match @pattern {
-      // Offsets that rise and then wrap are evenly spaced for a while. So unless its offset stays
-      // the same, a paged stream has to keep that up for most of its life.
-      :paged(jump) if fit is :next =>
-        @even_steps >= 2 and (gap.starts == jump or @even_steps > @steps / 2)
-      :paged(_) => true
-      else => fit is :further
-    }
-
-    if is_shown { return stride_in_bytes(@last, read) }
-  }
-
-  if @pattern is :forward and fit is :further and read.start - @record_start == @record_jump {
+  if @course.stride_shown_by(read, fit) is some(stride) { return stride }
+  if @course.pattern is :forward
+      and fit is :further
+      and read.start - @record_start == @record_jump {
     return :strided(try Jump.of(@record_jump))
   }
 
-  is_shown = gap.bases == @last_gap.bases and match @pattern {
-    :paged(_) => fit is :further
-    :strided(_) => fit is :unrelated and not @drifts
-    else => false
-  }
-
-  if is_shown { stride_in_blocks(@last, read) } else { none }
+  none
 }
 
 // The block that its latest step ended in.
 internal fn Stream.current_block(self) -> Blocks {
-  block = @pattern.far_block(@last)
+  block = @course.far_block()
   Blocks { first: block, end: block + 1 }
 }
 
@@ -321,44 +254,52 @@ internal fn Stream.current_block(self) -> Blocks {
 // record, which may yet be as long as any recent one, and a block more for the reads that weren't
 // steps. Otherwise it's the last block's worth of its last read.
 internal fn Stream.blocks_in_use(self, blocks_in_file: Size) -> Blocks {
-  size = min(@last.size(), 1 << @shift)
+  size = min(@course.last.size(), 1 << @course.shift)
   (start, end) = if @revisits {
-    (@last.start, @last.start + max(@last.size(), @lengths.longest()) + (1 << @shift))
-  } else if @pattern.rises() {
-    (@last.end - size, @last.end)
+    (
+      @course.last.start,
+      @course.last.start + max(@course.last.size(), @lengths.longest()) + (1 << @course.shift),
+    )
+  } else if @course.pattern.rises() {
+    (@course.last.end - size, @course.last.end)
   } else {
-    (@last.start, @last.start + size)
+    (@course.last.start, @course.last.start + size)
   }
 
-  Blocks { first: start >> @shift, end: min(((end - 1) >> @shift) + 1, blocks_in_file) }
+  Blocks {
+    first: start >> @course.shift,
+    end: min(((end - 1) >> @course.shift) + 1, blocks_in_file),
+  }
 }
-
-internal fn Stream.step_block(self) -> Int { @pattern.step_block(@last, @shift) }
 
 // Called when a read of its blocks may be news, as it is once the stream advances or is replaced.
 internal fn Stream.end_quiet(self, edit buffers: Buffers) {
-  for block in @last.first_block..=@last.end >> @shift { buffers.end_quiet(block) }
+  for block in @course.last.first_block..=@course.last.end >> @course.shift {
+    buffers.end_quiet(block)
+  }
 }
 
 // The lowest and highest of a range of blocks, outside which no read fits.
 internal fn Stream.reach(self) -> (Int, Int) {
   claim result.0 < Int.max_value()
 
-  step = @step_block()
-  by_bytes = (@last.start + @last_gap.starts) >> @shift
-  by_records = (@record_start + @record_jump) >> @shift
-  by_blocks = (@last.base + @last_gap.bases) >> @shift
-  (low, high) =
-    (min(by_bytes, by_blocks), max(max(by_bytes, by_blocks), max(by_records, @last.end >> @shift)))
-  if @pattern.rises() {
-    (min(@last.first_block, low), max(max(@frontier(), step), high))
+  step = @course.step_block()
+  by_bytes = (@course.last.start + @course.last_gap.starts) >> @course.shift
+  by_records = (@record_start + @record_jump) >> @course.shift
+  by_blocks = (@course.last.base + @course.last_gap.bases) >> @course.shift
+  (low, high) = (
+    min(by_bytes, by_blocks),
+    max(max(by_bytes, by_blocks), max(by_records, @course.last.end >> @course.shift)),
+  )
+  if @course.pattern.rises() {
+    (min(@course.last.first_block, low), max(max(@frontier(), step), high))
   } else {
-    (min(min(@frontier(), step), low), max(@last.last_block, high))
+    (min(min(@frontier(), step), low), max(@course.last.last_block, high))
   }
 }
 
 internal proof fn fits_only_in_reach(stream: Stream, read: Span) {
-  require read.is_cut_by(stream.shift) and stream.fit(read) is not :unrelated
+  require read.is_cut_by(stream.course.shift) and stream.fit(read) is not :unrelated
   claim stream.reach().0 <= read.last_block and read.first_block <= stream.reach().1
 }
 
@@ -371,7 +312,7 @@ internal fn Stream.advance(
   edit buffers: Buffers,
   better: Sighting? = none,
 ) {
-  proved require read.is_cut_by(@shift) and @holds_its_guesses(buffers)
+  proved require read.is_cut_by(@course.shift) and @holds_its_guesses(buffers)
   claim if (old self).is_skipped_by(read) {
     @window.size <= old @window.size / 2
   } else {
@@ -379,7 +320,7 @@ internal fn Stream.advance(
   }
 
   // A read that keeps to the jump in bytes never costs the window anything, whatever its length.
-  claim if old @pattern is :strided(jump) and read.start - old @last.start == jump {
+  claim if old @course.pattern is :strided(jump) and read.start - old @course.last.start == jump {
     @window.size >= old @window.size
   }
 
@@ -389,41 +330,29 @@ internal fn Stream.advance(
   }
 
   claim @is_settled() and @has_let_go(buffers, old self, old buffers)
-  claim @last == read and @has_just_advanced(now) and @lead() <= (old self).lead()
+  claim @course.last == read and @has_just_advanced(now) and @lead() <= (old self).lead()
 
   (lead, window) = (@lead(), @window.size)
   (used, unused) = @pass_guesses(read, edit buffers)
   passed = lead - @lead() - used
 
   // It's only in a backward scan that a header seems to skip the rest of its record.
-  may_regain = unused == 0 or @pattern is :backward
+  may_regain = unused == 0 or @course.pattern is :backward
   @has_skipped |= unused > 0
 
-  var shown = @pattern_shown_by(read, @pattern.fit(@last, read)), gap = @last.gap_to(read)
-  if better is some(seen) and (seen.steps >= 2 or @is_suspect) {
-    (shown, gap) = (seen.pattern, seen.gap)
-  }
-
-  if shown is some(pattern) and pattern != @pattern {
+  step =
+    @course.step_to(read, @pattern_shown_by(read, @course.pattern.fit(@course.last, read)), better)
+  if step.new_pattern is not none {
     @keep_guesses(0, edit buffers)
-    (@pattern, @is_suspect, @drifts, @lengths) = (pattern, false, false, Lengths.new())
-  } else {
-    // A step to the next block had no room for another move, so it doesn't clear the stream.
-    @is_suspect = better is not none or (@is_suspect and @last.adjoins(read))
-    if @pattern is :strided(_) or @revisits { @lengths.add(@last, @shift) }
+    @lengths = Lengths.new()
+  } else if @course.pattern is :strided(_) or @revisits {
+    @lengths.add(@course.last, @course.shift)
   }
 
-  // Streams of every kind take turns here, so a branch would often be mispredicted.
-  has_same_jump = gap.starts == @last_gap.starts
-  @even_steps = tally(@even_steps) * Int(has_same_jump)
-  @slides = tally(@slides) * Int(has_same_jump & (read.size() == @last.size()))
-  @drifts |= has_same_jump & (gap.bases != @last_gap.bases)
-  @revisits |= read.overlaps(@last)
+  @revisits |= read.overlaps(@course.last)
   @note_record(read)
-  @last = read
-  @last_gap = gap
+  @course.add_step(step)
   @advanced_at = now
-  @steps = tally(@steps)
   @lateness = proof_only(Lateness { times: 0 })
   @judge(used, unused, now, edit buffers)
   @header = if may_regain {
@@ -435,10 +364,10 @@ internal fn Stream.advance(
 
 // Called before it steps to this read.
 inline fn Stream.note_record(edit self, read: Span) {
-  if read.goes_on_from(@last) and @last.start == @record_start { return }
+  if read.goes_on_from(@course.last) and @course.last.start == @record_start { return }
 
   // In a scan of equal pieces, every second one would pass for a header.
-  is_piece = read.start == @last.end and read.size() == @last.size()
+  is_piece = read.start == @course.last.end and read.size() == @course.last.size()
   @record_jump = if is_piece { 0 } else { read.start - @record_start }
   @record_start = read.start
 }
@@ -446,17 +375,19 @@ inline fn Stream.note_record(edit self, read: Span) {
 // Takes a read as the rest of its last step, which was only a header. That's no step of its own, so
 // the stream ends up much as if the record had been read at once.
 internal fn Stream.finish_record(edit self, read: Span, now: MoveCount, edit buffers: Buffers) {
-  proved require read.is_cut_by(@shift) and @holds_its_guesses(buffers) and @fit(read) is :rest
+  proved require read.is_cut_by(@course.shift)
+    and @holds_its_guesses(buffers)
+    and @fit(read) is :rest
   claim @is_settled() and @has_let_go(buffers, old self, old buffers)
   claim @window.size >= min(old @window.size + (old self).guesses_used_by(read), @window.limit)
   claim @has_finished(old self, read) and @has_just_advanced(now) and @lead() <= (old self).lead()
 
   Header { passed, cost } = @header.take() else never
-  record = Span.new(@last.start, read.end, @shift)
-  reached = record.last_block - @last.last_block
+  record = Span.new(@course.last.start, read.end, @course.shift)
+  reached = record.last_block - @course.last.last_block
   earned = if reached >= passed { passed + cost } else { reached }
   (used, _) = @pass_guesses(record, edit buffers)
-  @last = record
+  @course.lengthen_last(record)
   @revisits = true
   @advanced_at = now
   @lateness = proof_only(Lateness { times: 0 })
@@ -464,7 +395,7 @@ internal fn Stream.finish_record(edit self, read: Span, now: MoveCount, edit buf
 
   // A record in more pieces may have one more each time. A scan from here goes to another stream
   // after that, and so does the far end of a record that's too long to guess.
-  if @pattern is :strided(_)
+  if @course.pattern is :strided(_)
       and record.size() <= @lengths.guess
       and 2 * (record.last_block - record.first_block) < @window.limit {
     @header = Header { passed: max(passed - reached, 0) }
@@ -473,7 +404,9 @@ internal fn Stream.finish_record(edit self, read: Span, now: MoveCount, edit buf
 
 // Whether its last step is the one that it was at, with this read as the rest.
 internal spec fn Stream.has_finished(self, was: Stream, read: Span) -> Bool {
-  read.goes_on_from(was.last) and @last.start == was.last.start and @last.end == read.end
+  read.goes_on_from(was.course.last)
+    and @course.last.start == was.course.last.start
+    and @course.last.end == read.end
 }
 
 // Lets go of the guesses that a read reaches, and counts those that it uses and those that it
@@ -486,13 +419,16 @@ inline fn Stream.pass_guesses(edit self, read: Span, edit buffers: Buffers) -> (
     result.1 == 0 and result.0 == (old self).guesses_used_by(read)
   }
 
-  claim every guess in @ahead { @pattern.is_before(@pattern.far_block(read), guess.block) }
+  claim every guess in @ahead {
+    @course.pattern.is_before(@course.pattern.far_block(read), guess.block)
+  }
+
   claim @has_let_go(buffers, old self, old buffers) and @lead() + result.0 <= (old self).lead()
 
   spec guesses = @ahead.items()
 
   @is_holding_back = false
-  far_block = @pattern.far_block(read)
+  far_block = @course.pattern.far_block(read)
   var used = 0, unused = 0
   spec var passed = 0
   while @ahead.first() is some(guess) {
@@ -505,8 +441,8 @@ inline fn Stream.pass_guesses(edit self, read: Span, edit buffers: Buffers) -> (
     prove guess == guesses[passed]
     if read.touches(guess.block) {
       used += 1
-    } else if not @pattern.is_unread_end(@last, read, guess.block, @shift) {
-      if @pattern.is_before(far_block, guess.block) { break }
+    } else if not @course.pattern.is_unread_end(@course.last, read, guess.block, @course.shift) {
+      if @course.pattern.is_before(far_block, guess.block) { break }
       unused += 1
     }
 
@@ -521,17 +457,17 @@ inline fn Stream.pass_guesses(edit self, read: Span, edit buffers: Buffers) -> (
 // Whether the read passes over a guess, other than in the unread end of a record.
 internal spec fn Stream.is_skipped_by(self, read: Span) -> Bool {
   any guess in @ahead {
-    @pattern.is_before(guess.block, @pattern.near_block(read))
-      and not @pattern.is_unread_end(@last, read, guess.block, @shift)
+    @course.pattern.is_before(guess.block, @course.pattern.near_block(read))
+      and not @course.pattern.is_unread_end(@course.last, read, guess.block, @course.shift)
   }
 }
 
 spec fn Stream.leaves_out_record(self, read: Span) -> Bool {
-  distance = read.start - @last.start
-  @pattern is :strided(jump)
+  distance = read.start - @course.last.start
+  @course.pattern is :strided(jump)
     and (if jump > 0 { distance >= 2 * jump } else { distance <= 2 * jump })
     and any guess in @ahead {
-      guess.block == (@last.start + jump) >> @shift and not read.touches(guess.block)
+      guess.block == (@course.last.start + jump) >> @course.shift and not read.touches(guess.block)
     }
 }
 
@@ -580,7 +516,7 @@ internal fn Stream.wants_guess(self, blocks_in_file: Size) -> Bool {
 // One of half the window is large enough, and leaves the other half to cover its time on the disk.
 internal fn Stream.should_hold_back(self, count: Size, blocks_in_file: Size) -> Bool {
   proved require @is_settled() and @wants_guess(blocks_in_file)
-  proved require (blocks_in_file - 1) << @shift <= 1 << 56
+  proved require (blocks_in_file - 1) << @course.shift <= 1 << 56
   claim if result { @window.size <= 2 * @lead() }
 
   2 * count < @window.size <= 2 * @lead()
@@ -590,8 +526,13 @@ internal fn Stream.should_hold_back(self, count: Size, blocks_in_file: Size) -> 
 
 // Takes the next read to be as far on as the last was.
 fn Stream.has_guessed_next_read(self) -> Bool {
-  far_byte = if @pattern.rises() { @last.start + @length() - 1 } else { @last.start }
-  @pattern.is_before((far_byte + @last_gap.starts) >> @shift, @next_block)
+  far_byte = if @course.pattern.rises() {
+    @course.last.start + @length() - 1
+  } else {
+    @course.last.start
+  }
+
+  @course.pattern.is_before((far_byte + @course.last_gap.starts) >> @course.shift, @next_block)
 }
 
 internal fn Stream.hold_back(edit self) {
@@ -604,18 +545,22 @@ internal fn Stream.hold_back(edit self) {
 // the window.
 internal fn Stream.next_neighbors(self, most: Positive, blocks_in_file: Size) -> Blocks {
   proved require @is_settled() and 0 <= @next_block < blocks_in_file
-  proved require (blocks_in_file - 1) << @shift <= 1 << 56
+  proved require (blocks_in_file - 1) << @course.shift <= 1 << 56
   claim result.has(@next_block) and result.size() <= most and result.end <= blocks_in_file
-  claim if @pattern.rises() { result.first == @next_block } else { result.end == @next_block + 1 }
+  claim if @course.pattern.rises() {
+    result.first == @next_block
+  } else {
+    result.end == @next_block + 1
+  }
 
-  step = if @pattern.rises() { 1 } else { -1 }
+  step = if @course.pattern.rises() { 1 } else { -1 }
   limit = if step > 0 {
     min(@next_block + most, blocks_in_file) - 1
   } else {
     max(@next_block + 1 - most, 0)
   }
 
-  var block = if @pattern.is_gapless(@length(), @shift) { limit } else { @next_block }
+  var block = if @course.pattern.is_gapless(@length(), @course.shift) { limit } else { @next_block }
   while block != limit and @block_after(block) == block + step {
     invariant min(@next_block, limit) <= block <= max(@next_block, limit)
     decreases max(limit - block, block - limit)
@@ -629,7 +574,7 @@ internal fn Stream.next_neighbors(self, most: Positive, blocks_in_file: Size) ->
 // Records that a buffer has next_block, or is loading it.
 internal fn Stream.add_guess(edit self, buffer: Size, edit buffers: Buffers) {
   proved require @is_settled() and @ahead.size < @window.size and @has_its_blocks(buffers)
-  proved require 0 <= @next_block and @next_block << @shift <= 1 << 56
+  proved require 0 <= @next_block and @next_block << @course.shift <= 1 << 56
   proved require buffer < buffers.views.size and buffers.views[buffer].has(@next_block)
   proved require buffers.pins[buffer] < 1 << 56
   claim @is_settled() and @has_its_blocks(buffers) and @lead() == (old self).lead() + 1
@@ -646,7 +591,8 @@ internal fn Stream.add_guess(edit self, buffer: Size, edit buffers: Buffers) {
 // Lets go of all but the nearest guesses. Their blocks stay until the buffers are reused.
 internal fn Stream.keep_guesses(edit self, count: Size, edit buffers: Buffers) {
   proved require @holds_its_guesses(buffers)
-  claim @lead() == min((old self).lead(), count) and @pattern.is_before(@frontier(), @next_block)
+  claim @lead() == min((old self).lead(), count)
+    and @course.pattern.is_before(@frontier(), @next_block)
   claim @has_let_go(buffers, old self, old buffers)
 
   @is_holding_back = false
@@ -662,4 +608,4 @@ internal fn Stream.keep_guesses(edit self, count: Size, edit buffers: Buffers) {
 }
 
 // The furthest block that has been read or guessed.
-fn Stream.frontier(self) -> Size { @ahead.last()?.block else @pattern.far_block(@last) }
+fn Stream.frontier(self) -> Size { @ahead.last()?.block else @course.far_block() }

@@ -1,3 +1,5 @@
+import ./span { Gap }
+
 // These tests have a file of 100 blocks of 4 bytes.
 fn whole(block: Size) -> Span { Span.new(4 * block, 4 * block + 4, 2) }
 

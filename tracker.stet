@@ -3,6 +3,7 @@
 part proofs/tracker
 
 import ./buffers { Buffers, has_no_new_pins, is_loading }
+import ./course { trial_steps }
 import ./history { History }
 import ./moves { MoveCount }
 import ./numbers { Positive, tally }
@@ -11,7 +12,7 @@ import ./ranges { Ranges }
 import ./rows { Column, Rows }
 import ./shorter_steps { shorter_steps_between }
 import ./span { Blocks, Shift, Span }
-import ./stream { Stream, fits_only_in_reach, trial_steps }
+import ./stream { Stream, fits_only_in_reach }
 import ./tournament { Tournament }
 import ./window { Window }
 
@@ -74,7 +75,7 @@ internal type Tracker {
     slot < @streams.size or not (@reaches.is_set(slot) or @needs.has_score(slot))
   }
   claim every stream in @streams {
-    stream.shift == @shift and stream.window.limit == @max_window
+    stream.course.shift == @shift and stream.window.limit == @max_window
   }
 
 // What's true between reads. No stream is overdue, since the alarm goes off for each that's late.
@@ -113,8 +114,8 @@ spec fn Tracker.is_step(self, fit: Fit, read: Span) -> Bool {
 
 spec fn Tracker.outranks(self, a: Stream, b: Stream, read: Span) -> Bool {
   may_be_column = @rows.may_be_column(read.start)
-  ours = a.strength_of(a.fit(read), may_be_column)
-  theirs = b.strength_of(b.fit(read), may_be_column)
+  ours = a.course.strength_of(a.fit(read), may_be_column)
+  theirs = b.course.strength_of(b.fit(read), may_be_column)
   if ours == theirs { a.advanced_at > b.advanced_at } else { ours > theirs }
 }
 
@@ -140,7 +141,7 @@ spec fn is_fair_step(stream: Stream, read: Span, window: Int) -> Bool {
 // long as it had before.
 spec fn Tracker.has_only_advanced_to(self, read: Span, before: Tracker) -> Bool {
   every index, stream in @streams {
-    stream.last == read
+    stream.course.last == read
       or (index < before.streams.size and stream.advanced_at == before.streams[index].advanced_at)
       or (index < before.streams.size and stream.has_finished(before.streams[index], read))
   }
@@ -153,7 +154,7 @@ spec fn Tracker.goes_without(self, stream: Stream) -> Bool {
 // Whether no stream that's past its trial goes without while a stiller one has several guesses.
 internal spec fn Tracker.starves_none(self) -> Bool {
   every stream in @streams {
-    if stream.steps >= 3 and @goes_without(stream) {
+    if stream.course.steps >= 3 and @goes_without(stream) {
       every other in @streams { other.advanced_at >= stream.advanced_at or other.lead() < 2 }
     }
   }
@@ -268,7 +269,7 @@ internal fn Tracker.observe(edit self, read: Span, edit buffers: Buffers) -> Out
 
 // Whether a recent read near this one, or a stream's latest step, passes the test.
 fn Tracker.any_recent(self, read: Span, test: pure fn(Span) -> Bool) -> Bool {
-  @history.any_near(read, @now, test) or @streams.any(stream => test(stream.last))
+  @history.any_near(read, @now, test) or @streams.any(stream => test(stream.course.last))
 }
 
 fn Tracker.is_in_reach(self, read: Span) -> Bool {
@@ -283,7 +284,8 @@ fn Tracker.age_streams(edit self, edit buffers: Buffers) {
     and @streams.size == old @streams.size
 
   claim every index, was in old @streams {
-    @streams[index].last == was.last and @streams[index].advanced_at == was.advanced_at
+    @streams[index].course.last == was.course.last
+      and @streams[index].advanced_at == was.advanced_at
   }
 
   // Each stream that's late is halved, and no other.
@@ -318,7 +320,8 @@ inline fn Tracker.expire(edit self, index: Size, edit buffers: Buffers) {
   proved require @now == @late_at(@streams[index]) and @has_shrunk(@streams[index])
   claim @differs_only_at(old self, index) and @is_indexed(index) and @has_shrunk(@streams[index])
   claim hold_their_guesses(@streams, buffers) and has_no_new_pins(buffers, old buffers)
-  claim @streams[index].judged_at == @now and @streams[index].last == (old @streams)[index].last
+  claim @streams[index].judged_at == @now
+    and @streams[index].course.last == (old @streams)[index].course.last
   claim @streams[index].advanced_at == (old @streams)[index].advanced_at
   claim @streams[index].window.size <= (old @streams)[index].window.size / 2
 
@@ -338,7 +341,7 @@ fn Tracker.late_at(self, stream: Stream) -> Int {
 
 // When a stream that stays still is taken to have stopped during its trial.
 fn Tracker.false_start_at(self, stream: Stream) -> Int {
-  if stream.steps < trial_steps { stream.advanced_at + @history.capacity } else { never_due }
+  if stream.course.is_on_trial() { stream.advanced_at + @history.capacity } else { never_due }
 }
 
 // This only brings the alarm forward. One that goes off early costs just a look at each stream.
@@ -393,20 +396,20 @@ fn Tracker.follow(
   better = @better_steps(@streams[index], fit, read, column)
   proof one_holds(@streams, buffers, index)
   edit stream = @streams[index]
-  is_out_of_sight =
-    @history.has_forgotten_since(stream.advanced_at) and stream.pattern is :strided(_) | :paged(_)
+  is_out_of_sight = @history.has_forgotten_since(stream.advanced_at)
+    and stream.course.pattern is :strided(_) | :paged(_)
 
   // The window is shut, but a guess made at the last step would have been used in time.
   deserves_window = stream.window.size == 0 and @now - stream.advanced_at <= @patience
   stream.end_quiet(edit buffers)
   stream.advance(read, @now, edit buffers, better)
-  if deserves_window and stream.steps >= trial_steps { stream.reopen() }
-  if stream.steps == trial_steps and @doubt > 0 { @doubt -= 1 }
+  if deserves_window and not stream.course.is_on_trial() { stream.reopen() }
+  if stream.course.steps == trial_steps and @doubt > 0 { @doubt -= 1 }
 
   // A young stream may have been misjudged. It could be the first reads of several evenly spaced
   // streams, or of a short stride. So may one whose step took too long for shorter ones to be
   // traced.
-  if stream.steps < @max_streams or is_out_of_sight {
+  if stream.course.steps < @max_streams or is_out_of_sight {
     @history.remember(read, @now, is_step: true, has_stream: true)
   }
 
@@ -435,7 +438,7 @@ inline fn Tracker.better_steps(
   column: Column?,
 ) -> Sighting? {
   if column is some(found) {
-    return if fit is :next and stream.keeps_to(found) { none } else { found.sighting }
+    return if fit is :next and stream.course.keeps_to(found) { none } else { found.sighting }
   }
 
   // All of the way to a stream's next step is within its reach.
@@ -446,13 +449,14 @@ inline fn Tracker.better_steps(
 
 // Looks for reads that have led evenly from a strided stream's last step to this one.
 fn Tracker.shorter_steps_from(self, stream: Stream, read: Span) -> Sighting? {
-  if stream.pattern is :forward | :backward { return none }
+  if stream.course.pattern is :forward | :backward { return none }
 
   with_steps = is_time_to_compare(stream)
   var moves = @history.moves_between(stream.last_move(), read, with_steps)
   if with_steps {
     for other in @streams {
-      if other.advanced_at > stream.advanced_at and other.last.is_between(stream.last, read) {
+      if other.advanced_at > stream.advanced_at
+          and other.course.last.is_between(stream.course.last, read) {
         moves.push(other.last_move())
       }
     }
@@ -464,13 +468,13 @@ fn Tracker.shorter_steps_from(self, stream: Stream, read: Span) -> Sighting? {
   // A stride in bytes isn't given up for one in blocks that wouldn't last, or would guess too
   // little.
   is_small = not (read.runs_over() or moves.any(move => move.read.runs_over()))
-  may_be_paged =
-    stream.pattern is :paged(_) or (is_small and stream.is_established() and not stream.drifts)
-  shorter_steps_between(stream.last, moves, read, may_be_paged)
+  may_be_paged = stream.course.pattern is :paged(_)
+    or (is_small and stream.course.is_established() and not stream.course.drifts)
+  shorter_steps_between(stream.course.last, moves, read, may_be_paged)
 }
 
 fn is_time_to_compare(stream: Stream) -> Bool {
-  stream.is_suspect or stream.steps % steps_to_compare == 0
+  stream.course.is_suspect or stream.course.steps % steps_to_compare == 0
 }
 
 fn Tracker.note_step(edit self, index: Size, edit buffers: Buffers) {
@@ -481,9 +485,12 @@ fn Tracker.note_step(edit self, index: Size, edit buffers: Buffers) {
 
   // This stream advanced last, so it would win a read there from a stream that's staying in the
   // block.
-  buffers.end_quiet(@streams[index].step_block())
+  buffers.end_quiet(@streams[index].course.step_block())
   is_watchful = @streams[index].is_watchful()
-  if is_watchful or @streams[index].pattern is :backward { @streams[index].end_quiet(edit buffers) }
+  if is_watchful or @streams[index].course.pattern is :backward {
+    @streams[index].end_quiet(edit buffers)
+  }
+
   if is_watchful and @watched is none { @watched = index }
   @reindex(index)
   @set_alarm(index)
@@ -522,7 +529,7 @@ fn Tracker.best_fit(self, read: Span) -> (Size, Fit) {
         and best.1 == @streams[best.0].fit(read)
         and best_rank
           == (
-            @streams[best.0].strength_of(best.1, may_be_column),
+            @streams[best.0].course.strength_of(best.1, may_be_column),
             Int(@streams[best.0].advanced_at),
           )
     }
@@ -537,7 +544,8 @@ fn Tracker.best_fit(self, read: Span) -> (Size, Fit) {
 
     fit = @streams[index].fit(read)
     if fit is :unrelated { continue }
-    rank = (@streams[index].strength_of(fit, may_be_column), Int(@streams[index].advanced_at))
+    rank =
+      (@streams[index].course.strength_of(fit, may_be_column), Int(@streams[index].advanced_at))
     if rank > best_rank { (best, best_rank) = ((index, fit), rank) }
   }
 
@@ -585,7 +593,7 @@ fn Tracker.place_to_take(self, has_passed: Bool) -> Size? {
   var found: Size? = none, longest = -1
   for index, stream in @streams {
     still_for = @now - stream.advanced_at
-    gives_way = still_for > @history.capacity or (has_passed and stream.steps < trial_steps)
+    gives_way = still_for > @history.capacity or (has_passed and stream.course.is_on_trial())
     if gives_way and still_for > longest { (found, longest) = (index, still_for) }
   }
 
@@ -598,7 +606,8 @@ fn Tracker.stream_before(self, read: Span, pattern: Pattern) -> Size? {
   claim if result is some(index) { index < @streams.size }
 
   @streams.find_where(
-    stream => stream.is_established() and @shorter_steps_from(stream, read)?.pattern == pattern
+    stream => stream.course.is_established()
+      and @shorter_steps_from(stream, read)?.pattern == pattern
   )
 }
 
@@ -788,7 +797,7 @@ internal fn Tracker.give_way(edit self, edit buffers: Buffers) -> Size? {
 
 // Whether it has passed its trial, and wants a guess but has none.
 fn Tracker.is_starved(self, stream: Stream) -> Bool {
-  stream.lead() == 0 and stream.steps >= trial_steps and stream.wants_guess(@blocks_in_file)
+  stream.lead() == 0 and not stream.course.is_on_trial() and stream.wants_guess(@blocks_in_file)
 }
 
 fn Tracker.drop_furthest(edit self, index: Size, edit buffers: Buffers) {

@@ -19,8 +19,8 @@ fn in_turn(streams: [(Int, Int)], rounds: Size) -> List<Int> {
 // The patterns of the streams that have taken a step in the last few moves.
 fn advancing(tracker: Tracker, moves: Size) -> List<Pattern> {
   tracker.streams
-    .filter(stream => stream.steps > 0 and tracker.now - stream.advanced_at < moves)
-    .map(stream => stream.pattern)
+    .filter(stream => stream.course.steps > 0 and tracker.now - stream.advanced_at < moves)
+    .map(stream => stream.course.pattern)
 }
 
 test "interleaved streams are told apart" {
@@ -42,7 +42,7 @@ test "reads that stay in a block are one move, and no stream" {
 
 test "with too many streams, those that have a place keep it" {
   tracker = after_reading(in_turn([(1000, 4), (9001, 4), (20_000, 4)], 50), max_streams: 2)
-  expect tracker.streams.map(stream => stream.steps) == [48, 48]
+  expect tracker.streams.map(stream => stream.course.steps) == [48, 48]
 }
 
 test "a stream that has stopped gives up its place" {
