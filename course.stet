@@ -56,6 +56,14 @@ internal fn Course.far_block(self) -> Size { @pattern.far_block(@last) }
 // Any read that fits as its next step touches this block. It may be outside the file.
 internal fn Course.step_block(self) -> Int { @pattern.step_block(@last, @shift) }
 
+// The first block past this one that its next reads will touch, if they have this length.
+internal fn Course.block_after(self, block: Size, length: Size) -> Int {
+  proved require block << @shift <= 1 << 56 and not @pattern.is_before(block, @far_block())
+  claim @pattern.is_before(block, result)
+
+  @pattern.block_after(@last, length, block, @shift)
+}
+
 // Whether its jump takes it through this column in every row.
 internal fn Course.keeps_to(self, column: Column) -> Bool {
   Sighting { steps: rows, gap, .. } = column.sighting

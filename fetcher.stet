@@ -560,7 +560,7 @@ fn Fetcher.guess_for(
   claim before SimulatedDisk.send(_, purpose) { purpose is :guess }
   claim before SimulatedDisk.send(size: sent) { sent <= (old self).largest_request() }
 
-  block = @tracker.streams[index].next_block
+  block = @tracker.streams[index].guesses.next_block
   found = @buffers.find(block)
   if found is none and @max_request > 1 {
     @join_guesses(edit disk, edit counts, index, share)
@@ -583,7 +583,7 @@ fn Fetcher.join_guesses(
 ) {
   proved require @may_guess(disk) and @is_sound(disk, counts) and @tracker.is_next(index)
   proved require @has_room_for(index, share)
-  proved require not @buffers.has_block(@tracker.streams[index].next_block)
+  proved require not @buffers.has_block(@tracker.streams[index].guesses.next_block)
   claim @is_sound(disk, counts) and @lacks_the_same_as(old self)
   claim @tracker.windows() == (old @tracker).windows()
   claim @tracker.changes_left() < (old @tracker).changes_left()
@@ -598,7 +598,7 @@ fn Fetcher.join_guesses(
   }
 
   neighbors = stream.next_neighbors(share, @tracker.blocks_in_file)
-  blocks = @buffers.absent_around(stream.next_block, neighbors)
+  blocks = @buffers.absent_around(stream.guesses.next_block, neighbors)
   _ = @fetch(edit disk, edit counts, :guess, blocks)
   @tracker.add_guesses(index, blocks, edit @buffers)
   proof counts_spare(@buffers)

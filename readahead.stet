@@ -116,8 +116,8 @@ pub proof fn still_streams_back_off(reader: Reader, index: Size, times: Size) {
   require index < tracker.streams.size
   require reader.moves() - tracker.streams[index].advanced_at >= times * (tracker.patience + 1)
 
-  claim tracker.streams[index].lead() <= tracker.streams[index].window.size
-  claim tracker.streams[index].window.size << times <= tracker.max_window
+  claim tracker.streams[index].lead() <= tracker.streams[index].window().size
+  claim tracker.streams[index].window().size << times <= tracker.max_window
 
   still_streams_shrink(tracker, reader.fetcher.buffers, index, times)
 }
@@ -232,7 +232,7 @@ pub fn Reader.streams(self) -> List<StreamInfo> {
       :strided(jump) | :paged(jump) => :strided(jump)
     },
     position: stream.course.last.start,
-    window: stream.window.size,
+    window: stream.window().size,
     lead: stream.lead(),
   })
 }

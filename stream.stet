@@ -1,6 +1,7 @@
 // A series of reads that keeps to a pattern, and the blocks that have been guessed for it.
 import ./buffers { Buffers }
 import ./course { Course }
+import ./guesses { Guesses }
 import ./lengths { Lengths }
 import ./moves { Move, MoveCount }
 import ./numbers { Positive }
@@ -8,22 +9,16 @@ import ./pattern { Fit, Jump, Pattern, Sighting }
 import ./span { Blocks, Distance, Shift, Span }
 import ./window { Window }
 
-data Guess { block: Size, buffer: Size }
-
-// A step may be only a record's header. The rest could then yet use the guesses that it passed, and
-// win back what they cost the window.
-data Header { passed: Size = 0, cost: Size = 0 }
-
 internal type Stream {
   internal readonly course: Course,
+  internal readonly guesses: Guesses,
   internal readonly advanced_at: MoveCount,
-  internal readonly window: Window,
   internal readonly judged_at: MoveCount,  // When its window was last judged.
 
   // The lengths of the records before its last, since it took its pattern. They're only kept for a
   // stride in bytes, or a stream that revisits its blocks.
   lengths: Lengths = Lengths.new(),
-  header: Header? = Header {},  // It's none once no read can be the rest of its last.
+  is_finished: Bool = false,  // Whether no more reads can be the rest of its last.
 
   // A forward stream takes a header and its rest as two steps. In case it turns out to be a stride,
   // it notes where its latest record began, and how far that was from the one before.
@@ -34,74 +29,21 @@ internal type Stream {
   // Whether it has ever had steps that overlap, or a record in pieces.
   revisits: Bool = false,
 
-  // The guesses in the order that the stream should reach them. Each holds its buffer, so that a
-  // fast stream can't push out a slow one's.
-  ahead: Deque<Guess> = Deque(),
-
-  // The block to guess next, which may be outside the file.
-  internal readonly next_block: Int,
-
-  // Whether it's going without more guesses until it next changes, so as to make a larger request.
-  internal readonly is_holding_back: Bool = false,
-
   // For proofs, how often it has been late since it last advanced.
   internal readonly lateness: ProofOnly<Lateness> = proof_only(Lateness { times: 0 }),
 }
-  claim every guess in @ahead {
-    @course.pattern.is_before(@course.far_block(), guess.block)
-      and guess.block << @course.shift <= 1 << 56
-  }
-  claim are_in_order(@course.pattern, @ahead.items())
-
-  // It never holds back while over half of its window is empty.
-  claim if @is_holding_back { 0 < @window.size <= 2 * @ahead.size }
-
-spec fn are_in_order(pattern: Pattern, guesses: [Guess]) -> Bool {
-  every j in 0..guesses.size {
-    every i in 0..j { pattern.is_before(guesses[i].block, guesses[j].block) }
-  }
-}
+  claim @guesses.are_ahead_of(@course)
 
 internal spec data Lateness { times: Int }
 
-// How many of its guesses hold this buffer.
-internal spec fn Stream.holds_on(self, id: Int) -> Int {
-  @ahead.items().count(guess => guess.buffer == id)
-}
+internal spec fn Stream.is_settled(self) -> Bool { @guesses.are_settled(@course) }
 
-// Whether each guess's buffer still has its block.
-internal spec fn Stream.has_its_blocks(self, buffers: Buffers) -> Bool {
-  every guess in @ahead {
-    guess.buffer < buffers.views.size and buffers.views[guess.buffer].has(guess.block)
-  }
-}
-
-internal spec fn Stream.holds_its_guesses(self, buffers: Buffers) -> Bool {
-  @has_its_blocks(buffers)
-    and every id in 0..buffers.pins.size { @holds_on(id) <= min(1, buffers.pins[id]) }
-}
-
-// Whether it keeps no more guesses than fit its window, and the next would be beyond them.
-internal spec fn Stream.is_settled(self) -> Bool {
-  @ahead.size <= @window.size and @course.pattern.is_before(@frontier(), @next_block)
+internal spec fn Stream.is_skipped_by(self, read: Span) -> Bool {
+  @guesses.are_skipped_by(@course, read)
 }
 
 internal spec fn Stream.has_just_advanced(self, now: Int) -> Bool {
   @advanced_at == now and @judged_at == now and @lateness.times == 0
-}
-
-// Whether the buffers have lost just the holds that this stream has let go of.
-internal spec fn Stream.has_let_go(
-  self,
-  buffers: Buffers,
-  was: Stream,
-  buffers_were: Buffers,
-) -> Bool {
-  @holds_its_guesses(buffers)
-    and buffers.pins.size == buffers_were.pins.size
-    and every id in 0..buffers.pins.size {
-      0 <= was.holds_on(id) - @holds_on(id) == buffers_were.pins[id] - buffers.pins[id]
-    }
 }
 
 internal fn Stream.new(
@@ -114,7 +56,7 @@ internal fn Stream.new(
   proved require read.is_cut_by(shift)
   claim result.is_settled()
     and result.lead() == 0
-    and result.window == window
+    and result.window() == window
     and result.course.shift == shift
   claim result.has_just_advanced(now) and result.course.last == read
 
@@ -122,10 +64,9 @@ internal fn Stream.new(
     course: Course.new(sighting, read, shift),
     advanced_at: now,
     judged_at: now,
-    window,
+    guesses: Guesses.new(window),
     record_start: read.start,
     revisits: sighting.gap.starts.abs() < read.size(),
-    next_block: 0,
   }
 
   stream.aim()
@@ -141,29 +82,24 @@ fn Stream.length(self) -> Size {
   // more of it is guessed than fits in the window along with its start.
   is_cut = jump < 0
     and @lengths.guess != @course.last.size()
-    and 0 < @window.size <= (@lengths.guess + (1 << @course.shift) - 1) >> @course.shift
-  if is_cut { ((@window.size - 1) << @course.shift) + 1 } else { @lengths.guess }
+    and 0 < @window().size <= (@lengths.guess + (1 << @course.shift) - 1) >> @course.shift
+  if is_cut { ((@window().size - 1) << @course.shift) + 1 } else { @lengths.guess }
 }
 
-fn Stream.block_after(self, block: Size) -> Int {
-  proved require block << @course.shift <= 1 << 56
-    and not @course.pattern.is_before(block, @course.far_block())
-  claim @course.pattern.is_before(block, result)
-
-  @course.pattern.block_after(@course.last, @length(), block, @course.shift)
-}
-
-// Has to follow every change to its last read, its window or its furthest guess.
 fn Stream.aim(edit self) {
-  claim @course.pattern.is_before(@frontier(), @next_block)
+  claim @course.pattern.is_before(@frontier(), @guesses.next_block)
 
-  @next_block = @block_after(@frontier())
+  @guesses.aim(@course, @length())
 }
+
+fn Stream.frontier(self) -> Size { @guesses.frontier(@course) }
+
+internal fn Stream.window(self) -> Window { @guesses.window }
 
 internal fn Stream.last_move(self) -> Move { Move { read: @course.last, made_at: @advanced_at } }
 
 // How many blocks have been guessed and not reached.
-internal fn Stream.lead(self) -> Size { @ahead.size }
+internal fn Stream.lead(self) -> Size { @guesses.lead() }
 
 // Whether it has been still for longer than the other, and wouldn't be giving up its only guess.
 internal fn Stream.can_spare_for(self, other: Stream) -> Bool {
@@ -191,7 +127,7 @@ internal fn Stream.fit(self, read: Span) -> Fit {
 
 // A stream on trial may be chance, and mustn't take the second read of a scan.
 fn Stream.is_rest(self, read: Span) -> Bool {
-  @header is not none
+  not @is_finished
     and not @course.is_on_trial()
     and read.goes_on_from(@course.last)
     and match @course.pattern {
@@ -312,38 +248,33 @@ internal fn Stream.advance(
   edit buffers: Buffers,
   better: Sighting? = none,
 ) {
-  proved require read.is_cut_by(@course.shift) and @holds_its_guesses(buffers)
+  proved require read.is_cut_by(@course.shift) and @guesses.hold_their_buffers(buffers)
   claim if (old self).is_skipped_by(read) {
-    @window.size <= old @window.size / 2
+    @window().size <= (old self).window().size / 2
   } else {
-    @window.size == min(old @window.size + (old self).guesses_used_by(read), @window.limit)
+    @window().size == min((old self).window().size + (old @guesses).used_by(read), @window().limit)
   }
 
   // A read that keeps to the jump in bytes never costs the window anything, whatever its length.
   claim if old @course.pattern is :strided(jump) and read.start - old @course.last.start == jump {
-    @window.size >= old @window.size
+    @window().size >= (old self).window().size
   }
 
   // But one that leaves out the next record halves it, if that record's start had been guessed.
-  claim if (old self).leaves_out_record(read) { @window.size <= old @window.size / 2 } by {
+  claim if (old self).leaves_out_record(read) {
+    @window().size <= (old self).window().size / 2
+  } by {
     prove (old self).is_skipped_by(read)
   }
 
-  claim @is_settled() and @has_let_go(buffers, old self, old buffers)
+  claim @is_settled() and @guesses.have_let_go(buffers, old @guesses, old buffers)
   claim @course.last == read and @has_just_advanced(now) and @lead() <= (old self).lead()
 
-  (lead, window) = (@lead(), @window.size)
-  (used, unused) = @pass_guesses(read, edit buffers)
-  passed = lead - @lead() - used
-
-  // It's only in a backward scan that a header seems to skip the rest of its record.
-  may_regain = unused == 0 or @course.pattern is :backward
-  @has_skipped |= unused > 0
-
+  @has_skipped |= @guesses.judge_step(@course, read, edit buffers)
   step =
     @course.step_to(read, @pattern_shown_by(read, @course.pattern.fit(@course.last, read)), better)
   if step.new_pattern is not none {
-    @keep_guesses(0, edit buffers)
+    @guesses.keep(0, edit buffers)
     @lengths = Lengths.new()
   } else if @course.pattern is :strided(_) or @revisits {
     @lengths.add(@course.last, @course.shift)
@@ -351,15 +282,15 @@ internal fn Stream.advance(
 
   @revisits |= read.overlaps(@course.last)
   @note_record(read)
+  @is_finished = false
   @course.add_step(step)
-  @advanced_at = now
+  @end_advance(now)
+}
+
+inline fn Stream.end_advance(edit self, now: MoveCount) {
+  (@advanced_at, @judged_at) = (now, now)
   @lateness = proof_only(Lateness { times: 0 })
-  @judge(used, unused, now, edit buffers)
-  @header = if may_regain {
-    Header { passed, cost: max(window - @window.size, 0) }
-  } else {
-    Header {}
-  }
+  @aim()
 }
 
 // Called before it steps to this read.
@@ -376,30 +307,24 @@ inline fn Stream.note_record(edit self, read: Span) {
 // the stream ends up much as if the record had been read at once.
 internal fn Stream.finish_record(edit self, read: Span, now: MoveCount, edit buffers: Buffers) {
   proved require read.is_cut_by(@course.shift)
-    and @holds_its_guesses(buffers)
+    and @guesses.hold_their_buffers(buffers)
     and @fit(read) is :rest
-  claim @is_settled() and @has_let_go(buffers, old self, old buffers)
-  claim @window.size >= min(old @window.size + (old self).guesses_used_by(read), @window.limit)
+  claim @is_settled() and @guesses.have_let_go(buffers, old @guesses, old buffers)
+  claim @window().size
+    >= min((old self).window().size + (old @guesses).used_by(read), @window().limit)
   claim @has_finished(old self, read) and @has_just_advanced(now) and @lead() <= (old self).lead()
 
-  Header { passed, cost } = @header.take() else never
   record = Span.new(@course.last.start, read.end, @course.shift)
-  reached = record.last_block - @course.last.last_block
-  earned = if reached >= passed { passed + cost } else { reached }
-  (used, _) = @pass_guesses(record, edit buffers)
+  @guesses.judge_record(@course, record, edit buffers)
   @course.lengthen_last(record)
   @revisits = true
-  @advanced_at = now
-  @lateness = proof_only(Lateness { times: 0 })
-  @judge(min(used + earned, @window.limit), unused: 0, now, edit buffers)
 
   // A record in more pieces may have one more each time. A scan from here goes to another stream
   // after that, and so does the far end of a record that's too long to guess.
-  if @course.pattern is :strided(_)
-      and record.size() <= @lengths.guess
-      and 2 * (record.last_block - record.first_block) < @window.limit {
-    @header = Header { passed: max(passed - reached, 0) }
-  }
+  @is_finished = not (@course.pattern is :strided(_)
+    and record.size() <= @lengths.guess
+    and 2 * (record.last_block - record.first_block) < @window().limit)
+  @end_advance(now)
 }
 
 // Whether its last step is the one that it was at, with this read as the rest.
@@ -409,203 +334,81 @@ internal spec fn Stream.has_finished(self, was: Stream, read: Span) -> Bool {
     and @course.last.end == read.end
 }
 
-// Lets go of the guesses that a read reaches, and counts those that it uses and those that it
-// skips. Those for the unread end of its record go too, and count as neither.
-inline fn Stream.pass_guesses(edit self, read: Span, edit buffers: Buffers) -> (Size, Size) {
-  proved require @holds_its_guesses(buffers)
-  claim if (old self).is_skipped_by(read) {
-    result.1 > 0
-  } else {
-    result.1 == 0 and result.0 == (old self).guesses_used_by(read)
-  }
-
-  claim every guess in @ahead {
-    @course.pattern.is_before(@course.pattern.far_block(read), guess.block)
-  }
-
-  claim @has_let_go(buffers, old self, old buffers) and @lead() + result.0 <= (old self).lead()
-
-  spec guesses = @ahead.items()
-
-  @is_holding_back = false
-  far_block = @course.pattern.far_block(read)
-  var used = 0, unused = 0
-  spec var passed = 0
-  while @ahead.first() is some(guess) {
-    invariant @ahead.items() == guesses[passed..] and 0 <= used + unused <= passed
-    invariant @has_let_go(buffers, old self, old buffers)
-    invariant (old self).is_skipped_by(read) == (unused > 0 or @is_skipped_by(read))
-    invariant used + @guesses_used_by(read) == (old self).guesses_used_by(read)
-    decreases @ahead.size
-
-    prove guess == guesses[passed]
-    if read.touches(guess.block) {
-      used += 1
-    } else if not @course.pattern.is_unread_end(@course.last, read, guess.block, @course.shift) {
-      if @course.pattern.is_before(far_block, guess.block) { break }
-      unused += 1
-    }
-
-    spec passed += 1
-    buffers.release(guess.buffer)
-    @ahead.pop_front()
-  }
-
-  (used, unused)
-}
-
-// Whether the read passes over a guess, other than in the unread end of a record.
-internal spec fn Stream.is_skipped_by(self, read: Span) -> Bool {
-  any guess in @ahead {
-    @course.pattern.is_before(guess.block, @course.pattern.near_block(read))
-      and not @course.pattern.is_unread_end(@course.last, read, guess.block, @course.shift)
-  }
-}
-
 spec fn Stream.leaves_out_record(self, read: Span) -> Bool {
   distance = read.start - @course.last.start
   @course.pattern is :strided(jump)
     and (if jump > 0 { distance >= 2 * jump } else { distance <= 2 * jump })
-    and any guess in @ahead {
+    and any guess in @guesses.ahead {
       guess.block == (@course.last.start + jump) >> @course.shift and not read.touches(guess.block)
     }
 }
 
-internal spec fn Stream.guesses_used_by(self, read: Span) -> Int {
-  @ahead.items().count(guess => read.touches(guess.block))
-}
-
 // Called when the stream has left its guesses unused for too long.
 internal fn Stream.expire(edit self, now: MoveCount, edit buffers: Buffers) {
-  proved require @holds_its_guesses(buffers)
-  claim @window.size <= old @window.size / 2 and @is_settled()
+  proved require @guesses.hold_their_buffers(buffers)
+  claim @window().size <= (old self).window().size / 2 and @is_settled()
   claim @judged_at == now and @lateness.times == old @lateness.times + 1
-  claim @has_let_go(buffers, old self, old buffers) and @lead() <= (old self).lead()
+  claim @guesses.have_let_go(buffers, old @guesses, old buffers) and @lead() <= (old self).lead()
 
   @lateness = proof_only(Lateness { times: @lateness.times + 1 })
-  @judge(used: 0, unused: 1, now, edit buffers)
-}
-
-fn Stream.judge(edit self, used: Size, unused: Size, now: MoveCount, edit buffers: Buffers) {
-  proved require @holds_its_guesses(buffers)
-  claim if unused > 0 {
-    @window.size <= old @window.size / 2
-  } else {
-    @window.size == min(old @window.size + used, @window.limit)
-  }
-
-  claim @is_settled() and @judged_at == now and @has_let_go(buffers, old self, old buffers)
-  claim @lead() <= (old self).lead()
-
-  @is_holding_back = false
-  @window.judge(used, unused)
   @judged_at = now
-  @keep_guesses(@window.size, edit buffers)
+  @guesses.judge(used: 0, unused: 1, edit buffers)
+  @aim()
 }
 
 internal fn Stream.reopen(edit self) {
-  @window.reopen()
+  @guesses.reopen()
   @aim()
 }
 
-internal fn Stream.wants_guess(self, blocks_in_file: Size) -> Bool {
-  @ahead.size < @window.size and 0 <= @next_block < blocks_in_file
+// Lets go of all but the nearest guesses.
+internal fn Stream.keep_guesses(edit self, count: Size, edit buffers: Buffers) {
+  proved require @guesses.hold_their_buffers(buffers)
+  claim @lead() == min((old self).lead(), count)
+    and @course.pattern.is_before(@frontier(), @guesses.next_block)
+  claim @guesses.have_let_go(buffers, old @guesses, old buffers)
+
+  @guesses.keep(count, edit buffers)
+  @aim()
 }
 
-// Whether it's worth going without a request of this many blocks, for the sake of a larger one.
-// One of half the window is large enough, and leaves the other half to cover its time on the disk.
-internal fn Stream.should_hold_back(self, count: Size, blocks_in_file: Size) -> Bool {
-  proved require @is_settled() and @wants_guess(blocks_in_file)
-  proved require (blocks_in_file - 1) << @course.shift <= 1 << 56
-  claim if result { @window.size <= 2 * @lead() }
-
-  2 * count < @window.size <= 2 * @lead()
-    and @has_guessed_next_read()
-    and @next_neighbors(count + 1, blocks_in_file).size() > count
-}
-
-// Takes the next read to be as far on as the last was.
-fn Stream.has_guessed_next_read(self) -> Bool {
-  far_byte = if @course.pattern.rises() {
-    @course.last.start + @length() - 1
-  } else {
-    @course.last.start
-  }
-
-  @course.pattern.is_before((far_byte + @course.last_gap.starts) >> @course.shift, @next_block)
-}
-
-internal fn Stream.hold_back(edit self) {
-  proved require 0 < @window.size <= 2 * @lead()
-
-  @is_holding_back = true
-}
-
-// The next guesses, for as long as they're neighbors and inside the file. It takes no account of
-// the window.
-internal fn Stream.next_neighbors(self, most: Positive, blocks_in_file: Size) -> Blocks {
-  proved require @is_settled() and 0 <= @next_block < blocks_in_file
-  proved require (blocks_in_file - 1) << @course.shift <= 1 << 56
-  claim result.has(@next_block) and result.size() <= most and result.end <= blocks_in_file
-  claim if @course.pattern.rises() {
-    result.first == @next_block
-  } else {
-    result.end == @next_block + 1
-  }
-
-  step = if @course.pattern.rises() { 1 } else { -1 }
-  limit = if step > 0 {
-    min(@next_block + most, blocks_in_file) - 1
-  } else {
-    max(@next_block + 1 - most, 0)
-  }
-
-  var block = if @course.pattern.is_gapless(@length(), @course.shift) { limit } else { @next_block }
-  while block != limit and @block_after(block) == block + step {
-    invariant min(@next_block, limit) <= block <= max(@next_block, limit)
-    decreases max(limit - block, block - limit)
-
-    block += step
-  }
-
-  Blocks { first: min(@next_block, block), end: max(@next_block, block) + 1 }
-}
-
-// Records that a buffer has next_block, or is loading it.
+// Records that a buffer has the next block to guess, or is loading it.
 internal fn Stream.add_guess(edit self, buffer: Size, edit buffers: Buffers) {
-  proved require @is_settled() and @ahead.size < @window.size and @has_its_blocks(buffers)
-  proved require 0 <= @next_block and @next_block << @course.shift <= 1 << 56
-  proved require buffer < buffers.views.size and buffers.views[buffer].has(@next_block)
+  spec block = old @guesses.next_block
+
+  proved require @is_settled() and @lead() < @window().size and @guesses.have_their_blocks(buffers)
+  proved require 0 <= block and block << @course.shift <= 1 << 56
+  proved require buffer < buffers.views.size and buffers.views[buffer].has(block)
   proved require buffers.pins[buffer] < 1 << 56
-  claim @is_settled() and @has_its_blocks(buffers) and @lead() == (old self).lead() + 1
-  claim @frontier() == old @next_block and (old self).holds_on(buffer) == 0
-  claim every id: Size { @holds_on(id) == (old self).holds_on(id) + Int(id == buffer) }
+  claim @is_settled() and @guesses.have_their_blocks(buffers) and @lead() == (old self).lead() + 1
+  claim @frontier() == block and (old @guesses).holds_on(buffer) == 0
+  claim every id: Size {
+    @guesses.holds_on(id) == (old @guesses).holds_on(id) + Int(id == buffer)
+  }
+
   claim buffers.pins == (old buffers).pins.with_item_at(buffer, (old buffers).pins[buffer] + 1)
   claim buffers.spare_count == (old buffers).spare_count - Int((old buffers).is_spare(buffer))
 
-  buffers.hold(buffer)
-  @ahead.push_back(Guess { block: @next_block, buffer })
-  @next_block = @block_after(@next_block)
+  @guesses.add(@course, @length(), buffer, edit buffers)
 }
 
-// Lets go of all but the nearest guesses. Their blocks stay until the buffers are reused.
-internal fn Stream.keep_guesses(edit self, count: Size, edit buffers: Buffers) {
-  proved require @holds_its_guesses(buffers)
-  claim @lead() == min((old self).lead(), count)
-    and @course.pattern.is_before(@frontier(), @next_block)
-  claim @has_let_go(buffers, old self, old buffers)
+internal fn Stream.next_neighbors(self, most: Positive, blocks_in_file: Size) -> Blocks {
+  proved require @is_settled() and 0 <= @guesses.next_block < blocks_in_file
+  proved require (blocks_in_file - 1) << @course.shift <= 1 << 56
 
-  @is_holding_back = false
-  while @ahead.size > count and @ahead.pop_back() is some(guess) {
-    invariant @ahead.items() == (old @ahead).items()[..@ahead.size]
-    invariant @has_let_go(buffers, old self, old buffers)
-    decreases @ahead.size
-
-    buffers.release(guess.buffer)
-  }
-
-  @aim()
+  @guesses.next_neighbors(@course, @length(), most, blocks_in_file)
 }
 
-// The furthest block that has been read or guessed.
-fn Stream.frontier(self) -> Size { @ahead.last()?.block else @course.far_block() }
+internal fn Stream.should_hold_back(self, count: Size, blocks_in_file: Size) -> Bool {
+  proved require @is_settled() and @guesses.want_more(blocks_in_file)
+  proved require (blocks_in_file - 1) << @course.shift <= 1 << 56
+  claim if result { @window().size <= 2 * @lead() }
+
+  @guesses.should_hold_back(@course, @length(), count, blocks_in_file)
+}
+
+internal fn Stream.hold_back(edit self) {
+  proved require 0 < @window().size <= 2 * @lead()
+
+  @guesses.hold_back()
+}

@@ -15,13 +15,13 @@ fn stream_at(pattern: Pattern, block: Size) -> Stream {
 
 // Makes every guess that the stream wants, and returns all that it then has.
 fn fill(edit stream: Stream, edit buffers: Buffers) -> List<Size> {
-  while stream.wants_guess(100) {
-    id = buffers.start_loading(stream.next_block)
+  while stream.guesses.want_more(100) {
+    id = buffers.start_loading(stream.guesses.next_block)
     stream.add_guess(id, edit buffers)
     buffers.finish_loading(id, [])
   }
 
-  stream.ahead.map(guess => guess.block)
+  stream.guesses.ahead.map(guess => guess.block)
 }
 
 test "a stream guesses along its pattern, and stays inside the file" {
@@ -44,7 +44,7 @@ test "each guess that's used widens the window, up to its limit" {
   for block in 1..=8 {
     _ = fill(edit stream, edit buffers)
     stream.advance(whole(block), block, edit buffers)
-    sizes.push(stream.window.size)
+    sizes.push(stream.window().size)
   }
 
   expect sizes == [3, 4, 5, 6, 7, 8, 8, 8]
@@ -64,5 +64,5 @@ test "a guess holds its buffer until it's reached or let go" {
   stream.advance(whole(1), 1, edit buffers)
   expect buffers.spare_count == 19
   stream.keep_guesses(0, edit buffers)
-  expect buffers.spare_count == 20 and stream.next_block == 2
+  expect buffers.spare_count == 20 and stream.guesses.next_block == 2
 }

@@ -75,7 +75,7 @@ internal type Tracker {
     slot < @streams.size or not (@reaches.is_set(slot) or @needs.has_score(slot))
   }
   claim every stream in @streams {
-    stream.course.shift == @shift and stream.window.limit == @max_window
+    stream.course.shift == @shift and stream.window().limit == @max_window
   }
 
 // What's true between reads. No stream is overdue, since the alarm goes off for each that's late.
@@ -95,7 +95,7 @@ internal proof fn still_streams_shrink(
 ) {
   require tracker.is_sound(buffers) and index < tracker.streams.size
   require tracker.now - tracker.streams[index].advanced_at >= times * (tracker.patience + 1)
-  claim tracker.streams[index].window.size << times <= tracker.max_window
+  claim tracker.streams[index].window().size << times <= tracker.max_window
 }
 
 // Whether a read is a step of this stream, or the rest of one, and it has a better claim to it than
@@ -119,7 +119,7 @@ spec fn Tracker.outranks(self, a: Stream, b: Stream, read: Span) -> Bool {
   if ours == theirs { a.advanced_at > b.advanced_at } else { ours > theirs }
 }
 
-internal spec fn Tracker.windows(self) -> [Size] { @streams.map(stream => stream.window.size) }
+internal spec fn Tracker.windows(self) -> [Size] { @streams.map(stream => stream.window().size) }
 
 // Whether these are fair windows for the streams to have after a read. The one that takes the step
 // is halved if it skips a guess, and otherwise gains a block for each guess that it uses.
@@ -131,9 +131,9 @@ internal spec fn Tracker.is_fair(self, read: Span, windows: [Size]) -> Bool {
 
 spec fn is_fair_step(stream: Stream, read: Span, window: Int) -> Bool {
   if stream.is_skipped_by(read) {
-    window <= stream.window.size / 2
+    window <= stream.window().size / 2
   } else {
-    window >= min(stream.window.size + stream.guesses_used_by(read), stream.window.limit)
+    window >= min(stream.window().size + stream.guesses.used_by(read), stream.window().limit)
   }
 }
 
@@ -148,7 +148,7 @@ spec fn Tracker.has_only_advanced_to(self, read: Span, before: Tracker) -> Bool 
 }
 
 spec fn Tracker.goes_without(self, stream: Stream) -> Bool {
-  stream.lead() == 0 and stream.wants_guess(@blocks_in_file)
+  stream.lead() == 0 and stream.guesses.want_more(@blocks_in_file)
 }
 
 // Whether no stream that's past its trial goes without while a stiller one has several guesses.
@@ -290,11 +290,11 @@ fn Tracker.age_streams(edit self, edit buffers: Buffers) {
 
   // Each stream that's late is halved, and no other.
   claim every index, was in old @streams {
-    window = @streams[index].window.size
+    window = @streams[index].window().size
     if @now - was.judged_at > @patience {
-      window <= was.window.size / 2
+      window <= was.window().size / 2
     } else {
-      window == was.window.size
+      window == was.window().size
     }
   }
 
@@ -323,12 +323,12 @@ inline fn Tracker.expire(edit self, index: Size, edit buffers: Buffers) {
   claim @streams[index].judged_at == @now
     and @streams[index].course.last == (old @streams)[index].course.last
   claim @streams[index].advanced_at == (old @streams)[index].advanced_at
-  claim @streams[index].window.size <= (old @streams)[index].window.size / 2
+  claim @streams[index].window().size <= (old @streams)[index].window().size / 2
 
   @streams[index].expire(@now, edit buffers)
   proof halving(
-    (old @streams)[index].window.size,
-    @streams[index].window.size,
+    (old @streams)[index].window().size,
+    @streams[index].window().size,
     (old @streams)[index].lateness.times,
   )
   @reindex(index)
@@ -336,7 +336,7 @@ inline fn Tracker.expire(edit self, index: Size, edit buffers: Buffers) {
 
 // When a stream will be late if it stays still. A shut window has nothing left to lose.
 fn Tracker.late_at(self, stream: Stream) -> Int {
-  if stream.window.size > 0 { stream.judged_at + @patience + 1 } else { never_due }
+  if stream.window().size > 0 { stream.judged_at + @patience + 1 } else { never_due }
 }
 
 // When a stream that stays still is taken to have stopped during its trial.
@@ -375,7 +375,7 @@ inline fn Tracker.rank_need(edit self, index: Size) {
   }
 
   stream = @streams[index]
-  is_asking = stream.wants_guess(@blocks_in_file) and not stream.is_holding_back
+  is_asking = stream.guesses.want_more(@blocks_in_file) and not stream.guesses.is_holding_back
   @needs.set(index, if is_asking { stream.lead() } else { none })
 }
 
@@ -391,7 +391,7 @@ fn Tracker.follow(
   claim @is_sound_until_now(buffers) and has_no_new_pins(buffers, old buffers)
   claim @streams.size == old @streams.size and @streams[index].judged_at == @now
   claim @has_only_advanced_to(read, old self)
-  claim is_fair_step((old @streams)[index], read, @streams[index].window.size)
+  claim is_fair_step((old @streams)[index], read, @streams[index].window().size)
 
   better = @better_steps(@streams[index], fit, read, column)
   proof one_holds(@streams, buffers, index)
@@ -400,7 +400,7 @@ fn Tracker.follow(
     and stream.course.pattern is :strided(_) | :paged(_)
 
   // The window is shut, but a guess made at the last step would have been used in time.
-  deserves_window = stream.window.size == 0 and @now - stream.advanced_at <= @patience
+  deserves_window = stream.window().size == 0 and @now - stream.advanced_at <= @patience
   stream.end_quiet(edit buffers)
   stream.advance(read, @now, edit buffers, better)
   if deserves_window and not stream.course.is_on_trial() { stream.reopen() }
@@ -421,7 +421,7 @@ fn Tracker.finish_record(edit self, index: Size, read: Span, edit buffers: Buffe
   proved require @streams[index].fit(read) is :rest
   claim @is_sound(buffers) and has_no_new_pins(buffers, old buffers)
   claim @streams.size == old @streams.size and @has_only_advanced_to(read, old self)
-  claim is_fair_step((old @streams)[index], read, @streams[index].window.size)
+  claim is_fair_step((old @streams)[index], read, @streams[index].window().size)
 
   proof one_holds(@streams, buffers, index)
   @streams[index].finish_record(read, @now, edit buffers)
@@ -572,7 +572,10 @@ fn Tracker.start_stream(edit self, sighting: Sighting, read: Span, edit buffers:
     @streams.push(stream)
   } else {
     index = @place_to_take(has_passed) else return false
-    if @streams[index].window.size > 0 { index = @stream_before(read, sighting.pattern) else index }
+    if @streams[index].window().size > 0 {
+      index = @stream_before(read, sighting.pattern) else index
+    }
+
     proof one_holds(@streams, buffers, index)
     @streams[index].end_quiet(edit buffers)
     @streams[index].keep_guesses(0, edit buffers)
@@ -625,18 +628,18 @@ internal fn Tracker.neediest(self) -> Size? {
 }
 
 internal spec fn Tracker.wants_guess(self, index: Int) -> Bool {
-  0 <= index < @streams.size and @streams[index].wants_guess(@blocks_in_file)
+  0 <= index < @streams.size and @streams[index].guesses.want_more(@blocks_in_file)
 }
 
 spec fn Tracker.asks_for_guess(self, index: Int) -> Bool {
-  @wants_guess(index) and not @streams[index].is_holding_back
+  @wants_guess(index) and not @streams[index].guesses.is_holding_back
 }
 
 // The stream gets no more guesses until it advances, is late or gives one up. Its share is kept for
 // it.
 internal fn Tracker.hold_back(edit self, index: Size, _buffers: Buffers) {
   proved require @is_sound(_buffers) and @is_next(index)
-  proved require @streams[index].window.size <= 2 * @streams[index].lead()
+  proved require @streams[index].window().size <= 2 * @streams[index].lead()
   claim @is_sound(_buffers) and @windows() == (old self).windows()
   claim @changes_left() < (old self).changes_left()
 
@@ -650,9 +653,9 @@ internal fn Tracker.share_of(self, index: Size, most: Size, free: Size) -> Size 
   proved require @wants_guess(index)
   claim result <= min(most, free)
   claim if @streams[index].lead() == 0 and most > 0 and free > 0 { result > 0 }
-  claim @streams[index].lead() + result <= @streams[index].window.size
+  claim @streams[index].lead() + result <= @streams[index].window().size
 
-  var low = 0, high = min(min(most, free), @streams[index].window.size - @streams[index].lead())
+  var low = 0, high = min(min(most, free), @streams[index].window().size - @streams[index].lead())
   if @leaves_enough(index, high, free) { return high }
   while high - low > 1 {
     middle = low + (high - low) / 2
@@ -674,8 +677,8 @@ fn Tracker.leaves_enough(self, index: Size, count: Size, free: Size) -> Bool {
 
   var left = free - count
   for other, stream in @streams {
-    if other == index or not stream.wants_guess(@blocks_in_file) { continue }
-    left -= max(min(lead - Int(other > index), stream.window.size) - stream.lead(), 0)
+    if other == index or not stream.guesses.want_more(@blocks_in_file) { continue }
+    left -= max(min(lead - Int(other > index), stream.window().size) - stream.lead(), 0)
     if left < 0 { return false }
   }
 
@@ -684,20 +687,23 @@ fn Tracker.leaves_enough(self, index: Size, count: Size, free: Size) -> Bool {
 
 // Gives a stream the blocks of a request that has just been sent for it, nearest first.
 internal fn Tracker.add_guesses(edit self, index: Size, blocks: Blocks, edit buffers: Buffers) {
-  proved require @is_sound(buffers) and @is_next(index) and blocks.has(@streams[index].next_block)
-  proved require @streams[index].lead() + blocks.size() <= @streams[index].window.size
+  proved require @is_sound(buffers)
+    and @is_next(index)
+    and blocks.has(@streams[index].guesses.next_block)
+  proved require @streams[index].lead() + blocks.size() <= @streams[index].window().size
   proved require every block in blocks.first..blocks.end { is_loading(buffers.views, block) }
   claim @is_sound(buffers) and @windows() == (old self).windows()
   claim @changes_left() < (old self).changes_left()
   claim buffers.spare_count == (old buffers).spare_count
 
-  while @streams[index].wants_guess(@blocks_in_file) and blocks.has(@streams[index].next_block) {
+  while @streams[index].guesses.want_more(@blocks_in_file)
+      and blocks.has(@streams[index].guesses.next_block) {
     invariant buffers.spare_count == (old buffers).spare_count
     invariant identical(@streams, old @streams)
       or @streams[index].lead() > (old @streams)[index].lead()
-    decreases @streams[index].window.size - @streams[index].lead()
+    decreases @streams[index].window().size - @streams[index].lead()
 
-    @add_guess(index, buffers.find(@streams[index].next_block) else never, edit buffers)
+    @add_guess(index, buffers.find(@streams[index].guesses.next_block) else never, edit buffers)
   }
 
   proof guessing_ends(old self, self, index)
@@ -706,7 +712,7 @@ internal fn Tracker.add_guesses(edit self, index: Size, blocks: Blocks, edit buf
 internal fn Tracker.add_guess(edit self, index: Size, buffer: Size, edit buffers: Buffers) {
   proved require @is_sound(buffers) and @wants_guess(index)
   proved require buffer < buffers.views.size
-    and buffers.views[buffer].has(@streams[index].next_block)
+    and buffers.views[buffer].has(@streams[index].guesses.next_block)
   claim @is_sound(buffers) and @windows() == (old self).windows()
   claim @has_only_guessed_for(index, old self)
   claim @streams[index].lead() == (old @streams)[index].lead() + 1
@@ -718,7 +724,7 @@ internal fn Tracker.add_guess(edit self, index: Size, buffer: Size, edit buffers
 
   proof pins_are_few(@streams, buffers, buffer)
   @may_have_spare_guess |= @streams[index].lead() > 0
-  @reaches.extend(index, to: @streams[index].next_block)
+  @reaches.extend(index, to: @streams[index].guesses.next_block)
   @streams[index].add_guess(buffer, edit buffers)
   @rank_need(index)
 }
@@ -729,7 +735,7 @@ internal fn Tracker.add_guess(edit self, index: Size, buffer: Size, edit buffers
 internal fn Tracker.blocks_in_use(self, spare: Size) -> (List<Blocks>, Size) {
   var open = List<(Int, Size)>()
   for index, stream in @streams {
-    if stream.window.size > 0 { open.push((@now - stream.advanced_at, index)) }
+    if stream.window().size > 0 { open.push((@now - stream.advanced_at, index)) }
   }
 
   open.sort()
@@ -797,7 +803,9 @@ internal fn Tracker.give_way(edit self, edit buffers: Buffers) -> Size? {
 
 // Whether it has passed its trial, and wants a guess but has none.
 fn Tracker.is_starved(self, stream: Stream) -> Bool {
-  stream.lead() == 0 and not stream.course.is_on_trial() and stream.wants_guess(@blocks_in_file)
+  stream.lead() == 0
+    and not stream.course.is_on_trial()
+    and stream.guesses.want_more(@blocks_in_file)
 }
 
 fn Tracker.drop_furthest(edit self, index: Size, edit buffers: Buffers) {
@@ -807,7 +815,7 @@ fn Tracker.drop_furthest(edit self, index: Size, edit buffers: Buffers) {
     and @windows() == (old self).windows()
   claim identical(@streams, (old @streams).with_item_at(index, @streams[index]))
   claim @streams[index].lead() == (old @streams)[index].lead() - 1
-  claim @streams[index].window == (old @streams)[index].window
+  claim @streams[index].window() == (old @streams)[index].window()
 
   proof one_holds(@streams, buffers, index)
   edit stream = @streams[index]

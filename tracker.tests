@@ -54,7 +54,11 @@ test "the stream with the fewest guesses gets the next" {
   var tracker = after_reading(in_turn([(1000, 4), (9001, -4)], 2))
   var buffers = Buffers.new(8, 4, blocks_in_file: 10_000), turns = List<Size>()
   while tracker.neediest() is some(index) {
-    tracker.add_guess(index, buffers.start_loading(tracker.streams[index].next_block), edit buffers)
+    tracker.add_guess(
+      index,
+      buffers.start_loading(tracker.streams[index].guesses.next_block),
+      edit buffers,
+    )
     turns.push(index)
   }
 

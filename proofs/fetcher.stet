@@ -126,7 +126,7 @@ spec fn Fetcher.has_copied(self, span: Span, into: [u8], file: [u8]) -> Bool {
 spec fn Fetcher.has_room_for(self, index: Int, count: Int) -> Bool {
   0 <= index < @tracker.streams.size
     and count <= min(@max_request, @buffers.spare_count - @reserve.size)
-    and @tracker.streams[index].lead() + count <= @tracker.streams[index].window.size
+    and @tracker.streams[index].lead() + count <= @tracker.streams[index].window().size
 }
 
 // No request raises this, and each arrival lowers it, so the disk can't be kept busy forever.

@@ -20,10 +20,10 @@ spec fn Tracker.is_timed(self, index: Int) -> Bool {
 
 spec fn Tracker.has_shrunk(self, stream: Stream) -> Bool {
   times = stream.lateness.times
-  stream.window.size == 0
+  stream.window().size == 0
     or (times >= 0
       and stream.judged_at - stream.advanced_at <= times * (@patience + 1)
-      and stream.window.size << times <= @max_window)
+      and stream.window().size << times <= @max_window)
 }
 
 spec fn Tracker.is_up_to_date(self, index: Int) -> Bool {
@@ -46,16 +46,18 @@ spec fn Tracker.differs_only_at(self, before: Tracker, index: Int) -> Bool {
 
 // Whether every guess has a buffer with its block, and the buffers' pins are just those guesses.
 internal spec fn hold_their_guesses(streams: [Stream], buffers: Buffers) -> Bool {
-  (every stream in streams { stream.is_settled() and stream.has_its_blocks(buffers) })
+  (every stream in streams {
+    stream.is_settled() and stream.guesses.have_their_blocks(buffers)
+  })
     and every id, count in buffers.pins {
-      count == streams.sum(stream => stream.holds_on(id))
-        and every stream in streams { stream.holds_on(id) <= 1 }
+      count == streams.sum(stream => stream.guesses.holds_on(id))
+        and every stream in streams { stream.guesses.holds_on(id) <= 1 }
     }
 }
 
 proof fn one_holds(streams: [Stream], buffers: Buffers, index: Size) {
   require hold_their_guesses(streams, buffers) and index < streams.size
-  claim streams[index].holds_its_guesses(buffers) and streams[index].is_settled()
+  claim streams[index].guesses.hold_their_buffers(buffers) and streams[index].is_settled()
 }
 
 proof fn one_let_go(
@@ -68,7 +70,8 @@ proof fn one_let_go(
   require hold_their_guesses(streams, before)
     and index < streams.size
     and buffers.views == before.views
-  require stream.is_settled() and stream.has_let_go(buffers, streams[index], before)
+  require stream.is_settled()
+    and stream.guesses.have_let_go(buffers, streams[index].guesses, before)
   claim hold_their_guesses(streams.with_item_at(index, stream), buffers)
   claim has_no_new_pins(buffers, before)
 }
@@ -99,7 +102,7 @@ internal proof fn only_spare_changed(
 
   claim hold_their_guesses(streams, buffers)
 
-  prove every stream in streams { stream.holds_on(id) == 0 }
+  prove every stream in streams { stream.guesses.holds_on(id) == 0 }
 }
 
 // How many more guesses the windows have room for, and how many streams could yet hold back.
@@ -107,7 +110,7 @@ spec fn room_in(streams: [Stream]) -> Int {
   claim result >= 0
 
   streams.sum(
-    stream => max(stream.window.size - stream.lead(), 0) + Int(not stream.is_holding_back)
+    stream => max(stream.window().size - stream.lead(), 0) + Int(not stream.guesses.is_holding_back)
   )
 }
 
@@ -117,8 +120,8 @@ spec fn changes_to_share(streams: [Stream]) -> Int {
   claim result >= room_in(streams)
 
   streams.sum(
-    stream => stream.window.size
-      + if stream.lead() > 0 { stream.lead() } else { stream.window.size + 2 }
+    stream => stream.window().size
+      + if stream.lead() > 0 { stream.lead() } else { stream.window().size + 2 }
   )
 }
 
@@ -128,9 +131,9 @@ spec fn Tracker.has_only_guessed_for(self, index: Int, before: Tracker) -> Bool 
     and @streams.size == before.streams.size
     and @blocks_in_file == before.blocks_in_file
     and identical(@streams, before.streams.with_item_at(index, @streams[index]))
-    and @streams[index].window == before.streams[index].window
-    and @streams[index].is_holding_back == before.streams[index].is_holding_back
-    and before.streams[index].lead() <= @streams[index].lead() <= @streams[index].window.size
+    and @streams[index].window() == before.streams[index].window()
+    and @streams[index].guesses.is_holding_back == before.streams[index].guesses.is_holding_back
+    and before.streams[index].lead() <= @streams[index].lead() <= @streams[index].window().size
 }
 
 proof fn guessing_ends(before: Tracker, tracker: Tracker, index: Size) {
@@ -140,7 +143,7 @@ proof fn guessing_ends(before: Tracker, tracker: Tracker, index: Size) {
 }
 
 proof fn one_less_to_share(streams: [Stream], index: Size, stream: Stream) {
-  require index < streams.size and stream.window == streams[index].window
+  require index < streams.size and stream.window() == streams[index].window()
   require stream.lead() >= 1 and stream.lead() == streams[index].lead() - 1
   claim changes_to_share(streams.with_item_at(index, stream)) < changes_to_share(streams)
 }
