@@ -1,33 +1,21 @@
-// A series of reads that keeps to a pattern, and the blocks that have been guessed for it.
+// A series of reads that keeps to a pattern. Its course says what its next step should be, its
+// records say how long that is and whether it comes in pieces, and its guesses hold the blocks.
 import ./buffers { Buffers }
 import ./course { Course }
 import ./guesses { Guesses }
-import ./lengths { Lengths }
 import ./moves { Move, MoveCount }
 import ./numbers { Positive }
-import ./pattern { Fit, Jump, Pattern, Sighting }
-import ./span { Blocks, Distance, Shift, Span }
+import ./pattern { Fit, Pattern, Sighting }
+import ./records { Records }
+import ./span { Blocks, Shift, Span }
 import ./window { Window }
 
 internal type Stream {
   internal readonly course: Course,
+  internal readonly records: Records,
   internal readonly guesses: Guesses,
   internal readonly advanced_at: MoveCount,
   internal readonly judged_at: MoveCount,  // When its window was last judged.
-
-  // The lengths of the records before its last, since it took its pattern. They're only kept for a
-  // stride in bytes, or a stream that revisits its blocks.
-  lengths: Lengths = Lengths.new(),
-  is_finished: Bool = false,  // Whether no more reads can be the rest of its last.
-
-  // A forward stream takes a header and its rest as two steps. In case it turns out to be a stride,
-  // it notes where its latest record began, and how far that was from the one before.
-  record_start: Size,
-  record_jump: Distance = 0,
-  has_skipped: Bool = false,
-
-  // Whether it has ever had steps that overlap, or a record in pieces.
-  revisits: Bool = false,
 
   // For proofs, how often it has been late since it last advanced.
   internal readonly lateness: ProofOnly<Lateness> = proof_only(Lateness { times: 0 }),
@@ -44,6 +32,22 @@ internal spec fn Stream.is_skipped_by(self, read: Span) -> Bool {
 
 internal spec fn Stream.has_just_advanced(self, now: Int) -> Bool {
   @advanced_at == now and @judged_at == now and @lateness.times == 0
+}
+
+// Whether its last step is the one that it was at, with this read as the rest.
+internal spec fn Stream.has_finished(self, was: Stream, read: Span) -> Bool {
+  read.goes_on_from(was.course.last)
+    and @course.last.start == was.course.last.start
+    and @course.last.end == read.end
+}
+
+spec fn Stream.leaves_out_record(self, read: Span) -> Bool {
+  distance = read.start - @course.last.start
+  @course.pattern is :strided(jump)
+    and (if jump > 0 { distance >= 2 * jump } else { distance <= 2 * jump })
+    and any guess in @guesses.ahead {
+      guess.block == (@course.last.start + jump) >> @course.shift and not read.touches(guess.block)
+    }
 }
 
 internal fn Stream.new(
@@ -64,9 +68,8 @@ internal fn Stream.new(
     course: Course.new(sighting, read, shift),
     advanced_at: now,
     judged_at: now,
+    records: Records.new(read, sighting.gap),
     guesses: Guesses.new(window),
-    record_start: read.start,
-    revisits: sighting.gap.starts.abs() < read.size(),
   }
 
   stream.aim()
@@ -74,17 +77,7 @@ internal fn Stream.new(
 }
 
 // How long it takes its next reads to be.
-fn Stream.length(self) -> Size {
-  :strided(jump) = @course.pattern else return @course.last.size()
-  if @lengths.guess == 0 { return @course.last.size() }
-
-  // Going backward, a record's end is guessed first, and a short one may use none of that. So no
-  // more of it is guessed than fits in the window along with its start.
-  is_cut = jump < 0
-    and @lengths.guess != @course.last.size()
-    and 0 < @window().size <= (@lengths.guess + (1 << @course.shift) - 1) >> @course.shift
-  if is_cut { ((@window().size - 1) << @course.shift) + 1 } else { @lengths.guess }
-}
+fn Stream.length(self) -> Size { @records.length_to_guess(@course, @window().size) }
 
 fn Stream.aim(edit self) {
   claim @course.pattern.is_before(@frontier(), @guesses.next_block)
@@ -109,103 +102,26 @@ internal fn Stream.can_spare_for(self, other: Stream) -> Bool {
 // A read that skips ahead belongs to the stream only if it lands among the guesses, or shows a new
 // pattern. One that's inside a long step is left for other streams, unless it has only slid along.
 internal fn Stream.fit(self, read: Span) -> Fit {
-  fit = @course.pattern.fit(@course.last, read)
-  if fit is not :next and @is_rest(read) { return :rest }
+  (pattern, last) = (@course.pattern, @course.last)
+  fit = pattern.fit(last, read)
+  if fit is not :next and @records.is_rest(@course, read) { return :rest }
   if fit is :same_blocks and @hides_record(read) {
-    return if @course.pattern is :strided(_) { :unrelated } else { :next }
+    return if pattern is :strided(_) { :unrelated } else { :next }
   }
 
-  if fit is :same_blocks and @course.last.is_long() and not read.slides_from(@course.last) {
-    return :unrelated
-  }
-
+  if fit is :same_blocks and last.is_long() and not read.slides_from(last) { return :unrelated }
   if fit is :same_blocks | :next { return fit }
   is_among_guesses =
-    fit is :further and not @course.pattern.is_before(@frontier(), @course.pattern.near_block(read))
-  if is_among_guesses or @pattern_shown_by(read, fit) is not none { :further } else { :unrelated }
+    fit is :further and not pattern.is_before(@frontier(), pattern.near_block(read))
+  if is_among_guesses or @stride_shown_by(read, fit) is not none { :further } else { :unrelated }
 }
 
-// A stream on trial may be chance, and mustn't take the second read of a scan.
-fn Stream.is_rest(self, read: Span) -> Bool {
-  not @is_finished
-    and not @course.is_on_trial()
-    and read.goes_on_from(@course.last)
-    and match @course.pattern {
-      :forward => false
-
-      // These have no use for a record's length, so they needn't see a rest that needs no other
-      // block.
-      :backward | :paged(_) => not @course.last.covers(read)
-
-      // Even pieces that fill the whole jump are a scan.
-      :strided(jump) => not (read.start == @course.last.end
-        and read.end - @course.last.start == jump
-        and jump % read.size() == 0)
-    }
-}
-
-// Whether a read inside its last one's blocks could be news to it.
-internal fn Stream.is_watchful(self) -> Bool {
-  match @course.pattern {
-    :strided(_) | :paged(_) => true
-
-    // A scan in large reads that has left a block out may be of records too.
-    :forward => @has_skipped and @course.last.size() >= 1 << @course.shift
-    :backward => false
-  }
-}
-
-internal fn Stream.watches_for(self, read: Span) -> Bool { @is_rest(read) or @hides_record(read) }
-
-// Whether a read that needs no other block looks like a short record of its own. That's a fraction
-// of the jump on if the stream has only seen the long ones.
 internal fn Stream.hides_record(self, read: Span) -> Bool {
-  distance = read.start - @course.last.start
-  read.trails(@course.last) and match @course.pattern {
-    :strided(jump) => 1 << @course.shift <= distance <= jump and jump % distance == 0
-    :paged(jump) => distance == jump
-    else => @is_watchful() and read.start >= @course.last.end
-  }
+  @records.is_hidden_record(@course, read)
 }
 
-// The stride that a stream turns out to have, if a read that isn't the expected step shows one.
-inline fn Stream.pattern_shown_by(self, read: Span, fit: Fit) -> Pattern? {
-  if @course.stride_shown_by(read, fit) is some(stride) { return stride }
-  if @course.pattern is :forward
-      and fit is :further
-      and read.start - @record_start == @record_jump {
-    return :strided(try Jump.of(@record_jump))
-  }
-
-  none
-}
-
-// The block that its latest step ended in.
-internal fn Stream.current_block(self) -> Blocks {
-  block = @course.far_block()
-  Blocks { first: block, end: block + 1 }
-}
-
-// The blocks that the caller may be partway through. If it revisits them, that's all of its last
-// record, which may yet be as long as any recent one, and a block more for the reads that weren't
-// steps. Otherwise it's the last block's worth of its last read.
-internal fn Stream.blocks_in_use(self, blocks_in_file: Size) -> Blocks {
-  size = min(@course.last.size(), 1 << @course.shift)
-  (start, end) = if @revisits {
-    (
-      @course.last.start,
-      @course.last.start + max(@course.last.size(), @lengths.longest()) + (1 << @course.shift),
-    )
-  } else if @course.pattern.rises() {
-    (@course.last.end - size, @course.last.end)
-  } else {
-    (@course.last.start, @course.last.start + size)
-  }
-
-  Blocks {
-    first: start >> @course.shift,
-    end: min(((end - 1) >> @course.shift) + 1, blocks_in_file),
-  }
+inline fn Stream.stride_shown_by(self, read: Span, fit: Fit) -> Pattern? {
+  @course.stride_shown_by(read, fit) else @records.stride_shown_by(@course, read, fit)
 }
 
 // Called when a read of its blocks may be news, as it is once the stream advances or is replaced.
@@ -219,18 +135,17 @@ internal fn Stream.end_quiet(self, edit buffers: Buffers) {
 internal fn Stream.reach(self) -> (Int, Int) {
   claim result.0 < Int.max_value()
 
+  (last, gap, shift) = (@course.last, @course.last_gap, @course.shift)
   step = @course.step_block()
-  by_bytes = (@course.last.start + @course.last_gap.starts) >> @course.shift
-  by_records = (@record_start + @record_jump) >> @course.shift
-  by_blocks = (@course.last.base + @course.last_gap.bases) >> @course.shift
-  (low, high) = (
-    min(by_bytes, by_blocks),
-    max(max(by_bytes, by_blocks), max(by_records, @course.last.end >> @course.shift)),
-  )
+  by_bytes = (last.start + gap.starts) >> shift
+  by_records = @records.next_start() >> shift
+  by_blocks = (last.base + gap.bases) >> shift
+  low = min(by_bytes, by_blocks)
+  high = max(max(by_bytes, by_blocks), max(by_records, last.end >> shift))
   if @course.pattern.rises() {
-    (min(@course.last.first_block, low), max(max(@frontier(), step), high))
+    (min(last.first_block, low), max(max(@frontier(), step), high))
   } else {
-    (min(min(@frontier(), step), low), max(@course.last.last_block, high))
+    (min(min(@frontier(), step), low), max(last.last_block, high))
   }
 }
 
@@ -241,7 +156,7 @@ internal proof fn fits_only_in_reach(stream: Stream, read: Span) {
 
 // Goes on to a read that fits as the next step or a further one. `better` is the steps by which
 // other reads led there, if they did.
-internal fn Stream.advance(
+internal fn Stream.take_step(
   edit self,
   read: Span,
   now: MoveCount,
@@ -270,42 +185,18 @@ internal fn Stream.advance(
   claim @is_settled() and @guesses.have_let_go(buffers, old @guesses, old buffers)
   claim @course.last == read and @has_just_advanced(now) and @lead() <= (old self).lead()
 
-  @has_skipped |= @guesses.judge_step(@course, read, edit buffers)
-  step =
-    @course.step_to(read, @pattern_shown_by(read, @course.pattern.fit(@course.last, read)), better)
-  if step.new_pattern is not none {
-    @guesses.keep(0, edit buffers)
-    @lengths = Lengths.new()
-  } else if @course.pattern is :strided(_) or @revisits {
-    @lengths.add(@course.last, @course.shift)
-  }
-
-  @revisits |= read.overlaps(@course.last)
-  @note_record(read)
-  @is_finished = false
+  shown = @stride_shown_by(read, @course.pattern.fit(@course.last, read))
+  step = @course.step_to(read, shown, better)
+  skips_guess = @guesses.judge_step(@course, read, edit buffers)
+  if step.new_pattern is not none { @guesses.keep(0, edit buffers) }
+  @records.add_step(@course, step, skips_guess)
   @course.add_step(step)
   @end_advance(now)
 }
 
-inline fn Stream.end_advance(edit self, now: MoveCount) {
-  (@advanced_at, @judged_at) = (now, now)
-  @lateness = proof_only(Lateness { times: 0 })
-  @aim()
-}
-
-// Called before it steps to this read.
-inline fn Stream.note_record(edit self, read: Span) {
-  if read.goes_on_from(@course.last) and @course.last.start == @record_start { return }
-
-  // In a scan of equal pieces, every second one would pass for a header.
-  is_piece = read.start == @course.last.end and read.size() == @course.last.size()
-  @record_jump = if is_piece { 0 } else { read.start - @record_start }
-  @record_start = read.start
-}
-
 // Takes a read as the rest of its last step, which was only a header. That's no step of its own, so
 // the stream ends up much as if the record had been read at once.
-internal fn Stream.finish_record(edit self, read: Span, now: MoveCount, edit buffers: Buffers) {
+internal fn Stream.take_rest(edit self, read: Span, now: MoveCount, edit buffers: Buffers) {
   proved require read.is_cut_by(@course.shift)
     and @guesses.hold_their_buffers(buffers)
     and @fit(read) is :rest
@@ -316,31 +207,15 @@ internal fn Stream.finish_record(edit self, read: Span, now: MoveCount, edit buf
 
   record = Span.new(@course.last.start, read.end, @course.shift)
   @guesses.judge_record(@course, record, edit buffers)
+  @records.add_rest(@course, record, max_window: @window().limit)
   @course.lengthen_last(record)
-  @revisits = true
-
-  // A record in more pieces may have one more each time. A scan from here goes to another stream
-  // after that, and so does the far end of a record that's too long to guess.
-  @is_finished = not (@course.pattern is :strided(_)
-    and record.size() <= @lengths.guess
-    and 2 * (record.last_block - record.first_block) < @window().limit)
   @end_advance(now)
 }
 
-// Whether its last step is the one that it was at, with this read as the rest.
-internal spec fn Stream.has_finished(self, was: Stream, read: Span) -> Bool {
-  read.goes_on_from(was.course.last)
-    and @course.last.start == was.course.last.start
-    and @course.last.end == read.end
-}
-
-spec fn Stream.leaves_out_record(self, read: Span) -> Bool {
-  distance = read.start - @course.last.start
-  @course.pattern is :strided(jump)
-    and (if jump > 0 { distance >= 2 * jump } else { distance <= 2 * jump })
-    and any guess in @guesses.ahead {
-      guess.block == (@course.last.start + jump) >> @course.shift and not read.touches(guess.block)
-    }
+inline fn Stream.end_advance(edit self, now: MoveCount) {
+  (@advanced_at, @judged_at) = (now, now)
+  @lateness = proof_only(Lateness { times: 0 })
+  @aim()
 }
 
 // Called when the stream has left its guesses unused for too long.

@@ -43,7 +43,7 @@ test "each guess that's used widens the window, up to its limit" {
   var sizes = List<Int>()
   for block in 1..=8 {
     _ = fill(edit stream, edit buffers)
-    stream.advance(whole(block), block, edit buffers)
+    stream.take_step(whole(block), block, edit buffers)
     sizes.push(stream.window().size)
   }
 
@@ -61,7 +61,7 @@ test "a guess holds its buffer until it's reached or let go" {
   var buffers = Buffers.new(20, 4, blocks_in_file: 100), stream = stream_at(:forward, 0)
   _ = fill(edit stream, edit buffers)
   expect buffers.spare_count == 18
-  stream.advance(whole(1), 1, edit buffers)
+  stream.take_step(whole(1), 1, edit buffers)
   expect buffers.spare_count == 19
   stream.keep_guesses(0, edit buffers)
   expect buffers.spare_count == 20 and stream.guesses.next_block == 2

@@ -212,7 +212,11 @@ internal inline fn Tracker.watches_for(self, start: Size, end: Size) -> Bool {
   proved require start < end
 
   @rows.may_be_column(start)
-    or (@watched is some(index) and @streams[index].watches_for(Span.new(start, end, @shift)))
+    or (@watched is some(index) and is_news_to(@streams[index], Span.new(start, end, @shift)))
+}
+
+fn is_news_to(stream: Stream, read: Span) -> Bool {
+  stream.records.is_rest(stream.course, read) or stream.hides_record(read)
 }
 
 // The last move at which a read inside one of this one's blocks will stay, unless the tracker ends
@@ -402,7 +406,7 @@ fn Tracker.follow(
   // The window is shut, but a guess made at the last step would have been used in time.
   deserves_window = stream.window().size == 0 and @now - stream.advanced_at <= @patience
   stream.end_quiet(edit buffers)
-  stream.advance(read, @now, edit buffers, better)
+  stream.take_step(read, @now, edit buffers, better)
   if deserves_window and not stream.course.is_on_trial() { stream.reopen() }
   if stream.course.steps == trial_steps and @doubt > 0 { @doubt -= 1 }
 
@@ -424,7 +428,7 @@ fn Tracker.finish_record(edit self, index: Size, read: Span, edit buffers: Buffe
   claim is_fair_step((old @streams)[index], read, @streams[index].window().size)
 
   proof one_holds(@streams, buffers, index)
-  @streams[index].finish_record(read, @now, edit buffers)
+  @streams[index].take_rest(read, @now, edit buffers)
   @note_step(index, edit buffers)
 }
 
@@ -486,7 +490,7 @@ fn Tracker.note_step(edit self, index: Size, edit buffers: Buffers) {
   // This stream advanced last, so it would win a read there from a stream that's staying in the
   // block.
   buffers.end_quiet(@streams[index].course.step_block())
-  is_watchful = @streams[index].is_watchful()
+  is_watchful = @streams[index].records.may_share_blocks(@streams[index].course)
   if is_watchful or @streams[index].course.pattern is :backward {
     @streams[index].end_quiet(edit buffers)
   }
@@ -741,8 +745,10 @@ internal fn Tracker.blocks_in_use(self, spare: Size) -> (List<Blocks>, Size) {
   open.sort()
   var in_use = List<Blocks>(), left = spare
   for (_, index) in open {
-    all = @streams[index].blocks_in_use(@blocks_in_file)
-    kept = if 0 < all.size() < left { all } else { @streams[index].current_block() }
+    stream = @streams[index]
+    all = stream.records.blocks_in_use(stream.course, @blocks_in_file)
+    block = stream.course.far_block()
+    kept = if 0 < all.size() < left { all } else { Blocks { first: block, end: block + 1 } }
     in_use.push(kept)
     left = max(left - kept.size(), 0)
   }
