@@ -1,16 +1,17 @@
-// Sorts reads into streams, and chooses the stream to guess for next.
+// Sorts reads into streams. Its parts age those streams, share out the buffers among them, and find
+// the shorter steps that one may have missed.
 
-part sharing, proofs/tracker
+part aging, sharing, shorter_steps, proofs/tracker
 
 import ./buffers { Buffers, has_no_new_pins, is_loading }
 import ./course { trial_steps }
+import ./doubt { Doubt }
 import ./history { History }
-import ./moves { MoveCount }
+import ./moves { Move, MoveCount }
 import ./numbers { Positive, tally }
-import ./pattern { Fit, Pattern, Sighting }
+import ./pattern { Fit, Pattern, Sighting, stride_in_blocks, stride_in_bytes }
 import ./ranges { Ranges }
 import ./rows { Column, Rows }
-import ./shorter_steps { shorter_steps_between }
 import ./span { Blocks, Shift, Span }
 import ./stream { Stream, fits_only_in_reach }
 import ./tournament { Tournament }
@@ -18,18 +19,6 @@ import ./window { Window }
 
 // Spotting a stream takes its previous read, so this leaves room for reads that belong to none.
 const history_per_stream = 4
-
-// A short stream is over before its own window can shrink, so the tracker learns from them as a
-// group. False starts raise its doubt, and streams that pass their trial lower it. From wary_doubt
-// up, a new stream gets no guesses until it has passed.
-const wary_doubt = 2
-const max_doubt = 3
-
-// Streams that share one stride between them don't wait, so there's no hurry to find them. Each
-// looks at the others once in this many steps.
-const steps_to_compare = 16
-
-const never_due = Int.max_value()
 
 // What a read showed: no movement, the rest of a record, a move that no stream took, or a stream's
 // first or next step. If no stream took it, it either came back to an end of a recent read, or
@@ -56,7 +45,7 @@ internal type Tracker {
   // How many moves a stream may leave its guesses unused before its window is halved.
   internal readonly patience: Size,
   internal readonly now: MoveCount = 0,
-  doubt: Size = 0,
+  doubt: Doubt = Doubt.new(),
 
   // The latest move that no stream took, though it was within the reach of one.
   crossed_at: MoveCount = 0,
@@ -83,19 +72,6 @@ internal spec fn Tracker.is_sound(self, buffers: Buffers) -> Bool {
   hold_their_guesses(@streams, buffers)
     and (every index in 0..@streams.size { @is_indexed(index) and @is_timed(index) })
     and every stream in @streams { @now < @late_at(stream) }
-}
-
-// However a stream got there, staying still for longer than the patience halves the most that its
-// window can be, again and again.
-internal proof fn still_streams_shrink(
-  tracker: Tracker,
-  buffers: Buffers,
-  index: Size,
-  times: Size,
-) {
-  require tracker.is_sound(buffers) and index < tracker.streams.size
-  require tracker.now - tracker.streams[index].advanced_at >= times * (tracker.patience + 1)
-  claim tracker.streams[index].window().size << times <= tracker.max_window
 }
 
 // Whether a read is a step of this stream, or the rest of one, and it has a better claim to it than
@@ -250,83 +226,6 @@ fn Tracker.is_in_reach(self, read: Span) -> Bool {
   near.next() is not none
 }
 
-fn Tracker.age_streams(edit self, edit buffers: Buffers) {
-  proved require @is_sound_until_now(buffers)
-  claim @is_sound(buffers)
-    and has_no_new_pins(buffers, old buffers)
-    and @streams.size == old @streams.size
-
-  claim every index, was in old @streams {
-    @streams[index].course.last == was.course.last
-      and @streams[index].advanced_at == was.advanced_at
-  }
-
-  // Each stream that's late is halved, and no other.
-  claim every index, was in old @streams {
-    window = @streams[index].window().size
-    if @now - was.judged_at > @patience {
-      window <= was.window().size / 2
-    } else {
-      window == was.window().size
-    }
-  }
-
-  @alarm = never_due
-  for index in 0..@streams.size {
-    invariant every other in 0..@streams.size { @is_indexed(other) }
-    invariant every other in index..@streams.size {
-      identical(@streams[other], (old @streams)[other])
-    }
-
-    // The streams so far are no longer late, and the alarm is set for when each next could be.
-    invariant every other in 0..index { @is_timed(other) and @now < @late_at(@streams[other]) }
-
-    prove (old self).is_timed(index)
-    if @now >= @late_at(@streams[index]) { @expire(index, edit buffers) }
-    if @now == @false_start_at(@streams[index]) and @doubt < max_doubt { @doubt += 1 }
-    @set_alarm(index)
-  }
-}
-
-inline fn Tracker.expire(edit self, index: Size, edit buffers: Buffers) {
-  proved require index < @streams.size and hold_their_guesses(@streams, buffers)
-  proved require @now == @late_at(@streams[index]) and @has_shrunk(@streams[index])
-  claim @differs_only_at(old self, index) and @is_indexed(index) and @has_shrunk(@streams[index])
-  claim hold_their_guesses(@streams, buffers) and has_no_new_pins(buffers, old buffers)
-  claim @streams[index].judged_at == @now
-    and @streams[index].course.last == (old @streams)[index].course.last
-  claim @streams[index].advanced_at == (old @streams)[index].advanced_at
-  claim @streams[index].window().size <= (old @streams)[index].window().size / 2
-
-  @streams[index].expire(@now, edit buffers)
-  proof halving(
-    (old @streams)[index].window().size,
-    @streams[index].window().size,
-    (old @streams)[index].lateness.times,
-  )
-  @reindex(index)
-}
-
-// When a stream will be late if it stays still. A shut window has nothing left to lose.
-fn Tracker.late_at(self, stream: Stream) -> Int {
-  if stream.window().size > 0 { stream.judged_at + @patience + 1 } else { never_due }
-}
-
-// When a stream that stays still is taken to have stopped during its trial.
-fn Tracker.false_start_at(self, stream: Stream) -> Int {
-  if stream.course.is_on_trial() { stream.advanced_at + @history.capacity } else { never_due }
-}
-
-// This only brings the alarm forward. One that goes off early costs just a look at each stream.
-fn Tracker.set_alarm(edit self, index: Size) {
-  proved require index < @streams.size
-  claim @alarm <= min(old @alarm, @late_at(@streams[index]))
-
-  @alarm = min(@alarm, @late_at(@streams[index]))
-  false_start_at = @false_start_at(@streams[index])
-  if false_start_at > @now { @alarm = min(@alarm, false_start_at) }
-}
-
 // Has to follow every change to a stream, apart from a new guess, for which add_guess does less.
 fn Tracker.reindex(edit self, index: Size) {
   proved require index < @streams.size
@@ -362,7 +261,7 @@ fn Tracker.follow(
   stream.end_quiet(edit buffers)
   stream.take_step(read, @now, edit buffers, better)
   if deserves_window and not stream.course.is_on_trial() { stream.reopen() }
-  if stream.course.steps == trial_steps and @doubt > 0 { @doubt -= 1 }
+  if stream.course.steps == trial_steps { @doubt.note_passed_trial() }
 
   // A young stream may have been misjudged. It could be the first reads of several evenly spaced
   // streams, or of a short stride. So may one whose step took too long for shorter ones to be
@@ -384,55 +283,6 @@ fn Tracker.finish_record(edit self, index: Size, read: Span, edit buffers: Buffe
   proof one_holds(@streams, buffers, index)
   @streams[index].take_rest(read, @now, edit buffers)
   @note_step(index, edit buffers)
-}
-
-// Looks for steps that lead to this read better than the stream's own did. Whichever stream takes a
-// table's read goes on down its column, so each column soon has one, and keeps it.
-inline fn Tracker.better_steps(
-  self,
-  stream: Stream,
-  fit: Fit,
-  read: Span,
-  column: Column?,
-) -> Sighting? {
-  if column is some(found) {
-    return if fit is :next and stream.course.keeps_to(found) { none } else { found.sighting }
-  }
-
-  // All of the way to a stream's next step is within its reach.
-  may_have_shorter =
-    fit is :further or @crossed_at > stream.advanced_at or is_time_to_compare(stream)
-  if may_have_shorter { @shorter_steps_from(stream, read) } else { none }
-}
-
-// Looks for reads that have led evenly from a strided stream's last step to this one.
-fn Tracker.shorter_steps_from(self, stream: Stream, read: Span) -> Sighting? {
-  if stream.course.pattern is :forward | :backward { return none }
-
-  with_steps = is_time_to_compare(stream)
-  var moves = @history.moves_between(stream.last_move(), read, with_steps)
-  if with_steps {
-    for other in @streams {
-      if other.advanced_at > stream.advanced_at
-          and other.course.last.is_between(stream.course.last, read) {
-        moves.push(other.last_move())
-      }
-    }
-  }
-
-  if moves.is_empty() { return none }
-  moves.sort_by(move => move.made_at)
-
-  // A stride in bytes isn't given up for one in blocks that wouldn't last, or would guess too
-  // little.
-  is_small = not (read.runs_over() or moves.any(move => move.read.runs_over()))
-  may_be_paged = stream.course.pattern is :paged(_)
-    or (is_small and stream.course.is_established() and not stream.course.drifts)
-  shorter_steps_between(stream.course.last, moves, read, may_be_paged)
-}
-
-fn is_time_to_compare(stream: Stream) -> Bool {
-  stream.course.is_suspect or stream.course.steps % steps_to_compare == 0
 }
 
 fn Tracker.note_step(edit self, index: Size, edit buffers: Buffers) {
@@ -522,7 +372,7 @@ fn Tracker.start_stream(edit self, sighting: Sighting, read: Span, edit buffers:
   if sighting.pattern is :paged(_) and sighting.steps < steps_needed { return false }
 
   has_passed = sighting.steps >= trial_steps
-  is_trusted = has_passed or @doubt < wary_doubt
+  is_trusted = has_passed or not @doubt.is_wary()
   window = if is_trusted { Window.new(@max_window) } else { Window.shut(@max_window) }
   stream = Stream.new(sighting, read, @now, window, @shift)
   var index = @streams.size
