@@ -20,7 +20,7 @@ data Buffer {
   holds: Int = 0,
   unread: Size = 0,  // The block's size, if it was guessed and hasn't been read.
 
-  // Up to this move, a read that stays inside the block would tell the tracker nothing.
+  // The block is quiet up to this move. quiet.stet says what that means.
   quiet_until: Int = not_quiet,
 
   // The spare buffers are linked in a ring.

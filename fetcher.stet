@@ -107,13 +107,7 @@ internal inline fn Fetcher.read(
   claim counts.tell_of_a_read(old counts, waited: disk.now - old disk.now)
 
   size = into.size
-
-  // Most small reads stay in the block that their stream is in, or in one that has been read since
-  // the last move. Those tell the tracker nothing, so they go straight to the buffer.
-  from = at & (@block_size - 1)
-  if from + size <= @block_size
-      and not @tracker.watches_for(at, at + size)
-      and @buffers.touch_if_quiet(at >> @shift, @tracker.now) is some(id) {
+  if @tracker.bypass(at, size, edit @buffers) is some((id, from)) {
     prove at == (at >> @shift) * @block_size + from
     prove is_block(@buffers.stored[id], disk.contents, at >> @shift, @block_size)
     copy_record(edit into, @buffers.bytes(id, from, from + size))

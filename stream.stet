@@ -124,13 +124,6 @@ inline fn Stream.stride_shown_by(self, read: Span, fit: Fit) -> Pattern? {
   @course.stride_shown_by(read, fit) else @records.stride_shown_by(@course, read, fit)
 }
 
-// Called when a read of its blocks may be news, as it is once the stream advances or is replaced.
-internal fn Stream.end_quiet(self, edit buffers: Buffers) {
-  for block in @course.last.first_block..=@course.last.end >> @course.shift {
-    buffers.end_quiet(block)
-  }
-}
-
 // The lowest and highest of a range of blocks, outside which no read fits.
 internal fn Stream.reach(self) -> (Int, Int) {
   claim result.0 < Int.max_value()

@@ -1,10 +1,10 @@
-// Sorts reads into streams. Its parts age those streams, share out the buffers among them, and find
-// the shorter steps that one may have missed.
+// Sorts reads into streams. Its parts age those streams, say which reads needn't be sorted, share
+// out the buffers, and find the shorter steps that a stream may have missed.
 
-part aging, sharing, shorter_steps, proofs/tracker
+part aging, quiet, sharing, shorter_steps, proofs/tracker
 
 import ./buffers { Buffers, has_no_new_pins, is_loading }
-import ./course { trial_steps }
+import ./course { Course, trial_steps }
 import ./doubt { Doubt }
 import ./history { History }
 import ./moves { Move, MoveCount }
@@ -50,7 +50,7 @@ internal type Tracker {
   // The latest move that no stream took, though it was within the reach of one.
   crossed_at: MoveCount = 0,
 
-  // The stream that took the latest move, if a read inside that one's blocks could be news to it.
+  // The stream that has to be asked before a read bypasses the tracker, as quiet.stet explains.
   watched: Size? = none,
 
   // With too few buffers some stream is always starved, so this saves a search at every move.
@@ -152,25 +152,6 @@ internal fn Tracker.new(
   }
 }
 
-// Whether it has to see this read, even in a block that's quiet.
-internal inline fn Tracker.watches_for(self, start: Size, end: Size) -> Bool {
-  proved require start < end
-
-  @rows.may_be_column(start)
-    or (@watched is some(index) and is_news_to(@streams[index], Span.new(start, end, @shift)))
-}
-
-fn is_news_to(stream: Stream, read: Span) -> Bool {
-  stream.records.is_rest(stream.course, read) or stream.hides_record(read)
-}
-
-// The last move at which a read inside one of this one's blocks will stay, unless the tracker ends
-// that block's quiet, or watches for the read.
-internal fn Tracker.quiet_until(self, read: Span, outcome: Outcome) -> Int {
-  is_settled_there = outcome is :stepped and not read.is_long() and @watched is none
-  if is_settled_there { Int.max_value() } else { @now }
-}
-
 // If the read stayed, no stream has changed.
 internal fn Tracker.observe(edit self, read: Span, edit buffers: Buffers) -> Outcome {
   proved require @is_sound(buffers) and read.is_cut_by(@shift)
@@ -201,7 +182,7 @@ internal fn Tracker.observe(edit self, read: Span, edit buffers: Buffers) -> Out
 
   comes_back = is_reread and @any_recent(read, earlier => earlier.has_at_an_end(read))
   @now = tally(@now)
-  @watched = none
+  @stop_watching()
   var has_stepped = true
   if fit is :unrelated | :same_blocks | :rest {
     if @is_in_reach(read) { @crossed_at = @now }
@@ -258,7 +239,7 @@ fn Tracker.follow(
 
   // The window is shut, but a guess made at the last step would have been used in time.
   deserves_window = stream.window().size == 0 and @now - stream.advanced_at <= @patience
-  stream.end_quiet(edit buffers)
+  note_leaving(stream, edit buffers)
   stream.take_step(read, @now, edit buffers, better)
   if deserves_window and not stream.course.is_on_trial() { stream.reopen() }
   if stream.course.steps == trial_steps { @doubt.note_passed_trial() }
@@ -270,7 +251,7 @@ fn Tracker.follow(
     @history.remember(read, @now, is_step: true, has_stream: true)
   }
 
-  @note_step(index, edit buffers)
+  @note_advance(index, edit buffers)
 }
 
 fn Tracker.finish_record(edit self, index: Size, read: Span, edit buffers: Buffers) {
@@ -282,24 +263,16 @@ fn Tracker.finish_record(edit self, index: Size, read: Span, edit buffers: Buffe
 
   proof one_holds(@streams, buffers, index)
   @streams[index].take_rest(read, @now, edit buffers)
-  @note_step(index, edit buffers)
+  @note_advance(index, edit buffers)
 }
 
-fn Tracker.note_step(edit self, index: Size, edit buffers: Buffers) {
+fn Tracker.note_advance(edit self, index: Size, edit buffers: Buffers) {
   proved require index < @streams.size and hold_their_guesses(@streams, buffers)
   proved require @streams[index].has_just_advanced(@now)
   proved require every other in 0..@streams.size { other == index or @is_up_to_date(other) }
   claim @is_sound_until_now(buffers)
 
-  // This stream advanced last, so it would win a read there from a stream that's staying in the
-  // block.
-  buffers.end_quiet(@streams[index].course.step_block())
-  is_watchful = @streams[index].records.may_share_blocks(@streams[index].course)
-  if is_watchful or @streams[index].course.pattern is :backward {
-    @streams[index].end_quiet(edit buffers)
-  }
-
-  if is_watchful and @watched is none { @watched = index }
+  @note_arrival(index, edit buffers)
   @reindex(index)
   @set_alarm(index)
 }
@@ -385,13 +358,13 @@ fn Tracker.start_stream(edit self, sighting: Sighting, read: Span, edit buffers:
     }
 
     proof one_holds(@streams, buffers, index)
-    @streams[index].end_quiet(edit buffers)
+    note_leaving(@streams[index], edit buffers)
     @streams[index].keep_guesses(0, edit buffers)
     proof one_let_go(old @streams, old buffers, index, stream, buffers)
     @streams[index] = stream
   }
 
-  @note_step(index, edit buffers)
+  @note_advance(index, edit buffers)
   true
 }
 

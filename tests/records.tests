@@ -184,6 +184,19 @@ test "headers cost the window nothing, but skipping a record still halves it" {
   expect window_at(reader, records[51]) == 32 >> (size / block)
 }
 
+// The rest's block is quiet, since a scan has stopped there.
+test "a backward scan sees the rest of a record in a block where another stream is staying" {
+  var reader = small_reader(0)
+  _ = waits_for(edit reader, run_of(98 * block, block, 3) + run_of(150 * block, -block, 49), block)
+
+  // The header skips two guesses, and its rest wins one back.
+  header = Record { at: 100 * block - 4, size: 4 }
+  _ = read_records(edit reader, [header])
+  expect window_at(reader, header) == 8
+  _ = read_records(edit reader, [Record { at: 100 * block, size: 1 }])
+  expect window_at(reader, header) == 9
+}
+
 test "a stride stops waiting if its records are read in more pieces" {
   (jump, pieces, size) = each((-383, 3, 16), (400, 5, 11), (-315, 4, 13))
   starts = run_of(3000 * block, jump, 100).flat_map(at => run_of(at, size, pieces))
