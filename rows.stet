@@ -60,7 +60,7 @@ internal fn Rows.may_be_column(self, start: Size) -> Bool { start == @column_at 
 
 // Notes a move, and whether one stream has taken both that and the move before. Returns its column,
 // if it's in a table whose columns should each have a stream.
-internal inline fn Rows.add(edit self, read: Span, has_one_stream: Bool) -> Column? {
+internal inline fn Rows.add(edit self, read: Span, has_one_stream: Bool = false) -> Column? {
   hop = read.base - @move(0).base
   @even_hops = tally(@even_hops) * Int(hop == @hop)
   @hop = hop
@@ -76,6 +76,11 @@ internal inline fn Rows.add(edit self, read: Span, has_one_stream: Bool) -> Colu
   }
 
   if @count >= 2 { @latest_column(has_one_stream) } else { none }
+}
+
+// The same for a read that's otherwise no move, which counts only if it could be a table's next.
+internal fn Rows.add_if_due(edit self, read: Span) -> Column? {
+  if @may_be_column(read.start) { @add(read) } else { none }
 }
 
 // The move that came this many before the latest.

@@ -20,10 +20,13 @@ import ./window { Window }
 // Spotting a stream takes its previous read, so this leaves room for reads that belong to none.
 const history_per_stream = 4
 
-// What a read showed: no movement, the rest of a record, a move that no stream took, or a stream's
-// first or next step. If no stream took it, it either came back to an end of a recent read, or
-// strayed.
-internal type Outcome = stayed | finished | came_back | strayed | stepped
+// What a read turned out to be.
+internal type Outcome =
+  | stayed     // No move, since it only has blocks that were being read already.
+  | finished   // No move either, but the rest of a stream's record.
+  | stepped    // A move that a stream took, as its first step or a later one.
+  | came_back  // A move that none took, to the first or last block of a recent read.
+  | strayed    // Any other move.
 
 internal type Tracker {
   internal readonly streams: List<Stream> = [],
@@ -152,7 +155,8 @@ internal fn Tracker.new(
   }
 }
 
-// If the read stayed, no stream has changed.
+// Gives a read to the stream that it fits best, if there is one. If it stayed, no stream has
+// changed.
 internal fn Tracker.observe(edit self, read: Span, edit buffers: Buffers) -> Outcome {
   proved require @is_sound(buffers) and read.is_cut_by(@shift)
   claim @is_sound(buffers) and has_no_new_pins(buffers, old buffers)
@@ -161,40 +165,80 @@ internal fn Tracker.observe(edit self, read: Span, edit buffers: Buffers) -> Out
   claim if result is :stayed { identical(@streams, old @streams) }
 
   (index, fit) = @best_fit(read)
+  match fit {
+    :next | :further => {
+      @observe_step(index, fit, read, edit buffers)
+      :stepped
+    }
+    :unrelated if @is_reread(read) => @observe_reread(read, edit buffers)
+    :unrelated => @observe_stray(read, @rows.add(read), edit buffers)
 
-  // A reread that needs the disk is a move, since it could be part of a second pass.
-  is_reread = fit is :unrelated
-    and @any_recent(read, earlier => earlier.covers(read))
-    and not @streams.any(stream => stream.hides_record(read))
-  would_stay = fit is :same_blocks | :rest or (is_reread and buffers.has_all_of(read))
-  has_one_stream = fit is :next | :further and @streams[index].advanced_at == @now
-  column = if not would_stay or @rows.may_be_column(read.start) {
-    @rows.add(read, has_one_stream)
-  } else {
-    none
+    // These are no moves, unless they're a column that has to have a stream of its own.
+    :same_blocks | :rest => if @rows.add_if_due(read) is some(column) {
+      @observe_stray(read, column, edit buffers)
+    } else if fit is :rest {
+      @finish_record(index, read, edit buffers)
+      :finished
+    } else {
+      :stayed
+    }
   }
+}
 
-  if would_stay and column is none {
-    if fit is not :rest { return :stayed }
-    @finish_record(index, read, edit buffers)
-    return :finished
-  }
+inline fn Tracker.observe_step(
+  edit self,
+  index: Size,
+  fit: Fit,
+  read: Span,
+  edit buffers: Buffers,
+) {
+  column = @rows.add(read, has_one_stream: @streams[index].advanced_at == @now)
+  @begin_move()
+  @follow(index, fit, read, column, edit buffers)
+  @end_move(edit buffers)
+}
 
-  comes_back = is_reread and @any_recent(read, earlier => earlier.has_at_an_end(read))
+// A reread stays where the caller was, unless it's a column or needs the disk. In that case it
+// could be part of a second pass, so it's a move.
+inline fn Tracker.observe_reread(edit self, read: Span, edit buffers: Buffers) -> Outcome {
+  is_buffered = buffers.has_all_of(read)
+  column = if is_buffered { @rows.add_if_due(read) } else { @rows.add(read) }
+  if is_buffered and column is none { return :stayed }
+
+  is_at_an_end = @any_recent(read, earlier => earlier.has_at_an_end(read))
+  outcome = @observe_stray(read, column, edit buffers)
+  if outcome is :strayed and is_at_an_end { :came_back } else { outcome }
+}
+
+// A move that's no stream's step may start one, or be remembered for a later one that does.
+fn Tracker.observe_stray(edit self, read: Span, column: Column?, edit buffers: Buffers) -> Outcome {
+  proved require @is_sound(buffers) and read.is_cut_by(@shift)
+  claim @is_sound(buffers) and has_no_new_pins(buffers, old buffers)
+  claim @streams.size >= old @streams.size and @has_only_advanced_to(read, old self)
+  claim @now == tally(old @now) and result is :stepped | :strayed
+
+  @begin_move()
+  if @is_in_reach(read) { @crossed_at = @now }
+  sighting = column?.sighting else @history.spot(read)
+  has_stream = sighting is some(seen) and @start_stream(seen, read, edit buffers)
+  @history.remember(read, @now, sighting, has_stream: has_stream)
+  @end_move(edit buffers)
+  if has_stream { :stepped } else { :strayed }
+}
+
+inline fn Tracker.begin_move(edit self) {
   @now = tally(@now)
   @stop_watching()
-  var has_stepped = true
-  if fit is :unrelated | :same_blocks | :rest {
-    if @is_in_reach(read) { @crossed_at = @now }
-    sighting = column?.sighting else @history.spot(read)
-    has_stepped = sighting is some(seen) and @start_stream(seen, read, edit buffers)
-    @history.remember(read, @now, sighting, has_stream: has_stepped)
-  } else {
-    @follow(index, fit, read, column, edit buffers)
-  }
+}
 
+inline fn Tracker.end_move(edit self, edit buffers: Buffers) {
   if @now >= @alarm { @age_streams(edit buffers) }
-  if has_stepped { :stepped } else if comes_back { :came_back } else { :strayed }
+}
+
+// Whether it's inside a recent read, and doesn't look like a record of its own to any stream.
+fn Tracker.is_reread(self, read: Span) -> Bool {
+  @any_recent(read, earlier => earlier.covers(read))
+    and not @streams.any(stream => stream.hides_record(read))
 }
 
 // Whether a recent read near this one, or a stream's latest step, passes the test.
