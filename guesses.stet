@@ -122,6 +122,8 @@ internal inline fn Guesses.judge_step(
   read: Span,
   edit buffers: Buffers,
 ) -> Bool {
+  proved require @are_ahead_of(course) and @hold_their_buffers(buffers)
+
   before = @window.size
   Reached { used, skipped, unread } = @pass(course, read, edit buffers)
   @judge(used, skipped, edit buffers)
@@ -143,6 +145,9 @@ internal inline fn Guesses.judge_record(
   record: Span,
   edit buffers: Buffers,
 ) {
+  proved require @are_ahead_of(course) and @hold_their_buffers(buffers)
+  proved require record.last_block >= course.last.last_block
+
   refunded = @refund.collect(new_blocks: record.last_block - course.last.last_block)
   Reached { used, .. } = @pass(course, record, edit buffers)
   @judge(min(used + refunded, @window.limit), unused: 0, edit buffers)
@@ -239,6 +244,11 @@ internal inline fn Guesses.add(
   buffer: Size,
   edit buffers: Buffers,
 ) {
+  proved require @are_ahead_of(course) and @are_settled(course)
+  proved require 0 <= @next_block and @next_block << course.shift <= 1 << 56
+  proved require buffer < buffers.views.size and buffers.views[buffer].has(@next_block)
+  proved require buffers.pins[buffer] < 1 << 56
+
   buffers.hold(buffer)
   @ahead.push_back(Guess { block: @next_block, buffer })
   @next_block = course.block_after(@next_block, length)
@@ -253,6 +263,9 @@ internal inline fn Guesses.should_hold_back(
   count: Size,
   blocks_in_file: Size,
 ) -> Bool {
+  proved require @are_ahead_of(course) and @are_settled(course) and @want_more(blocks_in_file)
+  proved require (blocks_in_file - 1) << course.shift <= 1 << 56
+
   2 * count < @window.size <= 2 * @lead()
     and @cover_next_read(course, length)
     and @next_neighbors(course, length, count + 1, blocks_in_file).size() > count

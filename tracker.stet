@@ -192,6 +192,8 @@ inline fn Tracker.observe_step(
   read: Span,
   edit buffers: Buffers,
 ) {
+  proved require index < @streams.size and @is_sound(buffers) and read.is_cut_by(@shift)
+
   column = @rows.add(read, has_one_stream: @streams[index].advanced_at == @now)
   @begin_move()
   @follow(index, fit, read, column, edit buffers)
@@ -201,6 +203,8 @@ inline fn Tracker.observe_step(
 // A reread stays where the caller was, unless it's a column or needs the disk. In that case it
 // could be part of a second pass, so it's a move.
 inline fn Tracker.observe_reread(edit self, read: Span, edit buffers: Buffers) -> Outcome {
+  proved require @is_sound(buffers) and read.is_cut_by(@shift)
+
   is_buffered = buffers.has_all_of(read)
   column = if is_buffered { @rows.add_if_due(read) } else { @rows.add(read) }
   if is_buffered and column is none { return :stayed }
@@ -232,6 +236,8 @@ inline fn Tracker.begin_move(edit self) {
 }
 
 inline fn Tracker.end_move(edit self, edit buffers: Buffers) {
+  proved require @is_sound_until_now(buffers)
+
   if @now >= @alarm { @age_streams(edit buffers) }
 }
 
