@@ -2,7 +2,8 @@
 import random
 import readahead { DiskSettings, Reader, Settings, SimulatedDisk }
 import ./helpers {
-  block, file_of, large_reader, read, read_slowly, reader_of, request_limit, run_of, steady,
+  block, file_of, large_reader, long_pause, read, read_slowly, reader_of, request_limit, run_of,
+  steady, waits_for,
 }
 
 fn logging_reader(
@@ -198,9 +199,7 @@ test "ranges that are never read don't keep a regular jump waiting" (seed: u32) 
   var reader = reader_of(2000, settings, DiskSettings { ..steady, depth: rng.between(1, 8) })
   jump = rng.choice([block, -block, 3 * block, -4 * block]) else block
   for step, at in run_of(500 * block, jump, 100) {
-    waits = reader.counts.waits
-    read(edit reader, at)
-    expect step < 10 or reader.counts.waits == waits
+    expect waits_for(edit reader, [at], block, pause: 0s) == 0 or step < 10
     _ = reader.will_read(rng.between(1000, 1999) * block, rng.below(100 * block))
     reader.pass_time(3ms)
   }
@@ -254,11 +253,8 @@ test "ranges that are never read keep no stream waiting, whatever its reads come
   var late_waits = (0, 0)
   for n, start in run_of(2300 * block + rng.below(block), jump, 90) {
     for length in [header, series[n % 4]] {
-      waits = (reader.counts.waits, alone.counts.waits)
-      read_slowly(edit reader, [start], length)
-      read_slowly(edit alone, [start], length)
-      late_waits.0 += (reader.counts.waits - waits.0) * Int(n >= 70)
-      late_waits.1 += (alone.counts.waits - waits.1) * Int(n >= 70)
+      late_waits.0 += waits_for(edit reader, [start], length, long_pause) * Int(n >= 70)
+      late_waits.1 += waits_for(edit alone, [start], length, long_pause) * Int(n >= 70)
       for _ in 0..3 {
         _ = reader.will_read(rng.between(4700, 4850) * block, 1 << 56)
         reader.pass_time(1s)

@@ -1,8 +1,8 @@
 import random
 import readahead { DiskSettings, Positive, Reader, Settings }
 import ./helpers {
-  block, interleaved, large_reader, read_slowly, reader_of, request_limit, run_of, scattered,
-  waits_for,
+  block, interleaved, large_reader, long_pause, read_slowly, reader_of, request_limit, run_of,
+  scattered, waits_for,
 }
 
 // A stream that's still for more than 32 reads is late.
@@ -52,9 +52,8 @@ test "a stream that's always late gets no more guesses, until it speeds up" {
     expect window(reader) == 0
   }
 
-  waits = reader.counts.waits
-  read_slowly(edit reader, run_of(15 * block, block, 50))
-  expect reader.counts.waits == waits + 1 and window(reader) == 32
+  expect waits_for(edit reader, run_of(15 * block, block, 50), block, long_pause) == 1
+  expect window(reader) == 32
 }
 
 // Reads a few blocks in a row, at each of many scattered places.
@@ -79,9 +78,7 @@ test "after those, long runs are on trial until two have passed" {
   read_short_runs(edit reader, edit rng, 50, length: 2)
   read_slowly(edit reader, List.filled_by(40, _ => rng.between(2000 * block, 89_000 * block)), 1)
   for start in [0, 700, 300, 1500] {
-    before = reader.counts.waits
-    read_slowly(edit reader, run_of(start * block, block, 50))
-    waits.push(reader.counts.waits - before)
+    waits.push(waits_for(edit reader, run_of(start * block, block, 50), block, long_pause))
   }
 
   expect waits == [5, 5, 2, 2]
@@ -139,19 +136,15 @@ test "a scan whose guesses pay off isn't made to wait for slower readers" (seed:
     reader_of(5000, Settings { block_size: block, buffers, max_request: request_limit(seed) })
   if rng.chance(0.5) { read_slowly(edit reader, bytes_in_turn(32, 3), 1) }
 
-  var scan_waits = 0
   for step in 0..1500 {
     if step % burst == 0 {
       round = step / burst
       read_slowly(edit reader, List.filled_by(others, i => (i * i + i) * 50 * block + round), 1)
     }
 
-    waits = reader.counts.waits
-    read_slowly(edit reader, [1000 * block + step * size], size)
-    if step >= 1000 { scan_waits += reader.counts.waits - waits }
+    expect waits_for(edit reader, [1000 * block + step * size], size, long_pause) == 0
+      or step < 1000
   }
-
-  expect scan_waits == 0
 }
 
 fn reader_after_large_reads(max_request: Positive) -> Reader {

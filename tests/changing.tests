@@ -1,7 +1,9 @@
 // Streams that change their jump.
 import random
 import readahead { Pattern, Reader, Settings }
-import ./helpers { block, interleaved, large_reader, reader_of, request_limit, run_of, waits_for }
+import ./helpers {
+  block, interleaved, large_reader, late_waits_for, reader_of, request_limit, run_of, waits_for,
+}
 
 test "a stride that shortens is followed, though seven scans have the other places" {
   (start, old_jump, new_jump) =
@@ -71,8 +73,7 @@ test "streams that fall into step become one" {
   runs = List.filled_by(columns, i => run_of(5000 * block + i * jump, columns * jump, 80))
   starts = interleaved(runs.reversed())[..30 * columns] + interleaved(runs)[30 * columns..]
   var reader = reader_of(10_000)
-  _ = waits_for(edit reader, starts[..30 * columns], 1)
-  expect waits_for(edit reader, starts[30 * columns..], 1) == 0
+  expect late_waits_for(edit reader, starts, 1, warm_up: 30 * columns) == 0
   expect patterns_at(reader, starts[60 * columns..]) == [:strided(jump)]
 }
 
@@ -141,8 +142,7 @@ test "reads of any size end up as one stream, however much they overlap" (seed: 
 
   (max_streams, max_request) = (rng.between(1, 8), request_limit(seed))
   var reader = reader_of(10_000, Settings { block_size: block, max_streams, max_request })
-  _ = waits_for(edit reader, starts[..starts.size - 100], size)
-  expect waits_for(edit reader, starts.last_items(100), size) == 0
+  expect late_waits_for(edit reader, starts, size, warm_up: starts.size - 100) == 0
 
   scan: Pattern = if new_jump > 0 { :forward } else { :backward }
   patterns = patterns_at(reader, starts.last_items(100))

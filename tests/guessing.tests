@@ -1,8 +1,8 @@
 import random
 import readahead { DiskSettings, Pattern, Settings }
 import ./helpers {
-  block, interleaved, large_reader, read, read_slowly, reader_of, request_limit, run_of, steady,
-  waits_for,
+  block, interleaved, large_reader, late_waits_for, long_pause, read, read_slowly, reader_of,
+  request_limit, run_of, steady, waits_for,
 }
 
 test "a stream waits only until it's recognized" {
@@ -118,11 +118,10 @@ test "a stream that changes to a longer stride is followed without a wait" {
   jump = each(block, -block, 3 * block)
   var reader = reader_of(2000)
   read_slowly(edit reader, run_of(1000 * block, jump, 40))
-  waits = reader.counts.waits
-  read_slowly(edit reader, run_of(1000 * block + 41 * jump, 2 * jump, 50))
+  waits = waits_for(edit reader, run_of(1000 * block + 41 * jump, 2 * jump, 50), block, long_pause)
   expect reader.streams().map(stream => (stream.pattern, stream.window))
     == [(:strided(2 * jump), 32)]
-  expect reader.counts.waits == waits
+  expect waits == 0
 }
 
 test "a stream isn't disturbed by passing the place where another stopped" {
@@ -137,9 +136,7 @@ test "false starts don't keep a real stream from getting a place" {
   for round in 0..200 {
     read_slowly(edit reader, run_of(rng.between(5000, 89_000) * block, block, length))
     if round < 50 { continue }
-    before = reader.counts.waits
-    read_slowly(edit reader, [1000 * block + (round - 50) * jump])
-    waits += reader.counts.waits - before
+    waits += waits_for(edit reader, [1000 * block + (round - 50) * jump], block, long_pause)
   }
 
   expect waits <= 6
@@ -149,10 +146,7 @@ test "each column of a table is a stream, though its rows are evenly spaced too"
   (columns, gap, jump) = (each(2..=8), each(2, 10, 12) * block, each(100, -100) * block)
   rows = interleaved(List.filled_by(columns, i => run_of(10_000 * block + i * gap, jump, 80)))
   var reader = reader_of(20_000)
-  read_slowly(edit reader, rows[..40 * columns])
-  waits = reader.counts.waits
-  read_slowly(edit reader, rows[40 * columns..])
-  expect reader.counts.waits == waits
+  expect late_waits_for(edit reader, rows, block, warm_up: 40 * columns, long_pause) == 0
 
   found = reader.streams().count(stream => stream.pattern == :strided(jump) and stream.window == 32)
   expect found == columns
@@ -171,15 +165,13 @@ test "any mix of streams is recognized, and then never waits" (seed: u32) {
   }
 
   settings = Settings { block_size: block, max_request: request_limit(seed) }
-  var reader = reader_of(1000 * runs.size, settings), waits_to_learn = 0
+  var reader = reader_of(1000 * runs.size, settings)
   for round in 0..40 {
     var starts = runs.map(run => run[round])
     rng.shuffle(edit starts)
-    read_slowly(edit reader, starts, size: 1)
-    if round == 19 { waits_to_learn = reader.counts.waits }
+    expect waits_for(edit reader, starts, 1, long_pause) == 0 or round < 20
   }
 
-  expect reader.counts.waits == waits_to_learn
   for index, run in runs {
     found = reader.streams().filter(stream => stream.position == run[39])
     expect found.map(stream => stream.pattern) == [patterns[index]]
@@ -190,9 +182,7 @@ test "a file that was read in large pieces is still fetched ahead on the next pa
   piece = each(2048, 256) * block
   var reader = reader_of(2048)
   read_slowly(edit reader, run_of(0, piece, 2048 * block / piece), piece)
-  waits = reader.counts.waits
-  read_slowly(edit reader, run_of(0, block, 2048))
-  expect reader.counts.waits - waits <= 3
+  expect waits_for(edit reader, run_of(0, block, 2048), block, long_pause) <= 3
 }
 
 // The earlier reads go over the same blocks, in pieces of any size.
@@ -213,10 +203,7 @@ test "a scan stops waiting, whatever was read before it" (seed: u32) {
     if rng.chance(0.2) { read_slowly(edit reader, scan, 1) }
   }
 
-  read_slowly(edit reader, scan[..150], 1)
-  waits = reader.counts.waits
-  read_slowly(edit reader, scan[150..], 1)
-  expect reader.counts.waits == waits
+  expect late_waits_for(edit reader, scan, 1, warm_up: 150, long_pause) == 0
 }
 
 // The reader remembers every read of the loop, though it has no room for their blocks.
@@ -225,9 +212,7 @@ test "each pass of a loop over more blocks than there are buffers is fetched ahe
   settings = Settings { block_size: block, buffers: 40, max_streams: 64, max_window: 2 }
   var reader = reader_of(400, settings)
   for _ in 0..4 {
-    waits = reader.counts.waits
-    read_slowly(edit reader, run_of(60 * block, jump, 60), size)
-    expect reader.counts.waits - waits <= 4
+    expect waits_for(edit reader, run_of(60 * block, jump, 60), size, long_pause) <= 4
   }
 }
 
@@ -240,10 +225,7 @@ test "a stride that's just over a block is found, though the stream has few gues
   }
 
   scan = run_of(3, block + 1, 300)
-  read_slowly(edit reader, scan[..150], 1)
-  waits = reader.counts.waits
-  read_slowly(edit reader, scan[150..], 1)
-  expect reader.counts.waits == waits
+  expect late_waits_for(edit reader, scan, 1, warm_up: 150, long_pause) == 0
 }
 
 test "any stride stops waiting, however few guesses the settings allow" (seed: u32) {
@@ -259,8 +241,5 @@ test "any stride stops waiting, however few guesses the settings allow" (seed: u
   jump = rng.between(1, 3 * block) * if rng.chance(0.5) { 1 } else { -1 }
   scan = run_of(1000 * block + rng.below(block), jump, 300)
   var reader = reader_of(2000, settings)
-  read_slowly(edit reader, scan[..150], 1)
-  waits = reader.counts.waits
-  read_slowly(edit reader, scan[150..], 1)
-  expect reader.counts.waits == waits
+  expect late_waits_for(edit reader, scan, 1, warm_up: 150, long_pause) == 0
 }

@@ -25,12 +25,51 @@ pub fn read(edit reader: Reader, at: Size, size: Size = block) {
   expect into == reader.disk.contents[at..at + size]
 }
 
-// Reads at each position, and then works for long enough that every guess arrives.
-pub fn read_slowly(edit reader: Reader, starts: [Int], size: Size = block) {
-  for at in starts {
+pub data Read { at: Int, size: Size }
+
+// Pauses after each read, and returns how many had to wait.
+pub fn waits_for_reads(edit reader: Reader, reads: [Read], pause: Duration = 2ms) -> Int {
+  before = reader.counts.waits
+  for Read { at, size } in reads {
     read(edit reader, at, size)
-    reader.pass_time(1s)
+    reader.pass_time(pause)
   }
+
+  if reader.disk.settings.keeps_log { expect reader.counts.requests == reader.disk.log.size }
+  reader.counts.waits - before
+}
+
+// The same, but the first few reads are a warm-up, whose waits aren't counted.
+pub fn late_waits_for_reads(
+  edit reader: Reader,
+  reads: [Read],
+  warm_up: Size,
+  pause: Duration = 2ms,
+) -> Int {
+  _ = waits_for_reads(edit reader, reads[..warm_up], pause)
+  waits_for_reads(edit reader, reads[warm_up..], pause)
+}
+
+// These two are for reads that all have one size.
+pub fn waits_for(edit reader: Reader, starts: [Int], size: Size, pause: Duration = 2ms) -> Int {
+  waits_for_reads(edit reader, starts.map(at => Read { at, size }), pause)
+}
+
+pub fn late_waits_for(
+  edit reader: Reader,
+  starts: [Int],
+  size: Size,
+  warm_up: Size,
+  pause: Duration = 2ms,
+) -> Int {
+  late_waits_for_reads(edit reader, starts.map(at => Read { at, size }), warm_up, pause)
+}
+
+// It's long enough that every guess arrives.
+pub const long_pause = 1s
+
+pub fn read_slowly(edit reader: Reader, starts: [Int], size: Size = block) {
+  _ = waits_for(edit reader, starts, size, long_pause)
 }
 
 pub fn run_of(start: Int, jump: Int, count: Size) -> List<Int> {
@@ -46,17 +85,6 @@ pub fn interleaved(runs: [List<Int>]) -> List<Int> {
 // A reader on the default disk. It's for tests of waits, so every byte is 0.
 pub fn large_reader(settings: Settings = Settings {}, size: Size = 64 << 20) -> Reader {
   Reader.new(SimulatedDisk.new(List.filled(size, u8(0))), settings)
-}
-
-// Reads at each position, with a pause of 2 ms after each, and returns how many had to wait.
-pub fn waits_for(edit reader: Reader, starts: [Int], size: Size) -> Int {
-  before = reader.counts.waits
-  for at in starts {
-    read(edit reader, at, size)
-    reader.pass_time(2ms)
-  }
-
-  reader.counts.waits - before
 }
 
 // The values of max_request that a rule is tried with. The last is larger than any window.

@@ -1,7 +1,10 @@
 // Requests that cover several blocks.
 import random
 import readahead { DiskSettings, Reader, Settings, SimulatedDisk }
-import ./helpers { block, file_of, read, read_slowly, reader_of, run_of, steady, waits_for }
+import ./helpers {
+  Read, block, file_of, late_waits_for, late_waits_for_reads, long_pause, read, read_slowly,
+  reader_of, run_of, steady, waits_for,
+}
 
 const file_size = 16 << 20
 const unguessed = Settings { max_request: 16, max_window: 0 }
@@ -97,51 +100,36 @@ test "a request leaves the other streams their share of the buffers" {
   }
 }
 
-// Pauses after each read, and returns how many had to wait.
-fn waits_at_pace(edit reader: Reader, starts: [Int], size: Size, pause: Duration) -> Int {
-  before = reader.counts.waits
-  for at in starts {
-    read(edit reader, at, size)
-    reader.pass_time(pause)
-  }
-
-  expect reader.counts.requests == reader.disk.log.size
-  reader.counts.waits - before
-}
-
 fn whole_file(piece: Size) -> List<Int> { run_of(0, piece, file_size / piece) }
 
 test "a scan that never pauses waits a tenth as long, on a disk of depth 1" {
   var reader = logging_reader(Settings { max_request: 16 }, depth: 1)
-  _ = waits_at_pace(edit reader, each(whole_file(512), whole_file(512).reversed()), 512, 0s)
+  _ = waits_for(edit reader, each(whole_file(512), whole_file(512).reversed()), 512, 0s)
   expect reader.counts.requests <= 284 and reader.counts.time_waited <= 400ms
   expect reader.counts.bytes_fetched == file_size
 }
 
 test "a slow scan doesn't fall back to a block at a time" {
   var reader = logging_reader(Settings { max_request: 8 })
-  expect waits_at_pace(edit reader, whole_file(512), 512, 2ms) <= 4
+  expect waits_for(edit reader, whole_file(512), 512) <= 4
   expect reader.counts.requests <= 568
 }
 
 test "a fast scan stops waiting" {
   var reader = logging_reader(Settings { max_request: 8 })
-  _ = waits_at_pace(edit reader, whole_file(512)[..1000], 512, 10us)
-  expect waits_at_pace(edit reader, whole_file(512)[1000..], 512, 10us) == 0
+  expect late_waits_for(edit reader, whole_file(512), 512, warm_up: 1000, pause: 10us) == 0
   expect reader.counts.requests <= 568
 }
 
 test "so does one in large pieces" {
   var reader = logging_reader(Settings { max_request: each(16, 64) })
-  _ = waits_at_pace(edit reader, whole_file(65_536)[..16], 65_536, 1ms)
-  expect waits_at_pace(edit reader, whole_file(65_536)[16..], 65_536, 1ms) == 0
+  expect late_waits_for(edit reader, whole_file(65_536), 65_536, warm_up: 16, pause: 1ms) == 0
 }
 
 test "a strided stream takes one request for each step" {
   var reader = logging_reader(Settings { max_request: 16 })
   starts = run_of(0, 40_960, 400)
-  _ = waits_at_pace(edit reader, starts[..16], 20_480, 2ms)
-  expect waits_at_pace(edit reader, starts[16..], 20_480, 2ms) == 0
+  expect late_waits_for(edit reader, starts, 20_480, warm_up: 16) == 0
   expect reader.counts.requests <= 440 and reader.close().bytes_in_vain <= 256 << 10
 }
 
@@ -149,7 +137,7 @@ test "scans that share few buffers still stop waiting" {
   var reader = logging_reader(Settings { max_request: 16, buffers: 64 })
   for round in 0..400 {
     for at in run_of(round * 4096, 2_097_152, 8) {
-      expect waits_at_pace(edit reader, [at], 4096, 2ms) == 0 or round < 50
+      expect waits_for(edit reader, [at], 4096) == 0 or round < 50
       expect reader.streams().sum(stream => stream.lead) <= 32
     }
   }
@@ -159,8 +147,7 @@ test "scans that share few buffers still stop waiting" {
 test "a stream doesn't hold back a guess that its next read needs" {
   var reader = reader_of(4000, joined)
   starts = run_of(2000 * block, each(30, -30) * block, 50)
-  _ = waits_for(edit reader, starts[..10], 30 * block)
-  expect waits_for(edit reader, starts[10..], 30 * block) == 0
+  expect late_waits_for(edit reader, starts, 30 * block, warm_up: 10) == 0
 }
 
 // The scan needs 20 or 21 of its 24 buffers, and the stride would take any that it was allowed.
@@ -216,17 +203,15 @@ test "a scan's requests are large at any pace, and half of its window is kept fu
 data Mover { start: Int, jump: Int, size: Size }
 
 // The streams take turns, and this counts the waits in the last of their rounds.
-fn late_waits(movers: [Mover], settings: Settings) -> Int {
+fn late_waits_of_movers(movers: [Mover], settings: Settings) -> Int {
   file = List.filled(movers.size * 300_000, u8(0))
-  var reader = Reader.new(SimulatedDisk.new(file), settings), waits = 0
-  for round in 0..200 {
-    if round == 150 { waits = reader.counts.waits }
-    for mover in movers {
-      read_slowly(edit reader, [mover.start + round * mover.jump], mover.size)
-    }
-  }
+  var reader = Reader.new(SimulatedDisk.new(file), settings)
+  reads = run_of(0, 1, 200).flat_map(round => movers.map(mover => Read {
+    at: mover.start + round * mover.jump,
+    size: mover.size,
+  }))
 
-  reader.counts.waits - waits
+  late_waits_for_reads(edit reader, reads, warm_up: 150 * movers.size, long_pause)
 }
 
 // Their reads are often nearly as large as a window, or as their share of the buffers.
@@ -242,7 +227,8 @@ test "jumps that stop waiting without joined requests also do with them" (seed: 
 
   buffers = rng.between(2, 3 * count * max_window)
   settings = Settings { block_size: block, buffers, max_window }
-  if late_waits(movers, settings) == 0 {
-    expect late_waits(movers, Settings { ..settings, max_request: rng.between(2, 40) }) == 0
+  if late_waits_of_movers(movers, settings) == 0 {
+    expect late_waits_of_movers(movers, Settings { ..settings, max_request: rng.between(2, 40) })
+      == 0
   }
 }

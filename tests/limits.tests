@@ -1,6 +1,6 @@
 // What happens at the limits that README.md gives, on the default disk.
 import readahead { Reader, Settings }
-import ./helpers { interleaved, large_reader, read, run_of, scattered, waits_for }
+import ./helpers { interleaved, large_reader, late_waits_for, read, run_of, scattered, waits_for }
 
 const mib = 1 << 20
 
@@ -10,8 +10,7 @@ fn reader_for(settings: Settings = Settings {}) -> Reader { large_reader(setting
 fn late_waits_of_scans(count: Size) -> Int {
   starts = interleaved(List.filled_by(count, k => run_of(65_536 * k * (k + 20), 4096, 50)))
   var reader = reader_for()
-  _ = waits_for(edit reader, starts[..10 * count], 4096)
-  waits_for(edit reader, starts[10 * count..], 4096)
+  late_waits_for(edit reader, starts, 4096, warm_up: 10 * count)
 }
 
 test "of 32 scans that take turns, eight stop waiting" { expect late_waits_of_scans(32) == 960 }

@@ -1,7 +1,9 @@
 // Reads that are evenly spaced in blocks, but not in bytes.
 import random
 import readahead { Reader, Settings, SimulatedDisk }
-import ./helpers { block, large_reader, reader_of, request_limit, run_of, waits_for }
+import ./helpers {
+  block, large_reader, late_waits_for, reader_of, request_limit, run_of, waits_for,
+}
 
 test "a record from every tenth block is fetched ahead, whatever its offset" {
   var reader = large_reader(), starts = List.filled_by(1000, i => i * 40_960 + 37 * i * i % 4000)
@@ -105,8 +107,7 @@ test "a table's columns are still followed in bytes, where a jump in blocks woul
 
   var reader = large_reader()
   rows = run_of(32 << 20, jump, 200).flat_map(row => offsets.map(offset => row + offset))
-  _ = waits_for(edit reader, rows[..40 * offsets.size], size)
-  expect waits_for(edit reader, rows[40 * offsets.size..], size) == 0
+  expect late_waits_for(edit reader, rows, size, warm_up: 40 * offsets.size) == 0
 }
 
 test "a stream in blocks has the same window and patience as any" {

@@ -1,9 +1,13 @@
 // Records at a jump that's regular in bytes, whose lengths differ or whose headers are read first.
 import random
 import readahead { Positive, Reader, Settings }
-import ./helpers { block, large_reader, reader_of, request_limit, run_of, scattered, waits_for }
+import ./helpers {
+  Read, block, large_reader, late_waits_for, late_waits_for_reads, reader_of, request_limit, run_of,
+  scattered, waits_for, waits_for_reads,
+}
 
-data Record { at: Int, size: Size }
+// A record is given by the read that would have all of it.
+type Record = Read
 
 // With a negative jump, they're in order from the last in the file to the first.
 fn records_of(jump: Int, sizes: [Size]) -> List<Record> {
@@ -18,26 +22,31 @@ fn reader_with(max_request: Positive) -> Reader {
 // After a header of some bytes, the caller reads either the whole record or only the rest.
 type Way = at_once | then_whole(Size) | then_rest(Size)
 
-fn Way.reads_of(self, record: Record) -> List<Record> {
+fn Way.reads_of(self, record: Record) -> List<Read> {
   Record { at, size } = record
   match self {
     :at_once => [record]
-    :then_whole(header) => [Record { at, size: header }, record]
+    :then_whole(header) => [Read { at, size: header }, record]
     :then_rest(header) => [
-      Record { at, size: header },
-      Record { at: at + header, size: max(size - header, 0) },
+      Read { at, size: header },
+      Read { at: at + header, size: max(size - header, 0) },
     ]
   }
 }
 
-// Pauses for 2 ms after each read, and returns how many had to wait.
 fn read_records(edit reader: Reader, records: [Record], way: Way = :at_once) -> Int {
-  var waits = 0
-  for Record { at, size } in records.flat_map(record => way.reads_of(record)) {
-    waits += waits_for(edit reader, [at], size)
-  }
+  waits_for_reads(edit reader, records.flat_map(record => way.reads_of(record)))
+}
 
-  waits
+// The warm-up is a number of records.
+fn late_waits_for_records(
+  edit reader: Reader,
+  records: [Record],
+  warm_up: Size,
+  way: Way = :at_once,
+) -> Int {
+  reads = records.flat_map(record => way.reads_of(record))
+  late_waits_for_reads(edit reader, reads, warm_up: warm_up * reads.size / records.size)
 }
 
 test "a stride stops waiting if each record's header is read first" {
@@ -45,8 +54,7 @@ test "a stride stops waiting if each record's header is read first" {
   records = records_of(jump * each(1, -1), List.filled(1000, Size(size)))
   way = each(Way.then_whole(16), Way.then_rest(16))
   var reader = reader_with(each(1, 16))
-  _ = read_records(edit reader, records[..100], way)
-  expect read_records(edit reader, records[100..], way) == 0
+  expect late_waits_for_records(edit reader, records, warm_up: 100, way) == 0
 }
 
 test "records that differ in length seldom wait" {
@@ -54,15 +62,13 @@ test "records that differ in length seldom wait" {
   records = records_of(jump, scattered(2000).map(x => Size(1 + x % limit)))
   way = each(Way.at_once, Way.then_whole(16), Way.then_rest(16))
   var reader = reader_with(each(1, 16))
-  _ = read_records(edit reader, records[..1000], way)
-  expect read_records(edit reader, records[1000..], way) <= 50
+  expect late_waits_for_records(edit reader, records, warm_up: 1000, way) <= 50
 }
 
 test "records of two lengths in turn stop waiting" {
   records = records_of(65_536, List.filled_by(2000, n => Size(if n % 2 == 0 { 100 } else { 5000 })))
   var reader = reader_with(each(1, 16))
-  _ = read_records(edit reader, records[..100])
-  expect read_records(edit reader, records[100..]) == 0
+  expect late_waits_for_records(edit reader, records, warm_up: 100) == 0
 }
 
 test "one long record among short ones costs little" {
@@ -105,8 +111,7 @@ test "a short record in the block where a long one ended is still a step" {
   sizes = List.filled_by(300, n => Size(series[n % series.size]))
   records = records_of(jump, sizes).map(record => Record { ..record, at: first + record.at })
   var reader = reader_with(each(1, 16))
-  _ = read_records(edit reader, records[..100])
-  expect read_records(edit reader, records[100..]) == 0
+  expect late_waits_for_records(edit reader, records, warm_up: 100) == 0
 }
 
 // A series of up to 16 lengths that repeats. Each pair adds up to more than the longest.
@@ -135,8 +140,7 @@ test "any stride stops waiting, if its lengths repeat and fill half of the longe
   var rng = random.new(seed), reader = small_reader(seed)
   longest = rng.between(1, 8 * block)
   records = records_of(any_jump(edit rng, longest), any_lengths(edit rng, longest, 200))
-  _ = read_records(edit reader, records[..100])
-  expect read_records(edit reader, records[100..]) == 0
+  expect late_waits_for_records(edit reader, records, warm_up: 100) == 0
 }
 
 // The series has any lengths, and its longest may be far larger than a window. Until the stream has
@@ -201,8 +205,7 @@ test "a stride stops waiting if its records are read in more pieces" {
   (jump, pieces, size) = each((-383, 3, 16), (400, 5, 11), (-315, 4, 13))
   starts = run_of(3000 * block, jump, 100).flat_map(at => run_of(at, size, pieces))
   var reader = small_reader(0)
-  _ = waits_for(edit reader, starts[..50 * pieces], size)
-  expect waits_for(edit reader, starts[50 * pieces..], size) == 0
+  expect late_waits_for(edit reader, starts, size, warm_up: 50 * pieces) == 0
 }
 
 test "a scan that goes on from a stride's last read is soon followed as forward" {

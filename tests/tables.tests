@@ -2,7 +2,10 @@
 // max_request.
 import random
 import readahead { Pattern, Positive, Reader, Settings, SimulatedDisk }
-import ./helpers { interleaved, large_reader, read, request_limit, run_of, waits_for }
+import ./helpers {
+  Read, interleaved, large_reader, late_waits_for, late_waits_for_reads, request_limit, run_of,
+  waits_for, waits_for_reads,
+}
 
 const page = 4096
 
@@ -27,25 +30,24 @@ fn reader_for(table: Table, max_request: Positive) -> Reader {
   Reader.new(SimulatedDisk.new(file), Settings { max_request })
 }
 
-// Pauses for 2 ms after each read, and returns how many had to wait.
-fn read_rows(edit reader: Reader, table: Table, from: Size, to: Size) -> Int {
-  before = reader.counts.waits
-  top = if table.jump > 0 { 0 } else { (1 - table.rows) * table.jump }
-  for row in from..to {
-    for cell in table.cells {
-      read(edit reader, top + row * table.jump + cell.offset, cell.size)
-      reader.pass_time(2ms)
-    }
-  }
+fn Table.read_of(self, row: Size, cell: Cell) -> Read {
+  top = if @jump > 0 { 0 } else { (1 - @rows) * @jump }
+  Read { at: top + row * @jump + cell.offset, size: cell.size }
+}
 
-  reader.counts.waits - before
+fn Table.first_rows(self, count: Size) -> List<Read> {
+  run_of(0, 1, count).flat_map(row => @cells.map(cell => @read_of(row, cell)))
+}
+
+// Reads the whole table, and returns how many reads waited after the first 100 rows.
+fn late_waits_for_table(edit reader: Reader, table: Table) -> Int {
+  late_waits_for_reads(edit reader, table.first_rows(table.rows), warm_up: 100 * table.cells.size)
 }
 
 // Returns the bytes that were fetched in vain.
 fn expect_waits_to_stop(table: Table, max_request: Positive) -> Int {
   var reader = reader_for(table, max_request)
-  _ = read_rows(edit reader, table, 0, 100)
-  expect read_rows(edit reader, table, 100, table.rows) == 0
+  expect late_waits_for_table(edit reader, table) == 0
   reader.close().bytes_in_vain
 }
 
@@ -169,9 +171,8 @@ test "so does one that follows another in the same file" (seed: u32) {
   (first, table) = (any_table(edit rng, rows: 150), any_table(edit rng, rows: 150))
   var reader =
     reader_for(if first.jump.abs() > table.jump.abs() { first } else { table }, request_limit(seed))
-  _ = read_rows(edit reader, first, 0, rng.below(first.rows))
-  _ = read_rows(edit reader, table, 0, 100)
-  expect read_rows(edit reader, table, 100, table.rows) == 0
+  _ = waits_for_reads(edit reader, first.first_rows(rng.below(first.rows)))
+  expect late_waits_for_table(edit reader, table) == 0
 }
 
 // The ranges are either the table's own, two rows on, or anywhere.
@@ -179,18 +180,16 @@ fn expect_waits_to_stop_with_will_read(seed: u32) {
   var rng = random.new(seed)
   table = any_table(edit rng, rows: 150)
   var reader = reader_for(table, request_limit(seed))
-  top = if table.jump > 0 { 0 } else { (1 - table.rows) * table.jump }
   strays = rng.chance(0.5)
   for row in 0..table.rows - 2 {
     for cell in table.cells {
       if strays {
         _ = reader.will_read(rng.below(reader.size()), rng.below(300 * page))
       } else {
-        _ = reader.will_read(top + (row + 2) * table.jump + cell.offset, cell.size)
+        _ = reader.will_read(table.read_of(row + 2, cell).at, cell.size)
       }
 
-      waits = waits_for(edit reader, [top + row * table.jump + cell.offset], cell.size)
-      expect waits == 0 or row < 100
+      expect waits_for_reads(edit reader, [table.read_of(row, cell)]) == 0 or row < 100
     }
   }
 }
@@ -222,8 +221,7 @@ test "a table doesn't start waiting again where an old stream stopped" {
   stop = each(200, 294, 295, 296, 297) * table.jump + table.cells[each(0..8)].offset
   var reader = reader_for(table, each(1, 16))
   _ = waits_for(edit reader, run_of(stop + 500_000, -100_000, 6), 1)
-  _ = read_rows(edit reader, table, 0, 100)
-  expect read_rows(edit reader, table, 100, table.rows) == 0
+  expect late_waits_for_table(edit reader, table) == 0
 }
 
 // The scan is on trial, and its window has shut by the time that it takes a read of the table.
@@ -232,8 +230,7 @@ test "nor where an old scan takes over a column" {
   var reader = reader_for(table, each(1, 16))
   stop = each(130..=132) * table.jump + 100_612 + page
   _ = waits_for(edit reader, [stop + page, stop], 1)
-  _ = read_rows(edit reader, table, 0, 100)
-  expect read_rows(edit reader, table, 100, table.rows) == 0
+  expect late_waits_for_table(edit reader, table) == 0
 }
 
 // Its columns are evenly spaced in blocks, and one starts to run over in a late row. Old streams
@@ -253,21 +250,19 @@ test "nor does any that's split late" (seed: u32) {
     _ = waits_for(edit reader, run_of(stop + 500_000, -100_000, 6), 1)
   }
 
-  _ = read_rows(edit reader, table, 0, 100)
-  expect read_rows(edit reader, table, 100, table.rows) == 0
+  expect late_waits_for_table(edit reader, table) == 0
 }
 
 test "a column that's a whole block may be cut differently in each row" {
-  var reader = large_reader(), rng = random.new(1), waits = 0
+  var reader = large_reader(), rng = random.new(1), reads = List<Read>()
   for row in 0..200 {
-    if row == 100 { waits = reader.counts.waits }
     for start in run_of(row * 25 * page, page, 8) {
       cut = rng.between(1, page - 1)
-      _ = waits_for(edit reader, [start], cut) + waits_for(edit reader, [start + cut], page - cut)
+      reads.extend([Read { at: start, size: cut }, Read { at: start + cut, size: page - cut }])
     }
   }
 
-  expect reader.counts.waits == waits
+  expect late_waits_for_reads(edit reader, reads, warm_up: 100 * 16) == 0
 }
 
 fn moving_patterns(reader: Reader) -> List<Pattern> {
@@ -303,8 +298,7 @@ test "several jumps in blocks whose offsets rise alike stop waiting" (seed: u32)
   )
 
   var reader = large_reader(Settings { max_request: request_limit(seed) })
-  _ = waits_for(edit reader, starts[..300 * streams], 1)
-  expect waits_for(edit reader, starts[300 * streams..], 1) == 0
+  expect late_waits_for(edit reader, starts, 1, warm_up: 300 * streams) == 0
 }
 
 test "a stream that's read twice for each read of another isn't split into columns" {
