@@ -1,21 +1,13 @@
 // Ranges that the caller announces with will_read.
 import random
-import readahead { DiskSettings, Reader, Settings, SimulatedDisk }
+import readahead { DiskSettings, Reader, Settings }
 import ./helpers {
-  block, file_of, large_reader, long_pause, read, read_slowly, reader_of, request_limit, run_of,
-  steady, waits_for,
-}
-
-fn logging_reader(
-  settings: Settings = Settings {},
-  depth: Size = 8,
-  size: Size = 16 << 20,
-) -> Reader {
-  Reader.new(SimulatedDisk.new(file_of(size), DiskSettings { depth, keeps_log: true }), settings)
+  block, large_reader, logging_reader, long_pause, read, read_slowly, reader_of, request_limit,
+  run_of, steady, waits_for,
 }
 
 // The size and offset of each guess so far.
-fn guesses(reader: Reader) -> List<(Int, Int)> {
+fn guesses_in_bytes(reader: Reader) -> List<(Int, Int)> {
   reader.disk.log
     .filter(request => request.purpose is :guess)
     .map(request => (Int(request.size), Int(request.offset)))
@@ -25,7 +17,7 @@ test "a range that has had time to arrive is a wait avoided" {
   var reader = logging_reader()
   expect reader.will_read(40_960, 100) == 100
   expect reader.disk.now == 0s and reader.counts.reads == 0
-  expect reader.disk.log.size == 1 and guesses(reader) == [(4096, 40_960)]
+  expect reader.disk.log.size == 1 and guesses_in_bytes(reader) == [(4096, 40_960)]
 
   reader.pass_time(2ms)
   read(edit reader, 40_960, 100)
@@ -36,7 +28,8 @@ test "a range that has had time to arrive is a wait avoided" {
 
 test "a read that comes too soon waits for the rest of the time, and sends no real request" {
   var reader = logging_reader()
-  expect reader.will_read(4000, 200) == 200 and guesses(reader) == [(4096, 0), (4096, 4096)]
+  expect reader.will_read(4000, 200) == 200
+    and guesses_in_bytes(reader) == [(4096, 0), (4096, 4096)]
 
   reader.pass_time(400us)
   read(edit reader, 4000, 200)
@@ -51,7 +44,7 @@ test "the missing blocks are joined, and sent for once, even with no window" {
   read(edit reader, 8192, 1)
   for _ in 0..2 {
     expect reader.will_read(0, 40_960) == 40_960 and reader.disk.log.size == 4
-    expect guesses(reader) == [(8192, 0), (16_384, 12_288), (12_288, 28_672)]
+    expect guesses_in_bytes(reader) == [(8192, 0), (16_384, 12_288), (12_288, 28_672)]
   }
 
   expect reader.close().bytes_in_vain == 36_864
@@ -61,9 +54,9 @@ test "it stops when the disk has no room, and queues nothing" {
   var reader = logging_reader(depth: 2)
   expect reader.will_read(100, 20_000) == 8092
   reader.pass_time(5ms)
-  expect reader.disk.log.size == 2 and guesses(reader) == [(4096, 0), (4096, 4096)]
+  expect reader.disk.log.size == 2 and guesses_in_bytes(reader) == [(4096, 0), (4096, 4096)]
   expect reader.will_read(100, 20_000) == 16_284
-  expect guesses(reader)[2..] == [(4096, 8192), (4096, 12_288)]
+  expect guesses_in_bytes(reader)[2..] == [(4096, 8192), (4096, 12_288)]
 }
 
 test "what's past the end of the file is ignored, and so is an empty range" {
@@ -73,7 +66,7 @@ test "what's past the end of the file is ignored, and so is an empty range" {
     expect reader.will_read(at, size) == 0
   }
 
-  expect reader.disk.log.size == 1 and guesses(reader) == [(1808, 8192)]
+  expect reader.disk.log.size == 1 and guesses_in_bytes(reader) == [(1808, 8192)]
 }
 
 test "lookups that follow no pattern hardly wait if each is announced six reads early" {
@@ -122,16 +115,16 @@ test "it takes no buffer from a stream, though it counts the blocks that the str
 }
 
 // Its eight buffers are full, and would be reused in the order of these blocks.
-fn reader_with(blocks: [Int; 8]) -> Reader {
+fn reader_holding(blocks: [Int; 8]) -> Reader {
   var reader = reader_of(100, Settings { block_size: block, buffers: 8, max_window: 0 })
   read_slowly(edit reader, blocks.map(number => number * block))
   reader
 }
 
 test "it pushes out no block of its own range, before the missing ones or after them" {
-  var reader = reader_with([10, 12, 14, 50, 60, 70, 80, 90])
+  var reader = reader_holding([10, 12, 14, 50, 60, 70, 80, 90])
   expect reader.will_read(10 * block, 5 * block) == 5 * block
-  expect guesses(reader) == [(block, 11 * block), (block, 13 * block)]
+  expect guesses_in_bytes(reader) == [(block, 11 * block), (block, 13 * block)]
 
   reader.pass_time(1ms)
   read(edit reader, 10 * block, 5 * block)
@@ -139,20 +132,20 @@ test "it pushes out no block of its own range, before the missing ones or after 
 }
 
 test "a block that's already here is kept as if it had just been fetched" {
-  var reader = reader_with([10, 20, 30, 50, 60, 70, 80, 90])
+  var reader = reader_holding([10, 20, 30, 50, 60, 70, 80, 90])
   expect reader.will_read(10 * block, 1) == 1 and reader.will_read(40 * block, 1) == 1
   read(edit reader, 10 * block)
   expect reader.counts.waits == 8
 }
 
 test "a range that's larger than the buffers keeps its start, however often it's asked for" {
-  var reader = reader_with([1, 2, 3, 4, 5, 6, 7, 8])
+  var reader = reader_holding([1, 2, 3, 4, 5, 6, 7, 8])
   for _ in 0..3 {
     expect reader.will_read(0, 1 << 56) == 8 * block
     reader.pass_time(1s)
   }
 
-  expect guesses(reader) == [(block, 0)]
+  expect guesses_in_bytes(reader) == [(block, 0)]
 }
 
 test "a caller can go through a whole file by asking again for the rest" {

@@ -1,8 +1,9 @@
 // Streams that change their jump.
 import random
-import readahead { Pattern, Reader, Settings }
+import readahead { Pattern, Settings }
 import ./helpers {
-  block, interleaved, large_reader, late_waits_for, reader_of, request_limit, run_of, waits_for,
+  block, interleaved, large_reader, late_waits_for, patterns_at, read_among_scans, reader_of,
+  request_limit, run_of, waits_for,
 }
 
 test "a stride that shortens is followed, though seven scans have the other places" {
@@ -28,12 +29,7 @@ test "a stride that shortens is still one stream" {
   expect open.map(stream => stream.pattern) == [:strided(8192)]
 }
 
-// The patterns of the streams whose latest step was one of these reads.
-fn patterns_at(reader: Reader, starts: [Int]) -> List<Pattern> {
-  reader.streams().filter(stream => starts.has(stream.position)).map(stream => stream.pattern)
-}
-
-// Each scan moves in every round, and often they leave the stream no other place. The old jump is
+// The scans often leave the stream no other place. The old jump is
 // mostly a multiple of the new one, or of a half or a third of it.
 test "a steady jump ends up as one stream that doesn't wait, whatever came before" (seed: u32) {
   var rng = random.new(seed)
@@ -46,16 +42,8 @@ test "a steady jump ends up as one stream that doesn't wait, whatever came befor
   var starts = run_of(5000 * block + rng.below(block), old_jump, 30)
   starts.extend(run_of(starts[29] + new_jump, new_jump, 170))
 
-  var reader =
-    reader_of(20_000, Settings { block_size: block, max_streams, max_request: request_limit(seed) })
-  places = List.filled_by(scans, i => (10_000 + i * (i + 900)) * block)
-  for round, at in starts {
-    own_waits = waits_for(edit reader, [at], 1)
-    other_waits = waits_for(edit reader, places.map(place => place + round * block), 1)
-    expect own_waits == 0 or round < 70
-    expect other_waits == 0 or round < 20
-  }
-
+  settings = Settings { max_streams, max_request: request_limit(seed) }
+  reader = read_among_scans(settings, scans, starts, warm_up: 70)
   pattern: Pattern = if new_jump == block {
     :forward
   } else if new_jump == -block {

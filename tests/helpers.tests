@@ -1,5 +1,5 @@
 import random
-import readahead { DiskSettings, Positive, Reader, Settings, SimulatedDisk }
+import readahead { DiskSettings, Pattern, Positive, Reader, Settings, SimulatedDisk }
 
 // Small blocks keep the files small.
 pub const block = 16
@@ -87,6 +87,15 @@ pub fn large_reader(settings: Settings = Settings {}, size: Size = 64 << 20) -> 
   Reader.new(SimulatedDisk.new(List.filled(size, u8(0))), settings)
 }
 
+// A reader on the default disk, apart from its log and its depth.
+pub fn logging_reader(
+  settings: Settings = Settings {},
+  depth: Size = 8,
+  size: Size = 16 << 20,
+) -> Reader {
+  Reader.new(SimulatedDisk.new(file_of(size), DiskSettings { depth, keeps_log: true }), settings)
+}
+
 // The values of max_request that a rule is tried with. The last is larger than any window.
 pub const request_limits: List<Positive> = [1, 2, 5, 16, 1000]
 
@@ -102,4 +111,23 @@ pub fn scattered(count: Size) -> List<Int> {
   }
 
   numbers
+}
+
+// The patterns of the streams whose latest step was one of these reads.
+pub fn patterns_at(reader: Reader, starts: [Int]) -> List<Pattern> {
+  reader.streams().filter(stream => starts.has(stream.position)).map(stream => stream.pattern)
+}
+
+// Reads one byte at each start, in a round of its own. After it, each of some scans elsewhere takes
+// a step. The scans have to stop waiting within 20 rounds, and the stream within its warm-up.
+pub fn read_among_scans(settings: Settings, scans: Size, starts: [Int], warm_up: Size) -> Reader {
+  var reader = reader_of(20_000, Settings { ..settings, block_size: block })
+  scan_starts = List.filled_by(scans, i => (10_000 + i * (i + 900)) * block)
+  for round, at in starts {
+    expect waits_for(edit reader, [at], 1) == 0 or round < warm_up
+    expect waits_for(edit reader, scan_starts.map(first => first + round * block), 1) == 0
+      or round < 20
+  }
+
+  reader
 }

@@ -2,16 +2,12 @@
 import random
 import readahead { DiskSettings, Reader, Settings, SimulatedDisk }
 import ./helpers {
-  Read, block, file_of, late_waits_for, late_waits_for_reads, long_pause, read, read_slowly,
-  reader_of, run_of, steady, waits_for,
+  Read, block, file_of, late_waits_for, late_waits_for_reads, logging_reader, long_pause, read,
+  read_slowly, reader_of, run_of, steady, waits_for,
 }
 
-const file_size = 16 << 20
+const file_size = 16 << 20  // That of a logging_reader.
 const unguessed = Settings { max_request: 16, max_window: 0 }
-
-fn logging_reader(settings: Settings, depth: Size = 8, size: Size = file_size) -> Reader {
-  Reader.new(SimulatedDisk.new(file_of(size), DiskSettings { depth, keeps_log: true }), settings)
-}
 
 // The size and offset of each request so far, all of which have to be real.
 fn real_requests(reader: Reader) -> List<(Int, Int)> {
@@ -54,7 +50,7 @@ test "the buffers that one arrival frees all go to the next request" {
 }
 
 // The first and last block of each guess that has been sent.
-fn guesses(reader: Reader) -> List<(Int, Int)> {
+fn guesses_in_blocks(reader: Reader) -> List<(Int, Int)> {
   reader.disk.log
     .filter(request => request.purpose is :guess)
     .map(request => (request.offset / block, (request.offset + request.size - 1) / block))
@@ -72,14 +68,14 @@ test "a stream's guesses go in one request where they're neighbors" {
 
   var reader = reader_of(200, joined)
   read_slowly(edit reader, run_of(50 * block, jump * block, 4), size * block)
-  expect guesses(reader) == expected
+  expect guesses_in_blocks(reader) == expected
 }
 
 test "a guess stops at a block that's in a buffer, and at the end of the file" {
   var reader = Reader.new(SimulatedDisk.new(file_of(58 * block + 5), steady), joined)
   read_slowly(edit reader, [57 * block], 1)
   read_slowly(edit reader, run_of(50 * block, 2 * block, 3), 2 * block)
-  expect guesses(reader) == [(54, 55), (56, 56), (58, 58)]
+  expect guesses_in_blocks(reader) == [(54, 55), (56, 56), (58, 58)]
   expect reader.counts.bytes_guessed == 3 * block + 5
 }
 

@@ -4,12 +4,14 @@ import ./helpers { interleaved, large_reader, late_waits_for, read, run_of, scat
 
 const mib = 1 << 20
 
-fn reader_for(settings: Settings = Settings {}) -> Reader { large_reader(settings, 128 * mib) }
+fn reader_of_128_mib(settings: Settings = Settings {}) -> Reader {
+  large_reader(settings, 128 * mib)
+}
 
 // The scans aren't evenly spaced, so they can't pass for a stride.
 fn late_waits_of_scans(count: Size) -> Int {
   starts = interleaved(List.filled_by(count, k => run_of(65_536 * k * (k + 20), 4096, 50)))
-  var reader = reader_for()
+  var reader = reader_of_128_mib()
   late_waits_for(edit reader, starts, 4096, warm_up: 10 * count)
 }
 
@@ -23,12 +25,12 @@ fn eight_scans(size: Size, rounds: Size) -> List<Int> {
 }
 
 test "eight scans stop waiting with four buffers each" {
-  var reader = reader_for(Settings { buffers: 32 })
+  var reader = reader_of_128_mib(Settings { buffers: 32 })
   expect waits_for(edit reader, eight_scans(100, rounds: 2000), 100) <= 20
 }
 
 test "reads free the buffers of streams that have stopped, and a pause doesn't" {
-  var reader = reader_for()
+  var reader = reader_of_128_mib()
   _ = waits_for(edit reader, eight_scans(4096, rounds: 100), 4096)
   reader.pass_time(1h)
   expect reader.will_read(12 * mib, 100) == 0
@@ -40,7 +42,7 @@ test "reads free the buffers of streams that have stopped, and a pause doesn't" 
 // Reads runs of five blocks, and announces each read six reads early.
 fn after_announced_runs(settings: Settings) -> Reader {
   starts = scattered(800).flat_map(x => run_of(4096 * (x % 32_000), 4096, 5))
-  var reader = reader_for(settings)
+  var reader = reader_of_128_mib(settings)
   for at in starts[..6] { _ = reader.will_read(at, 4096) }
   for n, at in starts {
     if starts.get(n + 6) is some(later) { _ = reader.will_read(later, 4096) }

@@ -2,7 +2,7 @@
 // and the disk's log.
 import random
 import readahead { Counts, DiskSettings, Positive, Reader, Request, Settings, SimulatedDisk }
-import ./helpers { file_of, request_limits }
+import ./helpers { file_of, read, request_limits }
 
 // Works out the counts that the reads and the log imply.
 type Audit {

@@ -1,8 +1,9 @@
 // Reads that are evenly spaced in blocks, but not in bytes.
 import random
-import readahead { Reader, Settings, SimulatedDisk }
+import readahead { Settings }
 import ./helpers {
-  block, large_reader, late_waits_for, reader_of, request_limit, run_of, waits_for,
+  block, large_reader, late_waits_for, patterns_at, read_among_scans, reader_of, request_limit,
+  run_of, waits_for,
 }
 
 test "a record from every tenth block is fetched ahead, whatever its offset" {
@@ -29,7 +30,7 @@ fn pages_from(edit rng: random.Rng, first: Int, jump: Int, count: Size) -> List<
   )
 }
 
-// Each scan moves in every round, and often they leave the stream no other place. Before it keeps
+// The scans often leave the stream no other place. Before it keeps
 // to its jump it has another, in bytes or in blocks, which is often a multiple of it.
 test "any jump in blocks stops waiting, whatever came before" (seed: u32) {
   var rng = random.new(seed)
@@ -46,18 +47,9 @@ test "any jump in blocks stops waiting, whatever came before" (seed: u32) {
 
   starts.extend(pages_from(edit rng, first + count * old_jump, jump, 200 - count))
 
-  var reader =
-    reader_of(20_000, Settings { block_size: block, max_streams, max_request: request_limit(seed) })
-  places = List.filled_by(scans, i => (10_000 + i * (i + 900)) * block)
-  for round, at in starts {
-    own_waits = waits_for(edit reader, [at], 1)
-    other_waits = waits_for(edit reader, places.map(place => place + round * block), 1)
-    expect own_waits == 0 or round < 100
-    expect other_waits == 0 or round < 20
-  }
-
-  found = reader.streams().filter(stream => starts[150..].has(stream.position))
-  expect found.map(stream => stream.pattern) == [:strided(jump)]
+  settings = Settings { max_streams, max_request: request_limit(seed) }
+  reader = read_among_scans(settings, scans, starts, warm_up: 100)
+  expect patterns_at(reader, starts[150..]) == [:strided(jump)]
 }
 
 test "reads at random places fetch little in vain" {
@@ -65,13 +57,6 @@ test "reads at random places fetch little in vain" {
   _ = waits_for(edit reader, List.filled_by(4000, _ => rng.below(16 << 20)), 64)
   counts = reader.close()
   expect counts.bytes_in_vain * 50 <= counts.bytes_fetched
-}
-
-test "README.md's example, whose jump is regular only in bytes, prints what it says" {
-  var reader = Reader.new(SimulatedDisk.new(List.filled_by(1 << 20, i => u8.wrap(i))))
-  _ = waits_for(edit reader, run_of(0, 10_000, 105), 512)
-  counts = reader.close()
-  expect (counts.waits, counts.waits_avoided, counts.bytes_in_vain) == (3, 102, 0)
 }
 
 test "a stream in blocks is followed in bytes again, once it keeps to a jump in bytes" {

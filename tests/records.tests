@@ -15,7 +15,7 @@ fn records_of(jump: Int, sizes: [Size]) -> List<Record> {
   List.filled_by(sizes.size, n => Record { at: starts[n], size: sizes[n] })
 }
 
-fn reader_with(max_request: Positive) -> Reader {
+fn reader_for_records(max_request: Positive) -> Reader {
   large_reader(Settings { max_request }, size: 128 << 20)
 }
 
@@ -53,7 +53,7 @@ test "a stride stops waiting if each record's header is read first" {
   (jump, size) = each((100_000, 16_000), (65_536, 8000), (10_000, 500))
   records = records_of(jump * each(1, -1), List.filled(1000, Size(size)))
   way = each(Way.then_whole(16), Way.then_rest(16))
-  var reader = reader_with(each(1, 16))
+  var reader = reader_for_records(each(1, 16))
   expect late_waits_for_records(edit reader, records, warm_up: 100, way) == 0
 }
 
@@ -61,26 +61,26 @@ test "records that differ in length seldom wait" {
   (jump, limit) = each((65_536, 16_000), (10_000, 4000), (-65_536, 16_000))
   records = records_of(jump, scattered(2000).map(x => Size(1 + x % limit)))
   way = each(Way.at_once, Way.then_whole(16), Way.then_rest(16))
-  var reader = reader_with(each(1, 16))
+  var reader = reader_for_records(each(1, 16))
   expect late_waits_for_records(edit reader, records, warm_up: 1000, way) <= 50
 }
 
 test "records of two lengths in turn stop waiting" {
   records = records_of(65_536, List.filled_by(2000, n => Size(if n % 2 == 0 { 100 } else { 5000 })))
-  var reader = reader_with(each(1, 16))
+  var reader = reader_for_records(each(1, 16))
   expect late_waits_for_records(edit reader, records, warm_up: 100) == 0
 }
 
 test "one long record among short ones costs little" {
   sizes = List.filled_by(2000, n => Size(if n == 200 { 16_000 } else { 100 }))
-  var reader = reader_with(each(1, 16))
+  var reader = reader_for_records(each(1, 16))
   expect read_records(edit reader, records_of(65_536, sizes)) <= 10
   expect reader.close().bytes_in_vain <= 1 << 20
 }
 
 test "long records that are rare wait, and the others aren't guessed to be as long" {
   sizes = List.filled_by(2000, n => Size(if n % 16 == 15 { 32_768 } else { 100 }))
-  var reader = reader_with(each(1, 16))
+  var reader = reader_for_records(each(1, 16))
   expect read_records(edit reader, records_of(65_536, sizes)) <= 200
   counts = reader.close()
   expect counts.bytes_in_vain <= counts.bytes_used
@@ -88,7 +88,7 @@ test "long records that are rare wait, and the others aren't guessed to be as lo
 
 test "the guess follows records that get longer for a while, and the window stays full" {
   sizes = List.filled_by(300, n => Size(if 100 <= n < 200 { 16_000 } else { 100 }))
-  var reader = reader_with(each(1, 16)), guessed_by_250 = 0
+  var reader = reader_for_records(each(1, 16)), guessed_by_250 = 0
   for n, record in records_of(65_536, sizes) {
     if n == 250 { guessed_by_250 = reader.counts.bytes_guessed }
     waits = read_records(edit reader, [record])
@@ -110,7 +110,7 @@ test "a short record in the block where a long one ended is still a step" {
 
   sizes = List.filled_by(300, n => Size(series[n % series.size]))
   records = records_of(jump, sizes).map(record => Record { ..record, at: first + record.at })
-  var reader = reader_with(each(1, 16))
+  var reader = reader_for_records(each(1, 16))
   expect late_waits_for_records(edit reader, records, warm_up: 100) == 0
 }
 

@@ -25,7 +25,7 @@ fn steady_table(first: Int, gap: Int, sizes: [Size]) -> Table {
   Table { jump: sizes.size * gap, cells }
 }
 
-fn reader_for(table: Table, max_request: Positive) -> Reader {
+fn reader_for_table(table: Table, max_request: Positive) -> Reader {
   file = List.filled((table.rows + 1) * table.jump.abs(), u8(0))
   Reader.new(SimulatedDisk.new(file), Settings { max_request })
 }
@@ -46,7 +46,7 @@ fn late_waits_for_table(edit reader: Reader, table: Table) -> Int {
 
 // Returns the bytes that were fetched in vain.
 fn expect_waits_to_stop(table: Table, max_request: Positive) -> Int {
-  var reader = reader_for(table, max_request)
+  var reader = reader_for_table(table, max_request)
   expect late_waits_for_table(edit reader, table) == 0
   reader.close().bytes_in_vain
 }
@@ -169,8 +169,10 @@ test "so does one whose columns are within a few bytes of evenly spaced" (seed: 
 test "so does one that follows another in the same file" (seed: u32) {
   var rng = random.new(seed)
   (first, table) = (any_table(edit rng, rows: 150), any_table(edit rng, rows: 150))
-  var reader =
-    reader_for(if first.jump.abs() > table.jump.abs() { first } else { table }, request_limit(seed))
+  var reader = reader_for_table(
+    if first.jump.abs() > table.jump.abs() { first } else { table },
+    request_limit(seed),
+  )
   _ = waits_for_reads(edit reader, first.first_rows(rng.below(first.rows)))
   expect late_waits_for_table(edit reader, table) == 0
 }
@@ -179,7 +181,7 @@ test "so does one that follows another in the same file" (seed: u32) {
 fn expect_waits_to_stop_with_will_read(seed: u32) {
   var rng = random.new(seed)
   table = any_table(edit rng, rows: 150)
-  var reader = reader_for(table, request_limit(seed))
+  var reader = reader_for_table(table, request_limit(seed))
   strays = rng.chance(0.5)
   for row in 0..table.rows - 2 {
     for cell in table.cells {
@@ -219,7 +221,7 @@ test "a table doesn't start waiting again when its offsets have drifted" {
 test "a table doesn't start waiting again where an old stream stopped" {
   table = table_of(24 * page + 1, run_of(3500, 3 * page, 8), 300)
   stop = each(200, 294, 295, 296, 297) * table.jump + table.cells[each(0..8)].offset
-  var reader = reader_for(table, each(1, 16))
+  var reader = reader_for_table(table, each(1, 16))
   _ = waits_for(edit reader, run_of(stop + 500_000, -100_000, 6), 1)
   expect late_waits_for_table(edit reader, table) == 0
 }
@@ -227,7 +229,7 @@ test "a table doesn't start waiting again where an old stream stopped" {
 // The scan is on trial, and its window has shut by the time that it takes a read of the table.
 test "nor where an old scan takes over a column" {
   table = table_of(122_888, [2308, 25_890, 50_865, 76_036, 100_612], 732)
-  var reader = reader_for(table, each(1, 16))
+  var reader = reader_for_table(table, each(1, 16))
   stop = each(130..=132) * table.jump + 100_612 + page
   _ = waits_for(edit reader, [stop + page, stop], 1)
   expect late_waits_for_table(edit reader, table) == 0
@@ -244,7 +246,7 @@ test "nor does any that's split late" (seed: u32) {
   offsets[0] = highest
   table = Table { ..table_of(columns * hop + drift, offsets, size), rows: 200 }
 
-  var reader = reader_for(table, request_limit(seed))
+  var reader = reader_for_table(table, request_limit(seed))
   for _ in 0..rng.below(4) {
     stop = (late_row + rng.between(-5, 3)) * table.jump + offsets[rng.below(columns)]
     _ = waits_for(edit reader, run_of(stop + 500_000, -100_000, 6), 1)
