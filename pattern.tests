@@ -12,7 +12,7 @@ test "a forward stream takes any read that leaves no block out" {
   expect Pattern.forward.fit(last, span(7, 30)) == :unrelated
 }
 
-test "so does a backward stream" {
+test "a backward stream takes any read that leaves no block out" {
   last = span(10, 16)
   expect Pattern.backward.fit(last, span(8, 10)) == :same_blocks
   for next in [span(7, 10), span(0, 15), span(4, 5)] {

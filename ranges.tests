@@ -1,6 +1,10 @@
 type Slot = Int where 0 <= it < 20
 
-test "it finds the slots that a search finds" (sets: List<(Slot, i8, u8)>, low: u8, length: u8) {
+test "the overlapping slots are those that a search finds" (
+  sets: List<(Slot, i8, u8)>,
+  low: u8,
+  length: u8,
+) {
   var ranges = Ranges.new(), plain = Map<Int, (Int, Int)>(), found = List<Int>()
   for (slot, start, size) in sets {
     ranges.set(slot, start, Int(start) + size)

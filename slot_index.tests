@@ -1,6 +1,6 @@
 type Number = Int where 0 <= it < 6
 
-test "it finds what a search of the slots finds" (steps: List<(Number, i8)>) {
+test "the index finds what a search of the slots finds" (steps: List<(Number, i8)>) {
   var index = SlotIndex.new(6, chains: 8, slot => slot), newest_last = List<(Int, Int)>()
   for (slot, key) in steps {
     if newest_last.find_where(entry => entry.0 == slot) is some(at) {

@@ -50,7 +50,7 @@ test "the missing blocks are joined, and sent for once, even with no window" {
   expect reader.close().bytes_in_vain == 36_864
 }
 
-test "it stops when the disk has no room, and queues nothing" {
+test "will_read stops when the disk has no room, and queues nothing" {
   var reader = logging_reader(depth: 2)
   expect reader.will_read(100, 20_000) == 8092
   reader.pass_time(5ms)
@@ -105,7 +105,7 @@ test "a range of any size leaves half of the buffers for a read" {
   expect reader.counts.time_waited == 1ms
 }
 
-test "it takes no buffer from a stream, though it counts the blocks that the stream holds" {
+test "will_read takes no buffer from a stream, though it counts the blocks that the stream holds" {
   var reader = reader_of(100, Settings { block_size: block, buffers: 8 })
   read_slowly(edit reader, run_of(0, block, 10))
   (streams, counts) = (reader.streams(), reader.counts)
@@ -121,7 +121,7 @@ fn reader_holding(blocks: [Int; 8]) -> Reader {
   reader
 }
 
-test "it pushes out no block of its own range, before the missing ones or after them" {
+test "will_read pushes out no block of its own range, before the missing ones or after them" {
   var reader = reader_holding([10, 12, 14, 50, 60, 70, 80, 90])
   expect reader.will_read(10 * block, 5 * block) == 5 * block
   expect guesses_in_bytes(reader) == [(block, 11 * block), (block, 13 * block)]
@@ -216,7 +216,7 @@ test "no number of calls pushes out the block that a scan is partway through" {
   expect reader.counts.waits == 2
 }
 
-test "nor the blocks that a scan's overlapping reads still need" {
+test "will_read pushes out no block that a scan's overlapping reads still need" {
   (size, is_backward) = (each(12_288, 32_768), each(false, true))
   var reader = large_reader(Settings { max_request: each(32, 16) })
   for n in 0..1000 {
@@ -258,7 +258,7 @@ test "ranges that are never read keep no stream waiting, whatever its reads come
   expect late_waits.0 == 0 or late_waits.1 > 0
 }
 
-test "a stream whose reads are too large to keep doesn't stop it from sending" {
+test "a stream whose reads are too large to keep doesn't stop will_read from sending" {
   var reader = reader_of(1000, Settings { block_size: block, buffers: 64, max_window: 4 })
   read_slowly(edit reader, run_of(0, block, 10), each(59, 60, 61, 200) * block)
   expect reader.will_read(900 * block, 1) == 1

@@ -56,7 +56,7 @@ test "a stream that's always late gets no more guesses, until it speeds up" {
   expect window(reader) == 32
 }
 
-// Reads a few blocks in a row, at each of many scattered places.
+// Reads a few blocks in a row, at each of many scattered positions.
 fn read_short_runs(edit reader: Reader, edit rng: random.Rng, runs: Size, length: Size) {
   for _ in 0..runs {
     read_slowly(edit reader, run_of(rng.between(2000, 89_000) * block, block, length))
@@ -72,7 +72,7 @@ test "runs that are too short to pay off stop getting guesses" {
   expect guessed > 0 and reader.counts.bytes_guessed == guessed
 }
 
-test "after those, long runs are on trial until two have passed" {
+test "after many short runs, long runs are on trial until two have passed" {
   var reader = reader_of(90_000, Settings { block_size: block }), rng = random.new(1)
   var waits = List<Int>()
   read_short_runs(edit reader, edit rng, 50, length: 2)
@@ -99,7 +99,7 @@ test "guesses give way when they push out blocks that are still being read" {
   expect reader.counts.waits * 100 <= plain.counts.waits * 130
 }
 
-test "and get their buffers back when the need has passed" {
+test "guesses that gave way get their buffers back when the need has passed" {
   var reader = reader_of(2000, Settings { block_size: block, buffers: 8 })
   read_slowly(edit reader, bytes_in_turn(8, 10), 1)
   read_slowly(edit reader, run_of(1000 * block, block, 400))
@@ -168,7 +168,7 @@ test "lookups in a part that was read in one large piece don't keep a scan waiti
   expect scan_waits <= 10
 }
 
-test "nor do they keep will_read from sending" {
+test "lookups in a part that was read in one large piece don't keep will_read from sending" {
   var reader = reader_after_large_reads(each(1, 16))
   _ = waits_for(edit reader, lookups(300), 64)
   reader.pass_time(1s)
@@ -193,9 +193,9 @@ test "the guesses keep their half of the buffers while no block is read in piece
   if rng.chance(0.5) { pieces.reverse() }
   read_slowly(edit reader, pieces.map(first => first * block), size * block)
 
-  var places = pieces.flat_map(first => run_of(first + 1, 4, size / 4 - 1))
-  rng.shuffle(edit places)
-  for first in places.first_items(100) {
+  var firsts = pieces.flat_map(first => run_of(first + 1, 4, size / 4 - 1))
+  rng.shuffle(edit firsts)
+  for first in firsts.first_items(100) {
     read_slowly(edit reader, [first * block + rng.below(block)], rng.between(1, 3 * block))
   }
 

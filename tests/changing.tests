@@ -29,8 +29,8 @@ test "a stride that shortens is still one stream" {
   expect open.map(stream => stream.pattern) == [:strided(8192)]
 }
 
-// The scans often leave the stream no other place. The old jump is
-// mostly a multiple of the new one, or of a half or a third of it.
+// The scans often leave the stream no other place. The old jump is mostly a multiple of the new
+// one, or of a half or a third of it.
 test "a steady jump ends up as one stream that doesn't wait, whatever came before" (seed: u32) {
   var rng = random.new(seed)
   max_streams = rng.between(1, 8)

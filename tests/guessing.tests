@@ -100,7 +100,7 @@ test "a stride that starts in neighboring blocks isn't taken for forward or back
   expect reader.counts.waits <= 4 and reader.close().bytes_in_vain <= (32 + 3) * block
 }
 
-test "nor is one whose first two steps both skip a block" {
+test "a stride of under two blocks is soon learned, though its first two steps both skip a block" {
   var reader = large_reader()
   expect waits_for(edit reader, run_of(3000, 6600, 100), 1) <= 4
 }
@@ -124,7 +124,7 @@ test "a stream that changes to a longer stride is followed without a wait" {
   expect waits == 0
 }
 
-test "a stream isn't disturbed by passing the place where another stopped" {
+test "a stream isn't disturbed by passing where another stopped" {
   var reader = reader_of(2000)
   read_slowly(edit reader, run_of(150 * block, -10 * block, 6) + run_of(0, block, 103))
   expect reader.streams()[1].window == 32

@@ -7,7 +7,7 @@ pub const block = 16
 // Every request takes exactly 1 ms.
 pub const steady = DiskSettings { latency: 999us, keeps_log: true }
 
-// The bytes have no pattern, so those from a wrong place don't pass for the right ones.
+// The bytes have no pattern, so those from a wrong position don't pass for the right ones.
 pub fn file_of(size: Size) -> List<u8> { random.new(1).bytes(size) }
 
 pub fn reader_of(

@@ -23,7 +23,7 @@ test "a long read is sent in requests as large as the setting allows" {
   expect reader.counts.waits == 1 and reader.counts.time_waited == 3820us
 }
 
-test "by default it's sent a block at a time" {
+test "by default a long read is sent a block at a time" {
   var reader = logging_reader(Settings { max_window: 0 }, depth: 1)
   read(edit reader, 0, 163_840)
   expect real_requests(reader).size == 40 and reader.counts.time_waited == 40_840us
@@ -117,7 +117,7 @@ test "a fast scan stops waiting" {
   expect reader.counts.requests <= 568
 }
 
-test "so does one in large pieces" {
+test "a fast scan in large pieces stops waiting" {
   var reader = logging_reader(Settings { max_request: each(16, 64) })
   expect late_waits_for(edit reader, whole_file(65_536), 65_536, warm_up: 16, pause: 1ms) == 0
 }
@@ -196,35 +196,35 @@ test "a scan's requests are large at any pace, and half of its window is kept fu
   expect 20 * blocks >= 9 * min(2 * max_request, max_window) * reader.counts.requests
 }
 
-data Mover { start: Int, jump: Int, size: Size }
+data Stride { start: Int, jump: Int, size: Size }
 
 // The streams take turns, and this counts the waits in the last of their rounds.
-fn late_waits_of_movers(movers: [Mover], settings: Settings) -> Int {
-  file = List.filled(movers.size * 300_000, u8(0))
+fn late_waits_of_strides(strides: [Stride], settings: Settings) -> Int {
+  file = List.filled(strides.size * 300_000, u8(0))
   var reader = Reader.new(SimulatedDisk.new(file), settings)
-  reads = run_of(0, 1, 200).flat_map(round => movers.map(mover => Read {
-    at: mover.start + round * mover.jump,
-    size: mover.size,
+  reads = run_of(0, 1, 200).flat_map(round => strides.map(stride => Read {
+    at: stride.start + round * stride.jump,
+    size: stride.size,
   }))
 
-  late_waits_for_reads(edit reader, reads, warm_up: 150 * movers.size, long_pause)
+  late_waits_for_reads(edit reader, reads, warm_up: 150 * strides.size, long_pause)
 }
 
 // Their reads are often nearly as large as a window, or as their share of the buffers.
 test "jumps that stop waiting without joined requests also do with them" (seed: u32) {
   var rng = random.new(seed)
   (count, max_window) = (rng.between(1, 4), rng.between(1, 32))
-  movers = List.filled_by(count, i => {
+  strides = List.filled_by(count, i => {
     size = rng.between(1, block * if rng.chance(0.5) { 2 } else { max_window })
     distance = [size, rng.between(1, size + block), size + rng.below(200)][rng.below(3)]
     jump = if rng.chance(0.5) { distance } else { -distance }
-    Mover { start: i * 300_000 + 145_000 + rng.below(5000), jump, size }
+    Stride { start: i * 300_000 + 145_000 + rng.below(5000), jump, size }
   })
 
   buffers = rng.between(2, 3 * count * max_window)
   settings = Settings { block_size: block, buffers, max_window }
-  if late_waits_of_movers(movers, settings) == 0 {
-    expect late_waits_of_movers(movers, Settings { ..settings, max_request: rng.between(2, 40) })
+  if late_waits_of_strides(strides, settings) == 0 {
+    expect late_waits_of_strides(strides, Settings { ..settings, max_request: rng.between(2, 40) })
       == 0
   }
 }

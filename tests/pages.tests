@@ -30,8 +30,8 @@ fn pages_from(edit rng: random.Rng, first: Int, jump: Int, count: Size) -> List<
   )
 }
 
-// The scans often leave the stream no other place. Before it keeps
-// to its jump it has another, in bytes or in blocks, which is often a multiple of it.
+// The scans often leave the stream no other place. Before it keeps to its jump it has another, in
+// bytes or in blocks, which is often a multiple of it.
 test "any jump in blocks stops waiting, whatever came before" (seed: u32) {
   var rng = random.new(seed)
   max_streams = rng.between(1, 8)
@@ -52,7 +52,7 @@ test "any jump in blocks stops waiting, whatever came before" (seed: u32) {
   expect patterns_at(reader, starts[150..]) == [:strided(jump)]
 }
 
-test "reads at random places fetch little in vain" {
+test "reads at random positions fetch little in vain" {
   var reader = large_reader(), rng = random.new(each(1..=3))
   _ = waits_for(edit reader, List.filled_by(4000, _ => rng.below(16 << 20)), 64)
   counts = reader.close()

@@ -127,7 +127,7 @@ test "any workload gets the plain version's answers" (seed: u32) {
 
 // The columns are often evenly spaced in blocks, or neighbors. Now and then a read strays, or the
 // offsets wrap.
-test "so does any table" (seed: u32) {
+test "any table gets the plain version's answers" (seed: u32) {
   var rng = random.new(seed)
   block_size = 1 << rng.between(2, 8)
   settings = Settings {
@@ -155,12 +155,12 @@ test "so does any table" (seed: u32) {
   }
 }
 
-test "so does a merge of more runs than fit in one word of bits" {
+test "a merge of more runs than fit in one word of bits gets the plain version's answers" {
   settings = Settings { block_size: 16, buffers: 200, max_streams: 70, max_request: each(1, 4) }
   var pair = Pair.new(70 * 1000, settings, DiskSettings {}), rng = random.new(1)
-  var places = List.filled_by(70, run => run * 1000)
+  var positions = List.filled_by(70, run => run * 1000)
   for _ in 0..800 {
-    edit at = places[rng.below(places.size)]
+    edit at = positions[rng.below(positions.size)]
     size = rng.between(1, 12)
     pair.step(at, size, rng.between(1, 200) * 1us)
     at += size
@@ -169,7 +169,7 @@ test "so does a merge of more runs than fit in one word of bits" {
   expect pair.reader.streams().size > 64
 }
 
-test "so do short runs and lookups, with the default buffers and windows" {
+test "short runs and lookups get the plain version's answers, with the default buffers and windows" {
   settings = Settings { max_request: each(1, 16) }
   var pair = Pair.new(16 << 20, settings, DiskSettings {}), rng = random.new(1)
   for _ in 0..80 {

@@ -17,7 +17,7 @@ test "a run that has ended doesn't keep the next from being fetched ahead" {
 
 // Runs start and stop in parts of their own, a few at a time. The one that has just been read has
 // been still for less long than any other.
-test "a moving stream never goes without while another has guesses to spare" (seed: u32) {
+test "a stream that's advancing never goes without while another has guesses to spare" (seed: u32) {
   var rng = random.new(seed), runs = List<List<Int>>()
   settings = Settings {
     block_size: block,

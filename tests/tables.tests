@@ -161,12 +161,12 @@ fn any_almost_even_table(edit rng: random.Rng) -> Table {
   Table { ..table_of(columns * gap, offsets, rng.between(1, 100)), rows: 200 }
 }
 
-test "so does one whose columns are within a few bytes of evenly spaced" (seed: u32) {
+test "any table whose columns are within a few bytes of evenly spaced stops waiting" (seed: u32) {
   var rng = random.new(seed)
   expect expect_waits_to_stop(any_almost_even_table(edit rng), request_limit(seed)) <= 128 * page
 }
 
-test "so does one that follows another in the same file" (seed: u32) {
+test "any table that follows another in the same file stops waiting" (seed: u32) {
   var rng = random.new(seed)
   (first, table) = (any_table(edit rng, rows: 150), any_table(edit rng, rows: 150))
   var reader = reader_for_table(
@@ -196,11 +196,11 @@ fn expect_waits_to_stop_with_will_read(seed: u32) {
   }
 }
 
-test "so does one with calls of will_read among its rows" (seed: u32) {
+test "any table with calls of will_read among its rows stops waiting" (seed: u32) {
   expect_waits_to_stop_with_will_read(seed)
 }
 
-test "even where a large range comes between two pieces of one block" {
+test "a table stops waiting, though a large range is announced between two pieces of one block" {
   expect_waits_to_stop_with_will_read(644_893_679)
 }
 
@@ -227,7 +227,7 @@ test "a table doesn't start waiting again where an old stream stopped" {
 }
 
 // The scan is on trial, and its window has shut by the time that it takes a read of the table.
-test "nor where an old scan takes over a column" {
+test "a table doesn't start waiting again where an old scan takes over a column" {
   table = table_of(122_888, [2308, 25_890, 50_865, 76_036, 100_612], 732)
   var reader = reader_for_table(table, each(1, 16))
   stop = each(130..=132) * table.jump + 100_612 + page
@@ -237,7 +237,7 @@ test "nor where an old scan takes over a column" {
 
 // Its columns are evenly spaced in blocks, and one starts to run over in a late row. Old streams
 // have stopped in the rows around that one.
-test "nor does any that's split late" (seed: u32) {
+test "no table that's split late starts waiting again" (seed: u32) {
   var rng = random.new(seed)
   (columns, hop, drift) = (rng.between(2, 8), rng.between(4, 6) * page, rng.between(1, 8))
   (late_row, size) = (rng.between(110, 150), rng.between(1, 1000))
@@ -267,7 +267,7 @@ test "a column that's a whole block may be cut differently in each row" {
   expect late_waits_for_reads(edit reader, reads, warm_up: 100 * 16) == 0
 }
 
-fn moving_patterns(reader: Reader) -> List<Pattern> {
+fn full_window_patterns(reader: Reader) -> List<Pattern> {
   reader.streams().filter(stream => stream.window == 32).map(stream => stream.pattern)
 }
 
@@ -279,7 +279,7 @@ test "a jump in blocks whose offsets rise and wrap is still one stream" {
   expect waits_for(edit reader, starts[..1500], 1) <= 8
   for at in starts[1500..] {
     expect waits_for(edit reader, [at], 1) == 0
-    expect moving_patterns(reader) == [:strided(3 * page)]
+    expect full_window_patterns(reader) == [:strided(3 * page)]
   }
 }
 
@@ -307,5 +307,5 @@ test "a stream that's read twice for each read of another isn't split into colum
   (even, odd) = (run_of(0, 40_000, 200), run_of(20_000, 40_000, 200))
   var reader = large_reader()
   _ = waits_for(edit reader, interleaved([even, odd, run_of(30 << 20, 40_000, 200)]), 64)
-  expect moving_patterns(reader) == [:strided(20_000), :strided(40_000)]
+  expect full_window_patterns(reader) == [:strided(20_000), :strided(40_000)]
 }
