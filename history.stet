@@ -78,12 +78,13 @@ internal fn History.remember(
 inline fn History.each_touching(self, low: Int, high: Int, visit: fn(Entry)) {
   proved require high < Int.max_value()
 
-  for index in @blocks.overlapping(low, high) {
+  var near = @blocks.overlapping(low, high)
+  while near.next() is some(index) {
     invariant every slot: Size {
-      if _rest.has(slot) { slot < @entries.size }
+      if near.has(slot) { slot < @entries.size }
     }
 
-    decreases _rest.work_left()
+    decreases near.work_left()
 
     visit(@entries[index])
   }
@@ -131,9 +132,9 @@ internal fn History.moves_between(self, from: Move, to: Span, with_steps: Bool) 
 // more than one in blocks.
 internal fn History.spot(self, read: Span) -> Sighting? {
   // Searching is much of the cost of a stray read, so one search serves both questions.
-  var is_rest = false, neighbor: Sighting? = none, latest = -1
+  var isnear = false, neighbor: Sighting? = none, latest = -1
   @each_touching(read.first_block - 1, read.last_block + 1, entry => {
-    if entry.lacks_stream() and read.goes_on_from(entry.read) { is_rest = true }
+    if entry.lacks_stream() and read.goes_on_from(entry.read) { isnear = true }
     if entry.made_at >= latest and entry.scan_to(read) is some(scan) {
       (neighbor, latest) = (scan, entry.made_at)
     }
@@ -141,7 +142,7 @@ internal fn History.spot(self, read: Span) -> Sighting? {
 
   // A header that went without a stream and its rest look like a scan, and a stream for that could
   // take the next free place.
-  if is_rest { return none }
+  if isnear { return none }
   neighbor else @stride(read, in_blocks: false) else @stride(read, in_blocks: true)
 }
 

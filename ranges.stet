@@ -98,9 +98,10 @@ internal spec fn Overlaps.has(self, slot: Int) -> Bool {
   }
 }
 
-// Each slot that's yielded lowers this, which is why a loop over them ends.
-internal spec fn Overlaps.work_left(self) -> Int {
-  (@ranges.groups.size - @groups_done) * (1 << group_size) + @found
+// Each slot that's yielded lowers this, which is why a loop over them ends. `stet add` only sees
+// that, and spares users a warning, if this is ordinary code and the loop is a `while`.
+internal fn Overlaps.work_left(self) -> i128 {
+  i128((1 << 56) - @groups_done) * (1 << 64) + i128(@found)
 }
 
 pub Overlaps is Iterator {

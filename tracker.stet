@@ -348,9 +348,10 @@ fn Tracker.best_fit(self, read: Span) -> (Size, Fit) {
 
   may_be_column = @rows.may_be_column(read.start)
   var best: (Size, Fit) = (0, :unrelated), best_rank = (0, -1)
-  for index in @reaches.overlapping(read.first_block, read.last_block) {
+  var near = @reaches.overlapping(read.first_block, read.last_block)
+  while near.next() is some(index) {
     invariant every slot: Size {
-      if _rest.has(slot) { slot < @streams.size }
+      if near.has(slot) { slot < @streams.size }
     }
 
     invariant if best.1 is :unrelated {
@@ -366,12 +367,12 @@ fn Tracker.best_fit(self, read: Span) -> (Size, Fit) {
     }
 
     invariant every other, rival in @streams {
-      _rest.has(other)
+      near.has(other)
         or rival.fit(read) is :unrelated
         or (best.1 is not :unrelated and not @outranks(rival, @streams[best.0], read))
     }
 
-    decreases _rest.work_left()
+    decreases near.work_left()
 
     fit = @streams[index].fit(read)
     if fit is :unrelated { continue }
