@@ -1,6 +1,6 @@
 // What happens at the limits that README.md gives, on the default disk.
-import readahead { Reader, Settings }
-import ./helpers { interleaved, large_reader, late_waits_for, read, run_of, scattered, waits_for }
+import readahead { Counts, Reader, Settings }
+import ./helpers { interleaved, large_reader, late_waits_for, run_of, scattered, waits_for }
 
 const mib = 1 << 20
 
@@ -29,6 +29,12 @@ test "eight scans stop waiting with four buffers each" {
   expect waits_for(edit reader, eight_scans(100, rounds: 2000), 100) <= 20
 }
 
+test "eight scans keep waiting with two buffers each, as often as README.md says" {
+  (buffers, waits) = each((16, 1733), (32, 19))
+  var reader = reader_of_128_mib(Settings { buffers })
+  expect waits_for(edit reader, eight_scans(100, rounds: 10_000), 100) == waits
+}
+
 test "reads free the buffers of streams that have stopped, and a pause doesn't" {
   var reader = reader_of_128_mib()
   _ = waits_for(edit reader, eight_scans(4096, rounds: 100), 4096)
@@ -39,21 +45,41 @@ test "reads free the buffers of streams that have stopped, and a pause doesn't" 
   expect reader.will_read(12 * mib, 100) == 100
 }
 
-// Reads runs of five blocks, and announces each read six reads early.
-fn after_announced_runs(settings: Settings) -> Reader {
-  starts = scattered(800).flat_map(x => run_of(4096 * (x % 32_000), 4096, 5))
-  var reader = reader_of_128_mib(settings)
-  for at in starts[..6] { _ = reader.will_read(at, 4096) }
+// Announces each read six reads early, and returns the final counts.
+fn read_announced(take reader: Reader, starts: [Int], size: Size) -> Counts {
+  for at in starts[..6] { _ = reader.will_read(at, size) }
   for n, at in starts {
-    if starts.get(n + 6) is some(later) { _ = reader.will_read(later, 4096) }
-    read(edit reader, at, 4096)
-    reader.pass_time(200us)
+    if starts.get(n + 6) is some(later) { _ = reader.will_read(later, size) }
+    _ = waits_for(edit reader, [at], size, pause: 200us)
   }
 
-  reader
+  reader.close()
+}
+
+fn runs_of_five_blocks() -> List<Int> {
+  scattered(800).flat_map(x => run_of(4096 * (x % 32_000), 4096, 5))
 }
 
 test "a caller that announces every read and has no window waits once, and wastes nothing" {
-  counts = after_announced_runs(Settings { max_window: 0 }).close()
+  counts =
+    read_announced(reader_of_128_mib(Settings { max_window: 0 }), runs_of_five_blocks(), 4096)
   expect counts.waits == 1 and counts.bytes_in_vain == 0
+}
+
+test "a caller that announces every read and has a window waits as often as README.md says" {
+  expect read_announced(reader_of_128_mib(), runs_of_five_blocks(), 4096).waits == 697
+}
+
+test "the demo's announced lookups wait with a large max_streams, as often as README.md says" {
+  (max_streams, waits) = each((256, 983), (8, 3))
+  starts = run_of(100, 1, 2000).map(i => 4096 * (i * i * i % 4091))
+  reader = large_reader(Settings { max_streams }, 16 * mib)
+  expect read_announced(reader, starts, 64).waits == waits
+}
+
+test "a loop that only just fits in the buffers waits as often as README.md says" {
+  (max_window, waits) = each((32, 13_946), (0, 500))
+  starts = run_of(0, 8, 200).flat_map(first => run_of(first, 40_960, 500))
+  var reader = reader_of_128_mib(Settings { max_window })
+  expect waits_for(edit reader, starts, 8, pause: 0s) == waits
 }
