@@ -34,7 +34,7 @@ It prints `3 waits, 102 avoided, 0 bytes in vain`. The first three reads waited 
 - A *record* is what a stream reads at one step. You may read it in two pieces, a *header* and then the *rest*. A stream *advances* when it takes a step or a rest, and in between it's *still*.
 - A stream's *window* is how many blocks may be guessed ahead of it. The window widens when guesses are used. It shrinks when they're skipped, or when the stream is still for longer than its *patience*, which is 256 moves by default. Age is counted in moves and not in time, so a pause never ages a stream.
 - A read that has to wait for the disk is a *wait*, even if it waits for a guess. A read that doesn't, and is the first to use a guessed block, is a *wait avoided*.
-- A guessed block is *used* in full once any of it is read. It was fetched *in vain* if its buffer is reused or the reader is closed before that.
+- A guessed block is *used* in full once any of it is read. It was fetched *in vain* if its buffer is reused or the reader is closed before that, and until then it's *pending*.
 
 | Call | What it does |
 |-|-|
