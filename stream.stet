@@ -79,6 +79,7 @@ internal fn Stream.new(
 // How long it takes its next reads to be.
 fn Stream.length(self) -> Size { @records.length_to_guess(@course, @window().size) }
 
+// Has to follow every change to its course or its window, and every guess that's given up.
 fn Stream.aim(edit self) {
   claim @course.pattern.is_before(@frontier(), @guesses.next_block)
 

@@ -200,8 +200,8 @@ inline fn Tracker.observe_step(
   @end_move(edit buffers)
 }
 
-// A reread stays where the caller was, unless it's a column or needs the disk. In that case it
-// could be part of a second pass, so it's a move.
+// A reread stays where the caller was, unless it's a column or needs the disk. One that needs the
+// disk could be part of a second pass, so it's a move.
 inline fn Tracker.observe_reread(edit self, read: Span, edit buffers: Buffers) -> Outcome {
   proved require @is_sound(buffers) and read.is_cut_by(@shift)
 
