@@ -224,6 +224,7 @@ internal fn Guesses.keep(edit self, count: Size, edit buffers: Buffers) {
 
   @is_holding_back = false
   while @ahead.size > count and @ahead.pop_back() is some(guess) {
+    // Those that are left are the nearest, so they stay in order.
     invariant @ahead.items() == (old @ahead).items()[..@ahead.size]
     invariant @have_let_go(buffers, old self, old buffers)
     decreases @ahead.size
